@@ -1,0 +1,17 @@
+# Notes
+
+## Open questions
+- **Codes can't always be a few words.** A category's ancestors all have a common descendant, so
+  SPEC.md gives each of them a field of its own. A category with 5,000 ancestors then needs 5,000
+  bits. The rule about fields wins here: such a hierarchy is accepted, and gets wide codes.
+- **What is an addition?** A new category that only has parents can't make a cycle. So a new
+  category may also be given existing children, and an existing one may be given another parent.
+- **Is a category a kind of itself?** It is here, so it counts as its own ancestor and descendant.
+
+## Rules that must always hold
+1. A test says yes exactly when following the parent links by hand would.
+2. Two categories with a common descendant never share a field.
+3. An addition is refused if it would create a cycle, and a refusal changes nothing.
+4. A code or a test that I've kept stays right until an addition tells me that it has changed.
+5. The nearest common ancestors are all the common ones that have no other common one below them.
+6. Thousands of categories, each with up to a few dozen ancestors, need only a few words each.
