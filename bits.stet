@@ -1,0 +1,43 @@
+// The arithmetic of bit fields. A word's fields lie side by side from bit 0 upward, so one number
+// describes them all: its `tops`, which has the highest bit of each field.
+
+pub type Bit = Int where 0 <= it < 64
+
+// Asks whether a code belongs to a kind of one category. The mask covers that category's field,
+// and the value, which is never 0, is what its descendants hold there.
+pub data Test { word: Size, mask: u64, value: u64 }
+
+// A code ends at its last word that isn't 0, so one that's too short to have the field fails.
+pub inline fn Test.passes(self, code: [u64]) -> Bool {
+  claim never panics
+  claim if @value != 0 { result == (((code.get(@word) else 0) & @mask) == @value) }
+
+  @word < code.size and (code[@word] & @mask) == @value
+}
+
+// Returns the mask of the field that runs from `low` up to and including `top`.
+pub inline fn field_mask(low: Bit, top: Bit) -> u64 {
+  claim every bit in 0..64 { has_bit(result, bit) == (low <= bit <= top) }
+
+  (u64.max_value() <<% low) & (u64.max_value() >> (63 - top))
+}
+
+// Returns the top bit of each field that isn't 0 in `word`.
+pub inline fn occupied(word: u64, tops: u64) -> u64 {
+  claim (result & ~tops) == 0
+
+  // Adding all ones to a field's lower bits carries into its top bit, unless they're all 0.
+  (((word & ~tops) +% ~tops) | word) & tops
+}
+
+pub proof fn occupied_reads_each_field(word: u64, tops: u64, low: Bit, top: Bit) {
+  require is_field(tops, low, top)
+  claim has_bit(occupied(word, tops), top) == ((word & field_mask(low, top)) != 0) by bits
+}
+
+spec fn has_bit(word: u64, bit: Bit) -> Bool { ((word >> bit) & 1) == 1 }
+
+// Whether the bits from `low` to `top` are one whole field.
+spec fn is_field(tops: u64, low: Bit, top: Bit) -> Bool {
+  (tops & field_mask(low, top)) == (u64(1) << top) and (low == 0 or has_bit(tops, low - 1))
+}
