@@ -1,0 +1,46 @@
+// The plain version, which follows parent links by hand. It shares no code with the package.
+import ancestry { Hierarchy }
+
+pub data Model { parents: List<List<Int>> }
+
+// Returns a category and all that it descends from.
+pub fn Model.ancestors(self, category: Int) -> Set<Int> {
+  var found = Set<Int>(), waiting: List<Int> = [category]
+  while waiting.pop() is some(next) {
+    if found.has(next) { continue }
+    found.add(next)
+    waiting.extend(@parents[next])
+  }
+
+  found
+}
+
+pub fn Model.has_cycle(self) -> Bool {
+  for category, parents in @parents {
+    if parents.any(parent => @ancestors(parent).has(category)) { return true }
+  }
+
+  false
+}
+
+// Checks every test on every code, and that no two ancestors of a category have a bit in common.
+pub fn expect_agreement(hierarchy: Hierarchy, model: Model) {
+  expect hierarchy.size() == model.parents.size
+  for category, parents in model.parents {
+    expect hierarchy.parents(category).sorted() == Set.of(parents).keys().sorted()
+
+    ancestors = model.ancestors(category)
+    code = hierarchy.code(category)
+    for other in 0..model.parents.size {
+      expect hierarchy.is_a(category, other) == ancestors.has(other)
+      expect hierarchy.test_for(other).passes(code) == ancestors.has(other)
+    }
+
+    var used = List.filled(hierarchy.word_count(), u64(0))
+    for ancestor in ancestors {
+      field = hierarchy.test_for(ancestor)
+      expect (used[field.word] & field.mask) == 0
+      used[field.word] |= field.mask
+    }
+  }
+}

@@ -1,0 +1,26 @@
+// Hierarchies for the tests, as lists of each category's parents.
+import random
+
+pub type Count = Int where 0 <= it <= 120
+
+// Each category descends from the one before it.
+pub fn chain(count: Size) -> List<List<Int>> {
+  List.filled_by(count, category => if category == 0 { List<Int>() } else { [category - 1] })
+}
+
+// Each category has up to three parents, which may repeat, and may be numbered before or after it.
+// They're at most `reach` steps back in a hidden order, so a short reach makes a deep hierarchy.
+pub fn tangle(count: Size, seed: Int) -> List<List<Int>> {
+  var rng = random.new(seed), order = List.filled_by(count, category => category)
+  rng.shuffle(edit order)
+  reach = 1 + rng.below(count + 1)
+
+  var parents = List.filled(count, List<Int>())
+  for at in 1..count {
+    for _ in 0..rng.below(4) {
+      parents[order[at]].push(order[at - 1 - rng.below(min(at, reach))])
+    }
+  }
+
+  parents
+}
