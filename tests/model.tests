@@ -15,6 +15,14 @@ pub fn Model.ancestors(self, category: Int) -> Set<Int> {
   found
 }
 
+pub fn Model.nearest_common_ancestors(self, a: Int, b: Int) -> List<Int> {
+  common = @ancestors(a).intersection(@ancestors(b))
+
+  // A path between two common ancestors has only common ones on it, so one step up is enough.
+  farther = Set.of(common.keys().flat_map(ancestor => @parents[ancestor]))
+  common.difference(farther).keys().sorted()
+}
+
 pub fn Model.has_cycle(self) -> Bool {
   for category, parents in @parents {
     if parents.any(parent => @ancestors(parent).has(category)) { return true }
