@@ -9,8 +9,9 @@ pub type Width = Int where 1 <= it <= 64
 // Names a field by its word and its highest bit.
 pub data Place { word: Size, top: Bit }
 
-// The value v stands for `members[v - 1]`, and 0 for no category.
-type Field { low: Bit, mask: u64, members: List<Category> = [] }
+// The value v stands for `members[v - 1]`, and 0 for no category. `vacant` lists the positions in
+// `members` whose categories have moved out.
+type Field { low: Bit, mask: u64, members: List<Category> = [], vacant: List<Size> = [] }
 
 // The fields are in order from bit 0, and `tops` has the highest bit of each.
 type Word { tops: u64 = 0, fields: List<Field> = [] }
@@ -42,8 +43,35 @@ pub fn Layout.assign(edit self, place: Place, category: Category) -> Test {
   require @field(place).room() > 0
 
   edit field = @field(place)
-  field.members.push(category)
-  Test { word: place.word, mask: field.mask, value: u64(field.members.size) << field.low }
+  at = field.vacant.pop() else field.members.size
+  if at == field.members.size { field.members.push(category) } else { field.members[at] = category }
+  Test { word: place.word, mask: field.mask, value: u64(at + 1) << field.low }
+}
+
+// Lets a value be assigned again. No code may still hold it.
+pub fn Layout.release(edit self, former: Test) {
+  edit field = @field(Place { word: former.word, top: former.mask.bit_width() - 1 })
+  field.vacant.push(Int(former.value >> field.low) - 1)
+}
+
+// Returns a field that has an unused value and is 0 in `taken`, adding one if there's none.
+pub fn Layout.find_room(edit self, taken: [u64]) -> Place {
+  // Choosing the roomiest field saves the narrow ones for categories that have no other choice.
+  var best: Place? = none, most_room = u64(0), total_capacity = u64(0)
+  for index, word in @words {
+    var free = word.tops & ~bits.occupied(taken[index], word.tops)
+    while free != 0 {
+      place = Place { word: index, top: free.trailing_zeros() }
+      field = @field(place)
+      if field.room() > most_room { (best, most_room) = (place, field.room()) }
+      total_capacity += field.capacity()
+      free &= free - 1
+    }
+  }
+
+  // A new field holds at least twice as many as the full ones that would have done. So a hierarchy
+  // that grows deeper gains one bit at a time, and one that grows broader gains few fields.
+  best else @add_field(total_capacity.bit_width() + 1)
 }
 
 // Returns the category that a code names in a field, which mustn't be 0 there.
@@ -59,4 +87,4 @@ inline fn Layout.field(self, place: Place) -> edit Field {
 
 fn Field.capacity(self) -> u64 { @mask >> @low }
 
-fn Field.room(self) -> u64 { @capacity() - u64(@members.size) }
+fn Field.room(self) -> u64 { @capacity() - u64(@members.size - @vacant.size) }

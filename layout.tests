@@ -26,3 +26,33 @@ test "a field of two bits tells three categories apart" {
     expect layout.member(place, [value | 0b111]) == category
   }
 }
+
+test "a value that's released is assigned again" {
+  var layout = Layout.new()
+  _ = layout.add_field(1)
+  place = layout.add_field(2)
+  tests = [0, 1, 2].map(category => layout.assign(place, category))
+  layout.release(tests[1])
+  expect layout.find_room([1]) == place
+  expect layout.assign(place, 9) == tests[1]
+  expect tests.map(each => layout.member(place, [each.value])) == [0, 9, 2]
+}
+
+test "room is found in the roomiest field that isn't taken" {
+  var layout = Layout.new()
+  narrow = layout.add_field(2)
+  wide = layout.add_field(4)
+  expect layout.find_room([0]) == wide
+  expect layout.find_room([0b0010_00]) == narrow
+  expect layout.find_room([0b0010_01]) == Place { word: 0, top: 6 }
+}
+
+test "categories that could all share a field get ever wider ones" {
+  var layout = Layout.new(), widths = List<Int>()
+  for category in 0..5000 {
+    widths.push(layout.assign(layout.find_room([0]), category).mask.count_ones())
+  }
+
+  widths.dedup()
+  expect widths == [1, 2, 4, 6, 8, 10, 12]
+}
