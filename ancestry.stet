@@ -6,6 +6,8 @@
 
 pub module
 
+part additions
+
 import ./bits
 import ./codes { Codes }
 import ./layout { Layout, Place }
@@ -19,7 +21,15 @@ pub type Category = layout.Category
 pub type Test = bits.Test
 pub type Refusal = links.Refusal
 
+// Stands in for a category's test until it has been given a field. Callers never see it.
+const unplaced = Test { word: 0, mask: 0, value: 0 }
+
 pub type Hierarchy { links: Links, layout: Layout, tests: List<Test>, codes: Codes }
+
+// Returns a hierarchy with no categories.
+pub fn Hierarchy.new() -> Hierarchy {
+  Hierarchy { links: Links.new(), layout: Layout.new(), tests: [], codes: Codes.new(0, 0) }
+}
 
 // Encodes a hierarchy in which `parents[c]` lists the parents of category c. A parent may come
 // before or after its children.
@@ -29,7 +39,7 @@ pub fn Hierarchy.of(parents: [List<Category>]) -> Hierarchy fails Refusal {
 }
 
 fn encode(take given: Links, parents_first: [Category]) -> Hierarchy {
-  var fields = Layout.new(), tests = List.filled(given.size(), Test { word: 0, mask: 0, value: 0 })
+  var fields = Layout.new(), tests = List.filled(given.size(), unplaced)
   for members in packing.groups(given, parents_first) {
     place = fields.add_field(u64(members.size).bit_width())
     for category in members { tests[category] = fields.assign(place, category) }
@@ -37,7 +47,7 @@ fn encode(take given: Links, parents_first: [Category]) -> Hierarchy {
 
   var rows = Codes.new(given.size(), fields.word_count())
   for category in parents_first {
-    for parent in given.parents[category] { rows.inherit(category, parent) }
+    for parent in given.parents[category] { _ = rows.inherit(category, parent) }
     rows.set(category, tests[category])
   }
 

@@ -35,6 +35,11 @@ pub inline fn agreeing(a: u64, b: u64, tops: u64) -> u64 {
   occupied(a, tops) & ~occupied(a ^ b, tops)
 }
 
+// Returns the top bit of each field in which two words name different categories.
+pub inline fn clashing(a: u64, b: u64, tops: u64) -> u64 {
+  occupied(a, tops) & occupied(b, tops) & occupied(a ^ b, tops)
+}
+
 pub proof fn occupied_reads_each_field(word: u64, tops: u64, low: Bit, top: Bit) {
   require is_field(tops, low, top)
   claim has_bit(occupied(word, tops), top) == ((word & field_mask(low, top)) != 0) by bits
@@ -45,6 +50,14 @@ pub proof fn agreeing_reads_each_field(a: u64, b: u64, tops: u64, low: Bit, top:
 
   spec mask = field_mask(low, top)
   claim has_bit(agreeing(a, b, tops), top) == ((a & mask) != 0 and (a & mask) == (b & mask)) by bits
+}
+
+pub proof fn clashing_reads_each_field(a: u64, b: u64, tops: u64, low: Bit, top: Bit) {
+  require is_field(tops, low, top)
+
+  spec mask = field_mask(low, top)
+  claim has_bit(clashing(a, b, tops), top)
+    == ((a & mask) != 0 and (b & mask) != 0 and (a & mask) != (b & mask)) by bits
 }
 
 spec fn has_bit(word: u64, bit: Bit) -> Bool { ((word >> bit) & 1) == 1 }

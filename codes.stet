@@ -2,11 +2,11 @@
 import ./bits { Test }
 import ./layout { Category }
 
-pub type Codes { words: List<u64>, stride: Size }
+pub type Codes { words: List<u64>, count: Size, stride: Size }
 
 // Returns `count` rows of zeros.
 pub fn Codes.new(count: Size, word_count: Size) -> Codes {
-  Codes { words: List.filled(count * word_count, u64(0)), stride: word_count }
+  Codes { words: List.filled(count * word_count, u64(0)), count, stride: word_count }
 }
 
 // Returns a code with the zeros that pad its row.
@@ -23,7 +23,49 @@ pub fn Codes.set(edit self, category: Category, wanted: Test) {
   @word(category, wanted.word) |= wanted.value
 }
 
-// Gives a category all of another's ancestors. No field may name a different one in each code.
-pub fn Codes.inherit(edit self, heir: Category, source: Category) {
-  for word in 0..@stride { @word(heir, word) |= @word(source, word) }
+// Sets a test's field to 0 in a category's code.
+pub fn Codes.clear(edit self, category: Category, former: Test) {
+  @word(category, former.word) &= ~former.mask
+}
+
+// Gives a category all of another's ancestors, and returns whether any of them was new. No field
+// may name a different one in each code.
+pub fn Codes.inherit(edit self, heir: Category, source: Category) -> Bool {
+  var gained = u64(0)
+  for word in 0..@stride {
+    gained |= @word(source, word) & ~@word(heir, word)
+    @word(heir, word) |= @word(source, word)
+  }
+
+  gained != 0
+}
+
+// Returns a row that has each bit that any of these categories' codes has.
+pub fn Codes.union(self, categories: [Category]) -> List<u64> {
+  var all = List.filled(@stride, u64(0))
+  for category in categories {
+    for at, word in @row(category) { all[at] |= word }
+  }
+
+  all
+}
+
+// Adds a row of zeros.
+pub fn Codes.push(edit self) {
+  @words.grow_by(@stride, 0)
+  @count += 1
+}
+
+// Makes each row at least this long.
+pub fn Codes.widen(edit self, word_count: Size) {
+  if word_count <= @stride { return }
+
+  // Long rows grow by a quarter, so that a deepening hierarchy isn't copied for every new word.
+  var wider = Codes.new(@count, max(word_count, @stride + @stride / 4))
+  for category in 0..@count {
+    start = category * wider.stride
+    wider.words[start..start + @stride].copy_from(@row(category))
+  }
+
+  self = wider
 }

@@ -20,6 +20,8 @@ pub type Links {
   pub readonly children: List<List<Category>>,
 }
 
+pub fn Links.new() -> Links { Links { parents: [], children: [] } }
+
 // Takes each category's parents. It doesn't look for cycles, which `parents_first` does.
 pub fn Links.of(parents: [List<Category>]) -> Links fails Refusal {
   var links = Links {
@@ -43,6 +45,12 @@ pub fn Links.check_known(self, categories: [Category]) fails Refusal {
   }
 }
 
+// Adds a category with no links.
+pub fn Links.push(edit self) {
+  @parents.push([])
+  @children.push([])
+}
+
 // The two mustn't be linked already.
 pub fn Links.connect(edit self, child: Category, parent: Category) {
   @parents[child].push(parent)
@@ -56,6 +64,37 @@ pub fn Links.parents_first(self) -> List<Category> fails Refusal {
   }
 
   order.map(node => Int(node))
+}
+
+// Returns a category and all that descend from it, once each, or the first `limit` of them.
+pub fn Links.descendants(self, top: Category, limit: Int = Int.max_value()) -> List<Category> {
+  var found: List<Category> = [top], seen = Set<Category>(), next = 0
+  while next < found.size {
+    for child in @children[found[next]] {
+      if found.size >= limit { return found }
+
+      // A category with one parent can't be reached twice.
+      if @parents[child].size == 1 or seen.add(child) { found.push(child) }
+    }
+
+    next += 1
+  }
+
+  found
+}
+
+// Returns whichever has fewer descendants, or `a` in a tie, without counting all of the other's.
+pub fn Links.smaller(self, a: Category, b: Category) -> Category {
+  var limit = 8
+  loop {
+    under_a = @descendants(a, limit).size
+    under_b = @descendants(b, limit).size
+    if min(under_a, under_b) < limit {
+      return if under_a <= under_b { a } else { b }
+    }
+
+    limit *= 4
+  }
 }
 
 pub fn without_repeats(categories: [Category]) -> List<Category> {

@@ -1,5 +1,5 @@
 // The plain version, which follows parent links by hand. It shares no code with the package.
-import ancestry { Hierarchy }
+import ancestry { Changes, Hierarchy }
 
 pub data Model { parents: List<List<Int>> }
 
@@ -50,5 +50,14 @@ pub fn expect_agreement(hierarchy: Hierarchy, model: Model) {
       expect (used[field.word] & field.mask) == 0
       used[field.word] |= field.mask
     }
+  }
+}
+
+// Finds what changed by comparing every code and test.
+pub fn differences(before: Hierarchy, after: Hierarchy) -> Changes {
+  existing = List.filled_by(before.size(), category => category)
+  Changes {
+    codes: existing.filter(category => before.code(category) != after.code(category)),
+    tests: existing.filter(category => before.test_for(category) != after.test_for(category)),
   }
 }

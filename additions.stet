@@ -1,0 +1,89 @@
+// Adding to a hierarchy that's already encoded.
+//
+// A new link can give a common descendant to two categories that share a field. One of them is
+// then taken out of every code, and placed again once all of the addition's links are made.
+
+part of ancestry
+
+// The existing categories whose codes or tests are different after a call, in ascending order. A
+// copy of any other code or test is still right.
+pub data Changes { codes: List<Category> = [], tests: List<Category> = [] }
+
+pub data Added { category: Category, changes: Changes }
+
+// Adds a category below these parents. With one parent or none, nothing else changes.
+pub fn Hierarchy.add(edit self, parents: [Category]) -> Added fails Refusal {
+  claim if fails { identical(self, old self) }
+
+  @links.check_known(parents)
+
+  category = @size()
+  @links.push()
+  @codes.push()
+  @tests.push(unplaced)
+
+  var changes = Changes {}
+  for parent in links.without_repeats(parents) { @link(category, parent, edit changes) }
+  @place_displaced(edit changes)
+  _ = @place(category)
+
+  changes.codes.retain(changed => changed != category)
+  Added { category, changes }
+}
+
+// Makes a new link, which mustn't close a cycle. It adds to `changes.tests` the categories that
+// lost their fields, for `place_displaced`.
+fn Hierarchy.link(edit self, child: Category, parent: Category, edit changes: Changes) {
+  heirs = @links.descendants(child)
+  for word in 0..@word_count() {
+    if @codes.word(parent, word) == 0 { continue }
+
+    tops = @layout.tops(word)
+    for heir in heirs {
+      var clashes = bits.clashing(@codes.word(heir, word), @codes.word(parent, word), tops)
+      while clashes != 0 {
+        place = Place { word, top: clashes.trailing_zeros() }
+        changes.tests.push(@displace_one(place, heir, parent))
+        clashes &= clashes - 1
+      }
+    }
+  }
+
+  @links.connect(child, parent)
+  for heir in heirs {
+    if @codes.inherit(heir, parent) { changes.codes.push(heir) }
+  }
+}
+
+// Two codes name different categories in a field. Takes the one that's in fewer codes out of them
+// all, and returns it.
+fn Hierarchy.displace_one(edit self, place: Place, a: Category, b: Category) -> Category {
+  displaced =
+    @links.smaller(@layout.member(place, @codes.row(a)), @layout.member(place, @codes.row(b)))
+  for heir in @links.descendants(displaced) { @codes.clear(heir, @tests[displaced]) }
+  displaced
+}
+
+// Gives a field to each category in `changes.tests`, and completes and sorts the changes.
+fn Hierarchy.place_displaced(edit self, edit changes: Changes) {
+  former_tests = changes.tests.map(category => @tests[category])
+  for category in changes.tests { changes.codes.append(@place(category)) }
+
+  // The old values are released last. Otherwise a category could get its own back, and be reported
+  // though it hadn't changed.
+  for former in former_tests { @layout.release(former) }
+
+  changes.tests.sort()
+  changes.codes = links.without_repeats(changes.codes)
+}
+
+// Puts a category that's in no code into those of all its descendants, and returns them. Its field
+// is 0 in all of those, so no other member of the field has a descendant in common with it.
+fn Hierarchy.place(edit self, category: Category) -> List<Category> {
+  heirs = @links.descendants(category)
+  field = @layout.find_room(@codes.union(heirs))
+  @codes.widen(@word_count())
+  @tests[category] = @layout.assign(field, category)
+  for heir in heirs { @codes.set(heir, @tests[category]) }
+  heirs
+}
