@@ -11,24 +11,65 @@ pub data Changes { codes: List<Category> = [], tests: List<Category> = [] }
 
 pub data Added { category: Category, changes: Changes }
 
-// Adds a category below these parents. With one parent or none, nothing else changes.
-pub fn Hierarchy.add(edit self, parents: [Category]) -> Added fails Refusal {
+// Adds a category below `parents` and above `children`. With no children and at most one parent,
+// nothing else changes.
+pub fn Hierarchy.add(edit self, parents: [Category], children: [Category] = []) -> Added
+    fails Refusal {
   claim if fails { identical(self, old self) }
 
   @links.check_known(parents)
-
+  @links.check_known(children)
   category = @size()
+  for child in children {
+    for parent in parents {
+      if @is_a(parent, child) { fail :cycle(@path_up(parent, child) + [category]) }
+    }
+  }
+
   @links.push()
   @codes.push()
   @tests.push(unplaced)
 
   var changes = Changes {}
   for parent in links.without_repeats(parents) { @link(category, parent, edit changes) }
-  @place_displaced(edit changes)
-  _ = @place(category)
+  for child in links.without_repeats(children) { @link(child, category, edit changes) }
 
+  // The new category's value goes into the codes of all that are below it.
+  changes.codes.append(@place(category))
+  @place_displaced(edit changes)
   changes.codes.retain(changed => changed != category)
   Added { category, changes }
+}
+
+// Gives an existing category another parent. If it already descends from that one, no code changes.
+pub fn Hierarchy.add_parent(edit self, child: Category, parent: Category) -> Changes fails Refusal {
+  claim fails == (old (not @has(child) or not @has(parent) or @is_a(parent, child)))
+  claim if fails { identical(self, old self) }
+
+  @links.check_known([child, parent])
+  if @is_a(parent, child) { fail :cycle(@path_up(parent, child)) }
+
+  var changes = Changes {}
+  if not @is_a(child, parent) {
+    @link(child, parent, edit changes)
+    @place_displaced(edit changes)
+  } else if not @parents(child).has(parent) {
+    @links.connect(child, parent)
+  }
+
+  changes
+}
+
+// Returns a path of parent links from a category to one of its ancestors, with both ends.
+fn Hierarchy.path_up(self, category: Category, ancestor: Category) -> List<Category> {
+  var path: List<Category> = [category], at = category
+  while at != ancestor {
+    at = @parents(at).first_where(parent => @is_a(parent, ancestor))
+      else panic("a category inherits each ancestor from a parent")
+    path.push(at)
+  }
+
+  path
 }
 
 // Makes a new link, which mustn't close a cycle. It adds to `changes.tests` the categories that

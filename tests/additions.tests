@@ -33,19 +33,112 @@ test "a parent has to exist already" {
   expect_agreement(hierarchy, Model { parents: [[], [0]] })
 }
 
+test "a new parent reaches all the descendants" {
+  (mammal, bat, fruit_bat, dog) = (0, 1, 2, 3)
+  var zoo = Hierarchy.of([[], [mammal], [bat], [mammal]])
+  flier = zoo.add([]).category
+  expect zoo.add_parent(bat, flier).codes.has(fruit_bat)
+  expect zoo.is_a(fruit_bat, flier) and not zoo.is_a(dog, flier)
+
+  expect zoo.add_parent(bat, flier) == Changes {}
+  expect zoo.add_parent(fruit_bat, mammal) == Changes {}
+  expect_agreement(zoo, Model { parents: [[], [mammal, flier], [bat, mammal], [mammal], []] })
+}
+
+test "a category can go between others" {
+  (animal, bat, crow, dog) = (0, 1, 2, 3)
+  var zoo = Hierarchy.of([[], [animal], [animal], [animal]])
+  flier = zoo.add([animal], children: [bat, crow])
+  expect flier.changes == Changes { codes: [bat, crow] }
+  expect zoo.nearest_common_ancestors(bat, crow) == [flier.category]
+  expect zoo.nearest_common_ancestors(bat, dog) == [animal]
+}
+
+test "a refusal names the cycle or the unknown category" {
+  var hierarchy = Hierarchy.of(shapes.chain(3))
+  expect hierarchy.add_parent(1, 1) fails :cycle([1])
+  expect hierarchy.add_parent(0, 2) fails :cycle([2, 1, 0])
+  expect hierarchy.add([1], children: [1]) fails :cycle([1, 3])
+  expect hierarchy.add([1], children: [2, 0]) fails :cycle([1, 0, 3])
+  expect hierarchy.add_parent(3, 0) fails :unknown(3)
+  expect hierarchy.add_parent(0, -1) fails :unknown(-1)
+  expect hierarchy.add([0], children: [3]) fails :unknown(3)
+  expect_agreement(hierarchy, Model { parents: shapes.chain(3) })
+}
+
+test "joining two chains separates fields in every word" {
+  second = shapes.chain(100).map(parents => parents.map(parent => parent + 100))
+  var model = Model { parents: shapes.chain(100) + second }
+  before = Hierarchy.of(model.parents)
+  var hierarchy = copy before
+  expect hierarchy.add_parent(100, 99) == differences(before, hierarchy)
+  model.parents[100].push(99)
+  expect_agreement(hierarchy, model)
+}
+
 test "additions keep to the rules, and say exactly what they changed" (count: Count, seed: Int) {
   var rng = random.new(seed), model = Model { parents: shapes.tangle(count, seed) }
   var hierarchy = Hierarchy.of(model.parents)
-  for step in 1..=40 {
-    before = copy hierarchy
-    parents = pick(edit rng, before.size(), 4)
-    added = hierarchy.add(parents)
-    model.parents.push(parents)
-    expect added.category == before.size()
-    expect added.changes == differences(before, hierarchy)
-    if parents.size <= 1 { expect added.changes == Changes {} }
-    if step % 10 == 0 { expect_agreement(hierarchy, model) }
+  for step in 1..=60 {
+    size = hierarchy.size()
+    if size > 0 and rng.chance(0.4) {
+      add_parent_to_both(edit hierarchy, edit model, rng.below(size), rng.below(size))
+    } else {
+      add_to_both(edit hierarchy, edit model, pick(edit rng, size, 4), pick(edit rng, size, 2))
+    }
+
+    if step % 15 == 0 { expect_agreement(hierarchy, model) }
   }
+
+  for _ in 0..100 {
+    (a, b) = (rng.below(hierarchy.size()), rng.below(hierarchy.size()))
+    expect hierarchy.nearest_common_ancestors(a, b) == model.nearest_common_ancestors(a, b)
+  }
+}
+
+test "any three links among four categories keep to the rules" {
+  links = each(0..16 * 16 * 16)
+  var model = Model { parents: [[], [], [], []] }, hierarchy = Hierarchy.of(model.parents)
+  for link in [links % 16, links / 16 % 16, links / 256] {
+    add_parent_to_both(edit hierarchy, edit model, link % 4, link / 4)
+  }
+
+  expect_agreement(hierarchy, model)
+}
+
+fn add_to_both(edit hierarchy: Hierarchy, edit model: Model, parents: [Int], children: [Int]) {
+  before = copy hierarchy
+  var proposed = copy model
+  proposed.parents.push(parents)
+  for child in children { proposed.parents[child].push(before.size()) }
+
+  added = hierarchy.add(parents, children) catch refusal {
+    expect refusal is :cycle(cycle) and proposed.is_cycle(cycle)
+    expect differences(before, hierarchy) == Changes {}
+    return
+  }
+
+  model = proposed
+  expect not model.is_on_cycle(added.category)
+  expect added.category == before.size()
+  expect added.changes == differences(before, hierarchy)
+  if parents.size <= 1 and children.is_empty() { expect added.changes == Changes {} }
+}
+
+fn add_parent_to_both(edit hierarchy: Hierarchy, edit model: Model, child: Int, parent: Int) {
+  before = copy hierarchy
+  var proposed = copy model
+  proposed.parents[child].push(parent)
+
+  changes = hierarchy.add_parent(child, parent) catch refusal {
+    expect refusal is :cycle(cycle) and proposed.is_cycle(cycle)
+    expect differences(before, hierarchy) == Changes {}
+    return
+  }
+
+  model = proposed
+  expect not model.is_on_cycle(child)
+  expect changes == differences(before, hierarchy)
 }
 
 // Returns up to `most` of the categories, perhaps with repeats.

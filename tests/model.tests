@@ -23,12 +23,21 @@ pub fn Model.nearest_common_ancestors(self, a: Int, b: Int) -> List<Int> {
   common.difference(farther).keys().sorted()
 }
 
+pub fn Model.is_on_cycle(self, category: Int) -> Bool {
+  @parents[category].any(parent => @ancestors(parent).has(category))
+}
+
 pub fn Model.has_cycle(self) -> Bool {
-  for category, parents in @parents {
-    if parents.any(parent => @ancestors(parent).has(category)) { return true }
+  List.filled_by(@parents.size, category => @is_on_cycle(category)).has(true)
+}
+
+// Whether each of these is a child of the next, and the last is a child of the first.
+pub fn Model.is_cycle(self, cycle: [Int]) -> Bool {
+  for at, category in cycle {
+    if not @parents[category].has(cycle[(at + 1) % cycle.size]) { return false }
   }
 
-  false
+  not cycle.is_empty()
 }
 
 // Checks every test on every code, and that no two ancestors of a category have a bit in common.
