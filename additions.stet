@@ -60,6 +60,21 @@ pub fn Hierarchy.add_parent(edit self, child: Category, parent: Category) -> Cha
   changes
 }
 
+// Encodes everything again, as `of` would. An addition moves as little as it can, so after many of
+// them this usually saves a word or more. Nearly every code changes.
+pub fn Hierarchy.repack(edit self) -> Changes {
+  order = @links.parents_first() catch _ { panic("no addition makes a cycle") }
+  before = replace(edit self, encode(@links, order))
+
+  var changes = Changes {}
+  for category in 0..@size() {
+    if @code(category) != before.code(category) { changes.codes.push(category) }
+    if @tests[category] != before.tests[category] { changes.tests.push(category) }
+  }
+
+  changes
+}
+
 // Returns a path of parent links from a category to one of its ancestors, with both ends.
 fn Hierarchy.path_up(self, category: Category, ancestor: Category) -> List<Category> {
   var path: List<Category> = [category], at = category

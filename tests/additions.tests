@@ -76,6 +76,17 @@ test "joining two chains separates fields in every word" {
   expect_agreement(hierarchy, model)
 }
 
+test "repacking gathers scattered categories into one field" {
+  var hierarchy = Hierarchy.new()
+  for _ in 0..100 { _ = hierarchy.add([]) }
+  expect hierarchy.test_for(0).mask != hierarchy.test_for(99).mask
+
+  before = copy hierarchy
+  expect hierarchy.repack() == differences(before, hierarchy)
+  expect hierarchy.test_for(0).mask == hierarchy.test_for(99).mask
+  expect hierarchy.repack() == Changes {}
+}
+
 test "additions keep to the rules, and say exactly what they changed" (count: Count, seed: Int) {
   var rng = random.new(seed), model = Model { parents: shapes.tangle(count, seed) }
   var hierarchy = Hierarchy.of(model.parents)
@@ -85,6 +96,11 @@ test "additions keep to the rules, and say exactly what they changed" (count: Co
       add_parent_to_both(edit hierarchy, edit model, rng.below(size), rng.below(size))
     } else {
       add_to_both(edit hierarchy, edit model, pick(edit rng, size, 4), pick(edit rng, size, 2))
+    }
+
+    if rng.chance(0.03) {
+      before = copy hierarchy
+      expect hierarchy.repack() == differences(before, hierarchy)
     }
 
     if step % 15 == 0 { expect_agreement(hierarchy, model) }
