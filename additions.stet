@@ -15,10 +15,14 @@ pub data Added { category: Category, changes: Changes }
 // nothing else changes.
 pub fn Hierarchy.add(edit self, parents: [Category], children: [Category] = []) -> Added
     fails Refusal {
+  claim fails
+    == (old (parents.any(parent => not @has(parent))
+      or children.any(child => not @has(child))
+      or children.any(child => parents.any(parent => @passes_test(parent, child)))))
   claim if fails { identical(self, old self) }
 
-  @links.check_known(parents)
-  @links.check_known(children)
+  links.check_known(parents, @size())
+  links.check_known(children, @size())
   category = @size()
   for child in children {
     for parent in parents {
@@ -43,10 +47,10 @@ pub fn Hierarchy.add(edit self, parents: [Category], children: [Category] = []) 
 
 // Gives an existing category another parent. If it already descends from that one, no code changes.
 pub fn Hierarchy.add_parent(edit self, child: Category, parent: Category) -> Changes fails Refusal {
-  claim fails == (old (not @has(child) or not @has(parent) or @is_a(parent, child)))
+  claim fails == (old (not @has(child) or not @has(parent) or @passes_test(parent, child)))
   claim if fails { identical(self, old self) }
 
-  @links.check_known([child, parent])
+  links.check_known([child, parent], @size())
   if @is_a(parent, child) { fail :cycle(@path_up(parent, child)) }
 
   var changes = Changes {}

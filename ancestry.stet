@@ -65,9 +65,16 @@ pub fn Hierarchy.word_count(self) -> Size { @layout.word_count() }
 // Whether `category` is `ancestor` or descends from it.
 pub inline fn Hierarchy.is_a(self, category: Category, ancestor: Category) -> Bool {
   require @has(category), @has(ancestor)
+  claim result == @passes_test(category, ancestor)
 
   wanted = @tests[ancestor]
   (@codes.word(category, wanted.word) & wanted.mask) == wanted.value
+}
+
+// What `is_a` returns, in a form that can't panic, for claims to use.
+spec fn Hierarchy.passes_test(self, category: Category, ancestor: Category) -> Bool {
+  @tests.get(ancestor) is some(wanted)
+    and (@codes.stored(category, wanted.word) & wanted.mask) == wanted.value
 }
 
 // Returns the test that the codes of `ancestor` and its descendants pass, and no others do.

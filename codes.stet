@@ -18,6 +18,11 @@ pub inline fn Codes.word(self, category: Category, word: Size) -> edit u64 {
   @words[category * @stride + word]
 }
 
+// What `word` returns, in a form that can't panic, for claims to use.
+pub spec fn Codes.stored(self, category: Category, word: Int) -> u64 {
+  @words.get(category * @stride + word) else 0
+}
+
 // Makes a category pass a test. That field of its code has to be 0.
 pub fn Codes.set(edit self, category: Category, wanted: Test) {
   @word(category, wanted.word) |= wanted.value

@@ -30,7 +30,7 @@ pub fn Links.of(parents: [List<Category>]) -> Links fails Refusal {
   }
 
   for child, row in parents {
-    links.check_known(row)
+    check_known(row, parents.size)
     for parent in without_repeats(row) { links.connect(child, parent) }
   }
 
@@ -39,9 +39,9 @@ pub fn Links.of(parents: [List<Category>]) -> Links fails Refusal {
 
 pub fn Links.size(self) -> Size { @parents.size }
 
-pub fn Links.check_known(self, categories: [Category]) fails Refusal {
+pub fn check_known(categories: [Category], count: Size) fails Refusal {
   for category in categories {
-    if not 0 <= category < @size() { fail :unknown(category) }
+    if not 0 <= category < count { fail :unknown(category) }
   }
 }
 
