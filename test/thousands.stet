@@ -1,0 +1,65 @@
+// Builds hierarchies of 5,000 categories in every way, and checks their sizes and all their tests.
+import ancestry { Hierarchy }
+import ../bench/samples
+
+const count = 5000
+
+data Mistake { what: Text }
+
+fn main() {
+  check_each_build("class library", samples.class_library(count), 3, 4)
+  check_each_build("tree", samples.taxonomy(count, 0.0), 2, 3)
+  check_each_build("5% with two parents", samples.taxonomy(count, 0.05), 3, 4)
+  check_each_build("20% with two parents", samples.taxonomy(count, 0.2), 4, 8)
+
+  // The last of a chain has every category as an ancestor, so no code could be shorter than this.
+  chain =
+    List.filled_by(count, category => if category == 0 { List<Int>() } else { [category - 1] })
+  check("chain", Hierarchy.of(chain), chain, count.ceil_div(64))
+  check("grown chain", samples.grown(chain), chain, count.ceil_div(64))
+}
+
+fn check_each_build(name: Str, parents: [List<Int>], packed_words: Int, grown_words: Int) {
+  check(name, Hierarchy.of(parents), parents, packed_words)
+  check("grown {name}", samples.grown(parents), parents, grown_words)
+
+  var hierarchy = samples.linked(parents)
+  check("linked {name}", hierarchy, parents, grown_words)
+  _ = hierarchy.repack()
+  check("repacked {name}", hierarchy, parents, packed_words)
+}
+
+fn check(name: Str, hierarchy: Hierarchy, parents: [List<Int>], most_words: Int) {
+  if hierarchy.word_count() > most_words {
+    fail Mistake { what: "{name}: {hierarchy.word_count()} words, and not {most_words}" }
+  }
+
+  for category in 0..count {
+    code = hierarchy.code(category)
+    var used = List.filled(hierarchy.word_count(), u64(0))
+    for other, is_ancestor in follow_links(parents, category) {
+      field = hierarchy.test_for(other)
+      if hierarchy.is_a(category, other) != is_ancestor or field.passes(code) != is_ancestor {
+        fail Mistake { what: "{name}: wrong about whether {category} is a kind of {other}" }
+      }
+
+      if not is_ancestor { continue }
+      if (used[field.word] & field.mask) != 0 {
+        fail Mistake { what: "{name}: two ancestors of {category} share a field" }
+      }
+
+      used[field.word] |= field.mask
+    }
+  }
+}
+
+// Returns a flag for each category, which says whether it's an ancestor of this one.
+fn follow_links(parents: [List<Int>], category: Int) -> List<Bool> {
+  var is_ancestor = List.filled(parents.size, false), waiting: List<Int> = [category]
+  while waiting.pop() is some(next) {
+    if not is_ancestor[next] { waiting.extend(parents[next]) }
+    is_ancestor[next] = true
+  }
+
+  is_ancestor
+}
