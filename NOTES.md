@@ -15,3 +15,13 @@
 4. A code or a test that I've kept stays right until an addition tells me that it has changed.
 5. The nearest common ancestors are all the common ones that have no other common one below them.
 6. Thousands of categories, each with up to a few dozen ancestors, need only a few words each.
+
+## Other rules
+- A repeated parent or child counts once, and so does a link that's added again.
+- A link to a category that's already an ancestor is kept, and changes no code.
+- When two categories have to stop sharing a field, the one with fewer descendants moves.
+- An addition never repacks the codes. Only `repack` does.
+- Nearest common ancestors, and the lists in `Changes`, are in ascending order.
+- In a refused cycle, each category is a child of the next, and the last is a child of the first. If
+  `add` is refused, its category appears under the number that it would have had.
+- Categories and links can't be removed.
