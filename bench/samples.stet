@@ -26,6 +26,63 @@ fn favor_oldest(edit rng: random.Rng, categories: [Int]) -> Int {
   categories[min(rng.below(categories.size), rng.below(categories.size))]
 }
 
+// Returns one of a class library's interfaces that's older than `category`.
+pub fn older_interface(edit rng: random.Rng, category: Int) -> Int {
+  count = category.ceil_div(10)
+  10 * min(rng.below(count), rng.below(count))
+}
+
+// Half of the categories have two to five parents, which lie near each other.
+pub fn ontology(count: Size) -> List<List<Int>> {
+  var rng = random.new(6), family = Family {}
+  for category in 0..count {
+    var parents = List<Int>()
+    if category > 0 { parents.push(min(rng.below(category), rng.below(category))) }
+    if category > 20 and rng.chance(0.5) {
+      wanted = rng.between(2, 5)
+      var from = parents[0]
+      while parents.size < wanted {
+        // The search moves up after each repeat, since there may be too few categories nearby.
+        found = family.near(edit rng, from)
+        if parents.has(found) { from = family.above(edit rng, from, 1) }
+        parents.push_unique(found)
+      }
+    }
+
+    family.add(parents)
+  }
+
+  family.parents
+}
+
+// Links in both directions, for drawing categories that are related.
+pub data Family { parents: List<List<Int>> = [], children: List<List<Int>> = [] }
+
+pub fn Family.add(edit self, parents: [Int]) {
+  @parents.push([])
+  @children.push([])
+  for parent in parents { @link(@parents.size - 1, parent) }
+}
+
+pub fn Family.link(edit self, child: Int, parent: Int) {
+  @parents[child].push(parent)
+  @children[parent].push(child)
+}
+
+// Follows this many parent links at random, or stops at a root.
+pub fn Family.above(self, edit rng: random.Rng, category: Int, steps: Int) -> Int {
+  var at = category
+  for _ in 0..steps { at = rng.choice(@parents[at]) else break }
+  at
+}
+
+// Goes one or two links up, and one or two down again.
+pub fn Family.near(self, edit rng: random.Rng, category: Int) -> Int {
+  var at = @above(edit rng, category, rng.between(1, 2))
+  for _ in 0..rng.between(1, 2) { at = rng.choice(@children[at]) else break }
+  at
+}
+
 // Each category's parent is any earlier one, and this share of them have a second such parent.
 pub fn taxonomy(count: Size, share_with_two: F64) -> List<List<Int>> {
   var rng = random.new(2)
