@@ -1,7 +1,7 @@
 import ancestry { Changes, Hierarchy }
 import random
 import ./model { Model, differences, expect_agreement }
-import ./shapes { Count }
+import ./shapes { Count, pick }
 
 test "joining two categories that share a field moves the one with fewer descendants" {
   (mammal, flier, dog, cat, crow) = (0, 1, 2, 3, 4)
@@ -155,9 +155,4 @@ fn add_parent_to_both(edit hierarchy: Hierarchy, edit model: Model, child: Int, 
   model = proposed
   expect not model.is_on_cycle(child)
   expect changes == differences(before, hierarchy)
-}
-
-// Returns up to `most` of the categories, perhaps with repeats.
-fn pick(edit rng: random.Rng, count: Size, most: Size) -> List<Int> {
-  List.filled_by(rng.below(min(count, most) + 1), _ => rng.below(count))
 }

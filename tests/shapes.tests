@@ -24,3 +24,8 @@ pub fn tangle(count: Size, seed: Int) -> List<List<Int>> {
 
   parents
 }
+
+// Returns up to `most` of the categories, perhaps with repeats.
+pub fn pick(edit rng: random.Rng, count: Size, most: Size) -> List<Int> {
+  List.filled_by(rng.below(min(count, most) + 1), _ => rng.below(count))
+}

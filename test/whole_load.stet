@@ -1,0 +1,68 @@
+// Makes all the additions of the type checker and the rule engine. It checks their answers against
+// the parent links, and every report, code and test against a digest from before the tuning.
+import ancestry { Hierarchy }
+import ../bench/plans { Plan }
+
+data Mistake { what: Text }
+
+fn main() {
+  check("type checker", plans.type_checker(), 0x8a62_89c7_1943_8676)
+  check("rule engine", plans.rule_engine(), 0x0c8e_e93d_2a6c_cff0)
+}
+
+fn check(name: Str, plan: Plan, expected_digest: u64) {
+  var hierarchy = Hierarchy.of(plan.first), parents = copy plan.first, digest = u64(0)
+  for step in plan.steps {
+    changes = match step.addition {
+      :category(row) => {
+        parents.push(row)
+        hierarchy.add(row).changes
+      }
+      :link(child, parent) => {
+        parents[child].push(parent)
+        hierarchy.add_parent(child, parent)
+      }
+    }
+
+    for category in changes.codes + changes.tests + [hierarchy.size() - 1] {
+      mix_in(edit digest, hierarchy, category)
+    }
+
+    for (a, b) in step.joined {
+      if not agrees(hierarchy, parents, a, b) {
+        fail Mistake { what: "{name}: wrong about the ancestors of {a} and {b}" }
+      }
+    }
+  }
+
+  for category in 0..hierarchy.size() { mix_in(edit digest, hierarchy, category) }
+  for category in hierarchy.repack().codes { mix_in(edit digest, hierarchy, category) }
+  if digest != expected_digest {
+    fail Mistake { what: "{name}: the digest is 0x{digest.hex(16)}" }
+  }
+}
+
+fn mix_in(edit digest: u64, hierarchy: Hierarchy, category: Int) {
+  held = hierarchy.test_for(category)
+  for n in [u64(category), u64(held.word), held.mask, held.value] + hierarchy.code(category) {
+    digest = (digest.rotate_left(23) ^ n) *% 0x9e37_79b9_7f4a_7c15
+  }
+}
+
+// Whether the hierarchy knows which ancestors of `a` are also those of `b`, and which are nearest.
+fn agrees(hierarchy: Hierarchy, parents: [List<Int>], a: Int, b: Int) -> Bool {
+  (above_a, above_b) = (ancestors(parents, a), ancestors(parents, b))
+  common = above_a.intersection(above_b)
+  farther = Set.of(common.keys().flat_map(ancestor => parents[ancestor]))
+  above_a.all(other => hierarchy.is_a(b, other) == above_b.has(other))
+    and hierarchy.nearest_common_ancestors(a, b) == common.difference(farther).keys().sorted()
+}
+
+fn ancestors(parents: [List<Int>], category: Int) -> Set<Int> {
+  var found = Set<Int>(), waiting: List<Int> = [category]
+  while waiting.pop() is some(next) {
+    if found.add(next) { waiting.extend(parents[next]) }
+  }
+
+  found
+}

@@ -1,0 +1,189 @@
+// A slow encoder that makes the same choices as the package, and so has the same codes and tests.
+// It finds everything by following the links, and shares no code with the package.
+import ancestry { Hierarchy, Test }
+import graph
+import ./model { Model }
+
+// Values are given out from 1 upward, except that the last to be released is used first.
+type Field { word: Size, low: Size, width: Size, issued: Int = 0, released: List<Int> = [] }
+
+data Seat { field: Size, value: Int }
+
+pub type Encoder {
+  model: Model,
+  children: List<List<Int>>,
+  fields: List<Field> = [],
+  seats: List<Seat?>,
+}
+
+pub fn Encoder.of(parents: [List<Int>]) -> Encoder {
+  var plain = Encoder { model: Model { parents: [] }, children: [], seats: [] }
+  for _ in parents { plain.push() }
+  for child, row in parents {
+    for parent in Set.of(row).keys().sorted() { plain.connect(child, parent) }
+  }
+
+  plain.repack()
+  plain
+}
+
+// From the leaves up, each category joins the first group that it has no descendant in common with.
+pub fn Encoder.repack(edit self) {
+  parents_first = graph.Graph.of_lists(@model.parents).reverse_toposort().map(node => Int(node))
+  var heights = List.filled(@seats.size, 0)
+  for category in reverse parents_first {
+    heights[category] = @children[category].map(child => heights[child] + 1).max() else 0
+  }
+
+  var groups = List<List<Int>>(), below = List<Set<Int>>()
+  for category in parents_first.sorted_by(category => heights[category]) {
+    heirs = Set.of(@descendants(category))
+    at = below.find_where(others => not others.has_any(heirs)) else groups.size
+    groups.grow_to(at + 1, [])
+    below.grow_to(at + 1, Set())
+    groups[at].push(category)
+    below[at].add_all(heirs)
+  }
+
+  @fields.clear()
+  for members in groups.sorted_by(members => -members.size) {
+    field = @add_field(u64(members.size).bit_width())
+    for category in members { @seat(category, field) }
+  }
+}
+
+// The addition mustn't close a cycle.
+pub fn Encoder.add(edit self, parents: [Int], children: [Int]) {
+  category = @seats.size
+  @push()
+
+  var moved = List<(Int, Seat)>()
+  for parent in Set.of(parents).keys().sorted() { @link(category, parent, edit moved) }
+  for child in Set.of(children).keys().sorted() { @link(child, category, edit moved) }
+  @place(category)
+  @place_moved(moved)
+}
+
+// The link mustn't close a cycle.
+pub fn Encoder.add_parent(edit self, child: Int, parent: Int) {
+  var moved = List<(Int, Seat)>()
+  if not @model.parents[child].has(parent) { @link(child, parent, edit moved) }
+  @place_moved(moved)
+}
+
+pub fn Encoder.expect_same_as(self, hierarchy: Hierarchy) {
+  expect hierarchy.word_count() == @word_count()
+  for category, parents in @model.parents {
+    expect hierarchy.parents(category) == parents
+    expect hierarchy.test_for(category) == @test_for(category)
+
+    var code = List<u64>()
+    for ancestor in @model.ancestors(category) {
+      held = @test_for(ancestor)
+      code.grow_to(held.word + 1, 0)
+      code[held.word] |= held.value
+    }
+
+    expect hierarchy.code(category) == code
+  }
+}
+
+fn Encoder.test_for(self, category: Int) -> Test {
+  seat = @seats[category] else panic("every category is seated between additions")
+  field = @fields[seat.field]
+  Test {
+    word: field.word,
+    mask: u64(field.capacity()) << field.low,
+    value: u64(seat.value) << field.low,
+  }
+}
+
+fn Encoder.push(edit self) {
+  @model.parents.push([])
+  @children.push([])
+  @seats.push(none)
+}
+
+fn Encoder.connect(edit self, child: Int, parent: Int) {
+  @model.parents[child].push(parent)
+  @children[parent].push(child)
+}
+
+// Where two categories in a field would meet, the one with fewer descendants loses its seat.
+fn Encoder.link(edit self, child: Int, parent: Int, edit moved: List<(Int, Seat)>) {
+  for word in 0..@word_count() {
+    for heir in @descendants(child) {
+      (ours, theirs) = (@ancestors_by_field(heir), @ancestors_by_field(parent))
+      for field in ours.keys().filter(field => @fields[field].word == word).sorted() {
+        (a, b) = (ours[field], theirs.get(field) else continue)
+        if a == b { continue }
+
+        loser = if @descendants(a).size <= @descendants(b).size { a } else { b }
+        moved.push((loser, @seats[loser].take() else panic("it was found by its seat")))
+      }
+    }
+  }
+
+  @connect(child, parent)
+}
+
+fn Encoder.place_moved(edit self, moved: [(Int, Seat)]) {
+  for (category, _) in moved { @place(category) }
+  for (_, former) in moved { @fields[former.field].released.push(former.value) }
+}
+
+// Takes the first of the roomiest fields that no descendant uses, or else adds one.
+fn Encoder.place(edit self, category: Int) {
+  taken = Set.of(@descendants(category).flat_map(heir => @ancestors_by_field(heir).keys()))
+  free = List.filled_by(@fields.size, field => field).filter(field => not taken.has(field))
+  best = free.min_by(field => (-@fields[field].room(), @fields[field].word, @fields[field].low))
+  if best is some(field) and @fields[field].room() > 0 {
+    @seat(category, field)
+  } else {
+    width = u64(free.sum(field => @fields[field].capacity())).bit_width() + 1
+    @seat(category, @add_field(width))
+  }
+}
+
+fn Encoder.seat(edit self, category: Int, field: Size) {
+  if @fields[field].released.is_empty() { @fields[field].issued += 1 }
+  value = @fields[field].released.pop() else @fields[field].issued
+  @seats[category] = Seat { field, value }
+}
+
+fn Encoder.add_field(edit self, width: Size) -> Size {
+  var used = List.filled(@word_count() + 1, 0)
+  for field in @fields { used[field.word] += field.width }
+  word = used.find_where(bits => bits + width <= 64) else panic("the last word is empty")
+  @fields.push(Field { word, low: used[word], width })
+  @fields.size - 1
+}
+
+fn Encoder.word_count(self) -> Size { @fields.map(field => field.word + 1).max() else 0 }
+
+fn Encoder.ancestors_by_field(self, category: Int) -> Map<Int, Int> {
+  var found = Map<Int, Int>()
+  for ancestor in @model.ancestors(category) {
+    if @seats[ancestor] is some(seat) { found[seat.field] = ancestor }
+  }
+
+  found
+}
+
+// Returns a category and all that descend from it, nearest first.
+fn Encoder.descendants(self, top: Int) -> List<Int> {
+  var found: List<Int> = [top], seen = Set<Int>(), next = 0
+  while next < found.size {
+    for child in @children[found[next]] {
+      if seen.add(child) { found.push(child) }
+    }
+
+    next += 1
+  }
+
+  found
+}
+
+fn Field.capacity(self) -> Int { (1 << @width) - 1 }
+
+fn Field.room(self) -> Int { @capacity() - @issued + @released.size }
