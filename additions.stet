@@ -11,6 +11,9 @@ pub data Changes { codes: List<Category> = [], tests: List<Category> = [] }
 
 pub data Added { category: Category, changes: Changes }
 
+// Memory that additions reuse. Nothing in it matters between calls.
+type Scratch { family: Search = Search.new(), spare: Search = Search.new() }
+
 // Adds a category below `parents` and above `children`. With no children and at most one parent,
 // nothing else changes.
 pub fn Hierarchy.add(edit self, parents: [Category], children: [Category] = []) -> Added
@@ -35,11 +38,14 @@ pub fn Hierarchy.add(edit self, parents: [Category], children: [Category] = []) 
   @tests.push(unplaced)
 
   var changes = Changes {}
-  for parent in links.without_repeats(parents) { @link(category, parent, edit changes) }
-  for child in links.without_repeats(children) { @link(child, category, edit changes) }
+  var distinct = List<Category>()
+  links.copy_distinct(parents, edit distinct)
+  for parent in distinct { @link_family([Id(category)], parent, edit changes) }
+  links.copy_distinct(children, edit distinct)
+  for child in distinct { @link(child, category, edit changes) }
 
   // The new category's value goes into the codes of all that are below it.
-  changes.codes.append(@place(category))
+  @place(category, edit changes.codes)
   @place_displaced(edit changes)
   changes.codes.retain(changed => changed != category)
   Added { category, changes }
@@ -94,7 +100,12 @@ fn Hierarchy.path_up(self, category: Category, ancestor: Category) -> List<Categ
 // Makes a new link, which mustn't close a cycle. It adds to `changes.tests` the categories that
 // lost their fields, for `place_displaced`.
 fn Hierarchy.link(edit self, child: Category, parent: Category, edit changes: Changes) {
-  heirs = @links.descendants(child)
+  @scratch.family.find_descendants(@links, child)
+  @link_family(copy @scratch.family.result(), parent, edit changes)
+}
+
+// Like `link`, given the child and then all of its descendants.
+fn Hierarchy.link_family(edit self, heirs: [Id], parent: Category, edit changes: Changes) {
   for word in 0..@word_count() {
     if @codes.word(parent, word) == 0 { continue }
 
@@ -109,7 +120,7 @@ fn Hierarchy.link(edit self, child: Category, parent: Category, edit changes: Ch
     }
   }
 
-  @links.connect(child, parent)
+  @links.connect(heirs[0], parent)
   for heir in heirs {
     if @codes.inherit(heir, parent) { changes.codes.push(heir) }
   }
@@ -118,32 +129,39 @@ fn Hierarchy.link(edit self, child: Category, parent: Category, edit changes: Ch
 // Two codes name different categories in a field. Takes the one that's in fewer codes out of them
 // all, and returns it.
 fn Hierarchy.displace_one(edit self, place: Place, a: Category, b: Category) -> Category {
-  displaced =
-    @links.smaller(@layout.member(place, @codes.row(a)), @layout.member(place, @codes.row(b)))
-  for heir in @links.descendants(displaced) { @codes.clear(heir, @tests[displaced]) }
+  displaced = @scratch.family.smaller(
+    edit @scratch.spare,
+    @links,
+    @layout.member(place, @codes.row(a)),
+    @layout.member(place, @codes.row(b)),
+  )
+  for heir in @scratch.family.result() { @codes.clear(heir, @tests[displaced]) }
   displaced
 }
 
 // Gives a field to each category in `changes.tests`, and completes and sorts the changes.
 fn Hierarchy.place_displaced(edit self, edit changes: Changes) {
   former_tests = changes.tests.map(category => @tests[category])
-  for category in changes.tests { changes.codes.append(@place(category)) }
+  for category in changes.tests { @place(category, edit changes.codes) }
 
   // The old values are released last. Otherwise a category could get its own back, and be reported
   // though it hadn't changed.
   for former in former_tests { @layout.release(former) }
 
   changes.tests.sort()
-  changes.codes = links.without_repeats(changes.codes)
+  links.sort_distinct(edit changes.codes)
 }
 
-// Puts a category that's in no code into those of all its descendants, and returns them. Its field
+// Puts a category that's in no code into those of all its descendants, and lists them. Its field
 // is 0 in all of those, so no other member of the field has a descendant in common with it.
-fn Hierarchy.place(edit self, category: Category) -> List<Category> {
-  heirs = @links.descendants(category)
+fn Hierarchy.place(edit self, category: Category, edit changed: List<Category>) {
+  @scratch.family.find_descendants(@links, category)
+  heirs = @scratch.family.result()
   field = @layout.find_room(@codes.union(heirs))
   @codes.widen(@word_count())
   @tests[category] = @layout.assign(field, category)
-  for heir in heirs { @codes.set(heir, @tests[category]) }
-  heirs
+  for heir in heirs {
+    @codes.set(heir, @tests[category])
+    changed.push(heir)
+  }
 }

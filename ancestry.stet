@@ -10,9 +10,10 @@ part additions
 
 import ./bits
 import ./codes { Codes }
-import ./layout { Layout, Place }
+import ./layout { Id, Layout, Place }
 import ./links { Links }
 import ./packing
+import ./search { Search }
 
 // Categories are numbered from 0. Asking about a number that isn't a category panics, as a bad
 // index does.
@@ -24,7 +25,13 @@ pub type Refusal = links.Refusal
 // Stands in for a category's test until it has been given a field. Callers never see it.
 const unplaced = Test { word: 0, mask: 0, value: 0 }
 
-pub type Hierarchy { links: Links, layout: Layout, tests: List<Test>, codes: Codes }
+pub type Hierarchy {
+  links: Links,
+  layout: Layout,
+  tests: List<Test>,
+  codes: Codes,
+  scratch: Scratch = Scratch {},
+}
 
 // Returns a hierarchy with no categories.
 pub fn Hierarchy.new() -> Hierarchy {
@@ -47,7 +54,7 @@ fn encode(take given: Links, parents_first: [Category]) -> Hierarchy {
 
   var rows = Codes.new(given.size(), fields.word_count())
   for category in parents_first {
-    for parent in given.parents[category] { _ = rows.inherit(category, parent) }
+    for parent in given.parents(category) { _ = rows.inherit(category, parent) }
     rows.set(category, tests[category])
   }
 
@@ -123,5 +130,5 @@ pub fn Hierarchy.nearest_common_ancestors(self, a: Category, b: Category) -> Lis
 pub fn Hierarchy.parents(self, category: Category) -> [Category] {
   require @has(category)
 
-  @links.parents[category]
+  @links.parents(category)
 }

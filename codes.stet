@@ -1,6 +1,6 @@
 // Every category's code, in one block of memory with a row for each.
 import ./bits { Test }
-import ./layout { Category }
+import ./layout { Category, Id }
 
 pub type Codes { words: List<u64>, count: Size, stride: Size }
 
@@ -46,7 +46,7 @@ pub fn Codes.inherit(edit self, heir: Category, source: Category) -> Bool {
 }
 
 // Returns a row that has each bit that any of these categories' codes has.
-pub fn Codes.union(self, categories: [Category]) -> List<u64> {
+pub fn Codes.union(self, categories: [Id]) -> List<u64> {
   var all = List.filled(@stride, u64(0))
   for category in categories {
     for at, word in @row(category) { all[at] |= word }

@@ -4,6 +4,9 @@ import ./bits { Bit, Test }
 // Categories are numbered from 0, in the order that they were given.
 pub type Category = Int
 
+// A category's number where many are stored.
+pub type Id = u32
+
 pub type Width = Int where 1 <= it <= 64
 
 // Names a field by its word and its highest bit.

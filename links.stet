@@ -1,6 +1,8 @@
 // The parent links, kept in both directions.
 import graph
-import ./layout { Category }
+import sorted/numbers
+import ./layout { Category, Id }
+import ./lists { Lists }
 
 // Why a hierarchy or an addition was refused. In a cycle, each category would be a child of the
 // next, and the last a child of the first.
@@ -15,29 +17,44 @@ pub Refusal is Shown {
   }
 }
 
-pub type Links {
-  pub readonly parents: List<List<Category>>,
-  pub readonly children: List<List<Category>>,
-}
+// Parents are stored as full numbers, since callers borrow them.
+pub type Links { upward: Lists<Category>, downward: Lists<Id> }
 
-pub fn Links.new() -> Links { Links { parents: [], children: [] } }
+pub fn Links.new() -> Links { Links { upward: Lists.new(), downward: Lists.new() } }
 
 // Takes each category's parents. It doesn't look for cycles, which `parents_first` does.
 pub fn Links.of(parents: [List<Category>]) -> Links fails Refusal {
-  var links = Links {
-    parents: List.filled(parents.size, List<Category>()),
-    children: List.filled(parents.size, List<Category>()),
-  }
-
+  var parent_counts = List.filled(parents.size, u32(0)), child_counts = copy parent_counts
+  var distinct = List<Category>(), all = List<Category>()
   for child, row in parents {
     check_known(row, parents.size)
-    for parent in without_repeats(row) { links.connect(child, parent) }
+    copy_distinct(row, edit distinct)
+    parent_counts[child] = u32(distinct.size)
+    for parent in distinct {
+      child_counts[parent] += 1
+      all.push(parent)
+    }
+  }
+
+  var links = Links {
+    upward: Lists.with_room(parent_counts, 0),
+    downward: Lists.with_room(child_counts, Id(0)),
+  }
+
+  var start = 0
+  for child, count in parent_counts {
+    for parent in all[start..start + count] { links.connect(child, parent) }
+    start += count
   }
 
   links
 }
 
-pub fn Links.size(self) -> Size { @parents.size }
+pub inline fn Links.size(self) -> Size { @upward.count() }
+
+pub inline fn Links.parents(self, category: Category) -> [Category] { @upward.get(category) }
+
+pub inline fn Links.children(self, category: Category) -> [Id] { @downward.get(category) }
 
 pub fn check_known(categories: [Category], count: Size) fails Refusal {
   for category in categories {
@@ -47,58 +64,34 @@ pub fn check_known(categories: [Category], count: Size) fails Refusal {
 
 // Adds a category with no links.
 pub fn Links.push(edit self) {
-  @parents.push([])
-  @children.push([])
+  @upward.add_list()
+  @downward.add_list()
 }
 
 // The two mustn't be linked already.
 pub fn Links.connect(edit self, child: Category, parent: Category) {
-  @parents[child].push(parent)
-  @children[parent].push(child)
+  @upward.push(child, parent)
+  @downward.push(parent, Id(child))
 }
 
 // Returns all the categories, with each one after its parents.
 pub fn Links.parents_first(self) -> List<Category> fails Refusal {
-  order = graph.Graph.of_lists(@parents).reverse_toposort() catch cycle {
-    fail :cycle(cycle.nodes.map(node => Int(node)))
-  }
+  upward = graph.Graph.filled_by(@size(), (edit edges, child) => edges.add_all(@parents(child)))
+  order = upward.reverse_toposort() catch cycle { fail :cycle(cycle.nodes.map(node => Int(node))) }
 
   order.map(node => Int(node))
 }
 
-// Returns a category and all that descend from it, once each, or the first `limit` of them.
-pub fn Links.descendants(self, top: Category, limit: Int = Int.max_value()) -> List<Category> {
-  var found: List<Category> = [top], seen = Set<Category>(), next = 0
-  while next < found.size {
-    for child in @children[found[next]] {
-      if found.size >= limit { return found }
-
-      // A category with one parent can't be reached twice.
-      if @parents[child].size == 1 or seen.add(child) { found.push(child) }
-    }
-
-    next += 1
-  }
-
-  found
+// Replaces `distinct` with these categories, in ascending order and once each.
+pub fn copy_distinct(categories: [Category], edit distinct: List<Category>) {
+  distinct.clear()
+  distinct.extend(categories)
+  sort_distinct(edit distinct)
 }
 
-// Returns whichever has fewer descendants, or `a` in a tie, without counting all of the other's.
-pub fn Links.smaller(self, a: Category, b: Category) -> Category {
-  var limit = 8
-  loop {
-    under_a = @descendants(a, limit).size
-    under_b = @descendants(b, limit).size
-    if min(under_a, under_b) < limit {
-      return if under_a <= under_b { a } else { b }
-    }
+pub fn sort_distinct(edit categories: List<Category>) {
+  if categories.size < 2 { return }
 
-    limit *= 4
-  }
-}
-
-pub fn without_repeats(categories: [Category]) -> List<Category> {
-  var distinct = categories.sorted()
-  distinct.dedup()
-  distinct
+  numbers.sort_ints(edit categories)
+  categories.dedup()
 }

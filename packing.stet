@@ -34,7 +34,7 @@ pub fn groups(links: Links, parents_first: [Category]) -> List<List<Category>> {
 fn lowest_first(links: Links, parents_first: [Category]) -> List<Category> {
   var heights = List.filled(links.size(), 0)
   for child in reverse parents_first {
-    for parent in links.parents[child] {
+    for parent in links.parents(child) {
       heights[parent] = max(heights[parent], heights[child] + 1)
     }
   }
@@ -64,15 +64,15 @@ fn LeafFinder.new(links: Links) -> LeafFinder {
   LeafFinder {
     leaves: List.filled(links.size(), List<Category>()),
     last_found_under: List.filled_by(links.size(), _ => none),
-    unvisited_parents: links.parents.map(parents => Int(parents.size)),
+    unvisited_parents: List.filled_by(links.size(), category => Int(links.parents(category).size)),
   }
 }
 
 // Fills in `leaves[category]`. Its children must have been visited first.
 fn LeafFinder.visit(edit self, links: Links, category: Category) {
   var found = List<Category>()
-  if links.children[category].is_empty() { found.push(category) }
-  for child in links.children[category] {
+  if links.children(category).is_empty() { found.push(category) }
+  for child in links.children(category) {
     for leaf in @leaves[child] {
       if @last_found_under[leaf] != category { found.push(leaf) }
       @last_found_under[leaf] = category

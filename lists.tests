@@ -1,0 +1,19 @@
+type Few = Int where 0 <= it < 5
+
+test "lists keep their items, in whatever order they grow" (room: [Few; 4], pushes: List<Few>) {
+  var lists = Lists.with_room(room.map(capacity => u32(capacity)), -1)
+  var model = List.filled(5, List<Int>())
+  lists.add_list()
+  for item, list in pushes {
+    lists.push(list, item)
+    model[list].push(item)
+  }
+
+  expect List.filled_by(lists.count(), list => copy lists.get(list)) == model
+}
+
+test "two lists that grow in turn leave few gaps" {
+  var lists = Lists.with_room([0, 0], 0)
+  for item in 0..10_000 { lists.push(item % 2, item) }
+  expect lists.items.size < 40_000
+}
