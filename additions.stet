@@ -35,7 +35,7 @@ pub fn Hierarchy.add(edit self, parents: [Category], children: [Category] = []) 
 
   @links.push()
   @codes.push()
-  @tests.push(unplaced)
+  @seats.push(unplaced)
 
   var changes = Changes {}
   var distinct = List<Category>()
@@ -79,7 +79,7 @@ pub fn Hierarchy.repack(edit self) -> Changes {
   var changes = Changes {}
   for category in 0..@size() {
     if @code(category) != before.code(category) { changes.codes.push(category) }
-    if @tests[category] != before.tests[category] { changes.tests.push(category) }
+    if @seats[category] != before.seats[category] { changes.tests.push(category) }
   }
 
   changes
@@ -109,11 +109,11 @@ fn Hierarchy.link_family(edit self, heirs: [Id], parent: Category, edit changes:
   for word in 0..@word_count() {
     if @codes.word(parent, word) == 0 { continue }
 
-    tops = @layout.tops(word)
+    tops = @layout.tops[word]
     for heir in heirs {
       var clashes = bits.clashing(@codes.word(heir, word), @codes.word(parent, word), tops)
       while clashes != 0 {
-        place = Place { word, top: clashes.trailing_zeros() }
+        place = Place { word, bit: clashes.trailing_zeros() }
         changes.tests.push(@displace_one(place, heir, parent))
         clashes &= clashes - 1
       }
@@ -132,21 +132,21 @@ fn Hierarchy.displace_one(edit self, place: Place, a: Category, b: Category) -> 
   displaced = @scratch.family.smaller(
     edit @scratch.spare,
     @links,
-    @layout.member(place, @codes.row(a)),
-    @layout.member(place, @codes.row(b)),
+    @layout.member(place, @codes.word(a, place.word)),
+    @layout.member(place, @codes.word(b, place.word)),
   )
-  for heir in @scratch.family.result() { @codes.clear(heir, @tests[displaced]) }
+  for heir in @scratch.family.result() { @codes.clear(heir, @seats[displaced]) }
   displaced
 }
 
 // Gives a field to each category in `changes.tests`, and completes and sorts the changes.
 fn Hierarchy.place_displaced(edit self, edit changes: Changes) {
-  former_tests = changes.tests.map(category => @tests[category])
+  former_seats = changes.tests.map(category => @seats[category])
   for category in changes.tests { @place(category, edit changes.codes) }
 
   // The old values are released last. Otherwise a category could get its own back, and be reported
   // though it hadn't changed.
-  for former in former_tests { @layout.release(former) }
+  for former in former_seats { @layout.release(former) }
 
   changes.tests.sort()
   links.sort_distinct(edit changes.codes)
@@ -159,9 +159,9 @@ fn Hierarchy.place(edit self, category: Category, edit changed: List<Category>) 
   heirs = @scratch.family.result()
   field = @layout.find_room(@codes.union(heirs))
   @codes.widen(@word_count())
-  @tests[category] = @layout.assign(field, category)
+  @seats[category] = @layout.assign(field, category)
   for heir in heirs {
-    @codes.set(heir, @tests[category])
+    @codes.set(heir, @seats[category])
     changed.push(heir)
   }
 }

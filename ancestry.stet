@@ -10,7 +10,7 @@ part additions
 
 import ./bits
 import ./codes { Codes }
-import ./layout { Id, Layout, Place }
+import ./layout { Id, Layout, Place, Seat }
 import ./links { Links }
 import ./packing
 import ./search { Search }
@@ -22,20 +22,20 @@ pub type Category = layout.Category
 pub type Test = bits.Test
 pub type Refusal = links.Refusal
 
-// Stands in for a category's test until it has been given a field. Callers never see it.
-const unplaced = Test { word: 0, mask: 0, value: 0 }
+// Stands in for a category's seat until it has been given a field. Callers never see it.
+const unplaced = Seat { word: 0, value: 0, low: 0, width: 1 }
 
 pub type Hierarchy {
   links: Links,
   layout: Layout,
-  tests: List<Test>,
+  seats: List<Seat>,
   codes: Codes,
   scratch: Scratch = Scratch {},
 }
 
 // Returns a hierarchy with no categories.
 pub fn Hierarchy.new() -> Hierarchy {
-  Hierarchy { links: Links.new(), layout: Layout.new(), tests: [], codes: Codes.new(0, 0) }
+  Hierarchy { links: Links.new(), layout: Layout.new(), seats: [], codes: Codes.new(0, 0) }
 }
 
 // Encodes a hierarchy in which `parents[c]` lists the parents of category c. A parent may come
@@ -46,23 +46,23 @@ pub fn Hierarchy.of(parents: [List<Category>]) -> Hierarchy fails Refusal {
 }
 
 fn encode(take given: Links, parents_first: [Category]) -> Hierarchy {
-  var fields = Layout.new(), tests = List.filled(given.size(), unplaced)
+  var fields = Layout.new(), seats = List.filled(given.size(), unplaced)
   for members in packing.groups(given, parents_first) {
     place = fields.add_field(u64(members.size).bit_width())
-    for category in members { tests[category] = fields.assign(place, category) }
+    for category in members { seats[category] = fields.assign(place, category) }
   }
 
   var rows = Codes.new(given.size(), fields.word_count())
   for category in parents_first {
     for parent in given.parents(category) { _ = rows.inherit(category, parent) }
-    rows.set(category, tests[category])
+    rows.set(category, seats[category])
   }
 
-  Hierarchy { links: given, layout: fields, tests, codes: rows }
+  Hierarchy { links: given, layout: fields, seats, codes: rows }
 }
 
 // Returns the number of categories.
-pub inline fn Hierarchy.size(self) -> Size { @tests.size }
+pub inline fn Hierarchy.size(self) -> Size { @seats.size }
 
 pub inline fn Hierarchy.has(self, category: Category) -> Bool { 0 <= category < @size() }
 
@@ -74,21 +74,20 @@ pub inline fn Hierarchy.is_a(self, category: Category, ancestor: Category) -> Bo
   require @has(category), @has(ancestor)
   claim result == @passes_test(category, ancestor)
 
-  wanted = @tests[ancestor]
-  (@codes.word(category, wanted.word) & wanted.mask) == wanted.value
+  wanted = @seats[ancestor]
+  wanted.is_held_by(@codes.word(category, wanted.word))
 }
 
 // What `is_a` returns, in a form that can't panic, for claims to use.
 spec fn Hierarchy.passes_test(self, category: Category, ancestor: Category) -> Bool {
-  @tests.get(ancestor) is some(wanted)
-    and (@codes.stored(category, wanted.word) & wanted.mask) == wanted.value
+  @seats.get(ancestor) is some(wanted) and wanted.is_held_by(@codes.stored(category, wanted.word))
 }
 
 // Returns the test that the codes of `ancestor` and its descendants pass, and no others do.
 pub fn Hierarchy.test_for(self, ancestor: Category) -> Test {
   require @has(ancestor)
 
-  @tests[ancestor]
+  @seats[ancestor].as_test()
 }
 
 // Returns a category's code. It ends at its last word that isn't 0, so it doesn't depend on how
@@ -110,12 +109,12 @@ pub fn Hierarchy.nearest_common_ancestors(self, a: Category, b: Category) -> Lis
   // out its own ancestors, which are in the fields that its code occupies.
   var nearest = List<Category>()
   for word in 0..@word_count() {
-    tops = @layout.tops(word)
+    tops = @layout.tops[word]
     var candidates = bits.agreeing(@codes.word(a, word), @codes.word(b, word), tops)
     for found in nearest { candidates &= ~bits.occupied(@codes.word(found, word), tops) }
 
     while candidates != 0 {
-      found = @layout.member(Place { word, top: candidates.trailing_zeros() }, @codes.row(a))
+      found = @layout.member(Place { word, bit: candidates.trailing_zeros() }, @codes.word(a, word))
       nearest.retain(earlier => not @is_a(found, earlier))
       nearest.push(found)
       candidates &= ~bits.occupied(@codes.word(found, word), tops)

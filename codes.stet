@@ -1,8 +1,10 @@
 // Every category's code, in one block of memory with a row for each.
-import ./bits { Test }
-import ./layout { Category, Id }
+import ./layout { Category, Id, Seat }
 
-pub type Codes { words: List<u64>, count: Size, stride: Size }
+// Even with a field for each of 2^32 categories, a row would be shorter than this.
+type Stride = Int where 0 <= it < 1 << 31
+
+pub type Codes { words: List<u64>, count: Size, stride: Stride }
 
 // Returns `count` rows of zeros.
 pub fn Codes.new(count: Size, word_count: Size) -> Codes {
@@ -24,13 +26,13 @@ pub spec fn Codes.stored(self, category: Category, word: Int) -> u64 {
 }
 
 // Makes a category pass a test. That field of its code has to be 0.
-pub fn Codes.set(edit self, category: Category, wanted: Test) {
-  @word(category, wanted.word) |= wanted.value
+pub fn Codes.set(edit self, category: Category, wanted: Seat) {
+  @word(category, wanted.word) |= wanted.as_test().value
 }
 
 // Sets a test's field to 0 in a category's code.
-pub fn Codes.clear(edit self, category: Category, former: Test) {
-  @word(category, former.word) &= ~former.mask
+pub fn Codes.clear(edit self, category: Category, former: Seat) {
+  @word(category, former.word) &= ~former.mask()
 }
 
 // Gives a category all of another's ancestors, and returns whether any of them was new. No field

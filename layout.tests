@@ -1,16 +1,16 @@
 test "a field goes in the first word that has room for all of it" {
   var layout = Layout.new()
-  expect layout.add_field(60) == Place { word: 0, top: 59 }
-  expect layout.add_field(5) == Place { word: 1, top: 4 }
-  expect layout.add_field(4) == Place { word: 0, top: 63 }
-  expect layout.add_field(64) == Place { word: 2, top: 63 }
+  expect layout.add_field(60) == Place { word: 0, bit: 59 }
+  expect layout.add_field(5) == Place { word: 1, bit: 4 }
+  expect layout.add_field(4) == Place { word: 0, bit: 63 }
+  expect layout.add_field(63) == Place { word: 2, bit: 62 }
   expect layout.word_count() == 3
 }
 
 test "fields never overlap" (widths: List<Width>) {
   var layout = Layout.new(), tests = List<Test>()
   for width in widths {
-    added = layout.assign(layout.add_field(width), tests.size)
+    added = layout.assign(layout.add_field(width), tests.size).as_test()
     expect added.mask.count_ones() == width
     expect tests.all(other => other.word != added.word or (other.mask & added.mask) == 0)
     tests.push(added)
@@ -22,8 +22,8 @@ test "a field of two bits tells three categories apart" {
   _ = layout.add_field(3)
   place = layout.add_field(2)
   for (category, value) in [(70, u64(0b01_000)), (80, 0b10_000), (90, 0b11_000)] {
-    expect layout.assign(place, category) == Test { word: 0, mask: 0b11_000, value }
-    expect layout.member(place, [value | 0b111]) == category
+    expect layout.assign(place, category).as_test() == Test { word: 0, mask: 0b11_000, value }
+    expect layout.member(place, value | 0b111) == category
   }
 }
 
@@ -31,11 +31,20 @@ test "a value that's released is assigned again" {
   var layout = Layout.new()
   _ = layout.add_field(1)
   place = layout.add_field(2)
-  tests = [0, 1, 2].map(category => layout.assign(place, category))
-  layout.release(tests[1])
+  seats = [0, 1, 2].map(category => layout.assign(place, category))
+  layout.release(seats[1])
   expect layout.find_room([1]) == place
-  expect layout.assign(place, 9) == tests[1]
-  expect tests.map(each => layout.member(place, [each.value])) == [0, 9, 2]
+  expect layout.assign(place, 9) == seats[1]
+  expect seats.map(seat => layout.member(place, seat.as_test().value)) == [0, 9, 2]
+}
+
+test "the last value to be released is the first to be assigned" {
+  var layout = Layout.new()
+  place = layout.add_field(3)
+  seats = [0, 1, 2].map(category => layout.assign(place, category))
+  for at in [1, 0, 2] { layout.release(seats[at]) }
+  expect [7, 8, 9, 10].map(category => layout.assign(place, category).value) == [3, 1, 2, 4]
+  expect [u64(1), 2, 3, 4].map(value => layout.member(place, value)) == [8, 9, 7, 10]
 }
 
 test "room is found in the roomiest field that isn't taken" {
@@ -44,13 +53,13 @@ test "room is found in the roomiest field that isn't taken" {
   wide = layout.add_field(4)
   expect layout.find_room([0]) == wide
   expect layout.find_room([0b0010_00]) == narrow
-  expect layout.find_room([0b0010_01]) == Place { word: 0, top: 6 }
+  expect layout.find_room([0b0010_01]) == Place { word: 0, bit: 6 }
 }
 
 test "categories that could all share a field get ever wider ones" {
   var layout = Layout.new(), widths = List<Int>()
   for category in 0..5000 {
-    widths.push(layout.assign(layout.find_room([0]), category).mask.count_ones())
+    widths.push(layout.assign(layout.find_room([0]), category).width)
   }
 
   widths.dedup()
