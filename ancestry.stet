@@ -6,7 +6,7 @@
 
 pub module
 
-part additions
+part additions, nearest
 
 import ./bits
 import ./codes { Codes }
@@ -98,31 +98,6 @@ pub fn Hierarchy.code(self, category: Category) -> [u64] {
   row = @codes.row(category)
   last = row.find_last_where(word => word != 0) else panic("a code holds its category's own value")
   row[..=last]
-}
-
-// Returns, in ascending order, the common ancestors that have no other common ancestor below them.
-// There may be none or several. If `a` is a kind of `b`, the answer is just `b`.
-pub fn Hierarchy.nearest_common_ancestors(self, a: Category, b: Category) -> List<Category> {
-  require @has(a), @has(b)
-
-  // The common ancestors are in the fields where the two codes agree. Each one that's found rules
-  // out its own ancestors, which are in the fields that its code occupies.
-  var nearest = List<Category>()
-  for word in 0..@word_count() {
-    tops = @layout.tops[word]
-    var candidates = bits.agreeing(@codes.word(a, word), @codes.word(b, word), tops)
-    for found in nearest { candidates &= ~bits.occupied(@codes.word(found, word), tops) }
-
-    while candidates != 0 {
-      found = @layout.member(Place { word, bit: candidates.trailing_zeros() }, @codes.word(a, word))
-      nearest.retain(earlier => not @is_a(found, earlier))
-      nearest.push(found)
-      candidates &= ~bits.occupied(@codes.word(found, word), tops)
-    }
-  }
-
-  nearest.sort()
-  nearest
 }
 
 // Returns the parents that a category was given, once each.

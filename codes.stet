@@ -1,5 +1,5 @@
 // Every category's code, in one block of memory with a row for each.
-import ./layout { Category, Id, Seat }
+import ./layout { Category, Id, Seat, padding }
 
 // Even with a field for each of 2^32 categories, a row would be shorter than this.
 type Stride = Int where 0 <= it < 1 << 31
@@ -8,12 +8,17 @@ pub type Codes { words: List<u64>, count: Size, stride: Stride }
 
 // Returns `count` rows of zeros.
 pub fn Codes.new(count: Size, word_count: Size) -> Codes {
-  Codes { words: List.filled(count * word_count, u64(0)), count, stride: word_count }
+  Codes { words: List.filled(count * word_count + padding, u64(0)), count, stride: word_count }
 }
 
 // Returns a code with the zeros that pad its row.
 pub inline fn Codes.row(self, category: Category) -> [u64] {
   @words[category * @stride..(category + 1) * @stride]
+}
+
+// Returns `count` words from the start of a code. Up to `padding` of them may be past its row.
+pub inline fn Codes.words_from(self, category: Category, count: Size) -> [u64] {
+  @words[category * @stride..category * @stride + count]
 }
 
 pub inline fn Codes.word(self, category: Category, word: Size) -> edit u64 {

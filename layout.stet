@@ -10,6 +10,9 @@ pub type Id = u32
 // Values fit in 32 bits, so no field needs a whole word.
 pub type Width = Int where 1 <= it < 64
 
+// Vector code may read this many words past the last.
+pub const padding = 7
+
 // Names a field by its word and any of its bits.
 pub data Place { word: Size, bit: Bit }
 
@@ -27,7 +30,8 @@ type Field { low: Bit, width: Width, room: u64, members: List<Id> = [], last_rel
 // none has more than `most_room`.
 type Word { fields: List<Field> = [], open: u64 = 0, most_room: u64 = 0 }
 
-// Each of `tops` has the highest bit of every field in that word.
+// Each of `tops` has the highest bit of every field in that word, and is followed by `padding`
+// zeros.
 pub type Layout { words: List<Word>, pub readonly tops: List<u64> }
 
 pub inline fn Seat.mask(self) -> u64 { bits.field_mask(@low, Int(@low) + @width - 1) }
@@ -41,14 +45,14 @@ pub inline fn Seat.as_test(self) -> Test {
   Test { word: @word, mask: @mask(), value: u64(@value) << @low }
 }
 
-pub fn Layout.new() -> Layout { Layout { words: [], tops: [] } }
+pub fn Layout.new() -> Layout { Layout { words: [], tops: List.filled(padding, u64(0)) } }
 
 pub inline fn Layout.word_count(self) -> Size { @words.size }
 
 // Adds a field to the first word that has room. A field never spans two words, and never moves or
 // grows, so this leaves every code and test as it was.
 pub fn Layout.add_field(edit self, width: Width) -> Place {
-  index = @tops.find_where(tops => tops.leading_zeros() >= width) else @words.size
+  index = @tops[..@words.size].find_where(tops => tops.leading_zeros() >= width) else @words.size
   if index == @words.size {
     @words.push(Word {})
     @tops.push(0)
@@ -126,7 +130,7 @@ pub fn Layout.find_room(edit self, taken: [u64]) -> Place {
 // Returns how many values there are in the fields that are 0 in `taken`.
 fn Layout.free_capacity(self, taken: [u64]) -> u64 {
   var total = u64(0)
-  for word, tops in @tops {
+  for word, tops in @tops[..@words.size] {
     var free = tops & ~bits.occupied(taken[word], tops)
     while free != 0 {
       total += capacity(@field(Place { word, bit: free.trailing_zeros() }).width)

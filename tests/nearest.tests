@@ -32,3 +32,28 @@ test "nearest common ancestors agree with the parent links" (count: Count, seed:
     }
   }
 }
+
+test "nearest common ancestors agree with the parent links at every width of code" {
+  // The chain sets the width, and a tangle hangs from points along it.
+  words = each(1, 4, 5, 8, 9, 16, 17, 24, 25, 32, 33)
+  depth = 64 * words - 40
+  var model = Model { parents: shapes.chain(depth) }
+  for row in shapes.tangle(12, words) {
+    model.parents.push(row.map(parent => parent + depth) + [model.parents.size * 37 % depth])
+  }
+
+  hierarchy = Hierarchy.of(model.parents)
+  expect hierarchy.word_count() == words
+  for a in depth - 1..hierarchy.size() {
+    for b in [0, depth / 2, depth + 3, hierarchy.size() - 1] {
+      expect hierarchy.nearest_common_ancestors(a, b) == model.nearest_common_ancestors(a, b)
+    }
+  }
+}
+
+test "there may be any number of nearest common ancestors" {
+  roots = List.filled_by(each(0..40), root => root)
+  var hierarchy = Hierarchy.of(List.filled(roots.size, List<Int>()))
+  (a, b) = (hierarchy.add(roots).category, hierarchy.add(roots).category)
+  expect hierarchy.nearest_common_ancestors(a, b) == roots
+}
