@@ -113,7 +113,7 @@ fn Hierarchy.link_family(edit self, heirs: [Id], parent: Category, edit changes:
     for heir in heirs {
       var clashes = bits.clashing(@codes.word(heir, word), @codes.word(parent, word), tops)
       while clashes != 0 {
-        place = Place { word, bit: clashes.trailing_zeros() }
+        place = Place { word, top: clashes.trailing_zeros() }
         changes.tests.push(@displace_one(place, heir, parent))
         clashes &= clashes - 1
       }

@@ -1,5 +1,6 @@
 // Where the fields lie in a code's words, and which category each of their values stands for.
 import ./bits { Bit, Test }
+import ./lists { Lists }
 
 // Categories are numbered from 0, in the order that they were given.
 pub type Category = Int
@@ -13,8 +14,8 @@ pub type Width = Int where 1 <= it < 64
 // Vector code may read this many words past the last.
 pub const padding = 7
 
-// Names a field by its word and any of its bits.
-pub data Place { word: Size, bit: Bit }
+// Names a field by its word and its highest bit.
+pub data Place { word: Size, top: Bit }
 
 type StoredBit = u8 where it < 64
 type StoredWidth = u8 where 1 <= it < 64
@@ -22,19 +23,28 @@ type StoredWidth = u8 where 1 <= it < 64
 // One value of one field. It says what a `Test` does, in half the memory.
 pub data Seat { word: u32, value: u32, low: StoredBit, width: StoredWidth }
 
-// The value v stands for `members[v - 1]`, and 0 for no category. Released values form a stack:
-// `last_released` is its top, or 0, and each one's entry in `members` is the next value down.
-type Field { low: Bit, width: Width, room: u64, members: List<Id> = [], last_released: u32 = 0 }
+// Released values form a stack: `last_released` is its top, or 0, and each one's entry among the
+// field's members is the next value down.
+type Field { room: u64 = 0, last_released: u32 = 0 }
 
-// The fields are in order from bit 0. `open` has the highest bit of each one that has room, and
-// none has more than `most_room`.
-type Word { fields: List<Field> = [], open: u64 = 0, most_room: u64 = 0 }
+// `open` has the top bit of each field that has room, and none has more than `most_room`.
+type Word { open: u64 = 0, most_room: u64 = 0 }
 
-// Each of `tops` has the highest bit of every field in that word, and is followed by `padding`
-// zeros.
-pub type Layout { words: List<Word>, pub readonly tops: List<u64> }
+pub type Layout {
+  // The highest bit of every field in each word, and then `padding` zeros.
+  pub readonly tops: List<u64>,
+  words: List<Word>,
+  // These two have an entry for every bit, and use the one at a field's top. The value v stands for
+  // the member at v - 1, and 0 for no category.
+  fields: List<Field>,
+  members: Lists<Id>,
+}
 
-pub inline fn Seat.mask(self) -> u64 { bits.field_mask(@low, Int(@low) + @width - 1) }
+inline fn Place.index(self) -> Size { @word * 64 + @top }
+
+inline fn Seat.place(self) -> Place { Place { word: @word, top: Int(@low) + @width - 1 } }
+
+pub inline fn Seat.mask(self) -> u64 { bits.field_mask(@low, @place().top) }
 
 // Whether the word of a code that has this seat's field holds its value.
 pub inline fn Seat.is_held_by(self, word: u64) -> Bool {
@@ -45,7 +55,9 @@ pub inline fn Seat.as_test(self) -> Test {
   Test { word: @word, mask: @mask(), value: u64(@value) << @low }
 }
 
-pub fn Layout.new() -> Layout { Layout { words: [], tops: List.filled(padding, u64(0)) } }
+pub fn Layout.new() -> Layout {
+  Layout { tops: List.filled(padding, u64(0)), words: [], fields: [], members: Lists.new() }
+}
 
 pub inline fn Layout.word_count(self) -> Size { @words.size }
 
@@ -56,70 +68,67 @@ pub fn Layout.add_field(edit self, width: Width) -> Place {
   if index == @words.size {
     @words.push(Word {})
     @tops.push(0)
+    @fields.grow_by(64, Field {})
+    @members.add_lists(64)
   }
 
-  low = @tops[index].bit_width()
-  top = low + width - 1
-  @tops[index] |= u64(1) << top
-
-  edit word = @words[index]
-  word.fields.push(Field { low, width, room: capacity(width) })
-  word.open |= u64(1) << top
-  word.most_room = max(word.most_room, capacity(width))
-  Place { word: index, bit: top }
+  place = Place { word: index, top: @tops[index].bit_width() + width - 1 }
+  @tops[index] |= u64(1) << place.top
+  @add_room(place, capacity(width))
+  place
 }
 
 // Gives a category one of a field's unused values.
 pub fn Layout.assign(edit self, place: Place, category: Category) -> Seat {
-  require @field(place).room > 0
+  require @fields[place.index()].room > 0
 
-  position = @position(place)
-  edit word = @words[place.word]
-  edit field = word.fields[position]
+  edit field = @fields[place.index()]
   var value = field.last_released
   if value == 0 {
-    field.members.push(Id(category))
-    value = u32(field.members.size)
+    @members.push(place.index(), Id(category))
+    value = @members.size_of(place.index())
   } else {
-    field.last_released = replace(edit field.members[value - 1], Id(category))
+    field.last_released = replace(edit @members.get(place.index())[value - 1], Id(category))
   }
 
   field.room -= 1
-  seat = Seat { word: u32(place.word), value, low: u8(field.low), width: u8(field.width) }
-  if field.room == 0 { word.open &= ~seat.mask() }
-  seat
+  if field.room == 0 { @words[place.word].open &= ~(u64(1) << place.top) }
+  Seat { word: u32(place.word), value, low: u8(@low(place)), width: u8(@width(place)) }
 }
 
 // Lets a value be assigned again. No code may still hold it.
 pub fn Layout.release(edit self, former: Seat) {
-  position = @position(Place { word: former.word, bit: former.low })
-  edit word = @words[former.word]
-  edit field = word.fields[position]
-  field.members[former.value - 1] = replace(edit field.last_released, former.value)
-  field.room += 1
-  word.most_room = max(word.most_room, field.room)
-  word.open |= @tops[former.word] & former.mask()
+  index = former.place().index()
+  @members.get(index)[former.value - 1] = replace(edit @fields[index].last_released, former.value)
+  @add_room(former.place(), 1)
+}
+
+fn Layout.add_room(edit self, place: Place, more: u64) {
+  @fields[place.index()].room += more
+
+  edit word = @words[place.word]
+  word.open |= u64(1) << place.top
+  word.most_room = max(word.most_room, @fields[place.index()].room)
 }
 
 // Returns a field that has an unused value and is 0 in `taken`, adding one if there's none.
 pub fn Layout.find_room(edit self, taken: [u64]) -> Place {
   // Choosing the roomiest field saves the narrow ones for categories that have no other choice.
-  var best = Place { word: 0, bit: 0 }, most_room = u64(0)
-  for index in 0..@words.size {
-    if @words[index].most_room <= most_room { continue }
+  var best = Place { word: 0, top: 0 }, most_room = u64(0)
+  for index, edit word in @words {
+    if word.most_room <= most_room { continue }
 
     occupied = bits.occupied(taken[index], @tops[index])
-    var open = @words[index].open, most_in_word = u64(0)
+    var open = word.open
+    word.most_room = 0
     while open != 0 {
-      place = Place { word: index, bit: open.trailing_zeros() }
-      room = @field(place).room
-      usable = if (occupied >> place.bit) & 1 == 0 { room } else { 0 }
+      place = Place { word: index, top: open.trailing_zeros() }
+      room = @fields[place.index()].room
+      usable = if (occupied >> place.top) & 1 == 0 { room } else { 0 }
       if usable > most_room { (best, most_room) = (place, usable) }
-      most_in_word = max(most_in_word, room)
+      word.most_room = max(word.most_room, room)
       open &= open - 1
     }
-
-    @words[index].most_room = most_in_word
   }
 
   // A new field holds at least twice as many as the full ones that would have done. So a hierarchy
@@ -133,7 +142,7 @@ fn Layout.free_capacity(self, taken: [u64]) -> u64 {
   for word, tops in @tops[..@words.size] {
     var free = tops & ~bits.occupied(taken[word], tops)
     while free != 0 {
-      total += capacity(@field(Place { word, bit: free.trailing_zeros() }).width)
+      total += capacity(@width(Place { word, top: free.trailing_zeros() }))
       free &= free - 1
     }
   }
@@ -143,17 +152,15 @@ fn Layout.free_capacity(self, taken: [u64]) -> u64 {
 
 // Returns the category that one word of a code names in a field, which mustn't be 0 there.
 pub inline fn Layout.member(self, place: Place, word: u64) -> Id {
-  field = @field(place)
-  field.members[((word >> field.low) & capacity(field.width)) - 1]
+  value = (word & (u64.max_value() >> (63 - place.top))) >> @low(place)
+  @members.item(place.index(), Int(value) - 1)
 }
 
-inline fn Layout.field(self, place: Place) -> read Field {
-  @words[place.word].fields[@position(place)]
+// A field starts just above the top of the one before it.
+inline fn Layout.low(self, place: Place) -> Bit {
+  (@tops[place.word] & ((u64(1) << place.top) - 1)).bit_width()
 }
 
-// Returns how many fields come before this one in its word.
-inline fn Layout.position(self, place: Place) -> Size {
-  (@tops[place.word] & ((u64(1) << place.bit) - 1)).count_ones()
-}
+inline fn Layout.width(self, place: Place) -> Width { place.top + 1 - @low(place) }
 
 inline fn capacity(width: Width) -> u64 { (u64(1) << width) - 1 }

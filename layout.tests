@@ -1,9 +1,9 @@
 test "a field goes in the first word that has room for all of it" {
   var layout = Layout.new()
-  expect layout.add_field(60) == Place { word: 0, bit: 59 }
-  expect layout.add_field(5) == Place { word: 1, bit: 4 }
-  expect layout.add_field(4) == Place { word: 0, bit: 63 }
-  expect layout.add_field(63) == Place { word: 2, bit: 62 }
+  expect layout.add_field(60) == Place { word: 0, top: 59 }
+  expect layout.add_field(5) == Place { word: 1, top: 4 }
+  expect layout.add_field(4) == Place { word: 0, top: 63 }
+  expect layout.add_field(63) == Place { word: 2, top: 62 }
   expect layout.word_count() == 3
 }
 
@@ -53,7 +53,7 @@ test "room is found in the roomiest field that isn't taken" {
   wide = layout.add_field(4)
   expect layout.find_room([0]) == wide
   expect layout.find_room([0b0010_00]) == narrow
-  expect layout.find_room([0b0010_01]) == Place { word: 0, bit: 6 }
+  expect layout.find_room([0b0010_01]) == Place { word: 0, top: 6 }
 }
 
 test "categories that could all share a field get ever wider ones" {

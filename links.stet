@@ -64,8 +64,8 @@ pub fn check_known(categories: [Category], count: Size) fails Refusal {
 
 // Adds a category with no links.
 pub fn Links.push(edit self) {
-  @upward.add_list()
-  @downward.add_list()
+  @upward.add_lists(1)
+  @downward.add_lists(1)
 }
 
 // The two mustn't be linked already.

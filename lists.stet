@@ -27,9 +27,15 @@ pub inline fn Lists.get(self, list: Int) -> edit [T] {
   @items[span.start..Int(span.start) + span.size]
 }
 
-// Adds an empty list.
-pub fn Lists.add_list(edit self) {
-  @spans.push(Span { start: u32(@items.size), size: 0, capacity: 0 })
+pub inline fn Lists.item(self, list: Int, at: Int) -> T {
+  require 0 <= at < @size_of(list)
+
+  @items[@spans[list].start + at]
+}
+
+// Adds this many empty lists.
+pub fn Lists.add_lists(edit self, count: Size) {
+  @spans.grow_by(count, Span { start: 0, size: 0, capacity: 0 })
 }
 
 pub inline fn Lists.push(edit self, list: Int, item: T) {
@@ -44,6 +50,7 @@ pub inline fn Lists.push(edit self, list: Int, item: T) {
 // gaps that it leaves behind add up to less than its capacity.
 fn Lists.make_room(edit self, list: Int, filler: T) {
   edit span = @spans[list]
+  if span.capacity == 0 { span.start = u32(@items.size) }
   if span.start + span.capacity == @items.size {
     @items.push(filler)
     span.capacity += 1
@@ -51,7 +58,7 @@ fn Lists.make_room(edit self, list: Int, filler: T) {
   }
 
   start = u32(@items.size)
-  span.capacity = max(2 * span.size, 1)
+  span.capacity = 2 * span.size
   @items.grow_by(span.capacity, filler)
   @items.copy_items(span.start, start, span.size)
   span.start = start

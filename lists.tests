@@ -3,7 +3,7 @@ type Few = Int where 0 <= it < 5
 test "lists keep their items, in whatever order they grow" (room: [Few; 4], pushes: List<Few>) {
   var lists = Lists.with_room(room.map(capacity => u32(capacity)), -1)
   var model = List.filled(5, List<Int>())
-  lists.add_list()
+  lists.add_lists(1)
   for item, list in pushes {
     lists.push(list, item)
     model[list].push(item)

@@ -52,7 +52,7 @@ simd fn Hierarchy.nearest_in_vectors<n>(self, a: Category, b: Category) -> List<
     if count == max_picks { return @nearest_by_words(a, b) }
 
     word = nonzero.trailing_zeros()
-    place = Place { word, bit: common[word].trailing_zeros() }
+    place = Place { word, top: common[word].trailing_zeros() }
     found = @layout.member(place, code_a[word])
     code = @codes.words_from(found, n)
     for k in 0..n {
@@ -62,7 +62,7 @@ simd fn Hierarchy.nearest_in_vectors<n>(self, a: Category, b: Category) -> List<
     }
 
     picks[count] = found
-    places[count] = u32(word * 64 + place.bit)
+    places[count] = u32(word * 64 + place.top)
     count += 1
   }
 
@@ -99,7 +99,7 @@ fn Hierarchy.nearest_by_words(self, a: Category, b: Category) -> List<Category> 
 
     for found in nearest { candidates &= ~bits.occupied(@codes.word(found, word), tops) }
     while candidates != 0 {
-      found = @layout.member(Place { word, bit: candidates.trailing_zeros() }, @codes.word(a, word))
+      found = @layout.member(Place { word, top: candidates.trailing_zeros() }, @codes.word(a, word))
       nearest.retain(earlier => not @is_a(found, earlier))
       nearest.push(found)
       candidates &= ~bits.occupied(@codes.word(found, word), tops)
