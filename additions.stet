@@ -11,8 +11,18 @@ pub data Changes { codes: List<Category> = [], tests: List<Category> = [] }
 
 pub data Added { category: Category, changes: Changes }
 
-// Memory that additions reuse. Nothing in it matters between calls.
-type Scratch { family: Search = Search.new(), spare: Search = Search.new() }
+// A category that has lost its field, and where its descendants are in `Scratch.heirs`.
+data Displaced { category: Id, former: Seat, start: Size, end: Size }
+
+// Memory that additions reuse. No answer depends on what it holds between calls.
+type Scratch {
+  search: Search = Search.new(),
+  spare: Search = Search.new(),
+  displaced: List<Displaced> = [],
+  heirs: List<Id> = [],
+  parents: List<Category> = [],
+  taken: List<u64> = [],
+}
 
 // Adds a category below `parents` and above `children`. With no children and at most one parent,
 // nothing else changes.
@@ -33,22 +43,64 @@ pub fn Hierarchy.add(edit self, parents: [Category], children: [Category] = []) 
     }
   }
 
+  for parent in parents { @codes.prefetch(parent) }
   @links.push()
   @codes.push()
   @seats.push(unplaced)
 
-  var changes = Changes {}
-  var distinct = List<Category>()
-  links.copy_distinct(parents, edit distinct)
-  for parent in distinct { @link_family([Id(category)], parent, edit changes) }
-  links.copy_distinct(children, edit distinct)
-  for child in distinct { @link(child, category, edit changes) }
+  links.copy_distinct(parents, edit @scratch.parents)
+  for at in 0..@scratch.parents.size {
+    // A code that's still empty clashes with nothing.
+    if at > 0 { @separate([Id(category)], @scratch.parents[at]) }
+    @links.connect(category, @scratch.parents[at])
+    _ = @codes.inherit(category, @scratch.parents[at])
+  }
 
-  // The new category's value goes into the codes of all that are below it.
-  @place(category, edit changes.codes)
-  @place_displaced(edit changes)
-  changes.codes.retain(changed => changed != category)
+  changes = if children.is_empty() {
+    @finish_leaf(category)
+  } else {
+    @finish_above(category, children)
+  }
+
   Added { category, changes }
+}
+
+// Places a new category that has no children, and those that it displaced.
+fn Hierarchy.finish_leaf(edit self, leaf: Category) -> Changes {
+  @seat(leaf, @layout.find_room(@codes.row(leaf)))
+  @codes.set(leaf, @seats[leaf])
+  if @scratch.displaced.is_empty() { return Changes {} }
+
+  // Each of them has gained only the leaf since its descendants were found, so there's no need to
+  // search again.
+  var codes = List<Category>()
+  codes.reserve(@scratch.heirs.size)
+  for at in 0..@scratch.displaced.size {
+    Displaced { category, start, end, .. } = @scratch.displaced[at]
+    @scratch.taken.clear()
+    @scratch.taken.extend(@codes.row(leaf))
+    @codes.add_to_union(@scratch.heirs[start..end], edit @scratch.taken)
+    @seat(category, @layout.find_room(@scratch.taken))
+    @codes.set(leaf, @seats[category])
+    for heir in @scratch.heirs[start..end] {
+      @codes.set(heir, @seats[category])
+      if heir != leaf { codes.push(heir) }
+    }
+  }
+
+  @report(codes)
+}
+
+// Links a new category to its children, and places it and all that were displaced.
+fn Hierarchy.finish_above(edit self, category: Category, children: [Category]) -> Changes {
+  var codes = List<Category>(), distinct = List<Category>()
+  links.copy_distinct(children, edit distinct)
+  for child in distinct { @link(child, category, edit codes) }
+
+  @place(category, edit codes)
+  @place_displaced(edit codes)
+  codes.retain(changed => changed != category)
+  @report(codes)
 }
 
 // Gives an existing category another parent. If it already descends from that one, no code changes.
@@ -59,15 +111,15 @@ pub fn Hierarchy.add_parent(edit self, child: Category, parent: Category) -> Cha
   links.check_known([child, parent], @size())
   if @is_a(parent, child) { fail :cycle(@path_up(parent, child)) }
 
-  var changes = Changes {}
-  if not @is_a(child, parent) {
-    @link(child, parent, edit changes)
-    @place_displaced(edit changes)
-  } else if not @parents(child).has(parent) {
-    @links.connect(child, parent)
+  if @is_a(child, parent) {
+    if not @parents(child).has(parent) { @links.connect(child, parent) }
+    return Changes {}
   }
 
-  changes
+  var codes = List<Category>()
+  @link(child, parent, edit codes)
+  @place_displaced(edit codes)
+  @report(codes)
 }
 
 // Encodes everything again, as `of` would. An addition moves as little as it can, so after many of
@@ -97,71 +149,110 @@ fn Hierarchy.path_up(self, category: Category, ancestor: Category) -> List<Categ
   path
 }
 
-// Makes a new link, which mustn't close a cycle. It adds to `changes.tests` the categories that
-// lost their fields, for `place_displaced`.
-fn Hierarchy.link(edit self, child: Category, parent: Category, edit changes: Changes) {
-  @scratch.family.find_descendants(@links, child)
-  @link_family(copy @scratch.family.result(), parent, edit changes)
+// Makes a new link, which mustn't close a cycle, and lists the codes that gain ancestors by it.
+fn Hierarchy.link(edit self, child: Category, parent: Category, edit changed: List<Category>) {
+  @scratch.search.find_descendants(@links, child)
+  heirs = copy @scratch.search.result()
+  @separate(heirs, parent)
+  @links.connect(child, parent)
+  for heir in heirs {
+    if @codes.inherit(heir, parent) { changed.push(heir) }
+  }
 }
 
-// Like `link`, given the child and then all of its descendants.
-fn Hierarchy.link_family(edit self, heirs: [Id], parent: Category, edit changes: Changes) {
-  for word in 0..@word_count() {
-    if @codes.word(parent, word) == 0 { continue }
-
-    tops = @layout.tops[word]
-    for heir in heirs {
-      var clashes = bits.clashing(@codes.word(heir, word), @codes.word(parent, word), tops)
-      while clashes != 0 {
-        place = Place { word, top: clashes.trailing_zeros() }
-        changes.tests.push(@displace_one(place, heir, parent))
-        clashes &= clashes - 1
-      }
+// Displaces categories until none of these codes names a different one in a field than the
+// parent's.
+simd fn Hierarchy.separate(edit self, heirs: [Id], parent: Category) {
+  for first in 0..@word_count() by 8 {
+    var clashing = u64(0)
+    for heir in heirs { clashing |= @clashing_words(heir, parent, first) }
+    while clashing != 0 {
+      word = first + clashing.trailing_zeros()
+      for heir in heirs { @separate_in_word(heir, parent, word) }
+      clashing &= clashing - 1
     }
   }
+}
 
-  @links.connect(heirs[0], parent)
-  for heir in heirs {
-    if @codes.inherit(heir, parent) { changes.codes.push(heir) }
+// Returns a bit for each of the eight words from `first` in which two codes clash.
+inline fn Hierarchy.clashing_words(self, a: Category, b: Category, first: Size) -> u8 {
+  code_a = @codes.words_from(a, first + 8)[first..]
+  code_b = @codes.words_from(b, first + 8)[first..]
+  tops = @layout.tops[first..first + 8]
+
+  var clashes = [u64(0); 8], found = u8(0)
+  for k in 0..8 { clashes[k] = bits.clashing(code_a[k], code_b[k], tops[k]) }
+  for k in 0..8 {
+    found |= if clashes[k] != 0 { u8(1) << k } else { 0 }
+  }
+
+  found
+}
+
+// Of two categories that these codes name in one field, the one that's in fewer codes is displaced.
+fn Hierarchy.separate_in_word(edit self, a: Category, b: Category, word: Size) {
+  (word_a, word_b) = (@codes.word(a, word), @codes.word(b, word))
+  var clashes = bits.clashing(word_a, word_b, @layout.tops[word])
+  while clashes != 0 {
+    place = Place { word, top: clashes.trailing_zeros() }
+    category = @scratch.search.smaller(
+      edit @scratch.spare,
+      @links,
+      @layout.member(place, word_a),
+      @layout.member(place, word_b),
+    )
+    former = @seats[category]
+    for heir in @scratch.search.result() {
+      @codes.prefetch(heir)
+      @codes.clear(heir, former)
+    }
+
+    start = @scratch.heirs.size
+    @scratch.heirs.extend(@scratch.search.result())
+    @scratch.displaced.push(Displaced {
+      category: Id(category),
+      former,
+      start,
+      end: @scratch.heirs.size,
+    })
+
+    clashes &= clashes - 1
   }
 }
 
-// Two codes name different categories in a field. Takes the one that's in fewer codes out of them
-// all, and returns it.
-fn Hierarchy.displace_one(edit self, place: Place, a: Category, b: Category) -> Category {
-  displaced = @scratch.family.smaller(
-    edit @scratch.spare,
-    @links,
-    @layout.member(place, @codes.word(a, place.word)),
-    @layout.member(place, @codes.word(b, place.word)),
-  )
-  for heir in @scratch.family.result() { @codes.clear(heir, @seats[displaced]) }
-  displaced
-}
-
-// Gives a field to each category in `changes.tests`, and completes and sorts the changes.
-fn Hierarchy.place_displaced(edit self, edit changes: Changes) {
-  former_seats = changes.tests.map(category => @seats[category])
-  for category in changes.tests { @place(category, edit changes.codes) }
-
-  // The old values are released last. Otherwise a category could get its own back, and be reported
-  // though it hadn't changed.
-  for former in former_seats { @layout.release(former) }
-
-  changes.tests.sort()
-  links.sort_distinct(edit changes.codes)
+fn Hierarchy.place_displaced(edit self, edit changed: List<Category>) {
+  for at in 0..@scratch.displaced.size { @place(@scratch.displaced[at].category, edit changed) }
 }
 
 // Puts a category that's in no code into those of all its descendants, and lists them. Its field
 // is 0 in all of those, so no other member of the field has a descendant in common with it.
 fn Hierarchy.place(edit self, category: Category, edit changed: List<Category>) {
-  @scratch.family.find_descendants(@links, category)
-  heirs = @scratch.family.result()
-  field = @layout.find_room(@codes.union(heirs))
-  @codes.widen(@word_count())
-  @seats[category] = @layout.assign(field, category)
-  for heir in heirs {
+  @scratch.search.find_descendants(@links, category)
+  @scratch.taken.clear()
+  @scratch.taken.extend(@codes.row(category))
+  @codes.add_to_union(@scratch.search.result(), edit @scratch.taken)
+  @seat(category, @layout.find_room(@scratch.taken))
+  for heir in @scratch.search.result() {
     @codes.set(heir, @seats[category])
     changed.push(heir)
   }
+}
+
+fn Hierarchy.seat(edit self, category: Category, field: Place) {
+  @codes.widen(@word_count())
+  @seats[category] = @layout.assign(field, category)
+}
+
+// Ends an addition, given the categories whose codes it changed, in any order and with repeats.
+fn Hierarchy.report(edit self, take codes: List<Category>) -> Changes {
+  // The old values are released last. Otherwise a category could get its own back, and be reported
+  // though it hadn't changed.
+  for displaced in @scratch.displaced { @layout.release(displaced.former) }
+
+  var tests = @scratch.displaced.map(displaced => Int(displaced.category))
+  @scratch.displaced.clear()
+  @scratch.heirs.clear()
+  tests.sort()
+  links.sort_distinct(edit codes)
+  Changes { codes, tests }
 }

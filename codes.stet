@@ -40,9 +40,15 @@ pub fn Codes.clear(edit self, category: Category, former: Seat) {
   @word(category, former.word) &= ~former.mask()
 }
 
+// Starts to bring a code into the cache, or the first 256 bytes of a long one.
+pub inline fn Codes.prefetch(self, category: Category) {
+  for word in 0..min(@stride, 32) by 8 { @words.prefetch(category * @stride + word) }
+  @words.prefetch(category * @stride + @stride - 1)
+}
+
 // Gives a category all of another's ancestors, and returns whether any of them was new. No field
 // may name a different one in each code.
-pub fn Codes.inherit(edit self, heir: Category, source: Category) -> Bool {
+pub simd fn Codes.inherit(edit self, heir: Category, source: Category) -> Bool {
   var gained = u64(0)
   for word in 0..@stride {
     gained |= @word(source, word) & ~@word(heir, word)
@@ -52,14 +58,13 @@ pub fn Codes.inherit(edit self, heir: Category, source: Category) -> Bool {
   gained != 0
 }
 
-// Returns a row that has each bit that any of these categories' codes has.
-pub fn Codes.union(self, categories: [Id]) -> List<u64> {
-  var all = List.filled(@stride, u64(0))
+// Sets each bit in `all` that any of these categories' codes has.
+pub simd fn Codes.add_to_union(self, categories: [Id], edit all: [u64]) {
+  require all.size == @stride
+
   for category in categories {
     for at, word in @row(category) { all[at] |= word }
   }
-
-  all
 }
 
 // Adds a row of zeros.
@@ -73,11 +78,12 @@ pub fn Codes.widen(edit self, word_count: Size) {
   if word_count <= @stride { return }
 
   // Long rows grow by a quarter, so that a deepening hierarchy isn't copied for every new word.
-  var wider = Codes.new(@count, max(word_count, @stride + @stride / 4))
-  for category in 0..@count {
-    start = category * wider.stride
-    wider.words[start..start + @stride].copy_from(@row(category))
+  stride = max(word_count, @stride + @stride / 4)
+  @words.grow_to(@count * stride + padding, 0)
+  for category in reverse 0..@count {
+    @words.copy_items(category * @stride, category * stride, @stride)
+    @words[category * stride + @stride..(category + 1) * stride].fill(0)
   }
 
-  self = wider
+  @stride = stride
 }
