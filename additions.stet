@@ -14,10 +14,9 @@ pub data Added { category: Category, changes: Changes }
 // A category that has lost its field, and where its descendants are in `Scratch.heirs`.
 data Displaced { category: Id, former: Seat, start: Size, end: Size }
 
-// Memory that additions reuse. No answer depends on what it holds between calls.
+// Memory that additions reuse. `displaced` and `heirs` are empty between them.
 type Scratch {
   search: Search = Search.new(),
-  spare: Search = Search.new(),
   displaced: List<Displaced> = [],
   heirs: List<Id> = [],
   parents: List<Category> = [],
@@ -43,7 +42,11 @@ pub fn Hierarchy.add(edit self, parents: [Category], children: [Category] = []) 
     }
   }
 
-  for parent in parents { @codes.prefetch(parent) }
+  for parent in parents {
+    @codes.prefetch(parent)
+    @links.prefetch_children(parent)
+  }
+
   @links.push()
   @codes.push()
   @seats.push(unplaced)
@@ -195,8 +198,7 @@ fn Hierarchy.separate_in_word(edit self, a: Category, b: Category, word: Size) {
   var clashes = bits.clashing(word_a, word_b, @layout.tops[word])
   while clashes != 0 {
     place = Place { word, top: clashes.trailing_zeros() }
-    category = @scratch.search.smaller(
-      edit @scratch.spare,
+    category = @scratch.search.find_smaller(
       @links,
       @layout.member(place, word_a),
       @layout.member(place, word_b),

@@ -56,6 +56,8 @@ pub inline fn Links.parents(self, category: Category) -> [Category] { @upward.ge
 
 pub inline fn Links.children(self, category: Category) -> [Id] { @downward.get(category) }
 
+pub inline fn Links.prefetch_children(self, category: Category) { @downward.prefetch(category) }
+
 pub fn check_known(categories: [Category], count: Size) fails Refusal {
   for category in categories {
     if not 0 <= category < count { fail :unknown(category) }

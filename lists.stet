@@ -27,6 +27,9 @@ pub inline fn Lists.get(self, list: Int) -> edit [T] {
   @items[span.start..Int(span.start) + span.size]
 }
 
+// Starts to bring the place of a list into the cache.
+pub inline fn Lists.prefetch(self, list: Int) { @spans.prefetch(list) }
+
 pub inline fn Lists.item(self, list: Int, at: Int) -> T {
   require 0 <= at < @size_of(list)
 

@@ -79,12 +79,12 @@ simd fn Hierarchy.nearest_in_vectors<n>(self, a: Category, b: Category) -> List<
   if kept < count { picks[kept] = ruled_out }
 
   // Each goes after as many as are less than it, which sorts them without a branch.
-  var nearest = List.filled(kept, 0)
+  var sorted = [Id(0); max_picks]
   for pick in picks[..kept] {
-    nearest[masks.bitmask_x32(k => picks[k] < pick).count_ones()] = pick
+    sorted[masks.bitmask_x32(k => picks[k] < pick).count_ones()] = pick
   }
 
-  nearest
+  sorted[..kept].map(pick => Int(pick))
 }
 
 // Works for any number of words and picks.

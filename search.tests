@@ -12,16 +12,28 @@ test "a descendant is found once, however many paths lead to it" {
 
 test "a search stops at its limit, even among one category's children" {
   links = Links.of([List<Int>()] + List.filled(100, [0]))
-  var search = Search.new()
-  search.start(links, 0)
-  expect search.run(links, 2) == 101 and search.result() == [0]
+  var walk = Walk {}
+  walk.start(links, 0)
+  expect walk.run(links, 2) == 101 and walk.count == 1
 }
 
 test "the smaller of two large families is found" {
   links = Links.of([[], []] + List.filled(100, [0]) + List.filled(99, [1]))
-  var search = Search.new(), spare = Search.new()
-  expect search.smaller(edit spare, links, 0, 1) == 1
-  expect search.smaller(edit spare, links, 1, 0) == 1
+  var search = Search.new()
+  expect search.find_smaller(links, 0, 1) == 1
+  expect search.find_smaller(links, 1, 0) == 1
+}
+
+test "a family that's compared with itself is found whole" {
+  var search = Search.new()
+  expect search.find_smaller(Links.of([[], [0]]), 0, 0) == 0 and search.result() == [0, 1]
+}
+
+test "a family that grows can stop being the smaller" {
+  var links = Links.of([[], [], [0], [1], [1], [], []]), search = Search.new()
+  expect search.find_smaller(links, 0, 1) == 0
+  for child in [5, 6] { links.connect(child, 2) }
+  expect search.find_smaller(links, 0, 1) == 1 and search.result() == [1, 3, 4]
 }
 
 test "the smaller family is found whole, and the first wins a tie" (count: Count, seed: Int) {
@@ -32,11 +44,11 @@ test "the smaller family is found whole, and the first wins a tie" (count: Count
   }
 
   links = Links.of(model.parents)
-  var search = Search.new(), spare = Search.new()
+  var search = Search.new()
   for a in 0..count {
     for b in a % 11..count by 11 {
       expected = if families[a].size <= families[b].size { a } else { b }
-      expect search.smaller(edit spare, links, a, b) == expected
+      expect search.find_smaller(links, a, b) == expected
       expect search.result().sorted() == families[expected]
     }
   }
