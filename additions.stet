@@ -179,8 +179,8 @@ simd fn Hierarchy.separate(edit self, heirs: [Id], parent: Category) {
 
 // Returns a bit for each of the eight words from `first` in which two codes clash.
 inline fn Hierarchy.clashing_words(self, a: Category, b: Category, first: Size) -> u8 {
-  code_a = @codes.words_from(a, first + 8)[first..]
-  code_b = @codes.words_from(b, first + 8)[first..]
+  code_a = @codes.span(a, first, 8)
+  code_b = @codes.span(b, first, 8)
   tops = @layout.tops[first..first + 8]
 
   var clashes = [u64(0); 8], found = u8(0)

@@ -45,7 +45,7 @@ pub fn Hierarchy.of(parents: [List<Category>]) -> Hierarchy fails Refusal {
   encode(given, given.parents_first())
 }
 
-fn encode(take given: Links, parents_first: [Category]) -> Hierarchy {
+fn encode(take given: Links, parents_first: [Id]) -> Hierarchy {
   var fields = Layout.new(), seats = List.filled(given.size(), unplaced)
   for members in packing.groups(given, parents_first) {
     place = fields.add_field(u64(members.size).bit_width())

@@ -4,7 +4,7 @@ import ./layout { Category, Id, Seat, padding }
 // Even with a field for each of 2^32 categories, a row would be shorter than this.
 type Stride = Int where 0 <= it < 1 << 31
 
-pub type Codes { words: List<u64>, count: Size, stride: Stride }
+pub type Codes { words: List<u64>, count: Size, pub readonly stride: Stride }
 
 // Returns `count` rows of zeros.
 pub fn Codes.new(count: Size, word_count: Size) -> Codes {
@@ -16,9 +16,10 @@ pub inline fn Codes.row(self, category: Category) -> [u64] {
   @words[category * @stride..(category + 1) * @stride]
 }
 
-// Returns `count` words from the start of a code. Up to `padding` of them may be past its row.
-pub inline fn Codes.words_from(self, category: Category, count: Size) -> [u64] {
-  @words[category * @stride..category * @stride + count]
+// Returns `count` words of a code, from `first` on. Up to `padding` of them may be past its row.
+pub inline fn Codes.span(self, category: Category, first: Size, count: Size) -> [u64] {
+  start = category * @stride + first
+  @words[start..start + count]
 }
 
 pub inline fn Codes.word(self, category: Category, word: Size) -> edit u64 {
@@ -62,8 +63,14 @@ pub simd fn Codes.inherit(edit self, heir: Category, source: Category) -> Bool {
 pub simd fn Codes.add_to_union(self, categories: [Id], edit all: [u64]) {
   require all.size == @stride
 
-  for category in categories {
-    for at, word in @row(category) { all[at] |= word }
+  for first in 0..@stride by 8 {
+    var block = [u64(0); 8]
+    for category in categories {
+      words = @span(category, first, 8)
+      for k in 0..8 { block[k] |= words[k] }
+    }
+
+    for k in 0..min(8, @stride - first) { all[first + k] |= block[k] }
   }
 }
 

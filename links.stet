@@ -77,11 +77,9 @@ pub fn Links.connect(edit self, child: Category, parent: Category) {
 }
 
 // Returns all the categories, with each one after its parents.
-pub fn Links.parents_first(self) -> List<Category> fails Refusal {
+pub fn Links.parents_first(self) -> List<Id> fails Refusal {
   upward = graph.Graph.filled_by(@size(), (edit edges, child) => edges.add_all(@parents(child)))
-  order = upward.reverse_toposort() catch cycle { fail :cycle(cycle.nodes.map(node => Int(node))) }
-
-  order.map(node => Int(node))
+  upward.reverse_toposort() catch cycle { fail :cycle(cycle.nodes.map(node => Int(node))) }
 }
 
 // Replaces `distinct` with these categories, in ascending order and once each.

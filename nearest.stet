@@ -34,7 +34,7 @@ pub inline fn Hierarchy.nearest_common_ancestors(self, a: Category, b: Category)
 simd fn Hierarchy.nearest_in_vectors<n>(self, a: Category, b: Category) -> List<Category> {
   require n <= 32
 
-  (code_a, code_b, tops) = (@codes.words_from(a, n), @codes.words_from(b, n), @layout.tops[..n])
+  (code_a, code_b, tops) = (@codes.span(a, 0, n), @codes.span(b, 0, n), @layout.tops[..n])
 
   // `common` has the top bits of the fields that are still to be picked from. `farther` has those
   // that hold an ancestor of two picks, and so shows which picks are above another.
@@ -54,7 +54,7 @@ simd fn Hierarchy.nearest_in_vectors<n>(self, a: Category, b: Category) -> List<
     word = nonzero.trailing_zeros()
     place = Place { word, top: common[word].trailing_zeros() }
     found = @layout.member(place, code_a[word])
-    code = @codes.words_from(found, n)
+    code = @codes.span(found, 0, n)
     for k in 0..n {
       above = bits.occupied(code[k], tops[k])
       farther[k] |= above & ~common[k]

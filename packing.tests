@@ -1,4 +1,4 @@
-fn sorted_groups(parents: [List<Category>]) -> List<List<Category>> {
+fn sorted_groups(parents: [List<Int>]) -> List<List<Id>> {
   links = Links.of(parents)
   groups(links, links.parents_first()).map(members => members.sorted())
 }
@@ -13,8 +13,7 @@ test "the two sides of a diamond are kept apart" {
 }
 
 test "there can be more groups than a word has bits" {
-  chain =
-    List.filled_by(130, category => if category == 0 { List<Category>() } else { [category - 1] })
+  chain = List.filled_by(130, category => if category == 0 { List<Int>() } else { [category - 1] })
   expect sorted_groups(chain).size == 130
 }
 
