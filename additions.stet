@@ -253,7 +253,10 @@ fn Hierarchy.report(edit self, take codes: List<Category>) -> Changes {
 
   var tests = @scratch.displaced.map(displaced => Int(displaced.category))
   @scratch.displaced.clear()
-  @scratch.heirs.clear()
+
+  // Joining two deep hierarchies lists each heir many times, and that memory isn't worth keeping.
+  if @scratch.heirs.size > @size() { @scratch.heirs = [] } else { @scratch.heirs.clear() }
+
   tests.sort()
   links.sort_distinct(edit codes)
   Changes { codes, tests }

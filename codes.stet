@@ -4,11 +4,17 @@ import ./layout { Category, Id, Seat, padding }
 // Even with a field for each of 2^32 categories, a row would be shorter than this.
 type Stride = Int where 0 <= it < 1 << 31
 
-pub type Codes { words: List<u64>, count: Size, pub readonly stride: Stride }
+// `words` has `count` rows and then `padding` zeros, and has reserved memory for `room` rows.
+pub type Codes { words: List<u64>, count: Size, room: Size, pub readonly stride: Stride }
 
 // Returns `count` rows of zeros.
 pub fn Codes.new(count: Size, word_count: Size) -> Codes {
-  Codes { words: List.filled(count * word_count + padding, u64(0)), count, stride: word_count }
+  Codes {
+    words: List.filled(count * word_count + padding, u64(0)),
+    count,
+    room: count,
+    stride: word_count,
+  }
 }
 
 // Returns a code with the zeros that pad its row.
@@ -76,6 +82,12 @@ pub simd fn Codes.add_to_union(self, categories: [Id], edit all: [u64]) {
 
 // Adds a row of zeros.
 pub fn Codes.push(edit self) {
+  // The codes are most of the memory, so they grow by an eighth where a list would double.
+  if @count == @room {
+    @room += @room / 8 + 8
+    @words.reserve_exact((@room - @count) * @stride)
+  }
+
   @words.grow_by(@stride, 0)
   @count += 1
 }
@@ -86,7 +98,10 @@ pub fn Codes.widen(edit self, word_count: Size) {
 
   // Long rows grow by a quarter, so that a deepening hierarchy isn't copied for every new word.
   stride = max(word_count, @stride + @stride / 4)
+  @words.reserve_exact(@room * stride + padding - @words.size)
   @words.grow_to(@count * stride + padding, 0)
+
+  // The last row moves first, so that none is overwritten before it has moved.
   for category in reverse 0..@count {
     @words.copy_items(category * @stride, category * stride, @stride)
     @words[category * stride + @stride..(category + 1) * stride].fill(0)
