@@ -80,7 +80,9 @@ pub inline fn Hierarchy.is_a(self, category: Category, ancestor: Category) -> Bo
 
 // What `is_a` returns, in a form that can't panic, for claims to use.
 spec fn Hierarchy.passes_test(self, category: Category, ancestor: Category) -> Bool {
-  @seats.get(ancestor) is some(wanted) and wanted.is_held_by(@codes.stored(category, wanted.word))
+  @seats.get(ancestor) is some(wanted)
+    and ((@codes.stored(category, wanted.word) >> wanted.low) & ((u64(1) << wanted.width) - 1))
+      == wanted.value
 }
 
 // Returns the test that the codes of `ancestor` and its descendants pass, and no others do.

@@ -55,6 +55,12 @@ pub inline fn Seat.as_test(self) -> Test {
   Test { word: @word, mask: @mask(), value: u64(@value) << @low }
 }
 
+// `is_a` reads a seat, and a caller who keeps a test reads a mask and a value.
+pub proof fn seat_agrees_with_its_test(seat: Seat, word: u64) {
+  require Int(seat.low) + seat.width <= 64, seat.value <= capacity(seat.width)
+  claim seat.is_held_by(word) == ((word & seat.as_test().mask) == seat.as_test().value) by bits
+}
+
 pub fn Layout.new() -> Layout {
   Layout { tops: List.filled(padding, u64(0)), words: [], fields: [], members: Lists.new() }
 }
