@@ -12,7 +12,7 @@ pub data Changes { codes: List<Category> = [], tests: List<Category> = [] }
 pub data Added { category: Category, changes: Changes }
 
 // A category that has lost its field, and where its descendants are in `Scratch.heirs`.
-data Displaced { category: Id, former: Seat, start: Size, end: Size }
+data Displaced { category: Id, former: Test, start: Size, end: Size }
 
 // Memory that additions reuse. `displaced` and `heirs` are empty between them.
 type Scratch {
@@ -49,7 +49,7 @@ pub fn Hierarchy.add(edit self, parents: [Category], children: [Category] = []) 
 
   @links.push()
   @codes.push()
-  @seats.push(unplaced)
+  @tests.push(unplaced)
 
   links.copy_distinct(parents, edit @scratch.parents)
   for at in 0..@scratch.parents.size {
@@ -70,8 +70,8 @@ pub fn Hierarchy.add(edit self, parents: [Category], children: [Category] = []) 
 
 // Places a new category that has no children, and those that it displaced.
 fn Hierarchy.finish_leaf(edit self, leaf: Category) -> Changes {
-  @seat(leaf, @layout.find_room(@codes.row(leaf)))
-  @codes.set(leaf, @seats[leaf])
+  @assign(leaf, @layout.find_room(@codes.row(leaf)))
+  @codes.set(leaf, @tests[leaf])
   if @scratch.displaced.is_empty() { return Changes {} }
 
   // Each of them has gained only the leaf since its descendants were found, so there's no need to
@@ -83,10 +83,10 @@ fn Hierarchy.finish_leaf(edit self, leaf: Category) -> Changes {
     @scratch.taken.clear()
     @scratch.taken.extend(@codes.row(leaf))
     @codes.add_to_union(@scratch.heirs[start..end], edit @scratch.taken)
-    @seat(category, @layout.find_room(@scratch.taken))
-    @codes.set(leaf, @seats[category])
+    @assign(category, @layout.find_room(@scratch.taken))
+    @codes.set(leaf, @tests[category])
     for heir in @scratch.heirs[start..end] {
-      @codes.set(heir, @seats[category])
+      @codes.set(heir, @tests[category])
       if heir != leaf { codes.push(heir) }
     }
   }
@@ -134,7 +134,7 @@ pub fn Hierarchy.repack(edit self) -> Changes {
   var changes = Changes {}
   for category in 0..@size() {
     if @code(category) != before.code(category) { changes.codes.push(category) }
-    if @seats[category] != before.seats[category] { changes.tests.push(category) }
+    if @tests[category] != before.tests[category] { changes.tests.push(category) }
   }
 
   changes
@@ -203,7 +203,7 @@ fn Hierarchy.separate_in_word(edit self, a: Category, b: Category, word: Size) {
       @layout.member(place, word_a),
       @layout.member(place, word_b),
     )
-    former = @seats[category]
+    former = @tests[category]
     for heir in @scratch.search.result() {
       @codes.prefetch(heir)
       @codes.clear(heir, former)
@@ -233,16 +233,16 @@ fn Hierarchy.place(edit self, category: Category, edit changed: List<Category>) 
   @scratch.taken.clear()
   @scratch.taken.extend(@codes.row(category))
   @codes.add_to_union(@scratch.search.result(), edit @scratch.taken)
-  @seat(category, @layout.find_room(@scratch.taken))
+  @assign(category, @layout.find_room(@scratch.taken))
   for heir in @scratch.search.result() {
-    @codes.set(heir, @seats[category])
+    @codes.set(heir, @tests[category])
     changed.push(heir)
   }
 }
 
-fn Hierarchy.seat(edit self, category: Category, field: Place) {
+fn Hierarchy.assign(edit self, category: Category, field: Place) {
   @codes.widen(@word_count())
-  @seats[category] = @layout.assign(field, category)
+  @tests[category] = @layout.assign(field, category)
 }
 
 // Ends an addition, given the categories whose codes it changed, in any order and with repeats.

@@ -10,7 +10,7 @@ part additions, nearest
 
 import ./bits
 import ./codes { Codes }
-import ./layout { Id, Layout, Place, Seat }
+import ./layout { Id, Layout, Place }
 import ./links { Links }
 import ./packing
 import ./search { Search }
@@ -22,20 +22,21 @@ pub type Category = layout.Category
 pub type Test = bits.Test
 pub type Refusal = links.Refusal
 
-// Stands in for a category's seat until it has been given a field. Callers never see it.
-const unplaced = Seat { word: 0, value: 0, low: 0, width: 1 }
+// Stands in for a category's test until it has been given a field. Callers never see it.
+const unplaced = Test { word: 0, mask: 0, value: 0 }
 
+// Each category has to have an `Id`. Saying so spares `is_a` its checks for overflow.
 pub type Hierarchy {
   links: Links,
   layout: Layout,
-  seats: List<Seat>,
+  tests: List<Test>,
   codes: Codes,
   scratch: Scratch = Scratch {},
-}
+} where tests.size <= 1 << 32
 
 // Returns a hierarchy with no categories.
 pub fn Hierarchy.new() -> Hierarchy {
-  Hierarchy { links: Links.new(), layout: Layout.new(), seats: [], codes: Codes.new(0, 0) }
+  Hierarchy { links: Links.new(), layout: Layout.new(), tests: [], codes: Codes.new(0, 0) }
 }
 
 // Encodes a hierarchy in which `parents[c]` lists the parents of category c. A parent may come
@@ -46,23 +47,23 @@ pub fn Hierarchy.of(parents: [List<Category>]) -> Hierarchy fails Refusal {
 }
 
 fn encode(take given: Links, parents_first: [Id]) -> Hierarchy {
-  var fields = Layout.new(), seats = List.filled(given.size(), unplaced)
+  var fields = Layout.new(), tests = List.filled(given.size(), unplaced)
   for members in packing.groups(given, parents_first) {
     place = fields.add_field(u64(members.size).bit_width())
-    for category in members { seats[category] = fields.assign(place, category) }
+    for category in members { tests[category] = fields.assign(place, category) }
   }
 
   var rows = Codes.new(given.size(), fields.word_count())
   for category in parents_first {
     for parent in given.parents(category) { _ = rows.inherit(category, parent) }
-    rows.set(category, seats[category])
+    rows.set(category, tests[category])
   }
 
-  Hierarchy { links: given, layout: fields, seats, codes: rows }
+  Hierarchy { links: given, layout: fields, tests, codes: rows }
 }
 
 // Returns the number of categories.
-pub inline fn Hierarchy.size(self) -> Size { @seats.size }
+pub inline fn Hierarchy.size(self) -> Size { @tests.size }
 
 pub inline fn Hierarchy.has(self, category: Category) -> Bool { 0 <= category < @size() }
 
@@ -74,22 +75,21 @@ pub inline fn Hierarchy.is_a(self, category: Category, ancestor: Category) -> Bo
   require @has(category), @has(ancestor)
   claim result == @passes_test(category, ancestor)
 
-  wanted = @seats[ancestor]
-  wanted.is_held_by(@codes.word(category, wanted.word))
+  wanted = @tests[ancestor]
+  (@codes.word(category, wanted.word) & wanted.mask) == wanted.value
 }
 
 // What `is_a` returns, in a form that can't panic, for claims to use.
 spec fn Hierarchy.passes_test(self, category: Category, ancestor: Category) -> Bool {
-  @seats.get(ancestor) is some(wanted)
-    and ((@codes.stored(category, wanted.word) >> wanted.low) & ((u64(1) << wanted.width) - 1))
-      == wanted.value
+  @tests.get(ancestor) is some(wanted)
+    and (@codes.stored(category, wanted.word) & wanted.mask) == wanted.value
 }
 
 // Returns the test that the codes of `ancestor` and its descendants pass, and no others do.
 pub fn Hierarchy.test_for(self, ancestor: Category) -> Test {
   require @has(ancestor)
 
-  @seats[ancestor].as_test()
+  @tests[ancestor]
 }
 
 // Returns a category's code. It ends at its last word that isn't 0, so it doesn't depend on how

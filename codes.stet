@@ -1,8 +1,9 @@
 // Every category's code, in one block of memory with a row for each.
-import ./layout { Category, Id, Seat, padding }
+import ./bits { Test }
+import ./layout { Category, Id, padding }
 
-// Even with a field for each of 2^32 categories, a row would be shorter than this.
-type Stride = Int where 0 <= it < 1 << 31
+// Rows this long need as many categories, and so more memory than can be addressed.
+type Stride = Int where 0 <= it < 1 << 30
 
 // `words` has `count` rows and then `padding` zeros, and has reserved memory for `room` rows.
 pub type Codes { words: List<u64>, count: Size, room: Size, pub readonly stride: Stride }
@@ -38,13 +39,13 @@ pub spec fn Codes.stored(self, category: Category, word: Int) -> u64 {
 }
 
 // Makes a category pass a test. That field of its code has to be 0.
-pub fn Codes.set(edit self, category: Category, wanted: Seat) {
-  @word(category, wanted.word) |= wanted.as_test().value
+pub fn Codes.set(edit self, category: Category, wanted: Test) {
+  @word(category, wanted.word) |= wanted.value
 }
 
 // Sets a test's field to 0 in a category's code.
-pub fn Codes.clear(edit self, category: Category, former: Seat) {
-  @word(category, former.word) &= ~former.mask()
+pub fn Codes.clear(edit self, category: Category, former: Test) {
+  @word(category, former.word) &= ~former.mask
 }
 
 // Starts to bring a code into the cache, or the first 256 bytes of a long one.

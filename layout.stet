@@ -8,20 +8,13 @@ pub type Category = Int
 // A category's number where many are stored.
 pub type Id = u32
 
-// Values fit in 32 bits, so no field needs a whole word.
-pub type Width = Int where 1 <= it < 64
+pub type Width = Int where 1 <= it <= 64
 
 // Vector code may read this many words past the last.
 pub const padding = 7
 
 // Names a field by its word and its highest bit.
 pub data Place { word: Size, top: Bit }
-
-type StoredBit = u8 where it < 64
-type StoredWidth = u8 where 1 <= it < 64
-
-// One value of one field. It says what a `Test` does, in half the memory.
-pub data Seat { word: u32, value: u32, low: StoredBit, width: StoredWidth }
 
 // Released values form a stack: `last_released` is its top, or 0, and each one's entry among the
 // field's members is the next value down.
@@ -41,25 +34,6 @@ pub type Layout {
 }
 
 inline fn Place.index(self) -> Size { @word * 64 + @top }
-
-inline fn Seat.place(self) -> Place { Place { word: @word, top: Int(@low) + @width - 1 } }
-
-pub inline fn Seat.mask(self) -> u64 { bits.field_mask(@low, @place().top) }
-
-// Whether the word of a code that has this seat's field holds its value.
-pub inline fn Seat.is_held_by(self, word: u64) -> Bool {
-  ((word >> @low) & capacity(@width)) == @value
-}
-
-pub inline fn Seat.as_test(self) -> Test {
-  Test { word: @word, mask: @mask(), value: u64(@value) << @low }
-}
-
-// `is_a` reads a seat, and a caller who keeps a test reads a mask and a value.
-pub proof fn seat_agrees_with_its_test(seat: Seat, word: u64) {
-  require Int(seat.low) + seat.width <= 64, seat.value <= capacity(seat.width)
-  claim seat.is_held_by(word) == ((word & seat.as_test().mask) == seat.as_test().value) by bits
-}
 
 pub fn Layout.new() -> Layout {
   Layout { tops: List.filled(padding, u64(0)), words: [], fields: [], members: Lists.new() }
@@ -84,8 +58,8 @@ pub fn Layout.add_field(edit self, width: Width) -> Place {
   place
 }
 
-// Gives a category one of a field's unused values.
-pub fn Layout.assign(edit self, place: Place, category: Category) -> Seat {
+// Gives a category one of a field's unused values, and returns the test for it.
+pub fn Layout.assign(edit self, place: Place, category: Category) -> Test {
   require @fields[place.index()].room > 0
 
   edit field = @fields[place.index()]
@@ -99,14 +73,16 @@ pub fn Layout.assign(edit self, place: Place, category: Category) -> Seat {
 
   field.room -= 1
   if field.room == 0 { @words[place.word].open &= ~(u64(1) << place.top) }
-  Seat { word: u32(place.word), value, low: u8(@low(place)), width: u8(@width(place)) }
+  low = @low(place)
+  Test { word: place.word, mask: bits.field_mask(low, place.top), value: u64(value) << low }
 }
 
 // Lets a value be assigned again. No code may still hold it.
-pub fn Layout.release(edit self, former: Seat) {
-  index = former.place().index()
-  @members.get(index)[former.value - 1] = replace(edit @fields[index].last_released, former.value)
-  @add_room(former.place(), 1)
+pub fn Layout.release(edit self, former: Test) {
+  place = Place { word: former.word, top: former.mask.bit_width() - 1 }
+  value = u32(former.value >> @low(place))
+  @members.get(place.index())[value - 1] = replace(edit @fields[place.index()].last_released, value)
+  @add_room(place, 1)
 }
 
 fn Layout.add_room(edit self, place: Place, more: u64) {
@@ -169,4 +145,4 @@ inline fn Layout.low(self, place: Place) -> Bit {
 
 inline fn Layout.width(self, place: Place) -> Width { place.top + 1 - @low(place) }
 
-inline fn capacity(width: Width) -> u64 { (u64(1) << width) - 1 }
+inline fn capacity(width: Width) -> u64 { u64.max_value() >> (64 - width) }

@@ -3,14 +3,14 @@ test "a field goes in the first word that has room for all of it" {
   expect layout.add_field(60) == Place { word: 0, top: 59 }
   expect layout.add_field(5) == Place { word: 1, top: 4 }
   expect layout.add_field(4) == Place { word: 0, top: 63 }
-  expect layout.add_field(63) == Place { word: 2, top: 62 }
+  expect layout.add_field(64) == Place { word: 2, top: 63 }
   expect layout.word_count() == 3
 }
 
 test "fields never overlap" (widths: List<Width>) {
   var layout = Layout.new(), tests = List<Test>()
   for width in widths {
-    added = layout.assign(layout.add_field(width), tests.size).as_test()
+    added = layout.assign(layout.add_field(width), tests.size)
     expect added.mask.count_ones() == width
     expect tests.all(other => other.word != added.word or (other.mask & added.mask) == 0)
     tests.push(added)
@@ -22,7 +22,7 @@ test "a field of two bits tells three categories apart" {
   _ = layout.add_field(3)
   place = layout.add_field(2)
   for (category, value) in [(70, u64(0b01_000)), (80, 0b10_000), (90, 0b11_000)] {
-    expect layout.assign(place, category).as_test() == Test { word: 0, mask: 0b11_000, value }
+    expect layout.assign(place, category) == Test { word: 0, mask: 0b11_000, value }
     expect layout.member(place, value | 0b111) == category
   }
 }
@@ -31,18 +31,18 @@ test "a value that's released is assigned again" {
   var layout = Layout.new()
   _ = layout.add_field(1)
   place = layout.add_field(2)
-  seats = [0, 1, 2].map(category => layout.assign(place, category))
-  layout.release(seats[1])
+  tests = [0, 1, 2].map(category => layout.assign(place, category))
+  layout.release(tests[1])
   expect layout.find_room([1]) == place
-  expect layout.assign(place, 9) == seats[1]
-  expect seats.map(seat => layout.member(place, seat.as_test().value)) == [0, 9, 2]
+  expect layout.assign(place, 9) == tests[1]
+  expect tests.map(each => layout.member(place, each.value)) == [0, 9, 2]
 }
 
 test "the last value to be released is the first to be assigned" {
   var layout = Layout.new()
   place = layout.add_field(3)
-  seats = [0, 1, 2].map(category => layout.assign(place, category))
-  for at in [1, 0, 2] { layout.release(seats[at]) }
+  tests = [0, 1, 2].map(category => layout.assign(place, category))
+  for at in [1, 0, 2] { layout.release(tests[at]) }
   expect [7, 8, 9, 10].map(category => layout.assign(place, category).value) == [3, 1, 2, 4]
   expect [u64(1), 2, 3, 4].map(value => layout.member(place, value)) == [8, 9, 7, 10]
 }
@@ -59,7 +59,7 @@ test "room is found in the roomiest field that isn't taken" {
 test "categories that could all share a field get ever wider ones" {
   var layout = Layout.new(), widths = List<Int>()
   for category in 0..5000 {
-    widths.push(layout.assign(layout.find_room([0]), category).width)
+    widths.push(layout.assign(layout.find_room([0]), category).mask.count_ones())
   }
 
   widths.dedup()
