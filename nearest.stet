@@ -6,7 +6,6 @@
 
 part of ancestry
 
-import hint
 import masks
 
 // The vector search gives up after this many picks, and leaves the pair to the general one.
@@ -89,8 +88,6 @@ simd fn Hierarchy.nearest_in_vectors<n>(self, a: Category, b: Category) -> List<
 
 // Works for any number of words and picks.
 fn Hierarchy.nearest_by_words(self, a: Category, b: Category) -> List<Category> {
-  hint.no_inline()
-
   var nearest = List<Category>()
   for word in 0..@word_count() {
     tops = @layout.tops[word]
