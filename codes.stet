@@ -5,15 +5,15 @@ import ./layout { Category, Id, padding }
 // Rows this long need as many categories, and so more memory than can be addressed.
 type Stride = Int where 0 <= it < 1 << 30
 
-// `words` has `count` rows and then `padding` zeros, and has reserved memory for `room` rows.
-pub type Codes { words: List<u64>, count: Size, room: Size, pub readonly stride: Stride }
+// `words` has `count` rows and then `padding` zeros, and can grow to `reserved` where it is.
+pub type Codes { words: List<u64>, count: Size, reserved: Size, pub readonly stride: Stride }
 
 // Returns `count` rows of zeros.
 pub fn Codes.new(count: Size, word_count: Size) -> Codes {
   Codes {
     words: List.filled(count * word_count + padding, u64(0)),
     count,
-    room: count,
+    reserved: 0,
     stride: word_count,
   }
 }
@@ -83,14 +83,18 @@ pub simd fn Codes.add_to_union(self, categories: [Id], edit all: [u64]) {
 
 // Adds a row of zeros.
 pub fn Codes.push(edit self) {
-  // The codes are most of the memory, so they grow by an eighth where a list would double.
-  if @count == @room {
-    @room += @room / 8 + 8
-    @words.reserve_exact((@room - @count) * @stride)
+  @count += 1
+  @grow_to(@count * @stride + padding)
+}
+
+// The codes are most of the memory, so they grow by an eighth where a list would double.
+fn Codes.grow_to(edit self, size: Size) {
+  if size > @reserved {
+    @reserved = size + size / 8
+    @words.reserve_exact(@reserved - @words.size)
   }
 
-  @words.grow_by(@stride, 0)
-  @count += 1
+  @words.grow_to(size, 0)
 }
 
 // Makes each row at least this long.
@@ -99,8 +103,7 @@ pub fn Codes.widen(edit self, word_count: Size) {
 
   // Long rows grow by a quarter, so that a deepening hierarchy isn't copied for every new word.
   stride = max(word_count, @stride + @stride / 4)
-  @words.reserve_exact(@room * stride + padding - @words.size)
-  @words.grow_to(@count * stride + padding, 0)
+  @grow_to(@count * stride + padding)
 
   // The last row moves first, so that none is overwritten before it has moved.
   for category in reverse 0..@count {
