@@ -7,6 +7,9 @@
 - **What is an addition?** A new category that only has parents can't make a cycle. So a new
   category may also be given existing children, and an existing one may be given another parent.
 - **Is a category a kind of itself?** It is here, so it counts as its own ancestor and descendant.
+- **May a new version give different codes?** I assumed not, so the same calls still give the same
+  codes, tests and `Changes`, bit for bit. Giving the highest categories the first words would
+  probably shorten a large ontology's codes and speed up its questions, but would change them all.
 
 ## Rules that must always hold
 1. A test says yes exactly when following the parent links by hand would.
@@ -25,3 +28,5 @@
 - In a refused cycle, each category is a child of the next, and the last is a child of the first. If
   `add` is refused, its category appears under the number that it would have had.
 - Categories and links can't be removed.
+- `of` and `repack` take up to 2^30 categories and 2^30 links. Additions reach at least as many, and
+  panic when their 32-bit positions run out.
