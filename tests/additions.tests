@@ -1,6 +1,6 @@
 import ancestry { Changes, Hierarchy }
 import random
-import ./model { Model, differences, expect_agreement }
+import ./model { Model, differences, expect_agreement, expect_agreement_on }
 import ./shapes { Count, pick }
 
 test "joining two categories that share a field moves the one with fewer descendants" {
@@ -67,8 +67,7 @@ test "a refusal names the cycle or the unknown category" {
 }
 
 test "joining two chains separates fields in every word" {
-  second = shapes.chain(100).map(parents => parents.map(parent => parent + 100))
-  var model = Model { parents: shapes.chain(100) + second }
+  var model = Model { parents: shapes.two_chains(100) }
   before = Hierarchy.of(model.parents)
   var hierarchy = copy before
   expect hierarchy.add_parent(100, 99) == differences(before, hierarchy)
@@ -108,6 +107,43 @@ test "additions keep to the rules, and say exactly what they changed" (count: Co
 
   for _ in 0..100 {
     (a, b) = (rng.below(hierarchy.size()), rng.below(hierarchy.size()))
+    expect hierarchy.nearest_common_ancestors(a, b) == model.nearest_common_ancestors(a, b)
+  }
+}
+
+test "a category above two others separates fields on both sides of the eighth word" {
+  // The fields run from the leaves up, so a higher parent's ancestors start in a later word.
+  depth = 290
+  parent = each(0, 33, 34, 66, 289)
+  var model = Model { parents: shapes.two_chains(depth) }, hierarchy = Hierarchy.of(model.parents)
+  expect hierarchy.word_count() == 10
+
+  add_to_both(edit hierarchy, edit model, [parent], [2 * depth - 1, 2 * depth - 40])
+  expect hierarchy.size() == 2 * depth + 1
+  expect_agreement(hierarchy, model)
+}
+
+test "additions to wide codes keep to the rules, and say exactly what they changed" (seed: Int) {
+  set_time_limit(120s)
+
+  // These end just past a block of eight words, or in the middle of one.
+  var rng = random.new(seed)
+  depth = [257, 380, 513][rng.below(3)]
+  var model = Model { parents: shapes.two_chains(depth) }, hierarchy = Hierarchy.of(model.parents)
+  expect hierarchy.word_count() > 8
+
+  for _ in 0..8 {
+    size = hierarchy.size()
+    match rng.below(3) {
+      0 => add_parent_to_both(edit hierarchy, edit model, rng.below(size), rng.below(size))
+      1 => add_to_both(edit hierarchy, edit model, pick(edit rng, size, 4), [])
+      else => add_to_both(edit hierarchy, edit model, pick(edit rng, size, 2), [rng.below(size)])
+    }
+  }
+
+  for _ in 0..20 {
+    (a, b) = (rng.below(hierarchy.size()), rng.below(hierarchy.size()))
+    expect_agreement_on(hierarchy, model, a)
     expect hierarchy.nearest_common_ancestors(a, b) == model.nearest_common_ancestors(a, b)
   }
 }

@@ -43,22 +43,25 @@ pub fn Model.is_cycle(self, cycle: [Int]) -> Bool {
 // Checks every test on every code, and that no two ancestors of a category have a bit in common.
 pub fn expect_agreement(hierarchy: Hierarchy, model: Model) {
   expect hierarchy.size() == model.parents.size
-  for category, parents in model.parents {
-    expect hierarchy.parents(category).sorted() == Set.of(parents).keys().sorted()
+  for category in 0..model.parents.size { expect_agreement_on(hierarchy, model, category) }
+}
 
-    ancestors = model.ancestors(category)
-    code = hierarchy.code(category)
-    for other in 0..model.parents.size {
-      expect hierarchy.is_a(category, other) == ancestors.has(other)
-      expect hierarchy.test_for(other).passes(code) == ancestors.has(other)
-    }
+// Checks the same for one category's code.
+pub fn expect_agreement_on(hierarchy: Hierarchy, model: Model, category: Int) {
+  expect hierarchy.parents(category).sorted() == Set.of(model.parents[category]).keys().sorted()
 
-    var used = List.filled(hierarchy.word_count(), u64(0))
-    for ancestor in ancestors {
-      field = hierarchy.test_for(ancestor)
-      expect (used[field.word] & field.mask) == 0
-      used[field.word] |= field.mask
-    }
+  ancestors = model.ancestors(category)
+  code = hierarchy.code(category)
+  for other in 0..model.parents.size {
+    expect hierarchy.is_a(category, other) == ancestors.has(other)
+    expect hierarchy.test_for(other).passes(code) == ancestors.has(other)
+  }
+
+  var used = List.filled(hierarchy.word_count(), u64(0))
+  for ancestor in ancestors {
+    field = hierarchy.test_for(ancestor)
+    expect (used[field.word] & field.mask) == 0
+    used[field.word] |= field.mask
   }
 }
 

@@ -8,6 +8,12 @@ pub fn chain(count: Size) -> List<List<Int>> {
   List.filled_by(count, category => if category == 0 { List<Int>() } else { [category - 1] })
 }
 
+// Two chains side by side. Those at the same depth can share a field, so the codes take two bits
+// for each, and a link from one chain to the other clashes in many words.
+pub fn two_chains(depth: Size) -> List<List<Int>> {
+  chain(depth) + chain(depth).map(parents => parents.map(parent => parent + depth))
+}
+
 // Each category has up to three parents, which may repeat, and may be numbered before or after it.
 // They're at most `reach` steps back in a hidden order, so a short reach makes a deep hierarchy.
 pub fn tangle(count: Size, seed: Int) -> List<List<Int>> {
