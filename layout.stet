@@ -68,7 +68,8 @@ pub fn Layout.assign(edit self, place: Place, category: Category) -> Test {
     @members.push(place.index(), Id(category))
     value = @members.size_of(place.index())
   } else {
-    field.last_released = replace(edit @members.get(place.index())[value - 1], Id(category))
+    field.last_released = @members.item(place.index(), value - 1)
+    @members.set(place.index(), value - 1, Id(category))
   }
 
   field.room -= 1
@@ -81,7 +82,7 @@ pub fn Layout.assign(edit self, place: Place, category: Category) -> Test {
 pub fn Layout.release(edit self, former: Test) {
   place = Place { word: former.word, top: former.mask.bit_width() - 1 }
   value = u32(former.value >> @low(place))
-  @members.get(place.index())[value - 1] = replace(edit @fields[place.index()].last_released, value)
+  @members.set(place.index(), value - 1, replace(edit @fields[place.index()].last_released, value))
   @add_room(place, 1)
 }
 

@@ -1,28 +1,100 @@
 // Many short lists in one block of memory, so that none needs an allocation of its own.
+import ./limits { position }
 
 // These reach all of the 2^30 links that the graph library can sort, and the gaps between them.
 type Span { start: u32, size: u32, capacity: u32 }
 
-pub type Lists<T: Plain> { spans: List<Span>, items: List<T> }
+pub type Lists<T: Plain> {
+  spans: List<Span>,
+  items: List<T>,
+  // What each list holds, wherever it has moved to.
+  pub readonly contents: ProofOnly<List<List<T>>>,
+}
+  claim @contents.size == @spans.size
+  claim are_apart(@spans, @items.size)
+  claim are_stored(@contents, @spans, @items)
 
-pub fn Lists.new() -> Lists<T> { Lists { spans: [], items: [] } }
+// Each list has room of its own in the block.
+spec fn are_apart(spans: [Span], block_size: Int) -> Bool {
+  opaque
+  block_size <= u32.max_value()
+    and (every a in 0..spans.size {
+      spans[a].size <= spans[a].capacity and spans[a].start + spans[a].capacity <= block_size
+    })
+    and every a in 0..spans.size {
+      every b in 0..spans.size {
+        a == b
+          or spans[a].capacity == 0
+          or spans[b].capacity == 0
+          or spans[a].start + spans[a].capacity <= spans[b].start
+          or spans[b].start + spans[b].capacity <= spans[a].start
+      }
+    }
+}
+
+spec fn are_stored<T: Exact>(contents: [List<T>], spans: [Span], items: [T]) -> Bool {
+  opaque
+  contents.size == spans.size and every list in 0..spans.size {
+    contents[list].size == spans[list].size
+      and spans[list].start + spans[list].size <= items.size
+      and every at in 0..contents[list].size {
+        identical(contents[list][at], items[spans[list].start + at])
+      }
+  }
+}
+
+spec fn empty_lists<T: Exact>(count: Int) -> List<List<T>> {
+  decreases count
+  claim result.size == max(count, 0)
+  claim every at in 0..result.size { result[at].size == 0 }
+
+  if count <= 0 { [] } else { empty_lists<T>(count - 1) + [List<T>()] }
+}
+
+pub fn Lists.new() -> Lists<T> {
+  claim result.contents.size == 0
+
+  Lists { spans: [], items: [], contents: proof_only([]) }
+}
 
 // Returns empty lists that have just this much room. `filler` is never read.
 pub fn Lists.with_room(capacities: [u32], filler: T) -> Lists<T> {
-  var end = 0
-  spans = capacities.map(capacity => {
-    end += capacity
-    Span { start: u32(end - capacity), size: 0, capacity }
-  })
+  claim never panics except [position]
+  claim result.contents.size == capacities.size
+  claim every list in 0..capacities.size { result.contents[list].size == 0 }
 
-  Lists { spans, items: List.filled(end, filler) }
+  var spans = List.filled(capacities.size, Span { start: 0, size: 0, capacity: 0 }), end = u32(0)
+  for list, capacity in capacities {
+    invariant spans.size == capacities.size
+    invariant every a in 0..spans.size { spans[a].size == 0 }
+    invariant every a in list..spans.size { spans[a].capacity == 0 }
+    invariant are_apart(spans, end)
+
+    spans[list] = Span { start: end, size: 0, capacity }
+    end = position(Int(end) + capacity)
+  }
+
+  Lists { spans, items: List.filled(end, filler), contents: proof_only(empty_lists<T>(spans.size)) }
 }
 
-pub inline fn Lists.count(self) -> Size { @spans.size }
+pub inline fn Lists.count(self) -> Size {
+  claim result == @contents.size
 
-pub inline fn Lists.size_of(self, list: Int) -> u32 { @spans[list].size }
+  @spans.size
+}
 
-pub inline fn Lists.get(self, list: Int) -> edit [T] {
+pub inline fn Lists.size_of(self, list: Int) -> u32 {
+  require 0 <= list < @spans.size
+  claim result == @contents[list].size
+
+  @spans[list].size
+}
+
+pub inline fn Lists.get(self, list: Int) -> [T] {
+  require 0 <= list < @spans.size
+  claim never panics
+  claim identical(result, @contents[list])
+
   span = @spans[list]
   @items[span.start..Int(span.start) + span.size]
 }
@@ -31,38 +103,73 @@ pub inline fn Lists.get(self, list: Int) -> edit [T] {
 pub inline fn Lists.prefetch(self, list: Int) { @spans.prefetch(list) }
 
 pub inline fn Lists.item(self, list: Int, at: Int) -> T {
-  require 0 <= at < @size_of(list)
+  require 0 <= list < @spans.size, 0 <= at < @spans[list].size
+  claim never panics
+  claim identical(result, @contents[list][at])
 
   @items[@spans[list].start + at]
 }
 
+pub inline fn Lists.set(edit self, list: Int, at: Int, item: T) {
+  require 0 <= list < @spans.size, 0 <= at < @spans[list].size
+  claim never panics
+  claim @contents.size == old @contents.size
+  claim identical(@contents[list], (old @contents)[list].with_item_at(at, item))
+  claim every other in 0..@contents.size {
+    other == list or identical(@contents[other], (old @contents)[other])
+  }
+
+  @items[@spans[list].start + at] = item
+  @contents = proof_only(@contents.with_item_at(list, @contents[list].with_item_at(at, item)))
+}
+
 // Adds this many empty lists.
 pub fn Lists.add_lists(edit self, count: Size) {
+  claim never panics
+  claim @contents.size == old @contents.size + count
+  claim every list in 0..old @contents.size { identical(@contents[list], (old @contents)[list]) }
+  claim every list in old @contents.size..@contents.size { @contents[list].size == 0 }
+
   @spans.grow_by(count, Span { start: 0, size: 0, capacity: 0 })
+  @contents = proof_only(@contents + empty_lists<T>(count))
 }
 
 pub inline fn Lists.push(edit self, list: Int, item: T) {
+  require 0 <= list < @spans.size
+  claim never panics except [position]
+  claim @contents.size == old @contents.size
+  claim identical(@contents[list], (old @contents)[list] + [item])
+  claim every other in 0..@contents.size {
+    other == list or identical(@contents[other], (old @contents)[other])
+  }
+
   if @spans[list].size == @spans[list].capacity { @make_room(list, item) }
 
   edit span = @spans[list]
   @items[Int(span.start) + span.size] = item
   span.size += 1
+  @contents = proof_only(@contents.with_item_at(list, @contents[list] + [item]))
 }
 
 // The list at the end of the block grows where it is. Any other moves there and doubles, so the
 // gaps that it leaves behind add up to less than its capacity.
 fn Lists.make_room(edit self, list: Int, filler: T) {
+  proved require 0 <= list < @spans.size and @spans[list].size == @spans[list].capacity
+  claim never panics except [position]
+  claim identical(@contents, old @contents)
+  claim @spans[list].size < @spans[list].capacity
+
   edit span = @spans[list]
-  if span.capacity == 0 { span.start = u32(@items.size) }
-  if span.start + span.capacity == @items.size {
-    @items.push(filler)
+  start = u32(@items.size)
+  if span.capacity == 0 { span.start = start }
+  if span.start + span.capacity == start {
+    @items.grow_to(position(@items.size + 1), filler)
     span.capacity += 1
     return
   }
 
-  start = u32(@items.size)
+  @items.grow_to(position(@items.size + 2 * Int(span.size)), filler)
   span.capacity = 2 * span.size
-  @items.grow_by(span.capacity, filler)
   @items.copy_items(span.start, start, span.size)
   span.start = start
 }
