@@ -1,0 +1,326 @@
+// What it means to follow the parent links by hand. The claims are in these terms, and none of this
+// is ever run. Throughout, `parents[c]` lists the parents of category c.
+
+pub spec fn is_link(parents: [List<Int>], child: Int, parent: Int) -> Bool {
+  0 <= child < parents.size and 0 <= parent < parents.size and parents[child].has(parent)
+}
+
+spec data Steps { count: Int }
+
+spec fn reaches(parents: [List<Int>], category: Int, ancestor: Int, steps: Int) -> Bool {
+  decreases steps
+
+  if steps <= 0 { return category == ancestor }
+  any parent in 0..parents.size {
+    is_link(parents, category, parent) and reaches(parents, parent, ancestor, steps - 1)
+  }
+}
+
+// Whether some number of links, perhaps none, leads up from `category` to `ancestor`.
+pub spec fn descends(parents: [List<Int>], category: Int, ancestor: Int) -> Bool {
+  opaque
+
+  claim if result {
+    0 <= category < parents.size and 0 <= ancestor < parents.size
+  }
+
+  0 <= category < parents.size
+    and 0 <= ancestor < parents.size
+    and any steps: Steps { reaches(parents, category, ancestor, steps.count) }
+}
+
+// No category descends from one of its own children.
+pub spec fn is_acyclic(parents: [List<Int>]) -> Bool {
+  opaque
+  every child in 0..parents.size {
+    every parent in 0..parents.size {
+      if is_link(parents, child, parent) { not descends(parents, parent, child) }
+    }
+  }
+}
+
+// Each of these is a child of the next.
+pub spec fn is_path(parents: [List<Int>], path: [Int]) -> Bool {
+  path.size > 0 and every at in 1..path.size { is_link(parents, path[at - 1], path[at]) }
+}
+
+pub spec fn is_cycle(parents: [List<Int>], cycle: [Int]) -> Bool {
+  is_path(parents, cycle) and is_link(parents, cycle[cycle.size - 1], cycle[0])
+}
+
+// Whether `after` has all the categories and links that `before` has.
+pub spec fn extends(after: [List<Int>], before: [List<Int>]) -> Bool {
+  opaque
+  after.size >= before.size and every child in 0..before.size {
+    every parent in 0..before.size {
+      if is_link(before, child, parent) { is_link(after, child, parent) }
+    }
+  }
+}
+
+// Whether `after` has just the links of `before`, and one from `child` to `parent`.
+pub spec fn adds_link(after: [List<Int>], before: [List<Int>], child: Int, parent: Int) -> Bool {
+  after.size == before.size and every a in 0..after.size {
+    every b in 0..after.size {
+      is_link(after, a, b) == (is_link(before, a, b) or (a == child and b == parent))
+    }
+  }
+}
+
+// Whether the two have the same links, though one may have more categories.
+pub spec fn has_same_links(after: [List<Int>], before: [List<Int>]) -> Bool {
+  after.size >= before.size and every a in 0..after.size {
+    every b in 0..after.size { is_link(after, a, b) == is_link(before, a, b) }
+  }
+}
+
+proof fn reaching_descends(parents: [List<Int>], category: Int, ancestor: Int, steps: Steps) {
+  require 0 <= category < parents.size, 0 <= ancestor < parents.size
+  claim if reaches(parents, category, ancestor, steps.count) {
+    descends(parents, category, ancestor)
+  }
+}
+
+pub proof fn descends_from_itself(parents: [List<Int>], category: Int) {
+  require 0 <= category < parents.size
+
+  about descends(parents, category, category)
+  claim descends(parents, category, category)
+
+  reaching_descends(parents, category, category, Steps { count: 0 })
+}
+
+pub proof fn step_up(parents: [List<Int>], child: Int, parent: Int, ancestor: Int) {
+  require is_link(parents, child, parent), descends(parents, parent, ancestor)
+  claim descends(parents, child, ancestor)
+
+  prove every steps: Steps {
+    if reaches(parents, parent, ancestor, steps.count) { descends(parents, child, ancestor) }
+  } by {
+    prove reaches(parents, parent, ancestor, max(steps.count, 0))
+    reaching_descends(parents, child, ancestor, Steps { count: max(steps.count, 0) + 1 })
+  }
+}
+
+pub proof fn links_descend(parents: [List<Int>]) {
+  claim every child in 0..parents.size {
+    every parent in 0..parents.size {
+      if is_link(parents, child, parent) { descends(parents, child, parent) }
+    }
+  } by {
+    descends_from_itself(parents, parent)
+    step_up(parents, child, parent, parent)
+  }
+}
+
+// What passes from each child to its parents passes to all of its ancestors. The lemmas below all
+// follow from this one.
+pub proof fn passes_upward(parents: [List<Int>], holds: fn(Int) -> Bool, category: Int, top: Int) {
+  require every child in 0..parents.size {
+    every parent in 0..parents.size {
+      if is_link(parents, child, parent) and holds(child) { holds(parent) }
+    }
+  }
+
+  claim if holds(category) and descends(parents, category, top) { holds(top) }
+
+  prove every steps: Steps {
+    if holds(category) and reaches(parents, category, top, steps.count) { holds(top) }
+  } by {
+    passes_up_steps(parents, holds, category, top, steps.count)
+  }
+}
+
+proof fn passes_up_steps(
+  parents: [List<Int>],
+  holds: fn(Int) -> Bool,
+  category: Int,
+  top: Int,
+  steps: Int,
+) {
+  require every child in 0..parents.size {
+    every parent in 0..parents.size {
+      if is_link(parents, child, parent) and holds(child) { holds(parent) }
+    }
+  }
+
+  decreases steps
+  claim if holds(category) and reaches(parents, category, top, steps) { holds(top) }
+
+  if steps > 0 {
+    prove every parent in 0..parents.size {
+      if holds(parent) and reaches(parents, parent, top, steps - 1) { holds(top) }
+    } by {
+      passes_up_steps(parents, holds, parent, top, steps - 1)
+    }
+  }
+}
+
+pub proof fn through(parents: [List<Int>], low: Int, middle: Int, top: Int) {
+  claim if descends(parents, low, middle) and descends(parents, middle, top) {
+    descends(parents, low, top)
+  }
+
+  prove every child in 0..parents.size {
+    every parent in 0..parents.size {
+      if is_link(parents, child, parent) and descends(parents, parent, top) {
+        descends(parents, child, top)
+      }
+    }
+  } by {
+    step_up(parents, child, parent, top)
+  }
+
+  passes_upward(parents, each => not descends(parents, each, top), low, middle)
+}
+
+pub proof fn is_transitive(parents: [List<Int>]) {
+  claim every low in 0..parents.size {
+    every middle in 0..parents.size {
+      every top in 0..parents.size {
+        if descends(parents, low, middle) and descends(parents, middle, top) {
+          descends(parents, low, top)
+        }
+      }
+    }
+  } by {
+    through(parents, low, middle, top)
+  }
+}
+
+// A category's ancestors are itself and those of its parents.
+pub proof fn by_first_link(parents: [List<Int>], category: Int, ancestor: Int) {
+  require 0 <= category < parents.size
+  claim descends(parents, category, ancestor)
+    == (category == ancestor or any parent in 0..parents.size {
+      is_link(parents, category, parent) and descends(parents, parent, ancestor)
+    })
+
+  links_descend(parents)
+  is_transitive(parents)
+  passes_upward(
+    parents,
+    each => each == category or any parent in 0..parents.size {
+      is_link(parents, category, parent) and descends(parents, parent, each)
+    },
+    category,
+    ancestor,
+  )
+}
+
+// A category's descendants are itself and those of its children.
+pub proof fn by_last_link(parents: [List<Int>], category: Int, ancestor: Int) {
+  require 0 <= ancestor < parents.size
+  claim descends(parents, category, ancestor)
+    == (category == ancestor or any child in 0..parents.size {
+      is_link(parents, child, ancestor) and descends(parents, category, child)
+    })
+
+  links_descend(parents)
+  is_transitive(parents)
+  passes_upward(
+    parents,
+    each => each == category or any child in 0..parents.size {
+      is_link(parents, child, each) and descends(parents, category, child)
+    },
+    category,
+    ancestor,
+  )
+}
+
+pub proof fn only_one_way(parents: [List<Int>], a: Int, b: Int) {
+  require is_acyclic(parents)
+  claim if descends(parents, a, b) and descends(parents, b, a) { a == b }
+
+  unfold is_acyclic(parents)
+  is_transitive(parents)
+  if descends(parents, a, b) { by_first_link(parents, a, b) }
+}
+
+pub proof fn path_descends(parents: [List<Int>], path: [Int], at: Int) {
+  require is_path(parents, path), 0 <= at < path.size, 0 <= path[0] < parents.size
+  decreases at
+  claim descends(parents, path[0], path[at])
+
+  if at > 0 {
+    path_descends(parents, path, at - 1)
+    links_descend(parents)
+    through(parents, path[0], path[at - 1], path[at])
+  }
+}
+
+pub proof fn cycle_is_not_acyclic(parents: [List<Int>], cycle: [Int]) {
+  claim if is_cycle(parents, cycle) { not is_acyclic(parents) }
+
+  unfold is_acyclic(parents)
+  if is_cycle(parents, cycle) { path_descends(parents, cycle, cycle.size - 1) }
+}
+
+pub proof fn more_links_keep_ancestors(after: [List<Int>], before: [List<Int>]) {
+  require extends(after, before)
+  claim every a in 0..before.size {
+    every b in 0..before.size {
+      if descends(before, a, b) { descends(after, a, b) }
+    }
+  } by {
+    unfold extends(after, before)
+    links_descend(after)
+    is_transitive(after)
+    passes_upward(before, each => descends(after, a, each), a, b)
+  }
+}
+
+pub proof fn same_links_same_ancestors(after: [List<Int>], before: [List<Int>]) {
+  require has_same_links(after, before)
+  claim extends(after, before)
+  claim every a in 0..after.size {
+    every b in 0..after.size { descends(after, a, b) == (a == b or descends(before, a, b)) }
+  } by {
+    more_links_keep_ancestors(after, before)
+    links_descend(before)
+    is_transitive(before)
+    passes_upward(after, each => a == each or descends(before, a, each), a, b)
+  }
+
+  claim if is_acyclic(before) { is_acyclic(after) } by {
+    unfold is_acyclic(before)
+    unfold is_acyclic(after)
+    links_descend(before)
+  }
+}
+
+// A new link gives the child's descendants the parent's ancestors, and does nothing else.
+pub proof fn link_joins(after: [List<Int>], before: [List<Int>], child: Int, parent: Int) {
+  require adds_link(after, before, child, parent)
+  require 0 <= child < before.size, 0 <= parent < before.size
+  claim extends(after, before)
+  claim every a in 0..after.size {
+    every b in 0..after.size {
+      descends(after, a, b)
+        == (descends(before, a, b) or (descends(before, a, child) and descends(before, parent, b)))
+    }
+  } by {
+    more_links_keep_ancestors(after, before)
+    links_descend(before)
+    is_transitive(before)
+    if descends(after, a, b) {
+      passes_upward(
+        after,
+        each => descends(before, a, each)
+          or (descends(before, a, child) and descends(before, parent, each)),
+        a,
+        b,
+      )
+    } else {
+      if descends(before, parent, b) { step_up(after, child, parent, b) }
+      through(after, a, child, b)
+    }
+  }
+
+  claim if is_acyclic(before) and not descends(before, parent, child) { is_acyclic(after) } by {
+    unfold is_acyclic(before)
+    unfold is_acyclic(after)
+    links_descend(before)
+    is_transitive(before)
+  }
+}
