@@ -2,7 +2,9 @@
 import graph
 import sorted/numbers
 import ./layout { Category, Id }
+import ./limits { outgrown, position }
 import ./lists { Lists }
+import ./paths { descends, is_acyclic, is_link }
 
 // Why a hierarchy or an addition was refused. In a cycle, each category would be a child of the
 // next, and the last a child of the first.
@@ -19,20 +21,53 @@ pub Refusal is Shown {
 
 // Parents are stored as full numbers, since callers borrow them.
 pub type Links { upward: Lists<Category>, downward: Lists<Id> }
+  claim @upward.contents.size == @downward.contents.size <= Id.max_value()
+  claim are_mirrored(@upward.contents, @downward.contents)
 
-pub fn Links.new() -> Links { Links { upward: Lists.new(), downward: Lists.new() } }
+// The two directions have the same links, once each.
+spec fn are_mirrored(parents: [List<Category>], children: [List<Id>]) -> Bool {
+  opaque
+  parents.size == children.size and every a in 0..parents.size {
+    parents[a].all_distinct(parent => parent)
+      and children[a].all_distinct(child => child)
+      and (every parent in parents[a] { 0 <= parent < parents.size })
+      and (every child in children[a] { child < parents.size })
+      and every b in 0..parents.size {
+        parents[b].has(a) == any child in children[a] { child == b }
+      }
+  }
+}
+
+// Each category's parents.
+pub spec fn Links.rows(self) -> [List<Category>] { @upward.contents }
+
+pub fn Links.new() -> Links {
+  claim result.rows().size == 0
+
+  Links { upward: Lists.new(), downward: Lists.new() }
+}
 
 // Takes each category's parents. It doesn't look for cycles, which `parents_first` does.
 pub fn Links.of(parents: [List<Category>]) -> Links fails Refusal {
-  var parent_counts = List.filled(parents.size, u32(0)), child_counts = copy parent_counts
-  var distinct = List<Category>(), all = List<Category>()
+  claim never panics except [outgrown]
+  claim fails == any row in parents { not are_known(row, parents.size) }
+  claim if fails refusal {
+    refusal is :unknown(category) and not 0 <= category < parents.size
+  }
+
+  claim if succeeds {
+    result.rows().size == parents.size and paths.has_same_links(result.rows(), parents)
+  }
+
+  var parent_counts = List.filled(position(parents.size), u32(0)), child_counts = copy parent_counts
   for child, row in parents {
+    invariant parent_counts.size == child_counts.size == parents.size
+    invariant every earlier in 0..child { are_known(parents[earlier], parents.size) }
+
     check_known(row, parents.size)
-    copy_distinct(row, edit distinct)
-    parent_counts[child] = u32(distinct.size)
-    for parent in distinct {
-      child_counts[parent] += 1
-      all.push(parent)
+    parent_counts[child] = position(row.size)
+    for parent in row {
+      child_counts[parent] = position(Int(child_counts[parent]) + 1)
     }
   }
 
@@ -41,24 +76,73 @@ pub fn Links.of(parents: [List<Category>]) -> Links fails Refusal {
     downward: Lists.with_room(child_counts, Id(0)),
   }
 
-  var start = 0
-  for child, count in parent_counts {
-    for parent in all[start..start + count] { links.connect(child, parent) }
-    start += count
+  var distinct = List<Category>()
+  for child, row in parents {
+    invariant links.rows().size == parents.size
+    invariant every a in 0..parents.size {
+      every b in 0..parents.size {
+        is_link(links.rows(), a, b) == (a < child and is_link(parents, a, b))
+      }
+    }
+
+    copy_distinct(row, edit distinct)
+    for at, parent in distinct {
+      invariant links.rows().size == parents.size
+      invariant every a in 0..parents.size {
+        every b in 0..parents.size {
+          is_link(links.rows(), a, b)
+            == if a == child { distinct[..at].has(b) } else { a < child and is_link(parents, a, b) }
+        }
+      }
+
+      links.connect(child, parent)
+    }
   }
 
   links
 }
 
-pub inline fn Links.size(self) -> Size { @upward.count() }
+pub inline fn Links.size(self) -> Size {
+  claim result == @rows().size <= Id.max_value()
 
-pub inline fn Links.parents(self, category: Category) -> [Category] { @upward.get(category) }
+  @upward.count()
+}
 
-pub inline fn Links.children(self, category: Category) -> [Id] { @downward.get(category) }
+pub inline fn Links.parents(self, category: Category) -> [Category] {
+  proved require 0 <= category < @rows().size
+  claim never panics
+  claim result == @rows()[category] and result.all_distinct(parent => parent)
+  claim every parent in result { is_link(@rows(), category, parent) }
+
+  @upward.get(category)
+}
+
+pub inline fn Links.children(self, category: Category) -> [Id] {
+  proved require 0 <= category < @rows().size
+  claim never panics
+  claim result.all_distinct(child => child)
+  claim every child in result { is_link(@rows(), child, category) }
+  claim every other in 0..@rows().size {
+    if is_link(@rows(), other, category) {
+      any child in result { child == other }
+    }
+  }
+
+  @downward.get(category)
+}
 
 pub inline fn Links.prefetch_children(self, category: Category) { @downward.prefetch(category) }
 
+pub spec fn are_known(categories: [Category], count: Int) -> Bool {
+  every category in categories { 0 <= category < count }
+}
+
 pub fn check_known(categories: [Category], count: Size) fails Refusal {
+  claim succeeds == are_known(categories, count)
+  claim if fails refusal {
+    refusal is :unknown(category) and categories.has(category) and not 0 <= category < count
+  }
+
   for category in categories {
     if not 0 <= category < count { fail :unknown(category) }
   }
@@ -66,32 +150,185 @@ pub fn check_known(categories: [Category], count: Size) fails Refusal {
 
 // Adds a category with no links.
 pub fn Links.push(edit self) {
+  claim never panics except [outgrown]
+  claim @rows().size == (old self).rows().size + 1
+  claim paths.has_same_links(@rows(), (old self).rows())
+
+  _ = position(@size() + 1)
   @upward.add_lists(1)
   @downward.add_lists(1)
 }
 
-// The two mustn't be linked already.
 pub fn Links.connect(edit self, child: Category, parent: Category) {
+  proved require 0 <= child < @rows().size and 0 <= parent < @rows().size
+  proved require not is_link(@rows(), child, parent)
+  claim never panics except [outgrown]
+  claim paths.adds_link(@rows(), (old self).rows(), child, parent)
+
   @upward.push(child, parent)
   @downward.push(parent, Id(child))
 }
 
+// Whether `order` has each of `count` categories once.
+pub spec fn is_ordering(order: [Id], count: Int) -> Bool {
+  order.size == count
+    and order.all_distinct(category => category)
+    and (every category in order { category < count })
+    and every category in 0..count {
+      any listed in order { listed == category }
+    }
+}
+
+pub spec fn is_parents_first(parents: [List<Category>], order: [Id]) -> Bool {
+  is_ordering(order, parents.size) and every child in 0..order.size {
+    every parent in 0..order.size {
+      if is_link(parents, order[child], order[parent]) { parent < child }
+    }
+  }
+}
+
 // Returns all the categories, with each one after its parents.
 pub fn Links.parents_first(self) -> List<Id> fails Refusal {
-  upward = graph.Graph.filled_by(@size(), (edit edges, child) => edges.add_all(@parents(child)))
-  upward.reverse_toposort() catch cycle { fail :cycle(cycle.nodes.map(node => Int(node))) }
+  claim never panics except [
+    named_cycle,
+    graph.Graph.add,
+    graph.Graph.end_node,
+    graph.Graph.checked,
+  ]
+  claim if succeeds { is_parents_first(@rows(), result) }
+  claim if fails refusal { refusal is :cycle(cycle) and paths.is_cycle(@rows(), cycle) }
+
+  upward = @upward_graph()
+  order = upward.reverse_toposort() catch found { fail :cycle(named_cycle(self, found)) }
+  prove every category in 0..order.size {
+    any listed in order { listed == category }
+  }
+
+  proof pigeonhole(range_list(0, order.size), category => category, order.map(node => Int(node)))
+  prove is_ordering(order, @rows().size)
+  order
+}
+
+fn Links.upward_graph(self) -> graph.Graph {
+  claim result.node_count == @rows().size
+  claim has_edges(result, @rows())
+
+  var upward = graph.Graph.new()
+  for child in 0..@size() {
+    invariant upward.node_count == child and upward.first_edge(child) == upward.targets.size
+    invariant has_edges(upward, @rows())
+
+    upward.add_all(@parents(child))
+    upward.end_node()
+  }
+
+  upward
+}
+
+spec fn has_edges(upward: graph.Graph, parents: [List<Category>]) -> Bool {
+  every child in 0..upward.node_count {
+    every parent in 0..parents.size {
+      if is_link(parents, child, parent) {
+        parent <= u32.max_value() and upward.has_edge(child, u32(parent))
+      }
+    }
+  }
+}
+
+// The library doesn't prove that its cycle is real, so that's checked here.
+pub fn named_cycle(links: Links, found: graph.Cycle) -> List<Category> {
+  claim paths.is_cycle(links.rows(), result)
+
+  cycle = found.nodes.map(node => Int(node))
+  if not links.is_cycle(cycle) { panic("the graph library names a real cycle") }
+  cycle
+}
+
+fn Links.is_cycle(self, cycle: [Category]) -> Bool {
+  claim if result { paths.is_cycle(@rows(), cycle) }
+
+  var child = cycle.last() else return false
+  for at, parent in cycle {
+    invariant child == cycle[if at == 0 { cycle.size - 1 } else { at - 1 }]
+    invariant at == 0 or is_link(@rows(), cycle[cycle.size - 1], cycle[0])
+    invariant every k in 1..at { is_link(@rows(), cycle[k - 1], cycle[k]) }
+
+    if not (0 <= child < @size() and @parents(child).has(parent)) { return false }
+    child = parent
+  }
+
+  true
+}
+
+// Links that can be put in such an order have no cycle.
+pub proof fn ordered_links_are_acyclic(parents: [List<Category>], order: [Id]) {
+  require is_parents_first(parents, order)
+  claim is_acyclic(parents)
+
+  unfold is_acyclic(parents)
+  prove every at in 0..order.size { no_parent_descends(parents, order[at]) } by {
+    prove every parent in 0..parents.size {
+      if is_link(parents, order[at], parent) { not descends(parents, parent, order[at]) }
+    } by {
+      ancestors_come_first(parents, order, at, parent, order[at])
+    }
+  }
+}
+
+spec fn no_parent_descends(parents: [List<Category>], child: Int) -> Bool {
+  every parent in 0..parents.size {
+    if is_link(parents, child, parent) { not descends(parents, parent, child) }
+  }
+}
+
+// Whether a category is among the first `count` in `order`.
+pub spec fn is_listed(order: [Id], count: Int, category: Int) -> Bool {
+  any at in 0..order.size { at < count and order[at] == category }
+}
+
+pub proof fn ancestors_come_first(
+  parents: [List<Category>],
+  order: [Id],
+  count: Int,
+  category: Int,
+  ancestor: Int,
+) {
+  require is_parents_first(parents, order)
+  claim if is_listed(order, count, category) and descends(parents, category, ancestor) {
+    is_listed(order, count, ancestor)
+  }
+
+  prove every each in 0..parents.size { is_listed(order, order.size, each) }
+
+  paths.passes_upward(parents, each => is_listed(order, count, each), category, ancestor)
 }
 
 // Replaces `distinct` with these categories, in ascending order and once each.
 pub fn copy_distinct(categories: [Category], edit distinct: List<Category>) {
+  claim never panics
+  claim is_ascending(distinct) and has_same_members(distinct, categories)
+
   distinct.clear()
   distinct.extend(categories)
   sort_distinct(edit distinct)
 }
 
 pub fn sort_distinct(edit categories: List<Category>) {
+  claim never panics
+  claim is_ascending(categories) and has_same_members(categories, old categories)
+
   if categories.size < 2 { return }
 
   numbers.sort_ints(edit categories)
   categories.dedup()
+}
+
+pub spec fn is_ascending(categories: [Category]) -> Bool {
+  every later in 0..categories.size {
+    every earlier in 0..later { categories[earlier] < categories[later] }
+  }
+}
+
+pub spec fn has_same_members(a: [Category], b: [Category]) -> Bool {
+  (every category in a { b.has(category) }) and every category in b { a.has(category) }
 }

@@ -1,5 +1,5 @@
 // Many short lists in one block of memory, so that none needs an allocation of its own.
-import ./limits { position }
+import ./limits { outgrown, position }
 
 // These reach all of the 2^30 links that the graph library can sort, and the gaps between them.
 type Span { start: u32, size: u32, capacity: u32 }
@@ -59,7 +59,7 @@ pub fn Lists.new() -> Lists<T> {
 
 // Returns empty lists that have just this much room. `filler` is never read.
 pub fn Lists.with_room(capacities: [u32], filler: T) -> Lists<T> {
-  claim never panics except [position]
+  claim never panics except [outgrown]
   claim result.contents.size == capacities.size
   claim every list in 0..capacities.size { result.contents[list].size == 0 }
 
@@ -136,7 +136,7 @@ pub fn Lists.add_lists(edit self, count: Size) {
 
 pub inline fn Lists.push(edit self, list: Int, item: T) {
   require 0 <= list < @spans.size
-  claim never panics except [position]
+  claim never panics except [outgrown]
   claim @contents.size == old @contents.size
   claim identical(@contents[list], (old @contents)[list] + [item])
   claim every other in 0..@contents.size {
@@ -155,7 +155,7 @@ pub inline fn Lists.push(edit self, list: Int, item: T) {
 // gaps that it leaves behind add up to less than its capacity.
 fn Lists.make_room(edit self, list: Int, filler: T) {
   proved require 0 <= list < @spans.size and @spans[list].size == @spans[list].capacity
-  claim never panics except [position]
+  claim never panics except [outgrown]
   claim identical(@contents, old @contents)
   claim @spans[list].size < @spans[list].capacity
 
