@@ -62,6 +62,9 @@ pub proof fn clashing_reads_each_field(a: u64, b: u64, tops: u64, low: Bit, top:
 
 spec fn has_bit(word: u64, bit: Bit) -> Bool { ((word >> bit) & 1) == 1 }
 
+// Whether `whole` has every bit that `part` has.
+pub spec fn is_within(part: u64, whole: u64) -> Bool { (part & ~whole) == 0 }
+
 // Whether the bits from `low` to `top` are one whole field.
 spec fn is_field(tops: u64, low: Bit, top: Bit) -> Bool {
   (tops & field_mask(low, top)) == (u64(1) << top) and (low == 0 or has_bit(tops, low - 1))

@@ -1,55 +1,163 @@
 // Every category's code, in one block of memory with a row for each.
-import ./bits { Test }
+import ./bits { Test, is_within }
 import ./layout { Category, Id, padding }
+import ./limits { outgrown }
 
 // Rows this long need as many categories, and so more memory than can be addressed.
 type Stride = Int where 0 <= it < 1 << 30
 
-// `words` has `count` rows and then `padding` zeros, and can grow to `reserved` where it is.
-pub type Codes { words: List<u64>, count: Size, reserved: Size, pub readonly stride: Stride }
+// `words` can grow to `reserved` where it is.
+pub type Codes {
+  words: List<u64>,
+  pub readonly count: Size,
+  reserved: Int,
+  pub readonly stride: Stride,
+}
+  claim @count <= Id.max_value()
+  claim is_padded(@words, @count, @stride)
+
+// The block has `count` rows and then `padding` zeros.
+spec fn is_padded(words: [u64], count: Int, stride: Int) -> Bool {
+  opaque
+  count >= 0
+    and stride >= 0
+    and words.size == count * stride + padding
+    and every at in count * stride..words.size { words[at] == 0 }
+}
+
+spec fn cell(words: [u64], count: Int, stride: Int, row: Int, column: Int) -> u64 {
+  opaque
+
+  claim if not (0 <= row < count and 0 <= column < stride) { result == 0 }
+
+  if 0 <= row < count and 0 <= column < stride {
+    words.get(row * stride + column) else 0
+  } else {
+    0
+  }
+}
+
+// A word of a code, which goes on with zeros for ever.
+pub spec fn Codes.stored(self, category: Category, word: Int) -> u64 {
+  cell(@words, @count, @stride, category, word)
+}
+
+pub spec fn Codes.has_same_code(self, other: Codes, category: Category) -> Bool {
+  every word: Size { @stored(category, word) == other.stored(category, word) }
+}
 
 // Returns `count` rows of zeros.
 pub fn Codes.new(count: Size, word_count: Size) -> Codes {
-  Codes {
-    words: List.filled(count * word_count + padding, u64(0)),
-    count,
-    reserved: 0,
-    stride: word_count,
+  proved require count <= Id.max_value()
+  claim never panics except [outgrown]
+  claim result.count == count and result.stride == word_count
+  claim every category in 0..count {
+    every word: Size { result.stored(category, word) == 0 }
   }
+
+  stride = Stride.of(word_count) else outgrown()
+  Codes { words: List.filled(block_size(count, stride), u64(0)), count, reserved: 0, stride }
+}
+
+inline fn block_size(count: Size, stride: Stride) -> Size {
+  proved require count <= Id.max_value()
+  claim never panics except [outgrown]
+  claim result == count * stride + padding
+
+  Size.of(count * stride + padding) else outgrown()
 }
 
 // Returns a code with the zeros that pad its row.
 pub inline fn Codes.row(self, category: Category) -> [u64] {
+  proved require 0 <= category < @count
+  claim never panics
+  claim result.size == @stride
+  claim every word in 0..@stride { result[word] == @stored(category, word) }
+
   @words[category * @stride..(category + 1) * @stride]
 }
 
-// Returns `count` words of a code, from `first` on. Up to `padding` of them may be past its row.
+// Returns `count` words of a code, from `first` on. Those past its row may hold anything.
 pub inline fn Codes.span(self, category: Category, first: Size, count: Size) -> [u64] {
+  proved require 0 <= category < @count and first + count <= @stride + padding
+  claim never panics
+  claim result.size == count
+  claim every k in 0..count {
+    first + k >= @stride or result[k] == @stored(category, first + k)
+  }
+
   start = category * @stride + first
   @words[start..start + count]
 }
 
-pub inline fn Codes.word(self, category: Category, word: Size) -> edit u64 {
+pub inline fn Codes.word(self, category: Category, word: Size) -> u64 {
+  proved require 0 <= category < @count and word < @stride
+  claim never panics
+  claim result == @stored(category, word)
+
   @words[category * @stride + word]
 }
 
-// What `word` returns, in a form that can't panic, for claims to use.
-pub spec fn Codes.stored(self, category: Category, word: Int) -> u64 {
-  @words.get(category * @stride + word) else 0
+inline fn Codes.put(edit self, category: Category, word: Size, value: u64) {
+  proved require 0 <= category < @count and word < @stride
+  claim never panics
+  claim @differs_in_word(old self, category, word, value)
+
+  proof rows_are_apart(@count, @stride, category, word)
+  @words[category * @stride + word] = value
+}
+
+// Whether one word now holds `value`, and all else is as it was.
+pub spec fn Codes.differs_in_word(
+  self,
+  before: Codes,
+  category: Int,
+  word: Int,
+  value: u64,
+) -> Bool {
+  @count == before.count and @stride == before.stride and every row in 0..@count {
+    every column: Size {
+      @stored(row, column)
+        == if row == category and column == word { value } else { before.stored(row, column) }
+    }
+  }
+}
+
+proof fn rows_are_apart(count: Int, stride: Int, row: Int, column: Int) {
+  require 0 <= row < count, 0 <= column < stride
+  claim 0 <= row * stride + column < count * stride
+  claim every other in 0..count {
+    every at in 0..stride {
+      if other * stride + at == row * stride + column { other == row and at == column }
+    }
+  }
 }
 
 // Makes a category pass a test. That field of its code has to be 0.
 pub fn Codes.set(edit self, category: Category, wanted: Test) {
-  @word(category, wanted.word) |= wanted.value
+  proved require 0 <= category < @count and wanted.word < @stride
+  spec word = (old self).stored(category, wanted.word)
+  claim never panics
+  claim @differs_in_word(old self, category, wanted.word, word | wanted.value)
+
+  @put(category, wanted.word, @word(category, wanted.word) | wanted.value)
 }
 
 // Sets a test's field to 0 in a category's code.
 pub fn Codes.clear(edit self, category: Category, former: Test) {
-  @word(category, former.word) &= ~former.mask
+  proved require 0 <= category < @count and former.word < @stride
+  spec word = (old self).stored(category, former.word)
+  claim never panics
+  claim @differs_in_word(old self, category, former.word, word & ~former.mask)
+
+  @put(category, former.word, @word(category, former.word) & ~former.mask)
 }
 
 // Starts to bring a code into the cache, or the first 256 bytes of a long one.
 pub inline fn Codes.prefetch(self, category: Category) {
+  proved require 0 <= category < @count
+  claim never panics
+
   for word in 0..min(@stride, 32) by 8 { @words.prefetch(category * @stride + word) }
   @words.prefetch(category * @stride + @stride - 1)
 }
@@ -57,59 +165,152 @@ pub inline fn Codes.prefetch(self, category: Category) {
 // Gives a category all of another's ancestors, and returns whether any of them was new. No field
 // may name a different one in each code.
 pub simd fn Codes.inherit(edit self, heir: Category, source: Category) -> Bool {
+  proved require 0 <= heir < @count and 0 <= source < @count
+  claim never panics
+  claim @has_inherited(old self, heir, source, @stride)
+  claim result == not @has_same_code(old self, heir)
+
   var gained = u64(0)
   for word in 0..@stride {
-    gained |= @word(source, word) & ~@word(heir, word)
-    @word(heir, word) |= @word(source, word)
+    invariant @has_inherited(old self, heir, source, word)
+    invariant (gained == 0)
+      == every done in 0..word { @stored(heir, done) == (old self).stored(heir, done) }
+
+    (ours, theirs) = (@word(heir, word), @word(source, word))
+    prove ((gained | (theirs & ~ours)) == 0) == (gained == 0 and (ours | theirs) == ours) by bits
+    gained |= theirs & ~ours
+    @put(heir, word, ours | theirs)
   }
 
   gained != 0
 }
 
+// Whether the heir's first `words` have gained the source's bits, and all else is as it was.
+pub spec fn Codes.has_inherited(self, before: Codes, heir: Int, source: Int, words: Int) -> Bool {
+  @count == before.count and @stride == before.stride and every row in 0..@count {
+    every word: Size {
+      @stored(row, word)
+        == if row == heir and word < words {
+          before.stored(heir, word) | before.stored(source, word)
+        } else {
+          before.stored(row, word)
+        }
+    }
+  }
+}
+
 // Sets each bit in `all` that any of these categories' codes has.
 pub simd fn Codes.add_to_union(self, categories: [Id], edit all: [u64]) {
   require all.size == @stride
+  proved require every category in categories { category < @count }
+  claim never panics
+  claim every word in 0..@stride { is_within((old all)[word], all[word]) }
+  claim every word in 0..@stride { @are_within(categories, word, all[word]) }
 
   for first in 0..@stride by 8 {
-    var block = [u64(0); 8]
-    for category in categories {
-      words = @span(category, first, 8)
-      for k in 0..8 { block[k] |= words[k] }
-    }
+    invariant every word in 0..@stride { is_within((old all)[word], all[word]) }
+    invariant every word in 0..min(first, @stride) { @are_within(categories, word, all[word]) }
 
-    for k in 0..min(8, @stride - first) { all[first + k] |= block[k] }
+    block = @union_of_block(categories, first)
+    for k in 0..min(8, @stride - first) {
+      invariant every word in 0..@stride { is_within((old all)[word], all[word]) }
+      invariant every word in 0..first + k { @are_within(categories, word, all[word]) }
+
+      all[first + k] |= block[k]
+    }
   }
+}
+
+inline fn Codes.union_of_block(self, categories: [Id], first: Size) -> [u64; 8] {
+  proved require first < @stride and every category in categories { category < @count }
+  claim never panics
+  claim every k in 0..8 { @are_within(categories, first + k, result[k]) }
+
+  var block = [u64(0); 8]
+  for at, category in categories {
+    invariant every k in 0..8 { @are_within(categories[..at], first + k, block[k]) }
+
+    words = @span(category, first, 8)
+    spec before = block
+    for k in 0..8 {
+      invariant every j in 0..8 {
+        block[j] == if j < k { before[j] | words[j] } else { before[j] }
+      }
+
+      block[k] |= words[k]
+    }
+  }
+
+  block
+}
+
+// Whether `union` has every bit that these categories have in one word.
+pub spec fn Codes.are_within(self, categories: [Id], word: Int, union: u64) -> Bool {
+  every category in categories { is_within(@stored(category, word), union) }
 }
 
 // Adds a row of zeros.
 pub fn Codes.push(edit self) {
+  proved require @count < Id.max_value()
+  claim never panics except [outgrown]
+  claim @count == old @count + 1 and @stride == old @stride
+  claim every category in 0..@count { @has_same_code(old self, category) }
+
+  grow_block(edit @words, edit @reserved, block_size(@count + 1, @stride))
   @count += 1
-  @grow_to(@count * @stride + padding)
 }
 
 // The codes are most of the memory, so they grow by an eighth where a list would double.
-fn Codes.grow_to(edit self, size: Size) {
-  if size > @reserved {
-    @reserved = size + size / 8
-    @words.reserve_exact(@reserved - @words.size)
+fn grow_block(edit words: List<u64>, edit reserved: Int, size: Size) {
+  proved require size >= words.size
+  claim never panics
+  claim words.size == size
+  claim every at in 0..size { words[at] == ((old words).get(at) else 0) }
+
+  if size > reserved {
+    reserved = size + size / 8
+    words.reserve_exact(reserved - words.size)
   }
 
-  @words.grow_to(size, 0)
+  words.grow_to(size, 0)
 }
 
 // Makes each row at least this long.
 pub fn Codes.widen(edit self, word_count: Size) {
+  claim never panics except [outgrown]
+  claim @count == old @count and @stride >= max(word_count, old @stride)
+  claim every category in 0..@count { @has_same_code(old self, category) }
+
   if word_count <= @stride { return }
 
   // Long rows grow by a quarter, so that a deepening hierarchy isn't copied for every new word.
-  stride = max(word_count, @stride + @stride / 4)
-  @grow_to(@count * stride + padding)
+  stride = Stride.of(max(word_count, @stride + @stride / 4)) else outgrown()
+  grow_block(edit @words, edit @reserved, block_size(@count, stride))
+  spread_rows(edit @words, @count, @stride, stride)
+  @stride = stride
+}
 
-  // The last row moves first, so that none is overwritten before it has moved.
-  for category in reverse 0..@count {
-    @words.copy_items(category * @stride, category * stride, @stride)
-    @words[category * stride + @stride..(category + 1) * stride].fill(0)
+// The last row moves first, so that none is overwritten before it has moved.
+fn spread_rows(edit words: [u64], count: Size, from: Stride, to: Stride) {
+  proved require from <= to and is_padded(words, count, to)
+  claim never panics
+  claim is_padded(words, count, to)
+  claim every row in 0..count {
+    every column: Size {
+      cell(words, count, to, row, column) == cell(old words, count, from, row, column)
+    }
   }
 
-  @stride = stride
+  for row in reverse 0..count {
+    invariant is_padded(words, count, to)
+    invariant every at in 0..row * from { words[at] == (old words)[at] }
+    invariant every done in row..count {
+      every column: Size {
+        cell(words, count, to, done, column) == cell(old words, count, from, done, column)
+      }
+    }
+
+    words.copy_items(row * from, row * to, from)
+    words[row * to + from..(row + 1) * to].fill(0)
+  }
 }

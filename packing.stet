@@ -3,6 +3,7 @@
 // A field for n categories takes about log2(n) bits, so a few crowded fields and many nearly empty
 // ones are smaller than an even spread. Working up from the leaves gives that: all the leaves share
 // the first field, all that are just above them can often share the second, and so on.
+import ./bits { Test }
 import ./codes { Codes }
 import ./layout { Id }
 import ./links { Links }
@@ -35,8 +36,9 @@ pub simd fn groups(links: Links, parents_first: [Id]) -> List<List<Id>> {
     }
 
     found[group].push(category)
+    bit = u64(1) << (group % 64)
     for leaf in leaves {
-      groups_above.word(leaf, group / 64) |= u64(1) << (group % 64)
+      groups_above.set(leaf, Test { word: group / 64, mask: bit, value: bit })
     }
   }
 
