@@ -15,6 +15,8 @@ import ./links { Links }
 import ./packing
 import ./search { Search }
 
+pub type Bit = bits.Bit
+
 // Categories are numbered from 0. Asking about a number that isn't a category panics, as a bad
 // index does.
 pub type Category = layout.Category

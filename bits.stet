@@ -22,6 +22,13 @@ pub inline fn field_mask(low: Bit, top: Bit) -> u64 {
   (u64.max_value() <<% low) & (u64.max_value() >> (63 - top))
 }
 
+// Returns where a field starts, which is just above the top of the one before it.
+pub inline fn low_bit(tops: u64, top: Bit) -> Bit {
+  claim result <= top
+
+  (tops & ((u64(1) << top) - 1)).bit_width()
+}
+
 // Returns the top bit of each field that isn't 0 in `word`.
 pub inline fn occupied(word: u64, tops: u64) -> u64 {
   claim (result & ~tops) == 0
@@ -60,12 +67,88 @@ pub proof fn clashing_reads_each_field(a: u64, b: u64, tops: u64, low: Bit, top:
     == ((a & mask) != 0 and (b & mask) != 0 and (a & mask) != (b & mask)) by bits
 }
 
-spec fn has_bit(word: u64, bit: Bit) -> Bool { ((word >> bit) & 1) == 1 }
-
 // Whether `whole` has every bit that `part` has.
 pub spec fn is_within(part: u64, whole: u64) -> Bool { (part & ~whole) == 0 }
 
 // Whether the bits from `low` to `top` are one whole field.
 spec fn is_field(tops: u64, low: Bit, top: Bit) -> Bool {
   (tops & field_mask(low, top)) == (u64(1) << top) and (low == 0 or has_bit(tops, low - 1))
+}
+
+pub spec fn field_at(tops: u64, top: Bit) -> u64 { field_mask(low_bit(tops, top), top) }
+
+// The highest bit of a test's field.
+pub spec fn Test.top(self) -> Bit { max(@mask.bit_width() - 1, 0) }
+
+// Whether a test is for this field.
+pub spec fn Test.is_at(self, word: Int, top: Int) -> Bool {
+  @mask != 0 and @word == word and @top() == top
+}
+
+// Whether a test's mask is one of these fields, and its value lies in that and isn't 0.
+pub spec fn Test.fits(self, tops: u64) -> Bool {
+  opaque
+
+  claim if result { @mask != 0 and @value != 0 and has_bit(tops, @top()) }
+
+  has_bit(tops, @top())
+    and @mask == field_at(tops, @top())
+    and @value != 0
+    and is_within(@value, @mask)
+}
+
+pub proof fn tops_mark_fields(tops: u64, top: Bit) {
+  claim if has_bit(tops, top) { is_field(tops, low_bit(tops, top), top) } by bits
+  claim field_at(tops, top).bit_width() == top + 1 by bits
+}
+
+pub proof fn fields_are_apart(tops: u64, a: Bit, b: Bit) {
+  require has_bit(tops, a), has_bit(tops, b), a != b
+  claim (field_at(tops, a) & field_at(tops, b)) == 0
+
+  (lower, upper) = (min(a, b), max(a, b))
+  prove low_bit(tops, upper) > lower by { starts_above(tops, lower, upper) }
+  masks_are_apart(low_bit(tops, lower), lower, low_bit(tops, upper), upper)
+}
+
+proof fn starts_above(tops: u64, lower: Bit, upper: Bit) {
+  claim if has_bit(tops, lower) and lower < upper { low_bit(tops, upper) > lower } by bits
+}
+
+proof fn masks_are_apart(a: Bit, b: Bit, c: Bit, d: Bit) {
+  claim if b < c { (field_mask(a, b) & field_mask(c, d)) == 0 } by bits
+}
+
+// How a field reads, given a word that passes a test for it, and any other word.
+pub proof fn reads_test(tops: u64, held: Test, word: u64, other: u64) {
+  require held.fits(tops), (word & held.mask) == held.value
+
+  spec is_same = (other & held.mask) == held.value
+  spec is_occupied = has_bit(occupied(other, tops), held.top())
+  claim has_bit(occupied(word, tops), held.top())
+  claim is_occupied == ((other & held.mask) != 0)
+  claim has_bit(agreeing(word, other, tops), held.top()) == is_same
+  claim has_bit(clashing(word, other, tops), held.top()) == (is_occupied and not is_same)
+
+  unfold held.fits(tops)
+  low = low_bit(tops, held.top())
+  tops_mark_fields(tops, held.top())
+  occupied_reads_each_field(word, tops, low, held.top())
+  occupied_reads_each_field(other, tops, low, held.top())
+  agreeing_reads_each_field(word, other, tops, low, held.top())
+  clashing_reads_each_field(word, other, tops, low, held.top())
+}
+
+pub proof fn value_occupies(tops: u64, held: Test, word: u64) {
+  require held.fits(tops), is_within(held.value, word)
+  claim has_bit(occupied(word, tops), held.top())
+
+  unfold held.fits(tops)
+  tops_mark_fields(tops, held.top())
+  occupied_reads_each_field(word, tops, low_bit(tops, held.top()), held.top())
+  common_part(held.value, word, held.mask)
+}
+
+proof fn common_part(part: u64, a: u64, b: u64) {
+  claim if part != 0 and is_within(part, a) and is_within(part, b) { (a & b) != 0 } by bits
 }

@@ -1,5 +1,6 @@
 // Where the fields lie in a code's words, and which category each of their values stands for.
-import ./bits { Bit, Test }
+import ./bits { Bit, Test, is_within }
+import ./limits { outgrown }
 import ./lists { Lists }
 
 // Categories are numbered from 0, in the order that they were given.
@@ -18,7 +19,11 @@ pub data Place { word: Size, top: Bit }
 
 // Released values form a stack: `last_released` is its top, or 0, and each one's entry among the
 // field's members is the next value down.
-type Field { room: u64 = 0, last_released: u32 = 0 }
+type Field {
+  room: u64 = 0,
+  last_released: u32 = 0,
+  released: ProofOnly<List<u32>> = proof_only([]),
+}
 
 // `open` has the top bit of each field that has room, and none has more than `most_room`.
 type Word { open: u64 = 0, most_room: u64 = 0 }
@@ -32,10 +37,81 @@ pub type Layout {
   fields: List<Field>,
   members: Lists<Id>,
 }
+  claim @tops.size == @words.size + padding
+  claim every word in @words.size..@tops.size { @tops[word] == 0 }
+  claim @fields.size == @members.contents.size == 64 * @words.size
+  claim are_stocked(@tops, @fields, @members.contents)
+
+spec fn are_stocked(tops: [u64], fields: [Field], members: [List<Id>]) -> Bool {
+  opaque
+  fields.size == members.size <= 64 * tops.size and every index in 0..fields.size {
+    fields[index].is_stocked(members[index], capacity_at(tops[index / 64], index % 64))
+  }
+}
+
+// Each of a field's values is held by a member, on the stack or yet to be given out.
+spec fn Field.is_stocked(self, members: [Id], capacity: Int) -> Bool {
+  opaque
+  members.size <= capacity
+    and @room == capacity - members.size + @released.size
+    and @last_released == (@released.last() else 0)
+    and @released.all_distinct(value => value)
+    and every at in 0..@released.size {
+      1 <= @released[at] <= members.size
+        and members[@released[at] - 1] == if at == 0 { 0 } else { @released[at - 1] }
+    }
+}
+
+spec fn capacity_at(tops: u64, top: Bit) -> Int {
+  opaque
+  if has_bit(tops, top) { capacity(top + 1 - bits.low_bit(tops, top)) } else { 0 }
+}
+
+// The category that has been assigned a test, or -1.
+pub spec fn Layout.owner(self, held: Test) -> Int {
+  opaque
+
+  claim -1 <= result <= Id.max_value()
+  claim if result >= 0 { held.word < @word_count() and held.fits(@tops[held.word]) }
+
+  if held.word >= @words.size or not held.fits(@tops[held.word]) { return -1 }
+  index = held.word * 64 + held.top()
+  @fields[index].owner(@members.contents[index], number_of(held, @tops[held.word]))
+}
+
+spec fn Field.owner(self, members: [Id], value: Int) -> Int {
+  if 1 <= value <= members.size and not (any each in @released { each == value }) {
+    members[value - 1]
+  } else {
+    -1
+  }
+}
+
+// A test's value, counted from its field's lowest bit.
+spec fn number_of(held: Test, tops: u64) -> Int {
+  opaque
+  held.value >> bits.low_bit(tops, held.top())
+}
+
+// Whether no field has gone, and every test that had an owner still has that one.
+pub spec fn Layout.keeps_owners(self, before: Layout) -> Bool {
+  @word_count() >= before.word_count() and every held: Test {
+    if before.owner(held) >= 0 { @owner(held) == before.owner(held) }
+  }
+}
+
+// How many more categories a field can take.
+pub spec fn Layout.room(self, place: Place) -> Int {
+  claim if result > 0 { place.word < @word_count() }
+
+  if place.word < @words.size { @fields[place.word * 64 + place.top].room } else { 0 }
+}
 
 inline fn Place.index(self) -> Size { @word * 64 + @top }
 
 pub fn Layout.new() -> Layout {
+  claim result.word_count() == 0
+
   Layout { tops: List.filled(padding, u64(0)), words: [], fields: [], members: Lists.new() }
 }
 
@@ -44,23 +120,82 @@ pub inline fn Layout.word_count(self) -> Size { @words.size }
 // Adds a field to the first word that has room. A field never spans two words, and never moves or
 // grows, so this leaves every code and test as it was.
 pub fn Layout.add_field(edit self, width: Width) -> Place {
-  index = @tops[..@words.size].find_where(tops => tops.leading_zeros() >= width) else @words.size
-  if index == @words.size {
-    @words.push(Word {})
-    @tops.push(0)
-    @fields.grow_by(64, Field {})
-    @members.add_lists(64)
+  claim never panics
+  claim @keeps_owners(old self)
+  claim @room(result) == capacity(width)
+  claim every held: Test {
+    if (old self).owner(held) >= 0 { not held.is_at(result.word, result.top) }
   }
 
+  index = @tops[..@words.size].find_where(tops => tops.leading_zeros() >= width) else @words.size
+  if index == @words.size { @add_word() }
+
   place = Place { word: index, top: @tops[index].bit_width() + width - 1 }
+  proof new_field_is_apart(@tops[index], width)
   @tops[index] |= u64(1) << place.top
-  @add_room(place, capacity(width))
+  @fields[place.index()].room = capacity(width)
+  @words[index].note_room(place.top, capacity(width))
   place
+}
+
+proof fn new_field_is_apart(tops: u64, width: Width) {
+  require tops.leading_zeros() >= width
+
+  spec top = tops.bit_width() + width - 1
+  claim top < 64
+  claim not has_bit(tops, top) and capacity_at(tops, top) == 0
+  claim capacity_at(tops | (u64(1) << top), top) == capacity(width)
+  claim every other in 0..64 {
+    other == top or capacity_at(tops | (u64(1) << top), other) == capacity_at(tops, other)
+  }
+
+  claim every held: Test {
+    if held.fits(tops) {
+      held.fits(tops | (u64(1) << top))
+        and number_of(held, tops | (u64(1) << top)) == number_of(held, tops)
+    }
+  }
+
+  prove top < 64
+  prove every other in 0..64 {
+    has_bit(tops | (u64(1) << top), other) == (other == top or has_bit(tops, other))
+  } by bits
+
+  prove every other in 0..64 {
+    if has_bit(tops, other) {
+      bits.low_bit(tops | (u64(1) << top), other) == bits.low_bit(tops, other)
+    }
+  } by {
+    higher_top_is_ignored(tops, top, other)
+  }
+
+  prove bits.low_bit(tops | (u64(1) << top), top) == tops.bit_width() by bits
+}
+
+proof fn higher_top_is_ignored(tops: u64, top: Bit, other: Bit) {
+  require top >= tops.bit_width(), has_bit(tops, other)
+  claim bits.low_bit(tops | (u64(1) << top), other) == bits.low_bit(tops, other) by bits
+}
+
+fn Layout.add_word(edit self) {
+  claim @word_count() == (old self).word_count() + 1 and @keeps_owners(old self)
+  claim @tops == old @tops + [0]
+
+  @words.push(Word {})
+  @tops.push(0)
+  @fields.grow_by(64, Field {})
+  @members.add_lists(64)
 }
 
 // Gives a category one of a field's unused values, and returns the test for it.
 pub fn Layout.assign(edit self, place: Place, category: Category) -> Test {
   require @fields[place.index()].room > 0
+  proved require @room(place) > 0 and 0 <= category <= Id.max_value()
+  claim never panics except [outgrown]
+  claim @keeps_owners(old self) and @tops == old @tops
+  claim (old self).owner(result) < 0 and @owner(result) == category
+  claim result.is_at(place.word, place.top)
+  claim @room(place) == (old self).room(place) - 1
 
   edit field = @fields[place.index()]
   var value = field.last_released
@@ -69,42 +204,104 @@ pub fn Layout.assign(edit self, place: Place, category: Category) -> Test {
     value = @members.size_of(place.index())
   } else {
     field.last_released = @members.item(place.index(), value - 1)
+    field.released = proof_only(field.released[..field.released.size - 1])
     @members.set(place.index(), value - 1, Id(category))
   }
 
   field.room -= 1
   if field.room == 0 { @words[place.word].open &= ~(u64(1) << place.top) }
-  low = @low(place)
-  Test { word: place.word, mask: bits.field_mask(low, place.top), value: u64(value) << low }
+  test_of(place, @tops[place.word], value)
+}
+
+// Returns the test for one of a field's values.
+inline fn test_of(place: Place, tops: u64, value: u32) -> Test {
+  proved require 1 <= value <= capacity_at(tops, place.top)
+  claim never panics
+  claim result.fits(tops) and result.is_at(place.word, place.top)
+  claim number_of(result, tops) == value
+
+  low = bits.low_bit(tops, place.top)
+  proof bits.tops_mark_fields(tops, place.top)
+  proof value_fits(low, place.top, value)
+  Test { word: place.word, mask: bits.field_mask(low, place.top), value: u64(value) <<% low }
+}
+
+proof fn value_fits(low: Bit, top: Bit, value: u64) {
+  require low <= top, 1 <= value <= capacity(top + 1 - low)
+  claim is_within(value <<% low, bits.field_mask(low, top)) by bits
+  claim (value <<% low) >> low == value by bits
 }
 
 // Lets a value be assigned again. No code may still hold it.
 pub fn Layout.release(edit self, former: Test) {
+  proved require @owner(former) >= 0
+  claim never panics
+  claim @tops == old @tops
+  claim every held: Test { held == former or @owner(held) == (old self).owner(held) }
+
   place = Place { word: former.word, top: former.mask.bit_width() - 1 }
   value = u32(former.value >> @low(place))
-  @members.set(place.index(), value - 1, replace(edit @fields[place.index()].last_released, value))
-  @add_room(place, 1)
+  edit field = @fields[place.index()]
+  proof numbers_differ(@tops[place.word], former)
+  proof pigeonhole_in_range(
+    field.released + [value],
+    each => each,
+    1,
+    @members.contents[place.index()].size + 1,
+  )
+  @members.set(place.index(), value - 1, replace(edit field.last_released, value))
+  field.released = proof_only(field.released + [value])
+  field.room += 1
+  @words[place.word].note_room(place.top, field.room)
 }
 
-fn Layout.add_room(edit self, place: Place, more: u64) {
-  @fields[place.index()].room += more
+proof fn numbers_differ(tops: u64, a: Test) {
+  require a.fits(tops)
+  claim every b: Test {
+    if b.fits(tops) and b.is_at(a.word, a.top()) and number_of(a, tops) == number_of(b, tops) {
+      a == b
+    }
+  } by {
+    unfold a.fits(tops)
+    unfold b.fits(tops)
+    shift_loses_nothing(bits.low_bit(tops, a.top()), a.top(), a.value, b.value)
+  }
+}
 
-  edit word = @words[place.word]
-  word.open |= u64(1) << place.top
-  word.most_room = max(word.most_room, @fields[place.index()].room)
+proof fn shift_loses_nothing(low: Bit, top: Bit, a: u64, b: u64) {
+  spec mask = bits.field_mask(low, top)
+  claim if is_within(a, mask) and is_within(b, mask) and a >> low == b >> low { a == b } by bits
+}
+
+fn Word.note_room(edit self, top: Bit, room: u64) {
+  @open |= u64(1) << top
+  @most_room = max(@most_room, room)
 }
 
 // Returns a field that has an unused value and is 0 in `taken`, adding one if there's none.
 pub fn Layout.find_room(edit self, taken: [u64]) -> Place {
+  proved require taken.size >= @word_count()
+  claim never panics except [outgrown]
+  claim @keeps_owners(old self) and @room(result) > 0
+  claim every held: Test {
+    if (old self).owner(held) >= 0 and held.is_at(result.word, result.top) {
+      not is_within(held.value, taken[held.word])
+    }
+  }
+
   // Choosing the roomiest field saves the narrow ones for categories that have no other choice.
   var best = Place { word: 0, top: 0 }, most_room = u64(0)
   for index, edit word in @words {
+    invariant most_room == 0 or is_usable(best, taken, @tops, @fields)
+
     if word.most_room <= most_room { continue }
 
     occupied = bits.occupied(taken[index], @tops[index])
     var open = word.open
     word.most_room = 0
     while open != 0 {
+      invariant most_room == 0 or is_usable(best, taken, @tops, @fields)
+
       place = Place { word: index, top: open.trailing_zeros() }
       room = @fields[place.index()].room
       usable = if (occupied >> place.top) & 1 == 0 { room } else { 0 }
@@ -114,18 +311,43 @@ pub fn Layout.find_room(edit self, taken: [u64]) -> Place {
     }
   }
 
+  if most_room > 0 {
+    prove every held: Test {
+      if held.fits(@tops[best.word]) and held.top() == best.top {
+        not is_within(held.value, taken[best.word])
+      }
+    } by {
+      if is_within(held.value, taken[best.word]) {
+        bits.value_occupies(@tops[best.word], held, taken[best.word])
+      }
+    }
+
+    return best
+  }
+
   // A new field holds at least twice as many as the full ones that would have done. So a hierarchy
   // that grows deeper gains one bit at a time, and one that grows broader gains few fields.
-  if most_room > 0 { best } else { @add_field(@free_capacity(taken).bit_width() + 1) }
+  @add_field(Width.of(@free_capacity(taken).bit_width() + 1) else outgrown())
+}
+
+spec fn is_usable(place: Place, taken: [u64], tops: [u64], fields: [Field]) -> Bool {
+  place.word < min(taken.size, tops.size)
+    and place.word * 64 + place.top < fields.size
+    and fields[place.word * 64 + place.top].room > 0
+    and not has_bit(bits.occupied(taken[place.word], tops[place.word]), place.top)
 }
 
 // Returns how many values there are in the fields that are 0 in `taken`.
 fn Layout.free_capacity(self, taken: [u64]) -> u64 {
+  proved require taken.size >= @word_count()
+  claim never panics except [outgrown]
+
   var total = u64(0)
   for word, tops in @tops[..@words.size] {
     var free = tops & ~bits.occupied(taken[word], tops)
     while free != 0 {
-      total += capacity(@width(Place { word, top: free.trailing_zeros() }))
+      width = @width(Place { word, top: free.trailing_zeros() })
+      total = total.checked_add(capacity(width)) else outgrown()
       free &= free - 1
     }
   }
@@ -135,15 +357,33 @@ fn Layout.free_capacity(self, taken: [u64]) -> u64 {
 
 // Returns the category that one word of a code names in a field, which mustn't be 0 there.
 pub inline fn Layout.member(self, place: Place, word: u64) -> Id {
+  proved require @owner(@test_in(place, word)) >= 0
+  claim never panics
+  claim result == @owner(@test_in(place, word))
+
+  spec held = @test_in(place, word)
+  proof reading_field(@low(place), place.top, word)
+  prove held.top() == place.top
   value = (word & (u64.max_value() >> (63 - place.top))) >> @low(place)
+  prove value == number_of(held, @tops[place.word])
+  proof unfold @owner(held)
   @members.item(place.index(), Int(value) - 1)
 }
 
-// A field starts just above the top of the one before it.
-inline fn Layout.low(self, place: Place) -> Bit {
-  (@tops[place.word] & ((u64(1) << place.top) - 1)).bit_width()
+proof fn reading_field(low: Bit, top: Bit, word: u64) {
+  claim (word & (u64.max_value() >> (63 - top))) >> low
+    == (word & bits.field_mask(low, top)) >> low by bits
+  claim if low <= top { bits.field_mask(low, top).bit_width() == top + 1 } by bits
 }
+
+// The test that a word passes in one field.
+pub spec fn Layout.test_in(self, place: Place, word: u64) -> Test {
+  mask = bits.field_at(@tops.get(place.word) else 0, place.top)
+  Test { word: place.word, mask, value: word & mask }
+}
+
+inline fn Layout.low(self, place: Place) -> Bit { bits.low_bit(@tops[place.word], place.top) }
 
 inline fn Layout.width(self, place: Place) -> Width { place.top + 1 - @low(place) }
 
-inline fn capacity(width: Width) -> u64 { u64.max_value() >> (64 - width) }
+pub inline fn capacity(width: Width) -> u64 { u64.max_value() >> (64 - width) }
