@@ -324,3 +324,51 @@ pub proof fn link_joins(after: [List<Int>], before: [List<Int>], child: Int, par
     is_transitive(before)
   }
 }
+
+// A category and all that descend from it.
+spec fn family(parents: [List<Int>], top: Int) -> [Int] {
+  opaque
+
+  claim result.size <= parents.size and result.all_distinct(heir => heir)
+  claim every heir in result { descends(parents, heir, top) }
+  claim every heir in 0..parents.size { not descends(parents, heir, top) or result.has(heir) }
+
+  range_list(0, parents.size).filter(heir => descends(parents, heir, top))
+}
+
+pub spec fn family_size(parents: [List<Int>], top: Int) -> Int {
+  opaque
+
+  claim 0 <= result <= parents.size and (result > 0 or not 0 <= top < parents.size)
+
+  prove if 0 <= top < parents.size { descends(parents, top, top) }
+
+  family(parents, top).size
+}
+
+pub proof fn part_of_family(parents: [List<Int>], top: Int, heirs: [u32]) {
+  require heirs.all_distinct(heir => heir), every heir in heirs { descends(parents, heir, top) }
+  claim heirs.size <= family_size(parents, top)
+
+  pigeonhole(heirs, heir => Int(heir), family(parents, top))
+}
+
+pub proof fn all_of_family(parents: [List<Int>], top: Int, heirs: [u32]) {
+  require every other in 0..parents.size {
+    if descends(parents, other, top) {
+      any heir in heirs { heir == other }
+    }
+  }
+
+  claim family_size(parents, top) <= heirs.size
+
+  pigeonhole(family(parents, top), heir => heir, heirs.map(heir => Int(heir)))
+}
+
+pub proof fn families_only_grow(after: [List<Int>], before: [List<Int>], top: Int) {
+  require extends(after, before)
+  claim family_size(before, top) <= family_size(after, top)
+
+  more_links_keep_ancestors(after, before)
+  pigeonhole(family(before, top), heir => heir, family(after, top))
+}

@@ -14,7 +14,7 @@ test "a search stops at its limit, even among one category's children" {
   links = Links.of([List<Int>()] + List.filled(100, [0]))
   var walk = Walk {}
   walk.start(links, 0)
-  expect walk.run(links, 2) == 101 and walk.count == 1
+  expect walk.run(links, 2, proof_only(0)) == 101 and walk.count == 1
 }
 
 test "the smaller of two large families is found" {
