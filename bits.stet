@@ -152,3 +152,22 @@ pub proof fn value_occupies(tops: u64, held: Test, word: u64) {
 proof fn common_part(part: u64, a: u64, b: u64) {
   claim if part != 0 and is_within(part, a) and is_within(part, b) { (a & b) != 0 } by bits
 }
+
+pub proof fn combines_bits(a: u64, b: u64) {
+  claim every bit in 0..64 { has_bit(a | b, bit) == (has_bit(a, bit) or has_bit(b, bit)) }
+  claim every bit in 0..64 { has_bit(a & b, bit) == (has_bit(a, bit) and has_bit(b, bit)) }
+  claim every bit in 0..64 {
+    has_bit(a & ~b, bit) == (has_bit(a, bit) and not has_bit(b, bit))
+  }
+}
+
+pub proof fn lowest_bit(word: u64) {
+  require word != 0
+
+  spec lowest = word.trailing_zeros()
+  claim lowest < 64 and has_bit(word, lowest)
+  claim every bit in 0..64 { bit >= lowest or not has_bit(word, bit) }
+  claim every bit in 0..64 {
+    has_bit(word & (word - 1), bit) == (has_bit(word, bit) and bit != lowest)
+  }
+}

@@ -1,5 +1,5 @@
 // Every category's code, in one block of memory with a row for each.
-import ./bits { Test, is_within }
+import ./bits { Test }
 import ./layout { Category, Id, padding }
 import ./limits { outgrown }
 
@@ -204,18 +204,22 @@ pub simd fn Codes.add_to_union(self, categories: [Id], edit all: [u64]) {
   require all.size == @stride
   proved require every category in categories { category < @count }
   claim never panics
-  claim every word in 0..@stride { is_within((old all)[word], all[word]) }
-  claim every word in 0..@stride { @are_within(categories, word, all[word]) }
+  claim every word in 0..@stride { @is_union(categories, word, (old all)[word], all[word]) }
 
   for first in 0..@stride by 8 {
-    invariant every word in 0..@stride { is_within((old all)[word], all[word]) }
-    invariant every word in 0..min(first, @stride) { @are_within(categories, word, all[word]) }
+    invariant every word in first..@stride { all[word] == (old all)[word] }
+    invariant every word in 0..min(first, @stride) {
+      @is_union(categories, word, (old all)[word], all[word])
+    }
 
     block = @union_of_block(categories, first)
     for k in 0..min(8, @stride - first) {
-      invariant every word in 0..@stride { is_within((old all)[word], all[word]) }
-      invariant every word in 0..first + k { @are_within(categories, word, all[word]) }
+      invariant every word in first + k..@stride { all[word] == (old all)[word] }
+      invariant every word in 0..first + k {
+        @is_union(categories, word, (old all)[word], all[word])
+      }
 
+      proof bits.combines_bits(all[first + k], block[k])
       all[first + k] |= block[k]
     }
   }
@@ -224,11 +228,15 @@ pub simd fn Codes.add_to_union(self, categories: [Id], edit all: [u64]) {
 inline fn Codes.union_of_block(self, categories: [Id], first: Size) -> [u64; 8] {
   proved require first < @stride and every category in categories { category < @count }
   claim never panics
-  claim every k in 0..8 { @are_within(categories, first + k, result[k]) }
+  claim every k in 0..8 {
+    first + k >= @stride or @is_union(categories, first + k, 0, result[k])
+  }
 
   var block = [u64(0); 8]
   for at, category in categories {
-    invariant every k in 0..8 { @are_within(categories[..at], first + k, block[k]) }
+    invariant every k in 0..8 {
+      first + k >= @stride or @is_union(categories[..at], first + k, 0, block[k])
+    }
 
     words = @span(category, first, 8)
     spec before = block
@@ -239,14 +247,23 @@ inline fn Codes.union_of_block(self, categories: [Id], first: Size) -> [u64; 8] 
 
       block[k] |= words[k]
     }
+
+    prove every k in 0..8 {
+      first + k >= @stride or @is_union(categories[..at + 1], first + k, 0, block[k])
+    } by {
+      bits.combines_bits(before[k], words[k])
+    }
   }
 
   block
 }
 
-// Whether `union` has every bit that these categories have in one word.
-pub spec fn Codes.are_within(self, categories: [Id], word: Int, union: u64) -> Bool {
-  every category in categories { is_within(@stored(category, word), union) }
+// Whether `union` has just the bits of `start`, and those that these categories have in one word.
+pub spec fn Codes.is_union(self, categories: [Id], word: Int, start: u64, union: u64) -> Bool {
+  every bit in 0..64 {
+    has_bit(union, bit)
+      == (has_bit(start, bit) or any each in categories { has_bit(@stored(each, word), bit) })
+  }
 }
 
 // Adds a row of zeros.

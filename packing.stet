@@ -6,29 +6,72 @@
 import ./bits { Test }
 import ./codes { Codes }
 import ./layout { Id }
-import ./links { Links }
+import ./leaves { LeafFinder, is_leaf }
+import ./limits { outgrown }
+import ./links { Links, is_listed, is_ordering, is_parents_first }
+import ./paths { descends, is_link }
+
+// Whether these can share a field, since no two of them have a common descendant.
+pub spec fn is_group(parents: [List<Int>], members: [Id]) -> Bool {
+  opaque
+
+  claim if result {
+    members.size > 0 and every member in members { member < parents.size }
+  }
+
+  members.size > 0 and every a in members {
+    a < parents.size and every b in members {
+      every heir in 0..parents.size {
+        if descends(parents, heir, a) and descends(parents, heir, b) { a == b }
+      }
+    }
+  }
+}
+
+pub spec fn is_grouped(groups: [List<Id>], category: Int) -> Bool {
+  any members in groups {
+    any member in members { member == category }
+  }
+}
 
 // Splits the categories into groups, largest first, so that no two in a group have a common
 // descendant.
 pub simd fn groups(links: Links, parents_first: [Id]) -> List<List<Id>> {
+  spec rows = links.rows()
+  proved require is_parents_first(rows, parents_first)
+  claim never panics except [outgrown]
+  claim every members in result { is_group(rows, members) }
+  claim every category in 0..rows.size { is_grouped(result, category) }
+
   if parents_first.is_empty() { return [] }
 
   order = lowest_first(links, parents_first)
-  leaf_count = order.partition_point(category => links.children(category).is_empty())
+  leaf_count = count_leaves(links, order)
   var found: List<List<Id>> = [order[..leaf_count]]
+  proof leaves_are_group(rows, order[..leaf_count])
 
   // Two categories have a common descendant exactly when they have a common leaf, so only a leaf
   // has to remember which groups its ancestors are in. Each has a row, with a bit for each group.
   var finder = LeafFinder.new(links, order[..leaf_count])
   var groups_above = Codes.new(leaf_count, 1), taken: List<u64> = [0]
-  for category in order[leaf_count..] {
-    finder.visit(links, category)
-    leaves = finder.leaves[category]
-    taken.fill(0)
-    taken[0] = 1  // The first group is the leaves themselves.
-    groups_above.add_to_union(leaves, edit taken)
+  for at in leaf_count..order.size {
+    invariant finder.is_sound(rows) and finder.all_leaves == order[..leaf_count]
+    invariant every k in 0..order.size { finder.is_visited(order[k]) == (k < at) }
+    invariant groups_above.count == leaf_count and groups_above.stride == taken.size
+    invariant 1 <= found.size <= 64 * taken.size
+    invariant every members in found { is_group(rows, members) }
+    invariant every k in 0..at { is_grouped(found, order[k]) }
+    invariant are_marked(groups_above, found, rows, order[..leaf_count])
 
-    group = first_absent(taken)
+    category = order[at]
+    finder.visit(links, category)
+    under = finder.leaves[category]
+    group = first_free_group(groups_above, under, edit taken)
+
+    spec before = found
+    spec marks_before = groups_above
+    prove group <= found.size
+    proof joins_group(groups_above, found, rows, order, leaf_count, under, category, group)
     if group == found.size {
       found.push([])
       groups_above.widen(found.size.ceil_div(64))
@@ -36,31 +79,167 @@ pub simd fn groups(links: Links, parents_first: [Id]) -> List<List<Id>> {
     }
 
     found[group].push(category)
-    bit = u64(1) << (group % 64)
-    for leaf in leaves {
-      groups_above.set(leaf, Test { word: group / 64, mask: bit, value: bit })
-    }
+    mark(edit groups_above, under, group)
+    prove found[group] == (before.get(group) else []) + [category]
+    prove every k in 0..at { is_grouped(found, order[k]) }
+    prove is_grouped(found, category)
   }
 
   found.sort_by(members => -members.size)
   found
 }
 
-// Orders the categories by the longest path from each one down to a leaf.
-fn lowest_first(links: Links, parents_first: [Id]) -> List<Id> {
-  var heights = List.filled(links.size(), u32(0))
-  for child in reverse parents_first {
-    for parent in links.parents(child) {
-      heights[parent] = max(heights[parent], heights[child] + 1)
+// Whether a leaf is known to have an ancestor in a group.
+spec fn is_marked(groups_above: Codes, leaf: Int, group: Size) -> Bool {
+  has_bit(groups_above.stored(leaf, group / 64), group % 64)
+}
+
+// Each leaf is marked with the groups of all its ancestors so far, and with no group that's to
+// come.
+spec fn are_marked(
+  groups_above: Codes,
+  found: [List<Id>],
+  parents: [List<Int>],
+  all_leaves: [Id],
+) -> Bool {
+  every leaf in 0..all_leaves.size {
+    every group: Size {
+      if group >= found.size {
+        not is_marked(groups_above, leaf, group)
+      } else {
+        group == 0 or every member in found[group] {
+          if descends(parents, all_leaves[leaf], member) { is_marked(groups_above, leaf, group) }
+        }
+      }
     }
   }
+}
 
+// Returns the first group that none of these leaves has an ancestor in.
+inline fn first_free_group(groups_above: Codes, under: [u32], edit taken: [u64]) -> Size {
+  proved require taken.size == groups_above.stride > 0
+  proved require every leaf in under { leaf < groups_above.count }
+  claim never panics
+  claim result > 0 and every leaf in under { not is_marked(groups_above, leaf, result) }
+  claim every group in 1..result {
+    any leaf in under { is_marked(groups_above, leaf, group) }
+  }
+
+  taken.fill(0)
+  taken[0] = 1  // The first group is the leaves themselves.
+  groups_above.add_to_union(under, edit taken)
+  first_absent(taken)
+}
+
+inline fn mark(edit groups_above: Codes, under: [u32], group: Size) {
+  proved require group < 64 * groups_above.stride
+  proved require every leaf in under { leaf < groups_above.count }
+  claim never panics
+  claim has_marked(groups_above, old groups_above, under, group)
+
+  bit = u64(1) << (group % 64)
+  for at, leaf in under {
+    invariant has_marked(groups_above, old groups_above, under[..at], group)
+
+    proof set_bit_if(groups_above.stored(leaf, group / 64), group % 64, true)
+    groups_above.set(leaf, Test { word: group / 64, mask: bit, value: bit })
+  }
+}
+
+spec fn has_marked(after: Codes, before: Codes, under: [u32], group: Int) -> Bool {
+  after.count == before.count and after.stride == before.stride and every leaf in 0..after.count {
+    every other: Size {
+      is_marked(after, leaf, other)
+        == (is_marked(before, leaf, other)
+          or (other == group and any each in under { each == leaf }))
+    }
+  }
+}
+
+// Whether every category comes after its children, and the leaves come before all others.
+spec fn is_lowest_first(parents: [List<Int>], order: [Id]) -> Bool {
+  is_ordering(order, parents.size) and every a in 0..order.size {
+    every b in 0..order.size {
+      if is_link(parents, order[a], order[b])
+          or (is_leaf(parents, order[a]) and not is_leaf(parents, order[b])) {
+        a < b
+      }
+    }
+  }
+}
+
+// Orders the categories by the longest path from each one down to a leaf.
+fn lowest_first(links: Links, parents_first: [Id]) -> List<Id> {
+  spec rows = links.rows()
+  proved require is_parents_first(rows, parents_first)
+  claim never panics
+  claim is_lowest_first(rows, result)
+
+  heights = find_heights(links, parents_first)
   var order = copy parents_first
   order.sort_by_int(category => heights[category])
   order
 }
 
+fn find_heights(links: Links, parents_first: [Id]) -> List<u32> {
+  spec rows = links.rows()
+  proved require is_parents_first(rows, parents_first)
+  claim never panics
+  claim result.size == rows.size
+  claim every child in 0..rows.size { is_below_parents(result, rows, child) }
+  claim every category in 0..rows.size { (result[category] == 0) == is_leaf(rows, category) }
+
+  var heights = List.filled(links.size(), u32(0))
+  for at, child in reverse parents_first {
+    invariant heights.size == rows.size
+    invariant every k in at..rows.size { is_below_parents(heights, rows, parents_first[k]) }
+    invariant every each in 0..rows.size {
+      heights[each] <= rows.size - at and (heights[each] == 0 or not is_leaf(rows, each))
+    }
+
+    spec before = heights
+    above = links.parents(child)
+    prove every k in at..rows.size { not is_link(rows, child, parents_first[k]) }
+    for done, parent in above {
+      invariant heights.size == rows.size and heights[child] == before[child]
+      invariant every each in 0..rows.size {
+        heights[each]
+          == if above[..done].has(each) {
+            max(before[each], before[child] + 1)
+          } else {
+            before[each]
+          }
+      }
+
+      heights[parent] = max(heights[parent], heights[child] + 1)
+    }
+  }
+
+  heights
+}
+
+spec fn is_below_parents(heights: [u32], parents: [List<Int>], child: Int) -> Bool {
+  heights.size == parents.size and every parent in 0..parents.size {
+    if is_link(parents, child, parent) { heights[child] < heights[parent] }
+  }
+}
+
+fn count_leaves(links: Links, order: [Id]) -> Size {
+  spec rows = links.rows()
+  proved require is_lowest_first(rows, order) and order.size > 0
+  claim never panics
+  claim 0 < result <= order.size
+  claim every at in 0..order.size { is_leaf(rows, order[at]) == (at < result) }
+
+  order.partition_point(category => links.children(category).is_empty())
+}
+
 fn first_absent(words: [u64]) -> Size {
+  proved require words.size < 1 << 30
+  claim never panics
+  claim result <= 64 * words.size and not has_bit(words.get(result / 64) else 0, result % 64)
+  claim every bit in 0..result { has_bit(words[bit / 64], bit % 64) }
+
   for index, word in words {
     if word != u64.max_value() { return index * 64 + (~word).trailing_zeros() }
   }
@@ -68,42 +247,66 @@ fn first_absent(words: [u64]) -> Size {
   words.size * 64
 }
 
-// Finds the leaves under each category, from those under its children. It numbers them from 0.
-type LeafFinder {
-  leaves: List<List<u32>>,
-  number_of_leaf: List<u32>,
-  last_found_under: List<Id>,
-  unvisited_parents: List<u32>,
-  found: List<u32>,
-}
+proof fn leaves_are_group(parents: [List<Int>], all_leaves: [Id]) {
+  require all_leaves.size > 0,
+    every leaf in all_leaves { leaf < parents.size and is_leaf(parents, leaf) }
+  claim is_group(parents, all_leaves)
 
-fn LeafFinder.new(links: Links, all_leaves: [Id]) -> LeafFinder {
-  var number_of_leaf = List.filled(links.size(), u32(0))
-  for number, leaf in all_leaves { number_of_leaf[leaf] = u32(number) }
-  LeafFinder {
-    leaves: List.filled(links.size(), List<u32>()),
-    number_of_leaf,
-    last_found_under: all_leaves,
-    unvisited_parents: List.filled_by(links.size(), category => u32(links.parents(category).size)),
-    found: List.filled(all_leaves.size + 1, u32(0)),
+  prove every leaf in all_leaves {
+    every heir in 0..parents.size {
+      if descends(parents, heir, leaf) { heir == leaf }
+    }
+  } by {
+    paths.by_last_link(parents, heir, leaf)
   }
 }
 
-// Fills in `leaves[category]`. It has to have children, and those that aren't leaves must have
-// been visited first.
-fn LeafFinder.visit(edit self, links: Links, category: Id) {
-  var count = 0
-  for child in links.children(category) {
-    own = [@number_of_leaf[child]]
-    for leaf in if @leaves[child].is_empty() { own[..] } else { @leaves[child][..] } {
-      @found[count] = leaf
-      count += Int(replace(edit @last_found_under[leaf], category) != category)
+proof fn has_leaf_below(parents: [List<Int>], order: [Id], at: Int) {
+  require is_lowest_first(parents, order), 0 <= at < order.size
+  decreases at
+  claim any k in 0..order.size {
+    is_leaf(parents, order[k]) and descends(parents, order[k], order[at])
+  }
+
+  if range_list(0, at).first_where(k => is_link(parents, order[k], order[at])) is some(child) {
+    has_leaf_below(parents, order, child)
+    paths.links_descend(parents)
+    paths.is_transitive(parents)
+  } else {
+    prove every k in 0..at { not is_link(parents, order[k], order[at]) } by {
+      prove range_list(0, at)[k] == k
     }
 
-    // In a deep hierarchy, keeping every list would take far more memory than the codes do.
-    @unvisited_parents[child] -= 1
-    if @unvisited_parents[child] == 0 { @leaves[child] = [] }
+    prove is_leaf(parents, order[at]) and descends(parents, order[at], order[at])
   }
+}
 
-  @leaves[category] = @found[..count]
+// A category may join a group in which none of its leaves has an ancestor.
+proof fn joins_group(
+  groups_above: Codes,
+  found: [List<Id>],
+  parents: [List<Int>],
+  order: [Id],
+  leaf_count: Int,
+  under: [u32],
+  category: Id,
+  group: Size,
+) {
+  require is_lowest_first(parents, order), 0 <= leaf_count <= order.size, category < parents.size
+  require every at in 0..order.size { is_leaf(parents, order[at]) == (at < leaf_count) }
+  require are_marked(groups_above, found, parents, order[..leaf_count])
+  require leaves.covers(under, parents, order[..leaf_count], category)
+  require group > 0, every leaf in under { not is_marked(groups_above, leaf, group) }
+  require every members in found { is_group(parents, members) }
+  claim is_group(parents, (found.get(group) else []) + [category])
+
+  members = found.get(group) else []
+  prove every member in members {
+    every at in 0..order.size {
+      not (descends(parents, order[at], member) and descends(parents, order[at], category))
+    }
+  } by {
+    has_leaf_below(parents, order, at)
+    paths.is_transitive(parents)
+  }
 }
