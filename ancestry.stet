@@ -8,6 +8,7 @@ pub module
 
 part additions, nearest
 
+import ./agreement { unplaced }
 import ./bits
 import ./codes { Codes }
 import ./layout { Id, Layout, Place }
@@ -23,9 +24,6 @@ pub type Category = layout.Category
 
 pub type Test = bits.Test
 pub type Refusal = links.Refusal
-
-// Stands in for a category's test until it has been given a field. Callers never see it.
-const unplaced = Test { word: 0, mask: 0, value: 0 }
 
 // Each category has to have an `Id`. Saying so spares `is_a` its checks for overflow.
 pub type Hierarchy {

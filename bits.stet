@@ -119,24 +119,34 @@ proof fn masks_are_apart(a: Bit, b: Bit, c: Bit, d: Bit) {
   claim if b < c { (field_mask(a, b) & field_mask(c, d)) == 0 } by bits
 }
 
-// How a field reads, given a word that passes a test for it, and any other word.
-pub proof fn reads_test(tops: u64, held: Test, word: u64, other: u64) {
-  require held.fits(tops), (word & held.mask) == held.value
-
-  spec is_same = (other & held.mask) == held.value
-  spec is_occupied = has_bit(occupied(other, tops), held.top())
-  claim has_bit(occupied(word, tops), held.top())
-  claim is_occupied == ((other & held.mask) != 0)
-  claim has_bit(agreeing(word, other, tops), held.top()) == is_same
-  claim has_bit(clashing(word, other, tops), held.top()) == (is_occupied and not is_same)
+pub proof fn value_is_in_one_field(tops: u64, held: Test, top: Bit) {
+  require held.fits(tops), has_bit(tops, top)
+  claim every bit in 0..64 {
+    if has_bit(held.value, bit) { has_bit(field_at(tops, top), bit) == (held.top() == top) }
+  }
 
   unfold held.fits(tops)
-  low = low_bit(tops, held.top())
-  tops_mark_fields(tops, held.top())
-  occupied_reads_each_field(word, tops, low, held.top())
-  occupied_reads_each_field(other, tops, low, held.top())
-  agreeing_reads_each_field(word, other, tops, low, held.top())
-  clashing_reads_each_field(word, other, tops, low, held.top())
+  zero_has_no_bits()
+  combines_bits(held.value, held.mask)
+  combines_bits(held.mask, field_at(tops, top))
+  if held.top() != top { fields_are_apart(tops, held.top(), top) }
+}
+
+// All three readings at one bit, whether or not it's the top of a field.
+pub proof fn reads_field(tops: u64, top: Bit, a: u64, b: u64) {
+  spec is_top = has_bit(tops, top)
+  spec in_a = a & field_at(tops, top)
+  spec in_b = b & field_at(tops, top)
+  claim has_bit(occupied(a, tops), top) == (is_top and in_a != 0)
+  claim has_bit(agreeing(a, b, tops), top) == (is_top and in_a != 0 and in_a == in_b)
+  claim has_bit(clashing(a, b, tops), top) == (is_top and in_a != 0 and in_b != 0 and in_a != in_b)
+
+  if is_top {
+    tops_mark_fields(tops, top)
+    occupied_reads_each_field(a, tops, low_bit(tops, top), top)
+    agreeing_reads_each_field(a, b, tops, low_bit(tops, top), top)
+    clashing_reads_each_field(a, b, tops, low_bit(tops, top), top)
+  }
 }
 
 pub proof fn value_occupies(tops: u64, held: Test, word: u64) {
