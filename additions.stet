@@ -3,7 +3,7 @@
 // A new link can give a common descendant to two categories that share a field. One of them is
 // then taken out of every code, and placed again once all of the addition's links are made.
 
-part of ancestry
+part of encoding
 
 // The existing categories whose codes or tests are different after a call, in ascending order. A
 // copy of any other code or test is still right.
@@ -23,10 +23,7 @@ type Scratch {
   taken: List<u64> = [],
 }
 
-// Adds a category below `parents` and above `children`. With no children and at most one parent,
-// nothing else changes.
-pub fn Hierarchy.add(edit self, parents: [Category], children: [Category] = []) -> Added
-    fails Refusal {
+pub fn Encoding.add(edit self, parents: [Category], children: [Category]) -> Added fails Refusal {
   claim fails
     == (old (parents.any(parent => not @has(parent))
       or children.any(child => not @has(child))
@@ -69,7 +66,7 @@ pub fn Hierarchy.add(edit self, parents: [Category], children: [Category] = []) 
 }
 
 // Places a new category that has no children, and those that it displaced.
-fn Hierarchy.finish_leaf(edit self, leaf: Category) -> Changes {
+fn Encoding.finish_leaf(edit self, leaf: Category) -> Changes {
   @assign(leaf, @layout.find_room(@codes.row(leaf)))
   @codes.set(leaf, @tests[leaf])
   if @scratch.displaced.is_empty() { return Changes {} }
@@ -95,7 +92,7 @@ fn Hierarchy.finish_leaf(edit self, leaf: Category) -> Changes {
 }
 
 // Links a new category to its children, and places it and all that were displaced.
-fn Hierarchy.finish_above(edit self, category: Category, children: [Category]) -> Changes {
+fn Encoding.finish_above(edit self, category: Category, children: [Category]) -> Changes {
   var codes = List<Category>(), distinct = List<Category>()
   links.copy_distinct(children, edit distinct)
   for child in distinct { @link(child, category, edit codes) }
@@ -106,8 +103,7 @@ fn Hierarchy.finish_above(edit self, category: Category, children: [Category]) -
   @report(codes)
 }
 
-// Gives an existing category another parent. If it already descends from that one, no code changes.
-pub fn Hierarchy.add_parent(edit self, child: Category, parent: Category) -> Changes fails Refusal {
+pub fn Encoding.add_parent(edit self, child: Category, parent: Category) -> Changes fails Refusal {
   claim fails == (old (not @has(child) or not @has(parent) or @passes_test(parent, child)))
   claim if fails { identical(self, old self) }
 
@@ -125,9 +121,7 @@ pub fn Hierarchy.add_parent(edit self, child: Category, parent: Category) -> Cha
   @report(codes)
 }
 
-// Encodes everything again, as `of` would. An addition moves as little as it can, so after many of
-// them this usually saves a word or more. Nearly every code changes.
-pub fn Hierarchy.repack(edit self) -> Changes {
+pub fn Encoding.repack(edit self) -> Changes {
   order = @links.parents_first() catch _ { panic("no addition makes a cycle") }
   before = replace(edit self, encode(@links, order))
 
@@ -141,7 +135,7 @@ pub fn Hierarchy.repack(edit self) -> Changes {
 }
 
 // Returns a path of parent links from a category to one of its ancestors, with both ends.
-fn Hierarchy.path_up(self, category: Category, ancestor: Category) -> List<Category> {
+fn Encoding.path_up(self, category: Category, ancestor: Category) -> List<Category> {
   var path: List<Category> = [category], at = category
   while at != ancestor {
     at = @parents(at).first_where(parent => @is_a(parent, ancestor))
@@ -153,7 +147,7 @@ fn Hierarchy.path_up(self, category: Category, ancestor: Category) -> List<Categ
 }
 
 // Makes a new link, which mustn't close a cycle, and lists the codes that gain ancestors by it.
-fn Hierarchy.link(edit self, child: Category, parent: Category, edit changed: List<Category>) {
+fn Encoding.link(edit self, child: Category, parent: Category, edit changed: List<Category>) {
   @scratch.search.find_descendants(@links, child)
   heirs = copy @scratch.search.result()
   @separate(heirs, parent)
@@ -165,7 +159,7 @@ fn Hierarchy.link(edit self, child: Category, parent: Category, edit changed: Li
 
 // Displaces categories until none of these codes names a different one in a field than the
 // parent's.
-simd fn Hierarchy.separate(edit self, heirs: [Id], parent: Category) {
+simd fn Encoding.separate(edit self, heirs: [Id], parent: Category) {
   for first in 0..@word_count() by 8 {
     var clashing = u64(0)
     for heir in heirs { clashing |= @clashing_words(heir, parent, first) }
@@ -178,7 +172,7 @@ simd fn Hierarchy.separate(edit self, heirs: [Id], parent: Category) {
 }
 
 // Returns a bit for each of the eight words from `first` in which two codes clash.
-inline fn Hierarchy.clashing_words(self, a: Category, b: Category, first: Size) -> u8 {
+inline fn Encoding.clashing_words(self, a: Category, b: Category, first: Size) -> u8 {
   code_a = @codes.span(a, first, 8)
   code_b = @codes.span(b, first, 8)
   tops = @layout.tops[first..first + 8]
@@ -193,7 +187,7 @@ inline fn Hierarchy.clashing_words(self, a: Category, b: Category, first: Size) 
 }
 
 // Of two categories that these codes name in one field, the one that's in fewer codes is displaced.
-fn Hierarchy.separate_in_word(edit self, a: Category, b: Category, word: Size) {
+fn Encoding.separate_in_word(edit self, a: Category, b: Category, word: Size) {
   (word_a, word_b) = (@codes.word(a, word), @codes.word(b, word))
   var clashes = bits.clashing(word_a, word_b, @layout.tops[word])
   while clashes != 0 {
@@ -222,13 +216,13 @@ fn Hierarchy.separate_in_word(edit self, a: Category, b: Category, word: Size) {
   }
 }
 
-fn Hierarchy.place_displaced(edit self, edit changed: List<Category>) {
+fn Encoding.place_displaced(edit self, edit changed: List<Category>) {
   for at in 0..@scratch.displaced.size { @place(@scratch.displaced[at].category, edit changed) }
 }
 
 // Puts a category that's in no code into those of all its descendants, and lists them. Its field
 // is 0 in all of those, so no other member of the field has a descendant in common with it.
-fn Hierarchy.place(edit self, category: Category, edit changed: List<Category>) {
+fn Encoding.place(edit self, category: Category, edit changed: List<Category>) {
   @scratch.search.find_descendants(@links, category)
   @scratch.taken.clear()
   @scratch.taken.extend(@codes.row(category))
@@ -240,13 +234,13 @@ fn Hierarchy.place(edit self, category: Category, edit changed: List<Category>) 
   }
 }
 
-fn Hierarchy.assign(edit self, category: Category, field: Place) {
+fn Encoding.assign(edit self, category: Category, field: Place) {
   @codes.widen(@word_count())
   @tests[category] = @layout.assign(field, category)
 }
 
 // Ends an addition, given the categories whose codes it changed, in any order and with repeats.
-fn Hierarchy.report(edit self, take codes: List<Category>) -> Changes {
+fn Encoding.report(edit self, take codes: List<Category>) -> Changes {
   // The old values are released last. Otherwise a category could get its own back, and be reported
   // though it hadn't changed.
   for displaced in @scratch.displaced { @layout.release(displaced.former) }

@@ -6,17 +6,10 @@
 
 pub module
 
-part additions, nearest
-
-import ./agreement { unplaced }
 import ./bits
-import ./codes { Codes }
-import ./layout { Id, Layout, Place }
-import ./links { Links }
-import ./packing
-import ./search { Search }
-
-pub type Bit = bits.Bit
+import ./encoding { Encoding }
+import ./layout
+import ./links
 
 // Categories are numbered from 0. Asking about a number that isn't a category panics, as a bad
 // index does.
@@ -24,72 +17,47 @@ pub type Category = layout.Category
 
 pub type Test = bits.Test
 pub type Refusal = links.Refusal
+pub type Changes = encoding.Changes
+pub type Added = encoding.Added
 
-// Each category has to have an `Id`. Saying so spares `is_a` its checks for overflow.
-pub type Hierarchy {
-  links: Links,
-  layout: Layout,
-  tests: List<Test>,
-  codes: Codes,
-  scratch: Scratch = Scratch {},
-} where tests.size <= 1 << 32
+pub type Hierarchy { inner: Encoding }
 
 // Returns a hierarchy with no categories.
-pub fn Hierarchy.new() -> Hierarchy {
-  Hierarchy { links: Links.new(), layout: Layout.new(), tests: [], codes: Codes.new(0, 0) }
-}
+pub fn Hierarchy.new() -> Hierarchy { Hierarchy { inner: Encoding.new() } }
 
 // Encodes a hierarchy in which `parents[c]` lists the parents of category c. A parent may come
 // before or after its children.
 pub fn Hierarchy.of(parents: [List<Category>]) -> Hierarchy fails Refusal {
-  given = Links.of(parents)
-  encode(given, given.parents_first())
-}
-
-fn encode(take given: Links, parents_first: [Id]) -> Hierarchy {
-  var fields = Layout.new(), tests = List.filled(given.size(), unplaced)
-  for members in packing.groups(given, parents_first) {
-    place = fields.add_field(u64(members.size).bit_width())
-    for category in members { tests[category] = fields.assign(place, category) }
-  }
-
-  var rows = Codes.new(given.size(), fields.word_count())
-  for category in parents_first {
-    for parent in given.parents(category) { _ = rows.inherit(category, parent) }
-    rows.set(category, tests[category])
-  }
-
-  Hierarchy { links: given, layout: fields, tests, codes: rows }
+  Hierarchy { inner: Encoding.of(parents) }
 }
 
 // Returns the number of categories.
-pub inline fn Hierarchy.size(self) -> Size { @tests.size }
+pub inline fn Hierarchy.size(self) -> Size { @inner.size() }
 
-pub inline fn Hierarchy.has(self, category: Category) -> Bool { 0 <= category < @size() }
+pub inline fn Hierarchy.has(self, category: Category) -> Bool { @inner.has(category) }
 
 // Returns a number of words that every code fits in.
-pub fn Hierarchy.word_count(self) -> Size { @layout.word_count() }
+pub fn Hierarchy.word_count(self) -> Size { @inner.word_count() }
+
+// Returns the parents that a category was given, once each.
+pub fn Hierarchy.parents(self, category: Category) -> [Category] {
+  require @has(category)
+
+  @inner.parents(category)
+}
 
 // Whether `category` is `ancestor` or descends from it.
 pub inline fn Hierarchy.is_a(self, category: Category, ancestor: Category) -> Bool {
   require @has(category), @has(ancestor)
-  claim result == @passes_test(category, ancestor)
 
-  wanted = @tests[ancestor]
-  (@codes.word(category, wanted.word) & wanted.mask) == wanted.value
-}
-
-// What `is_a` returns, in a form that can't panic, for claims to use.
-spec fn Hierarchy.passes_test(self, category: Category, ancestor: Category) -> Bool {
-  @tests.get(ancestor) is some(wanted)
-    and (@codes.stored(category, wanted.word) & wanted.mask) == wanted.value
+  @inner.is_a(category, ancestor)
 }
 
 // Returns the test that the codes of `ancestor` and its descendants pass, and no others do.
 pub fn Hierarchy.test_for(self, ancestor: Category) -> Test {
   require @has(ancestor)
 
-  @tests[ancestor]
+  @inner.test_for(ancestor)
 }
 
 // Returns a category's code. It ends at its last word that isn't 0, so it doesn't depend on how
@@ -97,14 +65,29 @@ pub fn Hierarchy.test_for(self, ancestor: Category) -> Test {
 pub fn Hierarchy.code(self, category: Category) -> [u64] {
   require @has(category)
 
-  row = @codes.row(category)
-  last = row.find_last_where(word => word != 0) else panic("a code holds its category's own value")
-  row[..=last]
+  @inner.code(category)
 }
 
-// Returns the parents that a category was given, once each.
-pub fn Hierarchy.parents(self, category: Category) -> [Category] {
-  require @has(category)
+// Returns, in ascending order, the common ancestors that have no other common ancestor below them.
+// There may be none or several. If `a` is a kind of `b`, the answer is just `b`.
+pub inline fn Hierarchy.nearest_common_ancestors(self, a: Category, b: Category) -> List<Category> {
+  require @has(a), @has(b)
 
-  @links.parents(category)
+  @inner.nearest_common_ancestors(a, b)
 }
+
+// Adds a category below `parents` and above `children`. With no children and at most one parent,
+// nothing else changes.
+pub fn Hierarchy.add(edit self, parents: [Category], children: [Category] = []) -> Added
+    fails Refusal {
+  @inner.add(parents, children)
+}
+
+// Gives an existing category another parent. If it already descends from that one, no code changes.
+pub fn Hierarchy.add_parent(edit self, child: Category, parent: Category) -> Changes fails Refusal {
+  @inner.add_parent(child, parent)
+}
+
+// Encodes everything again, as `of` would. An addition moves as little as it can, so after many of
+// them this usually saves a word or more. Nearly every code changes.
+pub fn Hierarchy.repack(edit self) -> Changes { @inner.repack() }

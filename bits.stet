@@ -78,15 +78,15 @@ spec fn is_field(tops: u64, low: Bit, top: Bit) -> Bool {
 pub spec fn field_at(tops: u64, top: Bit) -> u64 { field_mask(low_bit(tops, top), top) }
 
 // The highest bit of a test's field.
-pub spec fn Test.top(self) -> Bit { max(@mask.bit_width() - 1, 0) }
+internal spec fn Test.top(self) -> Bit { max(@mask.bit_width() - 1, 0) }
 
 // Whether a test is for this field.
-pub spec fn Test.is_at(self, word: Int, top: Int) -> Bool {
+internal spec fn Test.is_at(self, word: Int, top: Int) -> Bool {
   @mask != 0 and @word == word and @top() == top
 }
 
 // Whether a test's mask is one of these fields, and its value lies in that and isn't 0.
-pub spec fn Test.fits(self, tops: u64) -> Bool {
+internal spec fn Test.fits(self, tops: u64) -> Bool {
   opaque
 
   claim if result { @mask != 0 and @value != 0 and has_bit(tops, @top()) }

@@ -4,7 +4,7 @@
 // its own ancestors, whose values are in its code. Low categories tend to have the early fields, so
 // few picks from the front turn out to have another common ancestor below them.
 
-part of ancestry
+part of encoding
 
 import masks
 
@@ -14,9 +14,7 @@ const max_picks = 32
 // Stands in for a pick that has been ruled out, and sorts after every category.
 const ruled_out = Id.max_value()
 
-// Returns, in ascending order, the common ancestors that have no other common ancestor below them.
-// There may be none or several. If `a` is a kind of `b`, the answer is just `b`.
-pub inline fn Hierarchy.nearest_common_ancestors(self, a: Category, b: Category) -> List<Category> {
+pub inline fn Encoding.nearest_common_ancestors(self, a: Category, b: Category) -> List<Category> {
   require @has(a), @has(b)
 
   match @word_count() {
@@ -30,7 +28,7 @@ pub inline fn Hierarchy.nearest_common_ancestors(self, a: Category, b: Category)
 }
 
 // Reads `n` words of each code. Those past its end have no fields, so nothing agrees there.
-simd fn Hierarchy.nearest_in_vectors<n>(self, a: Category, b: Category) -> List<Category> {
+simd fn Encoding.nearest_in_vectors<n>(self, a: Category, b: Category) -> List<Category> {
   require n <= 32
 
   (code_a, code_b, tops) = (@codes.span(a, 0, n), @codes.span(b, 0, n), @layout.tops[..n])
@@ -87,7 +85,7 @@ simd fn Hierarchy.nearest_in_vectors<n>(self, a: Category, b: Category) -> List<
 }
 
 // Works for any number of words and picks.
-fn Hierarchy.nearest_by_words(self, a: Category, b: Category) -> List<Category> {
+fn Encoding.nearest_by_words(self, a: Category, b: Category) -> List<Category> {
   var nearest = List<Category>()
   for word in 0..@word_count() {
     tops = @layout.tops[word]
