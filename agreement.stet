@@ -306,3 +306,13 @@ pub proof fn State.when_code_changes(self, before: State, layout: Layout, heir: 
     }
   }
 }
+
+pub proof fn State.has_no_stray_bits(self, layout: Layout, category: Category, word: Size) {
+  require @agrees(layout), 0 <= category < @rows.size, word >= layout.word_count()
+  claim @codes.stored(category, word) == 0
+
+  @has_fields(layout)
+  zero_has_no_bits()
+  prove is_encoded(@rows, @tests, @codes, category)
+  lemmas.same_bits_are_equal(@codes.stored(category, word), 0)
+}

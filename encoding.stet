@@ -3,12 +3,15 @@
 
 part additions, nearest
 
-import ./agreement { unplaced }
+import graph
+import ./agreement { State, are_apart, are_seated, is_encoded, unplaced }
 import ./bits { Test }
 import ./codes { Codes }
 import ./layout { Category, Id, Layout, Place }
-import ./links { Links, Refusal }
+import ./limits { outgrown }
+import ./links { Links, Refusal, are_known, is_listed, is_parents_first }
 import ./packing
+import ./paths { descends, is_acyclic, is_link }
 import ./search { Search }
 
 // Each category has to have an `Id`. Saying so spares `is_a` its checks for overflow.
@@ -20,29 +23,204 @@ pub type Encoding {
   scratch: Scratch = Scratch {},
 } where tests.size <= 1 << 32
 
+// Each category's parents.
+pub spec fn Encoding.rows(self) -> [List<Category>] { @links.rows() }
+
+spec fn Encoding.state(self) -> State { State { rows: @rows(), tests: @tests, codes: @codes } }
+
+// What holds between the steps of an addition.
+spec fn Encoding.is_consistent(self) -> Bool {
+  @state().agrees(@layout)
+    and is_acyclic(@rows())
+    and @codes.stride >= @layout.word_count()
+    and @scratch.search.suits(@rows())
+}
+
+spec fn are_placed(tests: [Test]) -> Bool {
+  every held in tests { held.mask != 0 }
+}
+
+// What holds between calls.
+pub spec fn Encoding.is_settled(self) -> Bool {
+  @is_consistent() and are_placed(@tests) and @scratch.displaced.size == 0
+}
+
 pub fn Encoding.new() -> Encoding {
+  claim never panics except [outgrown]
+  claim result.is_settled() and result.rows().size == 0
+
   Encoding { links: Links.new(), layout: Layout.new(), tests: [], codes: Codes.new(0, 0) }
 }
 
 pub fn Encoding.of(parents: [List<Category>]) -> Encoding fails Refusal {
+  claim never panics except [
+    outgrown,
+    links.named_cycle,
+    graph.Graph.add,
+    graph.Graph.end_node,
+    graph.Graph.checked,
+  ]
+  claim succeeds == (is_acyclic(parents) and every row in parents { are_known(row, parents.size) })
+  claim if fails :cycle(cycle) { paths.is_cycle(parents, cycle) }
+  claim if fails :unknown(category) { not 0 <= category < parents.size }
+  claim if succeeds {
+    result.is_settled()
+      and result.rows().size == parents.size
+      and paths.has_same_links(result.rows(), parents)
+  }
+
   given = Links.of(parents)
-  encode(given, given.parents_first())
+  proof paths.same_links_same_ancestors(given.rows(), parents)
+  proof paths.same_links_same_ancestors(parents, given.rows())
+  order = given.parents_first() catch refusal {
+    proof if refusal is :cycle(cycle) { paths.cycle_is_not_acyclic(parents, cycle) }
+    fail refusal
+  }
+
+  encode(given, order)
 }
 
 fn encode(take given: Links, parents_first: [Id]) -> Encoding {
-  var fields = Layout.new(), tests = List.filled(given.size(), unplaced)
-  for members in packing.groups(given, parents_first) {
-    place = fields.add_field(u64(members.size).bit_width())
-    for category in members { tests[category] = fields.assign(place, category) }
-  }
+  proved require is_parents_first(given.rows(), parents_first)
+  claim never panics except [outgrown]
+  claim result.is_settled() and result.rows() == given.rows()
 
-  var rows = Codes.new(given.size(), fields.word_count())
-  for category in parents_first {
-    for parent in given.parents(category) { _ = rows.inherit(category, parent) }
-    rows.set(category, tests[category])
-  }
-
+  proof links.ordered_links_are_acyclic(given.rows(), parents_first)
+  (fields, tests) = lay_out(given, parents_first)
+  rows = write_codes(given, parents_first, tests, fields)
   Encoding { links: given, layout: fields, tests, codes: rows }
+}
+
+// Gives each group a field, and returns every category's test.
+fn lay_out(given: Links, parents_first: [Id]) -> (Layout, List<Test>) {
+  spec rows = given.rows()
+  proved require is_parents_first(rows, parents_first)
+  claim never panics except [outgrown]
+  claim result.1.size == rows.size and are_placed(result.1)
+  claim are_seated(result.1, result.0) and are_apart(rows, result.1)
+
+  var fields = Layout.new(), tests = List.filled(given.size(), unplaced)
+  groups = packing.groups(given, parents_first)
+  for done, members in groups {
+    invariant tests.size == rows.size and are_seated(tests, fields) and are_apart(rows, tests)
+    invariant every k in 0..done {
+      every member in groups[k] { tests[member].mask != 0 }
+    }
+
+    place = fields.add_field(u64(members.size).bit_width())
+    prove members.size <= layout.capacity(u64(members.size).bit_width())
+    spec before = tests
+    prove every held in before { not held.is_at(place.word, place.top) }
+    for at, category in members {
+      invariant tests.size == rows.size and are_seated(tests, fields)
+      invariant fields.room(place) >= members.size - at
+      invariant every k in 0..at { tests[members[k]].is_at(place.word, place.top) }
+      invariant every other in 0..tests.size {
+        tests[other] == before[other] or is_listed(members, at, other)
+      }
+
+      tests[category] = fields.assign(place, category)
+    }
+
+    proof group_is_apart(rows, before, tests, members, place)
+  }
+
+  (fields, tests)
+}
+
+proof fn group_is_apart(
+  rows: [List<Category>],
+  before: [Test],
+  after: [Test],
+  members: [Id],
+  place: Place,
+) {
+  require before.size == after.size == rows.size
+  require are_apart(rows, before), packing.is_group(rows, members)
+  require every held in before { not held.is_at(place.word, place.top) }
+  require every member in members { after[member].is_at(place.word, place.top) }
+  require every other in 0..after.size {
+    after[other] == before[other] or is_listed(members, members.size, other)
+  }
+
+  claim are_apart(rows, after)
+
+  unfold are_apart(rows, before)
+  unfold are_apart(rows, after)
+  unfold packing.is_group(rows, members)
+}
+
+fn write_codes(given: Links, parents_first: [Id], tests: [Test], fields: Layout) -> Codes {
+  spec rows = given.rows()
+  proved require is_parents_first(rows, parents_first) and tests.size == rows.size
+  proved require are_placed(tests) and are_seated(tests, fields)
+  claim never panics except [outgrown]
+  claim result.count == rows.size and result.stride == fields.word_count()
+  claim agreement.are_encoded(rows, tests, result)
+
+  var block = Codes.new(given.size(), fields.word_count())
+  for at, category in parents_first {
+    invariant block.count == rows.size and block.stride == fields.word_count()
+    invariant every k in 0..at { is_encoded(rows, tests, block, parents_first[k]) }
+    invariant every k in at..rows.size {
+      every word: Size { block.stored(parents_first[k], word) == 0 }
+    }
+
+    prove every parent in 0..rows.size {
+      if is_link(rows, category, parent) {
+        parent != category and is_encoded(rows, tests, block, parent)
+      }
+    } by {
+      prove is_listed(parents_first, at, parent)
+    }
+
+    write_code(edit block, given, tests, category)
+  }
+
+  block
+}
+
+// Writes a category's code, from those of its parents.
+inline fn write_code(edit block: Codes, given: Links, tests: [Test], category: Category) {
+  spec rows = given.rows()
+  proved require 0 <= category < rows.size and rows.size == tests.size == block.count
+  proved require tests[category].word < block.stride
+  proved require every word: Size { block.stored(category, word) == 0 }
+  proved require every parent in 0..rows.size {
+    if is_link(rows, category, parent) {
+      parent != category and is_encoded(rows, tests, block, parent)
+    }
+  }
+
+  claim never panics
+  claim block.count == old block.count and block.stride == old block.stride
+  claim is_encoded(rows, tests, block, category)
+  claim every other in 0..rows.size { other == category or block.has_same_code(old block, other) }
+
+  above = given.parents(category)
+  for done, parent in above {
+    invariant block.count == old block.count and block.stride == old block.stride
+    invariant every other in 0..rows.size {
+      other == category or block.has_same_code(old block, other)
+    }
+
+    invariant every word: Size {
+      every bit in 0..64 {
+        has_bit(block.stored(category, word), bit)
+          == any k in 0..done { has_bit((old block).stored(above[k], word), bit) }
+      }
+    }
+
+    _ = block.inherit(category, parent)
+  }
+
+  block.set(category, tests[category])
+  prove every a in 0..rows.size {
+    descends(rows, category, a)
+      == (a == category or any parent in above { descends(rows, parent, a) })
+  } by {
+    paths.by_first_link(rows, category, a)
+  }
 }
 
 pub inline fn Encoding.size(self) -> Size { @tests.size }
@@ -53,34 +231,51 @@ pub fn Encoding.word_count(self) -> Size { @layout.word_count() }
 
 pub inline fn Encoding.is_a(self, category: Category, ancestor: Category) -> Bool {
   require @has(category), @has(ancestor)
-  claim result == @passes_test(category, ancestor)
+  proved require @is_settled() and @has(category) and @has(ancestor)
+  claim never panics
+  claim result == descends(@rows(), category, ancestor)
 
+  proof @tests_agree(category, ancestor)
   wanted = @tests[ancestor]
   (@codes.word(category, wanted.word) & wanted.mask) == wanted.value
 }
 
+proof fn Encoding.tests_agree(self, category: Category, ancestor: Category) {
+  require @is_settled(), @has(category), @has(ancestor)
+  claim @tests[ancestor].word < @word_count() and @tests[ancestor].value != 0
+  claim @state().passes(category, @tests[ancestor]) == descends(@rows(), category, ancestor)
+
+  @state().has_fields(@layout)
+  @state().passes_ancestors_tests(@layout, category, @tests[ancestor])
+}
+
 // What `is_a` returns, in a form that can't panic, for claims to use.
 spec fn Encoding.passes_test(self, category: Category, ancestor: Category) -> Bool {
-  @tests.get(ancestor) is some(wanted)
-    and (@codes.stored(category, wanted.word) & wanted.mask) == wanted.value
+  descends(@rows(), category, ancestor)
 }
 
-pub fn Encoding.test_for(self, ancestor: Category) -> Test {
-  require @has(ancestor)
-
-  @tests[ancestor]
-}
+pub fn Encoding.test_for(self, ancestor: Category) -> Test { @tests[ancestor] }
 
 pub fn Encoding.code(self, category: Category) -> [u64] {
-  require @has(category)
+  proved require @is_settled() and @has(category)
+  claim never panics
+  claim 0 < result.size <= @word_count() and result[result.size - 1] != 0
+  claim every word: Size { (result.get(word) else 0) == @codes.stored(category, word) }
 
+  proof @tests_agree(category, category)
+  prove @codes.stored(category, @tests[category].word) != 0
   row = @codes.row(category)
+  prove row[@tests[category].word] != 0
   last = row.find_last_where(word => word != 0) else panic("a code holds its category's own value")
+  proof if last >= @word_count() { @state().has_no_stray_bits(@layout, category, last) }
   row[..=last]
 }
 
 pub fn Encoding.parents(self, category: Category) -> [Category] {
-  require @has(category)
+  proved require 0 <= category < @rows().size
+  claim never panics
+  claim result == @rows()[category] and result.all_distinct(parent => parent)
+  claim every parent in result { is_link(@rows(), category, parent) }
 
   @links.parents(category)
 }
