@@ -1,7 +1,7 @@
 // The insides of a Hierarchy. An addition takes several steps, and the codes are only right again
 // after the last, so the steps are methods of this type and the promises are made on that one.
 
-part additions, nearest
+part additions, nearest, proofs/nearest
 
 import graph
 import ./agreement { State, are_apart, are_seated, is_encoded, unplaced }

@@ -48,6 +48,17 @@ pub spec fn is_cycle(parents: [List<Int>], cycle: [Int]) -> Bool {
   is_path(parents, cycle) and is_link(parents, cycle[cycle.size - 1], cycle[0])
 }
 
+pub spec fn is_common(parents: [List<Int>], a: Int, b: Int, ancestor: Int) -> Bool {
+  descends(parents, a, ancestor) and descends(parents, b, ancestor)
+}
+
+// Whether this is a common ancestor with no other common ancestor below it.
+pub spec fn is_nearest(parents: [List<Int>], a: Int, b: Int, ancestor: Int) -> Bool {
+  is_common(parents, a, b, ancestor) and every other in 0..parents.size {
+    if is_common(parents, a, b, other) and descends(parents, other, ancestor) { other == ancestor }
+  }
+}
+
 // Whether `after` has all the categories and links that `before` has.
 pub spec fn extends(after: [List<Int>], before: [List<Int>]) -> Bool {
   opaque
