@@ -152,9 +152,7 @@ fn Encoding.link(edit self, child: Category, parent: Category, edit changed: Lis
   heirs = copy @scratch.search.result()
   @separate(heirs, parent)
   @links.connect(child, parent)
-  for heir in heirs {
-    if @codes.inherit(heir, parent) { changed.push(heir) }
-  }
+  @codes.inherit_all(heirs, parent, edit changed)
 }
 
 // Displaces categories until none of these codes names a different one in a field than the
@@ -198,10 +196,7 @@ fn Encoding.separate_in_word(edit self, a: Category, b: Category, word: Size) {
       @layout.member(place, word_b),
     )
     former = @tests[category]
-    for heir in @scratch.search.result() {
-      @codes.prefetch(heir)
-      @codes.clear(heir, former)
-    }
+    @codes.clear_all(@scratch.search.result(), former)
 
     start = @scratch.heirs.size
     @scratch.heirs.extend(@scratch.search.result())
@@ -228,10 +223,8 @@ fn Encoding.place(edit self, category: Category, edit changed: List<Category>) {
   @scratch.taken.extend(@codes.row(category))
   @codes.add_to_union(@scratch.search.result(), edit @scratch.taken)
   @assign(category, @layout.find_room(@scratch.taken))
-  for heir in @scratch.search.result() {
-    @codes.set(heir, @tests[category])
-    changed.push(heir)
-  }
+  @codes.set_all(@scratch.search.result(), @tests[category])
+  for heir in @scratch.search.result() { changed.push(heir) }
 }
 
 fn Encoding.assign(edit self, category: Category, field: Place) {

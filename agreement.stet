@@ -2,11 +2,15 @@
 //
 // A code has just the bits of its ancestors' values, and no two of those ancestors are in one
 // field. That holds between the steps of an addition too, when some categories have no field.
+
+part proofs/moves
+
 import lemmas
 import ./bits { Bit, Test }
 import ./codes { Codes }
-import ./layout { Category, Layout, Place }
+import ./layout { Category, Id, Layout, Place }
 import ./paths { descends }
+import ./search { is_family }
 
 // Stands in for the test of a category that has no field for now. Callers never see it.
 pub const unplaced = Test { word: 0, mask: 0, value: 0 }

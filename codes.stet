@@ -1,6 +1,6 @@
 // Every category's code, in one block of memory with a row for each.
 import ./bits { Test }
-import ./layout { Category, Id, padding }
+import ./layout { Category, Id, is_among, padding }
 import ./limits { outgrown }
 
 // Rows this long need as many categories, and so more memory than can be addressed.
@@ -143,14 +143,51 @@ pub fn Codes.set(edit self, category: Category, wanted: Test) {
   @put(category, wanted.word, @word(category, wanted.word) | wanted.value)
 }
 
-// Sets a test's field to 0 in a category's code.
-pub fn Codes.clear(edit self, category: Category, former: Test) {
-  proved require 0 <= category < @count and former.word < @stride
-  spec word = (old self).stored(category, former.word)
+// Makes all of these categories pass a test.
+pub fn Codes.set_all(edit self, heirs: [Id], wanted: Test) {
+  proved require wanted.word < @stride and every heir in heirs { heir < @count }
   claim never panics
-  claim @differs_in_word(old self, category, former.word, word & ~former.mask)
+  claim @has_set(old self, heirs, wanted)
 
-  @put(category, former.word, @word(category, former.word) & ~former.mask)
+  for at, heir in heirs {
+    invariant @has_set(old self, heirs[..at], wanted)
+
+    @set(heir, wanted)
+  }
+}
+
+pub spec fn Codes.has_set(self, before: Codes, heirs: [Id], wanted: Test) -> Bool {
+  @count == before.count and @stride == before.stride and every row in 0..@count {
+    every word: Size {
+      spec was = before.stored(row, word)
+      @stored(row, word)
+        == if word == wanted.word and is_among(heirs, row) { was | wanted.value } else { was }
+    }
+  }
+}
+
+// Sets a test's field to 0 in all of these categories' codes.
+pub fn Codes.clear_all(edit self, heirs: [Id], former: Test) {
+  proved require former.word < @stride and every heir in heirs { heir < @count }
+  claim never panics
+  claim @has_cleared(old self, heirs, former)
+
+  for at, heir in heirs {
+    invariant @has_cleared(old self, heirs[..at], former)
+
+    @prefetch(heir)
+    @put(heir, former.word, @word(heir, former.word) & ~former.mask)
+  }
+}
+
+pub spec fn Codes.has_cleared(self, before: Codes, heirs: [Id], former: Test) -> Bool {
+  @count == before.count and @stride == before.stride and every row in 0..@count {
+    every word: Size {
+      spec was = before.stored(row, word)
+      @stored(row, word)
+        == if word == former.word and is_among(heirs, row) { was & ~former.mask } else { was }
+    }
+  }
 }
 
 // Starts to bring a code into the cache, or the first 256 bytes of a long one.
@@ -183,6 +220,47 @@ pub simd fn Codes.inherit(edit self, heir: Category, source: Category) -> Bool {
   }
 
   gained != 0
+}
+
+// Has each of these inherit from a category that isn't one of them, and lists those that change.
+pub fn Codes.inherit_all(edit self, heirs: [Id], source: Category, edit changed: List<Category>) {
+  proved require 0 <= source < @count and every heir in heirs { heir < @count and heir != source }
+  claim never panics
+  claim @have_inherited(old self, heirs, source)
+  claim @lists_changed(old self, changed, old changed)
+
+  for at, heir in heirs {
+    invariant @have_inherited(old self, heirs[..at], source)
+    invariant @lists_changed(old self, changed, old changed)
+
+    spec before = self
+    if @inherit(heir, source) { changed.push(heir) }
+    prove if is_among(heirs[..at], heir) { @has_same_code(before, heir) }
+  }
+}
+
+pub spec fn Codes.have_inherited(self, before: Codes, heirs: [Id], source: Category) -> Bool {
+  @count == before.count and @stride == before.stride and every row in 0..@count {
+    every word: Size {
+      spec was = before.stored(row, word)
+      @stored(row, word)
+        == if is_among(heirs, row) { was | before.stored(source, word) } else { was }
+    }
+  }
+}
+
+// Whether `listed` has what `earlier` has, and the categories whose codes differ from `before`.
+pub spec fn Codes.lists_changed(
+  self,
+  before: Codes,
+  listed: [Category],
+  earlier: [Category],
+) -> Bool {
+  (every row in listed {
+    earlier.has(row) or (0 <= row < @count and not @has_same_code(before, row))
+  })
+    and (every row in earlier { listed.has(row) })
+    and every row in 0..@count { @has_same_code(before, row) or listed.has(row) }
 }
 
 // Whether the heir's first `words` have gained the source's bits, and all else is as it was.

@@ -9,6 +9,10 @@ pub type Category = Int
 // A category's number where many are stored.
 pub type Id = u32
 
+pub spec fn is_among(categories: [Id], category: Int) -> Bool {
+  any each in categories { each == category }
+}
+
 pub type Width = Int where 1 <= it <= 64
 
 // Vector code may read this many words past the last.

@@ -1,5 +1,5 @@
 // Finds the leaves under each category, from those under its children.
-import ./layout { Id }
+import ./layout { Id, is_among }
 import ./links { Links }
 import ./paths { descends, is_link }
 
@@ -21,10 +21,6 @@ pub type LeafFinder {
 
 // The leaves count as visited from the start.
 pub spec fn LeafFinder.is_visited(self, category: Int) -> Bool { is_among(@visited, category) }
-
-spec fn is_among(categories: [Id], category: Int) -> Bool {
-  any each in categories { each == category }
-}
 
 // Whether these numbers include that of every leaf under `top`.
 pub spec fn covers(numbers: [u32], parents: [List<Int>], all_leaves: [Id], top: Int) -> Bool {
