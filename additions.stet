@@ -1,7 +1,5 @@
-// Adding to a hierarchy that's already encoded.
-//
-// A new link can give a common descendant to two categories that share a field. One of them is
-// then taken out of every code, and placed again once all of the addition's links are made.
+// Adding to a hierarchy that's already encoded. separation.stet makes the links, and this places
+// the categories that are left without a field, and reports what has changed.
 
 part of encoding
 
@@ -10,18 +8,6 @@ part of encoding
 pub data Changes { codes: List<Category> = [], tests: List<Category> = [] }
 
 pub data Added { category: Category, changes: Changes }
-
-// A category that has lost its field, and where its descendants are in `Scratch.heirs`.
-data Displaced { category: Id, former: Test, start: Size, end: Size }
-
-// Memory that additions reuse. `displaced` and `heirs` are empty between them.
-type Scratch {
-  search: Search = Search.new(),
-  displaced: List<Displaced> = [],
-  heirs: List<Id> = [],
-  parents: List<Category> = [],
-  taken: List<u64> = [],
-}
 
 pub fn Encoding.add(edit self, parents: [Category], children: [Category]) -> Added fails Refusal {
   claim fails
@@ -44,6 +30,7 @@ pub fn Encoding.add(edit self, parents: [Category], children: [Category]) -> Add
     @links.prefetch_children(parent)
   }
 
+  start: ProofOnly<State> = proof_only(@state())
   @links.push()
   @codes.push()
   @tests.push(unplaced)
@@ -51,7 +38,7 @@ pub fn Encoding.add(edit self, parents: [Category], children: [Category]) -> Add
   links.copy_distinct(parents, edit @scratch.parents)
   for at in 0..@scratch.parents.size {
     // A code that's still empty clashes with nothing.
-    if at > 0 { @separate([Id(category)], @scratch.parents[at]) }
+    if at > 0 { @separate([Id(category)], @scratch.parents[at], start) }
     @links.connect(category, @scratch.parents[at])
     _ = @codes.inherit(category, @scratch.parents[at])
   }
@@ -59,7 +46,7 @@ pub fn Encoding.add(edit self, parents: [Category], children: [Category]) -> Add
   changes = if children.is_empty() {
     @finish_leaf(category)
   } else {
-    @finish_above(category, children)
+    @finish_above(category, children, start)
   }
 
   Added { category, changes }
@@ -92,10 +79,15 @@ fn Encoding.finish_leaf(edit self, leaf: Category) -> Changes {
 }
 
 // Links a new category to its children, and places it and all that were displaced.
-fn Encoding.finish_above(edit self, category: Category, children: [Category]) -> Changes {
+fn Encoding.finish_above(
+  edit self,
+  category: Category,
+  children: [Category],
+  start: ProofOnly<State>,
+) -> Changes {
   var codes = List<Category>(), distinct = List<Category>()
   links.copy_distinct(children, edit distinct)
-  for child in distinct { @link(child, category, edit codes) }
+  for child in distinct { @link(child, category, edit codes, start) }
 
   @place(category, edit codes)
   @place_displaced(edit codes)
@@ -116,7 +108,7 @@ pub fn Encoding.add_parent(edit self, child: Category, parent: Category) -> Chan
   }
 
   var codes = List<Category>()
-  @link(child, parent, edit codes)
+  @link(child, parent, edit codes, proof_only(@state()))
   @place_displaced(edit codes)
   @report(codes)
 }
@@ -144,71 +136,6 @@ fn Encoding.path_up(self, category: Category, ancestor: Category) -> List<Catego
   }
 
   path
-}
-
-// Makes a new link, which mustn't close a cycle, and lists the codes that gain ancestors by it.
-fn Encoding.link(edit self, child: Category, parent: Category, edit changed: List<Category>) {
-  @scratch.search.find_descendants(@links, child)
-  heirs = copy @scratch.search.result()
-  @separate(heirs, parent)
-  @links.connect(child, parent)
-  @codes.inherit_all(heirs, parent, edit changed)
-}
-
-// Displaces categories until none of these codes names a different one in a field than the
-// parent's.
-simd fn Encoding.separate(edit self, heirs: [Id], parent: Category) {
-  for first in 0..@word_count() by 8 {
-    var clashing = u64(0)
-    for heir in heirs { clashing |= @clashing_words(heir, parent, first) }
-    while clashing != 0 {
-      word = first + clashing.trailing_zeros()
-      for heir in heirs { @separate_in_word(heir, parent, word) }
-      clashing &= clashing - 1
-    }
-  }
-}
-
-// Returns a bit for each of the eight words from `first` in which two codes clash.
-inline fn Encoding.clashing_words(self, a: Category, b: Category, first: Size) -> u8 {
-  code_a = @codes.span(a, first, 8)
-  code_b = @codes.span(b, first, 8)
-  tops = @layout.tops[first..first + 8]
-
-  var clashes = [u64(0); 8], found = u8(0)
-  for k in 0..8 { clashes[k] = bits.clashing(code_a[k], code_b[k], tops[k]) }
-  for k in 0..8 {
-    found |= if clashes[k] != 0 { u8(1) << k } else { 0 }
-  }
-
-  found
-}
-
-// Of two categories that these codes name in one field, the one that's in fewer codes is displaced.
-fn Encoding.separate_in_word(edit self, a: Category, b: Category, word: Size) {
-  (word_a, word_b) = (@codes.word(a, word), @codes.word(b, word))
-  var clashes = bits.clashing(word_a, word_b, @layout.tops[word])
-  while clashes != 0 {
-    place = Place { word, top: clashes.trailing_zeros() }
-    category = @scratch.search.find_smaller(
-      @links,
-      @layout.member(place, word_a),
-      @layout.member(place, word_b),
-    )
-    former = @tests[category]
-    @codes.clear_all(@scratch.search.result(), former)
-
-    start = @scratch.heirs.size
-    @scratch.heirs.extend(@scratch.search.result())
-    @scratch.displaced.push(Displaced {
-      category: Id(category),
-      former,
-      start,
-      end: @scratch.heirs.size,
-    })
-
-    clashes &= clashes - 1
-  }
 }
 
 fn Encoding.place_displaced(edit self, edit changed: List<Category>) {

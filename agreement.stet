@@ -268,10 +268,20 @@ pub proof fn State.reads_clashes(
 }
 
 // Whether `ancestor` has only become one of the heir's since `before`, or has another test now.
-pub spec fn State.is_new(self, before: State, heir: Category, ancestor: Category) -> Bool {
-  descends(@rows, heir, ancestor)
+spec fn is_new(
+  rows: [List<Category>],
+  tests: [Test],
+  before: State,
+  heir: Int,
+  ancestor: Int,
+) -> Bool {
+  descends(rows, heir, ancestor)
     and not (descends(before.rows, heir, ancestor)
-      and @tests.get(ancestor) == before.tests.get(ancestor))
+      and tests.get(ancestor) == before.tests.get(ancestor))
+}
+
+spec fn State.is_new(self, before: State, heir: Category, ancestor: Category) -> Bool {
+  is_new(@rows, @tests, before, heir, ancestor)
 }
 
 // A code changes exactly when it gains a test that it didn't pass, provided that it loses no

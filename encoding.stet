@@ -1,7 +1,7 @@
 // The insides of a Hierarchy. An addition takes several steps, and the codes are only right again
 // after the last, so the steps are methods of this type and the promises are made on that one.
 
-part additions, nearest, proofs/nearest
+part additions, nearest, separation, proofs/nearest, proofs/separation
 
 import graph
 import ./agreement { State, are_apart, are_seated, is_encoded, unplaced }

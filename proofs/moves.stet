@@ -199,3 +199,121 @@ pub proof fn State.covers_values(self, layout: Layout, top: Category, taken: [u6
     lemmas.same_bits_are_equal(value & ~taken[word], 0)
   }
 }
+
+// Whether `changed` has only categories that have a new ancestor or one with a new test, and has
+// all the existing ones whose codes show that so far.
+pub spec fn State.lists_changes(self, start: State, changed: [Category]) -> Bool {
+  are_changes(changed, @rows, @tests, start)
+}
+
+spec fn are_changes(
+  changed: [Category],
+  rows: [List<Category>],
+  tests: [Test],
+  start: State,
+) -> Bool {
+  opaque
+  (every heir in changed {
+    any a in 0..tests.size { is_new(rows, tests, start, heir, a) }
+  })
+    and every heir in 0..start.rows.size {
+      every a in 0..tests.size {
+        if tests[a].mask != 0 and is_new(rows, tests, start, heir, a) { changed.has(heir) }
+      }
+    }
+}
+
+// Nothing is listed while no existing category has a new ancestor, and none has a new field.
+pub proof fn State.lists_nothing(self, start: State) {
+  require every a in 0..@tests.size { @tests[a].mask == 0 or start.tests.get(a) == @tests[a] }
+  require every heir in 0..start.rows.size {
+    every a in 0..@tests.size { descends(@rows, heir, a) == descends(start.rows, heir, a) }
+  }
+
+  claim @lists_changes(start, [])
+}
+
+pub proof fn State.lists_after_displacing(self, before: State, start: State, changed: [Category]) {
+  require before.lists_changes(start, changed),
+    @rows == before.rows,
+    @tests.size == before.tests.size
+  require every held in start.tests { held.mask != 0 }
+  require every a in 0..@tests.size { @tests[a] == before.tests[a] or @tests[a] == unplaced }
+  claim @lists_changes(start, changed)
+
+  unfold are_changes(changed, before.rows, before.tests, start)
+  unfold are_changes(changed, @rows, @tests, start)
+}
+
+pub proof fn State.lists_after_linking(
+  self,
+  before: State,
+  start: State,
+  layout: Layout,
+  changed: [Category],
+  earlier: [Category],
+) {
+  require @agrees(layout), before.agrees(layout), @tests == before.tests
+  require paths.extends(@rows, before.rows), paths.extends(before.rows, start.rows)
+  require before.lists_changes(start, earlier), @codes.lists_changed(before.codes, changed, earlier)
+  claim @lists_changes(start, changed)
+
+  paths.more_links_keep_ancestors(@rows, before.rows)
+  paths.more_links_keep_ancestors(before.rows, start.rows)
+  prove every heir in 0..@rows.size {
+    @codes.has_same_code(before.codes, heir)
+      == every a in 0..@rows.size { not (@is_placed(a) and @is_new(before, heir, a)) }
+  } by {
+    @when_code_changes(before, layout, heir)
+  }
+
+  unfold are_changes(earlier, before.rows, before.tests, start)
+  unfold are_changes(changed, @rows, @tests, start)
+}
+
+// Whether `listed` has what `earlier` has, and otherwise just descendants of `top`, with all those
+// that are among the first `count` categories.
+pub spec fn adds_family(
+  listed: [Category],
+  earlier: [Category],
+  rows: [List<Category>],
+  top: Int,
+  count: Int,
+) -> Bool {
+  (every heir in listed { earlier.has(heir) or descends(rows, heir, top) })
+    and (every heir in earlier { listed.has(heir) })
+    and every heir in 0..count { not descends(rows, heir, top) or listed.has(heir) }
+}
+
+pub proof fn State.lists_after_placing(
+  self,
+  before: State,
+  start: State,
+  top: Category,
+  changed: [Category],
+  earlier: [Category],
+) {
+  require before.lists_changes(start, earlier), @rows == before.rows, 0 <= top < before.tests.size
+  require @tests.size == before.tests.size, start.tests.get(top) != @tests[top]
+  require every a in 0..@tests.size { a == top or @tests[a] == before.tests[a] }
+  require adds_family(changed, earlier, @rows, top, start.rows.size)
+  claim @lists_changes(start, changed)
+
+  unfold are_changes(earlier, before.rows, before.tests, start)
+  unfold are_changes(changed, @rows, @tests, start)
+}
+
+// Once every category has a field, the list is exact.
+pub proof fn State.lists_exactly(self, start: State, layout: Layout, changed: [Category]) {
+  require @agrees(layout), start.agrees(layout), paths.extends(@rows, start.rows)
+  require @lists_changes(start, changed), every held in @tests { held.mask != 0 }
+  claim every heir in changed { heir >= 0 }
+  claim every heir in 0..start.rows.size {
+    changed.has(heir) != @codes.has_same_code(start.codes, heir)
+  } by {
+    unfold paths.extends(@rows, start.rows)
+    paths.more_links_keep_ancestors(@rows, start.rows)
+    @when_code_changes(start, layout, heir)
+    unfold are_changes(changed, @rows, @tests, start)
+  }
+}
