@@ -9,42 +9,78 @@ pub data Changes { codes: List<Category> = [], tests: List<Category> = [] }
 
 pub data Added { category: Category, changes: Changes }
 
-pub fn Encoding.add(edit self, parents: [Category], children: [Category]) -> Added fails Refusal {
-  claim fails
-    == (old (parents.any(parent => not @has(parent))
-      or children.any(child => not @has(child))
-      or children.any(child => parents.any(parent => @passes_test(parent, child)))))
-  claim if fails { identical(self, old self) }
+internal spec fn Changes.is_none(self) -> Bool { @codes.size == 0 and @tests.size == 0 }
 
-  links.check_known(parents, @size())
-  links.check_known(children, @size())
-  category = @size()
-  for child in children {
-    for parent in parents {
-      if @is_a(parent, child) { fail :cycle(@path_up(parent, child) + [category]) }
-    }
+// Whether all of these categories exist, and none of the children is already at or above a parent.
+pub spec fn can_add(rows: [List<Category>], parents: [Category], children: [Category]) -> Bool {
+  are_known(parents, rows.size) and are_known(children, rows.size) and every child in children {
+    every parent in parents { not descends(rows, parent, child) }
+  }
+}
+
+pub spec fn can_link(rows: [List<Category>], child: Category, parent: Category) -> Bool {
+  0 <= child < rows.size and 0 <= parent < rows.size and not descends(rows, parent, child)
+}
+
+// A cycle runs up from one of the parents to one of the children, and then to the new category.
+pub spec fn is_reason_not_to_add(
+  refusal: Refusal,
+  rows: [List<Category>],
+  parents: [Category],
+  children: [Category],
+) -> Bool {
+  match refusal {
+    :unknown(named) => (parents.has(named) or children.has(named)) and not 0 <= named < rows.size
+    :cycle(cycle) => cycle.size >= 2
+      and paths.is_path(rows, cycle[..cycle.size - 1])
+      and parents.has(cycle[0])
+      and children.has(cycle[cycle.size - 2])
+      and cycle[cycle.size - 1] == rows.size
+  }
+}
+
+pub spec fn is_reason_not_to_link(
+  refusal: Refusal,
+  rows: [List<Category>],
+  child: Category,
+  parent: Category,
+) -> Bool {
+  match refusal {
+    :unknown(named) => (named == child or named == parent) and not 0 <= named < rows.size
+    :cycle(cycle) => paths.leads(rows, cycle, parent, child)
+  }
+}
+
+pub fn Encoding.add(edit self, parents: [Category], children: [Category]) -> Added fails Refusal {
+  spec rows = (old self).rows()
+  proved require @is_settled()
+  claim never panics except [outgrown]
+  claim succeeds == can_add(rows, parents, children)
+  claim if fails refusal {
+    identical(self, old self) and is_reason_not_to_add(refusal, rows, parents, children)
   }
 
+  claim if succeeds {
+    @is_settled()
+      and result.category == rows.size
+      and paths.adds_category(@rows(), rows, parents, children)
+      and @reports(result.changes, (old self).state())
+  }
+
+  claim if succeeds and parents.size <= 1 and children.size == 0 { result.changes.is_none() }
+
+  @check_addition(parents, children)
   for parent in parents {
     @codes.prefetch(parent)
     @links.prefetch_children(parent)
   }
 
   start: ProofOnly<State> = proof_only(@state())
-  @links.push()
-  @codes.push()
-  @tests.push(unplaced)
-
-  links.copy_distinct(parents, edit @scratch.parents)
-  for at in 0..@scratch.parents.size {
-    // A code that's still empty clashes with nothing.
-    if at > 0 { @separate([Id(category)], @scratch.parents[at], start) }
-    @links.connect(category, @scratch.parents[at])
-    _ = @codes.inherit(category, @scratch.parents[at])
-  }
-
+  category = @size()
+  @push_leaf()
+  @link_leaf(category, parents, start)
   changes = if children.is_empty() {
-    @finish_leaf(category)
+    @finish_leaf(category, start)
   } else {
     @finish_above(category, children, start)
   }
@@ -52,30 +88,154 @@ pub fn Encoding.add(edit self, parents: [Category], children: [Category]) -> Add
   Added { category, changes }
 }
 
+inline fn Encoding.check_addition(self, parents: [Category], children: [Category]) fails Refusal {
+  proved require @is_settled()
+  claim never panics
+  claim succeeds == can_add(@rows(), parents, children)
+  claim if fails refusal { is_reason_not_to_add(refusal, @rows(), parents, children) }
+
+  links.check_known(parents, @size())
+  links.check_known(children, @size())
+  for child in children {
+    for parent in parents {
+      if @is_a(parent, child) { fail :cycle(@path_up(parent, child) + [@size()]) }
+    }
+  }
+}
+
+// Adds a category with no links and no field.
+inline fn Encoding.push_leaf(edit self) {
+  spec start = (old self).state()
+  proved require @is_settled()
+  claim never panics except [outgrown]
+  claim @is_adding_leaf(start) and @scratch.displaced.size == 0
+  claim paths.has_same_links(@rows(), start.rows)
+
+  @links.push()
+  @codes.push()
+  @tests.push(unplaced)
+  proof paths.same_links_same_ancestors(@rows(), start.rows)
+  proof @state().agrees_after_nothing_new(start, @layout)
+  proof @scratch.search.suits_more_links(@rows(), start.rows)
+}
+
+// Links the new category to its parents.
+inline fn Encoding.link_leaf(
+  edit self,
+  leaf: Category,
+  parents: [Category],
+  start: ProofOnly<State>,
+) {
+  proved require @is_adding_leaf(start) and @scratch.displaced.size == 0 and leaf == start.rows.size
+  proved require paths.has_same_links(@rows(), start.rows) and are_known(parents, leaf)
+  claim never panics except [outgrown]
+  claim @is_adding_leaf(start) and paths.adds_category(@rows(), start.rows, parents, [])
+  claim every a in 0..leaf {
+    descends(@rows(), leaf, a) == any parent in parents { descends(start.rows, parent, a) }
+  }
+
+  claim parents.size > 1 or @scratch.displaced.size == 0
+
+  links.copy_distinct(parents, edit @scratch.parents)
+  spec distinct = @scratch.parents
+  prove distinct.size <= 1 or parents.size > 1 by {
+    if distinct.size > 1 { prove parents.has(distinct[0]) and parents.has(distinct[1]) }
+  }
+
+  proof paths.same_links_same_ancestors(@rows(), start.rows)
+  for at in 0..@scratch.parents.size {
+    invariant @is_adding_leaf(start) and (at > 1 or @scratch.displaced.size == 0)
+    invariant paths.adds_category(@rows(), start.rows, distinct[..at], [])
+    invariant every a in 0..leaf {
+      descends(@rows(), leaf, a) == any k in 0..at { descends(start.rows, distinct[k], a) }
+    }
+
+    parent = @scratch.parents[at]
+
+    // A code that's still empty clashes with nothing.
+    if at > 0 { @separate([Id(leaf)], parent, start) }
+
+    spec before = self
+    @links.connect(leaf, parent)
+    _ = @codes.inherit(leaf, parent)
+    proof @goes_on_after_linking(before, start, leaf, parent, [Id(leaf)])
+    proof paths.link_joins(@rows(), before.rows(), leaf, parent)
+  }
+}
+
 // Places a new category that has no children, and those that it displaced.
-fn Encoding.finish_leaf(edit self, leaf: Category) -> Changes {
-  @assign(leaf, @layout.find_room(@codes.row(leaf)))
-  @codes.set(leaf, @tests[leaf])
-  if @scratch.displaced.is_empty() { return Changes {} }
+fn Encoding.finish_leaf(edit self, leaf: Category, start: ProofOnly<State>) -> Changes {
+  proved require @is_adding_leaf(start) and leaf == start.rows.size
+  claim never panics except [outgrown]
+  claim @is_settled() and @rows() == (old self).rows() and @reports(result, start)
+  claim if old @scratch.displaced.size == 0 { result.is_none() }
+
+  proof @state().lists_nothing(start)
+  proof @knows_who_is_unplaced(start)
+  spec linked = self
+  @place_with_leaf(leaf, leaf, 0, 0, start)
+  proof @state().lists_after_placing(linked.state(), start, leaf, [], [])
+  if @scratch.displaced.is_empty() {
+    proof @state().lists_exactly(start, @layout, [])
+    return Changes {}
+  }
 
   // Each of them has gained only the leaf since its descendants were found, so there's no need to
   // search again.
   var codes = List<Category>()
   codes.reserve(@scratch.heirs.size)
   for at in 0..@scratch.displaced.size {
-    Displaced { category, start, end, .. } = @scratch.displaced[at]
-    @scratch.taken.clear()
-    @scratch.taken.extend(@codes.row(leaf))
-    @codes.add_to_union(@scratch.heirs[start..end], edit @scratch.taken)
-    @assign(category, @layout.find_room(@scratch.taken))
-    @codes.set(leaf, @tests[category])
-    for heir in @scratch.heirs[start..end] {
-      @codes.set(heir, @tests[category])
-      if heir != leaf { codes.push(heir) }
-    }
+    invariant @is_placing(start, at) and @rows() == (old self).rows() and @state().is_placed(leaf)
+    invariant @state().lists_changes(start, codes) and every changed in codes { changed < leaf }
+
+    moved = @scratch.displaced[at]
+    spec (before, earlier) = (@state(), codes)
+    proof linked.knows_family(start, at)
+    @place_with_leaf(moved.category, leaf, moved.start, moved.end, start)
+    list_existing(@scratch.heirs[moved.start..moved.end], leaf, edit codes)
+    proof @state().lists_after_placing(before, start, moved.category, codes, earlier)
   }
 
-  @report(codes)
+  @report(codes, start)
+}
+
+// Places a category whose family is the new leaf and `Scratch.heirs[from..to]`.
+inline fn Encoding.place_with_leaf(
+  edit self,
+  category: Category,
+  leaf: Category,
+  from: Size,
+  to: Size,
+  start: ProofOnly<State>,
+) {
+  proved require @is_midway(start) and @has(category) and not @state().is_placed(category)
+  proved require @has(leaf) and from <= to <= @scratch.heirs.size
+  proved require search.is_family(@scratch.heirs[from..to] + [Id(leaf)], @rows(), category)
+  claim never panics except [outgrown]
+  claim @has_placed(old self, start, category)
+
+  spec family = @scratch.heirs[from..to] + [Id(leaf)]
+  prove every heir in @scratch.heirs[from..to] { layout.is_among(family, heir) }
+  @scratch.taken.clear()
+  @scratch.taken.extend(@codes.row(leaf))
+  if from < to {
+    @codes.add_to_union(@scratch.heirs[from..to], edit @scratch.taken)
+  }
+
+  wanted = @find_seat(category, start)
+
+  spec before = self
+  @tests[category] = wanted
+  @codes.set(leaf, wanted)
+  if from < to { @codes.set_all(@scratch.heirs[from..to], wanted) }
+  prove every row in 0..@size() {
+    layout.is_among(family, row) == (row == leaf or layout.is_among(@scratch.heirs[from..to], row))
+  }
+
+  spec word = before.codes.stored(leaf, wanted.word)
+  prove ((word | wanted.value) | wanted.value) == (word | wanted.value) by bits
+  prove @codes.has_set(before.codes, family, wanted)
+  proof @goes_on_after_placing(before, start, category, wanted, family)
 }
 
 // Links a new category to its children, and places it and all that were displaced.
@@ -85,40 +245,103 @@ fn Encoding.finish_above(
   children: [Category],
   start: ProofOnly<State>,
 ) -> Changes {
+  spec rows = (old self).rows()
+  proved require @is_adding_leaf(start) and category == start.rows.size
+  proved require are_known(children, category)
+  proved require every child in children { not descends(@rows(), category, child) }
+  claim never panics except [outgrown]
+  claim @is_settled()
+    and @reports(result, start)
+    and adds_children(@rows(), rows, category, children)
+
   var codes = List<Category>(), distinct = List<Category>()
   links.copy_distinct(children, edit distinct)
-  for child in distinct { @link(child, category, edit codes, start) }
+  proof @state().lists_nothing(start)
+  proof paths.links_descend(rows)
+  for at, child in distinct {
+    invariant @is_linking(start) and @state().lists_changes(start, codes)
+    invariant adds_children(@rows(), rows, category, distinct[..at])
+    invariant every other in distinct { not descends(@rows(), category, other) }
 
-  @place(category, edit codes)
-  @place_displaced(edit codes)
+    spec before = @rows()
+    @link(child, category, edit codes, start)
+    proof paths.link_joins(@rows(), before, child, category)
+  }
+
+  proof @knows_who_is_unplaced(start)
+  @place(category, edit codes, start)
+  @place_displaced(edit codes, start)
+
+  proof @state().lists_existing(start, codes, category)
   codes.retain(changed => changed != category)
-  @report(codes)
+  @report(codes, start)
 }
 
 pub fn Encoding.add_parent(edit self, child: Category, parent: Category) -> Changes fails Refusal {
-  claim fails == (old (not @has(child) or not @has(parent) or @passes_test(parent, child)))
-  claim if fails { identical(self, old self) }
+  spec rows = (old self).rows()
+  proved require @is_settled()
+  claim never panics except [outgrown]
+  claim succeeds == can_link(rows, child, parent)
+  claim if fails refusal {
+    identical(self, old self) and is_reason_not_to_link(refusal, rows, child, parent)
+  }
+
+  claim if succeeds {
+    @is_settled()
+      and paths.adds_link(@rows(), rows, child, parent)
+      and @reports(result, (old self).state())
+  }
+
+  claim if succeeds and descends(rows, child, parent) { result.is_none() }
 
   links.check_known([child, parent], @size())
   if @is_a(parent, child) { fail :cycle(@path_up(parent, child)) }
 
   if @is_a(child, parent) {
-    if not @parents(child).has(parent) { @links.connect(child, parent) }
+    if not @parents(child).has(parent) {
+      @links.connect(child, parent)
+      proof @settles_after_shortcut(old self, child, parent)
+    }
+
     return Changes {}
   }
 
+  start: ProofOnly<State> = proof_only(@state())
   var codes = List<Category>()
-  @link(child, parent, edit codes, proof_only(@state()))
-  @place_displaced(edit codes)
-  @report(codes)
+  proof @state().lists_nothing(start)
+  proof paths.links_descend(rows)
+  prove @is_linking(start)
+  @link(child, parent, edit codes, start)
+  proof @knows_who_is_unplaced(start)
+  @place_displaced(edit codes, start)
+  proof @state().lists_existing(start, codes, @size())
+  @report(codes, start)
 }
 
 pub fn Encoding.repack(edit self) -> Changes {
-  order = @links.parents_first() catch _ { panic("no addition makes a cycle") }
+  proved require @is_settled()
+  claim never panics except [
+    outgrown,
+    links.named_cycle,
+    graph.Graph.add,
+    graph.Graph.end_node,
+    graph.Graph.checked,
+  ]
+  claim @is_settled() and @rows() == (old self).rows() and @reports(result, (old self).state())
+
+  order = @links.parents_first() catch refusal {
+    proof if refusal is :cycle(cycle) { paths.cycle_is_not_acyclic(@rows(), cycle) }
+    _ = refusal
+    panic("no addition makes a cycle")
+  }
+
   before = replace(edit self, encode(@links, order))
 
   var changes = Changes {}
   for category in 0..@size() {
+    invariant lists_differences(changes, @state(), before.state(), category)
+
+    proof @when_codes_are_equal(before, category)
     if @code(category) != before.code(category) { changes.codes.push(category) }
     if @tests[category] != before.tests[category] { changes.tests.push(category) }
   }
@@ -128,44 +351,136 @@ pub fn Encoding.repack(edit self) -> Changes {
 
 // Returns a path of parent links from a category to one of its ancestors, with both ends.
 fn Encoding.path_up(self, category: Category, ancestor: Category) -> List<Category> {
+  proved require @is_settled() and descends(@rows(), category, ancestor)
+  claim never panics
+  claim paths.leads(@rows(), result, category, ancestor)
+
   var path: List<Category> = [category], at = category
   while at != ancestor {
-    at = @parents(at).first_where(parent => @is_a(parent, ancestor))
-      else panic("a category inherits each ancestor from a parent")
+    invariant paths.leads(@rows(), path, category, at) and descends(@rows(), at, ancestor)
+
+    at = @parent_toward(at, ancestor)
     path.push(at)
   }
 
   path
 }
 
-fn Encoding.place_displaced(edit self, edit changed: List<Category>) {
-  for at in 0..@scratch.displaced.size { @place(@scratch.displaced[at].category, edit changed) }
+fn Encoding.parent_toward(self, category: Category, ancestor: Category) -> Category {
+  proved require @is_settled() and descends(@rows(), category, ancestor) and category != ancestor
+  claim never panics
+  claim is_link(@rows(), category, result) and descends(@rows(), result, ancestor)
+
+  proof paths.by_first_link(@rows(), category, ancestor)
+  for parent in @parents(category) {
+    if @is_a(parent, ancestor) { return parent }
+  }
+
+  panic("a category inherits each ancestor from a parent")
 }
 
-// Puts a category that's in no code into those of all its descendants, and lists them. Its field
-// is 0 in all of those, so no other member of the field has a descendant in common with it.
-fn Encoding.place(edit self, category: Category, edit changed: List<Category>) {
+fn Encoding.place_displaced(edit self, edit changed: List<Category>, start: ProofOnly<State>) {
+  proved require @is_placing(start, 0) and @state().lists_changes(start, changed)
+  proved require every a in start.rows.size..@size() { @state().is_placed(a) }
+  claim never panics except [outgrown]
+  claim @is_midway(start) and are_placed(@tests) and @state().lists_changes(start, changed)
+  claim @rows() == (old self).rows()
+
+  for at in 0..@scratch.displaced.size {
+    invariant @is_placing(start, at) and @state().lists_changes(start, changed)
+    invariant @rows() == (old self).rows()
+    invariant every a in start.rows.size..@size() { @state().is_placed(a) }
+
+    @place(@scratch.displaced[at].category, edit changed, start)
+  }
+}
+
+// Puts a category that's in no code into those of all its descendants, and lists them.
+fn Encoding.place(
+  edit self,
+  category: Category,
+  edit changed: List<Category>,
+  start: ProofOnly<State>,
+) {
+  proved require @is_midway(start) and @has(category) and not @state().is_placed(category)
+  proved require @state().lists_changes(start, changed)
+  claim never panics except [outgrown]
+  claim @has_placed(old self, start, category) and @state().lists_changes(start, changed)
+
   @scratch.search.find_descendants(@links, category)
   @scratch.taken.clear()
   @scratch.taken.extend(@codes.row(category))
   @codes.add_to_union(@scratch.search.result(), edit @scratch.taken)
-  @assign(category, @layout.find_room(@scratch.taken))
-  @codes.set_all(@scratch.search.result(), @tests[category])
-  for heir in @scratch.search.result() { changed.push(heir) }
+  wanted = @find_seat(category, start)
+
+  spec before = self
+  @tests[category] = wanted
+  @codes.set_all(@scratch.search.result(), wanted)
+  proof @goes_on_after_placing(before, start, category, wanted, @scratch.search.result())
+  list_existing(@scratch.search.result(), @size(), edit changed)
+  proof @state().lists_after_placing((old self).state(), start, category, changed, old changed)
 }
 
-fn Encoding.assign(edit self, category: Category, field: Place) {
+// Takes a value for a category, in a field that's 0 in `Scratch.taken`. That has the bits of all
+// its descendants, so no other member of the field has a descendant in common with it.
+fn Encoding.find_seat(edit self, category: Category, start: ProofOnly<State>) -> Test {
+  proved require @is_midway(start) and @has(category)
+  proved require @scratch.taken.size == @codes.stride
+    and @state().is_covered(category, @scratch.taken)
+  claim never panics except [outgrown]
+  claim @is_midway(start)
+    and @layout.owner(result) == category
+    and start.tests.get(category) != result
+  claim agreement.is_free_under(@rows(), @tests, category, result)
+
+  proof @state().covers_values(@layout, category, @scratch.taken)
+  proof @state().has_fields(@layout)
+  proof start.has_fields(@layout)
+  field = @layout.find_room(@scratch.taken)
   @codes.widen(@word_count())
-  @tests[category] = @layout.assign(field, category)
+  wanted = @layout.assign(field, category)
+  prove are_seated(@tests, @layout) and are_seated(start.tests, @layout)
+  proof @state().agrees_after_nothing_new((old self).state(), @layout)
+  wanted
+}
+
+// Lists those heirs that are among the first `count` categories.
+inline fn list_existing(heirs: [Id], count: Int, edit changed: List<Category>) {
+  claim never panics
+  claim adds_heirs(changed, old changed, heirs, count)
+
+  for at, heir in heirs {
+    invariant adds_heirs(changed, old changed, heirs[..at], count)
+
+    if heir < count { changed.push(heir) }
+  }
 }
 
 // Ends an addition, given the categories whose codes it changed, in any order and with repeats.
-fn Encoding.report(edit self, take codes: List<Category>) -> Changes {
+fn Encoding.report(edit self, take codes: List<Category>, start: ProofOnly<State>) -> Changes {
+  proved require @is_midway(start) and are_placed(@tests) and @state().lists_changes(start, codes)
+  proved require every changed in codes { changed < start.rows.size }
+  claim never panics
+  claim @is_settled() and @reports(result, start)
+
+  proof @state().lists_exactly(start, @layout, codes)
+  proof start.has_fields(@layout)
+  proof unfold are_displaced(@scratch.displaced, @tests, start.tests)
+
   // The old values are released last. Otherwise a category could get its own back, and be reported
   // though it hadn't changed.
-  for displaced in @scratch.displaced { @layout.release(displaced.former) }
+  for at, displaced in @scratch.displaced {
+    invariant are_seated(@tests, @layout) and @layout.tops == old @layout.tops
+    invariant every k in at..@scratch.displaced.size {
+      @layout.owner(@scratch.displaced[k].former) == @scratch.displaced[k].category
+    }
+
+    @layout.release(displaced.former)
+  }
 
   var tests = @scratch.displaced.map(displaced => Int(displaced.category))
+  prove tests.all_distinct(category => category)
+  prove every a in 0..start.tests.size { tests.has(a) == (@tests[a] != start.tests[a]) }
   @scratch.displaced.clear()
 
   // Joining two deep hierarchies lists each heir many times, and that memory isn't worth keeping.

@@ -1,7 +1,7 @@
 // The insides of a Hierarchy. An addition takes several steps, and the codes are only right again
 // after the last, so the steps are methods of this type and the promises are made on that one.
 
-part additions, nearest, separation, proofs/nearest, proofs/separation
+part additions, nearest, separation, proofs/additions, proofs/nearest, proofs/separation
 
 import graph
 import ./agreement { State, are_apart, are_seated, is_encoded, unplaced }
@@ -247,11 +247,6 @@ proof fn Encoding.tests_agree(self, category: Category, ancestor: Category) {
 
   @state().has_fields(@layout)
   @state().passes_ancestors_tests(@layout, category, @tests[ancestor])
-}
-
-// What `is_a` returns, in a form that can't panic, for claims to use.
-spec fn Encoding.passes_test(self, category: Category, ancestor: Category) -> Bool {
-  descends(@rows(), category, ancestor)
 }
 
 pub fn Encoding.test_for(self, ancestor: Category) -> Test { @tests[ancestor] }

@@ -44,6 +44,11 @@ pub spec fn is_path(parents: [List<Int>], path: [Int]) -> Bool {
   path.size > 0 and every at in 1..path.size { is_link(parents, path[at - 1], path[at]) }
 }
 
+// Whether this is a path up from one category to another, with both ends.
+pub spec fn leads(parents: [List<Int>], path: [Int], from: Int, to: Int) -> Bool {
+  is_path(parents, path) and path[0] == from and path[path.size - 1] == to
+}
+
 pub spec fn is_cycle(parents: [List<Int>], cycle: [Int]) -> Bool {
   is_path(parents, cycle) and is_link(parents, cycle[cycle.size - 1], cycle[0])
 }
@@ -74,6 +79,23 @@ pub spec fn adds_link(after: [List<Int>], before: [List<Int>], child: Int, paren
   after.size == before.size and every a in 0..after.size {
     every b in 0..after.size {
       is_link(after, a, b) == (is_link(before, a, b) or (a == child and b == parent))
+    }
+  }
+}
+
+// Whether `after` has just the links of `before`, and one more category, between these others.
+pub spec fn adds_category(
+  after: [List<Int>],
+  before: [List<Int>],
+  above: [Int],
+  below: [Int],
+) -> Bool {
+  after.size == before.size + 1 and every a in 0..after.size {
+    every b in 0..after.size {
+      is_link(after, a, b)
+        == (is_link(before, a, b)
+          or (a == before.size and above.has(b))
+          or (b == before.size and below.has(a)))
     }
   }
 }

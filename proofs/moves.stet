@@ -317,3 +317,12 @@ pub proof fn State.lists_exactly(self, start: State, layout: Layout, changed: [C
     unfold are_changes(changed, @rows, @tests, start)
   }
 }
+
+// Only categories are listed, and one that didn't exist at the start needn't be.
+pub proof fn State.lists_existing(self, start: State, changed: [Category], added: Category) {
+  require @lists_changes(start, changed), added >= start.rows.size
+  claim every heir in changed { heir < @rows.size }
+  claim @lists_changes(start, changed.filter(heir => heir != added))
+
+  unfold are_changes(changed, @rows, @tests, start)
+}

@@ -1,0 +1,152 @@
+// What holds while an addition places categories, and what it reports.
+
+part of encoding
+
+// Whether `changes` lists just the codes and tests that aren't as they were at the start.
+spec fn Encoding.reports(self, changes: Changes, start: State) -> Bool {
+  lists_differences(changes, @state(), start, start.rows.size)
+}
+
+spec fn lists_differences(changes: Changes, after: State, before: State, count: Int) -> Bool {
+  links.is_ascending(changes.codes)
+    and links.is_ascending(changes.tests)
+    and are_known(changes.codes, count)
+    and are_known(changes.tests, count)
+    and every a in 0..count {
+      changes.codes.has(a) != after.codes.has_same_code(before.codes, a)
+        and changes.tests.has(a) == (after.tests.get(a) != before.tests.get(a))
+    }
+}
+
+// The last category is new and has no children, and any that has lost its field is above it.
+spec fn Encoding.is_adding_leaf(self, start: State) -> Bool {
+  leaf = start.rows.size
+  @is_linking(start)
+    and @size() == leaf + 1
+    and (every a in 0..leaf { @tests[a].mask != 0 or descends(@rows(), leaf, a) })
+    and every heir in 0..leaf {
+      every a in 0..@size() { descends(@rows(), heir, a) == descends(start.rows, heir, a) }
+    }
+}
+
+// Of the categories that existed at the start, just the displaced ones from `done` on have no
+// field.
+spec fn Encoding.is_placing(self, start: State, done: Int) -> Bool {
+  displaced = @scratch.displaced
+  @is_midway(start)
+    and displaced.all_distinct(each => each.category)
+    and (every each in displaced { each.category < start.rows.size })
+    and every a in 0..start.rows.size {
+      (@tests[a].mask == 0)
+        == any k in 0..displaced.size { k >= done and displaced[k].category == a }
+    }
+}
+
+spec fn Encoding.has_placed(self, before: Encoding, start: State, category: Category) -> Bool {
+  @is_midway(start)
+    and @rows() == before.rows()
+    and @size() == before.size()
+    and @state().is_placed(category)
+    and start.tests.get(category) != @tests[category]
+    and every a in 0..@size() { a == category or @tests[a] == before.tests[a] }
+}
+
+spec fn adds_children(
+  after: [List<Int>],
+  before: [List<Int>],
+  parent: Int,
+  children: [Int],
+) -> Bool {
+  after.size == before.size and every a in 0..after.size {
+    every b in 0..after.size {
+      is_link(after, a, b) == (is_link(before, a, b) or (b == parent and children.has(a)))
+    }
+  }
+}
+
+spec fn adds_heirs(listed: [Category], earlier: [Category], heirs: [Id], count: Int) -> Bool {
+  (every each in listed {
+    earlier.has(each) or (each < count and layout.is_among(heirs, each))
+  })
+    and (every each in earlier { listed.has(each) })
+    and every heir in heirs { heir >= count or listed.has(heir) }
+}
+
+proof fn Encoding.knows_who_is_unplaced(self, start: State) {
+  require @is_linking(start)
+  claim @is_placing(start, 0)
+
+  unfold are_displaced(@scratch.displaced, @tests, start.tests)
+}
+
+// The shortcut for a new leaf: a displaced category's family is its recorded heirs and the leaf.
+proof fn Encoding.knows_family(self, start: State, at: Int) {
+  require @is_adding_leaf(start), 0 <= at < @scratch.displaced.size
+
+  spec moved = @scratch.displaced[at]
+  claim moved.start <= moved.end <= @scratch.heirs.size
+  claim search.is_family(
+    @scratch.heirs[moved.start..moved.end] + [Id(start.rows.size)],
+    @rows(),
+    moved.category,
+  )
+
+  @knows_who_is_unplaced(start)
+  unfold are_recorded(@scratch.displaced, @scratch.heirs, @rows(), start.rows)
+}
+
+proof fn Encoding.goes_on_after_placing(
+  self,
+  before: Encoding,
+  start: State,
+  top: Category,
+  wanted: Test,
+  heirs: [Id],
+) {
+  require before.is_midway(start), before.has(top), not before.state().is_placed(top)
+  require search.is_family(heirs, before.rows(), top), before.layout.owner(wanted) == top
+  require agreement.is_free_under(before.rows(), before.tests, top, wanted)
+  require start.tests.get(top) != wanted
+  require identical(self, Encoding { ..before, tests: @tests, codes: @codes })
+  require @tests == before.tests.with_item_at(top, wanted),
+    @codes.has_set(before.codes, heirs, wanted)
+  claim @has_placed(before, start, top)
+
+  @state().agrees_after_placing(before.state(), @layout, top, wanted, heirs)
+  unfold are_displaced(@scratch.displaced, before.tests, start.tests)
+  prove are_displaced(@scratch.displaced, @tests, start.tests)
+}
+
+// A link to a category that's already an ancestor changes no code.
+proof fn Encoding.settles_after_shortcut(
+  self,
+  before: Encoding,
+  child: Category,
+  parent: Category,
+) {
+  require before.is_settled(), identical(self, Encoding { ..before, links: @links })
+  require paths.adds_link(@rows(), before.rows(), child, parent)
+  require descends(before.rows(), child, parent), not descends(before.rows(), parent, child)
+  claim @is_settled()
+
+  paths.link_joins(@rows(), before.rows(), child, parent)
+  paths.is_transitive(before.rows())
+  @state().agrees_after_nothing_new(before.state(), @layout)
+  @scratch.search.suits_more_links(@rows(), before.rows())
+}
+
+// Codes end at their last word that isn't 0, so they're equal if they are when padded with zeros.
+proof fn Encoding.when_codes_are_equal(self, other: Encoding, category: Category) {
+  require @is_settled(), other.is_settled(), @has(category), other.has(category)
+  claim (@code(category) == other.code(category)) == @codes.has_same_code(other.codes, category)
+
+  (ours, theirs) = (@code(category), other.code(category))
+  if @codes.has_same_code(other.codes, category) {
+    prove @codes.stored(category, ours.size - 1) != 0
+    prove other.codes.stored(category, theirs.size - 1) != 0
+    prove ours.size == theirs.size
+    prove every word in 0..ours.size { ours[word] == theirs[word] } by {
+      prove @codes.stored(category, word) == other.codes.stored(category, word)
+    }
+  }
+}
