@@ -6,10 +6,13 @@
 
 pub module
 
+import graph
 import ./bits
 import ./encoding { Encoding }
 import ./layout
-import ./links
+import ./limits { outgrown }
+import ./links { are_known, is_ascending }
+import ./paths { descends, is_acyclic, is_link }
 
 // Categories are numbered from 0. Asking about a number that isn't a category panics, as a bad
 // index does.
@@ -21,18 +24,65 @@ pub type Changes = encoding.Changes
 pub type Added = encoding.Added
 
 pub type Hierarchy { inner: Encoding }
+  // The links have no cycle, and the codes agree with them.
+  claim @inner.is_settled()
+
+// Each category's parents. The claims below say what following these by hand would give.
+pub spec fn Hierarchy.rows(self) -> [List<Category>] { @inner.rows() }
+
+// Whether `changes` lists, in ascending order, just the categories whose code or test isn't as it
+// was in `before`.
+pub spec fn Hierarchy.differs_by(self, before: Hierarchy, changes: Changes) -> Bool {
+  before.size() <= @size()
+    and is_ascending(changes.codes)
+    and is_ascending(changes.tests)
+    and are_known(changes.codes + changes.tests, before.size())
+    and every category in 0..before.size() {
+      changes.codes.has(category) == (@code(category) != before.code(category))
+        and changes.tests.has(category) == (@test_for(category) != before.test_for(category))
+    }
+}
 
 // Returns a hierarchy with no categories.
-pub fn Hierarchy.new() -> Hierarchy { Hierarchy { inner: Encoding.new() } }
+pub fn Hierarchy.new() -> Hierarchy {
+  claim never panics except [outgrown]
+  claim result.size() == 0
+
+  Hierarchy { inner: Encoding.new() }
+}
 
 // Encodes a hierarchy in which `parents[c]` lists the parents of category c. A parent may come
 // before or after its children.
 pub fn Hierarchy.of(parents: [List<Category>]) -> Hierarchy fails Refusal {
+  claim succeeds == (is_acyclic(parents) and every row in parents { are_known(row, parents.size) })
+  claim if succeeds {
+    result.size() == parents.size and paths.has_same_links(result.rows(), parents)
+  }
+
+  claim if fails :unknown(named) {
+    not 0 <= named < parents.size and any row in parents { row.has(named) }
+  }
+
+  // The graph library finds the cycle, and `named_cycle` checks it on every call.
+  claim if fails :cycle(cycle) { paths.is_cycle(parents, cycle) }
+  claim never panics except [
+    outgrown,
+    links.named_cycle,
+    graph.Graph.add,
+    graph.Graph.end_node,
+    graph.Graph.checked,
+  ]
+
   Hierarchy { inner: Encoding.of(parents) }
 }
 
 // Returns the number of categories.
-pub inline fn Hierarchy.size(self) -> Size { @inner.size() }
+pub inline fn Hierarchy.size(self) -> Size {
+  claim never panics
+  claim result == @rows().size
+
+  @inner.size()
+}
 
 pub inline fn Hierarchy.has(self, category: Category) -> Bool { @inner.has(category) }
 
@@ -42,6 +92,9 @@ pub fn Hierarchy.word_count(self) -> Size { @inner.word_count() }
 // Returns the parents that a category was given, once each.
 pub fn Hierarchy.parents(self, category: Category) -> [Category] {
   require @has(category)
+  claim never panics
+  claim result == @rows()[category]
+  claim are_known(result, @size()) and result.all_distinct(parent => parent)
 
   @inner.parents(category)
 }
@@ -49,6 +102,8 @@ pub fn Hierarchy.parents(self, category: Category) -> [Category] {
 // Whether `category` is `ancestor` or descends from it.
 pub inline fn Hierarchy.is_a(self, category: Category, ancestor: Category) -> Bool {
   require @has(category), @has(ancestor)
+  claim never panics
+  claim result == descends(@rows(), category, ancestor)
 
   @inner.is_a(category, ancestor)
 }
@@ -56,7 +111,15 @@ pub inline fn Hierarchy.is_a(self, category: Category, ancestor: Category) -> Bo
 // Returns the test that the codes of `ancestor` and its descendants pass, and no others do.
 pub fn Hierarchy.test_for(self, ancestor: Category) -> Test {
   require @has(ancestor)
+  claim never panics
+  claim result.word < @word_count() and result.value != 0
+  claim every category in 0..@size() {
+    result.passes(@code(category)) == descends(@rows(), category, ancestor)
+  } by {
+    @inner.tests_agree(category, ancestor)
+  }
 
+  proof @inner.tests_agree(ancestor, ancestor)
   @inner.test_for(ancestor)
 }
 
@@ -64,6 +127,8 @@ pub fn Hierarchy.test_for(self, ancestor: Category) -> Test {
 // wide the other codes are. Padding it with zeros changes no test's answer.
 pub fn Hierarchy.code(self, category: Category) -> [u64] {
   require @has(category)
+  claim never panics
+  claim 0 < result.size <= @word_count() and result[result.size - 1] != 0
 
   @inner.code(category)
 }
@@ -72,6 +137,8 @@ pub fn Hierarchy.code(self, category: Category) -> [u64] {
 // There may be none or several. If `a` is a kind of `b`, the answer is just `b`.
 pub inline fn Hierarchy.nearest_common_ancestors(self, a: Category, b: Category) -> List<Category> {
   require @has(a), @has(b)
+  claim never panics
+  claim encoding.are_nearest(result, @rows(), a, b)
 
   @inner.nearest_common_ancestors(a, b)
 }
@@ -80,14 +147,88 @@ pub inline fn Hierarchy.nearest_common_ancestors(self, a: Category, b: Category)
 // nothing else changes.
 pub fn Hierarchy.add(edit self, parents: [Category], children: [Category] = []) -> Added
     fails Refusal {
-  @inner.add(parents, children)
+  spec before = old self
+  claim never panics except [outgrown]
+  claim succeeds == encoding.can_add(before.rows(), parents, children)
+  claim if fails refusal {
+    identical(self, before)
+      and encoding.is_reason_not_to_add(refusal, before.rows(), parents, children)
+  }
+
+  claim if succeeds {
+    result.category == before.size()
+      and paths.adds_category(@rows(), before.rows(), parents, children)
+  }
+
+  claim if succeeds { @differs_by(before, result.changes) }
+  claim if succeeds and parents.size <= 1 and children.size == 0 { result.changes.is_none() }
+
+  added = @inner.add(parents, children)
+  proof @inner.compares_codes(before.inner)
+  added
 }
 
 // Gives an existing category another parent. If it already descends from that one, no code changes.
 pub fn Hierarchy.add_parent(edit self, child: Category, parent: Category) -> Changes fails Refusal {
-  @inner.add_parent(child, parent)
+  spec before = old self
+  claim never panics except [outgrown]
+  claim succeeds == encoding.can_link(before.rows(), child, parent)
+  claim if fails refusal {
+    identical(self, before)
+      and encoding.is_reason_not_to_link(refusal, before.rows(), child, parent)
+  }
+
+  claim if succeeds { paths.adds_link(@rows(), before.rows(), child, parent) }
+  claim if succeeds { @differs_by(before, result) }
+  claim if succeeds and descends(before.rows(), child, parent) { result.is_none() }
+
+  changes = @inner.add_parent(child, parent)
+  proof @inner.compares_codes(before.inner)
+  changes
 }
 
 // Encodes everything again, as `of` would. An addition moves as little as it can, so after many of
 // them this usually saves a word or more. Nearly every code changes.
-pub fn Hierarchy.repack(edit self) -> Changes { @inner.repack() }
+pub fn Hierarchy.repack(edit self) -> Changes {
+  spec before = old self
+  claim @rows() == before.rows() and @differs_by(before, result)
+  claim never panics except [
+    outgrown,
+    links.named_cycle,
+    graph.Graph.add,
+    graph.Graph.end_node,
+    graph.Graph.checked,
+  ]
+
+  changes = @inner.repack()
+  proof @inner.compares_codes(before.inner)
+  changes
+}
+
+// Two categories with a common descendant never have a bit of a field in common.
+pub proof fn Hierarchy.relatives_share_no_field(self, heir: Category, a: Category, b: Category) {
+  require descends(@rows(), heir, a), descends(@rows(), heir, b), a != b
+  claim @test_for(a).word != @test_for(b).word or (@test_for(a).mask & @test_for(b).mask) == 0
+
+  @inner.fields_are_apart(heir, a, b)
+}
+
+// However it was built, no two categories are each a kind of the other, and none is its own parent.
+pub proof fn Hierarchy.has_no_cycle(self, a: Category, b: Category) {
+  require @has(a), @has(b)
+  claim if @is_a(a, b) and @is_a(b, a) { a == b }
+  claim not @parents(a).has(a)
+
+  paths.only_one_way(@rows(), a, b)
+  unfold is_acyclic(@rows())
+  prove descends(@rows(), a, a) and not is_link(@rows(), a, a)
+}
+
+// This says what `is_a` means without the help of `descends`. With no cycles, only one answer fits.
+pub proof fn Hierarchy.is_a_follows_parents(self, category: Category, ancestor: Category) {
+  require @has(category), @has(ancestor)
+  claim @is_a(category, ancestor)
+    == (category == ancestor or any parent in @parents(category) { @is_a(parent, ancestor) })
+
+  paths.by_first_link(@rows(), category, ancestor)
+}

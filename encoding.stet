@@ -62,7 +62,10 @@ pub fn Encoding.of(parents: [List<Category>]) -> Encoding fails Refusal {
   ]
   claim succeeds == (is_acyclic(parents) and every row in parents { are_known(row, parents.size) })
   claim if fails :cycle(cycle) { paths.is_cycle(parents, cycle) }
-  claim if fails :unknown(category) { not 0 <= category < parents.size }
+  claim if fails :unknown(named) {
+    not 0 <= named < parents.size and any row in parents { row.has(named) }
+  }
+
   claim if succeeds {
     result.is_settled()
       and result.rows().size == parents.size
@@ -240,13 +243,24 @@ pub inline fn Encoding.is_a(self, category: Category, ancestor: Category) -> Boo
   (@codes.word(category, wanted.word) & wanted.mask) == wanted.value
 }
 
-proof fn Encoding.tests_agree(self, category: Category, ancestor: Category) {
+pub proof fn Encoding.tests_agree(self, category: Category, ancestor: Category) {
   require @is_settled(), @has(category), @has(ancestor)
   claim @tests[ancestor].word < @word_count() and @tests[ancestor].value != 0
   claim @state().passes(category, @tests[ancestor]) == descends(@rows(), category, ancestor)
 
   @state().has_fields(@layout)
   @state().passes_ancestors_tests(@layout, category, @tests[ancestor])
+}
+
+pub proof fn Encoding.fields_are_apart(self, heir: Category, a: Category, b: Category) {
+  require @is_settled(), descends(@rows(), heir, a), descends(@rows(), heir, b), a != b
+  claim @tests[a].word != @tests[b].word or (@tests[a].mask & @tests[b].mask) == 0
+
+  @state().has_fields(@layout)
+  @state().one_in_each_field(heir, a, b)
+  if @tests[a].word == @tests[b].word {
+    bits.fields_are_apart(@layout.tops[@tests[a].word], @tests[a].top(), @tests[b].top())
+  }
 }
 
 pub fn Encoding.test_for(self, ancestor: Category) -> Test { @tests[ancestor] }

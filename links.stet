@@ -52,7 +52,9 @@ pub fn Links.of(parents: [List<Category>]) -> Links fails Refusal {
   claim never panics except [outgrown]
   claim fails == any row in parents { not are_known(row, parents.size) }
   claim if fails refusal {
-    refusal is :unknown(category) and not 0 <= category < parents.size
+    refusal is :unknown(named)
+      and not 0 <= named < parents.size
+      and any row in parents { row.has(named) }
   }
 
   claim if succeeds {

@@ -150,3 +150,12 @@ proof fn Encoding.when_codes_are_equal(self, other: Encoding, category: Category
     }
   }
 }
+
+pub proof fn Encoding.compares_codes(self, before: Encoding) {
+  require @is_settled(), before.is_settled(), before.size() <= @size()
+  claim every category in 0..before.size() {
+    (@code(category) == before.code(category)) == @codes.has_same_code(before.codes, category)
+  } by {
+    @when_codes_are_equal(before, category)
+  }
+}
