@@ -357,9 +357,12 @@ fn Encoding.path_up(self, category: Category, ancestor: Category) -> List<Catego
 
   var path: List<Category> = [category], at = category
   while at != ancestor {
+    decreases @size() - paths.family_size(@rows(), at)
     invariant paths.leads(@rows(), path, category, at) and descends(@rows(), at, ancestor)
 
+    spec child = at
     at = @parent_toward(at, ancestor)
+    proof paths.parents_have_larger_families(@rows(), child, at)
     path.push(at)
   }
 

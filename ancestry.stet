@@ -46,6 +46,7 @@ pub spec fn Hierarchy.differs_by(self, before: Hierarchy, changes: Changes) -> B
 // Returns a hierarchy with no categories.
 pub fn Hierarchy.new() -> Hierarchy {
   claim never panics except [outgrown]
+  claim terminates
   claim result.size() == 0
 
   Hierarchy { inner: Encoding.new() }
@@ -72,6 +73,7 @@ pub fn Hierarchy.of(parents: [List<Category>]) -> Hierarchy fails Refusal {
     graph.Graph.end_node,
     graph.Graph.checked,
   ]
+  claim terminates
 
   Hierarchy { inner: Encoding.of(parents) }
 }
@@ -93,6 +95,7 @@ pub fn Hierarchy.word_count(self) -> Size { @inner.word_count() }
 pub fn Hierarchy.parents(self, category: Category) -> [Category] {
   require @has(category)
   claim never panics
+  claim terminates
   claim result == @rows()[category]
   claim are_known(result, @size()) and result.all_distinct(parent => parent)
 
@@ -103,6 +106,7 @@ pub fn Hierarchy.parents(self, category: Category) -> [Category] {
 pub inline fn Hierarchy.is_a(self, category: Category, ancestor: Category) -> Bool {
   require @has(category), @has(ancestor)
   claim never panics
+  claim terminates
   claim result == descends(@rows(), category, ancestor)
 
   @inner.is_a(category, ancestor)
@@ -112,6 +116,7 @@ pub inline fn Hierarchy.is_a(self, category: Category, ancestor: Category) -> Bo
 pub fn Hierarchy.test_for(self, ancestor: Category) -> Test {
   require @has(ancestor)
   claim never panics
+  claim terminates
   claim result.word < @word_count() and result.value != 0
   claim every category in 0..@size() {
     result.passes(@code(category)) == descends(@rows(), category, ancestor)
@@ -128,6 +133,7 @@ pub fn Hierarchy.test_for(self, ancestor: Category) -> Test {
 pub fn Hierarchy.code(self, category: Category) -> [u64] {
   require @has(category)
   claim never panics
+  claim terminates
   claim 0 < result.size <= @word_count() and result[result.size - 1] != 0
 
   @inner.code(category)
@@ -138,6 +144,7 @@ pub fn Hierarchy.code(self, category: Category) -> [u64] {
 pub inline fn Hierarchy.nearest_common_ancestors(self, a: Category, b: Category) -> List<Category> {
   require @has(a), @has(b)
   claim never panics
+  claim terminates
   claim encoding.are_nearest(result, @rows(), a, b)
 
   @inner.nearest_common_ancestors(a, b)
@@ -149,6 +156,7 @@ pub fn Hierarchy.add(edit self, parents: [Category], children: [Category] = []) 
     fails Refusal {
   spec before = old self
   claim never panics except [outgrown]
+  claim terminates
   claim succeeds == encoding.can_add(before.rows(), parents, children)
   claim if fails refusal {
     identical(self, before)
@@ -172,6 +180,7 @@ pub fn Hierarchy.add(edit self, parents: [Category], children: [Category] = []) 
 pub fn Hierarchy.add_parent(edit self, child: Category, parent: Category) -> Changes fails Refusal {
   spec before = old self
   claim never panics except [outgrown]
+  claim terminates
   claim succeeds == encoding.can_link(before.rows(), child, parent)
   claim if fails refusal {
     identical(self, before)
@@ -199,6 +208,7 @@ pub fn Hierarchy.repack(edit self) -> Changes {
     graph.Graph.end_node,
     graph.Graph.checked,
   ]
+  claim terminates
 
   changes = @inner.repack()
   proof @inner.compares_codes(before.inner)

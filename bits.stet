@@ -181,3 +181,7 @@ pub proof fn lowest_bit(word: u64) {
     has_bit(word & (word - 1), bit) == (has_bit(word, bit) and bit != lowest)
   }
 }
+
+pub proof fn clearing_lowers(word: u64, cleared: u64, bit: Bit) {
+  claim if has_bit(word, bit) and has_bit(cleared, bit) { (word & ~cleared) < word } by bits
+}

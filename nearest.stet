@@ -68,6 +68,7 @@ simd fn Encoding.nearest_in_vectors<n>(self, a: Category, b: Category) -> List<C
   var picks = [ruled_out; max_picks], places = [u32(0); max_picks], count = 0
   spec var picked = List<Category>()
   loop {
+    decreases max_picks - count
     invariant picked.size == count <= max_picks and are_picks(picked, rows, a, b)
     invariant every at in 0..max_picks { picks[at] == (picked.get(at) else ruled_out) }
     invariant every at in 0..count {
@@ -200,6 +201,7 @@ fn Encoding.nearest_by_words(self, a: Category, b: Category) -> List<Category> {
     }
 
     while candidates != 0 {
+      decreases candidates
       invariant are_unrelated(nearest, rows) and are_common(nearest, rows, a, b)
       invariant @are_left(candidates, a, b, word, nearest)
       invariant every k in 0..word { @are_left(0, a, b, k, nearest) }
@@ -211,7 +213,24 @@ fn Encoding.nearest_by_words(self, a: Category, b: Category) -> List<Category> {
       proof @rules_out(a, b, found, word, @codes.stored(found, word), candidates, 0, nearest)
 
       @replace_ancestors(edit nearest, found)
-      candidates &= ~bits.occupied(@codes.word(found, word), tops)
+      above = bits.occupied(@codes.word(found, word), tops)
+
+      // The pick's own field is among those that it rules out.
+      prove has_bit(above, place.top) by {
+        @state().reads_field(
+          @layout,
+          found,
+          found,
+          word,
+          @codes.stored(found, word),
+          @codes.stored(found, word),
+          place.top,
+        )
+        prove descends(rows, found, found)
+      }
+
+      proof bits.clearing_lowers(candidates, above, place.top)
+      candidates &= ~above
     }
   }
 

@@ -405,3 +405,14 @@ pub proof fn families_only_grow(after: [List<Int>], before: [List<Int>], top: In
   more_links_keep_ancestors(after, before)
   pigeonhole(family(before, top), heir => heir, family(after, top))
 }
+
+pub proof fn parents_have_larger_families(parents: [List<Int>], child: Int, parent: Int) {
+  require is_acyclic(parents), is_link(parents, child, parent)
+  claim family_size(parents, child) < family_size(parents, parent)
+
+  unfold is_acyclic(parents)
+  links_descend(parents)
+  is_transitive(parents)
+  prove descends(parents, parent, parent)
+  pigeonhole(family(parents, child) + [parent], heir => heir, family(parents, parent))
+}

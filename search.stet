@@ -102,6 +102,7 @@ pub fn Search.find_smaller(edit self, links: Links, a: Category, b: Category) ->
 
   var under_a = Int(@at_least[a]), under_b = Int(@at_least[b])
   loop {
+    decreases rows.size - under_b
     invariant @walk.is_under(rows, a) and @rival.is_under(rows, b)
     invariant 0 <= under_a <= family_size(rows, a) and 0 <= under_b <= family_size(rows, b)
 
@@ -158,6 +159,7 @@ fn Walk.run(edit self, links: Links, limit: Int, top: ProofOnly<Category>) -> In
 
   var count = @count, next = @next, at_least = 0
   while next < count <= limit {
+    decreases rows.size - next
     invariant 0 <= next <= count and at_least == 0 and @is_found.size >= rows.size
     invariant are_flagged(@found, count, @is_found) and count > 0 and @found[0] == top
     invariant every at in 0..count { descends(rows, @found[at], top) }
