@@ -138,11 +138,7 @@ inline fn Encoding.link_leaf(
 
   links.copy_distinct(parents, edit @scratch.parents)
   spec distinct = @scratch.parents
-  prove distinct.size <= 1 or parents.size > 1 by {
-    if distinct.size > 1 { prove parents.has(distinct[0]) and parents.has(distinct[1]) }
-  }
 
-  proof paths.same_links_same_ancestors(@rows(), start.rows)
   for at in 0..@scratch.parents.size {
     invariant @is_adding_leaf(start) and (at > 1 or @scratch.displaced.size == 0)
     invariant paths.adds_category(@rows(), start.rows, distinct[..at], [])
@@ -215,7 +211,6 @@ inline fn Encoding.place_with_leaf(
   claim @has_placed(old self, start, category)
 
   spec family = @scratch.heirs[from..to] + [Id(leaf)]
-  prove every heir in @scratch.heirs[from..to] { layout.is_among(family, heir) }
   @scratch.taken.clear()
   @scratch.taken.extend(@codes.row(leaf))
   if from < to {
@@ -228,13 +223,9 @@ inline fn Encoding.place_with_leaf(
   @tests[category] = wanted
   @codes.set(leaf, wanted)
   if from < to { @codes.set_all(@scratch.heirs[from..to], wanted) }
-  prove every row in 0..@size() {
-    layout.is_among(family, row) == (row == leaf or layout.is_among(@scratch.heirs[from..to], row))
-  }
 
   spec word = before.codes.stored(leaf, wanted.word)
   prove ((word | wanted.value) | wanted.value) == (word | wanted.value) by bits
-  prove @codes.has_set(before.codes, family, wanted)
   proof @goes_on_after_placing(before, start, category, wanted, family)
 }
 
@@ -256,7 +247,6 @@ fn Encoding.finish_above(
 
   var codes = List<Category>(), distinct = List<Category>()
   links.copy_distinct(children, edit distinct)
-  proof @state().lists_nothing(start)
   proof paths.links_descend(rows)
   for at, child in distinct {
     invariant @is_linking(start) and @state().lists_changes(start, codes)
@@ -308,13 +298,9 @@ pub fn Encoding.add_parent(edit self, child: Category, parent: Category) -> Chan
 
   start: ProofOnly<State> = proof_only(@state())
   var codes = List<Category>()
-  proof @state().lists_nothing(start)
-  proof paths.links_descend(rows)
-  prove @is_linking(start)
   @link(child, parent, edit codes, start)
   proof @knows_who_is_unplaced(start)
   @place_displaced(edit codes, start)
-  proof @state().lists_existing(start, codes, @size())
   @report(codes, start)
 }
 
@@ -329,9 +315,8 @@ pub fn Encoding.repack(edit self) -> Changes {
   ]
   claim @is_settled() and @rows() == (old self).rows() and @reports(result, (old self).state())
 
-  order = @links.parents_first() catch refusal {
-    proof if refusal is :cycle(cycle) { paths.cycle_is_not_acyclic(@rows(), cycle) }
-    _ = refusal
+  order = @links.parents_first() catch _refusal {
+    proof if _refusal is :cycle(cycle) { paths.cycle_is_not_acyclic(@rows(), cycle) }
     panic("no addition makes a cycle")
   }
 
@@ -341,7 +326,6 @@ pub fn Encoding.repack(edit self) -> Changes {
   for category in 0..@size() {
     invariant lists_differences(changes, @state(), before.state(), category)
 
-    proof @when_codes_are_equal(before, category)
     if @code(category) != before.code(category) { changes.codes.push(category) }
     if @tests[category] != before.tests[category] { changes.tests.push(category) }
   }
@@ -391,7 +375,6 @@ fn Encoding.place_displaced(edit self, edit changed: List<Category>, start: Proo
 
   for at in 0..@scratch.displaced.size {
     invariant @is_placing(start, at) and @state().lists_changes(start, changed)
-    invariant @rows() == (old self).rows()
     invariant every a in start.rows.size..@size() { @state().is_placed(a) }
 
     @place(@scratch.displaced[at].category, edit changed, start)
@@ -437,8 +420,6 @@ fn Encoding.find_seat(edit self, category: Category, start: ProofOnly<State>) ->
   claim agreement.is_free_under(@rows(), @tests, category, result)
 
   proof @state().covers_values(@layout, category, @scratch.taken)
-  proof @state().has_fields(@layout)
-  proof start.has_fields(@layout)
   field = @layout.find_room(@scratch.taken)
   @codes.widen(@word_count())
   wanted = @layout.assign(field, category)
@@ -452,9 +433,7 @@ inline fn list_existing(heirs: [Id], count: Int, edit changed: List<Category>) {
   claim never panics
   claim adds_heirs(changed, old changed, heirs, count)
 
-  for at, heir in heirs {
-    invariant adds_heirs(changed, old changed, heirs[..at], count)
-
+  for heir in heirs {
     if heir < count { changed.push(heir) }
   }
 }
@@ -467,8 +446,6 @@ fn Encoding.report(edit self, take codes: List<Category>, start: ProofOnly<State
   claim @is_settled() and @reports(result, start)
 
   proof @state().lists_exactly(start, @layout, codes)
-  proof start.has_fields(@layout)
-  proof unfold are_displaced(@scratch.displaced, @tests, start.tests)
 
   // The old values are released last. Otherwise a category could get its own back, and be reported
   // though it hadn't changed.

@@ -137,8 +137,6 @@ pub proof fn State.one_in_each_field(self, heir: Category, a: Category, b: Categ
   require are_apart(@rows, @tests), @rows.size == @tests.size
   require descends(@rows, heir, a), descends(@rows, heir, b), @is_placed(a)
   claim if @tests[b].is_at(@tests[a].word, @tests[a].top()) { a == b }
-
-  prove not clash(@rows, @tests, heir, heir, @tests[a].word, @tests[a].top())
 }
 
 // Of a category's ancestors, only the one that's in a field has bits there.
@@ -173,7 +171,6 @@ pub proof fn State.bits_in_field(self, layout: Layout, heir: Category, word: Siz
     bits.value_is_in_one_field(tops, @tests[a], top)
   }
 
-  zero_has_no_bits()
   prove every bit in 0..64 { has_bit(held, bit) == has_bit(expected, bit) }
   lemmas.same_bits_are_equal(held, expected)
 }
@@ -188,9 +185,7 @@ pub proof fn State.passes_ancestors_tests(self, layout: Layout, heir: Category, 
   @has_fields(layout)
   @bits_in_field(layout, heir, wanted.word, wanted.top())
   found = @ancestor_at(heir, wanted.word, wanted.top())
-  unfold wanted.fits(layout.tops[wanted.word])
   if found >= 0 {
-    unfold @tests[found].fits(layout.tops[wanted.word])
     if descends(@rows, heir, owner) { @one_in_each_field(heir, found, owner) }
   }
 }
@@ -228,7 +223,6 @@ pub proof fn State.reads_field(
   @has_fields(layout)
   bits.reads_field(tops, top, word_x, word_y)
   if has_bit(tops, top) {
-    prove word < layout.word_count()
     @bits_in_field(layout, x, word, top)
     @bits_in_field(layout, y, word, top)
     if a >= 0 { unfold @tests[a].fits(tops) }
@@ -242,8 +236,6 @@ pub proof fn State.finds_each_ancestor(self, heir: Category) {
     if descends(@rows, heir, a) and @is_placed(a) {
       @ancestor_at(heir, @tests[a].word, @tests[a].top()) == a
     }
-  } by {
-    @one_in_each_field(heir, a, @ancestor_at(heir, @tests[a].word, @tests[a].top()))
   }
 }
 
@@ -262,8 +254,6 @@ pub proof fn State.reads_clashes(
       == clash(@rows, @tests, x, y, word, top)
   } by {
     @reads_field(layout, x, y, word, word_x, word_y, top)
-    @finds_each_ancestor(x)
-    @finds_each_ancestor(y)
   }
 }
 
@@ -297,8 +287,6 @@ pub proof fn State.when_code_changes(self, before: State, layout: Layout, heir: 
   claim @codes.has_same_code(before.codes, heir)
     == every a in 0..@rows.size { not (@is_placed(a) and @is_new(before, heir, a)) }
 
-  @has_fields(layout)
-  before.has_fields(layout)
   if @codes.has_same_code(before.codes, heir) {
     prove every a in 0..@rows.size {
       if @is_placed(a) { not @is_new(before, heir, a) }
@@ -307,16 +295,11 @@ pub proof fn State.when_code_changes(self, before: State, layout: Layout, heir: 
       before.passes_ancestors_tests(layout, heir, @tests[a])
     }
   } else if every a in 0..@rows.size { not (@is_placed(a) and @is_new(before, heir, a)) } {
-    zero_has_no_bits()
-    prove is_encoded(@rows, @tests, @codes, heir)
-    prove is_encoded(before.rows, before.tests, before.codes, heir)
     prove every word: Size { @codes.stored(heir, word) == before.codes.stored(heir, word) } by {
       prove every bit in 0..64 {
         inherits_bit(@rows, @tests, heir, word, bit)
           == inherits_bit(before.rows, before.tests, heir, word, bit)
       }
-
-      lemmas.same_bits_are_equal(@codes.stored(heir, word), before.codes.stored(heir, word))
     }
   }
 }
@@ -326,7 +309,4 @@ pub proof fn State.has_no_stray_bits(self, layout: Layout, category: Category, w
   claim @codes.stored(category, word) == 0
 
   @has_fields(layout)
-  zero_has_no_bits()
-  prove is_encoded(@rows, @tests, @codes, category)
-  lemmas.same_bits_are_equal(@codes.stored(category, word), 0)
 }

@@ -124,7 +124,6 @@ pub fn Hierarchy.test_for(self, ancestor: Category) -> Test {
     @inner.tests_agree(category, ancestor)
   }
 
-  proof @inner.tests_agree(ancestor, ancestor)
   @inner.test_for(ancestor)
 }
 
@@ -211,7 +210,6 @@ pub fn Hierarchy.repack(edit self) -> Changes {
   claim terminates
 
   changes = @inner.repack()
-  proof @inner.compares_codes(before.inner)
   changes
 }
 
@@ -230,8 +228,6 @@ pub proof fn Hierarchy.has_no_cycle(self, a: Category, b: Category) {
   claim not @parents(a).has(a)
 
   paths.only_one_way(@rows(), a, b)
-  unfold is_acyclic(@rows())
-  prove descends(@rows(), a, a) and not is_link(@rows(), a, a)
 }
 
 // This says what `is_a` means without the help of `descends`. With no cycles, only one answer fits.

@@ -108,15 +108,10 @@ pub proof fn fields_are_apart(tops: u64, a: Bit, b: Bit) {
 
   (lower, upper) = (min(a, b), max(a, b))
   prove low_bit(tops, upper) > lower by { starts_above(tops, lower, upper) }
-  masks_are_apart(low_bit(tops, lower), lower, low_bit(tops, upper), upper)
 }
 
 proof fn starts_above(tops: u64, lower: Bit, upper: Bit) {
   claim if has_bit(tops, lower) and lower < upper { low_bit(tops, upper) > lower } by bits
-}
-
-proof fn masks_are_apart(a: Bit, b: Bit, c: Bit, d: Bit) {
-  claim if b < c { (field_mask(a, b) & field_mask(c, d)) == 0 } by bits
 }
 
 pub proof fn value_is_in_one_field(tops: u64, held: Test, top: Bit) {
@@ -125,10 +120,6 @@ pub proof fn value_is_in_one_field(tops: u64, held: Test, top: Bit) {
     if has_bit(held.value, bit) { has_bit(field_at(tops, top), bit) == (held.top() == top) }
   }
 
-  unfold held.fits(tops)
-  zero_has_no_bits()
-  combines_bits(held.value, held.mask)
-  combines_bits(held.mask, field_at(tops, top))
   if held.top() != top { fields_are_apart(tops, held.top(), top) }
 }
 
@@ -145,7 +136,6 @@ pub proof fn reads_field(tops: u64, top: Bit, a: u64, b: u64) {
     tops_mark_fields(tops, top)
     occupied_reads_each_field(a, tops, low_bit(tops, top), top)
     agreeing_reads_each_field(a, b, tops, low_bit(tops, top), top)
-    clashing_reads_each_field(a, b, tops, low_bit(tops, top), top)
   }
 }
 

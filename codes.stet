@@ -103,7 +103,6 @@ inline fn Codes.put(edit self, category: Category, word: Size, value: u64) {
   claim never panics
   claim @differs_in_word(old self, category, word, value)
 
-  proof rows_are_apart(@count, @stride, category, word)
   @words[category * @stride + word] = value
 }
 
@@ -119,16 +118,6 @@ pub spec fn Codes.differs_in_word(
     every column: Size {
       @stored(row, column)
         == if row == category and column == word { value } else { before.stored(row, column) }
-    }
-  }
-}
-
-proof fn rows_are_apart(count: Int, stride: Int, row: Int, column: Int) {
-  require 0 <= row < count, 0 <= column < stride
-  claim 0 <= row * stride + column < count * stride
-  claim every other in 0..count {
-    every at in 0..stride {
-      if other * stride + at == row * stride + column { other == row and at == column }
     }
   }
 }
@@ -209,10 +198,6 @@ pub simd fn Codes.inherit(edit self, heir: Category, source: Category) -> Bool {
 
   var gained = u64(0)
   for word in 0..@stride {
-    invariant @has_inherited(old self, heir, source, word)
-    invariant (gained == 0)
-      == every done in 0..word { @stored(heir, done) == (old self).stored(heir, done) }
-
     (ours, theirs) = (@word(heir, word), @word(source, word))
     prove ((gained | (theirs & ~ours)) == 0) == (gained == 0 and (ours | theirs) == ours) by bits
     gained |= theirs & ~ours
@@ -229,13 +214,8 @@ pub fn Codes.inherit_all(edit self, heirs: [Id], source: Category, edit changed:
   claim @have_inherited(old self, heirs, source)
   claim @lists_changed(old self, changed, old changed)
 
-  for at, heir in heirs {
-    invariant @have_inherited(old self, heirs[..at], source)
-    invariant @lists_changed(old self, changed, old changed)
-
-    spec before = self
+  for heir in heirs {
     if @inherit(heir, source) { changed.push(heir) }
-    prove if is_among(heirs[..at], heir) { @has_same_code(before, heir) }
   }
 }
 
@@ -286,20 +266,9 @@ pub simd fn Codes.add_to_union(self, categories: [Id], edit all: [u64]) {
 
   for first in 0..@stride by 8 {
     invariant every word in first..@stride { all[word] == (old all)[word] }
-    invariant every word in 0..min(first, @stride) {
-      @is_union(categories, word, (old all)[word], all[word])
-    }
 
     block = @union_of_block(categories, first)
-    for k in 0..min(8, @stride - first) {
-      invariant every word in first + k..@stride { all[word] == (old all)[word] }
-      invariant every word in 0..first + k {
-        @is_union(categories, word, (old all)[word], all[word])
-      }
-
-      proof bits.combines_bits(all[first + k], block[k])
-      all[first + k] |= block[k]
-    }
+    for k in 0..min(8, @stride - first) { all[first + k] |= block[k] }
   }
 }
 
@@ -311,26 +280,9 @@ inline fn Codes.union_of_block(self, categories: [Id], first: Size) -> [u64; 8] 
   }
 
   var block = [u64(0); 8]
-  for at, category in categories {
-    invariant every k in 0..8 {
-      first + k >= @stride or @is_union(categories[..at], first + k, 0, block[k])
-    }
-
+  for category in categories {
     words = @span(category, first, 8)
-    spec before = block
-    for k in 0..8 {
-      invariant every j in 0..8 {
-        block[j] == if j < k { before[j] | words[j] } else { before[j] }
-      }
-
-      block[k] |= words[k]
-    }
-
-    prove every k in 0..8 {
-      first + k >= @stride or @is_union(categories[..at + 1], first + k, 0, block[k])
-    } by {
-      bits.combines_bits(before[k], words[k])
-    }
+    for k in 0..8 { block[k] |= words[k] }
   }
 
   block
@@ -397,13 +349,14 @@ fn spread_rows(edit words: [u64], count: Size, from: Stride, to: Stride) {
   }
 
   for row in reverse 0..count {
-    invariant is_padded(words, count, to)
-    invariant every at in 0..row * from { words[at] == (old words)[at] }
+    // The rows that have moved are whole, and the rest haven't been touched.
     invariant every done in row..count {
       every column: Size {
         cell(words, count, to, done, column) == cell(old words, count, from, done, column)
       }
     }
+
+    invariant every at in 0..row * from { words[at] == (old words)[at] }
 
     words.copy_items(row * from, row * to, from)
     words[row * to + from..(row + 1) * to].fill(0)

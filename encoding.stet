@@ -74,7 +74,6 @@ pub fn Encoding.of(parents: [List<Category>]) -> Encoding fails Refusal {
 
   given = Links.of(parents)
   proof paths.same_links_same_ancestors(given.rows(), parents)
-  proof paths.same_links_same_ancestors(parents, given.rows())
   order = given.parents_first() catch refusal {
     proof if refusal is :cycle(cycle) { paths.cycle_is_not_acyclic(parents, cycle) }
     fail refusal
@@ -113,7 +112,6 @@ fn lay_out(given: Links, parents_first: [Id]) -> (Layout, List<Test>) {
     place = fields.add_field(u64(members.size).bit_width())
     prove members.size <= layout.capacity(u64(members.size).bit_width())
     spec before = tests
-    prove every held in before { not held.is_at(place.word, place.top) }
     for at, category in members {
       invariant tests.size == rows.size and are_seated(tests, fields)
       invariant fields.room(place) >= members.size - at
@@ -124,33 +122,9 @@ fn lay_out(given: Links, parents_first: [Id]) -> (Layout, List<Test>) {
 
       tests[category] = fields.assign(place, category)
     }
-
-    proof group_is_apart(rows, before, tests, members, place)
   }
 
   (fields, tests)
-}
-
-proof fn group_is_apart(
-  rows: [List<Category>],
-  before: [Test],
-  after: [Test],
-  members: [Id],
-  place: Place,
-) {
-  require before.size == after.size == rows.size
-  require are_apart(rows, before), packing.is_group(rows, members)
-  require every held in before { not held.is_at(place.word, place.top) }
-  require every member in members { after[member].is_at(place.word, place.top) }
-  require every other in 0..after.size {
-    after[other] == before[other] or is_listed(members, members.size, other)
-  }
-
-  claim are_apart(rows, after)
-
-  unfold are_apart(rows, before)
-  unfold are_apart(rows, after)
-  unfold packing.is_group(rows, members)
 }
 
 fn write_codes(given: Links, parents_first: [Id], tests: [Test], fields: Layout) -> Codes {
@@ -202,7 +176,6 @@ inline fn write_code(edit block: Codes, given: Links, tests: [Test], category: C
 
   above = given.parents(category)
   for done, parent in above {
-    invariant block.count == old block.count and block.stride == old block.stride
     invariant every other in 0..rows.size {
       other == category or block.has_same_code(old block, other)
     }
@@ -248,7 +221,6 @@ pub proof fn Encoding.tests_agree(self, category: Category, ancestor: Category) 
   claim @tests[ancestor].word < @word_count() and @tests[ancestor].value != 0
   claim @state().passes(category, @tests[ancestor]) == descends(@rows(), category, ancestor)
 
-  @state().has_fields(@layout)
   @state().passes_ancestors_tests(@layout, category, @tests[ancestor])
 }
 
@@ -272,9 +244,7 @@ pub fn Encoding.code(self, category: Category) -> [u64] {
   claim every word: Size { (result.get(word) else 0) == @codes.stored(category, word) }
 
   proof @tests_agree(category, category)
-  prove @codes.stored(category, @tests[category].word) != 0
   row = @codes.row(category)
-  prove row[@tests[category].word] != 0
   last = row.find_last_where(word => word != 0) else panic("a code holds its category's own value")
   proof if last >= @word_count() { @state().has_no_stray_bits(@layout, category, last) }
   row[..=last]

@@ -160,7 +160,6 @@ proof fn new_field_is_apart(tops: u64, width: Width) {
     }
   }
 
-  prove top < 64
   prove every other in 0..64 {
     has_bit(tops | (u64(1) << top), other) == (other == top or has_bit(tops, other))
   } by bits
@@ -266,8 +265,6 @@ proof fn numbers_differ(tops: u64, a: Test) {
       a == b
     }
   } by {
-    unfold a.fits(tops)
-    unfold b.fits(tops)
     shift_loses_nothing(bits.low_bit(tops, a.top()), a.top(), a.value, b.value)
   }
 }
@@ -296,8 +293,6 @@ pub fn Layout.find_room(edit self, taken: [u64]) -> Place {
   // Choosing the roomiest field saves the narrow ones for categories that have no other choice.
   var best = Place { word: 0, top: 0 }, most_room = u64(0)
   for index, edit word in @words {
-    invariant most_room == 0 or is_usable(best, taken, @tops, @fields)
-
     if word.most_room <= most_room { continue }
 
     occupied = bits.occupied(taken[index], @tops[index])

@@ -91,7 +91,6 @@ pub fn LeafFinder.new(links: Links, all_leaves: [Id]) -> LeafFinder {
 
   var number_of_leaf = List.filled(links.size(), u32(0))
   for number, leaf in all_leaves {
-    invariant number_of_leaf.size == rows.size
     invariant every each in number_of_leaf { each < all_leaves.size }
     invariant every k in 0..number { number_of_leaf[all_leaves[k]] == k }
 
@@ -128,11 +127,7 @@ fn count_parents(links: Links, all_leaves: ProofOnly<List<Id>>) -> List<u32> {
 
   var counts = List.filled(links.size(), u32(0))
   for category in 0..links.size() {
-    invariant counts.size == rows.size
-    invariant every each in 0..category { counts[each] == count_unvisited(rows[each], all_leaves) }
-
     above = links.parents(category)
-    proof pigeonhole_in_range(above, parent => parent, 0, rows.size)
     prove every parent in above { not is_among(all_leaves, parent) }
     counts[category] = u32(above.size)
   }
@@ -159,15 +154,12 @@ pub fn LeafFinder.visit(edit self, links: Links, category: Id) {
   prove every each in 0..rows.size {
     count_unvisited(rows[each], @visited + [category])
       == count_unvisited(rows[each], @visited) - Int(is_link(rows, each, category))
-  } by {
-    one_fewer_unvisited(links.parents(each), @visited, category)
   }
 
   var count = 0
   children = links.children(category)
   for done, child in children {
     invariant @has_sizes(rows.size)
-    invariant are_gathered(@found, count, @last_found_under, category)
     invariant every each in @last_found_under { each == category or @is_visited(each) }
     invariant every each in 0..rows.size {
       @unvisited_parents[each]
@@ -185,7 +177,6 @@ pub fn LeafFinder.visit(edit self, links: Links, category: Id) {
     prove is_list_of(@leaves[child], @number_of_leaf[child], rows, @all_leaves, child)
     own = [@number_of_leaf[child]]
     under = if @leaves[child].is_empty() { own[..] } else { @leaves[child][..] }
-    prove covers(under, rows, @all_leaves, child)
     count = gather(under, category, count, edit @found, edit @last_found_under)
 
     // In a deep hierarchy, keeping every list would take far more memory than the codes do.
@@ -202,8 +193,6 @@ pub fn LeafFinder.visit(edit self, links: Links, category: Id) {
   @leaves[category] = @found[..count]
   @visited = proof_only(@visited + [category])
   prove covers(@leaves[category], rows, @all_leaves, category)
-  prove is_list_of(@leaves[category], @number_of_leaf[category], rows, @all_leaves, category)
-  prove every each in 0..rows.size { @remembers(rows, each) }
 }
 
 // Adds the leaves that haven't been found under `top` yet to `found[..start]`, and returns the
@@ -224,12 +213,8 @@ inline fn gather(
   }
 
   var count = start
-  for done, leaf in under {
+  for leaf in under {
     invariant are_gathered(found, count, last_found_under, top)
-    invariant every each in 0..last_found_under.size {
-      last_found_under[each]
-        == if is_among(under[..done], each) { top } else { (old last_found_under)[each] }
-    }
 
     found[count] = leaf
     count += Int(replace(edit last_found_under[leaf], top) != top)
@@ -249,25 +234,4 @@ spec fn are_gathered(found: [u32], count: Int, last_found_under: [Id], top: Id) 
         any at in 0..count { found[at] == leaf }
       }
     }
-}
-
-proof fn one_fewer_unvisited(categories: [Int], visited: [Id], next: Id) {
-  require categories.all_distinct(category => category), not is_among(visited, next)
-  claim count_unvisited(categories, visited + [next])
-    == count_unvisited(categories, visited) - Int(categories.has(next))
-
-  if categories.find(next) is some(at) {
-    count_differs_at(
-      categories,
-      at,
-      each => not is_among(visited + [next], each),
-      each => not is_among(visited, each),
-    )
-  } else {
-    count_same(
-      categories,
-      each => not is_among(visited + [next], each),
-      each => not is_among(visited, each),
-    )
-  }
 }

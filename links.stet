@@ -63,7 +63,6 @@ pub fn Links.of(parents: [List<Category>]) -> Links fails Refusal {
 
   var parent_counts = List.filled(position(parents.size), u32(0)), child_counts = copy parent_counts
   for child, row in parents {
-    invariant parent_counts.size == child_counts.size == parents.size
     invariant every earlier in 0..child { are_known(parents[earlier], parents.size) }
 
     check_known(row, parents.size)
@@ -80,7 +79,6 @@ pub fn Links.of(parents: [List<Category>]) -> Links fails Refusal {
 
   var distinct = List<Category>()
   for child, row in parents {
-    invariant links.rows().size == parents.size
     invariant every a in 0..parents.size {
       every b in 0..parents.size {
         is_link(links.rows(), a, b) == (a < child and is_link(parents, a, b))
@@ -202,12 +200,8 @@ pub fn Links.parents_first(self) -> List<Id> fails Refusal {
 
   upward = @upward_graph()
   order = upward.reverse_toposort() catch found { fail :cycle(named_cycle(self, found)) }
-  prove every category in 0..order.size {
-    any listed in order { listed == category }
-  }
 
   proof pigeonhole(range_list(0, order.size), category => category, order.map(node => Int(node)))
-  prove is_ordering(order, @rows().size)
   order
 }
 
@@ -217,9 +211,6 @@ fn Links.upward_graph(self) -> graph.Graph {
 
   var upward = graph.Graph.new()
   for child in 0..@size() {
-    invariant upward.node_count == child and upward.first_edge(child) == upward.targets.size
-    invariant has_edges(upward, @rows())
-
     upward.add_all(@parents(child))
     upward.end_node()
   }
@@ -267,7 +258,6 @@ pub proof fn ordered_links_are_acyclic(parents: [List<Category>], order: [Id]) {
   require is_parents_first(parents, order)
   claim is_acyclic(parents)
 
-  unfold is_acyclic(parents)
   prove every at in 0..order.size { no_parent_descends(parents, order[at]) } by {
     prove every parent in 0..parents.size {
       if is_link(parents, order[at], parent) { not descends(parents, parent, order[at]) }
@@ -299,8 +289,6 @@ pub proof fn ancestors_come_first(
   claim if is_listed(order, count, category) and descends(parents, category, ancestor) {
     is_listed(order, count, ancestor)
   }
-
-  prove every each in 0..parents.size { is_listed(order, order.size, each) }
 
   paths.passes_upward(parents, each => is_listed(order, count, each), category, ancestor)
 }

@@ -65,11 +65,6 @@ pub fn Lists.with_room(capacities: [u32], filler: T) -> Lists<T> {
 
   var spans = List.filled(capacities.size, Span { start: 0, size: 0, capacity: 0 }), end = u32(0)
   for list, capacity in capacities {
-    invariant spans.size == capacities.size
-    invariant every a in 0..spans.size { spans[a].size == 0 }
-    invariant every a in list..spans.size { spans[a].capacity == 0 }
-    invariant are_apart(spans, end)
-
     spans[list] = Span { start: end, size: 0, capacity }
     end = position(Int(end) + capacity)
   }

@@ -87,15 +87,13 @@ simd fn Encoding.nearest_in_vectors<n>(self, a: Category, b: Category) -> List<C
     }
 
     if nonzero == 0 {
-      prove every k in 0..n { common[k] == 0 } by { prove not has_bit32(nonzero, k) }
+      prove every k in 0..n { common[k] == 0 }
       break
     }
 
     if count == max_picks { return @nearest_by_words(a, b) }
 
     word = nonzero.trailing_zeros()
-    prove word < 32 and has_bit32(nonzero, word)
-    proof bits.lowest_bit(common[word])
     place = Place { word, top: common[word].trailing_zeros() }
     proof @can_pick(a, b, place, code_a[word], common[word], picked)
     found = @layout.member(place, code_a[word])
@@ -126,15 +124,11 @@ simd fn Encoding.nearest_in_vectors<n>(self, a: Category, b: Category) -> List<C
     @farther_is_not_nearest(a, b, farther[places[at] / 64], picked, at)
   }
 
-  if count == 1 {
-    prove paths.is_nearest(rows, a, b, picked[0])
-    return [picks[0]]
-  }
+  if count == 1 { return [picks[0]] }
 
   // The picks that stay are moved to the front.
   var kept = 0
   for at in 0..count {
-    invariant 0 <= kept <= at and picks[..kept].all_distinct(pick => pick)
     invariant every k in at..max_picks { picks[k] == (picked.get(k) else ruled_out) }
     invariant every k in kept + 1..at { picks[k] == ruled_out }
     invariant every k in 0..kept {
@@ -194,8 +188,6 @@ fn Encoding.nearest_by_words(self, a: Category, b: Category) -> List<Category> {
     if candidates == 0 { continue }
 
     for at, found in nearest {
-      invariant @are_left(candidates, a, b, word, nearest[..at])
-
       proof @rules_out(a, b, found, word, @codes.stored(found, word), candidates, 0, nearest[..at])
       candidates &= ~bits.occupied(@codes.word(found, word), tops)
     }
@@ -206,7 +198,6 @@ fn Encoding.nearest_by_words(self, a: Category, b: Category) -> List<Category> {
       invariant @are_left(candidates, a, b, word, nearest)
       invariant every k in 0..word { @are_left(0, a, b, k, nearest) }
 
-      proof bits.lowest_bit(candidates)
       place = Place { word, top: candidates.trailing_zeros() }
       proof @can_pick(a, b, place, @codes.stored(a, word), candidates, nearest)
       found = @layout.member(place, @codes.word(a, word))
@@ -226,7 +217,6 @@ fn Encoding.nearest_by_words(self, a: Category, b: Category) -> List<Category> {
           @codes.stored(found, word),
           place.top,
         )
-        prove descends(rows, found, found)
       }
 
       proof bits.clearing_lowers(candidates, above, place.top)

@@ -55,10 +55,10 @@ pub simd fn groups(links: Links, parents_first: [Id]) -> List<List<Id>> {
   var finder = LeafFinder.new(links, order[..leaf_count])
   var groups_above = Codes.new(leaf_count, 1), taken: List<u64> = [0]
   for at in leaf_count..order.size {
-    invariant finder.is_sound(rows) and finder.all_leaves == order[..leaf_count]
     invariant every k in 0..order.size { finder.is_visited(order[k]) == (k < at) }
-    invariant groups_above.count == leaf_count and groups_above.stride == taken.size
     invariant 1 <= found.size <= 64 * taken.size
+
+    // This is the point of the loop.
     invariant every members in found { is_group(rows, members) }
     invariant every k in 0..at { is_grouped(found, order[k]) }
     invariant are_marked(groups_above, found, rows, order[..leaf_count])
@@ -68,8 +68,6 @@ pub simd fn groups(links: Links, parents_first: [Id]) -> List<List<Id>> {
     under = finder.leaves[category]
     group = first_free_group(groups_above, under, edit taken)
 
-    spec before = found
-    spec marks_before = groups_above
     prove group <= found.size
     proof joins_group(groups_above, found, rows, order, leaf_count, under, category, group)
     if group == found.size {
@@ -80,9 +78,6 @@ pub simd fn groups(links: Links, parents_first: [Id]) -> List<List<Id>> {
 
     found[group].push(category)
     mark(edit groups_above, under, group)
-    prove found[group] == (before.get(group) else []) + [category]
-    prove every k in 0..at { is_grouped(found, order[k]) }
-    prove is_grouped(found, category)
   }
 
   found.sort_by(members => -members.size)
@@ -191,7 +186,6 @@ fn find_heights(links: Links, parents_first: [Id]) -> List<u32> {
 
   var heights = List.filled(links.size(), u32(0))
   for at, child in reverse parents_first {
-    invariant heights.size == rows.size
     invariant every k in at..rows.size { is_below_parents(heights, rows, parents_first[k]) }
     invariant every each in 0..rows.size {
       heights[each] <= rows.size - at and (heights[each] == 0 or not is_leaf(rows, each))
@@ -273,10 +267,6 @@ proof fn has_leaf_below(parents: [List<Int>], order: [Id], at: Int) {
     paths.links_descend(parents)
     paths.is_transitive(parents)
   } else {
-    prove every k in 0..at { not is_link(parents, order[k], order[at]) } by {
-      prove range_list(0, at)[k] == k
-    }
-
     prove is_leaf(parents, order[at]) and descends(parents, order[at], order[at])
   }
 }

@@ -119,8 +119,6 @@ pub proof fn descends_from_itself(parents: [List<Int>], category: Int) {
 
   about descends(parents, category, category)
   claim descends(parents, category, category)
-
-  reaching_descends(parents, category, category, Steps { count: 0 })
 }
 
 pub proof fn step_up(parents: [List<Int>], child: Int, parent: Int, ancestor: Int) {
@@ -141,7 +139,6 @@ pub proof fn links_descend(parents: [List<Int>]) {
       if is_link(parents, child, parent) { descends(parents, child, parent) }
     }
   } by {
-    descends_from_itself(parents, parent)
     step_up(parents, child, parent, parent)
   }
 }
@@ -230,15 +227,6 @@ pub proof fn by_first_link(parents: [List<Int>], category: Int, ancestor: Int) {
     })
 
   links_descend(parents)
-  is_transitive(parents)
-  passes_upward(
-    parents,
-    each => each == category or any parent in 0..parents.size {
-      is_link(parents, category, parent) and descends(parents, parent, each)
-    },
-    category,
-    ancestor,
-  )
 }
 
 // A category's descendants are itself and those of its children.
@@ -249,7 +237,6 @@ pub proof fn by_last_link(parents: [List<Int>], category: Int, ancestor: Int) {
       is_link(parents, child, ancestor) and descends(parents, category, child)
     })
 
-  links_descend(parents)
   is_transitive(parents)
   passes_upward(
     parents,
@@ -265,9 +252,7 @@ pub proof fn only_one_way(parents: [List<Int>], a: Int, b: Int) {
   require is_acyclic(parents)
   claim if descends(parents, a, b) and descends(parents, b, a) { a == b }
 
-  unfold is_acyclic(parents)
   is_transitive(parents)
-  if descends(parents, a, b) { by_first_link(parents, a, b) }
 }
 
 pub proof fn path_descends(parents: [List<Int>], path: [Int], at: Int) {
@@ -277,7 +262,6 @@ pub proof fn path_descends(parents: [List<Int>], path: [Int], at: Int) {
 
   if at > 0 {
     path_descends(parents, path, at - 1)
-    links_descend(parents)
     through(parents, path[0], path[at - 1], path[at])
   }
 }
@@ -285,7 +269,6 @@ pub proof fn path_descends(parents: [List<Int>], path: [Int], at: Int) {
 pub proof fn cycle_is_not_acyclic(parents: [List<Int>], cycle: [Int]) {
   claim if is_cycle(parents, cycle) { not is_acyclic(parents) }
 
-  unfold is_acyclic(parents)
   if is_cycle(parents, cycle) { path_descends(parents, cycle, cycle.size - 1) }
 }
 
@@ -299,7 +282,6 @@ pub proof fn more_links_keep_ancestors(after: [List<Int>], before: [List<Int>]) 
     unfold extends(after, before)
     links_descend(after)
     is_transitive(after)
-    passes_upward(before, each => descends(after, a, each), a, b)
   }
 }
 
@@ -351,10 +333,8 @@ pub proof fn link_joins(after: [List<Int>], before: [List<Int>], child: Int, par
   }
 
   claim if is_acyclic(before) and not descends(before, parent, child) { is_acyclic(after) } by {
-    unfold is_acyclic(before)
     unfold is_acyclic(after)
     links_descend(before)
-    is_transitive(before)
   }
 }
 
@@ -410,9 +390,7 @@ pub proof fn parents_have_larger_families(parents: [List<Int>], child: Int, pare
   require is_acyclic(parents), is_link(parents, child, parent)
   claim family_size(parents, child) < family_size(parents, parent)
 
-  unfold is_acyclic(parents)
   links_descend(parents)
   is_transitive(parents)
-  prove descends(parents, parent, parent)
   pigeonhole(family(parents, child) + [parent], heir => heir, family(parents, parent))
 }

@@ -103,7 +103,6 @@ pub fn Search.find_smaller(edit self, links: Links, a: Category, b: Category) ->
   var under_a = Int(@at_least[a]), under_b = Int(@at_least[b])
   loop {
     decreases rows.size - under_b
-    invariant @walk.is_under(rows, a) and @rival.is_under(rows, b)
     invariant 0 <= under_a <= family_size(rows, a) and 0 <= under_b <= family_size(rows, b)
 
     if under_a <= under_b {
@@ -129,7 +128,6 @@ fn Walk.start(edit self, links: Links, top: Category) {
   claim @is_under(links.rows(), top)
 
   for at, category in @found[..@count] {
-    invariant @is_found.size == old @is_found.size
     invariant every other in 0..@is_found.size {
       if @is_found[other] {
         any later in at..@count { @found[later] == other }
@@ -187,14 +185,8 @@ fn Walk.run(edit self, links: Links, limit: Int, top: ProofOnly<Category>) -> In
     // it.
     if count + children.size > @found.size { @found.grow_to(2 * (count + children.size), 0) }
     spec (found_before, count_before, flags_before) = (@found, count, @is_found)
-    for done, child in children {
-      invariant @found.size == found_before.size and @is_found.size == flags_before.size
-      invariant count_before <= count <= count_before + done
-      invariant are_flagged(@found, count, @is_found)
+    for child in children {
       invariant every at in 0..count_before { @found[at] == found_before[at] }
-      invariant every at in 0..count { descends(rows, @found[at], top) }
-      invariant every at in 0..done { @is_found[children[at]] }
-      invariant every other in 0..flags_before.size { not flags_before[other] or @is_found[other] }
 
       links.prefetch_children(child)
       @found[count] = child
@@ -218,20 +210,12 @@ proof fn family_has_children(parents: [List<Category>], top: Int, parent: Id, ch
 
   claim children.size + 1 <= family_size(parents, top)
 
-  unfold is_acyclic(parents)
   paths.part_of_family(parents, top, children + [parent])
 }
 
 proof fn Walk.has_whole_family(self, parents: [List<Category>], top: Category) {
   require @is_under(parents, top), @next == @count
   claim is_family(@found[..@count], parents, top) and family_size(parents, top) <= @count
-
-  unfold @is_under(parents, top)
-  prove every child in 0..parents.size {
-    every parent in 0..parents.size {
-      if is_link(parents, child, parent) and @is_found[parent] { @is_found[child] }
-    }
-  }
 
   prove every other in 0..parents.size {
     if descends(parents, other, top) { @is_found[other] }

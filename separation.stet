@@ -54,7 +54,6 @@ simd fn Encoding.separate(edit self, heirs: [Id], parent: Category, start: Proof
   claim every heir in heirs { agreement.are_compatible(@rows(), @tests, heir, parent) }
 
   for first in 0..@word_count() by 8 {
-    invariant @is_linking(start) and @only_displaces(old self, heirs, parent)
     invariant every word in 0..first { @are_separate(heirs, parent, word) }
 
     var clashing = @clashing_in_block(heirs, parent, first)
@@ -65,7 +64,6 @@ simd fn Encoding.separate(edit self, heirs: [Id], parent: Category, start: Proof
         has_bit(clashing, word - first) or @are_separate(heirs, parent, word)
       }
 
-      proof bits.lowest_bit(clashing)
       @separate_all_in_word(heirs, parent, first + clashing.trailing_zeros(), start)
       clashing &= clashing - 1
     }
@@ -85,14 +83,8 @@ inline fn Encoding.clashing_in_block(self, heirs: [Id], parent: Category, first:
   }
 
   var clashing = u64(0)
-  for at, heir in heirs {
-    invariant every k in 0..64 { not has_bit(clashing, k) or first + k < @word_count() }
-    invariant every k in 0..8 {
-      has_bit(clashing, k) or every done in 0..at { not @clash_in(heirs[done], parent, first + k) }
-    }
-
+  for heir in heirs {
     found = @clashing_words(heir, parent, first)
-    proof bits.combines_bits(clashing, found)
     clashing |= found
   }
 
@@ -120,8 +112,6 @@ inline fn Encoding.clashing_words(self, a: Category, b: Category, first: Size) -
   }
 
   for k in 0..8 {
-    invariant every j in 0..64 { has_bit(found, j) == (j < k and clashes[j] != 0) }
-
     found |= if clashes[k] != 0 { u8(1) << k } else { 0 }
   }
 
@@ -144,16 +134,11 @@ inline fn Encoding.separate_all_in_word(
     if (old self).are_separate(heirs, parent, other) { @are_separate(heirs, parent, other) }
   }
 
-  for at, heir in heirs {
-    invariant @is_linking(start) and @only_displaces(old self, heirs, parent)
-    invariant every done in 0..at { not @clash_in(heirs[done], parent, word) }
-
+  for heir in heirs {
     spec before = self
     @separate_in_word(heir, parent, word, start)
     proof @clashes_no_more(before)
   }
-
-  proof @clashes_no_more(old self)
 }
 
 // Of two categories that these codes name in one field, the one that's in fewer codes is displaced.
@@ -206,7 +191,6 @@ inline fn Encoding.displace_smaller(edit self, a: Category, b: Category, start: 
   claim @tests == (old @tests).with_item_at(smaller, unplaced)
 
   category = @scratch.search.find_smaller(@links, a, b)
-  proof @state().has_fields(@layout)
   former = replace(edit @tests[category], unplaced)
   @codes.clear_all(@scratch.search.result(), former)
   proof @state()
@@ -222,7 +206,6 @@ inline fn Encoding.displace_smaller(edit self, a: Category, b: Category, start: 
   })
 
   proof paths.more_links_keep_ancestors(rows, start.rows)
-  prove @scratch.heirs[first..] == @scratch.search.result()
   prove are_displaced(@scratch.displaced, @tests, start.tests)
   prove are_recorded(@scratch.displaced, @scratch.heirs, rows, start.rows)
 }

@@ -75,8 +75,6 @@ spec fn adds_heirs(listed: [Category], earlier: [Category], heirs: [Id], count: 
 proof fn Encoding.knows_who_is_unplaced(self, start: State) {
   require @is_linking(start)
   claim @is_placing(start, 0)
-
-  unfold are_displaced(@scratch.displaced, @tests, start.tests)
 }
 
 // The shortcut for a new leaf: a displaced category's family is its recorded heirs and the leaf.
@@ -92,7 +90,6 @@ proof fn Encoding.knows_family(self, start: State, at: Int) {
   )
 
   @knows_who_is_unplaced(start)
-  unfold are_recorded(@scratch.displaced, @scratch.heirs, @rows(), start.rows)
 }
 
 proof fn Encoding.goes_on_after_placing(
@@ -113,8 +110,6 @@ proof fn Encoding.goes_on_after_placing(
   claim @has_placed(before, start, top)
 
   @state().agrees_after_placing(before.state(), @layout, top, wanted, heirs)
-  unfold are_displaced(@scratch.displaced, before.tests, start.tests)
-  prove are_displaced(@scratch.displaced, @tests, start.tests)
 }
 
 // A link to a category that's already an ancestor changes no code.
@@ -135,27 +130,9 @@ proof fn Encoding.settles_after_shortcut(
   @scratch.search.suits_more_links(@rows(), before.rows())
 }
 
-// Codes end at their last word that isn't 0, so they're equal if they are when padded with zeros.
-proof fn Encoding.when_codes_are_equal(self, other: Encoding, category: Category) {
-  require @is_settled(), other.is_settled(), @has(category), other.has(category)
-  claim (@code(category) == other.code(category)) == @codes.has_same_code(other.codes, category)
-
-  (ours, theirs) = (@code(category), other.code(category))
-  if @codes.has_same_code(other.codes, category) {
-    prove @codes.stored(category, ours.size - 1) != 0
-    prove other.codes.stored(category, theirs.size - 1) != 0
-    prove ours.size == theirs.size
-    prove every word in 0..ours.size { ours[word] == theirs[word] } by {
-      prove @codes.stored(category, word) == other.codes.stored(category, word)
-    }
-  }
-}
-
 pub proof fn Encoding.compares_codes(self, before: Encoding) {
   require @is_settled(), before.is_settled(), before.size() <= @size()
   claim every category in 0..before.size() {
     (@code(category) == before.code(category)) == @codes.has_same_code(before.codes, category)
-  } by {
-    @when_codes_are_equal(before, category)
   }
 }

@@ -18,12 +18,8 @@ pub proof fn State.agrees_after_nothing_new(self, before: State, layout: Layout)
 
   claim @agrees(layout)
 
-  zero_has_no_bits()
   prove every a in 0..before.rows.size { descends(before.rows, a, a) }
-  prove are_seated(@tests, layout)
-  prove every heir in 0..@rows.size { are_compatible(@rows, @tests, heir, heir) } by {
-    if heir < before.rows.size { prove are_compatible(before.rows, before.tests, heir, heir) }
-  }
+  prove every heir in 0..@rows.size { are_compatible(@rows, @tests, heir, heir) }
 
   prove every heir in 0..@rows.size { is_encoded(@rows, @tests, @codes, heir) } by {
     if heir < before.rows.size {
@@ -46,7 +42,6 @@ pub proof fn State.agrees_after_displacing(
   claim @agrees(layout)
 
   former = before.tests[top]
-  zero_has_no_bits()
   before.has_fields(layout)
   prove are_seated(@tests, layout)
   prove every heir in 0..@rows.size { are_compatible(@rows, @tests, heir, heir) } by {
@@ -54,7 +49,6 @@ pub proof fn State.agrees_after_displacing(
   }
 
   tops = layout.tops[former.word]
-  prove former.mask == bits.field_at(tops, former.top())
   prove every a in 0..@rows.size {
     if before.is_placed(a) and before.tests[a].word == former.word {
       every bit in 0..64 {
@@ -70,7 +64,6 @@ pub proof fn State.agrees_after_displacing(
   prove every heir in 0..@rows.size { is_encoded(@rows, @tests, @codes, heir) } by {
     prove is_encoded(before.rows, before.tests, before.codes, heir)
     before.finds_each_ancestor(heir)
-    bits.combines_bits(before.codes.stored(heir, former.word), former.mask)
   }
 }
 
@@ -147,16 +140,12 @@ pub proof fn State.agrees_after_placing(
   require @codes.has_set(before.codes, heirs, wanted)
   claim @agrees(layout)
 
-  zero_has_no_bits()
-  before.has_fields(layout)
-  prove are_seated(@tests, layout)
   prove every heir in 0..@rows.size { are_compatible(@rows, @tests, heir, heir) } by {
     prove are_compatible(before.rows, before.tests, heir, heir)
   }
 
   prove every heir in 0..@rows.size { is_encoded(@rows, @tests, @codes, heir) } by {
     prove is_encoded(before.rows, before.tests, before.codes, heir)
-    bits.combines_bits(before.codes.stored(heir, wanted.word), wanted.value)
   }
 }
 
@@ -183,19 +172,12 @@ pub proof fn State.covers_values(self, layout: Layout, top: Category, taken: [u6
       }
     }
   } by {
-    @has_fields(layout)
     prove is_encoded(@rows, @tests, @codes, heir)
     (value, word) = (@tests[a].value, @tests[a].word)
     prove every bit in 0..64 {
       not has_bit(value, bit) or inherits_bit(@rows, @tests, heir, word, bit)
     }
 
-    prove every bit in 0..64 {
-      not has_bit(value, bit) or has_bit(@codes.stored(heir, word), bit)
-    }
-
-    zero_has_no_bits()
-    bits.combines_bits(value, taken[word])
     lemmas.same_bits_are_equal(value & ~taken[word], 0)
   }
 }
@@ -240,9 +222,6 @@ pub proof fn State.lists_after_displacing(self, before: State, start: State, cha
   require every held in start.tests { held.mask != 0 }
   require every a in 0..@tests.size { @tests[a] == before.tests[a] or @tests[a] == unplaced }
   claim @lists_changes(start, changed)
-
-  unfold are_changes(changed, before.rows, before.tests, start)
-  unfold are_changes(changed, @rows, @tests, start)
 }
 
 pub proof fn State.lists_after_linking(
@@ -267,7 +246,6 @@ pub proof fn State.lists_after_linking(
     @when_code_changes(before, layout, heir)
   }
 
-  unfold are_changes(earlier, before.rows, before.tests, start)
   unfold are_changes(changed, @rows, @tests, start)
 }
 
@@ -298,9 +276,6 @@ pub proof fn State.lists_after_placing(
   require every a in 0..@tests.size { a == top or @tests[a] == before.tests[a] }
   require adds_family(changed, earlier, @rows, top, start.rows.size)
   claim @lists_changes(start, changed)
-
-  unfold are_changes(earlier, before.rows, before.tests, start)
-  unfold are_changes(changed, @rows, @tests, start)
 }
 
 // Once every category has a field, the list is exact.
@@ -311,10 +286,8 @@ pub proof fn State.lists_exactly(self, start: State, layout: Layout, changed: [C
   claim every heir in 0..start.rows.size {
     changed.has(heir) != @codes.has_same_code(start.codes, heir)
   } by {
-    unfold paths.extends(@rows, start.rows)
     paths.more_links_keep_ancestors(@rows, start.rows)
     @when_code_changes(start, layout, heir)
-    unfold are_changes(changed, @rows, @tests, start)
   }
 }
 

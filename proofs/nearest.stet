@@ -152,11 +152,6 @@ proof fn Encoding.rules_out(
       == (is_above_two(@rows(), picked, x)
         or (is_above_any(@rows(), picked, x) and descends(@rows(), pick, x)))
   }
-
-  bits.combines_bits(left, above)
-  bits.combines_bits(above, left)
-  bits.combines_bits(farther, above & ~left)
-  unfold @are_left(left, a, b, word, picked)
 }
 
 // Once every common ancestor is ruled out, the nearest are the picks with no other pick below them.
@@ -180,20 +175,13 @@ proof fn Encoding.has_picked_all(self, a: Category, b: Category, left: [u64], pi
 
     prove every other in 0..@size() {
       if descends(@rows(), x, other) and descends(@rows(), other, x) { other == x }
-    } by {
-      paths.only_one_way(@rows(), x, other)
     }
   }
 
-  @state().has_fields(@layout)
   @state().finds_each_ancestor(a)
   @state().finds_each_ancestor(b)
-  zero_has_no_bits()
   prove every x in 0..@size() {
     if paths.is_common(@rows(), a, b, x) { is_above_any(@rows(), picked, x) }
-  } by {
-    prove @common_at(a, b, @tests[x].word, @tests[x].top()) == x
-    unfold @are_left(left[@tests[x].word], a, b, @tests[x].word, picked)
   }
 }
 
@@ -214,9 +202,6 @@ proof fn Encoding.farther_is_not_nearest(
 
   @state().finds_each_ancestor(a)
   @state().finds_each_ancestor(b)
-  prove @common_at(a, b, @tests[x].word, @tests[x].top()) == x
-  prove descends(@rows(), x, x)
-  unfold @are_farther(farther, a, b, @tests[x].word, picked)
 }
 
 // How many picks are less than this one.
@@ -244,14 +229,7 @@ spec fn first_bits(word: u32, count: Int) -> u32 {
 proof fn one_more_bit(word: u32, count: Int) {
   require 0 <= count < 32
   claim first_bits(word, count + 1).count_ones()
-      == first_bits(word, count).count_ones() + Int(has_bit(word, count)) by {
-    cases count
-  }
-}
-
-proof fn rank_rises(picks: [Id], low: Id, high: Id) {
-  require low < high
-  claim rank(picks, low) + Int(picks.has(low)) <= rank(picks, high)
+    == first_bits(word, count).count_ones() + Int(has_bit(word, count))
 }
 
 // The ranks of the picks are in their order, and are each of the numbers below `count`.
@@ -270,17 +248,7 @@ proof fn ranks_order(picks: [Id], count: Int) {
   }
 
   prove every at in 0..count { 0 <= rank(picks, picks[at]) < count } by {
-    count_join(picks[..count], picks[count..], other => other < picks[at])
     count_range(picks[count..], other => other < picks[at])
-    prove rank(picks[..count], picks[at]) < count
-  }
-
-  prove every a in 0..count {
-    every b in 0..count {
-      if picks[a] < picks[b] { rank(picks, picks[a]) < rank(picks, picks[b]) }
-    }
-  } by {
-    rank_rises(picks, picks[a], picks[b])
   }
 
   pigeonhole_in_range(picks[..count], pick => rank(picks, pick), 0, count)

@@ -91,10 +91,7 @@ proof fn Encoding.reads_clash_in(
   require @state().is_word(@layout, a, word, word_a), @state().is_word(@layout, b, word, word_b)
   claim (bits.clashing(word_a, word_b, @layout.tops[word]) != 0) == @clash_in(a, b, word)
 
-  clashes = bits.clashing(word_a, word_b, @layout.tops[word])
   @state().reads_clashes(@layout, a, b, word, word_a, word_b)
-  zero_has_no_bits()
-  if clashes != 0 { bits.lowest_bit(clashes) }
 }
 
 proof fn Encoding.clashes_no_more(self, before: Encoding) {
@@ -104,9 +101,6 @@ proof fn Encoding.clashes_no_more(self, before: Encoding) {
     every b in 0..@size() {
       every word: Size { not @clash_in(a, b, word) or before.clash_in(a, b, word) }
     }
-  } by {
-    unfold clash_in_word(@rows(), @tests, a, b, word)
-    unfold clash_in_word(before.rows(), before.tests, a, b, word)
   }
 }
 
@@ -114,7 +108,6 @@ proof fn Encoding.separate_is_compatible(self, heirs: [Id], parent: Category) {
   require @is_consistent(), every word in 0..@word_count() { @are_separate(heirs, parent, word) }
   claim every heir in heirs { agreement.are_compatible(@rows(), @tests, heir, parent) } by {
     @state().has_fields(@layout)
-    prove every word in 0..@word_count() { not @clash_in(heir, parent, word) }
   }
 }
 
