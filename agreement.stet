@@ -5,7 +5,6 @@
 
 part proofs/moves
 
-import lemmas
 import ./bits { Bit, Test }
 import ./codes { Codes }
 import ./layout { Category, Id, Layout, Place }
@@ -172,7 +171,7 @@ pub proof fn State.bits_in_field(self, layout: Layout, heir: Category, word: Siz
   }
 
   prove every bit in 0..64 { has_bit(held, bit) == has_bit(expected, bit) }
-  lemmas.same_bits_are_equal(held, expected)
+  bits.same_bits_are_equal(held, expected)
 }
 
 // A code passes a test that has been given out exactly when that's an ancestor's test.

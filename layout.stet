@@ -1,4 +1,7 @@
 // Where the fields lie in a code's words, and which category each of their values stands for.
+
+part proofs/layout
+
 import ./bits { Bit, Test, is_within }
 import ./limits { outgrown }
 import ./lists { Lists }
@@ -142,44 +145,6 @@ pub fn Layout.add_field(edit self, width: Width) -> Place {
   place
 }
 
-proof fn new_field_is_apart(tops: u64, width: Width) {
-  require tops.leading_zeros() >= width
-
-  spec top = tops.bit_width() + width - 1
-  claim top < 64
-  claim not has_bit(tops, top) and capacity_at(tops, top) == 0
-  claim capacity_at(tops | (u64(1) << top), top) == capacity(width)
-  claim every other in 0..64 {
-    other == top or capacity_at(tops | (u64(1) << top), other) == capacity_at(tops, other)
-  }
-
-  claim every held: Test {
-    if held.fits(tops) {
-      held.fits(tops | (u64(1) << top))
-        and number_of(held, tops | (u64(1) << top)) == number_of(held, tops)
-    }
-  }
-
-  prove every other in 0..64 {
-    has_bit(tops | (u64(1) << top), other) == (other == top or has_bit(tops, other))
-  } by bits
-
-  prove every other in 0..64 {
-    if has_bit(tops, other) {
-      bits.low_bit(tops | (u64(1) << top), other) == bits.low_bit(tops, other)
-    }
-  } by {
-    higher_top_is_ignored(tops, top, other)
-  }
-
-  prove bits.low_bit(tops | (u64(1) << top), top) == tops.bit_width() by bits
-}
-
-proof fn higher_top_is_ignored(tops: u64, top: Bit, other: Bit) {
-  require top >= tops.bit_width(), has_bit(tops, other)
-  claim bits.low_bit(tops | (u64(1) << top), other) == bits.low_bit(tops, other) by bits
-}
-
 fn Layout.add_word(edit self) {
   claim @word_count() == (old self).word_count() + 1 and @keeps_owners(old self)
   claim @tops == old @tops + [0]
@@ -229,12 +194,6 @@ inline fn test_of(place: Place, tops: u64, value: u32) -> Test {
   Test { word: place.word, mask: bits.field_mask(low, place.top), value: u64(value) <<% low }
 }
 
-proof fn value_fits(low: Bit, top: Bit, value: u64) {
-  require low <= top, 1 <= value <= capacity(top + 1 - low)
-  claim is_within(value <<% low, bits.field_mask(low, top)) by bits
-  claim (value <<% low) >> low == value by bits
-}
-
 // Lets a value be assigned again. No code may still hold it.
 pub fn Layout.release(edit self, former: Test) {
   proved require @owner(former) >= 0
@@ -256,22 +215,6 @@ pub fn Layout.release(edit self, former: Test) {
   field.released = proof_only(field.released + [value])
   field.room += 1
   @words[place.word].note_room(place.top, field.room)
-}
-
-proof fn numbers_differ(tops: u64, a: Test) {
-  require a.fits(tops)
-  claim every b: Test {
-    if b.fits(tops) and b.is_at(a.word, a.top()) and number_of(a, tops) == number_of(b, tops) {
-      a == b
-    }
-  } by {
-    shift_loses_nothing(bits.low_bit(tops, a.top()), a.top(), a.value, b.value)
-  }
-}
-
-proof fn shift_loses_nothing(low: Bit, top: Bit, a: u64, b: u64) {
-  spec mask = bits.field_mask(low, top)
-  claim if is_within(a, mask) and is_within(b, mask) and a >> low == b >> low { a == b } by bits
 }
 
 fn Word.note_room(edit self, top: Bit, room: u64) {
@@ -367,12 +310,6 @@ pub inline fn Layout.member(self, place: Place, word: u64) -> Id {
   prove value == number_of(held, @tops[place.word])
   proof unfold @owner(held)
   @members.item(place.index(), Int(value) - 1)
-}
-
-proof fn reading_field(low: Bit, top: Bit, word: u64) {
-  claim (word & (u64.max_value() >> (63 - top))) >> low
-    == (word & bits.field_mask(low, top)) >> low by bits
-  claim if low <= top { bits.field_mask(low, top).bit_width() == top + 1 } by bits
 }
 
 // The test that a word passes in one field.

@@ -178,7 +178,7 @@ pub proof fn State.covers_values(self, layout: Layout, top: Category, taken: [u6
       not has_bit(value, bit) or inherits_bit(@rows, @tests, heir, word, bit)
     }
 
-    lemmas.same_bits_are_equal(value & ~taken[word], 0)
+    bits.same_bits_are_equal(value & ~taken[word], 0)
   }
 }
 
