@@ -82,12 +82,19 @@ pub spec fn Layout.owner(self, held: Test) -> Int {
   claim if result >= 0 { held.word < @word_count() and held.fits(@tops[held.word]) }
 
   if held.word >= @words.size or not held.fits(@tops[held.word]) { return -1 }
-  index = held.word * 64 + held.top()
-  @fields[index].owner(@members.contents[index], number_of(held, @tops[held.word]))
+  @holder(held.word * 64 + held.top(), number_of(held, @tops[held.word]))
 }
 
-spec fn Field.owner(self, members: [Id], value: Int) -> Int {
-  if 1 <= value <= members.size and not (any each in @released { each == value }) {
+// The category that holds one of a field's values, or -1.
+spec fn Layout.holder(self, index: Int, value: Int) -> Int {
+  opaque
+
+  claim -1 <= result <= Id.max_value() and (result < 0 or 1 <= value <= u32.max_value())
+
+  if not 0 <= index < @fields.size { return -1 }
+  members = @members.contents[index]
+  is_released = any each in @fields[index].released { each == value }
+  if 1 <= value <= min(members.size, u32.max_value()) and not is_released {
     members[value - 1]
   } else {
     -1
@@ -165,20 +172,38 @@ pub fn Layout.assign(edit self, place: Place, category: Category) -> Test {
   claim result.is_at(place.word, place.top)
   claim @room(place) == (old self).room(place) - 1
 
+  value = @take_value(place, Id(category))
+  test_of(place, @tops[place.word], value)
+}
+
+inline fn Layout.take_value(edit self, place: Place, category: Id) -> u32 {
+  spec index = place.word * 64 + place.top
+  proved require @room(place) > 0
+  claim never panics except [outgrown]
+  claim @tops == old @tops and @room(place) == (old self).room(place) - 1
+  claim 1 <= result <= capacity_at(@tops[place.word], place.top)
+  claim (old self).holder(index, result) < 0 and @holder(index, result) == category
+  claim every other in 0..@fields.size {
+    every value: u32 {
+      (old self).holder(other, value) < 0
+        or @holder(other, value) == (old self).holder(other, value)
+    }
+  }
+
   edit field = @fields[place.index()]
   var value = field.last_released
   if value == 0 {
-    @members.push(place.index(), Id(category))
+    @members.push(place.index(), category)
     value = @members.size_of(place.index())
   } else {
     field.last_released = @members.item(place.index(), value - 1)
     field.released = proof_only(field.released[..field.released.size - 1])
-    @members.set(place.index(), value - 1, Id(category))
+    @members.set(place.index(), value - 1, category)
   }
 
   field.room -= 1
   if field.room == 0 { @words[place.word].open &= ~(u64(1) << place.top) }
-  test_of(place, @tops[place.word], value)
+  value
 }
 
 // Returns the test for one of a field's values.

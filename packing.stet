@@ -228,7 +228,19 @@ fn count_leaves(links: Links, order: [Id]) -> Size {
   claim 0 < result <= order.size
   claim every at in 0..order.size { is_leaf(rows, order[at]) == (at < result) }
 
-  order.partition_point(category => links.children(category).is_empty())
+  // The search has looked on both sides of its answer, and the order does the rest.
+  count = order.partition_point(category => has_no_children(links, category))
+  prove count == 0 or is_leaf(rows, order[count - 1])
+  prove count == order.size or not is_leaf(rows, order[count])
+  count
+}
+
+inline fn has_no_children(links: Links, category: Id) -> Bool {
+  require category < links.size()
+  claim never panics
+  claim result == is_leaf(links.rows(), category)
+
+  links.children(category).is_empty()
 }
 
 fn first_absent(words: [u64]) -> Size {
