@@ -86,10 +86,19 @@ pub inline fn Hierarchy.size(self) -> Size {
   @inner.size()
 }
 
-pub inline fn Hierarchy.has(self, category: Category) -> Bool { @inner.has(category) }
+pub inline fn Hierarchy.has(self, category: Category) -> Bool {
+  claim never panics
+  claim result == (0 <= category < @size())
+
+  @inner.has(category)
+}
 
 // Returns a number of words that every code fits in.
-pub fn Hierarchy.word_count(self) -> Size { @inner.word_count() }
+pub fn Hierarchy.word_count(self) -> Size {
+  claim never panics
+
+  @inner.word_count()
+}
 
 // Returns the parents that a category was given, once each.
 pub fn Hierarchy.parents(self, category: Category) -> [Category] {

@@ -1,4 +1,5 @@
-// The one panic that a valid call can reach. It takes billions of categories or links.
+// The panic for a size that no longer fits where it's stored. The claims that a call never panics
+// all leave this one out, so it mustn't be used for anything else.
 
 pub fn outgrown() -> never { panic("the hierarchy is too large") }
 
