@@ -31,6 +31,28 @@ pub fn tangle(count: Size, seed: Int) -> List<List<Int>> {
   parents
 }
 
+// A few parts of up to 1,000 categories each, one after another: siblings, a chain, chains side by
+// side or a random tree. Each stands alone, or hangs from an earlier category.
+pub fn patchwork(seed: Int) -> List<List<Int>> {
+  var rng = random.new(seed), parents = List<List<Int>>()
+  for _ in 0..rng.between(2, 4) {
+    first = parents.size
+    above: List<Int> = if first > 0 and rng.chance(0.5) { [rng.below(first)] } else { [] }
+    count = rng.between(1, 1000)
+    (shape, depth) = (rng.below(4), rng.between(1, count))
+    for at in 0..count {
+      parents.push(match shape {
+        0 => above
+        1 => if at == 0 { above } else { [first + at - 1] }
+        2 => if at % depth == 0 { above } else { [first + at - 1] }
+        else => if at == 0 { above } else { [first + rng.below(at)] }
+      })
+    }
+  }
+
+  parents
+}
+
 // Returns up to `most` of the categories, perhaps with repeats.
 pub fn pick(edit rng: random.Rng, count: Size, most: Size) -> List<Int> {
   List.filled_by(rng.below(min(count, most) + 1), _ => rng.below(count))

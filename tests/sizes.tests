@@ -1,5 +1,7 @@
 // No claim says that codes are short, so these check that additions keep them so.
 import ancestry { Hierarchy }
+import ../bench/samples
+import ./shapes
 
 test "a line of descent takes about a bit for each category, however many others came first" {
   var hierarchy = Hierarchy.new()
@@ -8,4 +10,13 @@ test "a line of descent takes about a bit for each category, however many others
   var lowest = 0
   for _ in 0..200 { lowest = hierarchy.add([lowest]).category }
   expect hierarchy.word_count() == 4  // The last has 201 ancestors, so it can't be fewer.
+}
+
+test "a hierarchy that changes shape as it grows stays near its packed size" (seed: Int) {
+  set_time_limit(120s)
+
+  parents = shapes.patchwork(seed)
+  most_words = 3 * Hierarchy.of(parents).word_count() + 1
+  expect samples.grown(parents).word_count() <= most_words
+  expect samples.linked(parents).word_count() <= most_words
 }
