@@ -7,8 +7,9 @@
 - **What is an addition?** A new category that only has parents can't make a cycle. So a new
   category may also be given existing children, and an existing one may be given another parent.
 - **Is a category a kind of itself?** It is here, so it counts as its own ancestor and descendant.
-- **May a new version give different codes?** I assumed not, so the same calls still give the same
-  codes, tests and `Changes`, bit for bit. Giving the highest categories the first words would
+- **May a new version give different codes?** SPEC.md doesn't say. I assume that it may where
+  SPEC.md needs it to, as for short codes, and not otherwise. So a code or a test that was saved by
+  one version shouldn't be used with another's. Giving the highest categories the first words would
   probably shorten a large ontology's codes and speed up its questions, but would change them all.
 
 ## Rules that must always hold
@@ -23,6 +24,8 @@
 - A repeated parent or child counts once, and so does a link that's added again.
 - A link to a category that's already an ancestor is kept, and changes no code.
 - When two categories have to stop sharing a field, the one with fewer descendants moves.
+- A category that fits in no field gets a new one. That's two bits wider than the widest full field
+  that it could have used and that hasn't led to a new one before, or else one bit wide.
 - An addition never repacks the codes. Only `repack` does.
 - Nearest common ancestors, and the lists in `Changes`, are in ascending order.
 - In a refused cycle, each category is a child of the next, and the last is a child of the first. If

@@ -33,7 +33,11 @@ type Field {
 }
 
 // `open` has the top bit of each field that has room, and none has more than `most_room`.
-type Word { open: u64 = 0, most_room: u64 = 0 }
+// `has_successor` has the top bit of each field that a wider one has been added for.
+type Word { open: u64 = 0, most_room: u64 = 0, has_successor: u64 = 0 }
+
+// A successor is this many bits wider, so it holds at least four times as many categories.
+const growth = 2
 
 pub type Layout {
   // The highest bit of every field in each word, and then `padding` zeros.
@@ -292,9 +296,11 @@ pub fn Layout.find_room(edit self, taken: [u64]) -> Place {
     return best
   }
 
-  // A new field holds at least twice as many as the full ones that would have done. So a hierarchy
-  // that grows deeper gains one bit at a time, and one that grows broader gains few fields.
-  @add_field(Width.of(@free_capacity(taken).bit_width() + 1) else outgrown())
+  // A full field that would have done shows a need for a wider one, but only for one. So a
+  // hierarchy that grows broader gains few fields, and one that grows deeper gains narrow ones.
+  full = @widest_without_successor(taken) else return @add_field(1)
+  @words[full.word].has_successor |= u64(1) << full.top
+  @add_field(Width.of(@width(full) + growth) else outgrown())
 }
 
 spec fn is_usable(place: Place, taken: [u64], tops: [u64], fields: [Field]) -> Bool {
@@ -304,22 +310,23 @@ spec fn is_usable(place: Place, taken: [u64], tops: [u64], fields: [Field]) -> B
     and not has_bit(bits.occupied(taken[place.word], tops[place.word]), place.top)
 }
 
-// Returns how many values there are in the fields that are 0 in `taken`.
-fn Layout.free_capacity(self, taken: [u64]) -> u64 {
+// Returns the first of the widest fields that are 0 in `taken` and have no successor.
+fn Layout.widest_without_successor(self, taken: [u64]) -> Place? {
   proved require taken.size >= @word_count()
-  claim never panics except [outgrown]
+  claim never panics
+  claim if result is some(place) { place.word < @word_count() }
 
-  var total = u64(0)
+  var widest: Place? = none, most_width = 0
   for word, tops in @tops[..@words.size] {
-    var free = tops & ~bits.occupied(taken[word], tops)
+    var free = tops & ~bits.occupied(taken[word], tops) & ~@words[word].has_successor
     while free != 0 {
-      width = @width(Place { word, top: free.trailing_zeros() })
-      total = total.checked_add(capacity(width)) else outgrown()
+      place = Place { word, top: free.trailing_zeros() }
+      if @width(place) > most_width { (widest, most_width) = (place, @width(place)) }
       free &= free - 1
     }
   }
 
-  total
+  widest
 }
 
 // Returns the category that one word of a code names in a field, which mustn't be 0 there.

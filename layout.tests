@@ -63,5 +63,13 @@ test "categories that could all share a field get ever wider ones" {
   }
 
   widths.dedup()
-  expect widths == [1, 2, 4, 6, 8, 10, 12]
+  expect widths == [1, 3, 5, 7, 9, 11, 13]
+}
+
+test "a full field is the reason for only one wider field" {
+  var layout = Layout.new()
+  _ = layout.assign(layout.add_field(1), 0)
+  successor = layout.assign(layout.find_room([0]), 1)
+  expect successor.mask == 0b111_0
+  expect layout.find_room([successor.value]) == Place { word: 0, top: 4 }
 }

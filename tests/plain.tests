@@ -5,7 +5,14 @@ import graph
 import ./model { Model }
 
 // Values are given out from 1 upward, except that the last to be released is used first.
-type Field { word: Size, low: Size, width: Size, issued: Int = 0, released: List<Int> = [] }
+type Field {
+  word: Size,
+  low: Size,
+  width: Size,
+  issued: Int = 0,
+  released: List<Int> = [],
+  has_successor: Bool = false,
+}
 
 data Seat { field: Size, value: Int }
 
@@ -140,9 +147,17 @@ fn Encoder.place(edit self, category: Int) {
   if best is some(field) and @fields[field].room() > 0 {
     @seat(category, field)
   } else {
-    width = u64(free.sum(field => @fields[field].capacity())).bit_width() + 1
-    @seat(category, @add_field(width))
+    @seat(category, @add_successor(free))
   }
+}
+
+// Each full field is the reason for at most one new field, which is two bits wider.
+fn Encoder.add_successor(edit self, full: [Int]) -> Size {
+  waiting = full.filter(field => not @fields[field].has_successor)
+  in_order = waiting.sorted_by(field => (@fields[field].word, @fields[field].low))
+  widest = in_order.min_by(field => -@fields[field].width) else return @add_field(1)
+  @fields[widest].has_successor = true
+  @add_field(@fields[widest].width + 2)
 }
 
 fn Encoder.seat(edit self, category: Int, field: Size) {

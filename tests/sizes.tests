@@ -15,8 +15,10 @@ test "a line of descent takes about a bit for each category, however many others
 test "a hierarchy that changes shape as it grows stays near its packed size" (seed: Int) {
   set_time_limit(120s)
 
+  // At worst, a level that `of` would give 2 bits gets fields of 1, 3 and 5. Most draws are far
+  // below this limit.
   parents = shapes.patchwork(seed)
-  most_words = 3 * Hierarchy.of(parents).word_count() + 1
+  most_words = 4 * Hierarchy.of(parents).word_count() + 2
   expect samples.grown(parents).word_count() <= most_words
   expect samples.linked(parents).word_count() <= most_words
 }
