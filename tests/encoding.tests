@@ -1,4 +1,7 @@
 import ancestry { Hierarchy }
+import random
+import sim
+import tasks
 import ./model { Model, expect_agreement }
 import ./shapes { Count }
 
@@ -35,6 +38,32 @@ test "every hierarchy of four categories is encoded, unless it has a cycle" {
 test "tests agree with the parent links" (count: Count, seed: Int) {
   parents = shapes.tangle(count, seed)
   expect_agreement(Hierarchy.of(parents), Model { parents })
+}
+
+// No proof says that the graph library's cycle is real, and `of` panics if it isn't.
+test "a hierarchy with a cycle is refused with a real one" (count: Count, seed: Int) {
+  var rng = random.new(seed), model = Model { parents: shapes.tangle(count + 1, seed) }
+  for _ in 0..rng.between(1, 3) {
+    heir = rng.below(count + 1)
+    ancestors = model.ancestors(heir).keys()
+    model.parents[ancestors[rng.below(ancestors.size)]].push(heir)
+  }
+
+  expect Hierarchy.of(model.parents) fails :cycle(cycle) and model.is_cycle(cycle)
+}
+
+test "asking about a number that isn't a category panics" {
+  sim.allow_panics(7)
+  hierarchy = Hierarchy.of([[], [0]])
+  unknown = each(-1, 2, 1 << 32, Int.min_value())
+  expect not hierarchy.has(unknown)
+  expect tasks.isolated(() => { _ = hierarchy.is_a(unknown, 0) }) fails _
+  expect tasks.isolated(() => { _ = hierarchy.is_a(0, unknown) }) fails _
+  expect tasks.isolated(() => { _ = hierarchy.nearest_common_ancestors(unknown, 0) }) fails _
+  expect tasks.isolated(() => { _ = hierarchy.nearest_common_ancestors(0, unknown) }) fails _
+  expect tasks.isolated(() => { _ = hierarchy.code(unknown) }) fails _
+  expect tasks.isolated(() => { _ = hierarchy.test_for(unknown) }) fails _
+  expect tasks.isolated(() => { _ = hierarchy.parents(unknown) }) fails _
 }
 
 test "a chain takes one bit for each category" {
