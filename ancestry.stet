@@ -81,6 +81,7 @@ pub fn Hierarchy.of(parents: [List<Category>]) -> Hierarchy fails Refusal {
 // Returns the number of categories.
 pub inline fn Hierarchy.size(self) -> Size {
   claim never panics
+  claim terminates
   claim result == @rows().size
 
   @inner.size()
@@ -88,6 +89,7 @@ pub inline fn Hierarchy.size(self) -> Size {
 
 pub inline fn Hierarchy.has(self, category: Category) -> Bool {
   claim never panics
+  claim terminates
   claim result == (0 <= category < @size())
 
   @inner.has(category)
@@ -96,6 +98,7 @@ pub inline fn Hierarchy.has(self, category: Category) -> Bool {
 // Returns a number of words that every code fits in.
 pub fn Hierarchy.word_count(self) -> Size {
   claim never panics
+  claim terminates
 
   @inner.word_count()
 }

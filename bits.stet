@@ -12,6 +12,7 @@ pub data Test { word: Size, mask: u64, value: u64 }
 // A code ends at its last word that isn't 0, so one that's too short to have the field fails.
 pub inline fn Test.passes(self, code: [u64]) -> Bool {
   claim never panics
+  claim terminates
   claim if @value != 0 { result == (((code.get(@word) else 0) & @mask) == @value) }
 
   @word < code.size and (code[@word] & @mask) == @value
