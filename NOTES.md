@@ -3,7 +3,12 @@
 ## Open questions
 - **Codes can't always be a few words.** A category's ancestors all have a common descendant, so
   SPEC.md gives each of them a field of its own. A category with 5,000 ancestors then needs 5,000
-  bits. The rule about fields wins here: such a hierarchy is accepted, and gets wide codes.
+  bits. Even with only 37 parents each, 2,775 categories can need 22 words (tests/sizes.tests). The
+  rule about fields wins here: such a hierarchy is accepted, and gets wide codes.
+- **Should an addition ever repack?** None does, so each changes few codes, and a new category with
+  one parent changes none. The price is wider codes: 36 levels of 140 siblings, each level below one
+  of the last, grow to 10 words where `repack` needs 1. Repacking when codes double in width would
+  keep them short, but such an addition would report nearly every code as changed.
 - **What is an addition?** A new category that only has parents can't make a cycle. So a new
   category may also be given existing children, and an existing one may be given another parent.
 - **Is a category a kind of itself?** It is here, so it counts as its own ancestor and descendant.
@@ -18,7 +23,7 @@
 3. An addition is refused if it would create a cycle, and a refusal changes nothing.
 4. A code or a test that I've kept stays right until an addition tells me that it has changed.
 5. The nearest common ancestors are all the common ones that have no other common one below them.
-6. Thousands of categories, each with up to a few dozen ancestors, need only a few words each.
+6. A shallow tree or class library of thousands of categories packs into a few words each.
 
 ## Other rules
 - A repeated parent or child counts once, and so does a link that's added again.

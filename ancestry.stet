@@ -207,8 +207,9 @@ pub fn Hierarchy.add_parent(edit self, child: Category, parent: Category) -> Cha
   changes
 }
 
-// Encodes everything again, as `of` would. An addition moves as little as it can, so after many of
-// them this usually saves a word or more. Nearly every code changes.
+// Encodes everything again by the method of `of`, though ties may be broken differently. An
+// addition moves as little as it can, so after many of them this usually saves a word or more.
+// Nearly every code changes.
 pub fn Hierarchy.repack(edit self) -> Changes {
   spec before = old self
   claim @rows() == before.rows() and @differs_by(before, result)

@@ -1,4 +1,4 @@
-// No claim says that codes are short, so these check that additions keep them so.
+// No claim says that codes are short, so these check how wide they get.
 import ancestry { Hierarchy }
 import ../bench/samples
 import ./shapes
@@ -21,4 +21,20 @@ test "a hierarchy that changes shape as it grows stays near its packed size" (se
   most_words = 4 * Hierarchy.of(parents).word_count() + 2
   expect samples.grown(parents).word_count() <= most_words
   expect samples.linked(parents).word_count() <= most_words
+}
+
+// NOTES.md asks the owner about this. It's the rule about fields that makes these codes wide.
+test "a few dozen parents each can be enough to need a bit for every root" {
+  // The roots are the points of a grid that wraps around, and each other category is below the
+  // points of one line. Any two points are on a line, so no two can share a field.
+  side = 37
+  var parents = List.filled(side * side, List<Int>())
+  for start in 0..side {
+    parents.push(List.filled_by(side, y => start * side + y))
+    for slope in 0..side {
+      parents.push(List.filled_by(side, x => x * side + (start + slope * x) % side))
+    }
+  }
+
+  expect Hierarchy.of(parents).word_count() == (side * side).ceil_div(64)
 }
