@@ -1,40 +1,39 @@
 # Notes
 
 ## Open questions
-- **Codes can't always be a few words.** A category's ancestors all have a common descendant, so
-  SPEC.md gives each of them a field of its own. A category with 5,000 ancestors then needs 5,000
-  bits. Even with only 37 parents each, 2,775 categories can need 22 words (tests/sizes.tests). The
-  rule about fields wins here: such a hierarchy is accepted, and gets wide codes.
-- **Should an addition ever repack?** None does, so each changes few codes, and a new category with
-  one parent changes none. The price is wider codes: 36 levels of 140 siblings, each level below one
-  of the last, grow to 10 words where `repack` needs 1. Repacking when codes double in width would
-  keep them short, but such an addition would report nearly every code as changed.
-- **What is an addition?** A new category that only has parents can't make a cycle. So a new
-  category may also be given existing children, and an existing one may be given another parent.
-- **Is a category a kind of itself?** It is here, so it counts as its own ancestor and descendant.
-- **May a new version give different codes?** SPEC.md doesn't say. I assume that it may where
-  SPEC.md needs it to, as for short codes, and not otherwise. So a code or a test that was saved by
-  one version shouldn't be used with another's. Giving the highest categories the first words would
-  probably shorten a large ontology's codes and speed up its questions, but would change them all.
+- **What if edits make a deep hierarchy shallow?** A few words are promised for an edited shallow
+  tree, but a removal may change no test, and no edit repacks. So a chain of 5,000 whose links are
+  all removed still has its 79 words until `repack`. I take the promise to be about hierarchies that
+  have stayed shallow since they were last packed.
 
 ## Rules that must always hold
-1. A test says yes exactly when following the parent links by hand would.
-2. Two categories with a common descendant never share a field.
-3. An addition is refused if it would create a cycle, and a refusal changes nothing.
-4. A code or a test that I've kept stays right until an addition tells me that it has changed.
+1. After any additions and edits, a test says yes exactly when following the remaining links would.
+2. Two categories with a common descendant never share a field. This outranks short codes.
+3. An addition or a move is refused if it would create a cycle, and a refusal changes nothing.
+4. A code or a test that I've kept for a remaining category stays right until a report lists it.
 5. The nearest common ancestors are all the common ones that have no other common one below them.
-6. A shallow tree or class library of thousands of categories packs into a few words each.
+6. A shallow tree or class library of thousands of categories takes a few words each, whether it's
+   packed, grown or edited.
+7. Removing a category never changes whether one of the others is a kind of another, and its number
+   never comes to mean another category.
 
 ## Other rules
+- A category is a kind of itself, so it counts as its own ancestor and descendant.
 - A repeated parent or child counts once, and so does a link that's added again.
 - A link to a category that's already an ancestor is kept, and changes no code.
-- When two categories have to stop sharing a field, the one with fewer descendants moves.
+- An unknown category is refused ahead of any other reason. The first among the arguments is named.
+- An edit that changes nobody's ancestors changes no code or test.
+- Removing a link or a category changes no remaining test, and lengthens no code. A move may do both.
+- A removed category's value in its field is given out again, without repacking.
+- When two categories have to stop sharing a field, the one with fewer descendants gives it up.
 - A category that fits in no field gets a new one. That's two bits wider than the widest full field
   that it could have used and that hasn't led to a new one before, or else one bit wide.
-- An addition never repacks the codes. Only `repack` does.
-- Nearest common ancestors, and the lists in `Changes`, are in ascending order.
+- No addition or edit repacks the codes. Only `repack` does.
+- Nearest common ancestors, children and the lists in `Changes` are in ascending order. Parents
+  needn't be.
 - In a refused cycle, each category is a child of the next, and the last is a child of the first. If
-  `add` is refused, its category appears under the number that it would have had.
-- Categories and links can't be removed.
-- `of` and `repack` take up to 2^30 categories and 2^30 links. Additions reach at least as many, and
-  panic when their 32-bit positions run out.
+  `add` is refused, its category appears under the number that it would have had. A refused move
+  names the cycle through the first of its parents that would make one.
+- A new version may give different codes. A hierarchy only reports its own changes.
+- `of` and `repack` take up to 2^30 categories, counting removed ones, and 2^30 links. Additions and
+  edits reach at least as many, and panic when their 32-bit positions run out.
