@@ -114,6 +114,17 @@ pub fn Hierarchy.parents(self, category: Category) -> [Category] {
   @inner.parents(category)
 }
 
+// Returns a category's direct children, in ascending order.
+pub fn Hierarchy.children(self, category: Category) -> List<Category> {
+  require @has(category)
+  claim never panics
+  claim terminates
+  claim is_ascending(result) and are_known(result, @size())
+  claim every other in 0..@size() { result.has(other) == is_link(@rows(), other, category) }
+
+  @inner.children(category)
+}
+
 // Whether `category` is `ancestor` or descends from it.
 pub inline fn Hierarchy.is_a(self, category: Category, ancestor: Category) -> Bool {
   require @has(category), @has(ancestor)

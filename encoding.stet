@@ -258,3 +258,14 @@ pub fn Encoding.parents(self, category: Category) -> [Category] {
 
   @links.parents(category)
 }
+
+pub fn Encoding.children(self, category: Category) -> List<Category> {
+  proved require 0 <= category < @rows().size
+  claim never panics
+  claim links.is_ascending(result) and are_known(result, @rows().size)
+  claim every other in 0..@rows().size { result.has(other) == is_link(@rows(), other, category) }
+
+  var children = @links.children(category).map(child => Int(child))
+  links.sort_distinct(edit children)
+  children
+}

@@ -54,6 +54,12 @@ test "a category can go between others" {
   expect zoo.nearest_common_ancestors(bat, dog) == [animal]
 }
 
+test "children are listed in ascending order, whichever was linked first" {
+  var hierarchy = Hierarchy.of([[], [], [], [1], [3]])
+  for child in [2, 0, 2] { _ = hierarchy.add_parent(child, 1) }
+  expect hierarchy.children(1) == [0, 2, 3] and hierarchy.children(4).is_empty()
+}
+
 test "a refusal names the cycle or the unknown category" {
   var hierarchy = Hierarchy.of(shapes.chain(3))
   expect hierarchy.add_parent(1, 1) fails :cycle([1])

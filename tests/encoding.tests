@@ -53,7 +53,7 @@ test "a hierarchy with a cycle is refused with a real one" (count: Count, seed: 
 }
 
 test "asking about a number that isn't a category panics" {
-  sim.allow_panics(7)
+  sim.allow_panics(8)
   hierarchy = Hierarchy.of([[], [0]])
   unknown = each(-1, 2, 1 << 32, Int.min_value())
   expect not hierarchy.has(unknown)
@@ -64,6 +64,7 @@ test "asking about a number that isn't a category panics" {
   expect tasks.isolated(() => { _ = hierarchy.code(unknown) }) fails _
   expect tasks.isolated(() => { _ = hierarchy.test_for(unknown) }) fails _
   expect tasks.isolated(() => { _ = hierarchy.parents(unknown) }) fails _
+  expect tasks.isolated(() => { _ = hierarchy.children(unknown) }) fails _
 }
 
 test "a chain takes one bit for each category" {

@@ -15,6 +15,10 @@ pub fn Model.ancestors(self, category: Int) -> Set<Int> {
   found
 }
 
+pub fn Model.children(self, category: Int) -> List<Int> {
+  List.filled_by(@parents.size, other => other).filter(other => @parents[other].has(category))
+}
+
 pub fn Model.nearest_common_ancestors(self, a: Int, b: Int) -> List<Int> {
   common = @ancestors(a).intersection(@ancestors(b))
 
@@ -49,6 +53,7 @@ pub fn expect_agreement(hierarchy: Hierarchy, model: Model) {
 // Checks the same for one category's code.
 pub fn expect_agreement_on(hierarchy: Hierarchy, model: Model, category: Int) {
   expect hierarchy.parents(category).sorted() == Set.of(model.parents[category]).keys().sorted()
+  expect hierarchy.children(category) == model.children(category)
 
   ancestors = model.ancestors(category)
   code = hierarchy.code(category)
