@@ -20,6 +20,7 @@ pub type Category = layout.Category
 
 pub type Test = bits.Test
 pub type Refusal = links.Refusal
+pub type NoLink = links.NoLink
 pub type Changes = encoding.Changes
 pub type Added = encoding.Added
 
@@ -216,6 +217,13 @@ pub fn Hierarchy.add_parent(edit self, child: Category, parent: Category) -> Cha
   changes = @inner.add_parent(child, parent)
   proof @inner.compares_codes(before.inner)
   changes
+}
+
+// Removes a direct link. The child and its descendants keep the ancestors that other links reach.
+// No test changes, and no code gets longer.
+pub fn Hierarchy.remove_parent(edit self, child: Category, parent: Category) -> Changes
+    fails Refusal | NoLink {
+  @inner.remove_parent(child, parent)
 }
 
 // Encodes everything again by the method of `of`, though ties may be broken differently. An

@@ -98,6 +98,11 @@ pub inline fn Codes.word(self, category: Category, word: Size) -> u64 {
   @words[category * @stride + word]
 }
 
+// Returns how many of a code's bits are 1.
+pub fn Codes.bit_count(self, category: Category) -> Int {
+  @row(category).sum(word => word.count_ones())
+}
+
 inline fn Codes.put(edit self, category: Category, word: Size, value: u64) {
   proved require 0 <= category < @count and word < @stride
   claim never panics
@@ -177,6 +182,17 @@ pub spec fn Codes.has_cleared(self, before: Codes, heirs: [Id], former: Test) ->
         == if word == former.word and is_among(heirs, row) { was & ~former.mask } else { was }
     }
   }
+}
+
+// Sets a whole code to 0.
+pub fn Codes.erase(edit self, category: Category) {
+  proved require 0 <= category < @count
+  claim never panics
+  claim @count == old @count and @stride == old @stride
+  claim every word: Size { @stored(category, word) == 0 }
+  claim every other in 0..@count { other == category or @has_same_code(old self, other) }
+
+  for word in 0..@stride { @put(category, word, 0) }
 }
 
 // Starts to bring a code into the cache, or the first 256 bytes of a long one.

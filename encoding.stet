@@ -1,7 +1,7 @@
 // The insides of a Hierarchy. An addition takes several steps, and the codes are only right again
 // after the last, so the steps are methods of this type and the promises are made on that one.
 
-part additions, nearest, separation, proofs/additions, proofs/nearest, proofs/separation
+part additions, edits, nearest, separation, proofs/additions, proofs/nearest, proofs/separation
 
 import graph
 import ./agreement { State, are_apart, are_seated, is_encoded, unplaced }
@@ -9,7 +9,7 @@ import ./bits { Test }
 import ./codes { Codes }
 import ./layout { Category, Id, Layout, Place }
 import ./limits { outgrown }
-import ./links { Links, Refusal, are_known, is_listed, is_parents_first }
+import ./links { Links, NoLink, Refusal, are_known, is_listed, is_parents_first }
 import ./packing
 import ./paths { descends, is_acyclic, is_link }
 import ./search { Search }

@@ -9,8 +9,8 @@ import ./limits { outgrown, position }
 import ./lists { Lists }
 import ./paths { descends, is_acyclic, is_link }
 
-// Why a hierarchy or an addition was refused. In a cycle, each category would be a child of the
-// next, and the last a child of the first.
+// Why a hierarchy, an addition or an edit was refused. In a cycle, each category would be a child
+// of the next, and the last a child of the first.
 pub type Refusal = unknown(Category) | cycle(List<Category>)
 
 pub Refusal is Shown {
@@ -20,6 +20,14 @@ pub Refusal is Shown {
       :cycle(categories) => "the categories {categories} would form a cycle"
     }
   }
+}
+
+// Why a link can't be removed. It isn't a case of Refusal, so that a caller who matches on the
+// refusal of any other call needs no arm for it.
+pub data NoLink { child: Category, parent: Category }
+
+pub NoLink is Shown {
+  fn text(self) -> Text { "there is no link from {@child} to {@parent}" }
 }
 
 // Parents are stored as full numbers, since callers borrow them.
@@ -170,6 +178,18 @@ pub fn Links.connect(edit self, child: Category, parent: Category) {
 
   @upward.push(child, parent)
   @downward.push(parent, Id(child))
+}
+
+pub fn Links.disconnect(edit self, child: Category, parent: Category) {
+  proved require is_link(@rows(), child, parent)
+  claim never panics
+  claim paths.removes_link(@rows(), (old self).rows(), child, parent)
+
+  // Searching from the end passes just the items that have to move up.
+  up = @parents(child).find_last_where(each => each == parent) else panic("they're linked")
+  down = @children(parent).find_last_where(each => each == child) else panic("they're linked")
+  @upward.remove(child, up)
+  @downward.remove(parent, down)
 }
 
 // Whether `order` has each of `count` categories once.

@@ -146,6 +146,22 @@ pub inline fn Lists.push(edit self, list: Int, item: T) {
   @contents = proof_only(@contents.with_item_at(list, @contents[list] + [item]))
 }
 
+// The other items keep their order, and the list keeps its room.
+pub fn Lists.remove(edit self, list: Int, at: Int) {
+  proved require 0 <= list < @contents.size and 0 <= at < @contents[list].size
+  claim never panics
+  claim @contents.size == old @contents.size
+  claim identical(@contents[list], (old @contents)[list].without(at))
+  claim every other in 0..@contents.size {
+    other == list or identical(@contents[other], (old @contents)[other])
+  }
+
+  edit span = @spans[list]
+  span.size -= 1
+  @items.copy_items(span.start + at + 1, span.start + at, span.size - at)
+  @contents = proof_only(@contents.with_item_at(list, @contents[list].without(at)))
+}
+
 // The list at the end of the block grows where it is. Any other moves there and doubles, so the
 // gaps that it leaves behind add up to less than its capacity.
 fn Lists.make_room(edit self, list: Int, filler: T) {

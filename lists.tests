@@ -12,6 +12,21 @@ test "lists keep their items, in whatever order they grow" (room: [Few; 4], push
   expect List.filled_by(lists.count(), list => copy lists.get(list)) == model
 }
 
+test "lists keep their order as items come and go" (steps: List<(Few, Few)>) {
+  var lists = Lists.with_room([0, 1, 2, 3, 4], -1), model = List.filled(5, List<Int>())
+  for item, (list, at) in steps {
+    if at < model[list].size {
+      lists.remove(list, at)
+      _ = model[list].remove(at)
+    } else {
+      lists.push(list, item)
+      model[list].push(item)
+    }
+  }
+
+  expect List.filled_by(lists.count(), list => copy lists.get(list)) == model
+}
+
 test "two lists that grow in turn leave few gaps" {
   var lists = Lists.with_room([0, 0], 0)
   for item in 0..10_000 { lists.push(item % 2, item) }

@@ -83,6 +83,22 @@ pub spec fn adds_link(after: [List<Int>], before: [List<Int>], child: Int, paren
   }
 }
 
+// Whether `after` has just the links of `before`, without the one from `child` to `parent`.
+pub spec fn removes_link(after: [List<Int>], before: [List<Int>], child: Int, parent: Int) -> Bool {
+  after.size == before.size and every a in 0..after.size {
+    every b in 0..after.size {
+      is_link(after, a, b) == (is_link(before, a, b) and not (a == child and b == parent))
+    }
+  }
+}
+
+// Whether every category has the same ancestors in both.
+pub spec fn has_same_ancestors(after: [List<Int>], before: [List<Int>]) -> Bool {
+  every a in 0..before.size {
+    every b in 0..before.size { descends(after, a, b) == descends(before, a, b) }
+  }
+}
+
 // Whether `after` has just the links of `before`, and one more category, between these others.
 pub spec fn adds_category(
   after: [List<Int>],

@@ -47,8 +47,21 @@ pub spec fn is_family(found: [Id], parents: [List<Category>], top: Category) -> 
   }
 }
 
-// `at_least` has the most descendants that each category has been seen to have.
-pub type Search { walk: Walk = Walk {}, rival: Walk = Walk {}, at_least: List<u32> = [] }
+// `at_least` has the most descendants that each category has been seen to have. That's 1 for all
+// but those in `remembered`.
+pub type Search {
+  walk: Walk = Walk {},
+  rival: Walk = Walk {},
+  at_least: List<u32> = [],
+  remembered: List<Id> = [],
+}
+  claim are_remembered(@at_least, @remembered)
+
+spec fn are_remembered(sizes: [u32], remembered: [Id]) -> Bool {
+  opaque
+  (every top in remembered { top < sizes.size })
+    and every top in 0..sizes.size { sizes[top] <= 1 or layout.is_among(remembered, top) }
+}
 
 // Whether no family is remembered to be larger than it is.
 pub spec fn Search.suits(self, parents: [List<Category>]) -> Bool {
@@ -107,12 +120,31 @@ pub fn Search.find_smaller(edit self, links: Links, a: Category, b: Category) ->
     if under_b < under_a { break }
   }
 
-  @at_least[a] = u32(under_a)
-  @at_least[b] = u32(under_b)
+  @remember(a, u32(under_a))
+  @remember(b, u32(under_b))
   if under_a <= under_b { return a }
 
   swap(edit @walk, edit @rival)
   b
+}
+
+inline fn Search.remember(edit self, top: Category, size: u32) {
+  proved require 0 <= top < @at_least.size and top <= Id.max_value()
+
+  if @at_least[top] <= 1 and size > 1 { @remembered.push(Id(top)) }
+  @at_least[top] = size
+}
+
+// Forgets the sizes of all families, since an edit can make them smaller. It only visits those that
+// are remembered, so a small edit to a large hierarchy stays cheap.
+pub fn Search.forget(edit self) {
+  claim never panics
+  claim every parents: List<List<Category>> {
+    if old @at_least.size <= parents.size { @suits(parents) }
+  }
+
+  for top in @remembered { @at_least[top] = 1 }
+  @remembered.clear()
 }
 
 fn Walk.start(edit self, links: Links, top: Category) {

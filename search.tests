@@ -36,6 +36,14 @@ test "a family that grows can stop being the smaller" {
   expect search.find_smaller(links, 0, 1) == 1 and search.result() == [1, 3, 4]
 }
 
+test "a family that shrinks can become the smaller" {
+  var links = Links.of([[], [], [0], [1], [1], [1]]), search = Search.new()
+  expect search.find_smaller(links, 0, 1) == 0
+  for child in [3, 4, 5] { links.disconnect(child, 1) }
+  search.forget()
+  expect search.find_smaller(links, 0, 1) == 1 and search.result() == [1]
+}
+
 test "the smaller family is found whole, and the first wins a tie" (count: Count, seed: Int) {
   model = Model { parents: shapes.tangle(count, seed) }
   var families = List.filled(count, List<Id>())

@@ -9,13 +9,14 @@ part of encoding
 // A category that has lost its field, and where its descendants are in `Scratch.heirs`.
 data Displaced { category: Id, former: Test, start: Size, end: Size }
 
-// Memory that additions reuse. `displaced` and `heirs` are empty between them.
+// Memory that additions and edits reuse. `displaced` and `heirs` are empty between them.
 type Scratch {
   search: Search = Search.new(),
   displaced: List<Displaced> = [],
   heirs: List<Id> = [],
   parents: List<Category> = [],
   taken: List<u64> = [],
+  former_code: List<u64> = [],
 }
 
 // Makes a new link, and lists the codes that gain ancestors by it.

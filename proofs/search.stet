@@ -2,7 +2,7 @@
 
 part of search
 
-// Links are never removed, so what's remembered stays true.
+// New links only make families larger, so what's remembered stays true.
 pub proof fn Search.suits_more_links(self, after: [List<Category>], before: [List<Category>]) {
   require @suits(before), paths.extends(after, before)
   claim @suits(after)

@@ -3,6 +3,14 @@ import ancestry { Changes, Hierarchy }
 
 pub data Model { parents: List<List<Int>> }
 
+pub fn Model.has(self, category: Int) -> Bool { 0 <= category < @parents.size }
+
+pub fn Model.categories(self) -> List<Int> { List.filled_by(@parents.size, category => category) }
+
+pub fn Model.remove_parent(edit self, child: Int, parent: Int) {
+  @parents[child].retain(other => other != parent)
+}
+
 // Returns a category and all that it descends from.
 pub fn Model.ancestors(self, category: Int) -> Set<Int> {
   var found = Set<Int>(), waiting: List<Int> = [category]
@@ -16,7 +24,7 @@ pub fn Model.ancestors(self, category: Int) -> Set<Int> {
 }
 
 pub fn Model.children(self, category: Int) -> List<Int> {
-  List.filled_by(@parents.size, other => other).filter(other => @parents[other].has(category))
+  @categories().filter(other => @parents[other].has(category))
 }
 
 pub fn Model.nearest_common_ancestors(self, a: Int, b: Int) -> List<Int> {
