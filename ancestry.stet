@@ -226,6 +226,12 @@ pub fn Hierarchy.remove_parent(edit self, child: Category, parent: Category) -> 
   @inner.remove_parent(child, parent)
 }
 
+// Replaces all of a category's parents, and takes its descendants with it. With no parents, it
+// becomes a root.
+pub fn Hierarchy.move(edit self, category: Category, parents: [Category]) -> Changes fails Refusal {
+  @inner.move(category, parents)
+}
+
 // Encodes everything again by the method of `of`, though ties may be broken differently. An
 // addition moves as little as it can, so after many of them this usually saves a word or more.
 // Nearly every code changes.

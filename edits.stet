@@ -11,6 +11,77 @@ pub fn Encoding.remove_parent(edit self, child: Category, parent: Category) -> C
   Changes { codes: @drop_lost_ancestors(child) }
 }
 
+pub fn Encoding.move(edit self, category: Category, parents: [Category]) -> Changes fails Refusal {
+  @check_move(category, parents)
+  (inherited, gained) = @split_parents(category, parents)
+  if gained.is_empty() { return @move_up(category, inherited) }
+
+  // The old ancestors go first, or they would clash with new ones that they'll never meet. So a
+  // code may lose an ancestor and get it back, and only a copy can show whether it has changed.
+  family = @find_heirs(category) + [category]
+  former_codes = family.map(heir => copy @code(heir))
+  _ = @move_up(category, inherited)
+  linked = @add_parents(category, gained)
+  Changes {
+    codes: @changed_by_move(category, linked.codes, family, former_codes),
+    tests: linked.tests,
+  }
+}
+
+fn Encoding.check_move(self, category: Category, parents: [Category]) fails Refusal {
+  links.check_known([category], @size())
+  links.check_known(parents, @size())
+  for parent in parents {
+    if @is_a(parent, category) { fail :cycle(@path_up(parent, category)) }
+  }
+}
+
+// Returns the parents that are already a category's ancestors, and then the others, once each.
+fn Encoding.split_parents(
+  self,
+  category: Category,
+  parents: [Category],
+) -> (List<Category>, List<Category>) {
+  var inherited = parents.filter(parent => @is_a(category, parent))
+  var gained = parents.filter(parent => not @is_a(category, parent))
+  links.sort_distinct(edit inherited)
+  links.sort_distinct(edit gained)
+  (inherited, gained)
+}
+
+// Replaces a category's parents by some of its ancestors.
+fn Encoding.move_up(edit self, category: Category, ancestors: [Category]) -> Changes {
+  @links.set_parents(category, ancestors)
+  Changes { codes: @drop_lost_ancestors(category) }
+}
+
+// Makes several links as one addition, so that no category changes its field twice.
+fn Encoding.add_parents(edit self, child: Category, parents: [Category]) -> Changes {
+  start: ProofOnly<State> = proof_only(@state())
+  var codes = List<Category>()
+  for parent in parents { @link(child, parent, edit codes, start) }
+  @place_displaced(edit codes, start)
+  @report(codes, start)
+}
+
+// Returns the codes in a moved family that differ from their copies, and those outside it that its
+// new links changed.
+fn Encoding.changed_by_move(
+  self,
+  top: Category,
+  linked: [Category],
+  family: [Category],
+  former_codes: [List<u64>],
+) -> List<Category> {
+  var changed = linked.filter(other => not @is_a(other, top))
+  for at, heir in family {
+    if @code(heir) != former_codes[at] { changed.push(heir) }
+  }
+
+  links.sort_distinct(edit changed)
+  changed
+}
+
 // Brings the codes up to date once a category's parents have been replaced by some of its
 // ancestors, and returns those that change.
 fn Encoding.drop_lost_ancestors(edit self, category: Category) -> List<Category> {

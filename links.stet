@@ -192,6 +192,12 @@ pub fn Links.disconnect(edit self, child: Category, parent: Category) {
   @downward.remove(parent, down)
 }
 
+// Replaces all of a category's parents.
+pub fn Links.set_parents(edit self, child: Category, parents: [Category]) {
+  while @parents(child).last() is some(former) { @disconnect(child, former) }
+  for parent in parents { @connect(child, parent) }
+}
+
 // Whether `order` has each of `count` categories once.
 pub spec fn is_ordering(order: [Id], count: Int) -> Bool {
   order.size == count

@@ -49,6 +49,14 @@ pub fn Checked.remove_parent(edit self, child: Int, parent: Int) -> Changes {
   changes
 }
 
+pub fn Checked.move(edit self, category: Int, parents: [Int]) -> Changes {
+  changes = @call([category] + parents, (edit hierarchy) => hierarchy.move(category, parents))
+  ancestors = @model.ancestors(category)
+  @model.parents[category] = parents
+  if @model.ancestors(category) == ancestors { expect changes == Changes {} }
+  changes
+}
+
 // Returns what a category is a kind of, going by the kept codes and tests.
 pub fn Checked.kinds(self, category: Int) -> List<Int> {
   @model.categories().filter(other => @tests[other].passes(@codes[category]))

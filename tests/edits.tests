@@ -42,6 +42,56 @@ test "only a direct link can be removed" {
   zoo.expect_agreement()
 }
 
+test "a category is moved with its descendants" {
+  var zoo = Checked.of(zoo_parents)
+  _ = zoo.move(5, [4, 4])
+  expect zoo.hierarchy.parents(5) == [4] and zoo.kinds(6) == [0, 2, 4, 5, 6]
+  expect zoo.hierarchy.nearest_common_ancestors(6, 3) == [0]
+
+  expect zoo.move(5, [4, 2]) == Changes {}
+  expect zoo.hierarchy.parents(5) == [2, 4]
+
+  expect zoo.move(5, []) == Changes { codes: [5, 6] }
+  expect zoo.kinds(6) == [5, 6]
+  zoo.expect_agreement()
+}
+
+test "a move is refused for an unknown category ahead of a cycle" {
+  var zoo = Checked.of(zoo_parents)
+  expect zoo.move(1, [2, 6]) fails :cycle([6, 5, 1])
+  expect zoo.move(1, [1]) fails :cycle([1])
+  expect zoo.move(1, [6, 9]) fails :unknown(9)
+  expect zoo.move(7, []) fails :unknown(7)
+  zoo.expect_agreement()
+}
+
+test "an old parent and a new one can go on sharing a field" {
+  var checked = Checked.of([[], [], [0], [1]])
+  expect checked.tests[0].mask == checked.tests[1].mask
+  expect checked.move(2, [1]) == Changes { codes: [2] }
+}
+
+test "a code that loses an ancestor in a move, and gets it back, isn't reported" {
+  // 4 is already below 3, which is where its parent goes.
+  var checked = Checked.of([[], [], [0], [0], [2, 3]])
+  expect checked.move(2, [3]) == Changes { codes: [2] }
+  checked.expect_agreement()
+}
+
+test "any move in any hierarchy of four categories keeps to the rules" {
+  (links, category, parents) = (each(0..1 << 6), each(0..4), each(0..1 << 4))
+  var checked = Checked.of([[], chosen(links & 1), chosen((links >> 1) & 3), chosen(links >> 3)])
+  var proposed = copy checked.model
+  proposed.parents[category] = chosen(parents)
+  _ = checked.move(category, chosen(parents)) catch :cycle(cycle) {
+    expect proposed.is_cycle(cycle)
+  }
+
+  checked.expect_agreement()
+}
+
+fn chosen(bits: Int) -> List<Int> { [0, 1, 2, 3].filter(at => ((bits >> at) & 1) == 1) }
+
 test "edits keep to the rules, and say exactly what they changed" (count: Count, seed: Int) {
   set_time_limit(120s)
 
@@ -73,7 +123,7 @@ fn change_at_random(edit checked: Checked, edit rng: random.Rng) {
   var proposed = copy checked.model
   proposed.parents.push([])
   {
-    match rng.below(8) {
+    match rng.below(11) {
       0 => _ = checked.repack()
       1 | 2 => {
         proposed.parents[size] = parents
@@ -83,6 +133,13 @@ fn change_at_random(edit checked: Checked, edit rng: random.Rng) {
       3 | 4 => {
         proposed.parents[category].push(other)
         _ = checked.add_parent(category, other)
+      }
+      5..=7 => {
+        // It may keep some of its ancestors.
+        above = proposed.ancestors(category).keys()
+        kept = above.filter(ancestor => ancestor != category and rng.chance(0.3))
+        proposed.parents[category] = parents + kept
+        _ = checked.move(category, parents + kept)
       }
       else => {
         parent = rng.choice(proposed.parents[category] + [other]) else other
