@@ -94,8 +94,8 @@ inline fn Encoding.check_addition(self, parents: [Category], children: [Category
   claim succeeds == can_add(@rows(), parents, children)
   claim if fails refusal { is_reason_not_to_add(refusal, @rows(), parents, children) }
 
-  links.check_known(parents, @size())
-  links.check_known(children, @size())
+  @check_known(parents)
+  @check_known(children)
   for child in children {
     for parent in parents {
       if @is_a(parent, child) { fail :cycle(@path_up(parent, child) + [@size()]) }
@@ -284,7 +284,7 @@ pub fn Encoding.add_parent(edit self, child: Category, parent: Category) -> Chan
 
   claim if succeeds and descends(rows, child, parent) { result.is_none() }
 
-  links.check_known([child, parent], @size())
+  @check_known([child, parent])
   if @is_a(parent, child) { fail :cycle(@path_up(parent, child)) }
 
   if @is_a(child, parent) {
@@ -320,12 +320,13 @@ pub fn Encoding.repack(edit self) -> Changes {
     panic("no addition makes a cycle")
   }
 
-  before = replace(edit self, encode(@links, order))
+  before = replace(edit self, encode(@links, order, @removed))
 
   var changes = Changes {}
   for category in 0..@size() {
     invariant lists_differences(changes, @state(), before.state(), category)
 
+    if not @has(category) { continue }
     if @code(category) != before.code(category) { changes.codes.push(category) }
     if @tests[category] != before.tests[category] { changes.tests.push(category) }
   }

@@ -15,7 +15,7 @@ import ./links { are_known, is_ascending }
 import ./paths { descends, is_acyclic, is_link }
 
 // Categories are numbered from 0. Asking about a number that isn't a category panics, as a bad
-// index does.
+// index does. A removed category's number is never a category again.
 pub type Category = layout.Category
 
 pub type Test = bits.Test
@@ -79,7 +79,7 @@ pub fn Hierarchy.of(parents: [List<Category>]) -> Hierarchy fails Refusal {
   Hierarchy { inner: Encoding.of(parents) }
 }
 
-// Returns the number of categories.
+// Returns how many numbers have been given out, including those of removed categories.
 pub inline fn Hierarchy.size(self) -> Size {
   claim never panics
   claim terminates
@@ -87,6 +87,9 @@ pub inline fn Hierarchy.size(self) -> Size {
 
   @inner.size()
 }
+
+// Returns how many categories there are, leaving out the removed ones.
+pub fn Hierarchy.remaining_count(self) -> Size { @inner.remaining_count() }
 
 pub inline fn Hierarchy.has(self, category: Category) -> Bool {
   claim never panics
@@ -230,6 +233,12 @@ pub fn Hierarchy.remove_parent(edit self, child: Category, parent: Category) -> 
 // becomes a root.
 pub fn Hierarchy.move(edit self, category: Category, parents: [Category]) -> Changes fails Refusal {
   @inner.move(category, parents)
+}
+
+// Removes a category, and gives its parents to each of its children. No other test changes, and no
+// code gets longer. Its own code and test are void, since its value may go to another category.
+pub fn Hierarchy.remove(edit self, category: Category) -> Changes fails Refusal {
+  @inner.remove(category)
 }
 
 // Encodes everything again by the method of `of`, though ties may be broken differently. An

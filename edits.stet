@@ -4,7 +4,7 @@ part of encoding
 
 pub fn Encoding.remove_parent(edit self, child: Category, parent: Category) -> Changes
     fails Refusal | NoLink {
-  links.check_known([child, parent], @size())
+  @check_known([child, parent])
   if not @parents(child).has(parent) { fail NoLink { child, parent } }
 
   @links.disconnect(child, parent)
@@ -29,8 +29,8 @@ pub fn Encoding.move(edit self, category: Category, parents: [Category]) -> Chan
 }
 
 fn Encoding.check_move(self, category: Category, parents: [Category]) fails Refusal {
-  links.check_known([category], @size())
-  links.check_known(parents, @size())
+  @check_known([category])
+  @check_known(parents)
   for parent in parents {
     if @is_a(parent, category) { fail :cycle(@path_up(parent, category)) }
   }
@@ -82,6 +82,23 @@ fn Encoding.changed_by_move(
   changed
 }
 
+pub fn Encoding.remove(edit self, category: Category) -> Changes fails Refusal {
+  @check_known([category])
+
+  var heirs = @find_heirs(category)
+  former = replace(edit @tests[category], unplaced)
+  @codes.clear_all(@scratch.search.result(), former)
+  @layout.release(former)
+
+  @links.bypass(category)
+  @codes.erase(category)
+  @removed.push(category)
+  @scratch.search.forget()
+
+  links.sort_distinct(edit heirs)
+  Changes { codes: heirs }
+}
+
 // Brings the codes up to date once a category's parents have been replaced by some of its
 // ancestors, and returns those that change.
 fn Encoding.drop_lost_ancestors(edit self, category: Category) -> List<Category> {
@@ -100,7 +117,7 @@ fn Encoding.drop_lost_ancestors(edit self, category: Category) -> List<Category>
   changed
 }
 
-// Returns a category's descendants, other than itself.
+// Returns a category's descendants, other than itself. The search's result has them all.
 fn Encoding.find_heirs(edit self, category: Category) -> List<Category> {
   @scratch.search.find_descendants(@links, category)
   var heirs = @scratch.search.result().map(heir => Int(heir))

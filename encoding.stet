@@ -15,11 +15,13 @@ import ./paths { descends, is_acyclic, is_link }
 import ./search { Search }
 
 // Each category has to have an `Id`. Saying so spares `is_a` its checks for overflow.
+// A removed category keeps its place in each list, with no links, no field and a code of zeros.
 pub type Encoding {
   links: Links,
   layout: Layout,
   tests: List<Test>,
   codes: Codes,
+  removed: List<Category> = [],
   scratch: Scratch = Scratch {},
 } where tests.size <= 1 << 32
 
@@ -79,22 +81,22 @@ pub fn Encoding.of(parents: [List<Category>]) -> Encoding fails Refusal {
     fail refusal
   }
 
-  encode(given, order)
+  encode(given, order, [])
 }
 
-fn encode(take given: Links, parents_first: [Id]) -> Encoding {
+fn encode(take given: Links, parents_first: [Id], removed: [Category]) -> Encoding {
   proved require is_parents_first(given.rows(), parents_first)
   claim never panics except [outgrown]
   claim result.is_settled() and result.rows() == given.rows()
 
   proof links.ordered_links_are_acyclic(given.rows(), parents_first)
-  (fields, tests) = lay_out(given, parents_first)
+  (fields, tests) = lay_out(given, parents_first, removed)
   rows = write_codes(given, parents_first, tests, fields)
-  Encoding { links: given, layout: fields, tests, codes: rows }
+  Encoding { links: given, layout: fields, tests, codes: rows, removed }
 }
 
 // Gives each group a field, and returns every category's test.
-fn lay_out(given: Links, parents_first: [Id]) -> (Layout, List<Test>) {
+fn lay_out(given: Links, parents_first: [Id], removed: [Category]) -> (Layout, List<Test>) {
   spec rows = given.rows()
   proved require is_parents_first(rows, parents_first)
   claim never panics except [outgrown]
@@ -102,7 +104,7 @@ fn lay_out(given: Links, parents_first: [Id]) -> (Layout, List<Test>) {
   claim are_seated(result.1, result.0) and are_apart(rows, result.1)
 
   var fields = Layout.new(), tests = List.filled(given.size(), unplaced)
-  groups = packing.groups(given, parents_first)
+  groups = packing.remaining_groups(given, parents_first, removed)
   for done, members in groups {
     invariant tests.size == rows.size and are_seated(tests, fields) and are_apart(rows, tests)
     invariant every k in 0..done {
@@ -201,7 +203,18 @@ inline fn write_code(edit block: Codes, given: Links, tests: [Test], category: C
 
 pub inline fn Encoding.size(self) -> Size { @tests.size }
 
-pub inline fn Encoding.has(self, category: Category) -> Bool { 0 <= category < @size() }
+pub inline fn Encoding.remaining_count(self) -> Size { @size() - @removed.size }
+
+// Until a category has been removed, this spares `is_a` from reading a second test.
+pub inline fn Encoding.has(self, category: Category) -> Bool {
+  0 <= category < @size() and (@removed.is_empty() or @tests[category].mask != 0)
+}
+
+fn Encoding.check_known(self, categories: [Category]) fails Refusal {
+  for category in categories {
+    if not @has(category) { fail :unknown(category) }
+  }
+}
 
 pub fn Encoding.word_count(self) -> Size { @layout.word_count() }
 

@@ -148,7 +148,7 @@ pub spec fn are_known(categories: [Category], count: Int) -> Bool {
   every category in categories { 0 <= category < count }
 }
 
-pub fn check_known(categories: [Category], count: Size) fails Refusal {
+fn check_known(categories: [Category], count: Size) fails Refusal {
   claim succeeds == are_known(categories, count)
   claim if fails refusal {
     refusal is :unknown(category) and categories.has(category) and not 0 <= category < count
@@ -196,6 +196,24 @@ pub fn Links.disconnect(edit self, child: Category, parent: Category) {
 pub fn Links.set_parents(edit self, child: Category, parents: [Category]) {
   while @parents(child).last() is some(former) { @disconnect(child, former) }
   for parent in parents { @connect(child, parent) }
+}
+
+// Gives a category's parents to each of its children, and leaves it with no links.
+pub fn Links.bypass(edit self, category: Category) {
+  (parents, children) = (copy @parents(category), copy @children(category))
+  @set_parents(category, [])
+
+  // The last child is the cheapest to take out of its list.
+  for child in reverse children {
+    @disconnect(child, category)
+    @connect_missing(child, parents)
+  }
+}
+
+fn Links.connect_missing(edit self, child: Category, parents: [Category]) {
+  for parent in parents {
+    if not @parents(child).has(parent) { @connect(child, parent) }
+  }
 }
 
 // Whether `order` has each of `count` categories once.

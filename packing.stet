@@ -8,7 +8,7 @@ part proofs/packing
 
 import ./bits { Test }
 import ./codes { Codes }
-import ./layout { Id }
+import ./layout { Category, Id }
 import ./leaves { LeafFinder, is_leaf }
 import ./limits { outgrown }
 import ./links { Links, is_listed, is_ordering, is_parents_first }
@@ -84,6 +84,24 @@ pub simd fn groups(links: Links, parents_first: [Id]) -> List<List<Id>> {
   }
 
   found.sort_by(members => -members.size)
+  found
+}
+
+// Returns those groups without the removed categories. They have no links, so they would each take
+// a value in the leaves' field.
+pub fn remaining_groups(links: Links, parents_first: [Id], removed: [Category]) -> List<List<Id>> {
+  all = groups(links, parents_first)
+  if removed.is_empty() { return all }
+
+  var is_removed = List.filled(links.size(), false)
+  for category in removed { is_removed[category] = true }
+
+  var found = List<List<Id>>()
+  for members in all {
+    remaining = members.filter(member => not is_removed[member])
+    if not remaining.is_empty() { found.push(remaining) }
+  }
+
   found
 }
 

@@ -57,6 +57,19 @@ pub fn Checked.move(edit self, category: Int, parents: [Int]) -> Changes {
   changes
 }
 
+pub fn Checked.remove(edit self, category: Int) -> Changes {
+  before = copy @hierarchy
+  changes = @call([category], (edit hierarchy) => hierarchy.remove(category))
+  @model.remove(category)
+  others = @model.categories()
+  for heir in changes.codes {
+    expect @kinds(heir) == others.filter(other => before.is_a(heir, other))
+  }
+
+  @expect_nothing_gained(before, changes)
+  changes
+}
+
 // Returns what a category is a kind of, going by the kept codes and tests.
 pub fn Checked.kinds(self, category: Int) -> List<Int> {
   @model.categories().filter(other => @tests[other].passes(@codes[category]))

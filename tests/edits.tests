@@ -92,6 +92,56 @@ test "any move in any hierarchy of four categories keeps to the rules" {
 
 fn chosen(bits: Int) -> List<Int> { [0, 1, 2, 3].filter(at => ((bits >> at) & 1) == 1) }
 
+test "a removed category's children gain its parents, and its number isn't used again" {
+  var zoo = Checked.of(zoo_parents)
+  expect zoo.remove(5) == Changes { codes: [6] }
+  expect zoo.hierarchy.parents(6) == [1, 2] and zoo.hierarchy.children(1) == [3, 6]
+  expect zoo.hierarchy.size() == 7 and zoo.hierarchy.remaining_count() == 6
+  expect_unknown(edit zoo, 5)
+
+  repacked = zoo.repack()
+  expect not (repacked.codes + repacked.tests).has(5)
+  expect_unknown(edit zoo, 5)
+  expect zoo.add([]) == 7
+  zoo.expect_agreement()
+}
+
+// Checked makes sure that each refusal names the first unknown category.
+fn expect_unknown(edit zoo: Checked, removed: Int) {
+  expect zoo.remove(removed) fails :unknown(_)
+  expect zoo.add([removed, 9]) fails :unknown(_)
+  expect zoo.add([6], [0, removed]) fails :unknown(_)
+  for (a, b) in [(removed, 1), (6, removed), (removed, removed)] {
+    expect zoo.add_parent(a, b) fails :unknown(_)
+    expect zoo.remove_parent(a, b) fails :unknown(_)
+    expect zoo.move(a, [6, b]) fails :unknown(_)
+  }
+}
+
+test "every category can be removed" {
+  var zoo = Checked.of(zoo_parents)
+  expect zoo.remove(0) == Changes { codes: [1, 2, 3, 4, 5, 6] }
+  expect zoo.hierarchy.parents(1).is_empty() and zoo.hierarchy.parents(2).is_empty()
+  expect zoo.hierarchy.nearest_common_ancestors(3, 4).is_empty()
+
+  for category in 1..=6 { _ = zoo.remove(category) }
+  expect zoo.repack() == Changes {}
+  expect zoo.hierarchy.remaining_count() == 0 and zoo.hierarchy.word_count() == 0
+  expect zoo.add([]) == 7 and zoo.hierarchy.is_a(7, 7)
+  zoo.expect_agreement()
+}
+
+test "kept codes and tests stay right when a removed category's value is given out again" {
+  var zoo = Checked.of(zoo_parents)
+  _ = zoo.add_parent(6, 1)
+  _ = zoo.remove(5)
+  expect zoo.hierarchy.parents(6) == [1, 2]
+  expect zoo.add([3, 4]) == 7
+  expect zoo.kinds(7) == [0, 1, 2, 3, 4, 7] and zoo.kinds(6) == [0, 1, 2, 6]
+  expect zoo.hierarchy.nearest_common_ancestors(6, 7) == [1, 2]
+  zoo.expect_agreement()
+}
+
 test "edits keep to the rules, and say exactly what they changed" (count: Count, seed: Int) {
   set_time_limit(120s)
 
@@ -123,7 +173,7 @@ fn change_at_random(edit checked: Checked, edit rng: random.Rng) {
   var proposed = copy checked.model
   proposed.parents.push([])
   {
-    match rng.below(11) {
+    match rng.below(13) {
       0 => _ = checked.repack()
       1 | 2 => {
         proposed.parents[size] = parents
@@ -141,6 +191,7 @@ fn change_at_random(edit checked: Checked, edit rng: random.Rng) {
         proposed.parents[category] = parents + kept
         _ = checked.move(category, parents + kept)
       }
+      8 | 9 => _ = checked.remove(category)
       else => {
         parent = rng.choice(proposed.parents[category] + [other]) else other
         _ = checked.remove_parent(category, parent)

@@ -54,8 +54,10 @@ test "a hierarchy with a cycle is refused with a real one" (count: Count, seed: 
 
 test "asking about a number that isn't a category panics" {
   sim.allow_panics(8)
-  hierarchy = Hierarchy.of([[], [0]])
-  unknown = each(-1, 2, 1 << 32, Int.min_value())
+  var hierarchy = Hierarchy.of([[], [0]])
+  if each(false, true) { _ = hierarchy.remove(hierarchy.add([0]).category) }
+  if each(false, true) { _ = hierarchy.repack() }
+  unknown = each(-1, 2, 3, 1 << 32, Int.min_value())
   expect not hierarchy.has(unknown)
   expect tasks.isolated(() => { _ = hierarchy.is_a(unknown, 0) }) fails _
   expect tasks.isolated(() => { _ = hierarchy.is_a(0, unknown) }) fails _

@@ -1,14 +1,28 @@
 // The plain version, which follows parent links by hand. It shares no code with the package.
 import ancestry { Changes, Hierarchy }
 
-pub data Model { parents: List<List<Int>> }
+pub data Model { parents: List<List<Int>>, removed: Set<Int> = Set() }
 
-pub fn Model.has(self, category: Int) -> Bool { 0 <= category < @parents.size }
+pub fn Model.has(self, category: Int) -> Bool {
+  0 <= category < @parents.size and not @removed.has(category)
+}
 
-pub fn Model.categories(self) -> List<Int> { List.filled_by(@parents.size, category => category) }
+pub fn Model.categories(self) -> List<Int> {
+  List.filled_by(@parents.size, category => category).filter(category => @has(category))
+}
 
 pub fn Model.remove_parent(edit self, child: Int, parent: Int) {
   @parents[child].retain(other => other != parent)
+}
+
+pub fn Model.remove(edit self, category: Int) {
+  parents = replace(edit @parents[category], [])
+  for child in @children(category) {
+    @remove_parent(child, category)
+    @parents[child].extend(parents)
+  }
+
+  @removed.add(category)
 }
 
 // Returns a category and all that it descends from.
@@ -55,7 +69,9 @@ pub fn Model.is_cycle(self, cycle: [Int]) -> Bool {
 // Checks every test on every code, and that no two ancestors of a category have a bit in common.
 pub fn expect_agreement(hierarchy: Hierarchy, model: Model) {
   expect hierarchy.size() == model.parents.size
-  for category in 0..model.parents.size { expect_agreement_on(hierarchy, model, category) }
+  expect hierarchy.remaining_count() == model.categories().size
+  for number in -1..=model.parents.size { expect hierarchy.has(number) == model.has(number) }
+  for category in model.categories() { expect_agreement_on(hierarchy, model, category) }
 }
 
 // Checks the same for one category's code.
@@ -65,7 +81,7 @@ pub fn expect_agreement_on(hierarchy: Hierarchy, model: Model, category: Int) {
 
   ancestors = model.ancestors(category)
   code = hierarchy.code(category)
-  for other in 0..model.parents.size {
+  for other in model.categories() {
     expect hierarchy.is_a(category, other) == ancestors.has(other)
     expect hierarchy.test_for(other).passes(code) == ancestors.has(other)
   }
@@ -78,9 +94,10 @@ pub fn expect_agreement_on(hierarchy: Hierarchy, model: Model, category: Int) {
   }
 }
 
-// Finds what changed by comparing every code and test.
+// Finds what changed by comparing every remaining category's code and test.
 pub fn differences(before: Hierarchy, after: Hierarchy) -> Changes {
-  existing = List.filled_by(before.size(), category => category)
+  existing =
+    List.filled_by(before.size(), category => category).filter(category => after.has(category))
   Changes {
     codes: existing.filter(category => before.code(category) != after.code(category)),
     tests: existing.filter(category => before.test_for(category) != after.test_for(category)),

@@ -1,6 +1,7 @@
 // No claim says that codes are short, so these check how wide they get.
-import ancestry { Hierarchy }
+import ancestry { Changes, Hierarchy }
 import ../bench/samples
+import ./model { differences }
 import ./shapes
 
 test "a line of descent takes about a bit for each category, however many others came first" {
@@ -23,7 +24,35 @@ test "a hierarchy that changes shape as it grows stays near its packed size" (se
   expect samples.linked(parents).word_count() <= most_words
 }
 
-// NOTES.md asks the owner about this. It's the rule about fields that makes these codes wide.
+test "the room of removed categories is used again" {
+  set_time_limit(120s)
+
+  zoo = Hierarchy.of([[], [0], [0], [1], [2], [1, 2], [5]])
+  var hierarchy = copy zoo, word_counts = List<Int>()
+  for round in 1..=1000 {
+    var chain = List<Int>()
+    for _ in 0..100 {
+      chain.push(hierarchy.add([chain.last() else 3]).category)
+      expect differences(zoo, hierarchy) == Changes {}
+    }
+
+    if round % 2 == 0 { chain.reverse() }
+    for category in chain {
+      _ = hierarchy.remove(category)
+      expect differences(zoo, hierarchy) == Changes {}
+    }
+
+    word_counts.push_unique(hierarchy.word_count())
+  }
+
+  expect word_counts == [2]
+  expect hierarchy.size() == 100_007 and hierarchy.remaining_count() == 7
+
+  // Nor do they take any room once it's repacked.
+  expect hierarchy.repack() == Changes {} and hierarchy.word_count() == 1
+}
+
+// It's the rule about fields that makes these codes wide, and it outranks short codes.
 test "a few dozen parents each can be enough to need a bit for every root" {
   // The roots are the points of a grid that wraps around, and each other category is below the
   // points of one line. Any two points are on a line, so no two can share a field.
