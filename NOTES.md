@@ -28,6 +28,8 @@
 - When two categories have to stop sharing a field, the one with fewer descendants gives it up.
 - A category that fits in no field gets a new one. That's two bits wider than the widest full field
   that it could have used and that hasn't led to a new one before, or else one bit wide.
+- After an edit, and until the next `repack`, a move or an addition whose largest family fits in no
+  field first takes that family's small members out of fields of up to 3 bits, and reports them.
 - No addition or edit repacks the codes. Only `repack` does.
 - Nearest common ancestors, children and the lists in `Changes` are in ascending order. Parents
   needn't be.

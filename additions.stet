@@ -79,7 +79,9 @@ pub fn Encoding.add(edit self, parents: [Category], children: [Category]) -> Add
   category = @size()
   @push_leaf()
   @link_leaf(category, parents, start)
-  changes = if children.is_empty() {
+
+  // The shortcut for a leaf doesn't make room for the categories that it has displaced.
+  changes = if children.is_empty() and (not @is_edited or @scratch.displaced.is_empty()) {
     @finish_leaf(category, start)
   } else {
     @finish_above(category, children, start)
@@ -258,6 +260,8 @@ fn Encoding.finish_above(
     proof paths.link_joins(@rows(), before, child, category)
   }
 
+  if @is_edited { @make_room_for(category, start) }
+  @make_room(start)
   proof @knows_who_is_unplaced(start)
   @place(category, edit codes, start)
   @place_displaced(edit codes, start)
@@ -299,6 +303,7 @@ pub fn Encoding.add_parent(edit self, child: Category, parent: Category) -> Chan
   start: ProofOnly<State> = proof_only(@state())
   var codes = List<Category>()
   @link(child, parent, edit codes, start)
+  @make_room(start)
   proof @knows_who_is_unplaced(start)
   @place_displaced(edit codes, start)
   @report(codes, start)

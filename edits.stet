@@ -60,6 +60,7 @@ fn Encoding.add_parents(edit self, child: Category, parents: [Category]) -> Chan
   start: ProofOnly<State> = proof_only(@state())
   var codes = List<Category>()
   for parent in parents { @link(child, parent, edit codes, start) }
+  @make_room(start)
   @place_displaced(edit codes, start)
   @report(codes, start)
 }
@@ -93,16 +94,21 @@ pub fn Encoding.remove(edit self, category: Category) -> Changes fails Refusal {
   @links.bypass(category)
   @codes.erase(category)
   @removed.push(category)
-  @scratch.search.forget()
+  @note_edit()
 
   links.sort_distinct(edit heirs)
   Changes { codes: heirs }
 }
 
+inline fn Encoding.note_edit(edit self) {
+  @is_edited = true
+  @scratch.search.forget()
+}
+
 // Brings the codes up to date once a category's parents have been replaced by some of its
 // ancestors, and returns those that change.
 fn Encoding.drop_lost_ancestors(edit self, category: Category) -> List<Category> {
-  @scratch.search.forget()
+  @note_edit()
 
   // If it has lost no ancestor, then nor have its descendants.
   if not @rewrite_code(category) { return [] }

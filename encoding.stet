@@ -1,7 +1,14 @@
 // The insides of a Hierarchy. An addition takes several steps, and the codes are only right again
 // after the last, so the steps are methods of this type and the promises are made on that one.
 
-part additions, edits, nearest, separation, proofs/additions, proofs/nearest, proofs/separation
+part additions
+part crowding
+part edits
+part nearest
+part separation
+part proofs/additions
+part proofs/nearest
+part proofs/separation
 
 import graph
 import ./agreement { State, are_apart, are_seated, is_encoded, unplaced }
@@ -22,6 +29,8 @@ pub type Encoding {
   tests: List<Test>,
   codes: Codes,
   removed: List<Category> = [],
+  // Whether a family may have shrunk since the codes were last packed.
+  is_edited: Bool = false,
   scratch: Scratch = Scratch {},
 } where tests.size <= 1 << 32
 

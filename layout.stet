@@ -251,6 +251,20 @@ fn Word.note_room(edit self, top: Bit, room: u64) {
   @most_room = max(@most_room, room)
 }
 
+// Whether any field that's 0 in `taken` has an unused value.
+pub fn Layout.has_room(self, taken: [u64]) -> Bool {
+  for index, word in @words {
+    if (word.open & ~bits.occupied(taken[index], @tops[index])) != 0 { return true }
+  }
+
+  false
+}
+
+// Whether `find_room` would do better than to add a field of one bit.
+pub fn Layout.can_share(self, taken: [u64]) -> Bool {
+  @has_room(taken) or @widest_without_successor(taken) is not none
+}
+
 // Returns a field that has an unused value and is 0 in `taken`, adding one if there's none.
 pub fn Layout.find_room(edit self, taken: [u64]) -> Place {
   proved require taken.size >= @word_count()

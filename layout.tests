@@ -56,6 +56,15 @@ test "room is found in the roomiest field that isn't taken" {
   expect layout.find_room([0b0010_01]) == Place { word: 0, top: 6 }
 }
 
+test "room can be looked for without adding a field" {
+  var layout = Layout.new()
+  _ = layout.assign(layout.add_field(1), 0)
+  _ = layout.add_field(2)
+  expect layout.has_room([0b00_1]) and layout.can_share([0b00_1])
+  expect not layout.has_room([0b10_0]) and layout.can_share([0b10_0])
+  expect not layout.has_room([0b10_1]) and not layout.can_share([0b10_1])
+}
+
 test "categories that could all share a field get ever wider ones" {
   var layout = Layout.new(), widths = List<Int>()
   for category in 0..5000 {

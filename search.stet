@@ -93,6 +93,12 @@ pub fn Search.find_descendants(edit self, links: Links, top: Category) {
   _ = @walk.run(links, links.size(), proof_only(top))
 }
 
+// Finds a family if it has at most `limit` members, and returns whether it has.
+pub fn Search.find_at_most(edit self, links: Links, top: Category, limit: Size) -> Bool {
+  @walk.start(links, top)
+  @walk.run(links, limit, proof_only(top)) <= limit
+}
+
 // Returns whichever has fewer descendants, or `a` in a tie, and finds those descendants. It counts
 // only as many of the other's as it needs to.
 pub fn Search.find_smaller(edit self, links: Links, a: Category, b: Category) -> Category {

@@ -192,6 +192,13 @@ inline fn Encoding.displace_smaller(edit self, a: Category, b: Category, start: 
   claim @tests == (old @tests).with_item_at(smaller, unplaced)
 
   category = @scratch.search.find_smaller(@links, a, b)
+  @displace(category, start)
+}
+
+// Takes a category out of every code. The last search has to have found its family.
+inline fn Encoding.displace(edit self, category: Category, start: ProofOnly<State>) {
+  spec rows = (old self).rows()
+
   former = replace(edit @tests[category], unplaced)
   @codes.clear_all(@scratch.search.result(), former)
   proof @state()

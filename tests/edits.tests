@@ -142,6 +142,17 @@ test "kept codes and tests stay right when a removed category's value is given o
   zoo.expect_agreement()
 }
 
+test "a leaf that gives up a narrow field is reported" {
+  var checked = Checked.of([List<Int>()] + List.filled(16, [0]))
+  former_top = checked.add([], [0])
+  _ = checked.remove_parent(0, former_top)
+  expect checked.add_parent(former_top, 0).tests.is_empty()
+
+  _ = checked.add([], [0])
+  expect checked.tests[former_top].mask == checked.tests[1].mask
+  checked.expect_agreement()
+}
+
 test "edits keep to the rules, and say exactly what they changed" (count: Count, seed: Int) {
   set_time_limit(120s)
 

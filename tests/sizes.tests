@@ -52,6 +52,26 @@ test "the room of removed categories is used again" {
   expect hierarchy.repack() == Changes {} and hierarchy.word_count() == 1
 }
 
+test "categories that have each been at the top for a while don't keep a bit each" {
+  (way, leaf_count) = each((0, 1000), (1, 1000), (2, 1000), (1, 0), (2, 0), (1, 3))
+  var hierarchy = Hierarchy.of([List<Int>()] + List.filled(leaf_count, [0]))
+  for leaf in 1..=1000 {
+    if way == 0 {
+      _ = hierarchy.move(leaf, [])
+      _ = hierarchy.move(0, [leaf])
+      _ = hierarchy.move(0, [])
+      _ = hierarchy.move(leaf, [0])
+    } else {
+      top = hierarchy.add([], children: if way == 1 { [0] } else { [] }).category
+      _ = hierarchy.add_parent(0, top)
+      _ = hierarchy.remove_parent(0, top)
+      _ = hierarchy.add_parent(top, 0)
+    }
+  }
+
+  expect hierarchy.word_count() == 1
+}
+
 // It's the rule about fields that makes these codes wide, and it outranks short codes.
 test "a few dozen parents each can be enough to need a bit for every root" {
   // The roots are the points of a grid that wraps around, and each other category is below the
