@@ -16,11 +16,14 @@ type Field {
 
 data Seat { field: Size, value: Int }
 
+data Moved { category: Int, former: Seat, family_size: Size }
+
 pub type Encoder {
   model: Model,
   children: List<List<Int>>,
   fields: List<Field> = [],
   seats: List<Seat?>,
+  is_edited: Bool = false,
 }
 
 pub fn Encoder.of(parents: [List<Int>]) -> Encoder {
@@ -44,6 +47,8 @@ pub fn Encoder.repack(edit self) {
 
   var groups = List<List<Int>>(), below = List<Set<Int>>()
   for category in parents_first.sorted_by(category => heights[category]) {
+    if not @model.has(category) { continue }
+
     heirs = Set.of(@descendants(category))
     at = below.find_where(others => not others.has_any(heirs)) else groups.size
     groups.grow_to(at + 1, [])
@@ -53,6 +58,7 @@ pub fn Encoder.repack(edit self) {
   }
 
   @fields.clear()
+  @is_edited = false
   for members in groups.sorted_by(members => -members.size) {
     field = @add_field(u64(members.size).bit_width())
     for category in members { @seat(category, field) }
@@ -64,24 +70,63 @@ pub fn Encoder.add(edit self, parents: [Int], children: [Int]) {
   category = @seats.size
   @push()
 
-  var moved = List<(Int, Seat)>()
+  var moved = List<Moved>()
   for parent in Set.of(parents).keys().sorted() { @link(category, parent, edit moved) }
   for child in Set.of(children).keys().sorted() { @link(child, category, edit moved) }
+  if not (children.is_empty() and moved.is_empty()) { @make_room(category, edit moved) }
+  @make_room_for_largest(edit moved)
   @place(category)
   @place_moved(moved)
 }
 
 // The link mustn't close a cycle.
 pub fn Encoder.add_parent(edit self, child: Int, parent: Int) {
-  var moved = List<(Int, Seat)>()
+  var moved = List<Moved>()
   if not @model.parents[child].has(parent) { @link(child, parent, edit moved) }
+  @make_room_for_largest(edit moved)
   @place_moved(moved)
+}
+
+pub fn Encoder.remove_parent(edit self, child: Int, parent: Int) {
+  @is_edited = true
+  @model.remove_parent(child, parent)
+  @children[parent].retain(other => other != child)
+}
+
+// The move mustn't close a cycle. Parents that were already ancestors are linked first.
+pub fn Encoder.move(edit self, category: Int, parents: [Int]) {
+  @is_edited = true
+  ancestors = @model.ancestors(category)
+  for parent in copy @model.parents[category] { @remove_parent(category, parent) }
+
+  var moved = List<Moved>()
+  for parent in Set.of(parents).keys().sorted_by(parent => (not ancestors.has(parent), parent)) {
+    @link(category, parent, edit moved)
+  }
+
+  @make_room_for_largest(edit moved)
+  @place_moved(moved)
+}
+
+// The last child is handed over first. The order of children decides later ties.
+pub fn Encoder.remove(edit self, category: Int) {
+  for child in reverse copy @children[category] {
+    @remove_parent(child, category)
+    for parent in copy @model.parents[category] {
+      if not @model.parents[child].has(parent) { @connect(child, parent) }
+    }
+  }
+
+  @move(category, [])
+  @model.remove(category)
+  former = @unseat(category).former
+  @fields[former.field].released.push(former.value)
 }
 
 pub fn Encoder.expect_same_as(self, hierarchy: Hierarchy) {
   expect hierarchy.word_count() == @word_count()
-  for category, parents in @model.parents {
-    expect hierarchy.parents(category) == parents
+  for category in @model.categories() {
+    expect hierarchy.parents(category) == @model.parents[category]
     expect hierarchy.test_for(category) == @test_for(category)
 
     var code = List<u64>()
@@ -117,7 +162,7 @@ fn Encoder.connect(edit self, child: Int, parent: Int) {
 }
 
 // Where two categories in a field would meet, the one with fewer descendants loses its seat.
-fn Encoder.link(edit self, child: Int, parent: Int, edit moved: List<(Int, Seat)>) {
+fn Encoder.link(edit self, child: Int, parent: Int, edit moved: List<Moved>) {
   for word in 0..@word_count() {
     for heir in @descendants(child) {
       (ours, theirs) = (@ancestors_by_field(heir), @ancestors_by_field(parent))
@@ -126,7 +171,7 @@ fn Encoder.link(edit self, child: Int, parent: Int, edit moved: List<(Int, Seat)
         if a == b { continue }
 
         loser = if @descendants(a).size <= @descendants(b).size { a } else { b }
-        moved.push((loser, @seats[loser].take() else panic("it was found by its seat")))
+        moved.push(@unseat(loser))
       }
     }
   }
@@ -134,15 +179,45 @@ fn Encoder.link(edit self, child: Int, parent: Int, edit moved: List<(Int, Seat)
   @connect(child, parent)
 }
 
-fn Encoder.place_moved(edit self, moved: [(Int, Seat)]) {
-  for (category, _) in moved { @place(category) }
-  for (_, former) in moved { @fields[former.field].released.push(former.value) }
+fn Encoder.unseat(edit self, category: Int) -> Moved {
+  former = @seats[category].take() else panic("only a seated category loses its seat")
+  Moved { category, former, family_size: @descendants(category).size }
+}
+
+fn Encoder.make_room_for_largest(edit self, edit moved: List<Moved>) {
+  largest = moved.min_by(each => -each.family_size) else return
+  @make_room(largest.category, edit moved)
+}
+
+// After an edit, a category that fits nowhere takes the narrow fields from its small descendants.
+fn Encoder.make_room(edit self, category: Int, edit moved: List<Moved>) {
+  if not @is_edited or @free_fields(category).any(field => @fields[field].room() > 0) { return }
+
+  family = @descendants(category)
+  for heir in family {
+    seat = @seats[heir] else continue
+    if @fields[seat.field].width > 3 or 16 * @descendants(heir).size > family.size { continue }
+
+    others = @free_fields(heir).map(field => @fields[field])
+    if others.any(field => field.room() > 0 or not field.has_successor) {
+      moved.push(@unseat(heir))
+    }
+  }
+}
+
+fn Encoder.free_fields(self, category: Int) -> List<Int> {
+  taken = Set.of(@descendants(category).flat_map(heir => @ancestors_by_field(heir).keys()))
+  List.filled_by(@fields.size, field => field).filter(field => not taken.has(field))
+}
+
+fn Encoder.place_moved(edit self, moved: [Moved]) {
+  for each in moved { @place(each.category) }
+  for each in moved { @fields[each.former.field].released.push(each.former.value) }
 }
 
 // Takes the first of the roomiest fields that no descendant uses, or else adds one.
 fn Encoder.place(edit self, category: Int) {
-  taken = Set.of(@descendants(category).flat_map(heir => @ancestors_by_field(heir).keys()))
-  free = List.filled_by(@fields.size, field => field).filter(field => not taken.has(field))
+  free = @free_fields(category)
   best = free.min_by(field => (-@fields[field].room(), @fields[field].word, @fields[field].low))
   if best is some(field) and @fields[field].room() > 0 {
     @seat(category, field)

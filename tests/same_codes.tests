@@ -1,4 +1,4 @@
-import ancestry { Hierarchy }
+import ancestry { Hierarchy, Refusal }
 import random
 import ../bench/samples
 import ./plain { Encoder }
@@ -28,6 +28,51 @@ test "random additions give the plain encoder's codes" (count: Count, seed: Int)
   _ = hierarchy.repack()
   encoder.repack()
   encoder.expect_same_as(hierarchy)
+}
+
+test "random edits give the plain encoder's codes" (count: Count, seed: Int) {
+  set_time_limit(120s)
+
+  parents = shapes.tangle(count, seed)
+  var rng = random.new(seed), hierarchy = Hierarchy.of(parents), encoder = Encoder.of(parents)
+  for step in 1..=40 {
+    // tests/edits.tests checks the refusals.
+    change_both(edit hierarchy, edit encoder, edit rng) catch Refusal(_) {}
+    if step % 10 == 0 { encoder.expect_same_as(hierarchy) }
+  }
+}
+
+fn change_both(edit hierarchy: Hierarchy, edit encoder: Encoder, edit rng: random.Rng) {
+  size = hierarchy.size()
+  (category, other) = (rng.below(size + 1), rng.below(size + 1))
+  (above, below) = (shapes.pick(edit rng, size, 3), shapes.pick(edit rng, size, 2))
+  match rng.below(20) {
+    0 => {
+      _ = hierarchy.repack()
+      encoder.repack()
+    }
+    1..=4 => {
+      _ = hierarchy.add(above, below)
+      encoder.add(above, below)
+    }
+    5..=8 => {
+      _ = hierarchy.add_parent(category, other)
+      encoder.add_parent(category, other)
+    }
+    9..=11 => {
+      _ = hierarchy.remove(category)
+      encoder.remove(category)
+    }
+    12..=14 if hierarchy.has(category) => {
+      parent = rng.choice(hierarchy.parents(category)) else return
+      _ = hierarchy.remove_parent(category, parent)
+      encoder.remove_parent(category, parent)
+    }
+    else => {
+      _ = hierarchy.move(category, above)
+      encoder.move(category, above)
+    }
+  }
 }
 
 test "a class library and an ontology get the plain encoder's codes" {
