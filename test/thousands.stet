@@ -1,5 +1,6 @@
 // Builds hierarchies of 5,000 categories in every way, and checks their sizes and all their tests.
 import ancestry { Hierarchy }
+import ../bench/reworks { Rework, Shape }
 import ../bench/samples
 
 const count = 5000
@@ -11,6 +12,8 @@ fn main() {
   check_each_build("tree", samples.taxonomy(count, 0.0), 2, 3)
   check_each_build("5% with two parents", samples.taxonomy(count, 0.05), 3, 4)
   check_each_build("20% with two parents", samples.taxonomy(count, 0.2), 4, 8)
+  check_edited(:class_library, 3, 6)
+  check_edited(:tree, 2, 3)
 
   // The last of a chain has every category as an ancestor, so no code could be shorter than this.
   chain =
@@ -30,14 +33,44 @@ fn check_each_build(name: Str, parents: [List<Int>], packed_words: Int, grown_wo
 }
 
 fn check(name: Str, hierarchy: Hierarchy, parents: [List<Int>], most_words: Int) {
+  check_roles(name, hierarchy, parents, List.filled_by(count, role => role), most_words)
+}
+
+fn check_edited(shape: Shape, packed_words: Int, edited_words: Int) {
+  var rework = Rework.of(shape.sample(count))
+  for step in 0..100_000 {
+    rework.edit_one(shape)
+    if step % 100 == 0 { rework.promote_briefly() }
+  }
+
+  check_roles("edited {shape.name}", rework.hierarchy, rework.parents, rework.roles, edited_words)
+  _ = rework.hierarchy.repack()
+  check_roles(
+    "edited and repacked {shape.name}",
+    rework.hierarchy,
+    rework.parents,
+    rework.roles,
+    packed_words,
+  )
+}
+
+// The links are between roles, and `roles` has the category in each.
+fn check_roles(
+  name: Str,
+  hierarchy: Hierarchy,
+  parents: [List<Int>],
+  roles: [Int],
+  most_words: Int,
+) {
   if hierarchy.word_count() > most_words {
     fail Mistake { what: "{name}: {hierarchy.word_count()} words, and not {most_words}" }
   }
 
-  for category in 0..count {
+  for role, category in roles {
     code = hierarchy.code(category)
     var used = List.filled(hierarchy.word_count(), u64(0))
-    for other, is_ancestor in follow_links(parents, category) {
+    for other_role, is_ancestor in follow_links(parents, role) {
+      other = roles[other_role]
       field = hierarchy.test_for(other)
       if hierarchy.is_a(category, other) != is_ancestor or field.passes(code) != is_ancestor {
         fail Mistake { what: "{name}: wrong about whether {category} is a kind of {other}" }
