@@ -12,25 +12,41 @@ pub data Added { category: Category, changes: Changes }
 internal spec fn Changes.is_none(self) -> Bool { @codes.size == 0 and @tests.size == 0 }
 
 // Whether all of these categories exist, and none of the children is already at or above a parent.
-pub spec fn can_add(rows: [List<Category>], parents: [Category], children: [Category]) -> Bool {
-  are_known(parents, rows.size) and are_known(children, rows.size) and every child in children {
-    every parent in parents { not descends(rows, parent, child) }
-  }
+pub spec fn can_add(
+  rows: [List<Category>],
+  removed: [Category],
+  parents: [Category],
+  children: [Category],
+) -> Bool {
+  are_categories(parents, rows, removed)
+    and are_categories(children, rows, removed)
+    and every child in children {
+      every parent in parents { not descends(rows, parent, child) }
+    }
 }
 
-pub spec fn can_link(rows: [List<Category>], child: Category, parent: Category) -> Bool {
-  0 <= child < rows.size and 0 <= parent < rows.size and not descends(rows, parent, child)
+pub spec fn can_link(
+  rows: [List<Category>],
+  removed: [Category],
+  child: Category,
+  parent: Category,
+) -> Bool {
+  is_category(child, rows, removed)
+    and is_category(parent, rows, removed)
+    and not descends(rows, parent, child)
 }
 
 // A cycle runs up from one of the parents to one of the children, and then to the new category.
 pub spec fn is_reason_not_to_add(
   refusal: Refusal,
   rows: [List<Category>],
+  removed: [Category],
   parents: [Category],
   children: [Category],
 ) -> Bool {
   match refusal {
-    :unknown(named) => (parents.has(named) or children.has(named)) and not 0 <= named < rows.size
+    :unknown(named) =>
+      (parents.has(named) or children.has(named)) and not is_category(named, rows, removed)
     :cycle(cycle) => cycle.size >= 2
       and paths.is_path(rows, cycle[..cycle.size - 1])
       and parents.has(cycle[0])
@@ -42,11 +58,12 @@ pub spec fn is_reason_not_to_add(
 pub spec fn is_reason_not_to_link(
   refusal: Refusal,
   rows: [List<Category>],
+  removed: [Category],
   child: Category,
   parent: Category,
 ) -> Bool {
   match refusal {
-    :unknown(named) => (named == child or named == parent) and not 0 <= named < rows.size
+    :unknown(named) => (named == child or named == parent) and not is_category(named, rows, removed)
     :cycle(cycle) => paths.leads(rows, cycle, parent, child)
   }
 }
@@ -55,9 +72,9 @@ pub fn Encoding.add(edit self, parents: [Category], children: [Category]) -> Add
   spec rows = (old self).rows()
   proved require @is_settled()
   claim never panics except [outgrown]
-  claim succeeds == can_add(rows, parents, children)
+  claim succeeds == can_add(rows, @removed, parents, children)
   claim if fails refusal {
-    identical(self, old self) and is_reason_not_to_add(refusal, rows, parents, children)
+    identical(self, old self) and is_reason_not_to_add(refusal, rows, @removed, parents, children)
   }
 
   claim if succeeds {
@@ -93,8 +110,10 @@ pub fn Encoding.add(edit self, parents: [Category], children: [Category]) -> Add
 inline fn Encoding.check_addition(self, parents: [Category], children: [Category]) fails Refusal {
   proved require @is_settled()
   claim never panics
-  claim succeeds == can_add(@rows(), parents, children)
-  claim if fails refusal { is_reason_not_to_add(refusal, @rows(), parents, children) }
+  claim succeeds == can_add(@rows(), @removed, parents, children)
+  claim if fails refusal {
+    is_reason_not_to_add(refusal, @rows(), @removed, parents, children)
+  }
 
   @check_known(parents)
   @check_known(children)
@@ -129,7 +148,8 @@ inline fn Encoding.link_leaf(
   start: ProofOnly<State>,
 ) {
   proved require @is_adding_leaf(start) and @scratch.displaced.size == 0 and leaf == start.rows.size
-  proved require paths.has_same_links(@rows(), start.rows) and are_known(parents, leaf)
+  proved require paths.has_same_links(@rows(), start.rows)
+    and are_categories(parents, start.rows, @removed)
   claim never panics except [outgrown]
   claim @is_adding_leaf(start) and paths.adds_category(@rows(), start.rows, parents, [])
   claim every a in 0..leaf {
@@ -174,7 +194,7 @@ fn Encoding.finish_leaf(edit self, leaf: Category, start: ProofOnly<State>) -> C
   @place_with_leaf(leaf, leaf, 0, 0, start)
   proof @state().lists_after_placing(linked.state(), start, leaf, [], [])
   if @scratch.displaced.is_empty() {
-    proof @state().lists_exactly(start, @layout, [])
+    proof @lists_exactly(start, [])
     return Changes {}
   }
 
@@ -206,8 +226,9 @@ inline fn Encoding.place_with_leaf(
   to: Size,
   start: ProofOnly<State>,
 ) {
-  proved require @is_midway(start) and @has(category) and not @state().is_placed(category)
-  proved require @has(leaf) and from <= to <= @scratch.heirs.size
+  proved require @is_midway(start) and is_category(category, @rows(), @removed)
+  proved require not @state().is_placed(category)
+  proved require @is_numbered(leaf) and from <= to <= @scratch.heirs.size
   proved require search.is_family(@scratch.heirs[from..to] + [Id(leaf)], @rows(), category)
   claim never panics except [outgrown]
   claim @has_placed(old self, start, category)
@@ -240,7 +261,7 @@ fn Encoding.finish_above(
 ) -> Changes {
   spec rows = (old self).rows()
   proved require @is_adding_leaf(start) and category == start.rows.size
-  proved require are_known(children, category)
+  proved require are_categories(children, start.rows, @removed)
   proved require every child in children { not descends(@rows(), category, child) }
   claim never panics except [outgrown]
   claim @is_settled()
@@ -260,8 +281,10 @@ fn Encoding.finish_above(
     proof paths.link_joins(@rows(), before, child, category)
   }
 
+  spec linked = @state()
   if @is_edited { @make_room_for(category, start) }
   @make_room(start)
+  proof @state().lists_after_displacing(linked, start, codes)
   proof @knows_who_is_unplaced(start)
   @place(category, edit codes, start)
   @place_displaced(edit codes, start)
@@ -275,9 +298,9 @@ pub fn Encoding.add_parent(edit self, child: Category, parent: Category) -> Chan
   spec rows = (old self).rows()
   proved require @is_settled()
   claim never panics except [outgrown]
-  claim succeeds == can_link(rows, child, parent)
+  claim succeeds == can_link(rows, @removed, child, parent)
   claim if fails refusal {
-    identical(self, old self) and is_reason_not_to_link(refusal, rows, child, parent)
+    identical(self, old self) and is_reason_not_to_link(refusal, rows, @removed, child, parent)
   }
 
   claim if succeeds {
@@ -303,7 +326,9 @@ pub fn Encoding.add_parent(edit self, child: Category, parent: Category) -> Chan
   start: ProofOnly<State> = proof_only(@state())
   var codes = List<Category>()
   @link(child, parent, edit codes, start)
+  spec linked = @state()
   @make_room(start)
+  proof @state().lists_after_displacing(linked, start, codes)
   proof @knows_who_is_unplaced(start)
   @place_displaced(edit codes, start)
   @report(codes, start)
@@ -319,6 +344,7 @@ pub fn Encoding.repack(edit self) -> Changes {
     graph.Graph.checked,
   ]
   claim @is_settled() and @rows() == (old self).rows() and @reports(result, (old self).state())
+  claim @removed == old @removed
 
   order = @links.parents_first() catch _refusal {
     proof if _refusal is :cycle(cycle) { paths.cycle_is_not_acyclic(@rows(), cycle) }
@@ -376,7 +402,9 @@ fn Encoding.place_displaced(edit self, edit changed: List<Category>, start: Proo
   proved require @is_placing(start, 0) and @state().lists_changes(start, changed)
   proved require every a in start.rows.size..@size() { @state().is_placed(a) }
   claim never panics except [outgrown]
-  claim @is_midway(start) and are_placed(@tests) and @state().lists_changes(start, changed)
+  claim @is_midway(start)
+    and are_placed(@tests, @removed)
+    and @state().lists_changes(start, changed)
   claim @rows() == (old self).rows()
 
   for at in 0..@scratch.displaced.size {
@@ -394,7 +422,8 @@ fn Encoding.place(
   edit changed: List<Category>,
   start: ProofOnly<State>,
 ) {
-  proved require @is_midway(start) and @has(category) and not @state().is_placed(category)
+  proved require @is_midway(start) and is_category(category, @rows(), @removed)
+  proved require not @state().is_placed(category)
   proved require @state().lists_changes(start, changed)
   claim never panics except [outgrown]
   claim @has_placed(old self, start, category) and @state().lists_changes(start, changed)
@@ -416,7 +445,7 @@ fn Encoding.place(
 // Takes a value for a category, in a field that's 0 in `Scratch.taken`. That has the bits of all
 // its descendants, so no other member of the field has a descendant in common with it.
 fn Encoding.find_seat(edit self, category: Category, start: ProofOnly<State>) -> Test {
-  proved require @is_midway(start) and @has(category)
+  proved require @is_midway(start) and @is_numbered(category)
   proved require @scratch.taken.size == @codes.stride
     and @state().is_covered(category, @scratch.taken)
   claim never panics except [outgrown]
@@ -446,12 +475,14 @@ inline fn list_existing(heirs: [Id], count: Int, edit changed: List<Category>) {
 
 // Ends an addition, given the categories whose codes it changed, in any order and with repeats.
 fn Encoding.report(edit self, take codes: List<Category>, start: ProofOnly<State>) -> Changes {
-  proved require @is_midway(start) and are_placed(@tests) and @state().lists_changes(start, codes)
+  proved require @is_midway(start)
+    and are_placed(@tests, @removed)
+    and @state().lists_changes(start, codes)
   proved require every changed in codes { changed < start.rows.size }
   claim never panics
   claim @is_settled() and @reports(result, start)
 
-  proof @state().lists_exactly(start, @layout, codes)
+  proof @lists_exactly(start, codes)
 
   // The old values are released last. Otherwise a category could get its own back, and be reported
   // though it hadn't changed.

@@ -31,16 +31,21 @@ pub type Hierarchy { inner: Encoding }
 // Each category's parents. The claims below say what following these by hand would give.
 pub spec fn Hierarchy.rows(self) -> [List<Category>] { @inner.rows() }
 
-// Whether `changes` lists, in ascending order, just the categories whose code or test isn't as it
-// was in `before`.
+// The numbers of the categories that have been removed, in the order that they were.
+pub spec fn Hierarchy.removed(self) -> [Category] { @inner.removed }
+
+// Whether `changes` lists, in ascending order, just the remaining categories whose code or test
+// isn't as it was in `before`.
 pub spec fn Hierarchy.differs_by(self, before: Hierarchy, changes: Changes) -> Bool {
   before.size() <= @size()
+    and before.removed().is_prefix_of(@removed())
     and is_ascending(changes.codes)
     and is_ascending(changes.tests)
     and are_known(changes.codes + changes.tests, before.size())
     and every category in 0..before.size() {
-      changes.codes.has(category) == (@code(category) != before.code(category))
-        and changes.tests.has(category) == (@test_for(category) != before.test_for(category))
+      changes.codes.has(category) == (@has(category) and @code(category) != before.code(category))
+        and changes.tests.has(category)
+          == (@has(category) and @test_for(category) != before.test_for(category))
     }
 }
 
@@ -48,7 +53,7 @@ pub spec fn Hierarchy.differs_by(self, before: Hierarchy, changes: Changes) -> B
 pub fn Hierarchy.new() -> Hierarchy {
   claim never panics except [outgrown]
   claim terminates
-  claim result.size() == 0
+  claim result.size() == 0 and result.removed().size == 0
 
   Hierarchy { inner: Encoding.new() }
 }
@@ -58,7 +63,9 @@ pub fn Hierarchy.new() -> Hierarchy {
 pub fn Hierarchy.of(parents: [List<Category>]) -> Hierarchy fails Refusal {
   claim succeeds == (is_acyclic(parents) and every row in parents { are_known(row, parents.size) })
   claim if succeeds {
-    result.size() == parents.size and paths.has_same_links(result.rows(), parents)
+    result.size() == parents.size
+      and result.removed().size == 0
+      and paths.has_same_links(result.rows(), parents)
   }
 
   claim if fails :unknown(named) {
@@ -89,12 +96,19 @@ pub inline fn Hierarchy.size(self) -> Size {
 }
 
 // Returns how many categories there are, leaving out the removed ones.
-pub fn Hierarchy.remaining_count(self) -> Size { @inner.remaining_count() }
+pub fn Hierarchy.remaining_count(self) -> Size {
+  claim never panics
+  claim terminates
+  claim result == @size() - @removed().size
+  claim are_known(@removed(), @size()) and @removed().all_distinct(gone => gone)
+
+  @inner.remaining_count()
+}
 
 pub inline fn Hierarchy.has(self, category: Category) -> Bool {
   claim never panics
   claim terminates
-  claim result == (0 <= category < @size())
+  claim result == (0 <= category < @size() and not @removed().has(category))
 
   @inner.has(category)
 }
@@ -113,7 +127,7 @@ pub fn Hierarchy.parents(self, category: Category) -> [Category] {
   claim never panics
   claim terminates
   claim result == @rows()[category]
-  claim are_known(result, @size()) and result.all_distinct(parent => parent)
+  claim (every parent in result { @has(parent) }) and result.all_distinct(parent => parent)
 
   @inner.parents(category)
 }
@@ -123,7 +137,7 @@ pub fn Hierarchy.children(self, category: Category) -> List<Category> {
   require @has(category)
   claim never panics
   claim terminates
-  claim is_ascending(result) and are_known(result, @size())
+  claim is_ascending(result) and every child in result { @has(child) }
   claim every other in 0..@size() { result.has(other) == is_link(@rows(), other, category) }
 
   @inner.children(category)
@@ -146,7 +160,9 @@ pub fn Hierarchy.test_for(self, ancestor: Category) -> Test {
   claim terminates
   claim result.word < @word_count() and result.value != 0
   claim every category in 0..@size() {
-    result.passes(@code(category)) == descends(@rows(), category, ancestor)
+    if @has(category) {
+      result.passes(@code(category)) == descends(@rows(), category, ancestor)
+    }
   } by {
     @inner.tests_agree(category, ancestor)
   }
@@ -183,10 +199,10 @@ pub fn Hierarchy.add(edit self, parents: [Category], children: [Category] = []) 
   spec before = old self
   claim never panics except [outgrown]
   claim terminates
-  claim succeeds == encoding.can_add(before.rows(), parents, children)
+  claim succeeds == encoding.can_add(before.rows(), before.removed(), parents, children)
   claim if fails refusal {
     identical(self, before)
-      and encoding.is_reason_not_to_add(refusal, before.rows(), parents, children)
+      and encoding.is_reason_not_to_add(refusal, before.rows(), before.removed(), parents, children)
   }
 
   claim if succeeds {
@@ -194,6 +210,7 @@ pub fn Hierarchy.add(edit self, parents: [Category], children: [Category] = []) 
       and paths.adds_category(@rows(), before.rows(), parents, children)
   }
 
+  claim @removed() == before.removed()
   claim if succeeds { @differs_by(before, result.changes) }
   claim if succeeds and parents.size <= 1 and children.size == 0 { result.changes.is_none() }
 
@@ -207,13 +224,14 @@ pub fn Hierarchy.add_parent(edit self, child: Category, parent: Category) -> Cha
   spec before = old self
   claim never panics except [outgrown]
   claim terminates
-  claim succeeds == encoding.can_link(before.rows(), child, parent)
+  claim succeeds == encoding.can_link(before.rows(), before.removed(), child, parent)
   claim if fails refusal {
     identical(self, before)
-      and encoding.is_reason_not_to_link(refusal, before.rows(), child, parent)
+      and encoding.is_reason_not_to_link(refusal, before.rows(), before.removed(), child, parent)
   }
 
   claim if succeeds { paths.adds_link(@rows(), before.rows(), child, parent) }
+  claim @removed() == before.removed()
   claim if succeeds { @differs_by(before, result) }
   claim if succeeds and descends(before.rows(), child, parent) { result.is_none() }
 
@@ -246,7 +264,7 @@ pub fn Hierarchy.remove(edit self, category: Category) -> Changes fails Refusal 
 // Nearly every code changes.
 pub fn Hierarchy.repack(edit self) -> Changes {
   spec before = old self
-  claim @rows() == before.rows() and @differs_by(before, result)
+  claim @rows() == before.rows() and @removed() == before.removed() and @differs_by(before, result)
   claim never panics except [
     outgrown,
     links.named_cycle,

@@ -18,7 +18,7 @@ import ./layout { Category, Id, Layout, Place }
 import ./limits { outgrown }
 import ./links { Links, NoLink, Refusal, are_known, is_listed, is_parents_first }
 import ./packing
-import ./paths { descends, is_acyclic, is_link }
+import ./paths { are_unlinked, descends, is_acyclic, is_link }
 import ./search { Search }
 
 // Each category has to have an `Id`. Saying so spares `is_a` its checks for overflow.
@@ -28,7 +28,7 @@ pub type Encoding {
   layout: Layout,
   tests: List<Test>,
   codes: Codes,
-  removed: List<Category> = [],
+  pub readonly removed: List<Category> = [],
   // Whether a family may have shrunk since the codes were last packed.
   is_edited: Bool = false,
   scratch: Scratch = Scratch {},
@@ -39,26 +39,49 @@ pub spec fn Encoding.rows(self) -> [List<Category>] { @links.rows() }
 
 spec fn Encoding.state(self) -> State { State { rows: @rows(), tests: @tests, codes: @codes } }
 
+// Whether a number has been given out, and hasn't been removed.
+pub spec fn is_category(number: Int, rows: [List<Category>], removed: [Category]) -> Bool {
+  0 <= number < rows.size and not removed.has(number)
+}
+
+pub spec fn are_categories(numbers: [Int], rows: [List<Category>], removed: [Category]) -> Bool {
+  every number in numbers { is_category(number, rows, removed) }
+}
+
+pub spec fn names_unknown(
+  refusal: Refusal,
+  numbers: [Int],
+  rows: [List<Category>],
+  removed: [Category],
+) -> Bool {
+  refusal is :unknown(named) and numbers.has(named) and not is_category(named, rows, removed)
+}
+
+// Whether a number has been given out. Unlike `has`, this can be asked partway through a call.
+spec fn Encoding.is_numbered(self, category: Category) -> Bool { 0 <= category < @size() }
+
 // What holds between the steps of an addition.
 spec fn Encoding.is_consistent(self) -> Bool {
   @state().agrees(@layout)
     and is_acyclic(@rows())
+    and are_unlinked(@removed, @rows())
     and @codes.stride >= @layout.word_count()
     and @scratch.search.suits(@rows())
 }
 
-spec fn are_placed(tests: [Test]) -> Bool {
-  every held in tests { held.mask != 0 }
+// Just the removed categories have no field.
+spec fn are_placed(tests: [Test], removed: [Category]) -> Bool {
+  every a in 0..tests.size { (tests[a].mask == 0) == removed.has(a) }
 }
 
 // What holds between calls.
 pub spec fn Encoding.is_settled(self) -> Bool {
-  @is_consistent() and are_placed(@tests) and @scratch.displaced.size == 0
+  @is_consistent() and are_placed(@tests, @removed) and @scratch.displaced.size == 0
 }
 
 pub fn Encoding.new() -> Encoding {
   claim never panics except [outgrown]
-  claim result.is_settled() and result.rows().size == 0
+  claim result.is_settled() and result.rows().size == 0 and result.removed.size == 0
 
   Encoding { links: Links.new(), layout: Layout.new(), tests: [], codes: Codes.new(0, 0) }
 }
@@ -80,6 +103,7 @@ pub fn Encoding.of(parents: [List<Category>]) -> Encoding fails Refusal {
   claim if succeeds {
     result.is_settled()
       and result.rows().size == parents.size
+      and result.removed.size == 0
       and paths.has_same_links(result.rows(), parents)
   }
 
@@ -95,8 +119,9 @@ pub fn Encoding.of(parents: [List<Category>]) -> Encoding fails Refusal {
 
 fn encode(take given: Links, parents_first: [Id], removed: [Category]) -> Encoding {
   proved require is_parents_first(given.rows(), parents_first)
+    and are_unlinked(removed, given.rows())
   claim never panics except [outgrown]
-  claim result.is_settled() and result.rows() == given.rows()
+  claim result.is_settled() and result.rows() == given.rows() and result.removed == removed
 
   proof links.ordered_links_are_acyclic(given.rows(), parents_first)
   (fields, tests) = lay_out(given, parents_first, removed)
@@ -107,15 +132,16 @@ fn encode(take given: Links, parents_first: [Id], removed: [Category]) -> Encodi
 // Gives each group a field, and returns every category's test.
 fn lay_out(given: Links, parents_first: [Id], removed: [Category]) -> (Layout, List<Test>) {
   spec rows = given.rows()
-  proved require is_parents_first(rows, parents_first)
+  proved require is_parents_first(rows, parents_first) and are_known(removed, rows.size)
   claim never panics except [outgrown]
-  claim result.1.size == rows.size and are_placed(result.1)
+  claim result.1.size == rows.size and are_placed(result.1, removed)
   claim are_seated(result.1, result.0) and are_apart(rows, result.1)
 
   var fields = Layout.new(), tests = List.filled(given.size(), unplaced)
   groups = packing.remaining_groups(given, parents_first, removed)
   for done, members in groups {
     invariant tests.size == rows.size and are_seated(tests, fields) and are_apart(rows, tests)
+    invariant every gone in removed { tests[gone].mask == 0 }
     invariant every k in 0..done {
       every member in groups[k] { tests[member].mask != 0 }
     }
@@ -141,7 +167,13 @@ fn lay_out(given: Links, parents_first: [Id], removed: [Category]) -> (Layout, L
 fn write_codes(given: Links, parents_first: [Id], tests: [Test], fields: Layout) -> Codes {
   spec rows = given.rows()
   proved require is_parents_first(rows, parents_first) and tests.size == rows.size
-  proved require are_placed(tests) and are_seated(tests, fields)
+  proved require are_seated(tests, fields)
+  proved require every heir in 0..rows.size {
+    every a in 0..rows.size {
+      tests[heir].mask != 0 or a == heir or not descends(rows, heir, a)
+    }
+  }
+
   claim never panics except [outgrown]
   claim result.count == rows.size and result.stride == fields.word_count()
   claim agreement.are_encoded(rows, tests, result)
@@ -162,7 +194,13 @@ fn write_codes(given: Links, parents_first: [Id], tests: [Test], fields: Layout)
       prove is_listed(parents_first, at, parent)
     }
 
-    write_code(edit block, given, tests, category)
+    if tests[category].mask != 0 {
+      write_code(edit block, given, tests, category)
+    } else {
+      prove every a in 0..rows.size { a == category or not descends(rows, category, a) }
+      prove tests[category] == unplaced
+      prove is_encoded(rows, tests, block, category)
+    }
   }
 
   block
@@ -212,14 +250,27 @@ inline fn write_code(edit block: Codes, given: Links, tests: [Test], category: C
 
 pub inline fn Encoding.size(self) -> Size { @tests.size }
 
-pub inline fn Encoding.remaining_count(self) -> Size { @size() - @removed.size }
+pub inline fn Encoding.remaining_count(self) -> Size {
+  proved require @is_settled()
+  claim never panics
+  claim result == @size() - @removed.size
+
+  proof pigeonhole_in_range(@removed, gone => gone, 0, @size())
+  @size() - @removed.size
+}
 
 // Until a category has been removed, this spares `is_a` from reading a second test.
 pub inline fn Encoding.has(self, category: Category) -> Bool {
+  claim if @is_settled() { result == is_category(category, @rows(), @removed) }
+
   0 <= category < @size() and (@removed.is_empty() or @tests[category].mask != 0)
 }
 
 fn Encoding.check_known(self, categories: [Category]) fails Refusal {
+  proved require @is_settled()
+  claim succeeds == are_categories(categories, @rows(), @removed)
+  claim if fails refusal { names_unknown(refusal, categories, @rows(), @removed) }
+
   for category in categories {
     if not @has(category) { fail :unknown(category) }
   }
@@ -244,6 +295,15 @@ pub proof fn Encoding.tests_agree(self, category: Category, ancestor: Category) 
   claim @state().passes(category, @tests[ancestor]) == descends(@rows(), category, ancestor)
 
   @state().passes_ancestors_tests(@layout, category, @tests[ancestor])
+}
+
+proof fn Encoding.relatives_remain(self, category: Category) {
+  require @is_settled(), @has(category)
+  claim every other in 0..@size() {
+    if descends(@rows(), category, other) or descends(@rows(), other, category) {
+      @has(other) and @state().is_placed(other)
+    }
+  }
 }
 
 pub proof fn Encoding.fields_are_apart(self, heir: Category, a: Category, b: Category) {

@@ -253,6 +253,9 @@ fn Word.note_room(edit self, top: Bit, room: u64) {
 
 // Whether any field that's 0 in `taken` has an unused value.
 pub fn Layout.has_room(self, taken: [u64]) -> Bool {
+  proved require taken.size >= @word_count()
+  claim never panics
+
   for index, word in @words {
     if (word.open & ~bits.occupied(taken[index], @tops[index])) != 0 { return true }
   }
@@ -262,6 +265,9 @@ pub fn Layout.has_room(self, taken: [u64]) -> Bool {
 
 // Whether `find_room` would do better than to add a field of one bit.
 pub fn Layout.can_share(self, taken: [u64]) -> Bool {
+  proved require taken.size >= @word_count()
+  claim never panics
+
   @has_room(taken) or @widest_without_successor(taken) is not none
 }
 

@@ -232,7 +232,7 @@ fn Encoding.nearest_by_words(self, a: Category, b: Category) -> List<Category> {
 // Adds a category to a list, in place of any of its ancestors.
 inline fn Encoding.replace_ancestors(self, edit nearest: List<Category>, found: Category) {
   spec rows = @rows()
-  proved require @is_settled() and @has(found) and are_known(nearest, @size())
+  proved require @is_settled() and @has(found) and are_categories(nearest, rows, @removed)
   proved require are_unrelated(nearest, rows) and not is_above_any(rows, nearest, found)
   claim never panics
   claim are_unrelated(nearest, rows)

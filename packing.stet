@@ -11,7 +11,7 @@ import ./codes { Codes }
 import ./layout { Category, Id }
 import ./leaves { LeafFinder, is_leaf }
 import ./limits { outgrown }
-import ./links { Links, is_listed, is_ordering, is_parents_first }
+import ./links { Links, are_known, is_listed, is_ordering, is_parents_first }
 import ./paths { descends, is_link }
 
 // Whether these can share a field, since no two of them have a common descendant.
@@ -90,14 +90,29 @@ pub simd fn groups(links: Links, parents_first: [Id]) -> List<List<Id>> {
 // Returns those groups without the removed categories. They have no links, so they would each take
 // a value in the leaves' field.
 pub fn remaining_groups(links: Links, parents_first: [Id], removed: [Category]) -> List<List<Id>> {
+  spec rows = links.rows()
+  proved require is_parents_first(rows, parents_first) and are_known(removed, rows.size)
+  claim never panics except [outgrown]
+  claim every members in result { is_group(rows, members) }
+  claim every category in 0..rows.size { is_grouped(result, category) != removed.has(category) }
+
   all = groups(links, parents_first)
   if removed.is_empty() { return all }
 
   var is_removed = List.filled(links.size(), false)
-  for category in removed { is_removed[category] = true }
+  for at, category in removed {
+    invariant every each in 0..rows.size { is_removed[each] == removed[..at].has(each) }
+
+    is_removed[category] = true
+  }
 
   var found = List<List<Id>>()
-  for members in all {
+  for at, members in all {
+    invariant every kept in found { is_group(rows, kept) }
+    invariant every category in 0..rows.size {
+      is_grouped(found, category) == (is_grouped(all[..at], category) and not is_removed[category])
+    }
+
     remaining = members.filter(member => not is_removed[member])
     if not remaining.is_empty() { found.push(remaining) }
   }

@@ -39,6 +39,21 @@ pub spec fn is_acyclic(parents: [List<Int>]) -> Bool {
   }
 }
 
+// Whether these are different categories, none of which has a link.
+pub spec fn are_unlinked(categories: [Int], parents: [List<Int>]) -> Bool {
+  opaque
+
+  claim if result {
+    categories.all_distinct(each => each) and every each in categories { 0 <= each < parents.size }
+  }
+
+  categories.all_distinct(each => each) and every each in categories {
+    0 <= each < parents.size and every other in 0..parents.size {
+      not is_link(parents, each, other) and not is_link(parents, other, each)
+    }
+  }
+}
+
 // Each of these is a child of the next.
 pub spec fn is_path(parents: [List<Int>], path: [Int]) -> Bool {
   path.size > 0 and every at in 1..path.size { is_link(parents, path[at - 1], path[at]) }
@@ -262,6 +277,16 @@ pub proof fn by_last_link(parents: [List<Int>], category: Int, ancestor: Int) {
     category,
     ancestor,
   )
+}
+
+pub proof fn unlinked_have_no_relatives(categories: [Int], parents: [List<Int>], a: Int, b: Int) {
+  require are_unlinked(categories, parents), descends(parents, a, b), a != b
+
+  about are_unlinked(categories, parents), descends(parents, a, b)
+  claim not categories.has(a) and not categories.has(b)
+
+  by_first_link(parents, a, b)
+  by_last_link(parents, a, b)
 }
 
 pub proof fn only_one_way(parents: [List<Int>], a: Int, b: Int) {

@@ -95,6 +95,11 @@ pub fn Search.find_descendants(edit self, links: Links, top: Category) {
 
 // Finds a family if it has at most `limit` members, and returns whether it has.
 pub fn Search.find_at_most(edit self, links: Links, top: Category, limit: Size) -> Bool {
+  proved require 0 <= top < links.rows().size and is_acyclic(links.rows())
+  claim never panics
+  claim if result { is_family(@result(), links.rows(), top) }
+  claim @at_least == old @at_least
+
   @walk.start(links, top)
   @walk.run(links, limit, proof_only(top)) <= limit
 }

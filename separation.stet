@@ -28,7 +28,7 @@ fn Encoding.link(
   start: ProofOnly<State>,
 ) {
   proved require @is_linking(start) and @state().lists_changes(start, changed)
-  proved require @has(child) and @has(parent)
+  proved require is_category(child, @rows(), @removed) and is_category(parent, @rows(), @removed)
   proved require not is_link(@rows(), child, parent) and not descends(@rows(), parent, child)
   claim never panics except [outgrown]
   claim @is_linking(start) and @state().lists_changes(start, changed)
@@ -49,7 +49,9 @@ fn Encoding.link(
 // Displaces categories until none of these codes names a different one in a field than the
 // parent's.
 simd fn Encoding.separate(edit self, heirs: [Id], parent: Category, start: ProofOnly<State>) {
-  proved require @is_linking(start) and @has(parent) and every heir in heirs { @has(heir) }
+  proved require @is_linking(start)
+    and @is_numbered(parent)
+    and every heir in heirs { @is_numbered(heir) }
   claim never panics
   claim @is_linking(start) and @only_displaces(old self, heirs, parent)
   claim every heir in heirs { agreement.are_compatible(@rows(), @tests, heir, parent) }
@@ -75,7 +77,9 @@ simd fn Encoding.separate(edit self, heirs: [Id], parent: Category, start: Proof
 
 // Returns a bit for each of the eight words from `first` in which any heir clashes with the parent.
 inline fn Encoding.clashing_in_block(self, heirs: [Id], parent: Category, first: Size) -> u64 {
-  proved require @is_consistent() and @has(parent) and every heir in heirs { @has(heir) }
+  proved require @is_consistent()
+    and @is_numbered(parent)
+    and every heir in heirs { @is_numbered(heir) }
   proved require first < @word_count()
   claim never panics
   claim every k in 0..64 { not has_bit(result, k) or first + k < @word_count() }
@@ -94,7 +98,7 @@ inline fn Encoding.clashing_in_block(self, heirs: [Id], parent: Category, first:
 
 // Returns a bit for each of the eight words from `first` in which two codes clash.
 inline fn Encoding.clashing_words(self, a: Category, b: Category, first: Size) -> u8 {
-  proved require @is_consistent() and @has(a) and @has(b) and first < @word_count()
+  proved require @is_consistent() and @is_numbered(a) and @is_numbered(b) and first < @word_count()
   claim never panics
   claim every k in 0..64 { has_bit(result, k) == (k < 8 and @clash_in(a, b, first + k)) }
   claim every k in 0..64 { not has_bit(result, k) or first + k < @word_count() }
@@ -126,7 +130,9 @@ inline fn Encoding.separate_all_in_word(
   word: Size,
   start: ProofOnly<State>,
 ) {
-  proved require @is_linking(start) and @has(parent) and every heir in heirs { @has(heir) }
+  proved require @is_linking(start)
+    and @is_numbered(parent)
+    and every heir in heirs { @is_numbered(heir) }
   proved require word < @word_count()
   claim never panics
   claim @is_linking(start) and @only_displaces(old self, heirs, parent)
@@ -144,7 +150,7 @@ inline fn Encoding.separate_all_in_word(
 
 // Of two categories that these codes name in one field, the one that's in fewer codes is displaced.
 fn Encoding.separate_in_word(edit self, a: Id, b: Category, word: Size, start: ProofOnly<State>) {
-  proved require @is_linking(start) and @has(a) and @has(b) and word < @word_count()
+  proved require @is_linking(start) and @is_numbered(a) and @is_numbered(b) and word < @word_count()
   claim never panics
   claim @is_linking(start) and @only_displaces(old self, [a], b)
   claim not @clash_in(a, b, word)
@@ -198,6 +204,11 @@ inline fn Encoding.displace_smaller(edit self, a: Category, b: Category, start: 
 // Takes a category out of every code. The last search has to have found its family.
 inline fn Encoding.displace(edit self, category: Category, start: ProofOnly<State>) {
   spec rows = (old self).rows()
+  proved require @is_linking(start) and @state().is_placed(category)
+  proved require search.is_family(@scratch.search.result(), rows, category)
+  claim never panics
+  claim @is_linking(start) and @rows() == rows
+  claim @tests == (old @tests).with_item_at(category, unplaced)
 
   former = replace(edit @tests[category], unplaced)
   @codes.clear_all(@scratch.search.result(), former)

@@ -2,7 +2,7 @@
 
 part of encoding
 
-// Whether `changes` lists just the codes and tests that aren't as they were at the start.
+// Whether `changes` lists just the remaining codes and tests that aren't as they were at the start.
 spec fn Encoding.reports(self, changes: Changes, start: State) -> Bool {
   lists_differences(changes, @state(), start, start.rows.size)
 }
@@ -13,8 +13,10 @@ spec fn lists_differences(changes: Changes, after: State, before: State, count: 
     and are_known(changes.codes, count)
     and are_known(changes.tests, count)
     and every a in 0..count {
-      changes.codes.has(a) != after.codes.has_same_code(before.codes, a)
-        and changes.tests.has(a) == (after.tests.get(a) != before.tests.get(a))
+      changes.codes.has(a)
+          == (after.is_placed(a) and not after.codes.has_same_code(before.codes, a))
+        and changes.tests.has(a)
+          == (after.is_placed(a) and after.tests.get(a) != before.tests.get(a))
     }
 }
 
@@ -23,7 +25,9 @@ spec fn Encoding.is_adding_leaf(self, start: State) -> Bool {
   leaf = start.rows.size
   @is_linking(start)
     and @size() == leaf + 1
-    and (every a in 0..leaf { @tests[a].mask != 0 or descends(@rows(), leaf, a) })
+    and (every a in 0..leaf {
+      @tests[a].mask != 0 or @removed.has(a) or descends(@rows(), leaf, a)
+    })
     and every heir in 0..leaf {
       every a in 0..@size() { descends(@rows(), heir, a) == descends(start.rows, heir, a) }
     }
@@ -35,10 +39,11 @@ spec fn Encoding.is_placing(self, start: State, done: Int) -> Bool {
   displaced = @scratch.displaced
   @is_midway(start)
     and displaced.all_distinct(each => each.category)
-    and (every each in displaced { each.category < start.rows.size })
+    and (every each in displaced { is_category(each.category, start.rows, @removed) })
     and every a in 0..start.rows.size {
       (@tests[a].mask == 0)
-        == any k in 0..displaced.size { k >= done and displaced[k].category == a }
+        == (@removed.has(a)
+          or any k in 0..displaced.size { k >= done and displaced[k].category == a })
     }
 }
 
@@ -77,6 +82,27 @@ proof fn Encoding.knows_who_is_unplaced(self, start: State) {
   claim @is_placing(start, 0)
 }
 
+proof fn Encoding.lists_exactly(self, start: State, changed: [Category]) {
+  require @is_midway(start), are_placed(@tests, @removed), @state().lists_changes(start, changed)
+  claim every heir in changed { heir >= 0 }
+  claim every gone in @removed { @tests[gone] == start.tests[gone] and not changed.has(gone) }
+  claim every heir in 0..start.rows.size {
+    changed.has(heir) != @codes.has_same_code(start.codes, heir)
+  }
+
+  @state().has_fields(@layout)
+  start.has_fields(@layout)
+  prove every a in 0..@size() {
+    every heir in 0..@size() {
+      if descends(@rows(), heir, a) and heir != a {
+        @state().is_placed(a) and @state().is_placed(heir)
+      }
+    }
+  }
+
+  @state().lists_exactly(start, @layout, changed)
+}
+
 // The shortcut for a new leaf: a displaced category's family is its recorded heirs and the leaf.
 proof fn Encoding.knows_family(self, start: State, at: Int) {
   require @is_adding_leaf(start), 0 <= at < @scratch.displaced.size
@@ -100,7 +126,8 @@ proof fn Encoding.goes_on_after_placing(
   wanted: Test,
   heirs: [Id],
 ) {
-  require before.is_midway(start), before.has(top), not before.state().is_placed(top)
+  require before.is_midway(start), is_category(top, before.rows(), before.removed)
+  require not before.state().is_placed(top)
   require search.is_family(heirs, before.rows(), top), before.layout.owner(wanted) == top
   require agreement.is_free_under(before.rows(), before.tests, top, wanted)
   require start.tests.get(top) != wanted
@@ -126,6 +153,8 @@ proof fn Encoding.settles_after_shortcut(
 
   paths.link_joins(@rows(), before.rows(), child, parent)
   paths.is_transitive(before.rows())
+  paths.unlinked_have_no_relatives(@removed, before.rows(), child, parent)
+  prove are_unlinked(@removed, @rows())
   @state().agrees_after_nothing_new(before.state(), @layout)
   @scratch.search.suits_more_links(@rows(), before.rows())
 }
@@ -133,6 +162,8 @@ proof fn Encoding.settles_after_shortcut(
 pub proof fn Encoding.compares_codes(self, before: Encoding) {
   require @is_settled(), before.is_settled(), before.size() <= @size()
   claim every category in 0..before.size() {
-    (@code(category) == before.code(category)) == @codes.has_same_code(before.codes, category)
+    if @has(category) and before.has(category) {
+      (@code(category) == before.code(category)) == @codes.has_same_code(before.codes, category)
+    }
   }
 }

@@ -219,8 +219,10 @@ pub proof fn State.lists_after_displacing(self, before: State, start: State, cha
   require before.lists_changes(start, changed),
     @rows == before.rows,
     @tests.size == before.tests.size
-  require every held in start.tests { held.mask != 0 }
-  require every a in 0..@tests.size { @tests[a] == before.tests[a] or @tests[a] == unplaced }
+  require every a in 0..@tests.size {
+    @tests[a] == before.tests[a] or (@tests[a] == unplaced and start.is_placed(a))
+  }
+
   claim @lists_changes(start, changed)
 }
 
@@ -278,11 +280,18 @@ pub proof fn State.lists_after_placing(
   claim @lists_changes(start, changed)
 }
 
-// Once every category has a field, the list is exact.
+// Once every remaining category has a field, the list is exact.
 pub proof fn State.lists_exactly(self, start: State, layout: Layout, changed: [Category]) {
   require @agrees(layout), start.agrees(layout), paths.extends(@rows, start.rows)
-  require @lists_changes(start, changed), every held in @tests { held.mask != 0 }
-  claim every heir in changed { heir >= 0 }
+  require @lists_changes(start, changed)
+  require every a in 0..@tests.size {
+    @is_placed(a)
+      or (start.tests.get(a) == @tests[a] and every other in 0..@rows.size {
+        other == a or not (descends(@rows, other, a) or descends(@rows, a, other))
+      })
+  }
+
+  claim every heir in changed { @is_placed(heir) }
   claim every heir in 0..start.rows.size {
     changed.has(heir) != @codes.has_same_code(start.codes, heir)
   } by {

@@ -156,7 +156,7 @@ proof fn Encoding.rules_out(
 
 // Once every common ancestor is ruled out, the nearest are the picks with no other pick below them.
 proof fn Encoding.has_picked_all(self, a: Category, b: Category, left: [u64], picked: [Category]) {
-  require @is_settled(), left.size >= @word_count()
+  require @is_settled(), @has(a), left.size >= @word_count()
   require every word in 0..left.size {
     left[word] == 0 and @are_left(left[word], a, b, word, picked)
   }
@@ -178,6 +178,7 @@ proof fn Encoding.has_picked_all(self, a: Category, b: Category, left: [u64], pi
     }
   }
 
+  @relatives_remain(a)
   @state().finds_each_ancestor(a)
   @state().finds_each_ancestor(b)
   prove every x in 0..@size() {
@@ -193,13 +194,14 @@ proof fn Encoding.farther_is_not_nearest(
   picked: [Category],
   at: Int,
 ) {
-  require @is_settled(), are_picks(picked, @rows(), a, b), 0 <= at < picked.size
+  require @is_settled(), @has(a), are_picks(picked, @rows(), a, b), 0 <= at < picked.size
   require @are_farther(farther, a, b, @tests[picked[at]].word, picked)
 
   spec x = picked[at]
   claim has_bit(farther, @tests[x].top())
     == any pick in picked { pick != x and descends(@rows(), pick, x) }
 
+  @relatives_remain(a)
   @state().finds_each_ancestor(a)
   @state().finds_each_ancestor(b)
 }

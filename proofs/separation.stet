@@ -6,7 +6,8 @@ part of encoding
 spec fn Encoding.is_midway(self, start: State) -> Bool {
   @is_consistent()
     and start.agrees(@layout)
-    and are_placed(start.tests)
+    and are_placed(start.tests, @removed)
+    and are_known(@removed, start.rows.size)
     and start.rows.size <= @size()
     and paths.extends(@rows(), start.rows)
     and are_displaced(@scratch.displaced, @tests, start.tests)
@@ -66,6 +67,16 @@ spec fn Encoding.only_displaces(self, before: Encoding, heirs: [Id], parent: Cat
   }
 }
 
+// Whether all that has happened is that some categories have lost their fields.
+spec fn Encoding.has_made_room(self, before: Encoding, start: State) -> Bool {
+  @is_linking(start)
+    and @rows() == before.rows()
+    and @size() == before.size()
+    and every a in 0..@size() {
+      @tests[a] == before.tests[a] or (@tests[a] == unplaced and start.is_placed(a))
+    }
+}
+
 spec fn Encoding.clash_in(self, a: Category, b: Category, word: Int) -> Bool {
   clash_in_word(@rows(), @tests, a, b, word)
 }
@@ -119,7 +130,8 @@ proof fn Encoding.goes_on_after_linking(
   parent: Category,
   heirs: [Id],
 ) {
-  require before.is_linking(start), before.has(child), before.has(parent)
+  require before.is_linking(start), before.is_numbered(child), before.is_numbered(parent)
+  require not @removed.has(child), not @removed.has(parent)
   require search.is_family(heirs, before.rows(), child), not descends(before.rows(), parent, child)
   require every heir in heirs {
     agreement.are_compatible(before.rows(), before.tests, heir, parent)
@@ -134,5 +146,6 @@ proof fn Encoding.goes_on_after_linking(
   @state().agrees_after_linking(before.state(), @layout, child, parent, heirs)
   @scratch.search.suits_more_links(@rows(), before.rows())
   prove paths.extends(@rows(), start.rows)
+  prove are_unlinked(@removed, @rows())
   prove are_recorded(@scratch.displaced, @scratch.heirs, @rows(), start.rows)
 }
