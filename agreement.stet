@@ -3,7 +3,7 @@
 // A code has just the bits of its ancestors' values, and no two of those ancestors are in one
 // field. That holds between the steps of an addition too, when some categories have no field.
 
-part proofs/moves
+part proofs/moves, proofs/removals
 
 import ./bits { Bit, Test }
 import ./codes { Codes }

@@ -49,6 +49,18 @@ pub spec fn Hierarchy.differs_by(self, before: Hierarchy, changes: Changes) -> B
     }
 }
 
+// Whether each remaining category has the test that it had in `before`, and a code that's no
+// longer.
+pub spec fn Hierarchy.gains_nothing(self, before: Hierarchy) -> Bool {
+  every category in 0..@size() {
+    if @has(category) {
+      before.has(category)
+        and @test_for(category) == before.test_for(category)
+        and @code(category).size <= before.code(category).size
+    }
+  }
+}
+
 // Returns a hierarchy with no categories.
 pub fn Hierarchy.new() -> Hierarchy {
   claim never panics except [outgrown]
@@ -244,7 +256,28 @@ pub fn Hierarchy.add_parent(edit self, child: Category, parent: Category) -> Cha
 // No test changes, and no code gets longer.
 pub fn Hierarchy.remove_parent(edit self, child: Category, parent: Category) -> Changes
     fails Refusal | NoLink {
-  @inner.remove_parent(child, parent)
+  spec before = old self
+  claim never panics
+  claim terminates
+  claim succeeds == (before.has(child) and before.parents(child).has(parent))
+  claim if fails { identical(self, before) }
+  claim if fails Refusal(refusal) {
+    refusal is :unknown(named) and (named == child or named == parent) and not @has(named)
+  }
+
+  claim if fails NoLink(named) {
+    named == NoLink { child, parent } and @has(child) and @has(parent)
+  }
+
+  claim @removed() == before.removed()
+  claim if succeeds { paths.removes_link(@rows(), before.rows(), child, parent) }
+  claim if succeeds { @differs_by(before, result) and @gains_nothing(before) }
+  claim if succeeds and paths.has_same_ancestors(@rows(), before.rows()) { result.is_none() }
+
+  changes = @inner.remove_parent(child, parent)
+  proof @inner.compares_codes(before.inner)
+  proof @inner.lengthens_no_code(before.inner)
+  changes
 }
 
 // Replaces all of a category's parents, and takes its descendants with it. With no parents, it

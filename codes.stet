@@ -100,7 +100,26 @@ pub inline fn Codes.word(self, category: Category, word: Size) -> u64 {
 
 // Returns how many of a code's bits are 1.
 pub fn Codes.bit_count(self, category: Category) -> Int {
-  @row(category).sum(word => word.count_ones())
+  proved require 0 <= category < @count
+  claim never panics
+  claim result == @bits_before(category, @stride)
+
+  var count = 0
+  for at, word in @row(category) {
+    invariant count == @bits_before(category, at) and 0 <= count <= 64 * at
+
+    count += word.count_ones()
+  }
+
+  count
+}
+
+// How many bits are 1 in a code's first words.
+pub spec fn Codes.bits_before(self, category: Category, words: Int) -> Int {
+  decreases words
+
+  if words <= 0 { return 0 }
+  @bits_before(category, words - 1) + @stored(category, words - 1).count_ones()
 }
 
 inline fn Codes.put(edit self, category: Category, word: Size, value: u64) {

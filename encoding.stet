@@ -7,11 +7,12 @@ part edits
 part nearest
 part separation
 part proofs/additions
+part proofs/edits
 part proofs/nearest
 part proofs/separation
 
 import graph
-import ./agreement { State, are_apart, are_seated, is_encoded, unplaced }
+import ./agreement { State, are_apart, are_encoded, are_seated, is_encoded, unplaced }
 import ./bits { Test }
 import ./codes { Codes }
 import ./layout { Category, Id, Layout, Place }
@@ -176,7 +177,7 @@ fn write_codes(given: Links, parents_first: [Id], tests: [Test], fields: Layout)
 
   claim never panics except [outgrown]
   claim result.count == rows.size and result.stride == fields.word_count()
-  claim agreement.are_encoded(rows, tests, result)
+  claim are_encoded(rows, tests, result)
 
   var block = Codes.new(given.size(), fields.word_count())
   for at, category in parents_first {

@@ -107,6 +107,32 @@ pub spec fn removes_link(after: [List<Int>], before: [List<Int>], child: Int, pa
   }
 }
 
+// Whether the two have the same links, apart from those up from one category.
+pub spec fn differs_in_parents(after: [List<Int>], before: [List<Int>], category: Int) -> Bool {
+  after.size == before.size and 0 <= category < after.size and every a in 0..after.size {
+    every b in 0..after.size {
+      a == category or is_link(after, a, b) == is_link(before, a, b)
+    }
+  }
+}
+
+// Whether a category's parents have been replaced by some of its ancestors.
+pub spec fn moves_up(after: [List<Int>], before: [List<Int>], category: Int) -> Bool {
+  differs_in_parents(after, before, category) and every parent in 0..after.size {
+    if is_link(after, category, parent) {
+      parent != category and descends(before, category, parent)
+    }
+  }
+}
+
+pub spec fn has_no_new_ancestors(after: [List<Int>], before: [List<Int>]) -> Bool {
+  after.size == before.size and every a in 0..after.size {
+    every b in 0..after.size {
+      if descends(after, a, b) { descends(before, a, b) }
+    }
+  }
+}
+
 // Whether every category has the same ancestors in both.
 pub spec fn has_same_ancestors(after: [List<Int>], before: [List<Int>]) -> Bool {
   every a in 0..before.size {
@@ -377,6 +403,67 @@ pub proof fn link_joins(after: [List<Int>], before: [List<Int>], child: Int, par
     unfold is_acyclic(after)
     links_descend(before)
   }
+}
+
+// When a category's parents change, only paths through it can be lost.
+pub proof fn other_paths_stay(after: [List<Int>], before: [List<Int>], category: Int) {
+  require differs_in_parents(after, before, category)
+  claim every a in 0..after.size {
+    every b in 0..after.size {
+      if descends(before, a, b) {
+        descends(after, a, b) or (descends(after, a, category) and descends(before, category, b))
+      }
+    }
+  } by {
+    links_descend(before)
+    links_descend(after)
+    is_transitive(before)
+    is_transitive(after)
+    passes_upward(
+      before,
+      each => descends(after, a, each)
+        or (descends(after, a, category) and descends(before, category, each)),
+      a,
+      b,
+    )
+  }
+}
+
+// New links that only lead to ancestors give nobody a new one.
+pub proof fn shortcuts_add_no_ancestor(after: [List<Int>], before: [List<Int>]) {
+  require after.size == before.size, is_acyclic(before)
+  require every a in 0..after.size {
+    every b in 0..after.size {
+      if is_link(after, a, b) { a != b and descends(before, a, b) }
+    }
+  }
+
+  claim has_no_new_ancestors(after, before) and is_acyclic(after)
+
+  prove every a in 0..after.size {
+    every b in 0..after.size {
+      if descends(after, a, b) { descends(before, a, b) }
+    }
+  } by {
+    is_transitive(before)
+    passes_upward(after, each => descends(before, a, each), a, b)
+  }
+
+  prove every a in 0..after.size {
+    every b in 0..after.size {
+      if is_link(after, a, b) { not descends(after, b, a) }
+    }
+  } by {
+    only_one_way(before, a, b)
+  }
+}
+
+pub proof fn moving_up_adds_no_ancestor(after: [List<Int>], before: [List<Int>], category: Int) {
+  require moves_up(after, before, category), is_acyclic(before)
+  claim has_no_new_ancestors(after, before) and is_acyclic(after)
+
+  links_descend(before)
+  shortcuts_add_no_ancestor(after, before)
 }
 
 // A category and all that descend from it.

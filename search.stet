@@ -86,7 +86,7 @@ pub inline fn Search.result(self) -> [Id] { @walk.found[..@walk.count] }
 pub fn Search.find_descendants(edit self, links: Links, top: Category) {
   proved require 0 <= top < links.rows().size and is_acyclic(links.rows())
   claim never panics
-  claim is_family(@result(), links.rows(), top)
+  claim is_family(@result(), links.rows(), top) and @result().all_distinct(heir => heir)
   claim @at_least == old @at_least
 
   @walk.start(links, top)
