@@ -326,6 +326,20 @@ pub fn Encoding.add_parent(edit self, child: Category, parent: Category) -> Chan
   start: ProofOnly<State> = proof_only(@state())
   var codes = List<Category>()
   @link(child, parent, edit codes, start)
+  @finish_links(codes, start)
+}
+
+// Places the categories that new links between existing ones have displaced.
+inline fn Encoding.finish_links(
+  edit self,
+  take codes: List<Category>,
+  start: ProofOnly<State>,
+) -> Changes {
+  proved require @is_linking(start) and @state().lists_changes(start, codes)
+  proved require @size() == start.rows.size
+  claim never panics except [outgrown]
+  claim @is_settled() and @rows() == (old self).rows() and @reports(result, start)
+
   spec linked = @state()
   @make_room(start)
   proof @state().lists_after_displacing(linked, start, codes)

@@ -283,7 +283,26 @@ pub fn Hierarchy.remove_parent(edit self, child: Category, parent: Category) -> 
 // Replaces all of a category's parents, and takes its descendants with it. With no parents, it
 // becomes a root.
 pub fn Hierarchy.move(edit self, category: Category, parents: [Category]) -> Changes fails Refusal {
-  @inner.move(category, parents)
+  spec before = old self
+  claim never panics except [outgrown]
+  claim terminates
+  claim succeeds == encoding.can_move(before.rows(), before.removed(), category, parents)
+  claim if fails refusal {
+    identical(self, before)
+      and encoding.is_reason_not_to_move(refusal, @rows(), @removed(), category, parents)
+  }
+
+  claim @removed() == before.removed()
+  claim if succeeds {
+    paths.sets_parents(@rows(), before.rows(), category, parents)
+  }
+
+  claim if succeeds { @differs_by(before, result) }
+  claim if succeeds and paths.has_same_ancestors(@rows(), before.rows()) { result.is_none() }
+
+  changes = @inner.move(category, parents)
+  proof @inner.compares_codes(before.inner)
+  changes
 }
 
 // Removes a category, and gives its parents to each of its children. No other test changes, and no

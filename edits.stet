@@ -33,24 +33,68 @@ pub fn Encoding.remove_parent(edit self, child: Category, parent: Category) -> C
   @drop_lost_ancestors(child, before)
 }
 
+pub spec fn can_move(
+  rows: [List<Category>],
+  removed: [Category],
+  category: Category,
+  parents: [Category],
+) -> Bool {
+  is_category(category, rows, removed)
+    and every parent in parents { can_link(rows, removed, category, parent) }
+}
+
+// An unknown category comes ahead of a cycle.
+pub spec fn is_reason_not_to_move(
+  refusal: Refusal,
+  rows: [List<Category>],
+  removed: [Category],
+  category: Category,
+  parents: [Category],
+) -> Bool {
+  match refusal {
+    :unknown(named) =>
+      (named == category or parents.has(named)) and not is_category(named, rows, removed)
+    :cycle(cycle) => is_category(category, rows, removed)
+      and are_categories(parents, rows, removed)
+      and any parent in parents { paths.leads(rows, cycle, parent, category) }
+  }
+}
+
 pub fn Encoding.move(edit self, category: Category, parents: [Category]) -> Changes fails Refusal {
+  spec rows = (old self).rows()
+  proved require @is_settled()
+  claim never panics except [outgrown]
+  claim succeeds == can_move(rows, @removed, category, parents)
+  claim if fails refusal {
+    identical(self, old self) and is_reason_not_to_move(refusal, rows, @removed, category, parents)
+  }
+
+  claim if succeeds {
+    @is_settled()
+      and paths.sets_parents(@rows(), rows, category, parents)
+      and @reports(result, (old self).state())
+  }
+
+  claim if succeeds and paths.has_same_ancestors(@rows(), rows) { result.is_none() }
+
   @check_move(category, parents)
   (inherited, gained) = @split_parents(category, parents)
   if gained.is_empty() { return @move_up(category, inherited) }
 
-  // The old ancestors go first, or they would clash with new ones that they'll never meet. So a
-  // code may lose an ancestor and get it back, and only a copy can show whether it has changed.
-  family = @find_heirs(category) + [category]
-  former_codes = family.map(heir => copy @code(heir))
-  _ = @move_up(category, inherited)
-  linked = @add_parents(category, gained)
-  Changes {
-    codes: @changed_by_move(category, linked.codes, family, former_codes),
-    tests: linked.tests,
-  }
+  changes = @move_across(category, inherited, gained)
+  proof paths.links_descend(@rows())
+  prove descends(@rows(), category, gained[0]) and not descends(rows, category, gained[0])
+  changes
 }
 
 fn Encoding.check_move(self, category: Category, parents: [Category]) fails Refusal {
+  proved require @is_settled()
+  claim never panics
+  claim succeeds == can_move(@rows(), @removed, category, parents)
+  claim if fails refusal {
+    is_reason_not_to_move(refusal, @rows(), @removed, category, parents)
+  }
+
   @check_known([category])
   @check_known(parents)
   for parent in parents {
@@ -64,8 +108,25 @@ fn Encoding.split_parents(
   category: Category,
   parents: [Category],
 ) -> (List<Category>, List<Category>) {
-  var inherited = parents.filter(parent => @is_a(category, parent))
-  var gained = parents.filter(parent => not @is_a(category, parent))
+  proved require @is_settled() and can_move(@rows(), @removed, category, parents)
+  claim never panics
+  claim are_inherited(result.0, @rows(), category)
+    and are_gained(result.1, @rows(), @removed, category)
+  claim every a in 0..@size() { parents.has(a) == (result.0.has(a) or result.1.has(a)) }
+
+  var inherited = List<Category>(), gained = List<Category>()
+  for at, parent in parents {
+    invariant every a: Category {
+      inherited.has(a) == (parents[..at].has(a) and descends(@rows(), category, a))
+    }
+
+    invariant every a: Category {
+      gained.has(a) == (parents[..at].has(a) and not descends(@rows(), category, a))
+    }
+
+    if @is_a(category, parent) { inherited.push(parent) } else { gained.push(parent) }
+  }
+
   links.sort_distinct(edit inherited)
   links.sort_distinct(edit gained)
   (inherited, gained)
@@ -73,19 +134,96 @@ fn Encoding.split_parents(
 
 // Replaces a category's parents by some of its ancestors.
 fn Encoding.move_up(edit self, category: Category, ancestors: [Category]) -> Changes {
+  spec rows = (old self).rows()
+  proved require @is_settled() and is_category(category, rows, @removed)
+  proved require are_inherited(ancestors, rows, category)
+  claim never panics except [outgrown]
+  claim @is_settled() and paths.sets_parents(@rows(), rows, category, ancestors)
+  claim @reports(result, (old self).state())
+  claim @tests == old @tests and paths.has_no_new_ancestors(@rows(), rows)
+  claim if paths.has_same_ancestors(@rows(), rows) { result.is_none() }
+
   before: ProofOnly<Encoding> = proof_only(self)
   @links.set_parents(category, ancestors)
   @drop_lost_ancestors(category, before)
 }
 
+// The old ancestors go first, or they would clash with new ones that they'll never meet. So a code
+// may lose an ancestor and get it back, and only a copy can show whether it has changed.
+fn Encoding.move_across(
+  edit self,
+  category: Category,
+  inherited: [Category],
+  gained: [Category],
+) -> Changes {
+  spec rows = (old self).rows()
+  proved require @is_settled() and is_category(category, rows, @removed)
+  proved require are_inherited(inherited, rows, category)
+    and are_gained(gained, rows, @removed, category)
+  claim never panics except [outgrown]
+  claim @is_settled() and paths.sets_parents(@rows(), rows, category, inherited + gained)
+  claim @reports(result, (old self).state())
+
+  family = @find_heirs(category) + [category]
+  proof @relatives_remain(category)
+  former_codes = @copy_codes(family)
+  spec before = self
+
+  _ = @move_up(category, inherited)
+  spec moved_up = self
+  proof @others_keep_codes(before, category)
+
+  linked = @add_parents(category, gained)
+  proof paths.family_moves_along(@rows(), rows, category)
+  codes = @changed_by_move(category, linked.codes, family, former_codes)
+
+  proof @compares_codes(before)
+  prove every a in 0..@size() {
+    codes.has(a) == (@state().is_placed(a) and not @codes.has_same_code(before.codes, a))
+  } by {
+    if descends(rows, a, category) {
+      prove family.has(a) and @has(a) and before.has(a)
+      prove codes.has(a) == (@code(a) != before.code(a))
+    } else {
+      prove not family.has(a) and moved_up.codes.has_same_code(before.codes, a)
+      prove codes.has(a) == linked.codes.has(a)
+    }
+  }
+
+  Changes { codes, tests: linked.tests }
+}
+
+fn Encoding.copy_codes(self, categories: [Category]) -> List<List<u64>> {
+  proved require @is_settled() and are_categories(categories, @rows(), @removed)
+  claim never panics
+  claim result.size == categories.size
+  claim every at in 0..categories.size { result[at] == @code(categories[at]) }
+
+  categories.map(category => copy @code(category))
+}
+
 // Makes several links as one addition, so that no category changes its field twice.
 fn Encoding.add_parents(edit self, child: Category, parents: [Category]) -> Changes {
+  spec rows = (old self).rows()
+  proved require @is_settled() and is_category(child, rows, @removed)
+  proved require are_gained(parents, rows, @removed, child)
+  claim never panics except [outgrown]
+  claim @is_settled() and paths.adds_parents(@rows(), rows, child, parents)
+  claim @reports(result, (old self).state())
+
   start: ProofOnly<State> = proof_only(@state())
   var codes = List<Category>()
-  for parent in parents { @link(child, parent, edit codes, start) }
-  @make_room(start)
-  @place_displaced(edit codes, start)
-  @report(codes, start)
+  proof paths.links_descend(rows)
+  proof @state().lists_nothing(start)
+  for at, parent in parents {
+    invariant @is_linking(start) and @state().lists_changes(start, codes)
+    invariant paths.adds_parents(@rows(), rows, child, parents[..at])
+
+    proof paths.family_moves_along(@rows(), rows, child)
+    @link(child, parent, edit codes, start)
+  }
+
+  @finish_links(codes, start)
 }
 
 // Returns the codes in a moved family that differ from their copies, and those outside it that its
@@ -97,9 +235,27 @@ fn Encoding.changed_by_move(
   family: [Category],
   former_codes: [List<u64>],
 ) -> List<Category> {
+  proved require @is_settled() and @has(top) and former_codes.size == family.size
+  proved require are_categories(linked, @rows(), @removed)
+    and are_categories(family, @rows(), @removed)
+  claim never panics
+  claim links.is_ascending(result) and are_known(result, @size())
+  claim every a in 0..@size() {
+    result.has(a)
+      == ((linked.has(a) and not descends(@rows(), a, top))
+        or any at in 0..family.size { family[at] == a and @code(family[at]) != former_codes[at] })
+  }
+
   var changed = linked.filter(other => not @is_a(other, top))
-  for at, heir in family {
-    if @code(heir) != former_codes[at] { changed.push(heir) }
+  for done, heir in family {
+    invariant are_known(changed, @size())
+    invariant every a in 0..@size() {
+      changed.has(a)
+        == ((linked.has(a) and not descends(@rows(), a, top))
+          or any at in 0..done { family[at] == a and @code(family[at]) != former_codes[at] })
+    }
+
+    if @code(heir) != former_codes[done] { changed.push(heir) }
   }
 
   links.sort_distinct(edit changed)

@@ -194,8 +194,23 @@ pub fn Links.disconnect(edit self, child: Category, parent: Category) {
 
 // Replaces all of a category's parents.
 pub fn Links.set_parents(edit self, child: Category, parents: [Category]) {
-  while @parents(child).last() is some(former) { @disconnect(child, former) }
-  for parent in parents { @connect(child, parent) }
+  spec rows = (old self).rows()
+  proved require 0 <= child < rows.size and are_known(parents, rows.size) and is_ascending(parents)
+  claim never panics except [outgrown]
+  claim paths.sets_parents(@rows(), rows, child, parents)
+
+  former = copy @parents(child)
+  for at, parent in reverse former {
+    invariant paths.sets_parents(@rows(), rows, child, former[..at])
+
+    @disconnect(child, parent)
+  }
+
+  for at, parent in parents {
+    invariant paths.sets_parents(@rows(), rows, child, parents[..at])
+
+    @connect(child, parent)
+  }
 }
 
 // Gives a category's parents to each of its children, and leaves it with no links.

@@ -107,6 +107,34 @@ pub spec fn removes_link(after: [List<Int>], before: [List<Int>], child: Int, pa
   }
 }
 
+// Whether `after` has just the links of `before`, except that these are the category's parents.
+pub spec fn sets_parents(
+  after: [List<Int>],
+  before: [List<Int>],
+  category: Int,
+  above: [Int],
+) -> Bool {
+  after.size == before.size and every a in 0..after.size {
+    every b in 0..after.size {
+      is_link(after, a, b) == if a == category { above.has(b) } else { is_link(before, a, b) }
+    }
+  }
+}
+
+// Whether `after` has just the links of `before`, and one from `child` to each of these.
+pub spec fn adds_parents(
+  after: [List<Int>],
+  before: [List<Int>],
+  child: Int,
+  above: [Int],
+) -> Bool {
+  after.size == before.size and every a in 0..after.size {
+    every b in 0..after.size {
+      is_link(after, a, b) == (is_link(before, a, b) or (a == child and above.has(b)))
+    }
+  }
+}
+
 // Whether the two have the same links, apart from those up from one category.
 pub spec fn differs_in_parents(after: [List<Int>], before: [List<Int>], category: Int) -> Bool {
   after.size == before.size and 0 <= category < after.size and every a in 0..after.size {
@@ -427,6 +455,16 @@ pub proof fn other_paths_stay(after: [List<Int>], before: [List<Int>], category:
       b,
     )
   }
+}
+
+pub proof fn family_moves_along(after: [List<Int>], before: [List<Int>], category: Int) {
+  require differs_in_parents(after, before, category)
+  claim every a in 0..after.size {
+    descends(after, a, category) == descends(before, a, category)
+  }
+
+  other_paths_stay(after, before, category)
+  other_paths_stay(before, after, category)
 }
 
 // New links that only lead to ancestors give nobody a new one.

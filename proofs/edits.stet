@@ -18,6 +18,22 @@ spec fn are_heirs(heirs: [Category], rows: [List<Category>], top: Category) -> B
     and every a in 0..rows.size { heirs.has(a) == (a != top and descends(rows, a, top)) }
 }
 
+spec fn are_inherited(parents: [Category], rows: [List<Category>], category: Category) -> Bool {
+  links.is_ascending(parents)
+    and every parent in parents { parent != category and descends(rows, category, parent) }
+}
+
+spec fn are_gained(
+  parents: [Category],
+  rows: [List<Category>],
+  removed: [Category],
+  category: Category,
+) -> Bool {
+  links.is_ascending(parents) and every parent in parents {
+    can_link(rows, removed, category, parent) and not descends(rows, category, parent)
+  }
+}
+
 // Whether none of these comes before one of its parents.
 spec fn is_top_down(order: [Category], rows: [List<Category>]) -> Bool {
   every earlier in 0..order.size {
@@ -99,5 +115,18 @@ pub proof fn Encoding.lengthens_no_code(self, before: Encoding) {
     @relatives_remain(category)
     @state().gains_no_bits(before.state(), category)
     prove @codes.stored(category, @code(category).size - 1) != 0
+  }
+}
+
+// When a category moves up, only its descendants' codes can change.
+proof fn Encoding.others_keep_codes(self, before: Encoding, top: Category) {
+  require @is_settled(), before.is_settled(), @tests == before.tests
+  require paths.differs_in_parents(@rows(), before.rows(), top)
+  require paths.has_no_new_ancestors(@rows(), before.rows())
+  claim every a in 0..@size() {
+    if not descends(before.rows(), a, top) { @codes.has_same_code(before.codes, a) }
+  } by {
+    paths.other_paths_stay(@rows(), before.rows(), top)
+    @state().gains_no_bits(before.state(), a)
   }
 }
