@@ -112,7 +112,6 @@ pub fn Hierarchy.remaining_count(self) -> Size {
   claim never panics
   claim terminates
   claim result == @size() - @removed().size
-  claim are_known(@removed(), @size()) and @removed().all_distinct(gone => gone)
 
   @inner.remaining_count()
 }
@@ -308,7 +307,27 @@ pub fn Hierarchy.move(edit self, category: Category, parents: [Category]) -> Cha
 // Removes a category, and gives its parents to each of its children. No other test changes, and no
 // code gets longer. Its own code and test are void, since its value may go to another category.
 pub fn Hierarchy.remove(edit self, category: Category) -> Changes fails Refusal {
-  @inner.remove(category)
+  spec before = old self
+  claim never panics except [outgrown]
+  claim terminates
+  claim succeeds == before.has(category)
+  claim if fails refusal { identical(self, before) and refusal == :unknown(category) }
+  claim if succeeds { @removed() == before.removed() + [category] }
+  claim if succeeds { paths.bypasses(@rows(), before.rows(), category) }
+  claim if succeeds { @differs_by(before, result) and @gains_nothing(before) }
+
+  // No answer about the others changes.
+  claim every a in 0..@size() {
+    every b in 0..@size() {
+      if @has(a) and @has(b) { @is_a(a, b) == before.is_a(a, b) }
+    }
+  }
+
+  changes = @inner.remove(category)
+  proof paths.bypass_keeps_ancestors(@rows(), before.rows(), category)
+  proof @inner.compares_codes(before.inner)
+  proof @inner.lengthens_no_code(before.inner)
+  changes
 }
 
 // Encodes everything again by the method of `of`, though ties may be broken differently. An
@@ -337,6 +356,9 @@ pub proof fn Hierarchy.relatives_share_no_field(self, heir: Category, a: Categor
 
   @inner.fields_are_apart(heir, a, b)
 }
+
+// Only a number that was given out can have been removed, only once, and no link names it.
+pub proof fn Hierarchy.removed_are_unlinked(self) { claim paths.are_unlinked(@removed(), @rows()) }
 
 // However it was built, no two categories are each a kind of the other, and none is its own parent.
 pub proof fn Hierarchy.has_no_cycle(self, a: Category, b: Category) {

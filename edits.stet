@@ -263,19 +263,48 @@ fn Encoding.changed_by_move(
 }
 
 pub fn Encoding.remove(edit self, category: Category) -> Changes fails Refusal {
-  @check_known([category])
+  spec rows = (old self).rows()
+  proved require @is_settled()
+  claim never panics except [outgrown]
+  claim succeeds == is_category(category, rows, old @removed)
+  claim if fails refusal { identical(self, old self) and refusal == :unknown(category) }
+  claim if succeeds {
+    @is_settled()
+      and paths.bypasses(@rows(), rows, category)
+      and @removed == old @removed + [category]
+      and @tests == (old @tests).with_item_at(category, unplaced)
+      and @reports(result, (old self).state())
+  }
 
+  @check_known([category])
+  spec before = self
   var heirs = @find_heirs(category)
   former = replace(edit @tests[category], unplaced)
+  proof before.state().has_fields(@layout)
   @codes.clear_all(@scratch.search.result(), former)
-  @layout.release(former)
+  proof @state()
+    .agrees_after_displacing(before.state(), @layout, category, @scratch.search.result())
 
+  spec displaced = @state()
+  proof displaced.changes_whole_family(before.state(), @layout, category)
+  prove not is_link(rows, category, category)
   @links.bypass(category)
   @codes.erase(category)
+  proof paths.bypass_keeps_ancestors(@rows(), rows, category)
+  proof @state().agrees_after_bypassing(displaced, @layout, category)
+
+  @layout.release(former)
+  prove are_seated(@tests, @layout)
   @removed.push(category)
+  prove are_unlinked(@removed, @rows())
   @note_edit()
 
   links.sort_distinct(edit heirs)
+  proof before.relatives_remain(category)
+  prove every a in 0..@size() {
+    heirs.has(a) == (@state().is_placed(a) and not @codes.has_same_code(before.codes, a))
+  }
+
   Changes { codes: heirs }
 }
 

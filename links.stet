@@ -215,18 +215,41 @@ pub fn Links.set_parents(edit self, child: Category, parents: [Category]) {
 
 // Gives a category's parents to each of its children, and leaves it with no links.
 pub fn Links.bypass(edit self, category: Category) {
+  spec rows = (old self).rows()
+  proved require 0 <= category < rows.size and not is_link(rows, category, category)
+  claim never panics except [outgrown]
+  claim paths.bypasses(@rows(), rows, category)
+
   (parents, children) = (copy @parents(category), copy @children(category))
   @set_parents(category, [])
 
   // The last child is the cheapest to take out of its list.
-  for child in reverse children {
+  for at, child in reverse children {
+    invariant @rows().size == rows.size and every a in 0..rows.size {
+      every b in 0..rows.size {
+        is_link(@rows(), a, b)
+          == if is_link(rows, a, category) and not is_listed(children, at, a) {
+            b != category and (is_link(rows, a, b) or is_link(rows, category, b))
+          } else {
+            a != category and is_link(rows, a, b)
+          }
+      }
+    }
+
     @disconnect(child, category)
     @connect_missing(child, parents)
   }
 }
 
 fn Links.connect_missing(edit self, child: Category, parents: [Category]) {
-  for parent in parents {
+  spec rows = (old self).rows()
+  proved require 0 <= child < rows.size and are_known(parents, rows.size)
+  claim never panics except [outgrown]
+  claim paths.adds_parents(@rows(), rows, child, parents)
+
+  for at, parent in parents {
+    invariant paths.adds_parents(@rows(), rows, child, parents[..at])
+
     if not @parents(child).has(parent) { @connect(child, parent) }
   }
 }

@@ -135,6 +135,19 @@ pub spec fn adds_parents(
   }
 }
 
+// Whether `after` has just the links of `before`, except that a category has none, and its children
+// have its parents.
+pub spec fn bypasses(after: [List<Int>], before: [List<Int>], gone: Int) -> Bool {
+  after.size == before.size and every a in 0..after.size {
+    every b in 0..after.size {
+      is_link(after, a, b)
+        == (a != gone
+          and b != gone
+          and (is_link(before, a, b) or (is_link(before, a, gone) and is_link(before, gone, b))))
+    }
+  }
+}
+
 // Whether the two have the same links, apart from those up from one category.
 pub spec fn differs_in_parents(after: [List<Int>], before: [List<Int>], category: Int) -> Bool {
   after.size == before.size and 0 <= category < after.size and every a in 0..after.size {
@@ -501,6 +514,48 @@ pub proof fn moving_up_adds_no_ancestor(after: [List<Int>], before: [List<Int>],
   claim has_no_new_ancestors(after, before) and is_acyclic(after)
 
   links_descend(before)
+  shortcuts_add_no_ancestor(after, before)
+}
+
+// Bypassing a category doesn't change whether one of the others descends from another.
+pub proof fn bypass_keeps_ancestors(after: [List<Int>], before: [List<Int>], gone: Int) {
+  require bypasses(after, before, gone), is_acyclic(before), 0 <= gone < before.size
+  claim has_no_new_ancestors(after, before) and is_acyclic(after)
+  claim every a in 0..after.size {
+    every b in 0..after.size {
+      descends(after, a, b) == (a == b or (a != gone and b != gone and descends(before, a, b)))
+    }
+  } by {
+    if a == gone or b == gone {
+      by_first_link(after, a, b)
+      by_last_link(after, a, b)
+    } else {
+      links_descend(after)
+      is_transitive(after)
+      passes_upward(
+        before,
+        each => if each == gone {
+          any child in 0..after.size {
+            child != gone and is_link(before, child, gone) and descends(after, a, child)
+          }
+        } else {
+          descends(after, a, each)
+        },
+        a,
+        b,
+      )
+    }
+  }
+
+  prove every a in 0..after.size {
+    every b in 0..after.size {
+      if is_link(after, a, b) { a != b and descends(before, a, b) }
+    }
+  } by {
+    links_descend(before)
+    through(before, a, gone, b)
+  }
+
   shortcuts_add_no_ancestor(after, before)
 }
 

@@ -128,3 +128,33 @@ pub proof fn State.gains_no_bits(self, before: State, heir: Category) {
     bits.same_bits_are_equal(@codes.stored(heir, word), before.codes.stored(heir, word))
   }
 }
+
+// Taking a category out of its field changes every code in its family.
+pub proof fn State.changes_whole_family(self, before: State, layout: Layout, top: Category) {
+  require @agrees(layout), before.agrees(layout), before.is_placed(top)
+  require @rows == before.rows, @tests == before.tests.with_item_at(top, unplaced)
+  claim every heir in 0..@rows.size {
+    if descends(@rows, heir, top) { not @codes.has_same_code(before.codes, heir) }
+  } by {
+    before.has_fields(layout)
+    before.passes_ancestors_tests(layout, heir, before.tests[top])
+    @passes_ancestors_tests(layout, heir, before.tests[top])
+  }
+}
+
+// Taking away the links and the code of a category that has no field.
+pub proof fn State.agrees_after_bypassing(self, before: State, layout: Layout, gone: Category) {
+  require before.agrees(layout),
+    paths.is_acyclic(before.rows),
+    paths.bypasses(@rows, before.rows, gone)
+  require @tests == before.tests, @tests.get(gone) == unplaced, @codes.count == before.codes.count
+  require every word: Size { @codes.stored(gone, word) == 0 }
+  require every a in 0..@rows.size { a == gone or @codes.has_same_code(before.codes, a) }
+  claim @agrees(layout)
+
+  paths.bypass_keeps_ancestors(@rows, before.rows, gone)
+  @stays_apart(before)
+  prove every heir in 0..@rows.size { is_encoded(@rows, @tests, @codes, heir) } by {
+    prove is_encoded(before.rows, @tests, before.codes, heir)
+  }
+}
