@@ -340,9 +340,7 @@ inline fn Encoding.finish_links(
   claim never panics except [outgrown]
   claim @is_settled() and @rows() == (old self).rows() and @reports(result, start)
 
-  spec linked = @state()
   @make_room(start)
-  proof @state().lists_after_displacing(linked, start, codes)
   proof @knows_who_is_unplaced(start)
   @place_displaced(edit codes, start)
   @report(codes, start)

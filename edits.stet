@@ -183,10 +183,8 @@ fn Encoding.move_across(
   } by {
     if descends(rows, a, category) {
       prove family.has(a) and @has(a) and before.has(a)
-      prove codes.has(a) == (@code(a) != before.code(a))
     } else {
       prove not family.has(a) and moved_up.codes.has_same_code(before.codes, a)
-      prove codes.has(a) == linked.codes.has(a)
     }
   }
 
@@ -213,10 +211,7 @@ fn Encoding.add_parents(edit self, child: Category, parents: [Category]) -> Chan
 
   start: ProofOnly<State> = proof_only(@state())
   var codes = List<Category>()
-  proof paths.links_descend(rows)
-  proof @state().lists_nothing(start)
   for at, parent in parents {
-    invariant @is_linking(start) and @state().lists_changes(start, codes)
     invariant paths.adds_parents(@rows(), rows, child, parents[..at])
 
     proof paths.family_moves_along(@rows(), rows, child)
@@ -248,7 +243,6 @@ fn Encoding.changed_by_move(
 
   var changed = linked.filter(other => not @is_a(other, top))
   for done, heir in family {
-    invariant are_known(changed, @size())
     invariant every a in 0..@size() {
       changed.has(a)
         == ((linked.has(a) and not descends(@rows(), a, top))
@@ -280,14 +274,12 @@ pub fn Encoding.remove(edit self, category: Category) -> Changes fails Refusal {
   spec before = self
   var heirs = @find_heirs(category)
   former = replace(edit @tests[category], unplaced)
-  proof before.state().has_fields(@layout)
   @codes.clear_all(@scratch.search.result(), former)
   proof @state()
     .agrees_after_displacing(before.state(), @layout, category, @scratch.search.result())
 
   spec displaced = @state()
   proof displaced.changes_whole_family(before.state(), @layout, category)
-  prove not is_link(rows, category, category)
   @links.bypass(category)
   @codes.erase(category)
   proof paths.bypass_keeps_ancestors(@rows(), rows, category)
@@ -300,7 +292,6 @@ pub fn Encoding.remove(edit self, category: Category) -> Changes fails Refusal {
   @note_edit()
 
   links.sort_distinct(edit heirs)
-  proof before.relatives_remain(category)
   prove every a in 0..@size() {
     heirs.has(a) == (@state().is_placed(a) and not @codes.has_same_code(before.codes, a))
   }
@@ -399,10 +390,9 @@ fn Encoding.rewrite_codes(edit self, order: [Category]) -> List<Category> {
 
   var changed = List<Category>()
   for done, category in order {
-    invariant @codes.count == old @codes.count and @codes.stride == old @codes.stride
+    // The codes so far are right, and just those that differ are listed.
     invariant @has_rewritten(old @codes, order, done)
-    invariant @codes.lists_changed(old @codes, changed, [])
-    invariant every each in changed { order.has(each) }
+      and @codes.lists_changed(old @codes, changed, [])
 
     if @rewrite_code(category) { changed.push(category) }
   }

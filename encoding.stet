@@ -191,17 +191,10 @@ fn write_codes(given: Links, parents_first: [Id], tests: [Test], fields: Layout)
       if is_link(rows, category, parent) {
         parent != category and is_encoded(rows, tests, block, parent)
       }
-    } by {
-      prove is_listed(parents_first, at, parent)
     }
 
-    if tests[category].mask != 0 {
-      write_code(edit block, given, tests, category)
-    } else {
-      prove every a in 0..rows.size { a == category or not descends(rows, category, a) }
-      prove tests[category] == unplaced
-      prove is_encoded(rows, tests, block, category)
-    }
+    // A removed category's code stays 0.
+    if tests[category].mask != 0 { write_code(edit block, given, tests, category) }
   }
 
   block

@@ -98,7 +98,6 @@ pub fn Links.of(parents: [List<Category>]) -> Links fails Refusal {
 
     copy_distinct(row, edit distinct)
     for at, parent in distinct {
-      invariant links.rows().size == parents.size
       invariant every a in 0..parents.size {
         every b in 0..parents.size {
           is_link(links.rows(), a, b)
@@ -247,9 +246,7 @@ fn Links.connect_missing(edit self, child: Category, parents: [Category]) {
   claim never panics except [outgrown]
   claim paths.adds_parents(@rows(), rows, child, parents)
 
-  for at, parent in parents {
-    invariant paths.adds_parents(@rows(), rows, child, parents[..at])
-
+  for parent in parents {
     if not @parents(child).has(parent) { @connect(child, parent) }
   }
 }

@@ -352,7 +352,6 @@ pub proof fn unlinked_have_no_relatives(categories: [Int], parents: [List<Int>],
   about are_unlinked(categories, parents), descends(parents, a, b)
   claim not categories.has(a) and not categories.has(b)
 
-  by_first_link(parents, a, b)
   by_last_link(parents, a, b)
 }
 
@@ -387,7 +386,6 @@ pub proof fn more_links_keep_ancestors(after: [List<Int>], before: [List<Int>]) 
       if descends(before, a, b) { descends(after, a, b) }
     }
   } by {
-    unfold extends(after, before)
     links_descend(after)
     is_transitive(after)
   }
@@ -400,16 +398,11 @@ pub proof fn same_links_same_ancestors(after: [List<Int>], before: [List<Int>]) 
     every b in 0..after.size { descends(after, a, b) == (a == b or descends(before, a, b)) }
   } by {
     more_links_keep_ancestors(after, before)
-    links_descend(before)
     is_transitive(before)
     passes_upward(after, each => a == each or descends(before, a, each), a, b)
   }
 
-  claim if is_acyclic(before) { is_acyclic(after) } by {
-    unfold is_acyclic(before)
-    unfold is_acyclic(after)
-    links_descend(before)
-  }
+  claim if is_acyclic(before) { is_acyclic(after) }
 }
 
 // A new link gives the child's descendants the parent's ancestors, and does nothing else.
@@ -440,10 +433,7 @@ pub proof fn link_joins(after: [List<Int>], before: [List<Int>], child: Int, par
     }
   }
 
-  claim if is_acyclic(before) and not descends(before, parent, child) { is_acyclic(after) } by {
-    unfold is_acyclic(after)
-    links_descend(before)
-  }
+  claim if is_acyclic(before) and not descends(before, parent, child) { is_acyclic(after) }
 }
 
 // When a category's parents change, only paths through it can be lost.
@@ -456,10 +446,8 @@ pub proof fn other_paths_stay(after: [List<Int>], before: [List<Int>], category:
       }
     }
   } by {
-    links_descend(before)
     links_descend(after)
     is_transitive(before)
-    is_transitive(after)
     passes_upward(
       before,
       each => descends(after, a, each)
@@ -497,7 +485,6 @@ pub proof fn shortcuts_add_no_ancestor(after: [List<Int>], before: [List<Int>]) 
     }
   } by {
     is_transitive(before)
-    passes_upward(after, each => descends(before, a, each), a, b)
   }
 
   prove every a in 0..after.size {
@@ -513,7 +500,6 @@ pub proof fn moving_up_adds_no_ancestor(after: [List<Int>], before: [List<Int>],
   require moves_up(after, before, category), is_acyclic(before)
   claim has_no_new_ancestors(after, before) and is_acyclic(after)
 
-  links_descend(before)
   shortcuts_add_no_ancestor(after, before)
 }
 
@@ -527,11 +513,8 @@ pub proof fn bypass_keeps_ancestors(after: [List<Int>], before: [List<Int>], gon
     }
   } by {
     if a == gone or b == gone {
-      by_first_link(after, a, b)
       by_last_link(after, a, b)
     } else {
-      links_descend(after)
-      is_transitive(after)
       passes_upward(
         before,
         each => if each == gone {
@@ -547,6 +530,7 @@ pub proof fn bypass_keeps_ancestors(after: [List<Int>], before: [List<Int>], gon
     }
   }
 
+  // Each new link stands for two old ones.
   prove every a in 0..after.size {
     every b in 0..after.size {
       if is_link(after, a, b) { a != b and descends(before, a, b) }

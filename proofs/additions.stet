@@ -90,16 +90,6 @@ proof fn Encoding.lists_exactly(self, start: State, changed: [Category]) {
     changed.has(heir) != @codes.has_same_code(start.codes, heir)
   }
 
-  @state().has_fields(@layout)
-  start.has_fields(@layout)
-  prove every a in 0..@size() {
-    every heir in 0..@size() {
-      if descends(@rows(), heir, a) and heir != a {
-        @state().is_placed(a) and @state().is_placed(heir)
-      }
-    }
-  }
-
   @state().lists_exactly(start, @layout, changed)
 }
 
@@ -153,7 +143,6 @@ proof fn Encoding.settles_after_shortcut(
 
   paths.link_joins(@rows(), before.rows(), child, parent)
   paths.is_transitive(before.rows())
-  paths.unlinked_have_no_relatives(@removed, before.rows(), child, parent)
   prove are_unlinked(@removed, @rows())
   @state().agrees_after_nothing_new(before.state(), @layout)
   @scratch.search.suits_more_links(@rows(), before.rows())

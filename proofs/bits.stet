@@ -109,7 +109,6 @@ pub proof fn part_has_fewer_bits(part: u64, whole: u64) {
   require every bit in 0..64 { has_bit(whole, bit) or not has_bit(part, bit) }
   claim part == whole or part.count_ones() < whole.count_ones()
 
-  same_bits_are_equal(part & ~whole, 0)
   prove if is_within(part, whole) {
     part == whole or part.count_ones() < whole.count_ones()
   } by bits

@@ -55,7 +55,6 @@ proof fn Encoding.fewest_bits_is_top_down(self, rows: [List<Category>], order: [
   require is_fewest_bits_first(order, @codes)
   claim is_top_down(order, rows)
 
-  paths.links_descend(rows)
   prove every a in 0..@size() {
     every b in 0..@size() {
       if is_link(rows, a, b) {
@@ -63,7 +62,6 @@ proof fn Encoding.fewest_bits_is_top_down(self, rows: [List<Category>], order: [
       }
     }
   } by {
-    prove a != b
     paths.only_one_way(@rows(), a, b)
     @state().ancestor_has_fewer_bits(@layout, a, b)
   }
@@ -112,9 +110,7 @@ pub proof fn Encoding.lengthens_no_code(self, before: Encoding) {
       before.has(category) and @code(category).size <= before.code(category).size
     }
   } by {
-    @relatives_remain(category)
     @state().gains_no_bits(before.state(), category)
-    prove @codes.stored(category, @code(category).size - 1) != 0
   }
 }
 

@@ -41,7 +41,6 @@ pub proof fn State.ancestor_has_fewer_bits(
     prove is_encoded(@rows, @tests, @codes, heir) and is_encoded(@rows, @tests, @codes, ancestor)
   }
 
-  @has_fields(layout)
   @passes_ancestors_tests(layout, heir, @tests[heir])
   @passes_ancestors_tests(layout, ancestor, @tests[heir])
   counts_more_bits(@codes, heir, ancestor, @codes.stride)
@@ -60,7 +59,6 @@ pub proof fn State.ancestors_stay_encoded(self, before: State, top: Category) {
     }
   } by {
     paths.other_paths_stay(@rows, before.rows, top)
-    prove not descends(@rows, parent, top)
     prove is_encoded(before.rows, @tests, @codes, parent)
   }
 }
@@ -83,29 +81,12 @@ pub proof fn State.others_stay_encoded(self, before: State, top: Category) {
     prove is_encoded(before.rows, @tests, before.codes, heir)
     prove is_encoded(before.rows, @tests, before.codes, top)
     prove @codes.has_same_code(before.codes, heir)
-    prove every word: Size {
-      every bit in 0..64 {
-        inherits_bit(@rows, @tests, heir, word, bit)
-          == inherits_bit(before.rows, @tests, heir, word, bit)
-      }
-    } by {
-      if descends(@rows, heir, top) {
-        prove @codes.stored(top, word) == before.codes.stored(top, word)
-        prove inherits_bit(@rows, @tests, top, word, bit) == has_bit(@codes.stored(top, word), bit)
-        prove inherits_bit(before.rows, @tests, top, word, bit)
-          == has_bit(@codes.stored(top, word), bit)
-      }
-    }
   }
 }
 
 pub proof fn State.stays_apart(self, before: State) {
   require are_apart(before.rows, @tests), paths.has_no_new_ancestors(@rows, before.rows)
   claim are_apart(@rows, @tests)
-
-  prove every heir in 0..@rows.size { are_compatible(@rows, @tests, heir, heir) } by {
-    prove are_compatible(before.rows, @tests, heir, heir)
-  }
 }
 
 // A code with no new ancestor or test gains no bit, and loses none unless it has lost an ancestor.
@@ -121,11 +102,6 @@ pub proof fn State.gains_no_bits(self, before: State, heir: Category) {
   } by {
     prove is_encoded(@rows, @tests, @codes, heir)
       and is_encoded(before.rows, before.tests, before.codes, heir)
-    prove every bit in 0..64 {
-      has_bit(@codes.stored(heir, word), bit) == has_bit(before.codes.stored(heir, word), bit)
-    }
-
-    bits.same_bits_are_equal(@codes.stored(heir, word), before.codes.stored(heir, word))
   }
 }
 
@@ -136,7 +112,6 @@ pub proof fn State.changes_whole_family(self, before: State, layout: Layout, top
   claim every heir in 0..@rows.size {
     if descends(@rows, heir, top) { not @codes.has_same_code(before.codes, heir) }
   } by {
-    before.has_fields(layout)
     before.passes_ancestors_tests(layout, heir, before.tests[top])
     @passes_ancestors_tests(layout, heir, before.tests[top])
   }
