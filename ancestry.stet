@@ -316,6 +316,13 @@ pub fn Hierarchy.remove(edit self, category: Category) -> Changes fails Refusal 
   claim if succeeds { paths.bypasses(@rows(), before.rows(), category) }
   claim if succeeds { @differs_by(before, result) and @gains_nothing(before) }
 
+  // Just its descendants' codes change.
+  claim if succeeds {
+    every other in 0..@size() {
+      result.codes.has(other) == (other != category and descends(before.rows(), other, category))
+    }
+  }
+
   // No answer about the others changes.
   claim every a in 0..@size() {
     every b in 0..@size() {

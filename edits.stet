@@ -268,6 +268,7 @@ pub fn Encoding.remove(edit self, category: Category) -> Changes fails Refusal {
       and @removed == old @removed + [category]
       and @tests == (old @tests).with_item_at(category, unplaced)
       and @reports(result, (old self).state())
+      and are_heirs(result.codes, rows, category)
   }
 
   @check_known([category])
