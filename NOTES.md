@@ -5,6 +5,9 @@
   tree, but a removal may change no test, and no edit repacks. So a chain of 5,000 whose links are
   all removed still has its 79 words until `repack`. I take the promise to be about hierarchies that
   have stayed shallow since they were last packed.
+- **Is 11 words still a few?** Edits never shorten the codes, and only `repack` drops a field. A
+  million ordinary edits leave a class library of 5,000 at 4 words. But moving every category into
+  another's place, 200 times over, leaves it at 11, and still slowly growing (bench/edits.stet).
 
 ## Rules that must always hold
 1. After any additions and edits, a test says yes exactly when following the remaining links would.
@@ -23,7 +26,7 @@
 - A link to a category that's already an ancestor is kept, and changes no code.
 - An unknown category is refused ahead of any other reason. The first among the arguments is named.
 - An edit that changes nobody's ancestors changes no code or test.
-- Removing a link or a category changes no remaining test, and lengthens no code. A move may do both.
+- Removing a link or a category changes no remaining test, and lengthens no code. A move may.
 - A removed category's value in its field is given out again, without repacking.
 - When two categories have to stop sharing a field, the one with fewer descendants gives it up.
 - A category that fits in no field gets a new one. That's two bits wider than the widest full field

@@ -3,8 +3,8 @@
 
 part of encoding
 
-// The existing categories whose codes or tests are different after a call, in ascending order. A
-// copy of any other code or test is still right.
+// The categories that were there before a call and remain, and whose codes or tests are different,
+// in ascending order. A copy of any other remaining category's code or test is still right.
 pub data Changes { codes: List<Category> = [], tests: List<Category> = [] }
 
 pub data Added { category: Category, changes: Changes }
