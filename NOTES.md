@@ -1,13 +1,12 @@
 # Notes
 
 ## Open questions
-- **What if edits make a deep hierarchy shallow?** A few words are promised for an edited shallow
-  tree, but a removal may change no test, and no edit repacks. So a chain of 5,000 whose links are
-  all removed still has its 79 words until `repack`. I take the promise to be about hierarchies that
-  have stayed shallow since they were last packed.
-- **Is 11 words still a few?** Edits never shorten the codes, and only `repack` drops a field. A
-  million ordinary edits leave a class library of 5,000 at 4 words. But moving every category into
-  another's place, 200 times over, leaves it at 11, and still slowly growing (bench/edits.stet).
+- **Do pins count toward "a few words"?** Any two pinned categories may later get a common
+  descendant, and then neither could give up its field. So no two can share one, and each pin needs
+  a bit: 200 take just over 3 words, and 5,000 take 79. I take the promise to leave those bits out.
+- **What if a category is pinned while the codes are wide?** Its test may then be in a late word,
+  and `repack` can't bring `word_count()` below that until it's unpinned. The codes that don't hold
+  that test still get shorter. The README says to repack before pinning.
 
 ## Rules that must always hold
 1. After any additions and edits, a test says yes exactly when following the remaining links would.
@@ -15,10 +14,15 @@
 3. An addition or a move is refused if it would create a cycle, and a refusal changes nothing.
 4. A code or a test that I've kept for a remaining category stays right until a report lists it.
 5. The nearest common ancestors are all the common ones that have no other common one below them.
-6. A shallow tree or class library of thousands of categories takes a few words each, whether it's
-   packed, grown or edited.
+6. A shallow tree or class library of thousands of categories takes a few words each, and a bit for
+   each pin, whether it's packed, grown or given ordinary edits. That's while it has stayed shallow
+   since it was last packed. After flattening a deep one, or moving every category many times over,
+   it's for the caller to repack.
 7. Removing a category never changes whether one of the others is a kind of another, and its number
    never comes to mean another category.
+8. A pinned category's test never changes until I unpin or remove it, and is passed by the current
+   codes of just that category and its descendants.
+9. Pinning and unpinning never change whether one category is a kind of another.
 
 ## Other rules
 - A category is a kind of itself, so it counts as its own ancestor and descendant.
@@ -33,7 +37,12 @@
   that it could have used and that hasn't led to a new one before, or else one bit wide.
 - After an edit, and until the next `repack`, a move or an addition whose largest family fits in no
   field first takes that family's small members out of fields of up to 3 bits, and reports them.
-- No addition or edit repacks the codes. Only `repack` does.
+  It leaves pinned ones alone.
+- Pinning moves a category to a field of one bit, and so changes its test and its family's codes.
+  If its field has one bit already, nothing changes.
+- An unpinned category keeps that bit until it's needed. A pin that finds no bit vacant takes that
+  of an unpinned category that could share a field, and reports that category too.
+- No addition, edit or pin repacks the codes. Only `repack` does.
 - Nearest common ancestors, children and the lists in `Changes` are in ascending order. Parents
   needn't be.
 - In a refused cycle, each category is a child of the next, and the last is a child of the first. If
