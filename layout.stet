@@ -42,6 +42,9 @@ const growth = 2
 pub type Layout {
   // The highest bit of every field in each word, and then `padding` zeros.
   pub readonly tops: List<u64>,
+  // The unused bits below a pinned one form a gap, which has a top as a field does, and no values.
+  // This has the gaps' tops, and ends at the last word that the layout began with.
+  gaps: List<u64> = [],
   words: List<Word>,
   // These two have an entry for every bit, and use the one at a field's top. The value v stands for
   // the member at v - 1, and 0 for no category.
@@ -127,10 +130,49 @@ pub spec fn Layout.room(self, place: Place) -> Int {
 
 inline fn Place.index(self) -> Size { @word * 64 + @top }
 
+inline fn place_of(held: Test) -> Place {
+  proved require held.mask != 0
+
+  Place { word: held.word, top: held.mask.bit_width() - 1 }
+}
+
 pub fn Layout.new() -> Layout {
   claim result.word_count() == 0
 
   Layout { tops: List.filled(padding, u64(0)), words: [], fields: [], members: Lists.new() }
+}
+
+// Returns a layout in which these categories have these tests, each of which is for a different
+// single bit. All the other bits are free.
+pub fn Layout.around(pins: Map<Category, Test>) -> Layout {
+  var layout = Layout.new()
+  for pinned in pinned_bits(pins) { layout.add_word_around(pinned) }
+  for category, held in pins { _ = layout.assign(place_of(held), category) }
+  layout
+}
+
+fn pinned_bits(pins: Map<Category, Test>) -> List<u64> {
+  var words = List<u64>()
+  for _, held in pins {
+    words.grow_to(held.word + 1, 0)
+    words[held.word] |= held.mask
+  }
+
+  words
+}
+
+// Adds a word in which each of these bits is a field.
+fn Layout.add_word_around(edit self, pinned: u64) {
+  word = @words.size
+  @add_word()
+  @gaps.push((pinned >> 1) & ~pinned)
+  @tops[word] = pinned | (pinned >> 1)
+  for top in 0..64 {
+    if (pinned >> top) & 1 == 0 { continue }
+
+    @fields[word * 64 + top].room = 1
+    @words[word].note_room(top, 1)
+  }
 }
 
 pub inline fn Layout.word_count(self) -> Size { @words.size }
@@ -146,6 +188,7 @@ pub fn Layout.add_field(edit self, width: Width) -> Place {
   }
 
   index = @tops[..@words.size].find_where(tops => tops.leading_zeros() >= width) else @words.size
+  if @find_gap(width) is some(gap) and gap.word <= index { return @add_in_gap(gap, width) }
   if index == @words.size { @add_word() }
 
   place = Place { word: index, top: @tops[index].bit_width() + width - 1 }
@@ -153,6 +196,30 @@ pub fn Layout.add_field(edit self, width: Width) -> Place {
   @tops[index] |= u64(1) << place.top
   @fields[place.index()].room = capacity(width)
   @words[index].note_room(place.top, capacity(width))
+  place
+}
+
+// Returns the first gap that's at least this wide.
+inline fn Layout.find_gap(self, width: Width) -> Place? {
+  for word, gaps in @gaps {
+    var left = gaps
+    while left != 0 {
+      gap = Place { word, top: left.trailing_zeros() }
+      if @width(gap) >= width { return gap }
+      left &= left - 1
+    }
+  }
+
+  none
+}
+
+// Makes a field of a gap's lowest bits. Any others are still a gap.
+fn Layout.add_in_gap(edit self, gap: Place, width: Width) -> Place {
+  place = Place { word: gap.word, top: @low(gap) + width - 1 }
+  @tops[place.word] |= u64(1) << place.top
+  @gaps[place.word] &= ~(u64(1) << place.top)
+  @fields[place.index()].room = capacity(width)
+  @words[place.word].note_room(place.top, capacity(width))
   place
 }
 
@@ -230,7 +297,7 @@ pub fn Layout.release(edit self, former: Test) {
   claim @tops == old @tops
   claim every held: Test { held == former or @owner(held) == (old self).owner(held) }
 
-  place = Place { word: former.word, top: former.mask.bit_width() - 1 }
+  place = place_of(former)
   value = u32(former.value >> @low(place))
   edit field = @fields[place.index()]
   proof numbers_differ(@tops[place.word], former)
@@ -339,6 +406,7 @@ fn Layout.widest_without_successor(self, taken: [u64]) -> Place? {
   var widest: Place? = none, most_width = 0
   for word, tops in @tops[..@words.size] {
     var free = tops & ~bits.occupied(taken[word], tops) & ~@words[word].has_successor
+    if word < @gaps.size { free &= ~@gaps[word] }
     while free != 0 {
       place = Place { word, top: free.trailing_zeros() }
       if @width(place) > most_width { (widest, most_width) = (place, @width(place)) }

@@ -17,6 +17,42 @@ test "fields never overlap" (widths: List<Width>) {
   }
 }
 
+fn bit_test(word: Size, bit: Bit) -> Test {
+  Test { word, mask: u64(1) << bit, value: u64(1) << bit }
+}
+
+test "fields fill the gaps around pinned bits" {
+  pins = Map.of_pairs([(7, bit_test(2, 0)), (8, bit_test(0, 63)), (9, bit_test(0, 5))])
+  var layout = Layout.around(pins)
+  expect layout.add_field(6) == Place { word: 0, top: 11 }
+  expect layout.add_field(3) == Place { word: 0, top: 2 }
+  expect layout.add_field(2) == Place { word: 0, top: 4 }
+  expect layout.add_field(52) == Place { word: 1, top: 51 }
+  expect layout.add_field(51) == Place { word: 0, top: 62 }
+  expect layout.add_field(63) == Place { word: 2, top: 63 }
+  expect layout.word_count() == 3
+  for category, held in pins {
+    expect layout.member(place_of(held), u64.max_value()) == category
+  }
+}
+
+test "a gap has no room, and is no reason for a wider field" {
+  var layout = Layout.around(Map.of_pairs([(0, bit_test(0, 63))]))
+  expect not layout.can_share([1 << 63])
+  expect layout.find_room([1 << 63]) == Place { word: 0, top: 0 }
+}
+
+test "fields never overlap each other or a pinned bit" (pinned: List<u8>, widths: List<Width>) {
+  pins = Map.of(pinned, bit => (Int(bit), bit_test(bit / 64, bit % 64)))
+  var layout = Layout.around(pins), tests = pins.values()
+  for width in widths {
+    added = layout.assign(layout.add_field(width), 256 + tests.size)
+    expect added.mask.count_ones() == width
+    expect tests.all(other => other.word != added.word or (other.mask & added.mask) == 0)
+    tests.push(added)
+  }
+}
+
 test "a field of two bits tells three categories apart" {
   var layout = Layout.new()
   _ = layout.add_field(3)
