@@ -363,7 +363,7 @@ pub fn Encoding.repack(edit self) -> Changes {
     panic("no addition makes a cycle")
   }
 
-  before = replace(edit self, encode(@links, order, @removed))
+  before = replace(edit self, encode(@links, order, @removed, @pins))
 
   var changes = Changes {}
   for category in 0..@size() {

@@ -337,9 +337,25 @@ pub fn Hierarchy.remove(edit self, category: Category) -> Changes fails Refusal 
   changes
 }
 
+// Whether a category has been pinned, and not unpinned since.
+pub fn Hierarchy.is_pinned(self, category: Category) -> Bool {
+  require @has(category)
+
+  @inner.is_pinned(category)
+}
+
+// Keeps a category's test as it is when this returns, until it's unpinned or removed. Pinning may
+// itself change the test, so ask for it afterward. Each pin takes a bit of its own.
+pub fn Hierarchy.pin(edit self, category: Category) -> Changes fails Refusal {
+  @inner.pin(category)
+}
+
+// Ends a category's pin, if it has one. No code or test changes.
+pub fn Hierarchy.unpin(edit self, category: Category) fails Refusal { @inner.unpin(category) }
+
 // Encodes everything again by the method of `of`, though ties may be broken differently. An
 // addition moves as little as it can, so after many of them this usually saves a word or more.
-// Nearly every code changes.
+// Nearly every code changes, but no pinned test does.
 pub fn Hierarchy.repack(edit self) -> Changes {
   spec before = old self
   claim @rows() == before.rows() and @removed() == before.removed() and @differs_by(before, result)

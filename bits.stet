@@ -18,6 +18,9 @@ pub inline fn Test.passes(self, code: [u64]) -> Bool {
   @word < code.size and (code[@word] & @mask) == @value
 }
 
+// Whether a test's field has one bit, and so only one value.
+internal inline fn Test.is_one_bit(self) -> Bool { @mask.count_ones() == 1 }
+
 // Returns the mask of the field that runs from `low` up to and including `top`.
 pub inline fn field_mask(low: Bit, top: Bit) -> u64 {
   claim every bit in 0..64 { has_bit(result, bit) == (low <= bit <= top) }

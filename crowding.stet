@@ -26,7 +26,7 @@ inline fn Encoding.make_room(edit self, start: ProofOnly<State>) {
 }
 
 // If a category fits in no field, this displaces those of its descendants that are in a narrow one,
-// have a small family and could share another.
+// aren't pinned, have a small family and could share another.
 fn Encoding.make_room_for(edit self, category: Category, start: ProofOnly<State>) {
   proved require @is_linking(start) and @is_numbered(category)
   claim never panics
@@ -40,7 +40,7 @@ fn Encoding.make_room_for(edit self, category: Category, start: ProofOnly<State>
   for heir in family {
     invariant @has_made_room(old self, start)
 
-    if not 1 <= @tests[heir].mask.count_ones() <= narrow_width { continue }
+    if not 1 <= @tests[heir].mask.count_ones() <= narrow_width or @is_pinned(heir) { continue }
     if not @scratch.search.find_at_most(@links, heir, family.size / small_share) { continue }
 
     @find_taken()

@@ -289,6 +289,7 @@ pub fn Encoding.remove(edit self, category: Category) -> Changes fails Refusal {
   @layout.release(former)
   prove are_seated(@tests, @layout)
   @removed.push(category)
+  @pins.swap_remove(category)
   prove are_unlinked(@removed, @rows())
   @note_edit()
 

@@ -5,6 +5,7 @@ part additions
 part crowding
 part edits
 part nearest
+part pins
 part separation
 part proofs/additions
 part proofs/edits
@@ -30,6 +31,8 @@ pub type Encoding {
   tests: List<Test>,
   codes: Codes,
   pub readonly removed: List<Category> = [],
+  // The test that each pinned category has been promised.
+  pub readonly pins: Map<Category, Test> = Map(),
   // Whether a family may have shrunk since the codes were last packed.
   is_edited: Bool = false,
   scratch: Scratch = Scratch {},
@@ -115,31 +118,43 @@ pub fn Encoding.of(parents: [List<Category>]) -> Encoding fails Refusal {
     fail refusal
   }
 
-  encode(given, order, [])
+  encode(given, order, [], Map())
 }
 
-fn encode(take given: Links, parents_first: [Id], removed: [Category]) -> Encoding {
+fn encode(
+  take given: Links,
+  parents_first: [Id],
+  removed: [Category],
+  pins: Map<Category, Test>,
+) -> Encoding {
   proved require is_parents_first(given.rows(), parents_first)
     and are_unlinked(removed, given.rows())
   claim never panics except [outgrown]
   claim result.is_settled() and result.rows() == given.rows() and result.removed == removed
 
   proof links.ordered_links_are_acyclic(given.rows(), parents_first)
-  (fields, tests) = lay_out(given, parents_first, removed)
+  (fields, tests) = lay_out(given, parents_first, removed, pins)
   rows = write_codes(given, parents_first, tests, fields)
-  Encoding { links: given, layout: fields, tests, codes: rows, removed }
+  Encoding { links: given, layout: fields, tests, codes: rows, removed, pins }
 }
 
-// Gives each group a field, and returns every category's test.
-fn lay_out(given: Links, parents_first: [Id], removed: [Category]) -> (Layout, List<Test>) {
+// Gives each group a field around the pinned bits, and returns every category's test.
+fn lay_out(
+  given: Links,
+  parents_first: [Id],
+  removed: [Category],
+  pins: Map<Category, Test>,
+) -> (Layout, List<Test>) {
   spec rows = given.rows()
   proved require is_parents_first(rows, parents_first) and are_known(removed, rows.size)
   claim never panics except [outgrown]
   claim result.1.size == rows.size and are_placed(result.1, removed)
   claim are_seated(result.1, result.0) and are_apart(rows, result.1)
 
-  var fields = Layout.new(), tests = List.filled(given.size(), unplaced)
-  groups = packing.remaining_groups(given, parents_first, removed)
+  var fields = Layout.around(pins), tests = List.filled(given.size(), unplaced)
+  for category, held in pins { tests[category] = held }
+
+  groups = packing.groups_without(given, parents_first, removed + pins.keys())
   for done, members in groups {
     invariant tests.size == rows.size and are_seated(tests, fields) and are_apart(rows, tests)
     invariant every gone in removed { tests[gone].mask == 0 }

@@ -318,6 +318,20 @@ fn Word.note_room(edit self, top: Bit, room: u64) {
   @most_room = max(@most_room, room)
 }
 
+// Returns the first field of one bit that no category has.
+pub fn Layout.vacant_bit(self) -> Place? {
+  for index, word in @words {
+    var open = word.open & ((@tops[index] <<% 1) | 1)
+    while open != 0 {
+      place = Place { word: index, top: open.trailing_zeros() }
+      if @fields[place.index()].room > 0 { return place }
+      open &= open - 1
+    }
+  }
+
+  none
+}
+
 // Whether any field that's 0 in `taken` has an unused value.
 pub fn Layout.has_room(self, taken: [u64]) -> Bool {
   proved require taken.size >= @word_count()

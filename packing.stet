@@ -87,33 +87,32 @@ pub simd fn groups(links: Links, parents_first: [Id]) -> List<List<Id>> {
   found
 }
 
-// Returns those groups without the removed categories. They have no links, so they would each take
-// a value in the leaves' field.
-pub fn remaining_groups(links: Links, parents_first: [Id], removed: [Category]) -> List<List<Id>> {
+// Returns those groups without some categories that need no value in a shared field.
+pub fn groups_without(links: Links, parents_first: [Id], omitted: [Category]) -> List<List<Id>> {
   spec rows = links.rows()
-  proved require is_parents_first(rows, parents_first) and are_known(removed, rows.size)
+  proved require is_parents_first(rows, parents_first) and are_known(omitted, rows.size)
   claim never panics except [outgrown]
   claim every members in result { is_group(rows, members) }
-  claim every category in 0..rows.size { is_grouped(result, category) != removed.has(category) }
+  claim every category in 0..rows.size { is_grouped(result, category) != omitted.has(category) }
 
   all = groups(links, parents_first)
-  if removed.is_empty() { return all }
+  if omitted.is_empty() { return all }
 
-  var is_removed = List.filled(links.size(), false)
-  for at, category in removed {
-    invariant every each in 0..rows.size { is_removed[each] == removed[..at].has(each) }
+  var is_omitted = List.filled(links.size(), false)
+  for at, category in omitted {
+    invariant every each in 0..rows.size { is_omitted[each] == omitted[..at].has(each) }
 
-    is_removed[category] = true
+    is_omitted[category] = true
   }
 
   var found = List<List<Id>>()
   for at, members in all {
     invariant every kept in found { is_group(rows, kept) }
     invariant every category in 0..rows.size {
-      is_grouped(found, category) == (is_grouped(all[..at], category) and not is_removed[category])
+      is_grouped(found, category) == (is_grouped(all[..at], category) and not is_omitted[category])
     }
 
-    remaining = members.filter(member => not is_removed[member])
+    remaining = members.filter(member => not is_omitted[member])
     if not remaining.is_empty() { found.push(remaining) }
   }
 

@@ -70,6 +70,21 @@ pub fn Checked.remove(edit self, category: Int) -> Changes {
   changes
 }
 
+pub fn Checked.pin(edit self, category: Int) -> Changes {
+  changes = @call([category], (edit hierarchy) => hierarchy.pin(category))
+  if not @model.pinned.add(category) { expect changes == Changes {} }
+  changes
+}
+
+pub fn Checked.unpin(edit self, category: Int) {
+  _ = @call([category], (edit hierarchy) => {
+    hierarchy.unpin(category)
+    Changes {}
+  })
+
+  @model.pinned.swap_remove(category)
+}
+
 // Returns what a category is a kind of, going by the kept codes and tests.
 pub fn Checked.kinds(self, category: Int) -> List<Int> {
   @model.categories().filter(other => @tests[other].passes(@codes[category]))
@@ -83,8 +98,8 @@ pub fn Checked.expect_agreement(self) {
   }
 }
 
-// Makes a call that names these categories. Its report has to be exact, and a refusal has to change
-// nothing.
+// Makes a call that names these categories. Its report has to be exact and list no pinned test, and
+// a refusal has to change nothing.
 fn Checked.call(
   edit self,
   named: [Int],
@@ -108,6 +123,7 @@ fn Checked.call(
   }
 
   expect unknown.is_empty() and changes == differences(before, @hierarchy)
+  expect not changes.tests.any(category => @model.pinned.has(category))
   @refresh(changes)
   changes
 }

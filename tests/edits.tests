@@ -1,10 +1,7 @@
 import ancestry { Changes, NoLink, Refusal }
 import random
 import ./checked { Checked }
-import ./shapes { Count, pick }
-
-// Animal 0, mammal 1, flier 2, dog 3, crow 4, bat 5 and fruit bat 6.
-const zoo_parents: List<List<Int>> = [[], [0], [0], [1], [2], [1, 2], [5]]
+import ./shapes { Count, pick, zoo_parents }
 
 test "removing a link takes its ancestors from the child's descendants too" {
   var zoo = Checked.of(zoo_parents)
@@ -172,6 +169,23 @@ test "edits to wide codes keep to the rules, and say exactly what they changed" 
   expect checked.hierarchy.word_count() > 8
   for _ in 0..20 { change_at_random(edit checked, edit rng) }
   checked.expect_agreement()
+  expect_nearest(checked, edit rng)
+}
+
+test "pinned tests last through any calls, and every report is exact" (count: Count, seed: Int) {
+  set_time_limit(120s)
+
+  var rng = random.new(seed), checked = Checked.of(shapes.tangle(count, seed))
+  for step in 1..=40 {
+    if rng.choice(checked.model.categories()) is some(category) { _ = checked.pin(category) }
+    change_at_random(edit checked, edit rng)
+    if rng.chance(0.4) and rng.choice(checked.model.pinned.keys()) is some(category) {
+      checked.unpin(category)
+    }
+
+    if step % 20 == 0 { checked.expect_agreement() }
+  }
+
   expect_nearest(checked, edit rng)
 }
 

@@ -53,7 +53,7 @@ test "a hierarchy with a cycle is refused with a real one" (count: Count, seed: 
 }
 
 test "asking about a number that isn't a category panics" {
-  sim.allow_panics(8)
+  sim.allow_panics(9)
   var hierarchy = Hierarchy.of([[], [0]])
   if each(false, true) { _ = hierarchy.remove(hierarchy.add([0]).category) }
   if each(false, true) { _ = hierarchy.repack() }
@@ -67,6 +67,7 @@ test "asking about a number that isn't a category panics" {
   expect tasks.isolated(() => { _ = hierarchy.test_for(unknown) }) fails _
   expect tasks.isolated(() => { _ = hierarchy.parents(unknown) }) fails _
   expect tasks.isolated(() => { _ = hierarchy.children(unknown) }) fails _
+  expect tasks.isolated(() => { _ = hierarchy.is_pinned(unknown) }) fails _
 }
 
 test "a chain takes one bit for each category" {

@@ -1,7 +1,7 @@
 // The plain version, which follows parent links by hand. It shares no code with the package.
 import ancestry { Changes, Hierarchy }
 
-pub data Model { parents: List<List<Int>>, removed: Set<Int> = Set() }
+pub data Model { parents: List<List<Int>>, removed: Set<Int> = Set(), pinned: Set<Int> = Set() }
 
 pub fn Model.has(self, category: Int) -> Bool {
   0 <= category < @parents.size and not @removed.has(category)
@@ -23,6 +23,7 @@ pub fn Model.remove(edit self, category: Int) {
   }
 
   @removed.add(category)
+  @pinned.swap_remove(category)
 }
 
 // Returns a category and all that it descends from.
@@ -78,6 +79,7 @@ pub fn expect_agreement(hierarchy: Hierarchy, model: Model) {
 pub fn expect_agreement_on(hierarchy: Hierarchy, model: Model, category: Int) {
   expect hierarchy.parents(category).sorted() == Set.of(model.parents[category]).keys().sorted()
   expect hierarchy.children(category) == model.children(category)
+  expect hierarchy.is_pinned(category) == model.pinned.has(category)
 
   ancestors = model.ancestors(category)
   code = hierarchy.code(category)

@@ -3,6 +3,9 @@ import random
 
 pub type Count = Int where 0 <= it <= 120
 
+// Animal 0, mammal 1, flier 2, dog 3, crow 4, bat 5 and fruit bat 6.
+pub const zoo_parents: List<List<Int>> = [[], [0], [0], [1], [2], [1, 2], [5]]
+
 // Each category descends from the one before it.
 pub fn chain(count: Size) -> List<List<Int>> {
   List.filled_by(count, category => if category == 0 { List<Int>() } else { [category - 1] })
