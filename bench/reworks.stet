@@ -10,6 +10,7 @@ pub data Rework {
   roles: List<Int>,
   parents: List<List<Int>>,
   rng: random.Rng,
+  pinned_roles: List<Int> = [],
 }
 
 pub type Shape = tree | class_library
@@ -55,8 +56,18 @@ pub fn Rework.edit_one(edit self, shape: Shape) {
       _ = @hierarchy.move(category, [])
       _ = @hierarchy.remove(category)
       @roles[role] = @hierarchy.add(above, children).category
+      if @pinned_roles.has(role) { _ = @hierarchy.pin(@roles[role]) }
     }
   }
+}
+
+// Pins another role's category, and first unpins the earliest if there are `most` already.
+pub fn Rework.pin_one(edit self, most: Size) {
+  if @pinned_roles.size == most { @hierarchy.unpin(@roles[@pinned_roles.remove(0)]) }
+
+  role = @rng.below(@roles.size)
+  _ = @hierarchy.pin(@roles[role])
+  @pinned_roles.push_unique(role)
 }
 
 // Puts a category above the first root, and then back where it was.

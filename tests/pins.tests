@@ -149,3 +149,28 @@ test "a pinned leaf doesn't give up its narrow field to a large family" {
   expect checked.hierarchy.test_for(1) == kept
   checked.expect_agreement()
 }
+
+test "a pin takes the bit of one that has ended, and reports both" {
+  var zoo = Checked.of(zoo_parents)
+  ended = keep(edit zoo, 3)
+  zoo.unpin(3)
+  expect zoo.pin(4) == Changes { codes: [3, 4], tests: [3, 4] }
+  expect zoo.tests[4] == ended
+  zoo.expect_agreement()
+}
+
+test "a pin takes no bit from a category that's pinned again, removed or unable to share" {
+  var zoo = Checked.of(zoo_parents)
+  for category in [0, 3, 5] {
+    _ = zoo.pin(category)
+    zoo.unpin(category)
+  }
+
+  _ = zoo.pin(3)
+  _ = zoo.remove(5)
+  for leaf in [4, 6] {
+    expect zoo.pin(leaf) == Changes { codes: [leaf], tests: [leaf] }
+  }
+
+  zoo.expect_agreement()
+}

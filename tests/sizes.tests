@@ -72,6 +72,17 @@ test "categories that have each been at the top for a while don't keep a bit eac
   expect hierarchy.word_count() == 1
 }
 
+test "categories that have each been pinned for a while don't keep a bit each" {
+  var hierarchy = Hierarchy.of(samples.class_library(2165))
+  (packed, pin_count) = (hierarchy.word_count(), each(1, 200))
+  for category in 0..hierarchy.size() {
+    if category >= pin_count { hierarchy.unpin(category - pin_count) }
+    _ = hierarchy.pin(category)
+  }
+
+  expect hierarchy.word_count() <= packed + pin_count.ceil_div(64)
+}
+
 // It's the rule about fields that makes these codes wide, and it outranks short codes.
 test "a few dozen parents each can be enough to need a bit for every root" {
   // The roots are the points of a grid that wraps around, and each other category is below the
