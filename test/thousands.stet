@@ -1,5 +1,6 @@
 // Builds hierarchies of 5,000 categories in every way, and checks their sizes and all their tests.
-import ancestry { Hierarchy }
+import ancestry { Hierarchy, Test }
+import random
 import ../bench/reworks { Rework, Shape }
 import ../bench/samples
 
@@ -14,6 +15,8 @@ fn main() {
   check_each_build("20% with two parents", samples.taxonomy(count, 0.2), 4, 8)
   check_edited(:class_library, 3, 6)
   check_edited(:tree, 2, 3)
+  check_pinned(:class_library, 6, 8)
+  check_pinned(:tree, 5, 7)
 
   // The last of a chain has every category as an ancestor, so no code could be shorter than this.
   chain =
@@ -52,6 +55,35 @@ fn check_edited(shape: Shape, packed_words: Int, edited_words: Int) {
     rework.roles,
     packed_words,
   )
+}
+
+// The oldest 200 categories have to keep their tests through moves and repacks.
+fn check_pinned(shape: Shape, packed_words: Int, edited_words: Int) {
+  var parents = shape.sample(count), hierarchy = Hierarchy.of(parents), rng = random.new(9)
+  kept = List.filled_by(200, category => {
+    _ = hierarchy.pin(category)
+    hierarchy.test_for(category)
+  })
+
+  for _ in 0..100_000 {
+    category = rng.between(2, count - 1)
+    parents[category] = shape.draw_parents(edit rng, category)
+    _ = hierarchy.move(category, parents[category])
+  }
+
+  check_kept("pinned {shape.name}", hierarchy, kept)
+  check("pinned {shape.name}", hierarchy, parents, edited_words)
+  _ = hierarchy.repack()
+  check_kept("pinned and repacked {shape.name}", hierarchy, kept)
+  check("pinned and repacked {shape.name}", hierarchy, parents, packed_words)
+}
+
+fn check_kept(name: Str, hierarchy: Hierarchy, kept: [Test]) {
+  for category, held in kept {
+    if hierarchy.test_for(category) != held {
+      fail Mistake { what: "{name}: the test for {category} has changed" }
+    }
+  }
 }
 
 // The links are between roles, and `roles` has the category in each.

@@ -24,6 +24,7 @@ pub type Encoder {
   fields: List<Field> = [],
   seats: List<Seat?>,
   is_edited: Bool = false,
+  unpinned: List<Int> = [],
 }
 
 pub fn Encoder.of(parents: [List<Int>]) -> Encoder {
@@ -57,11 +58,24 @@ pub fn Encoder.repack(edit self) {
     below[at].add_all(heirs)
   }
 
-  @fields.clear()
+  @keep_only_pinned_fields()
   @is_edited = false
-  for members in groups.sorted_by(members => -members.size) {
+  @unpinned.clear()
+  for group in groups.sorted_by(group => -group.size) {
+    members = group.filter(category => not @model.pinned.has(category))
+    if members.is_empty() { continue }
+
     field = @add_field(u64(members.size).bit_width())
     for category in members { @seat(category, field) }
+  }
+}
+
+fn Encoder.keep_only_pinned_fields(edit self) {
+  former = replace(edit @fields, [])
+  for category in @model.pinned.keys() {
+    field = former[@seat_of(category).field]
+    @fields.push(Field { word: field.word, low: field.low, width: 1 })
+    @seat(category, @fields.size - 1)
   }
 }
 
@@ -123,6 +137,36 @@ pub fn Encoder.remove(edit self, category: Int) {
   @fields[former.field].released.push(former.value)
 }
 
+// A pin takes the first vacant field of one bit, or that of an ended pin, or a new one.
+pub fn Encoder.pin(edit self, category: Int) {
+  @model.pinned.add(category)
+  if @has_own_bit(category) { return }
+
+  while @vacant_bit() is none and @unpinned.pop() is some(former) {
+    if not @model.has(former) or @model.pinned.has(former) { continue }
+    if @has_own_bit(former) and @can_share(former) { @place_moved([@unseat(former)]) }
+  }
+
+  former = @unseat(category).former
+  field = @vacant_bit() else @add_field(1)
+  @seat(category, field)
+  @fields[former.field].released.push(former.value)
+}
+
+pub fn Encoder.unpin(edit self, category: Int) {
+  if @model.pinned.has(category) { @unpinned.push_unique(category) }
+  @model.pinned.swap_remove(category)
+}
+
+fn Encoder.has_own_bit(self, category: Int) -> Bool { @fields[@seat_of(category).field].width == 1 }
+
+fn Encoder.vacant_bit(self) -> Int? {
+  List
+    .filled_by(@fields.size, field => field)
+    .filter(field => @fields[field].width == 1 and @fields[field].room() > 0)
+    .min_by(field => (@fields[field].word, @fields[field].low))
+}
+
 pub fn Encoder.expect_same_as(self, hierarchy: Hierarchy) {
   expect hierarchy.word_count() == @word_count()
   for category in @model.categories() {
@@ -140,14 +184,14 @@ pub fn Encoder.expect_same_as(self, hierarchy: Hierarchy) {
   }
 }
 
+fn Encoder.seat_of(self, category: Int) -> Seat {
+  @seats[category] else panic("every category is seated between additions")
+}
+
 fn Encoder.test_for(self, category: Int) -> Test {
-  seat = @seats[category] else panic("every category is seated between additions")
+  seat = @seat_of(category)
   field = @fields[seat.field]
-  Test {
-    word: field.word,
-    mask: u64(field.capacity()) << field.low,
-    value: u64(seat.value) << field.low,
-  }
+  Test { word: field.word, mask: field.mask(), value: u64(seat.value) << field.low }
 }
 
 fn Encoder.push(edit self) {
@@ -197,12 +241,13 @@ fn Encoder.make_room(edit self, category: Int, edit moved: List<Moved>) {
   for heir in family {
     seat = @seats[heir] else continue
     if @fields[seat.field].width > 3 or 16 * @descendants(heir).size > family.size { continue }
-
-    others = @free_fields(heir).map(field => @fields[field])
-    if others.any(field => field.room() > 0 or not field.has_successor) {
-      moved.push(@unseat(heir))
-    }
+    if not @model.pinned.has(heir) and @can_share(heir) { moved.push(@unseat(heir)) }
   }
+}
+
+fn Encoder.can_share(self, category: Int) -> Bool {
+  others = @free_fields(category).map(field => @fields[field])
+  others.any(field => field.room() > 0 or not field.has_successor)
 }
 
 fn Encoder.free_fields(self, category: Int) -> List<Int> {
@@ -241,12 +286,21 @@ fn Encoder.seat(edit self, category: Int, field: Size) {
   @seats[category] = Seat { field, value }
 }
 
+// A field takes the first run of unused bits that's long enough, within one word.
 fn Encoder.add_field(edit self, width: Size) -> Size {
-  var used = List.filled(@word_count() + 1, 0)
-  for field in @fields { used[field.word] += field.width }
-  word = used.find_where(bits => bits + width <= 64) else panic("the last word is empty")
-  @fields.push(Field { word, low: used[word], width })
-  @fields.size - 1
+  var used = List.filled(@word_count() + 1, u64(0))
+  for field in @fields { used[field.word] |= field.mask() }
+  for word, taken in used {
+    for low in 0..=64 - width {
+      field = Field { word, low, width }
+      if (field.mask() & taken) != 0 { continue }
+
+      @fields.push(field)
+      return @fields.size - 1
+    }
+  }
+
+  panic("the last word is empty")
 }
 
 fn Encoder.word_count(self) -> Size { @fields.map(field => field.word + 1).max() else 0 }
@@ -277,3 +331,5 @@ fn Encoder.descendants(self, top: Int) -> List<Int> {
 fn Field.capacity(self) -> Int { (1 << @width) - 1 }
 
 fn Field.room(self) -> Int { @capacity() - @issued + @released.size }
+
+fn Field.mask(self) -> u64 { u64(@capacity()) << @low }

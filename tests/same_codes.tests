@@ -42,6 +42,30 @@ test "random edits give the plain encoder's codes" (count: Count, seed: Int) {
   }
 }
 
+test "random pins give the plain encoder's codes" (count: Count, seed: Int) {
+  set_time_limit(120s)
+
+  parents = shapes.tangle(count, seed)
+  var rng = random.new(seed), hierarchy = Hierarchy.of(parents), encoder = Encoder.of(parents)
+  var ever_pinned = List<Int>()
+  for step in 1..=40 {
+    change_both(edit hierarchy, edit encoder, edit rng) catch Refusal(_) {}
+    category = rng.below(hierarchy.size() + 1)
+    if hierarchy.has(category) {
+      _ = hierarchy.pin(category)
+      encoder.pin(category)
+      ever_pinned.push(category)
+    }
+
+    if rng.chance(0.5) and rng.choice(ever_pinned) is some(other) and hierarchy.has(other) {
+      hierarchy.unpin(other)
+      encoder.unpin(other)
+    }
+
+    if step % 10 == 0 { encoder.expect_same_as(hierarchy) }
+  }
+}
+
 fn change_both(edit hierarchy: Hierarchy, edit encoder: Encoder, edit rng: random.Rng) {
   size = hierarchy.size()
   (category, other) = (rng.below(size + 1), rng.below(size + 1))
