@@ -356,13 +356,14 @@ pub fn Encoding.repack(edit self) -> Changes {
     graph.Graph.checked,
   ]
   claim @is_settled() and @rows() == (old self).rows() and @reports(result, (old self).state())
-  claim @removed == old @removed
+  claim @removed == old @removed and identical(@pins, old @pins)
 
   order = @links.parents_first() catch _refusal {
     proof if _refusal is :cycle(cycle) { paths.cycle_is_not_acyclic(@rows(), cycle) }
     panic("no addition makes a cycle")
   }
 
+  proof @pins_can_be_kept()
   before = replace(edit self, encode(@links, order, @removed, @pins))
 
   var changes = Changes {}
@@ -493,6 +494,7 @@ fn Encoding.report(edit self, take codes: List<Category>, start: ProofOnly<State
   proved require every changed in codes { changed < start.rows.size }
   claim never panics
   claim @is_settled() and @reports(result, start)
+  claim every changed in result.codes { (old codes).has(changed) }
 
   proof @lists_exactly(start, codes)
 

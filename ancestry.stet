@@ -61,6 +61,32 @@ pub spec fn Hierarchy.gains_nothing(self, before: Hierarchy) -> Bool {
   }
 }
 
+// Whether each remaining category is a kind of just those that it was in `before`.
+pub spec fn Hierarchy.has_same_answers(self, before: Hierarchy) -> Bool {
+  every a in 0..@size() {
+    every b in 0..@size() {
+      if @has(a) and @has(b) {
+        before.has(a) and before.has(b) and @is_a(a, b) == before.is_a(a, b)
+      }
+    }
+  }
+}
+
+// Whether a remaining category is pinned just if it was in `before`, and then has the same test.
+pub spec fn Hierarchy.keeps_pin(self, before: Hierarchy, category: Category) -> Bool {
+  if not @has(category) { return true }
+
+  if before.has(category) and before.is_pinned(category) {
+    @is_pinned(category) and @test_for(category) == before.test_for(category)
+  } else {
+    not @is_pinned(category)
+  }
+}
+
+pub spec fn Hierarchy.keeps_pins(self, before: Hierarchy) -> Bool {
+  every category in 0..@size() { @keeps_pin(before, category) }
+}
+
 // Returns a hierarchy with no categories.
 pub fn Hierarchy.new() -> Hierarchy {
   claim never panics except [outgrown]
@@ -78,6 +104,7 @@ pub fn Hierarchy.of(parents: [List<Category>]) -> Hierarchy fails Refusal {
     result.size() == parents.size
       and result.removed().size == 0
       and paths.has_same_links(result.rows(), parents)
+      and every category in 0..parents.size { not result.is_pinned(category) }
   }
 
   claim if fails :unknown(named) {
@@ -222,6 +249,7 @@ pub fn Hierarchy.add(edit self, parents: [Category], children: [Category] = []) 
   }
 
   claim @removed() == before.removed()
+  claim @keeps_pins(before)
   claim if succeeds { @differs_by(before, result.changes) }
   claim if succeeds and parents.size <= 1 and children.size == 0 { result.changes.is_none() }
 
@@ -243,6 +271,7 @@ pub fn Hierarchy.add_parent(edit self, child: Category, parent: Category) -> Cha
 
   claim if succeeds { paths.adds_link(@rows(), before.rows(), child, parent) }
   claim @removed() == before.removed()
+  claim @keeps_pins(before)
   claim if succeeds { @differs_by(before, result) }
   claim if succeeds and descends(before.rows(), child, parent) { result.is_none() }
 
@@ -269,6 +298,7 @@ pub fn Hierarchy.remove_parent(edit self, child: Category, parent: Category) -> 
   }
 
   claim @removed() == before.removed()
+  claim @keeps_pins(before)
   claim if succeeds { paths.removes_link(@rows(), before.rows(), child, parent) }
   claim if succeeds { @differs_by(before, result) and @gains_nothing(before) }
   claim if succeeds and paths.has_same_ancestors(@rows(), before.rows()) { result.is_none() }
@@ -292,6 +322,7 @@ pub fn Hierarchy.move(edit self, category: Category, parents: [Category]) -> Cha
   }
 
   claim @removed() == before.removed()
+  claim @keeps_pins(before)
   claim if succeeds {
     paths.sets_parents(@rows(), before.rows(), category, parents)
   }
@@ -313,6 +344,7 @@ pub fn Hierarchy.remove(edit self, category: Category) -> Changes fails Refusal 
   claim succeeds == before.has(category)
   claim if fails refusal { identical(self, before) and refusal == :unknown(category) }
   claim if succeeds { @removed() == before.removed() + [category] }
+  claim @keeps_pins(before)
   claim if succeeds { paths.bypasses(@rows(), before.rows(), category) }
   claim if succeeds { @differs_by(before, result) and @gains_nothing(before) }
 
@@ -340,6 +372,8 @@ pub fn Hierarchy.remove(edit self, category: Category) -> Changes fails Refusal 
 // Whether a category has been pinned, and not unpinned since.
 pub fn Hierarchy.is_pinned(self, category: Category) -> Bool {
   require @has(category)
+  claim never panics
+  claim terminates
 
   @inner.is_pinned(category)
 }
@@ -347,11 +381,35 @@ pub fn Hierarchy.is_pinned(self, category: Category) -> Bool {
 // Keeps a category's test as it is when this returns, until it's unpinned or removed. Pinning may
 // itself change the test, so ask for it afterward. Each pin takes a bit of its own.
 pub fn Hierarchy.pin(edit self, category: Category) -> Changes fails Refusal {
-  @inner.pin(category)
+  spec before = old self
+  claim never panics except [outgrown]
+  claim terminates
+  claim succeeds == before.has(category)
+  claim if fails refusal { identical(self, before) and refusal == :unknown(category) }
+  claim @rows() == before.rows() and @removed() == before.removed() and @has_same_answers(before)
+  claim every other in 0..@size() { other == category or @keeps_pin(before, other) }
+  claim if succeeds { @is_pinned(category) and @differs_by(before, result) }
+  claim if succeeds and before.is_pinned(category) { result.is_none() }
+
+  changes = @inner.pin(category)
+  proof @inner.compares_codes(before.inner)
+  changes
 }
 
 // Ends a category's pin, if it has one. No code or test changes.
-pub fn Hierarchy.unpin(edit self, category: Category) fails Refusal { @inner.unpin(category) }
+pub fn Hierarchy.unpin(edit self, category: Category) fails Refusal {
+  spec before = old self
+  claim never panics
+  claim terminates
+  claim succeeds == before.has(category)
+  claim if fails refusal { identical(self, before) and refusal == :unknown(category) }
+  claim @rows() == before.rows() and @removed() == before.removed() and @has_same_answers(before)
+  claim every other in 0..@size() { other == category or @keeps_pin(before, other) }
+  claim if succeeds { not @is_pinned(category) and @differs_by(before, Changes {}) }
+
+  @inner.unpin(category)
+  proof @inner.compares_codes(before.inner)
+}
 
 // Encodes everything again by the method of `of`, though ties may be broken differently. An
 // addition moves as little as it can, so after many of them this usually saves a word or more.
@@ -359,6 +417,7 @@ pub fn Hierarchy.unpin(edit self, category: Category) fails Refusal { @inner.unp
 pub fn Hierarchy.repack(edit self) -> Changes {
   spec before = old self
   claim @rows() == before.rows() and @removed() == before.removed() and @differs_by(before, result)
+  claim @keeps_pins(before)
   claim never panics except [
     outgrown,
     links.named_cycle,

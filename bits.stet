@@ -71,6 +71,15 @@ internal spec fn Test.is_at(self, word: Int, top: Int) -> Bool {
   @mask != 0 and @word == word and @top() == top
 }
 
+// Whether a test just asks if one bit is 1.
+internal spec fn Test.is_flag(self) -> Bool {
+  opaque
+
+  claim if result { @mask != 0 }
+
+  @mask == u64(1) << @top() and @value == @mask
+}
+
 // Whether a test's mask is one of these fields, and its value lies in that and isn't 0.
 internal spec fn Test.fits(self, tops: u64) -> Bool {
   opaque

@@ -266,6 +266,7 @@ pub fn Encoding.remove(edit self, category: Category) -> Changes fails Refusal {
     @is_settled()
       and paths.bypasses(@rows(), rows, category)
       and @removed == old @removed + [category]
+      and @has_unpinned(old self, category)
       and @tests == (old @tests).with_item_at(category, unplaced)
       and @reports(result, (old self).state())
       and are_heirs(result.codes, rows, category)

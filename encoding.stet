@@ -10,6 +10,7 @@ part separation
 part proofs/additions
 part proofs/edits
 part proofs/nearest
+part proofs/pins
 part proofs/separation
 
 import graph
@@ -71,8 +72,20 @@ spec fn Encoding.is_consistent(self) -> Bool {
   @state().agrees(@layout)
     and is_acyclic(@rows())
     and are_unlinked(@removed, @rows())
+    and are_pinned(@pins, @tests)
     and @codes.stride >= @layout.word_count()
     and @scratch.search.suits(@rows())
+}
+
+// Each pinned category has the test that it was promised, and that's a flag.
+spec fn are_pinned(pins: Map<Category, Test>, tests: [Test]) -> Bool {
+  opaque
+  every category, held in pins { tests.get(category) == held and held.is_flag() }
+}
+
+// Whether codes can be laid out around these pins.
+spec fn can_keep(pins: Map<Category, Test>, rows: [List<Category>], removed: [Category]) -> Bool {
+  layout.are_flags(pins) and every category, _ in pins { is_category(category, rows, removed) }
 }
 
 // Just the removed categories have no field.
@@ -88,6 +101,7 @@ pub spec fn Encoding.is_settled(self) -> Bool {
 pub fn Encoding.new() -> Encoding {
   claim never panics except [outgrown]
   claim result.is_settled() and result.rows().size == 0 and result.removed.size == 0
+  claim result.pins.size == 0
 
   Encoding { links: Links.new(), layout: Layout.new(), tests: [], codes: Codes.new(0, 0) }
 }
@@ -110,6 +124,7 @@ pub fn Encoding.of(parents: [List<Category>]) -> Encoding fails Refusal {
     result.is_settled()
       and result.rows().size == parents.size
       and result.removed.size == 0
+      and result.pins.size == 0
       and paths.has_same_links(result.rows(), parents)
   }
 
@@ -131,8 +146,10 @@ fn encode(
 ) -> Encoding {
   proved require is_parents_first(given.rows(), parents_first)
     and are_unlinked(removed, given.rows())
+    and can_keep(pins, given.rows(), removed)
   claim never panics except [outgrown]
   claim result.is_settled() and result.rows() == given.rows() and result.removed == removed
+  claim identical(result.pins, pins)
 
   proof links.ordered_links_are_acyclic(given.rows(), parents_first)
   (fields, tests) = lay_out(given, parents_first, removed, pins)
@@ -149,19 +166,31 @@ fn lay_out(
 ) -> (Layout, List<Test>) {
   spec rows = given.rows()
   proved require is_parents_first(rows, parents_first) and are_known(removed, rows.size)
+  proved require can_keep(pins, rows, removed)
   claim never panics except [outgrown]
-  claim result.1.size == rows.size and are_placed(result.1, removed)
+  claim result.1.size == rows.size and are_placed(result.1, removed) and are_pinned(pins, result.1)
   claim are_seated(result.1, result.0) and are_apart(rows, result.1)
 
   var fields = Layout.around(pins), tests = List.filled(given.size(), unplaced)
-  for category, held in pins { tests[category] = held }
+  for category, held in pins {
+    invariant tests.size == rows.size and every a in 0..rows.size {
+      tests[a] == if _rest.has(a) { unplaced } else { pins.get(a) else unplaced }
+    }
+
+    tests[category] = held
+  }
 
   groups = packing.groups_without(given, parents_first, removed + pins.keys())
   for done, members in groups {
     invariant tests.size == rows.size and are_seated(tests, fields) and are_apart(rows, tests)
+    invariant are_pinned(pins, tests)
     invariant every gone in removed { tests[gone].mask == 0 }
     invariant every k in 0..done {
       every member in groups[k] { tests[member].mask != 0 }
+    }
+
+    prove every member in members {
+      packing.is_grouped(groups, member) and not pins.has(member) and not removed.has(member)
     }
 
     place = fields.add_field(u64(members.size).bit_width())

@@ -54,12 +54,17 @@ pub type Layout {
   claim @tops.size == @words.size + padding
   claim every word in @words.size..@tops.size { @tops[word] == 0 }
   claim @fields.size == @members.contents.size == 64 * @words.size
-  claim are_stocked(@tops, @fields, @members.contents)
+  claim @gaps.size <= @words.size
+  claim are_stocked(@tops, @gaps, @fields, @members.contents)
 
-spec fn are_stocked(tops: [u64], fields: [Field], members: [List<Id>]) -> Bool {
+spec fn are_stocked(tops: [u64], gaps: [u64], fields: [Field], members: [List<Id>]) -> Bool {
   opaque
   fields.size == members.size <= 64 * tops.size and every index in 0..fields.size {
-    fields[index].is_stocked(members[index], capacity_at(tops[index / 64], index % 64))
+    if has_bit(gaps.get(index / 64) else 0, index % 64) {
+      has_bit(tops[index / 64], index % 64) and fields[index].is_stocked(members[index], 0)
+    } else {
+      fields[index].is_stocked(members[index], capacity_at(tops[index / 64], index % 64))
+    }
   }
 }
 
@@ -128,6 +133,18 @@ pub spec fn Layout.room(self, place: Place) -> Int {
   if place.word < @words.size { @fields[place.word * 64 + place.top].room } else { 0 }
 }
 
+pub spec fn Layout.has_one_bit(self, place: Place) -> Bool {
+  place.word < @words.size and bits.low_bit(@tops[place.word], place.top) == place.top
+}
+
+pub spec fn Layout.is_vacant_bit(self, place: Place) -> Bool {
+  @has_one_bit(place) and @room(place) > 0
+}
+
+spec fn Layout.is_gap(self, place: Place) -> Bool {
+  place.word < @gaps.size and has_bit(@gaps[place.word], place.top)
+}
+
 inline fn Place.index(self) -> Size { @word * 64 + @top }
 
 inline fn place_of(held: Test) -> Place {
@@ -142,16 +159,47 @@ pub fn Layout.new() -> Layout {
   Layout { tops: List.filled(padding, u64(0)), words: [], fields: [], members: Lists.new() }
 }
 
-// Returns a layout in which these categories have these tests, each of which is for a different
-// single bit. All the other bits are free.
+// Whether each of these categories has a different flag.
+pub spec fn are_flags(pins: Map<Category, Test>) -> Bool {
+  every category, held in pins {
+    0 <= category <= Id.max_value()
+      and held.word < 1 << 30
+      and held.is_flag()
+      and every other, theirs in pins {
+        other == category or not theirs.is_at(held.word, held.top())
+      }
+  }
+}
+
+// Returns a layout in which these categories have these tests, and all the other bits are free.
 pub fn Layout.around(pins: Map<Category, Test>) -> Layout {
-  var layout = Layout.new()
-  for pinned in pinned_bits(pins) { layout.add_word_around(pinned) }
-  for category, held in pins { _ = layout.assign(place_of(held), category) }
+  proved require are_flags(pins)
+  claim never panics except [outgrown]
+  claim every category, held in pins { result.owner(held) == category }
+
+  var layout = Layout.of_bits(pinned_bits(pins))
+  for category, held in pins {
+    invariant every other, theirs in pins {
+      if _rest.has(other) {
+        layout.is_vacant_bit(Place { word: theirs.word, top: theirs.top() })
+      } else {
+        layout.owner(theirs) == other
+      }
+    }
+
+    _ = layout.assign(place_of(held), category)
+  }
+
   layout
 }
 
 fn pinned_bits(pins: Map<Category, Test>) -> List<u64> {
+  proved require are_flags(pins)
+  claim never panics
+  claim every _, held in pins {
+    held.word < result.size and has_bit(result[held.word], held.top())
+  }
+
   var words = List<u64>()
   for _, held in pins {
     words.grow_to(held.word + 1, 0)
@@ -161,13 +209,54 @@ fn pinned_bits(pins: Map<Category, Test>) -> List<u64> {
   words
 }
 
-// Adds a word in which each of these bits is a field.
+// Returns a layout in which each of these bits is a field.
+fn Layout.of_bits(words: [u64]) -> Layout {
+  claim never panics
+  claim every word in 0..words.size { result.are_vacant(word, words[word]) }
+
+  var layout = Layout.new()
+  for done, pinned in words {
+    invariant layout.gaps.size == layout.words.size == done
+    invariant every word in 0..done { layout.are_vacant(word, words[word]) }
+
+    layout.add_word_around(pinned)
+  }
+
+  layout
+}
+
+spec fn Layout.are_vacant(self, word: Size, pinned: u64) -> Bool {
+  every top in 0..64 {
+    if has_bit(pinned, top) { @is_vacant_bit(Place { word, top }) }
+  }
+}
+
 fn Layout.add_word_around(edit self, pinned: u64) {
+  proved require @gaps.size == @words.size
+  claim never panics
+  claim @gaps.size == @words.size == old @words.size + 1 and @are_vacant(old @words.size, pinned)
+  claim every place: Place {
+    if (old self).is_vacant_bit(place) { @is_vacant_bit(place) }
+  }
+
+  proof pinned_bits_are_fields(pinned)
   word = @words.size
   @add_word()
   @gaps.push((pinned >> 1) & ~pinned)
   @tops[word] = pinned | (pinned >> 1)
+  spec before = @fields
   for top in 0..64 {
+    invariant @fields.size == before.size and every index in 0..@fields.size {
+      identical(
+        @fields[index],
+        if word * 64 <= index < word * 64 + top and has_bit(pinned, index % 64) {
+          Field { ..before[index], room: 1 }
+        } else {
+          before[index]
+        },
+      )
+    }
+
     if (pinned >> top) & 1 == 0 { continue }
 
     @fields[word * 64 + top].room = 1
@@ -182,7 +271,7 @@ pub inline fn Layout.word_count(self) -> Size { @words.size }
 pub fn Layout.add_field(edit self, width: Width) -> Place {
   claim never panics
   claim @keeps_owners(old self)
-  claim @room(result) == capacity(width)
+  claim @room(result) == capacity(width) and (width > 1 or @has_one_bit(result))
   claim every held: Test {
     if (old self).owner(held) >= 0 { not held.is_at(result.word, result.top) }
   }
@@ -201,9 +290,15 @@ pub fn Layout.add_field(edit self, width: Width) -> Place {
 
 // Returns the first gap that's at least this wide.
 inline fn Layout.find_gap(self, width: Width) -> Place? {
+  claim never panics
+  claim if result is some(gap) { @is_gap(gap) and @width(gap) >= width }
+
   for word, gaps in @gaps {
     var left = gaps
     while left != 0 {
+      invariant every bit in 0..64 { has_bit(gaps, bit) or not has_bit(left, bit) }
+
+      proof bits.lowest_bit(left)
       gap = Place { word, top: left.trailing_zeros() }
       if @width(gap) >= width { return gap }
       left &= left - 1
@@ -215,10 +310,33 @@ inline fn Layout.find_gap(self, width: Width) -> Place? {
 
 // Makes a field of a gap's lowest bits. Any others are still a gap.
 fn Layout.add_in_gap(edit self, gap: Place, width: Width) -> Place {
+  proved require @is_gap(gap) and @width(gap) >= width
+  claim never panics
+  claim @keeps_owners(old self)
+  claim @room(result) == capacity(width) and (width > 1 or @has_one_bit(result))
+  claim every held: Test {
+    if (old self).owner(held) >= 0 { not held.is_at(result.word, result.top) }
+  }
+
+  prove has_bit(@tops[gap.word], gap.top) and @members.contents[gap.word * 64 + gap.top].size == 0
+  prove every held: Test { @owner(held) < 0 or not held.is_at(gap.word, gap.top) }
+  proof field_in_gap_is_apart(@tops[gap.word], gap.top, width)
   place = Place { word: gap.word, top: @low(gap) + width - 1 }
   @tops[place.word] |= u64(1) << place.top
   @gaps[place.word] &= ~(u64(1) << place.top)
   @fields[place.index()].room = capacity(width)
+  prove @members.contents[place.index()].size == 0
+  prove @fields[place.index()].is_stocked(@members.contents[place.index()], capacity(width))
+  prove every index in 0..@fields.size {
+    spec (word, top) = (index / 64, index % 64)
+    spec was_gap = has_bit((old @gaps).get(word) else 0, top)
+    has_bit(@gaps.get(word) else 0, top) == (was_gap and index != place.index())
+      and (has_bit(@tops[word], top) or not was_gap)
+      and (was_gap
+        or index == place.index()
+        or capacity_at(@tops[word], top) == capacity_at((old @tops)[word], top))
+  }
+
   @words[place.word].note_room(place.top, capacity(width))
   place
 }
@@ -242,9 +360,13 @@ pub fn Layout.assign(edit self, place: Place, category: Category) -> Test {
   claim (old self).owner(result) < 0 and @owner(result) == category
   claim result.is_at(place.word, place.top)
   claim @room(place) == (old self).room(place) - 1
+  claim every other: Place { other == place or @room(other) == (old self).room(other) }
+  claim result.is_flag() == @has_one_bit(place)
 
   value = @take_value(place, Id(category))
-  test_of(place, @tops[place.word], value)
+  held = test_of(place, @tops[place.word], value)
+  proof bits.one_bit_is_flag(@tops[place.word], held)
+  held
 }
 
 inline fn Layout.take_value(edit self, place: Place, category: Id) -> u32 {
@@ -252,6 +374,7 @@ inline fn Layout.take_value(edit self, place: Place, category: Id) -> u32 {
   proved require @room(place) > 0
   claim never panics except [outgrown]
   claim @tops == old @tops and @room(place) == (old self).room(place) - 1
+  claim every other: Place { other == place or @room(other) == (old self).room(other) }
   claim 1 <= result <= capacity_at(@tops[place.word], place.top)
   claim (old self).holder(index, result) < 0 and @holder(index, result) == category
   claim every other in 0..@fields.size {
@@ -320,10 +443,19 @@ fn Word.note_room(edit self, top: Bit, room: u64) {
 
 // Returns the first field of one bit that no category has.
 pub fn Layout.vacant_bit(self) -> Place? {
+  claim never panics
+  claim if result is some(place) { @is_vacant_bit(place) }
+
   for index, word in @words {
     var open = word.open & ((@tops[index] <<% 1) | 1)
     while open != 0 {
+      invariant every bit in 0..64 {
+        has_bit((@tops[index] <<% 1) | 1, bit) or not has_bit(open, bit)
+      }
+
+      proof bits.lowest_bit(open)
       place = Place { word: index, top: open.trailing_zeros() }
+      proof starts_at_its_top(@tops[index], place.top)
       if @fields[place.index()].room > 0 { return place }
       open &= open - 1
     }

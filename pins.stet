@@ -8,22 +8,57 @@ part of encoding
 pub fn Encoding.is_pinned(self, category: Category) -> Bool { @pins.has(category) }
 
 pub fn Encoding.pin(edit self, category: Category) -> Changes fails Refusal {
+  proved require @is_settled()
+  claim never panics except [outgrown]
+  claim succeeds == is_category(category, (old self).rows(), @removed)
+  claim if fails refusal { identical(self, old self) and refusal == :unknown(category) }
+  claim if succeeds {
+    @is_settled()
+      and @rows() == (old self).rows()
+      and @reports(result, (old self).state())
+      and every a: Category {
+        @pins.get(a) == if a == category { @tests.get(a) } else { (old @pins).get(a) }
+      }
+  }
+
+  claim if succeeds and (old @pins).has(category) { result.is_none() }
+
   @check_known([category])
+  proof @has_promised_tests()
+  proof @state().has_fields(@layout)
+  proof bits.one_bit_is_flag(@layout.tops[@tests[category].word], @tests[category])
   changes = if @tests[category].is_one_bit() { Changes {} } else { @give_bit(category) }
   @pins[category] = @tests[category]
   changes
 }
 
 pub fn Encoding.unpin(edit self, category: Category) fails Refusal {
+  proved require @is_settled()
+  claim never panics
+  claim succeeds == is_category(category, @rows(), @removed)
+  claim if fails refusal { identical(self, old self) and refusal == :unknown(category) }
+  claim if succeeds { @is_settled() and @has_unpinned(old self, category) }
+
   @check_known([category])
   if @pins.swap_remove(category) is not none { @unpinned.push_unique(category) }
 }
 
 // Gives a category a bit of its own, which an unpinned one may first have to vacate.
 fn Encoding.give_bit(edit self, category: Category) -> Changes {
+  proved require @is_settled() and @has(category) and not @pins.has(category)
+  proved require not @tests[category].is_one_bit()
+  claim never panics except [outgrown]
+  claim @is_settled() and @rows() == (old self).rows() and @reports(result, (old self).state())
+  claim @tests[category].is_flag()
+
   former = @next_to_vacate() else return @move_to_bit(category)
   vacated = @vacate(former)
   moved = @move_to_bit(category)
+
+  // The second change can't undo the first, since these codes no longer pass the former test.
+  prove every heir in moved.codes { not @codes.has_same_code(old @codes, heir) } by {
+    (old self).tests_agree(heir, category)
+  }
 
   var codes = vacated.codes + moved.codes
   links.sort_distinct(edit codes)
@@ -33,9 +68,18 @@ fn Encoding.give_bit(edit self, category: Category) -> Changes {
 // If no bit is vacant, returns an unpinned category that still has one and could share a field.
 // Left there, all the categories that had ever been pinned would add up to a bit each.
 fn Encoding.next_to_vacate(edit self) -> Category? {
+  proved require @is_settled()
+  claim never panics
+  claim @is_settled()
+  claim if result is some(found) {
+    @has(found) and not @pins.has(found) and @tests[found].is_one_bit()
+  }
+
   if @layout.vacant_bit() is not none { return none }
 
   while @unpinned.pop() is some(former) {
+    invariant @is_settled()
+
     if not @has(former) or @is_pinned(former) or not @tests[former].is_one_bit() { continue }
 
     @scratch.search.find_descendants(@links, former)
@@ -48,9 +92,14 @@ fn Encoding.next_to_vacate(edit self) -> Category? {
 
 // Moves a category to the field that an addition would choose for it.
 fn Encoding.vacate(edit self, category: Category) -> Changes {
+  proved require @is_settled() and @has(category) and not @pins.has(category)
+  claim never panics except [outgrown]
+  claim @has_reseated(old self, category) and @reports(result, (old self).state())
+
   start: ProofOnly<State> = proof_only(@state())
   @scratch.search.find_descendants(@links, category)
   @displace(category, start)
+  proof @state().lists_nothing(start)
 
   var codes = List<Category>()
   @place(category, edit codes, start)
@@ -59,17 +108,48 @@ fn Encoding.vacate(edit self, category: Category) -> Changes {
 
 // Moves a category to a field of one bit.
 fn Encoding.move_to_bit(edit self, category: Category) -> Changes {
+  proved require @is_settled() and @has(category) and not @pins.has(category)
+  claim never panics except [outgrown]
+  claim @has_reseated(old self, category) and @reports(result, (old self).state())
+  claim @tests[category].is_flag()
+  claim every heir in result.codes {
+    descends(@rows(), heir, category) and not @state().passes(heir, (old @tests)[category])
+  }
+
   start: ProofOnly<State> = proof_only(@state())
   @scratch.search.find_descendants(@links, category)
   @displace(category, start)
+  wanted = @find_bit(category, start)
+
+  spec before = self
+  proof before.state().lists_nothing(start)
+  @tests[category] = wanted
+  @codes.set_all(@scratch.search.result(), wanted)
+  proof @goes_on_after_placing(before, start, category, wanted, @scratch.search.result())
+  prove every heir in 0..@size() { not @state().passes(heir, start.tests[category]) } by {
+    start.has_fields(@layout)
+    @state().passes_ancestors_tests(@layout, heir, start.tests[category])
+  }
+
+  var codes = List<Category>()
+  list_existing(@scratch.search.result(), @size(), edit codes)
+  proof @state().lists_after_placing(before.state(), start, category, codes, [])
+  @report(codes, start)
+}
+
+// Takes a field of one bit for a category, adding one if none is vacant.
+fn Encoding.find_bit(edit self, category: Category, start: ProofOnly<State>) -> Test {
+  proved require @is_midway(start) and @is_numbered(category) and not @state().is_placed(category)
+  claim never panics except [outgrown]
+  claim @is_midway(start) and @layout.owner(result) == category
+  claim result.is_flag() and start.tests.get(category) != result
+  claim agreement.is_free_under(@rows(), @tests, category, result)
 
   field = @layout.vacant_bit() else @layout.add_field(1)
   @codes.widen(@word_count())
   wanted = @layout.assign(field, category)
-  @tests[category] = wanted
-  @codes.set_all(@scratch.search.result(), wanted)
-
-  var codes = List<Category>()
-  list_existing(@scratch.search.result(), @size(), edit codes)
-  @report(codes, start)
+  prove are_seated(@tests, @layout) and are_seated(start.tests, @layout)
+  proof @state().agrees_after_nothing_new((old self).state(), @layout)
+  proof @flag_is_alone(wanted)
+  wanted
 }

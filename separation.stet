@@ -180,6 +180,7 @@ fn Encoding.separate_in_word(edit self, a: Id, b: Category, word: Size, start: P
     proof as_read.reads_field(@layout, a, b, word, word_a, word_b, place.top)
     proof as_read.reads_field(@layout, b, a, word, word_b, word_a, place.top)
     (ours, theirs) = (@layout.member(place, word_a), @layout.member(place, word_b))
+    proof @pins_share_no_field(ours, theirs)
     @displace_smaller(ours, theirs, start)
     proof as_read.finds_each_ancestor(a)
     proof as_read.finds_each_ancestor(b)
@@ -193,6 +194,7 @@ inline fn Encoding.displace_smaller(edit self, a: Category, b: Category, start: 
   spec rows = (old self).rows()
   spec smaller = if paths.family_size(rows, a) <= paths.family_size(rows, b) { a } else { b }
   proved require @is_linking(start) and @state().is_placed(a) and @state().is_placed(b)
+  proved require not @pins.has(a) and not @pins.has(b)
   claim never panics
   claim @is_linking(start) and @rows() == rows
   claim @tests == (old @tests).with_item_at(smaller, unplaced)
@@ -204,7 +206,7 @@ inline fn Encoding.displace_smaller(edit self, a: Category, b: Category, start: 
 // Takes a category out of every code. The last search has to have found its family.
 inline fn Encoding.displace(edit self, category: Category, start: ProofOnly<State>) {
   spec rows = (old self).rows()
-  proved require @is_linking(start) and @state().is_placed(category)
+  proved require @is_linking(start) and @state().is_placed(category) and not @pins.has(category)
   proved require search.is_family(@scratch.search.result(), rows, category)
   claim never panics
   claim @is_linking(start) and @rows() == rows

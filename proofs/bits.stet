@@ -48,6 +48,23 @@ pub proof fn value_is_in_one_field(tops: u64, held: Test, top: Bit) {
   if held.top() != top { fields_are_apart(tops, held.top(), top) }
 }
 
+// A field of one bit has one test, which is a flag.
+pub proof fn one_bit_is_flag(tops: u64, held: Test) {
+  require held.fits(tops)
+  claim held.is_flag() == held.is_one_bit()
+  claim held.is_flag() == (low_bit(tops, held.top()) == held.top())
+
+  unfold held.fits(tops)
+  mask_of_one_bit(low_bit(tops, held.top()), held.top(), held.value)
+}
+
+proof fn mask_of_one_bit(low: Bit, top: Bit, value: u64) {
+  spec mask = field_mask(low, top)
+  claim (mask.count_ones() == 1) == (low == top) by bits
+  claim (mask == u64(1) << top) == (low == top) by bits
+  claim if low == top and value != 0 and is_within(value, mask) { value == mask } by bits
+}
+
 // All three readings at one bit, whether or not it's the top of a field.
 pub proof fn reads_field(tops: u64, top: Bit, a: u64, b: u64) {
   spec is_top = has_bit(tops, top)

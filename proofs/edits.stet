@@ -89,7 +89,9 @@ proof fn Encoding.settles_after_moving_up(self, before: Encoding, category: Cate
   require paths.moves_up(@rows(), before.rows(), category), are_encoded(@rows(), @tests, @codes)
   require identical(@layout, before.layout), @tests == before.tests, @removed == before.removed
   require @codes.count == before.codes.count, @codes.stride == before.codes.stride
-  require @scratch.displaced.size == 0, @scratch.search.suits(@rows())
+  require @scratch.displaced.size == 0,
+    @scratch.search.suits(@rows()),
+    identical(@pins, before.pins)
   claim @is_settled()
   claim if paths.has_same_ancestors(@rows(), before.rows()) {
     @codes.has_same_code(before.codes, category)

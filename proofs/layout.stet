@@ -7,6 +7,7 @@ proof fn new_field_is_apart(tops: u64, width: Width) {
 
   spec top = tops.bit_width() + width - 1
   claim top < 64
+  claim bits.low_bit(tops | (u64(1) << top), top) == top + 1 - width
   claim not has_bit(tops, top) and capacity_at(tops, top) == 0
   claim capacity_at(tops | (u64(1) << top), top) == capacity(width)
   claim every other in 0..64 {
@@ -38,6 +39,80 @@ proof fn new_field_is_apart(tops: u64, width: Width) {
 proof fn higher_top_is_ignored(tops: u64, top: Bit, other: Bit) {
   require top >= tops.bit_width(), has_bit(tops, other)
   claim bits.low_bit(tops | (u64(1) << top), other) == bits.low_bit(tops, other) by bits
+}
+
+proof fn field_in_gap_is_apart(tops: u64, gap: Bit, width: Width) {
+  require has_bit(tops, gap), bits.low_bit(tops, gap) + width - 1 <= gap
+
+  spec top = bits.low_bit(tops, gap) + width - 1
+  spec after = tops | (u64(1) << top)
+  claim top == gap or (not has_bit(tops, top) and capacity_at(tops, top) == 0)
+  claim capacity_at(after, top) == capacity(width) and bits.low_bit(after, top) == top + 1 - width
+  claim every other in 0..64 {
+    other == top or other == gap or capacity_at(after, other) == capacity_at(tops, other)
+  }
+
+  claim every held: Test {
+    if held.fits(tops) and held.top() != gap {
+      held.fits(after) and number_of(held, after) == number_of(held, tops)
+    }
+  }
+
+  prove every other in 0..64 {
+    has_bit(after, other) == (other == top or has_bit(tops, other))
+  }
+
+  prove every other in 0..64 {
+    if has_bit(tops, other) and other != gap {
+      bits.low_bit(after, other) == bits.low_bit(tops, other)
+    }
+  } by {
+    splitting_field(tops, gap, top, other)
+  }
+
+  splitting_field(tops, gap, top, gap)
+}
+
+proof fn splitting_field(tops: u64, gap: Bit, top: Bit, other: Bit) {
+  require has_bit(tops, gap), bits.low_bit(tops, gap) <= top <= gap
+
+  spec after = tops | (u64(1) << top)
+  claim top == gap or not has_bit(tops, top)
+  claim bits.low_bit(after, top) == bits.low_bit(tops, gap)
+  claim if has_bit(tops, other) and other != gap {
+    bits.low_bit(after, other) == bits.low_bit(tops, other)
+  }
+
+  prove every bit in 0..64 { has_bit(after, bit) == (bit == top or has_bit(tops, bit)) }
+  starts_after_a_top(tops, gap)
+  starts_after_a_top(tops, other)
+  starts_after_a_top(after, top)
+  starts_after_a_top(after, other)
+}
+
+proof fn starts_after_a_top(tops: u64, top: Bit) {
+  spec low = bits.low_bit(tops, top)
+  claim low == 0 or has_bit(tops, low - 1) by bits
+  claim every bit in 0..64 { not (low <= bit < top and has_bit(tops, bit)) } by bits
+}
+
+proof fn starts_at_its_top(tops: u64, top: Bit) {
+  claim has_bit((tops <<% 1) | 1, top) == (bits.low_bit(tops, top) == top) by bits
+}
+
+proof fn pinned_bits_are_fields(pinned: u64) {
+  spec tops = pinned | (pinned >> 1)
+  spec gaps = (pinned >> 1) & ~pinned
+  claim every top in 0..64 {
+    if has_bit(pinned, top) {
+      not has_bit(gaps, top) and bits.low_bit(tops, top) == top and capacity_at(tops, top) == 1
+    } else {
+      has_bit(gaps, top) == has_bit(tops, top)
+    }
+  } by {
+    prove if has_bit(pinned, top) { has_bit((tops <<% 1) | 1, top) } by bits
+    starts_at_its_top(tops, top)
+  }
 }
 
 proof fn value_fits(low: Bit, top: Bit, value: u64) {
