@@ -408,7 +408,6 @@ pub fn Hierarchy.unpin(edit self, category: Category) fails Refusal {
   claim if succeeds { not @is_pinned(category) and @differs_by(before, Changes {}) }
 
   @inner.unpin(category)
-  proof @inner.compares_codes(before.inner)
 }
 
 // Encodes everything again by the method of `of`, though ties may be broken differently. An

@@ -217,7 +217,6 @@ fn Layout.of_bits(words: [u64]) -> Layout {
   var layout = Layout.new()
   for done, pinned in words {
     invariant layout.gaps.size == layout.words.size == done
-    invariant every word in 0..done { layout.are_vacant(word, words[word]) }
 
     layout.add_word_around(pinned)
   }
@@ -298,7 +297,6 @@ inline fn Layout.find_gap(self, width: Width) -> Place? {
     while left != 0 {
       invariant every bit in 0..64 { has_bit(gaps, bit) or not has_bit(left, bit) }
 
-      proof bits.lowest_bit(left)
       gap = Place { word, top: left.trailing_zeros() }
       if @width(gap) >= width { return gap }
       left &= left - 1
@@ -319,7 +317,6 @@ fn Layout.add_in_gap(edit self, gap: Place, width: Width) -> Place {
   }
 
   prove has_bit(@tops[gap.word], gap.top) and @members.contents[gap.word * 64 + gap.top].size == 0
-  prove every held: Test { @owner(held) < 0 or not held.is_at(gap.word, gap.top) }
   proof field_in_gap_is_apart(@tops[gap.word], gap.top, width)
   place = Place { word: gap.word, top: @low(gap) + width - 1 }
   @tops[place.word] |= u64(1) << place.top
@@ -430,6 +427,9 @@ pub fn Layout.release(edit self, former: Test) {
     1,
     @members.contents[place.index()].size + 1,
   )
+
+  // A value that's held isn't room, so there's less of that than the field can take.
+  prove field.room < capacity_at(@tops[place.word], place.top)
   @members.set(place.index(), value - 1, replace(edit field.last_released, value))
   field.released = proof_only(field.released + [value])
   field.room += 1
@@ -453,7 +453,6 @@ pub fn Layout.vacant_bit(self) -> Place? {
         has_bit((@tops[index] <<% 1) | 1, bit) or not has_bit(open, bit)
       }
 
-      proof bits.lowest_bit(open)
       place = Place { word: index, top: open.trailing_zeros() }
       proof starts_at_its_top(@tops[index], place.top)
       if @fields[place.index()].room > 0 { return place }

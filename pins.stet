@@ -78,8 +78,6 @@ fn Encoding.next_to_vacate(edit self) -> Category? {
   if @layout.vacant_bit() is not none { return none }
 
   while @unpinned.pop() is some(former) {
-    invariant @is_settled()
-
     if not @has(former) or @is_pinned(former) or not @tests[former].is_one_bit() { continue }
 
     @scratch.search.find_descendants(@links, former)
@@ -99,7 +97,6 @@ fn Encoding.vacate(edit self, category: Category) -> Changes {
   start: ProofOnly<State> = proof_only(@state())
   @scratch.search.find_descendants(@links, category)
   @displace(category, start)
-  proof @state().lists_nothing(start)
 
   var codes = List<Category>()
   @place(category, edit codes, start)
@@ -122,7 +119,6 @@ fn Encoding.move_to_bit(edit self, category: Category) -> Changes {
   wanted = @find_bit(category, start)
 
   spec before = self
-  proof before.state().lists_nothing(start)
   @tests[category] = wanted
   @codes.set_all(@scratch.search.result(), wanted)
   proof @goes_on_after_placing(before, start, category, wanted, @scratch.search.result())

@@ -59,10 +59,6 @@ proof fn field_in_gap_is_apart(tops: u64, gap: Bit, width: Width) {
   }
 
   prove every other in 0..64 {
-    has_bit(after, other) == (other == top or has_bit(tops, other))
-  }
-
-  prove every other in 0..64 {
     if has_bit(tops, other) and other != gap {
       bits.low_bit(after, other) == bits.low_bit(tops, other)
     }
@@ -83,7 +79,6 @@ proof fn splitting_field(tops: u64, gap: Bit, top: Bit, other: Bit) {
     bits.low_bit(after, other) == bits.low_bit(tops, other)
   }
 
-  prove every bit in 0..64 { has_bit(after, bit) == (bit == top or has_bit(tops, bit)) }
   starts_after_a_top(tops, gap)
   starts_after_a_top(tops, other)
   starts_after_a_top(after, top)
@@ -110,7 +105,6 @@ proof fn pinned_bits_are_fields(pinned: u64) {
       has_bit(gaps, top) == has_bit(tops, top)
     }
   } by {
-    prove if has_bit(pinned, top) { has_bit((tops <<% 1) | 1, top) } by bits
     starts_at_its_top(tops, top)
   }
 }

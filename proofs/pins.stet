@@ -13,7 +13,7 @@ spec fn Encoding.has_reseated(self, before: Encoding, category: Category) -> Boo
     and every a in 0..@size() { (before.tests.get(a) != @tests[a]) == (a == category) }
 }
 
-pub proof fn Encoding.has_promised_tests(self) {
+proof fn Encoding.has_promised_tests(self) {
   require @is_settled()
   claim every a: Category {
     if @pins.has(a) {
@@ -28,7 +28,6 @@ proof fn Encoding.pins_share_no_field(self, a: Category, b: Category) {
     not @pins.has(a) and not @pins.has(b)
   }
 
-  @state().has_fields(@layout)
   @flag_is_alone(@tests[a])
   @flag_is_alone(@tests[b])
 }
@@ -40,9 +39,7 @@ proof fn Encoding.flag_is_alone(self, held: Test) {
     if held.is_flag() and @tests[a].is_at(held.word, held.top()) { a == @layout.owner(held) }
   } by {
     @state().has_fields(@layout)
-    bits.one_bit_is_flag(@layout.tops[held.word], held)
     bits.one_bit_is_flag(@layout.tops[held.word], @tests[a])
-    prove @tests[a] == held
   }
 }
 
@@ -50,8 +47,7 @@ proof fn Encoding.pins_can_be_kept(self) {
   require @is_settled()
   claim can_keep(@pins, @rows(), @removed)
 
-  @has_promised_tests()
-  @state().has_fields(@layout)
+  // A pinned category is alone in its field, so no two have the same bit.
   prove every a in 0..@size() {
     every b in 0..@size() {
       if @pins.has(a) and @pins.has(b) and a != b {
