@@ -49,5 +49,5 @@
   `add` is refused, its category appears under the number that it would have had. A refused move
   names the cycle through the first of its parents that would make one.
 - A new version may give different codes. A hierarchy only reports its own changes.
-- `of` and `repack` take up to 2^30 categories, counting removed ones, and 2^30 links. Additions and
-  edits reach at least as many, and panic when their 32-bit positions run out.
+- `of` and `repack` take up to 2^30 categories, counting removed ones, and 2^30 links. Additions,
+  edits and pins reach at least as many, and panic when their 32-bit positions run out.
