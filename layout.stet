@@ -281,8 +281,10 @@ pub fn Layout.add_field(edit self, width: Width) -> Place {
 
   place = Place { word: index, top: @tops[index].bit_width() + width - 1 }
   proof new_field_is_apart(@tops[index], width)
+  spec before = self
   @tops[index] |= u64(1) << place.top
   @fields[place.index()].room = capacity(width)
+  proof before.stays_stocked(place, @tops, @gaps, @fields)
   @words[index].note_room(place.top, capacity(width))
   place
 }
@@ -322,18 +324,7 @@ fn Layout.add_in_gap(edit self, gap: Place, width: Width) -> Place {
   @tops[place.word] |= u64(1) << place.top
   @gaps[place.word] &= ~(u64(1) << place.top)
   @fields[place.index()].room = capacity(width)
-  prove @members.contents[place.index()].size == 0
-  prove @fields[place.index()].is_stocked(@members.contents[place.index()], capacity(width))
-  prove every index in 0..@fields.size {
-    spec (word, top) = (index / 64, index % 64)
-    spec was_gap = has_bit((old @gaps).get(word) else 0, top)
-    has_bit(@gaps.get(word) else 0, top) == (was_gap and index != place.index())
-      and (has_bit(@tops[word], top) or not was_gap)
-      and (was_gap
-        or index == place.index()
-        or capacity_at(@tops[word], top) == capacity_at((old @tops)[word], top))
-  }
-
+  proof { (old self).stays_stocked(place, @tops, @gaps, @fields) }
   @words[place.word].note_room(place.top, capacity(width))
   place
 }

@@ -2,6 +2,40 @@
 
 part of layout
 
+// These are the tops, gaps and fields once a field has been added where there was none, or a gap.
+proof fn Layout.stays_stocked(self, added: Place, tops: [u64], gaps: [u64], fields: [Field]) {
+  spec at = added.word * 64 + added.top
+
+  require added.word < @words.size, tops.size == @tops.size, fields.size == @fields.size
+  require @is_gap(added) or capacity_at(@tops[added.word], added.top) == 0
+  require tops == @tops.with_item_at(added.word, @tops[added.word] | (u64(1) << added.top))
+  require every top in 0..64 {
+    top == added.top
+      or @is_gap(Place { word: added.word, top })
+      or capacity_at(tops[added.word], top) == capacity_at(@tops[added.word], top)
+  }
+
+  require gaps.size == @gaps.size,
+    every word in 0..gaps.size {
+      every top in 0..64 {
+        has_bit(gaps[word], top) == (has_bit(@gaps[word], top) and Place { word, top } != added)
+      }
+    }
+
+  require identical(fields, @fields.with_item_at(at, Field {
+    ..@fields[at],
+    room: fields[at].room,
+  }))
+
+  require fields[at].room == capacity_at(tops[added.word], added.top)
+
+  claim are_stocked(tops, gaps, fields, @members.contents)
+
+  // Nothing was stored there, so all of the new field's values are yet to be given out.
+  prove @fields[at].is_stocked(@members.contents[at], 0)
+  prove fields[at].is_stocked(@members.contents[at], fields[at].room)
+}
+
 proof fn new_field_is_apart(tops: u64, width: Width) {
   require tops.leading_zeros() >= width
 
