@@ -1,6 +1,7 @@
 #!/bin/sh
 # Proves and runs README.md's example in a program that imports the package. Such a program proves
 # some of our claims again without proofs/found, so it can fail though our own proofs pass.
+# Run it from the top of the project. With nothing cached, it takes over a minute.
 set -eu
 
 package=$PWD
