@@ -46,3 +46,53 @@ The zoo below is `Hierarchy.of([[], [0], [0], [1], [2], [1, 2], [5]])`.
   modules 30,000 times stayed within 8.
 - Growing trees and class libraries, including Python's 2,231 standard classes, in several orders.
   The tree takes 6 or 7 words if it's added depth first, where README.md's table has 3.
+
+## 2027-01-08, at 1c7a243
+I looked mostly at long runs of edits, with no pins, and found three more bugs. None gives a wrong
+answer to `is_a` or a test. The code hasn't changed since the review above, so its bugs remain.
+
+The star of n below is `Hierarchy.of([List<Int>()] + List.filled(n, [0]))`, a root with n leaves.
+
+### Bugs
+1. **Pushing interfaces down from a base class costs a bit each, in a hierarchy of three levels.**
+   - Input: in the star of 2,500, for each `leaf`, call `m = add([], [0]).category`,
+     `remove_parent(0, m)` and `add_parent(leaf, m)`. That puts a new interface on the base class,
+     and then on just the class that needs it.
+   - Right answer: a few words, by NOTES.md's rule 6 and README.md. Neither of their exceptions
+     applies, since it's never deep and nothing is moved many times over. The same hierarchy takes
+     1 word if it's repacked, or grown by `add([], [leaf])`.
+   - What it did: 40 words for the 5,001 categories, where README.md's worst is 11. The star of 250
+     took 5, and that of 1,000 took 16. The class library of 5,000 went from 3 words to 18 when
+     1,000 new interfaces were each pushed down from class 1 to a leaf.
+2. **Replacing a base class leaks memory, and ends in a panic.**
+   - Input: in the star of 5,000, start with `root = 0`, and repeat `below = children(root)`,
+     `remove(root)`, `root = add([], below).category`, as a compiler that reloads a class might.
+     Repack every 1,000 rounds. There are never more than 5,001 categories and 5,000 links.
+   - Right answer: about 20 MB for 100,000 rounds, and no panic. README.md says that memory follows
+     `size()`, and replacing a leaf as often gives the same `size()` in 22 MB. NOTES.md says that
+     additions and edits reach 2^30 categories, counting removed ones, and 2^30 links.
+   - What it did: 10,000 rounds took 196 MB, and 100,000 took 1.9 GB. After some 858,000 rounds, at
+     16 GB, `add` panicked with "the hierarchy is too large". `size()` was under a million.
+3. **One edit, even one that changes nothing, makes later additions at the top 18 times slower.**
+   - Input: in an empty hierarchy, call `top = add([]).category` and `move(top, [])`. Then grow a
+     chain of 10,000 upward, by repeating `top = add([], [top]).category`.
+   - Right answer: 6 s, which is what it takes without the `move`. That changes no link, code or
+     test, and both runs end with 157 words.
+   - What it did: 104 s. A chain of 5,000 took 11 s against 0.6 s. I saw this only in chains.
+
+### Named gaps, for the owner to decide
+- **Moves that are undone at once can leave more than 11 words.** In the class library of 5,000, I
+  moved one of the oldest 100 categories under a random one, and straight back. It took 7 words
+  after 1,000 such rounds, 10 after 10,000, 15 after 100,000 and 17 after a million, against 3 when
+  repacked. README.md says to repack after reshaping a hierarchy, but these links end as they began.
+  Do such moves count as ordinary edits?
+
+### Tried, with nothing found
+- The tree, the class library and eight balanced trees of 5,000, each built in 35 ways, including
+  children first, on demand, and by links or moves alone. None took more than 7 words.
+- 100,000 rounds each of short-lived unions, extracting and inlining a superclass, moving a family
+  of 500, linking and unlinking, and swapping a category with its parent. All stayed within 8 words.
+- Every pair in the hierarchies of bug 1 and of the undone moves, against following the links.
+- A category with 5,000 parents, one below every leaf, a parent repeated a million times, a cycle
+  of a million, an emptied hierarchy, and editing one that has been copied.
+- The demo, and README.md's example in an importing program, by slow/importer.sh.
