@@ -13,6 +13,10 @@ pub type Lists<T: Plain> {
   claim @contents.size == @spans.size
   claim are_apart(@spans, @items.size)
   claim are_stored(@contents, @spans, @items)
+  // The block only grows for the items that it holds now, however many have come and gone.
+  claim every pub method { @items.size <= max(old @items.size, 4 * total(@spans) + @spans.size) }
+
+spec fn total(spans: [Span]) -> Int { spans.sum(span => span.size) }
 
 // Each list has room of its own in the block.
 spec fn are_apart(spans: [Span], block_size: Int) -> Bool {
