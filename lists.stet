@@ -7,14 +7,18 @@ type Span { start: u32, size: u32, capacity: u32 }
 pub type Lists<T: Plain> {
   spans: List<Span>,
   items: List<T>,
+  item_count: u32 = 0,
   // What each list holds, wherever it has moved to.
   pub readonly contents: ProofOnly<List<List<T>>>,
 }
   claim @contents.size == @spans.size
   claim are_apart(@spans, @items.size)
   claim are_stored(@contents, @spans, @items)
+  claim @item_count == total(@spans)
   // The block only grows for the items that it holds now, however many have come and gone.
-  claim every pub method { @items.size <= max(old @items.size, 4 * total(@spans) + @spans.size) }
+  claim every pub method {
+    @items.size <= max(old @items.size, 4 * total(@spans) + @spans.size)
+  }
 
 spec fn total(spans: [Span]) -> Int { spans.sum(span => span.size) }
 
@@ -144,13 +148,14 @@ pub inline fn Lists.push(edit self, list: Int, item: T) {
 
   if @spans[list].size == @spans[list].capacity { @make_room(list, item) }
 
+  @item_count = position(Int(@item_count) + 1)
   edit span = @spans[list]
   @items[Int(span.start) + span.size] = item
   span.size += 1
   @contents = proof_only(@contents.with_item_at(list, @contents[list] + [item]))
 }
 
-// The other items keep their order, and the list keeps its room.
+// The other items keep their order, and the list keeps its room until the gaps are closed.
 pub fn Lists.remove(edit self, list: Int, at: Int) {
   proved require 0 <= list < @contents.size and 0 <= at < @contents[list].size
   claim never panics
@@ -162,6 +167,7 @@ pub fn Lists.remove(edit self, list: Int, at: Int) {
 
   edit span = @spans[list]
   span.size -= 1
+  @item_count -= 1
   @items.copy_items(span.start + at + 1, span.start + at, span.size - at)
   @contents = proof_only(@contents.with_item_at(list, @contents[list].without(at)))
 }
@@ -173,6 +179,10 @@ fn Lists.make_room(edit self, list: Int, filler: T) {
   claim never panics except [outgrown]
   claim identical(@contents, old @contents)
   claim @spans[list].size < @spans[list].capacity
+
+  // Only removals can leave this much unused, and enough of them to pay for visiting every list.
+  most = min(4 * Int(@item_count) + @spans.size, u32.max_value())
+  if @items.size + 2 * Int(@spans[list].size) >= most { @close_gaps() }
 
   edit span = @spans[list]
   start = u32(@items.size)
@@ -187,4 +197,24 @@ fn Lists.make_room(edit self, list: Int, filler: T) {
   span.capacity = 2 * span.size
   @items.copy_items(span.start, start, span.size)
   span.start = start
+}
+
+// Moves the lists to a new block, in which none has room to spare.
+fn Lists.close_gaps(edit self) {
+  claim never panics except [outgrown]
+  claim identical(@contents, old @contents) and @items.size == @item_count == old @item_count
+  claim every list in 0..@spans.size { @spans[list].size == @spans[list].capacity }
+
+  var spans = List<Span>(), items = List<T>()
+  spans.reserve(@spans.size)
+  for done, span in @spans {
+    invariant spans.size == done and items.size == total(spans) == total(@spans[..done])
+    invariant are_apart(spans, items.size) and are_stored(@contents[..done], spans, items)
+    invariant every list in 0..done { spans[list].size == spans[list].capacity }
+
+    spans.push(Span { start: position(items.size), size: span.size, capacity: span.size })
+    items.extend(@get(done))
+  }
+
+  (@spans, @items) = (spans, items)
 }

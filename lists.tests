@@ -32,3 +32,18 @@ test "two lists that grow in turn leave few gaps" {
   for item in 0..10_000 { lists.push(item % 2, item) }
   expect lists.items.size < 40_000
 }
+
+test "items that pass from list to list leave little room behind" {
+  var lists = Lists.with_room([0], 0)
+  for item in 0..100 { lists.push(0, item) }
+  for list in 1..=200 {
+    lists.add_lists(1)
+    for item in copy lists.get(list - 1) {
+      lists.remove(list - 1, 0)
+      lists.push(list, item)
+    }
+  }
+
+  expect lists.get(200) == List.filled_by(100, item => item)
+  expect lists.items.size <= 4 * 100 + lists.count()
+}
