@@ -1,0 +1,73 @@
+// Checks how wide the codes are after thousands of edits that keep a hierarchy shallow.
+import ancestry { Hierarchy, Test }
+import ../bench/samples
+
+data Mistake { what: Text }
+
+fn main() {
+  push_down_in_star(by_moves: false, pin_count: 0)
+  push_down_in_star(by_moves: true, pin_count: 0)
+  push_down_in_star(by_moves: false, pin_count: 20)
+  push_down_in_library()
+}
+
+fn push_down_in_star(by_moves: Bool, pin_count: Size) {
+  count = 2500
+  var star = Hierarchy.of([List<Int>()] + List.filled(count, [0])), kept = Map<Int, Test>()
+  for leaf in 1..=count {
+    interface = star.add([], [0]).category
+    if by_moves {
+      _ = star.move(0, [])
+      _ = star.move(leaf, [0, interface])
+    } else {
+      _ = star.remove_parent(0, interface)
+      _ = star.add_parent(leaf, interface)
+    }
+
+    if leaf <= pin_count {
+      _ = star.pin(interface)
+      kept[interface] = star.test_for(interface)
+    }
+  }
+
+  check_width("the star", star, 4)
+  check_kinds(star, 0, [0])
+  for leaf in 1..=count { check_kinds(star, leaf, [0, leaf, count + leaf]) }
+  for interface, held in kept {
+    check_pin(star, interface, held, [interface - count, interface])
+  }
+}
+
+fn push_down_in_library() {
+  var library = Hierarchy.of(samples.class_library(5000))
+  leaves = remaining(library).filter(each => each % 10 != 0 and library.children(each).is_empty())
+  for leaf in leaves.last_items(1000) {
+    interface = library.add([], [1]).category
+    _ = library.remove_parent(1, interface)
+    _ = library.add_parent(leaf, interface)
+  }
+
+  check_width("the class library", library, 6)
+}
+
+fn remaining(hierarchy: Hierarchy) -> List<Int> {
+  List.filled_by(hierarchy.size(), number => number).filter(number => hierarchy.has(number))
+}
+
+fn check_width(name: Str, hierarchy: Hierarchy, most_words: Int) {
+  if hierarchy.word_count() > most_words {
+    fail Mistake { what: "{name}: {hierarchy.word_count()} words, and not {most_words}" }
+  }
+}
+
+fn check_kinds(hierarchy: Hierarchy, category: Int, expected: [Int]) {
+  kinds = remaining(hierarchy).filter(other => hierarchy.is_a(category, other))
+  if kinds != expected { fail Mistake { what: "{category} is a kind of {kinds}" } }
+}
+
+fn check_pin(hierarchy: Hierarchy, category: Int, kept: Test, expected: [Int]) {
+  passing = remaining(hierarchy).filter(other => kept.passes(hierarchy.code(other)))
+  if hierarchy.test_for(category) != kept or passing != expected {
+    fail Mistake { what: "the test of {category} has changed, or is passed by {passing}" }
+  }
+}
