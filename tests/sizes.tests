@@ -1,5 +1,6 @@
 // No claim says that codes are short, so these check how wide they get.
 import ancestry { Changes, Hierarchy }
+import random
 import ../bench/samples
 import ./model { differences }
 import ./shapes
@@ -70,6 +71,78 @@ test "categories that have each been at the top for a while don't keep a bit eac
   }
 
   expect hierarchy.word_count() == 1
+}
+
+type Start = star | tree | class_library
+type Raising = added_above | linked_above
+type Lowering = unlink_first | link_first | two_moves
+type Batch = Int where 1 <= it <= 4
+
+test "interfaces that were once higher up take little more room than if they never were" (
+  start: Start,
+  raising: Raising,
+  lowering: Lowering,
+  batch: Batch,
+  seed: Int,
+) {
+  set_time_limit(120s)
+
+  var rng = random.new(seed)
+  var direct = samples.grown(match start {
+    :star => [List<Int>()] + List.filled(400, [0])
+    :tree => samples.taxonomy(400, 0.0)
+    :class_library => samples.class_library(400)
+  })
+
+  var pushed = copy direct
+  var classes =
+    List.filled_by(400, each => each).filter(each => not direct.parents(each).is_empty())
+  rng.shuffle(edit classes)
+  for group in classes.chunks(batch) {
+    bases = group.map(class => draw_ancestor(pushed, class, edit rng))
+    interfaces = bases.map(base => raise_interface(edit pushed, base, raising))
+    for at, class in group {
+      lower_interface(edit pushed, interfaces[at], bases[at], class, lowering)
+      _ = direct.add([], [class])
+    }
+  }
+
+  expect pushed.word_count() <= direct.word_count() + 2
+}
+
+// Follows first parents upward, usually all the way.
+fn draw_ancestor(hierarchy: Hierarchy, category: Int, edit rng: random.Rng) -> Int {
+  var at = hierarchy.parents(category)[0]
+  while rng.chance(0.9) and hierarchy.parents(at).first() is some(parent) and parent < 400 {
+    at = parent
+  }
+
+  at
+}
+
+fn raise_interface(edit hierarchy: Hierarchy, base: Int, raising: Raising) -> Int {
+  if raising is :added_above { return hierarchy.add([], [base]).category }
+
+  interface = hierarchy.add([]).category
+  _ = hierarchy.add_parent(base, interface)
+  interface
+}
+
+fn lower_interface(edit hierarchy: Hierarchy, interface: Int, from: Int, to: Int, way: Lowering) {
+  match way {
+    :unlink_first => {
+      _ = hierarchy.remove_parent(from, interface)
+      _ = hierarchy.add_parent(to, interface)
+    }
+    :link_first => {
+      _ = hierarchy.add_parent(to, interface)
+      _ = hierarchy.remove_parent(from, interface)
+    }
+    :two_moves => {
+      _ = hierarchy.move(from, hierarchy.parents(from).filter(parent => parent != interface))
+      _ = hierarchy.move(to, hierarchy.parents(to) + [interface])
+    }
+  }
 }
 
 test "categories that have each been pinned for a while don't keep a bit each" {
