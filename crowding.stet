@@ -1,16 +1,19 @@
-// Keeping the narrow fields for the categories that need them.
+// Clearing fields for the categories that need them.
 //
-// A category with a large family often fits in no field, and gets a narrow one of its own. If an
-// edit then takes its family away, it keeps that field from everything above it. Left there, such
-// categories would add up to a bit each, however shallow the hierarchy stayed.
+// A category with a large family often fits in no field, and gets one of its own. If an edit then
+// takes most of its family away, it keeps that field from every ancestor of those that are left.
+// Left there, such categories would add up to a bit each, however shallow the hierarchy stayed.
 
 part of encoding
 
 // Any wider field that an addition makes is the successor of one of these.
 const narrow_width = 3
 
-// A family is small if it's at most one part in this many of the family that it's in.
+// A field is cleared for a family if that changes at most one code for this many of its members.
 const small_share = 16
+
+// An interface and one class are few enough too, for a family that has at least three times that.
+const pair = 2
 
 // Call this between making links and placing categories. Only the largest family that's waiting is
 // looked at, since it has the least choice, and a deep addition can displace thousands.
@@ -19,33 +22,139 @@ inline fn Encoding.make_room(edit self, start: ProofOnly<State>) {
   claim never panics
   claim @has_made_room(old self, start)
 
-  if not @is_edited { return }
+  if not @is_edited or @scratch.displaced.is_empty() { return }
 
-  largest = @scratch.displaced.max_by(each => each.end - each.start) else return
-  @make_room_for(largest.category, start)
+  // The new links may have added to the families that were recorded.
+  var largest = @scratch.displaced[0].category
+  for at in 1..@scratch.displaced.size {
+    other = @scratch.displaced[at].category
+    if @scratch.search.find_smaller(@links, other, largest) != other { largest = other }
+  }
+
+  @make_room_for(largest, start)
 }
 
-// If a category fits in no field, this displaces those of its descendants that are in a narrow one,
-// aren't pinned, have a small family and could share another.
+// If a category fits in no field, this clears those that its descendants make little use of.
 fn Encoding.make_room_for(edit self, category: Category, start: ProofOnly<State>) {
   proved require @is_linking(start) and @is_numbered(category)
   claim never panics
   claim @has_made_room(old self, start)
 
   @scratch.search.find_descendants(@links, category)
+  if @scratch.search.result().size < 3 * pair { return }
+
   @find_taken()
   if @layout.has_room(@scratch.taken) { return }
 
+  // Narrow fields come first, since a large family in a wide one keeps it from many small ones.
   family = copy @scratch.search.result()
-  for heir in family {
+  var taken = copy @scratch.taken
+  @clear_fields(category, family, edit taken, is_narrow: true, start: start)
+  if @layout.has_room(taken) { return }
+
+  @clear_fields(category, family, edit taken, is_narrow: false, start: start)
+}
+
+// Tries to clear each narrow field, or each other one, that's in `taken`, the bits of a family.
+fn Encoding.clear_fields(
+  edit self,
+  top: Category,
+  family: [Id],
+  edit taken: [u64],
+  is_narrow: Bool,
+  start: ProofOnly<State>,
+) {
+  proved require @is_linking(start) and @is_numbered(top) and taken.size >= @word_count()
+  proved require every heir in family { @is_numbered(heir) }
+  claim never panics
+  claim @has_made_room(old self, start)
+
+  for word in reverse 0..@word_count() {
     invariant @has_made_room(old self, start)
 
-    if not 1 <= @tests[heir].mask.count_ones() <= narrow_width or @is_pinned(heir) { continue }
-    if not @scratch.search.find_at_most(@links, heir, family.size / small_share) { continue }
+    // The whole family needs the fields of its top's ancestors.
+    var left = bits.occupied(taken[word] & ~@codes.word(top, word), @layout.tops[word])
+    while left != 0 {
+      invariant @has_made_room(old self, start)
 
-    @find_taken()
-    if @layout.can_share(@scratch.taken) { @displace(heir, start) }
+      place = Place { word, top: left.bit_width() - 1 }
+      mask = bits.field_mask(bits.low_bit(@layout.tops[word], place.top), place.top)
+      left &= ~mask
+      if (mask.count_ones() <= narrow_width) != is_narrow { continue }
+      if @clear_field(place, family, start) { taken[word] &= ~mask }
+    }
   }
+}
+
+// Displaces the categories that a family's codes name in a field, if it's cheap to move them all.
+// Returns whether it was.
+fn Encoding.clear_field(edit self, place: Place, family: [Id], start: ProofOnly<State>) -> Bool {
+  proved require @is_linking(start) and place.word < @word_count()
+  proved require every heir in family { @is_numbered(heir) }
+  claim never panics
+  claim @has_made_room(old self, start)
+
+  limit = max(family.size / small_share, pair)
+  members = @members_named(place, family, limit) else return false
+  if not @can_move_all(members, limit) { return false }
+
+  for done, member in members {
+    invariant @has_made_room(old self, start)
+    invariant every at in done..members.size { @state().is_placed(members[at]) }
+
+    @scratch.search.find_descendants(@links, member)
+    @displace(member, start)
+  }
+
+  true
+}
+
+// Returns the categories that a family's codes name in a field, unless more than `limit` codes
+// name one.
+fn Encoding.members_named(self, place: Place, family: [Id], limit: Size) -> List<Category>? {
+  proved require @is_consistent() and place.word < @word_count()
+  proved require every heir in family { @is_numbered(heir) }
+  claim never panics
+  claim if result is some(members) {
+    links.is_ascending(members) and every member in members { @state().is_placed(member) }
+  }
+
+  var members = List<Category>()
+  for heir in family {
+    invariant every member in members { @state().is_placed(member) }
+
+    word = @codes.word(heir, place.word)
+    if (bits.occupied(word, @layout.tops[place.word]) >> place.top) & 1 == 0 { continue }
+    if members.size == limit { return none }
+
+    proof @state().reads_field(@layout, heir, heir, place.word, word, word, place.top)
+    members.push(@layout.member(place, word))
+  }
+
+  links.sort_distinct(edit members)
+  members
+}
+
+// Whether none of these is pinned, each could share another field, and their families have at most
+// `limit` members in all.
+fn Encoding.can_move_all(edit self, members: [Category], limit: Size) -> Bool {
+  proved require @is_consistent() and every member in members { @is_numbered(member) }
+  claim never panics
+  claim @is_consistent()
+  claim if result {
+    every member in members { not @pins.has(member) }
+  }
+
+  var left = Int(limit)
+  for member in members {
+    if @is_pinned(member) or not @scratch.search.find_at_most(@links, member, left) { return false }
+
+    left -= @scratch.search.result().size
+    @find_taken()
+    if not @layout.can_share(@scratch.taken) { return false }
+  }
+
+  true
 }
 
 // Sets `Scratch.taken` to the bits of the family that was just found.

@@ -94,7 +94,7 @@ pub fn Search.find_descendants(edit self, links: Links, top: Category) {
 }
 
 // Finds a family if it has at most `limit` members, and returns whether it has.
-pub fn Search.find_at_most(edit self, links: Links, top: Category, limit: Size) -> Bool {
+pub fn Search.find_at_most(edit self, links: Links, top: Category, limit: Int) -> Bool {
   proved require 0 <= top < links.rows().size and is_acyclic(links.rows())
   claim never panics
   claim if result { is_family(@result(), links.rows(), top) }

@@ -16,7 +16,7 @@ type Field {
 
 data Seat { field: Size, value: Int }
 
-data Moved { category: Int, former: Seat, family_size: Size }
+data Moved { category: Int, former: Seat }
 
 pub type Encoder {
   model: Model,
@@ -225,23 +225,43 @@ fn Encoder.link(edit self, child: Int, parent: Int, edit moved: List<Moved>) {
 
 fn Encoder.unseat(edit self, category: Int) -> Moved {
   former = @seats[category].take() else panic("only a seated category loses its seat")
-  Moved { category, former, family_size: @descendants(category).size }
+  Moved { category, former }
 }
 
 fn Encoder.make_room_for_largest(edit self, edit moved: List<Moved>) {
-  largest = moved.min_by(each => -each.family_size) else return
+  largest = moved.min_by(each => -@descendants(each.category).size) else return
   @make_room(largest.category, edit moved)
 }
 
-// After an edit, a category that fits nowhere takes the narrow fields from its small descendants.
+// After an edit, a category that fits nowhere clears fields that its family makes little use of.
 fn Encoder.make_room(edit self, category: Int, edit moved: List<Moved>) {
-  if not @is_edited or @free_fields(category).any(field => @fields[field].room() > 0) { return }
+  if not @is_edited or @descendants(category).size < 6 { return }
 
+  for is_narrow in [true, false] {
+    if @free_fields(category).any(field => @fields[field].room() > 0) { return }
+    @clear_fields(category, is_narrow, edit moved)
+  }
+}
+
+fn Encoder.clear_fields(edit self, category: Int, is_narrow: Bool, edit moved: List<Moved>) {
   family = @descendants(category)
+  var named = Map<Int, Set<Int>>()
   for heir in family {
-    seat = @seats[heir] else continue
-    if @fields[seat.field].width > 3 or 16 * @descendants(heir).size > family.size { continue }
-    if not @model.pinned.has(heir) and @can_share(heir) { moved.push(@unseat(heir)) }
+    for field, ancestor in @ancestors_by_field(heir) {
+      named.get_or_insert(field, Set()).add(ancestor)
+    }
+  }
+
+  own = @ancestors_by_field(category)
+  in_order = named.keys().sorted_by(field => (@fields[field].word, @fields[field].low))
+  for field in reverse in_order {
+    if own.has(field) or (@fields[field].width <= 3) != is_narrow { continue }
+
+    members = named[field].keys().sorted()
+    if members.sum(member => @descendants(member).size) <= max(family.size / 16, 2)
+        and members.all(member => not @model.pinned.has(member) and @can_share(member)) {
+      for member in members { moved.push(@unseat(member)) }
+    }
   }
 }
 
