@@ -2,11 +2,47 @@
 // it doesn't depend on how fast or how busy the machine is.
 import ancestry { Hierarchy }
 import unix { Process }
+import ../bench/samples
 
 data Mistake { what: Text }
 
 fn main() {
   compare("a chain after an idle move", 2, is_moved => grow_chain(is_moved))
+  for base in Base.all {
+    for growth in Growth.all {
+      compare("{growth.name} on {base.name}", 3, is_edited => grow(base, growth, is_edited))
+    }
+  }
+}
+
+type Base = one_category | tree | class_library | pinned_tree | leaf_with_many_parents
+type Growth = chain | linked_chain | comb | fan
+
+// Puts 1,000 categories above a root, perhaps after a removal and with an idle move of each.
+fn grow(base: Base, growth: Growth, is_edited: Bool) {
+  var hierarchy = Hierarchy.of(match base {
+    :one_category => [[]]
+    :tree | :pinned_tree => samples.taxonomy(1000, 0.0)
+    :class_library => samples.class_library(1000)
+    :leaf_with_many_parents => [List<Int>()] + List.filled(1000, [0])
+  })
+
+  if base is :pinned_tree {
+    for category in 500..1000 { _ = hierarchy.pin(category) }
+  } else if base is :leaf_with_many_parents {
+    for _ in 0..1000 { _ = hierarchy.add([], [1000]) }
+  }
+
+  if is_edited { _ = hierarchy.remove(hierarchy.add([0]).category) }
+
+  var top = if base is :class_library { 1 } else { 0 }
+  for _ in 0..1000 {
+    added = hierarchy.add([], if growth is :linked_chain { [] } else { [top] }).category
+    if growth is :linked_chain { _ = hierarchy.add_parent(top, added) }
+    if growth is :comb { _ = hierarchy.add([added]) }
+    if is_edited { _ = hierarchy.move(added, []) }
+    if growth is not :fan { top = added }
+  }
 }
 
 fn grow_chain(is_moved: Bool) {
