@@ -35,6 +35,12 @@ pub inline fn low_bit(tops: u64, top: Bit) -> Bit {
   (tops & ((u64(1) << top) - 1)).bit_width()
 }
 
+// Returns the top bit of each field of up to three bits. Any wider one that an addition makes is
+// the successor of one of these.
+pub inline fn narrow(tops: u64) -> u64 {
+  tops & ((tops <<% 1) | (tops <<% 2) | (tops <<% 3) | 0b111)
+}
+
 // Returns the top bit of each field that isn't 0 in `word`.
 pub inline fn occupied(word: u64, tops: u64) -> u64 {
   claim (result & ~tops) == 0

@@ -19,3 +19,8 @@ test "a test looks only at its own field" {
   expect not second_word.passes([0b0100, 0b1100])
   expect not second_word.passes([0b0100]) and not second_word.passes([])
 }
+
+test "a narrow field has up to three bits" (tops: u64, top: Bit) {
+  is_top = (tops >> top) & 1 == 1
+  expect ((narrow(tops) >> top) & 1 == 1) == (is_top and top - low_bit(tops, top) < 3)
+}

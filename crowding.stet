@@ -6,14 +6,15 @@
 
 part of encoding
 
-// Any wider field that an addition makes is the successor of one of these.
-const narrow_width = 3
-
 // A field is cleared for a family if that changes at most one code for this many of its members.
 const small_share = 16
 
 // An interface and one class are few enough too, for a family that has at least three times that.
 const pair = 2
+
+// A field that can't be cleared may take a pass over the family, and a deep one has thousands. So
+// the search ends after this many. It starts from the last field, where the newest ones are.
+const most_misses = 32
 
 // Call this between making links and placing categories. Only the largest family that's waiting is
 // looked at, since it has the least choice, and a deep addition can displace thousands.
@@ -46,11 +47,12 @@ fn Encoding.make_room_for(edit self, category: Category, start: ProofOnly<State>
   @find_taken()
   if @layout.has_room(@scratch.taken) { return }
 
-  // Narrow fields come first, since a large family in a wide one keeps it from many small ones.
   family = copy @scratch.search.result()
   var taken = copy @scratch.taken
   @clear_fields(category, family, edit taken, is_narrow: true, start: start)
-  if @layout.has_room(taken) { return }
+
+  // A wide field would be wasted on a family that's much of the hierarchy.
+  if @layout.has_room(taken) or family.size > (@size() - @removed.size) / small_share { return }
 
   @clear_fields(category, family, edit taken, is_narrow: false, start: start)
 }
@@ -69,19 +71,24 @@ fn Encoding.clear_fields(
   claim never panics
   claim @has_made_room(old self, start)
 
+  var misses = 0
   for word in reverse 0..@word_count() {
-    invariant @has_made_room(old self, start)
+    invariant @has_made_room(old self, start) and misses < most_misses
 
     // The whole family needs the fields of its top's ancestors.
-    var left = bits.occupied(taken[word] & ~@codes.word(top, word), @layout.tops[word])
+    tops = @layout.tops[word]
+    var left = bits.occupied(taken[word] & ~@codes.word(top, word), tops)
+    left &= if is_narrow { bits.narrow(tops) } else { ~bits.narrow(tops) }
     while left != 0 {
-      invariant @has_made_room(old self, start)
+      invariant @has_made_room(old self, start) and misses < most_misses
 
       place = Place { word, top: left.bit_width() - 1 }
-      mask = bits.field_mask(bits.low_bit(@layout.tops[word], place.top), place.top)
+      mask = bits.field_mask(bits.low_bit(tops, place.top), place.top)
       left &= ~mask
-      if (mask.count_ones() <= narrow_width) != is_narrow { continue }
-      if @clear_field(place, family, start) { taken[word] &= ~mask }
+      if @layout.sole_member(place) is some(member) and @is_pinned(member) { continue }
+
+      if @clear_field(place, family, start) { taken[word] &= ~mask } else { misses += 1 }
+      if misses == most_misses { return }
     }
   }
 }

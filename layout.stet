@@ -454,6 +454,15 @@ pub fn Layout.vacant_bit(self) -> Place? {
   none
 }
 
+// Returns the category that has a field to itself, if that has one bit and isn't vacant.
+pub fn Layout.sole_member(self, place: Place) -> Id? {
+  proved require place.word < @word_count()
+  claim never panics
+
+  if @width(place) > 1 or @fields[place.index()].room > 0 { return none }
+  @members.get(place.index()).first()
+}
+
 // Whether any field that's 0 in `taken` has an unused value.
 pub fn Layout.has_room(self, taken: [u64]) -> Bool {
   proved require taken.size >= @word_count()

@@ -118,3 +118,15 @@ test "a full field is the reason for only one wider field" {
   expect successor.mask == 0b111_0
   expect layout.find_room([successor.value]) == Place { word: 0, top: 4 }
 }
+
+test "only a field of one bit that's in use has a sole member" {
+  var layout = Layout.new()
+  (narrow, wide) = (layout.add_field(1), layout.add_field(2))
+  for category in 0..3 { _ = layout.assign(wide, category) }
+  expect layout.sole_member(narrow) is none and layout.sole_member(wide) is none
+
+  held = layout.assign(narrow, 7)
+  expect layout.sole_member(narrow) == 7
+  layout.release(held)
+  expect layout.sole_member(narrow) is none
+}

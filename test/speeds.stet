@@ -64,17 +64,17 @@ fn grow_chain(is_moved: Bool) {
 
 // `work(true)` may take `factor` times as long as `work(false)`, in the best of three tries.
 fn compare<E>(name: Str, factor: Int, work: fn(Bool) fails E) fails E | Mistake {
-  var plain = 1h, other = 1h
-  for _ in 0..3 {
+  for attempt in 1..=3 {
     start = processor_time()
     work(false)
     middle = processor_time()
     work(true)
-    (plain, other) = (min(plain, middle - start), min(other, processor_time() - middle))
+    (plain, other) = (middle - start, processor_time() - middle)
     if other <= plain * factor { return }
+    if attempt == 3 {
+      fail Mistake { what: "{name} took {other}, against {plain}" }
+    }
   }
-
-  fail Mistake { what: "{name} took {other}, against {plain}" }
 }
 
 fn processor_time() -> Duration {

@@ -239,7 +239,9 @@ fn Encoder.make_room(edit self, category: Int, edit moved: List<Moved>) {
 
   for is_narrow in [true, false] {
     if @free_fields(category).any(field => @fields[field].room() > 0) { return }
-    @clear_fields(category, is_narrow, edit moved)
+    if is_narrow or 16 * @descendants(category).size <= @model.categories().size {
+      @clear_fields(category, is_narrow, edit moved)
+    }
   }
 }
 
@@ -254,13 +256,19 @@ fn Encoder.clear_fields(edit self, category: Int, is_narrow: Bool, edit moved: L
 
   own = @ancestors_by_field(category)
   in_order = named.keys().sorted_by(field => (@fields[field].word, @fields[field].low))
+  var misses = 0
   for field in reverse in_order {
     if own.has(field) or (@fields[field].width <= 3) != is_narrow { continue }
 
     members = named[field].keys().sorted()
+    if members.any(member => @model.pinned.has(member)) { continue }
+
     if members.sum(member => @descendants(member).size) <= max(family.size / 16, 2)
-        and members.all(member => not @model.pinned.has(member) and @can_share(member)) {
+        and members.all(member => @can_share(member)) {
       for member in members { moved.push(@unseat(member)) }
+    } else {
+      misses += 1
+      if misses == 32 { return }
     }
   }
 }
