@@ -35,10 +35,11 @@
 - When two categories have to stop sharing a field, the one with fewer descendants gives it up.
 - A category that fits in no field gets a new one. That's two bits wider than the widest full field
   that it could have used and that hasn't led to a new one before, or else one bit wide.
-- After an edit, and until the next `repack`, a move or an addition whose largest family fits in no
-  field first clears some, and reports the categories that it takes out. That's for a family of six
-  or more, and a field whose clearing changes at most two codes, or one for every 16 members. It
-  leaves pinned categories alone, and tries from the last field back, until 32 can't be cleared.
+- After an edit that shrinks a family, and until the next `repack`, a move or an addition whose
+  largest family fits in no field first clears some, and reports the categories that it takes out.
+  That's for a family of six or more, and a field whose clearing changes at most two codes, or one
+  for every 16 members. It leaves pinned categories alone, and tries from the last field back,
+  until 32 can't be cleared.
 - Fields of more than 3 bits are only cleared if the narrower ones give no room, and only for a
   family that's at most a sixteenth of the hierarchy.
 - Pinning moves a category to a field of one bit, and so changes its test and its family's codes.

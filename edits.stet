@@ -292,7 +292,8 @@ pub fn Encoding.remove(edit self, category: Category) -> Changes fails Refusal {
   @removed.push(category)
   @pins.swap_remove(category)
   prove are_unlinked(@removed, @rows())
-  @note_edit()
+  @is_edited = true
+  @scratch.search.forget()
 
   links.sort_distinct(edit heirs)
   prove every a in 0..@size() {
@@ -300,11 +301,6 @@ pub fn Encoding.remove(edit self, category: Category) -> Changes fails Refusal {
   }
 
   Changes { codes: heirs }
-}
-
-inline fn Encoding.note_edit(edit self) {
-  @is_edited = true
-  @scratch.search.forget()
 }
 
 // Brings the codes up to date once a category's parents have been replaced by some of its
@@ -324,7 +320,7 @@ fn Encoding.drop_lost_ancestors(
   proof before.state().has_fields(@layout)
   proof before.relatives_remain(category)
   proof @state().ancestors_stay_encoded(before.state(), category)
-  @note_edit()
+  @scratch.search.forget()
   has_lost_any = @rewrite_code(category)
   proof @state().others_stay_encoded(before.state(), category)
 
@@ -334,6 +330,7 @@ fn Encoding.drop_lost_ancestors(
     return Changes {}
   }
 
+  @is_edited = true
   heirs = @find_heirs(category)
   order = @fewest_bits_first(heirs)
   prove every heir in order {

@@ -150,6 +150,15 @@ test "a leaf that gives up a narrow field is reported" {
   checked.expect_agreement()
 }
 
+test "an edit that changes nobody's ancestors leaves later additions as they would have been" {
+  var checked = Checked.of([List<Int>()] + List.filled(16, [0]))
+  _ = checked.add([], [1])
+  _ = checked.add([], [2])
+  var plain = copy checked.hierarchy
+  _ = checked.move(0, [])
+  for _ in 0..3 { expect checked.hierarchy.add([], [0]) == plain.add([], [0]) }
+}
+
 test "edits keep to the rules, and say exactly what they changed" (count: Count, seed: Int) {
   set_time_limit(120s)
 

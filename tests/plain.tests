@@ -102,19 +102,27 @@ pub fn Encoder.add_parent(edit self, child: Int, parent: Int) {
 }
 
 pub fn Encoder.remove_parent(edit self, child: Int, parent: Int) {
-  @is_edited = true
+  ancestors = @model.ancestors(child)
+  @disconnect(child, parent)
+  if @model.ancestors(child) != ancestors { @is_edited = true }
+}
+
+fn Encoder.disconnect(edit self, child: Int, parent: Int) {
   @model.remove_parent(child, parent)
   @children[parent].retain(other => other != child)
 }
 
 // The move mustn't close a cycle. Parents that were already ancestors are linked first.
 pub fn Encoder.move(edit self, category: Int, parents: [Int]) {
-  @is_edited = true
   ancestors = @model.ancestors(category)
-  for parent in copy @model.parents[category] { @remove_parent(category, parent) }
+  for parent in copy @model.parents[category] { @disconnect(category, parent) }
+
+  distinct = Set.of(parents).keys().sorted()
+  for parent in distinct.filter(parent => ancestors.has(parent)) { @connect(category, parent) }
+  if @model.ancestors(category) != ancestors { @is_edited = true }
 
   var moved = List<Moved>()
-  for parent in Set.of(parents).keys().sorted_by(parent => (not ancestors.has(parent), parent)) {
+  for parent in distinct.filter(parent => not ancestors.has(parent)) {
     @link(category, parent, edit moved)
   }
 
@@ -124,8 +132,9 @@ pub fn Encoder.move(edit self, category: Int, parents: [Int]) {
 
 // The last child is handed over first. The order of children decides later ties.
 pub fn Encoder.remove(edit self, category: Int) {
+  @is_edited = true
   for child in reverse copy @children[category] {
-    @remove_parent(child, category)
+    @disconnect(child, category)
     for parent in copy @model.parents[category] {
       if not @model.parents[child].has(parent) { @connect(child, parent) }
     }
