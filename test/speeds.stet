@@ -8,6 +8,7 @@ data Mistake { what: Text }
 
 fn main() {
   compare("a chain after an idle move", 2, is_moved => grow_chain(is_moved))
+  compare("unpinning before removing", 3, is_unpinned => load_and_unload(is_unpinned))
   for base in Base.all {
     for growth in Growth.all {
       compare("{growth.name} on {base.name}", 3, is_edited => grow(base, growth, is_edited))
@@ -59,6 +60,23 @@ fn grow_chain(is_moved: Bool) {
 
   if chain.word_count() != 79 {
     fail Mistake { what: "the chain has {chain.word_count()} words" }
+  }
+}
+
+fn new_zoo() -> Hierarchy { Hierarchy.of([[], [0], [0], [1], [2], [1, 2], [5]]) }
+
+fn load_and_unload(is_unpinned: Bool) {
+  var zoo = new_zoo()
+  for _ in 0..1_000_000 {
+    category = zoo.add([3]).category
+    _ = zoo.pin(category)
+    if is_unpinned { zoo.unpin(category) }
+    _ = zoo.remove(category)
+  }
+
+  counts = (zoo.size(), zoo.remaining_count(), zoo.word_count())
+  if counts != (1_000_007, 7, 1) or [0, 1, 2, 3, 4, 5, 6].any(each => zoo.is_pinned(each)) {
+    fail Mistake { what: "the zoo has a pin, or its counts are {counts}" }
   }
 }
 
