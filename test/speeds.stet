@@ -9,6 +9,12 @@ data Mistake { what: Text }
 fn main() {
   compare("a chain after an idle move", 2, is_moved => grow_chain(is_moved))
   compare("unpinning before removing", 3, is_unpinned => load_and_unload(is_unpinned))
+  for order in [[0, 1, 2], [0, 2, 1], [1, 0, 2], [1, 2, 0], [2, 0, 1], [2, 1, 0]] {
+    for batch in [1, 50] {
+      compare("calls {order} on {batch}", 8, is_long => churn(order, batch, is_long))
+    }
+  }
+
   for base in Base.all {
     for growth in Growth.all {
       compare("{growth.name} on {base.name}", 3, is_edited => grow(base, growth, is_edited))
@@ -77,6 +83,26 @@ fn load_and_unload(is_unpinned: Bool) {
   counts = (zoo.size(), zoo.remaining_count(), zoo.word_count())
   if counts != (1_000_007, 7, 1) or [0, 1, 2, 3, 4, 5, 6].any(each => zoo.is_pinned(each)) {
     fail Mistake { what: "the zoo has a pin, or its counts are {counts}" }
+  }
+}
+
+// Adds and pins a batch of categories, makes three calls on each in some order, and removes them.
+// A long run has four times as many rounds.
+fn churn(order: [Int], batch: Size, is_long: Bool) {
+  var zoo = new_zoo()
+  for _ in 0..(if is_long { 160_000 } else { 40_000 }) / max(batch, 1) {
+    categories = List.filled_by(batch, _ => zoo.add([3]).category)
+    for call in [0] + order {
+      for category in categories {
+        match call {
+          0 => _ = zoo.pin(category)
+          1 => zoo.unpin(category)
+          else => _ = zoo.move(category, [4])
+        }
+      }
+    }
+
+    for category in categories { _ = zoo.remove(category) }
   }
 }
 
