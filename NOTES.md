@@ -44,8 +44,8 @@
   family that's at most a sixteenth of the hierarchy.
 - Pinning moves a category to a field of one bit, and so changes its test and its family's codes.
   If its field has one bit already, nothing changes.
-- An unpinned category keeps that bit until it's needed. A pin that finds no bit vacant takes that
-  of an unpinned category that could share a field, and reports that category too.
+- An unpinned category keeps that bit until it's needed. A pin that finds no bit vacant takes the
+  first ended pin's whose category could share a field, and reports that category too.
 - No addition, edit or pin repacks the codes. Only `repack` does.
 - Nearest common ancestors, children and the lists in `Changes` are in ascending order. Parents
   needn't be.

@@ -34,8 +34,6 @@ pub type Encoding {
   pub readonly removed: List<Category> = [],
   // The test that each pinned category has been promised.
   pub readonly pins: Map<Category, Test> = Map(),
-  // Categories whose pins have ended, and whose bits a new pin may be able to take.
-  unpinned: List<Category> = [],
   // Whether a family may have shrunk since the codes were last packed.
   is_edited: Bool = false,
   scratch: Scratch = Scratch {},

@@ -34,7 +34,8 @@ type Field {
 
 // `open` has the top bit of each field that has room, and none has more than `most_room`.
 // `has_successor` has the top bit of each field that a wider one has been added for.
-type Word { open: u64 = 0, most_room: u64 = 0, has_successor: u64 = 0 }
+// `unpinned` has the bits whose pins have ended, and that a new pin may be able to take.
+type Word { open: u64 = 0, most_room: u64 = 0, has_successor: u64 = 0, unpinned: u64 = 0 }
 
 // A successor is this many bits wider, so it holds at least four times as many categories.
 const growth = 2
@@ -452,6 +453,27 @@ pub fn Layout.vacant_bit(self) -> Place? {
   }
 
   none
+}
+
+pub fn Layout.note_unpinned(edit self, held: Test) {
+  proved require held.word < @word_count()
+  claim never panics
+  claim @keeps_owners(old self) and @tops == old @tops
+
+  @words[held.word].unpinned |= held.mask
+}
+
+// Returns the first bit that's been noted as unpinned, and forgets it.
+pub fn Layout.pop_unpinned(edit self) -> Place? {
+  claim never panics
+  claim @keeps_owners(old self) and @tops == old @tops
+  claim if result is some(place) { place.word < @word_count() }
+
+  index = try @words.find_where(word => word.unpinned != 0)
+  edit unpinned = @words[index].unpinned
+  place = Place { word: index, top: unpinned.trailing_zeros() }
+  unpinned &= unpinned - 1
+  place
 }
 
 // Returns the category that has a field to itself, if that has one bit and isn't vacant.

@@ -40,7 +40,7 @@ pub fn Encoding.unpin(edit self, category: Category) fails Refusal {
   claim if succeeds { @is_settled() and @has_unpinned(old self, category) }
 
   @check_known([category])
-  if @pins.swap_remove(category) is not none { @unpinned.push_unique(category) }
+  if @pins.swap_remove(category) is some(held) { @layout.note_unpinned(held) }
 }
 
 // Gives a category a bit of its own, which an unpinned one may first have to vacate.
@@ -65,7 +65,7 @@ fn Encoding.give_bit(edit self, category: Category) -> Changes {
   Changes { codes, tests: [min(former, category), max(former, category)] }
 }
 
-// If no bit is vacant, returns an unpinned category that still has one and could share a field.
+// If no bit is vacant, returns a category that has that of an ended pin and could share a field.
 // Left there, all the categories that had ever been pinned would add up to a bit each.
 fn Encoding.next_to_vacate(edit self) -> Category? {
   proved require @is_settled()
@@ -77,7 +77,8 @@ fn Encoding.next_to_vacate(edit self) -> Category? {
 
   if @layout.vacant_bit() is not none { return none }
 
-  while @unpinned.pop() is some(former) {
+  while @layout.pop_unpinned() is some(place) {
+    former = @layout.sole_member(place) else continue
     if not @has(former) or @is_pinned(former) or not @tests[former].is_one_bit() { continue }
 
     @scratch.search.find_descendants(@links, former)

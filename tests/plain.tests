@@ -12,6 +12,7 @@ type Field {
   issued: Int = 0,
   released: List<Int> = [],
   has_successor: Bool = false,
+  is_unpinned: Bool = false,
 }
 
 data Seat { field: Size, value: Int }
@@ -24,7 +25,6 @@ pub type Encoder {
   fields: List<Field> = [],
   seats: List<Seat?>,
   is_edited: Bool = false,
-  unpinned: List<Int> = [],
 }
 
 pub fn Encoder.of(parents: [List<Int>]) -> Encoder {
@@ -60,7 +60,6 @@ pub fn Encoder.repack(edit self) {
 
   @keep_only_pinned_fields()
   @is_edited = false
-  @unpinned.clear()
   for group in groups.sorted_by(group => -group.size) {
     members = group.filter(category => not @model.pinned.has(category))
     if members.is_empty() { continue }
@@ -151,9 +150,12 @@ pub fn Encoder.pin(edit self, category: Int) {
   @model.pinned.add(category)
   if @has_own_bit(category) { return }
 
-  while @vacant_bit() is none and @unpinned.pop() is some(former) {
-    if not @model.has(former) or @model.pinned.has(former) { continue }
-    if @has_own_bit(former) and @can_share(former) { @place_moved([@unseat(former)]) }
+  for field in @fields_in_order().filter(field => @fields[field].is_unpinned) {
+    if @vacant_bit() is not none { break }
+
+    @fields[field].is_unpinned = false
+    former = @seats.find_where(seat => seat?.field == field) else continue
+    if not @model.pinned.has(former) and @can_share(former) { @place_moved([@unseat(former)]) }
   }
 
   former = @unseat(category).former
@@ -163,17 +165,20 @@ pub fn Encoder.pin(edit self, category: Int) {
 }
 
 pub fn Encoder.unpin(edit self, category: Int) {
-  if @model.pinned.has(category) { @unpinned.push_unique(category) }
+  if @model.pinned.has(category) { @fields[@seat_of(category).field].is_unpinned = true }
   @model.pinned.swap_remove(category)
 }
 
 fn Encoder.has_own_bit(self, category: Int) -> Bool { @fields[@seat_of(category).field].width == 1 }
 
 fn Encoder.vacant_bit(self) -> Int? {
+  @fields_in_order().first_where(field => @fields[field].width == 1 and @fields[field].room() > 0)
+}
+
+fn Encoder.fields_in_order(self) -> List<Int> {
   List
     .filled_by(@fields.size, field => field)
-    .filter(field => @fields[field].width == 1 and @fields[field].room() > 0)
-    .min_by(field => (@fields[field].word, @fields[field].low))
+    .sorted_by(field => (@fields[field].word, @fields[field].low))
 }
 
 pub fn Encoder.expect_same_as(self, hierarchy: Hierarchy) {
@@ -264,9 +269,8 @@ fn Encoder.clear_fields(edit self, category: Int, is_narrow: Bool, edit moved: L
   }
 
   own = @ancestors_by_field(category)
-  in_order = named.keys().sorted_by(field => (@fields[field].word, @fields[field].low))
   var misses = 0
-  for field in reverse in_order {
+  for field in reverse @fields_in_order().filter(field => named.has(field)) {
     if own.has(field) or (@fields[field].width <= 3) != is_narrow { continue }
 
     members = named[field].keys().sorted()
