@@ -1,4 +1,4 @@
-// Checks how wide the codes are after thousands of edits that keep a hierarchy shallow.
+// Checks how wide the codes are after thousands of edits and pins that leave a hierarchy shallow.
 import ancestry { Hierarchy, Test }
 import ../bench/samples
 
@@ -9,6 +9,11 @@ fn main() {
   push_down_in_star(by_moves: true, pin_count: 0)
   push_down_in_star(by_moves: false, pin_count: 20)
   push_down_in_library()
+  for length in [200, 5000] {
+    for next in [6, 4] { replace_late_pin(length, next) }
+  }
+
+  replace_late_pins_in_library()
 }
 
 fn push_down_in_star(by_moves: Bool, pin_count: Size) {
@@ -48,6 +53,42 @@ fn push_down_in_library() {
   }
 
   check_width("the class library", library, 6)
+}
+
+fn replace_late_pin(chain_length: Size, next: Int) {
+  var zoo = Hierarchy.of([[], [0], [0], [1], [2], [1, 2], [5]])
+  pin_beside_chain(edit zoo, 3, chain_length, [4])
+  _ = zoo.repack()
+  zoo.unpin(4)
+  _ = zoo.pin(next)
+  kept = zoo.test_for(next)
+  _ = zoo.repack()
+
+  check_width("the zoo", zoo, 1)
+  check_pin(zoo, next, kept, [next])
+  pinned = remaining(zoo).filter(category => zoo.is_pinned(category))
+  if pinned != [next] { fail Mistake { what: "{pinned} are pinned" } }
+}
+
+fn replace_late_pins_in_library() {
+  var library = Hierarchy.of(samples.class_library(5000))
+  pin_beside_chain(edit library, 1, 5000, List.filled_by(200, k => 4000 + k))
+  for k in 0..200 {
+    _ = library.repack()
+    library.unpin(4000 + k)
+    _ = library.pin(3000 + k)
+  }
+
+  _ = library.repack()
+  check_width("the class library with new pins", library, 7)
+}
+
+// Pins some categories while a chain makes the codes wide, and then removes it.
+fn pin_beside_chain(edit hierarchy: Hierarchy, top: Int, length: Size, pinned: [Int]) {
+  var chain = List<Int>()
+  for _ in 0..length { chain.push(hierarchy.add([chain.last() else top]).category) }
+  for category in pinned { _ = hierarchy.pin(category) }
+  for category in reverse chain { _ = hierarchy.remove(category) }
 }
 
 fn remaining(hierarchy: Hierarchy) -> List<Int> {
