@@ -156,6 +156,51 @@ test "categories that have each been pinned for a while don't keep a bit each" {
   expect hierarchy.word_count() <= packed + pin_count.ceil_div(64)
 }
 
+type Widening = chain | many_pins
+type Ending = unpinned | removed | unpinned_and_removed
+
+test "pins that have ended leave no width to those made after a repack" (
+  widening: Widening,
+  endings: [Ending; 3],
+  seed: Int,
+) {
+  set_time_limit(120s)
+
+  var rng = random.new(seed), hierarchy = Hierarchy.of(samples.taxonomy(20, 0.2))
+  var extras = List<Int>()
+  for _ in 0..300 {
+    parent = if widening is :chain { extras.last() else 0 } else { 0 }
+    extras.push(hierarchy.add([parent]).category)
+  }
+
+  var pinned = if widening is :many_pins { copy extras } else { [] }
+  pinned += shapes.pick(edit rng, 20, 8) + [19]
+  for category in pinned { _ = hierarchy.pin(category) }
+  if widening is :chain {
+    for category in reverse extras { _ = hierarchy.remove(category) }
+  }
+
+  _ = hierarchy.repack()
+  expect hierarchy.word_count() >= 5
+
+  rng.shuffle(edit pinned)
+  for at, category in pinned {
+    if not hierarchy.has(category) { continue }
+    if endings[at % 3] is not :removed { hierarchy.unpin(category) }
+    if endings[at % 3] is not :unpinned { _ = hierarchy.remove(category) }
+  }
+
+  // The new pins may be on the same categories, on others, or on new ones that took a late bit.
+  for _ in 0..rng.below(3) { _ = hierarchy.add([]) }
+  newest = hierarchy.size() - 1
+  for category in pinned.first_items(rng.below(3)) + shapes.pick(edit rng, 20, 3) + [newest] {
+    if hierarchy.has(category) { _ = hierarchy.pin(category) }
+  }
+
+  _ = hierarchy.repack()
+  expect hierarchy.word_count() == 1
+}
+
 // It's the rule about fields that makes these codes wide, and it outranks short codes.
 test "a few dozen parents each can be enough to need a bit for every root" {
   // The roots are the points of a grid that wraps around, and each other category is below the
