@@ -42,10 +42,10 @@
   until 32 can't be cleared.
 - Fields of more than 3 bits are only cleared if the narrower ones give no room, and only for a
   family that's at most a sixteenth of the hierarchy.
-- Pinning moves a category to a field of one bit, and so changes its test and its family's codes.
-  If its field has one bit already, nothing changes.
-- An unpinned category keeps that bit until it's needed. A pin that finds no bit vacant takes the
-  first ended pin's whose category could share a field, and reports that category too.
+- Pinning moves a category to a field of one bit, in the earliest word that can spare one, and so
+  changes its test and its family's codes. If it has such a bit already, nothing changes.
+- An unpinned category keeps its bit until it's needed. A pin that finds none vacant in as early a
+  word takes the first ended pin's whose category could share a field, and reports that one too.
 - No addition, edit or pin repacks the codes. Only `repack` does.
 - Nearest common ancestors, children and the lists in `Changes` are in ascending order. Parents
   needn't be.

@@ -433,12 +433,27 @@ fn Word.note_room(edit self, top: Bit, room: u64) {
   @most_room = max(@most_room, room)
 }
 
-// Returns the first field of one bit that no category has.
+// Returns the word in which a new field of one bit would go.
+pub fn Layout.first_unfilled_word(self) -> Size {
+  claim never panics
+
+  for index, tops in @tops[..@words.size] {
+    if tops.leading_zeros() > 0 or (index < @gaps.size and @gaps[index] != 0) { return index }
+  }
+
+  @words.size
+}
+
+// Returns the first field of one bit that no category has, unless a new one would go in an earlier
+// word.
 pub fn Layout.vacant_bit(self) -> Place? {
   claim never panics
   claim if result is some(place) { @is_vacant_bit(place) }
 
+  last = @first_unfilled_word()
   for index, word in @words {
+    if index > last { break }
+
     var open = word.open & ((@tops[index] <<% 1) | 1)
     while open != 0 {
       invariant every bit in 0..64 {
@@ -463,13 +478,15 @@ pub fn Layout.note_unpinned(edit self, held: Test) {
   @words[held.word].unpinned |= held.mask
 }
 
-// Returns the first bit that's been noted as unpinned, and forgets it.
-pub fn Layout.pop_unpinned(edit self) -> Place? {
+// Returns the first bit that's been noted as unpinned, if its word is before `end`, and forgets it.
+pub fn Layout.pop_unpinned(edit self, end: Int) -> Place? {
   claim never panics
   claim @keeps_owners(old self) and @tops == old @tops
   claim if result is some(place) { place.word < @word_count() }
 
   index = try @words.find_where(word => word.unpinned != 0)
+  if index >= end { return none }
+
   edit unpinned = @words[index].unpinned
   place = Place { word: index, top: unpinned.trailing_zeros() }
   unpinned &= unpinned - 1

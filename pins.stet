@@ -1,7 +1,8 @@
 // Keeping a category's test as it is.
 //
 // Two categories that share a field may be given a common descendant, and then one has to move. So
-// a pinned category gets a field of one bit, which has no room for another.
+// a pinned category gets a field of one bit, which has no room for another. The codes can't be
+// packed into fewer words than reach that bit, so it's in the earliest word that can spare one.
 
 part of encoding
 
@@ -25,9 +26,7 @@ pub fn Encoding.pin(edit self, category: Category) -> Changes fails Refusal {
 
   @check_known([category])
   proof @has_promised_tests()
-  proof @state().has_fields(@layout)
-  proof bits.one_bit_is_flag(@layout.tops[@tests[category].word], @tests[category])
-  changes = if @tests[category].is_one_bit() { Changes {} } else { @give_bit(category) }
+  changes = if @is_pinned(category) { Changes {} } else { @give_bit(category) }
   @pins[category] = @tests[category]
   changes
 }
@@ -43,15 +42,26 @@ pub fn Encoding.unpin(edit self, category: Category) fails Refusal {
   if @pins.swap_remove(category) is some(held) { @layout.note_unpinned(held) }
 }
 
-// Gives a category a bit of its own, which an unpinned one may first have to vacate.
+// Gives a category a bit of its own. Within a word, the best is the one that it has, then a vacant
+// one, then that of an ended pin, and then a new one.
 fn Encoding.give_bit(edit self, category: Category) -> Changes {
   proved require @is_settled() and @has(category) and not @pins.has(category)
-  proved require not @tests[category].is_one_bit()
   claim never panics except [outgrown]
   claim @is_settled() and @rows() == (old self).rows() and @reports(result, (old self).state())
   claim @tests[category].is_flag()
 
-  former = @next_to_vacate() else return @move_to_bit(category)
+  held = @tests[category]
+  proof @state().has_fields(@layout)
+  proof bits.one_bit_is_flag(@layout.tops[held.word], held)
+
+  vacant = @layout.vacant_bit()
+  spare = vacant?.word else @layout.first_unfilled_word()
+  can_stay = held.is_one_bit() and held.word <= spare
+  end = if can_stay { held.word } else if vacant is none { spare + 1 } else { spare }
+  former = @next_to_vacate(end) else {
+    return if can_stay { Changes {} } else { @move_to_bit(category) }
+  }
+
   vacated = @vacate(former)
   moved = @move_to_bit(category)
 
@@ -65,19 +75,17 @@ fn Encoding.give_bit(edit self, category: Category) -> Changes {
   Changes { codes, tests: [min(former, category), max(former, category)] }
 }
 
-// If no bit is vacant, returns a category that has that of an ended pin and could share a field.
+// Returns a category that has an ended pin's bit in a word before `end`, and could share a field.
 // Left there, all the categories that had ever been pinned would add up to a bit each.
-fn Encoding.next_to_vacate(edit self) -> Category? {
+fn Encoding.next_to_vacate(edit self, end: Int) -> Category? {
   proved require @is_settled()
   claim never panics
   claim @is_settled()
   claim if result is some(found) {
-    @has(found) and not @pins.has(found) and @tests[found].is_one_bit()
+    @has(found) and not @pins.has(found) and @tests[found].is_one_bit() and @tests[found].word < end
   }
 
-  if @layout.vacant_bit() is not none { return none }
-
-  while @layout.pop_unpinned() is some(place) {
+  while @layout.pop_unpinned(end) is some(place) {
     former = @layout.sole_member(place) else continue
     if not @has(former) or @is_pinned(former) or not @tests[former].is_one_bit() { continue }
 

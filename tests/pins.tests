@@ -129,6 +129,19 @@ test "a pin in a late word keeps only its own family's codes long" {
   zoo.expect_agreement()
 }
 
+test "a pin moves a category out of a late word, though it has a bit to itself there" {
+  var zoo = Checked.of(zoo_parents)
+  chain = add_chain(edit zoo)
+  late = keep(edit zoo, 4)
+  for category in chain { _ = zoo.remove(category) }
+  _ = zoo.repack()
+  expect zoo.pin(4) == Changes {} and zoo.tests[4] == late
+
+  zoo.unpin(4)
+  expect zoo.pin(4) == Changes { codes: [4], tests: [4] } and zoo.tests[4].word == 0
+  zoo.expect_agreement()
+}
+
 test "a pin that has ended leaves no trace after a repack" {
   var zoo = Checked.of(zoo_parents), never_pinned = Hierarchy.of(zoo_parents)
   _ = zoo.pin(3)

@@ -145,21 +145,32 @@ pub fn Encoder.remove(edit self, category: Int) {
   @fields[former.field].released.push(former.value)
 }
 
-// A pin takes the first vacant field of one bit, or that of an ended pin, or a new one.
+// A pin takes a bit in the earliest word that it can. Within a word it keeps its own, or takes a
+// vacant one, or that of an ended pin, or a new one.
 pub fn Encoder.pin(edit self, category: Int) {
-  @model.pinned.add(category)
-  if @has_own_bit(category) { return }
+  if not @model.pinned.add(category) { return }
+
+  var choices: List<(Int, Int)> = [(@next_field(1).word, 3)]
+  if @vacant_bit() is some(field) { choices.push((@fields[field].word, 1)) }
+  if @has_own_bit(category) { choices.push((@test_for(category).word, 0)) }
+  var best = choices.min() else panic("there's always a new bit")
 
   for field in @fields_in_order().filter(field => @fields[field].is_unpinned) {
-    if @vacant_bit() is not none { break }
+    if (@fields[field].word, 2) > best { break }
 
     @fields[field].is_unpinned = false
     former = @seats.find_where(seat => seat?.field == field) else continue
-    if not @model.pinned.has(former) and @can_share(former) { @place_moved([@unseat(former)]) }
+    if not @model.pinned.has(former) and @can_share(former) {
+      @place_moved([@unseat(former)])
+      best = (@fields[field].word, 2)
+      break
+    }
   }
 
+  if best.1 == 0 { return }
+
   former = @unseat(category).former
-  field = @vacant_bit() else @add_field(1)
+  field = if best.1 == 3 { @add_field(1) } else { @vacant_bit() else panic("one is vacant") }
   @seat(category, field)
   @fields[former.field].released.push(former.value)
 }
@@ -224,7 +235,8 @@ fn Encoder.link(edit self, child: Int, parent: Int, edit moved: List<Moved>) {
   for word in 0..@word_count() {
     for heir in @descendants(child) {
       (ours, theirs) = (@ancestors_by_field(heir), @ancestors_by_field(parent))
-      for field in ours.keys().filter(field => @fields[field].word == word).sorted() {
+      in_word = ours.keys().filter(field => @fields[field].word == word)
+      for field in in_word.sorted_by(field => @fields[field].low) {
         (a, b) = (ours[field], theirs.get(field) else continue)
         if a == b { continue }
 
@@ -327,17 +339,19 @@ fn Encoder.seat(edit self, category: Int, field: Size) {
   @seats[category] = Seat { field, value }
 }
 
-// A field takes the first run of unused bits that's long enough, within one word.
 fn Encoder.add_field(edit self, width: Size) -> Size {
+  @fields.push(@next_field(width))
+  @fields.size - 1
+}
+
+// A field takes the first run of unused bits that's long enough, within one word.
+fn Encoder.next_field(self, width: Size) -> Field {
   var used = List.filled(@word_count() + 1, u64(0))
   for field in @fields { used[field.word] |= field.mask() }
   for word, taken in used {
     for low in 0..=64 - width {
       field = Field { word, low, width }
-      if (field.mask() & taken) != 0 { continue }
-
-      @fields.push(field)
-      return @fields.size - 1
+      if (field.mask() & taken) == 0 { return field }
     }
   }
 

@@ -66,6 +66,29 @@ test "random pins give the plain encoder's codes" (count: Count, seed: Int) {
   }
 }
 
+test "pins in wide codes give the plain encoder's codes" (seed: Int) {
+  set_time_limit(120s)
+
+  parents = shapes.chain(70) + List.filled(20, [0])
+  var rng = random.new(seed), hierarchy = Hierarchy.of(parents), encoder = Encoder.of(parents)
+  for _ in 0..80 {
+    category = rng.below(parents.size)
+    if not hierarchy.has(category) { continue }
+
+    if hierarchy.is_pinned(category) {
+      hierarchy.unpin(category)
+      encoder.unpin(category)
+    } else {
+      _ = hierarchy.pin(category)
+      encoder.pin(category)
+    }
+
+    change_both(edit hierarchy, edit encoder, edit rng) catch Refusal(_) {}
+  }
+
+  encoder.expect_same_as(hierarchy)
+}
+
 fn change_both(edit hierarchy: Hierarchy, edit encoder: Encoder, edit rng: random.Rng) {
   size = hierarchy.size()
   (category, other) = (rng.below(size + 1), rng.below(size + 1))
