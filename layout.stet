@@ -478,19 +478,24 @@ pub fn Layout.note_unpinned(edit self, held: Test) {
   @words[held.word].unpinned |= held.mask
 }
 
-// Returns the first bit that's been noted as unpinned, if its word is before `end`, and forgets it.
-pub fn Layout.pop_unpinned(edit self, end: Int) -> Place? {
+pub spec fn Layout.unpinned_in(self, word: Size) -> u64 {
+  if word < @words.size { @words[word].unpinned } else { 0 }
+}
+
+// Returns the first of a word's bits that have been noted as unpinned, and forgets it.
+pub inline fn Layout.pop_unpinned(edit self, word: Size) -> Place? {
+  proved require word < @word_count()
   claim never panics
   claim @keeps_owners(old self) and @tops == old @tops
-  claim if result is some(place) { place.word < @word_count() }
+  claim if result is some(place) {
+    place.word == word and @unpinned_in(word) < (old self).unpinned_in(word)
+  }
 
-  index = try @words.find_where(word => word.unpinned != 0)
-  if index >= end { return none }
+  left = @words[word].unpinned
+  if left == 0 { return none }
 
-  edit unpinned = @words[index].unpinned
-  place = Place { word: index, top: unpinned.trailing_zeros() }
-  unpinned &= unpinned - 1
-  place
+  @words[word].unpinned = left & (left - 1)
+  Place { word, top: left.trailing_zeros() }
 }
 
 // Returns the category that has a field to itself, if that has one bit and isn't vacant.

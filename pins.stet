@@ -85,13 +85,22 @@ fn Encoding.next_to_vacate(edit self, end: Int) -> Category? {
     @has(found) and not @pins.has(found) and @tests[found].is_one_bit() and @tests[found].word < end
   }
 
-  while @layout.pop_unpinned(end) is some(place) {
-    former = @layout.sole_member(place) else continue
-    if not @has(former) or @is_pinned(former) or not @tests[former].is_one_bit() { continue }
+  for word in 0..min(end, @word_count()) {
+    invariant @is_settled()
 
-    @scratch.search.find_descendants(@links, former)
-    @find_taken()
-    if @layout.can_share(@scratch.taken) { return former }
+    loop {
+      decreases @layout.unpinned_in(word)
+      invariant @is_settled()
+
+      place = @layout.pop_unpinned(word) else break
+      former = @layout.sole_member(place) else continue
+      if not @has(former) or @is_pinned(former) { continue }
+      if not @tests[former].is_one_bit() or @tests[former].word != word { continue }
+
+      @scratch.search.find_descendants(@links, former)
+      @find_taken()
+      if @layout.can_share(@scratch.taken) { return former }
+    }
   }
 
   none
