@@ -80,8 +80,6 @@ fn Encoding.clear_fields(
     var left = bits.occupied(taken[word] & ~@codes.word(top, word), tops)
     left &= if is_narrow { bits.narrow(tops) } else { ~bits.narrow(tops) }
     while left != 0 {
-      invariant @has_made_room(old self, start) and misses < most_misses
-
       place = Place { word, top: left.bit_width() - 1 }
       mask = bits.field_mask(bits.low_bit(tops, place.top), place.top)
       left &= ~mask
@@ -105,9 +103,8 @@ fn Encoding.clear_field(edit self, place: Place, family: [Id], start: ProofOnly<
   members = @members_named(place, family, limit) else return false
   if not @can_move_all(members, limit) { return false }
 
-  for done, member in members {
+  for member in members {
     invariant @has_made_room(old self, start)
-    invariant every at in done..members.size { @state().is_placed(members[at]) }
 
     @scratch.search.find_descendants(@links, member)
     @displace(member, start)

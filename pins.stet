@@ -51,7 +51,6 @@ fn Encoding.give_bit(edit self, category: Category) -> Changes {
   claim @tests[category].is_flag()
 
   held = @tests[category]
-  proof @state().has_fields(@layout)
   proof bits.one_bit_is_flag(@layout.tops[held.word], held)
 
   vacant = @layout.vacant_bit()
@@ -86,8 +85,6 @@ fn Encoding.next_to_vacate(edit self, end: Int) -> Category? {
   }
 
   for word in 0..min(end, @word_count()) {
-    invariant @is_settled()
-
     loop {
       decreases @layout.unpinned_in(word)
       invariant @is_settled()
