@@ -91,8 +91,10 @@ fn Encoding.next_to_vacate(edit self, end: Int) -> Category? {
 
       place = @layout.pop_unpinned(word) else break
       former = @layout.sole_member(place) else continue
-      if not @has(former) or @is_pinned(former) { continue }
-      if not @tests[former].is_one_bit() or @tests[former].word != word { continue }
+
+      // The layout doesn't claim that a bit's member has it as its test, so that's checked here.
+      if not @has(former) or @tests[former].word != word { continue }
+      if not @tests[former].is_one_bit() or @is_pinned(former) { continue }
 
       @scratch.search.find_descendants(@links, former)
       @find_taken()
