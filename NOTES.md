@@ -1,12 +1,7 @@
 # Notes
 
 ## Open questions
-- **Do pins count toward "a few words"?** Any two pinned categories may later get a common
-  descendant, and then neither could give up its field. So no two can share one, and each pin needs
-  a bit: 200 take just over 3 words, and 5,000 take 79. I take the promise to leave those bits out.
-- **What if a category is pinned while the codes are wide?** Its test may then be in a late word,
-  and `repack` can't bring `word_count()` below that until it's unpinned. The codes that don't hold
-  that test still get shorter. The README says to repack before pinning.
+None.
 
 ## Rules that must always hold
 1. After any additions and edits, a test says yes exactly when following the remaining links would.
@@ -14,15 +9,20 @@
 3. An addition or a move is refused if it would create a cycle, and a refusal changes nothing.
 4. A code or a test that I've kept for a remaining category stays right until a report lists it.
 5. The nearest common ancestors are all the common ones that have no other common one below them.
-6. A shallow tree or class library of thousands of categories takes a few words each, and a bit for
-   each pin, whether it's packed, grown or given ordinary edits. That's while it has stayed shallow
-   since it was last packed. After flattening a deep one, or moving every category many times over,
-   it's for the caller to repack.
+6. A shallow tree or class library of thousands of categories takes a few words each, whether it's
+   packed, grown or given ordinary edits, such as pushing interfaces down. Pins' bits don't count
+   toward that. It holds while the hierarchy has stayed shallow since it was last packed. After
+   flattening a deep one, moving every category many times over, or moving large families thousands
+   of times, even straight back, it's for the caller to repack.
 7. Removing a category never changes whether one of the others is a kind of another, and its number
    never comes to mean another category.
 8. A pinned category's test never changes until I unpin or remove it, and is passed by the current
    codes of just that category and its descendants.
 9. Pinning and unpinning never change whether one category is a kind of another.
+10. An ended pin holds no width after a repack, and passes none on to a later pin. A category that's
+    pinned during a load, or while the codes are wide, may keep them wider until it's unpinned.
+11. Memory follows the numbers given out, the codes' width and the most links held at once, however
+    often links are replaced.
 
 ## Other rules
 - A category is a kind of itself, so it counts as its own ancestor and descendant.
@@ -54,4 +54,5 @@
   names the cycle through the first of its parents that would make one.
 - A new version may give different codes. A hierarchy only reports its own changes.
 - `of` and `repack` take up to 2^30 categories, counting removed ones, and 2^30 links. Additions,
-  edits and pins reach at least as many, and panic when their 32-bit positions run out.
+  edits and pins reach at least as many, and panic when their 32-bit positions run out. Links that
+  are gone don't count.

@@ -2,6 +2,7 @@
 
 ## 2027-01-07, at 10d9267
 I found two bugs, both with pins. Neither gives a wrong answer to `is_a` or a test.
+*Both have been fixed since, and the owner has accepted the gaps, which README.md gives.*
 
 The zoo below is `Hierarchy.of([[], [0], [0], [1], [2], [1, 2], [5]])`.
 
@@ -50,6 +51,7 @@ The zoo below is `Hierarchy.of([[], [0], [0], [1], [2], [1, 2], [5]])`.
 ## 2027-01-08, at 1c7a243
 I looked mostly at long runs of edits, with no pins, and found three more bugs. None gives a wrong
 answer to `is_a` or a test. The code hasn't changed since the review above, so its bugs remain.
+*All have been fixed since, and the owner has accepted the gap, which README.md gives.*
 
 The star of n below is `Hierarchy.of([List<Int>()] + List.filled(n, [0]))`, a root with n leaves.
 

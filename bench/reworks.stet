@@ -80,7 +80,7 @@ pub fn Rework.promote_briefly(edit self) {
   _ = @hierarchy.move(category, @above(role))
 }
 
-// Moves every category into another's role. This is the worst that's known for the codes' width.
+// Moves every category into another's role.
 pub fn Rework.shuffle(edit self) {
   @rng.shuffle(edit @roles)
   for role in 0..@roles.size { _ = @hierarchy.move(@roles[role], @above(role)) }

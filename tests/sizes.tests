@@ -201,6 +201,29 @@ test "pins that have ended leave no width to those made after a repack" (
   expect hierarchy.word_count() == 1
 }
 
+test "pins that were made during a load give back their words when they're made again" {
+  set_time_limit(120s)
+
+  tree = Hierarchy.of(samples.taxonomy(5000, 0.0))
+  var loaded = Hierarchy.new(), waiting: List<(Int, List<Int>)> = [(0, [])]
+  while waiting.pop() is some((next, parents)) {
+    category = loaded.add(parents).category
+    if category % 25 == 0 { _ = loaded.pin(category) }
+    for child in tree.children(next) { waiting.push((child, [category])) }
+  }
+
+  _ = loaded.repack()
+  expect loaded.word_count() <= 9
+
+  for category in 0..5000 by 25 {
+    loaded.unpin(category)
+    _ = loaded.pin(category)
+  }
+
+  _ = loaded.repack()
+  expect loaded.word_count() == 5
+}
+
 // It's the rule about fields that makes these codes wide, and it outranks short codes.
 test "a few dozen parents each can be enough to need a bit for every root" {
   // The roots are the points of a grid that wraps around, and each other category is below the
