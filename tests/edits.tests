@@ -1,4 +1,4 @@
-import ancestry { Changes, NoLink, Refusal }
+import ancestry { Changes, Hierarchy, NoLink, Refusal }
 import random
 import ./checked { Checked }
 import ./shapes { Count, pick, zoo_parents }
@@ -62,6 +62,31 @@ test "a move is refused for an unknown category ahead of a cycle" {
   zoo.expect_agreement()
 }
 
+test "a refused move names the cycle through the first parent that would make one" {
+  var zoo = Checked.of(zoo_parents)
+  expect zoo.move(1, [6, 3]) fails :cycle([6, 5, 1])
+  expect zoo.move(1, [3, 6]) fails :cycle([3, 1])
+  zoo.expect_agreement()
+}
+
+test "siblings can be moved back and forth, and end as they began" {
+  var hierarchy = Hierarchy.of(List.filled(2, List<Int>()) + List.filled(100, [0]))
+  siblings = List.filled_by(100, at => at + 2)
+  for _ in 0..100 {
+    for parent in [1, 0] {
+      for sibling in reverse siblings {
+        expect hierarchy.move(sibling, [parent]).codes.has(sibling)
+      }
+    }
+  }
+
+  expect hierarchy.children(0) == siblings and hierarchy.children(1).is_empty()
+  expect hierarchy.word_count() == 1
+  for sibling in siblings {
+    expect ([0, 1] + siblings).filter(other => hierarchy.is_a(sibling, other)) == [0, sibling]
+  }
+}
+
 test "an old parent and a new one can go on sharing a field" {
   var checked = Checked.of([[], [], [0], [1]])
   expect checked.tests[0].mask == checked.tests[1].mask
@@ -100,6 +125,17 @@ test "a removed category's children gain its parents, and its number isn't used 
   expect not (repacked.codes + repacked.tests).has(5)
   expect_unknown(edit zoo, 5)
   expect zoo.add([]) == 7
+  zoo.expect_agreement()
+}
+
+test "a child that already has a removed category's parent has it just once" {
+  var zoo = Checked.of(zoo_parents)
+  for _ in 0..2 { expect zoo.add_parent(6, 0) == Changes {} }
+  expect zoo.remove(5) == Changes { codes: [6] }
+  expect zoo.hierarchy.parents(6).sorted() == [0, 1, 2]
+  expect zoo.remove(1) == Changes { codes: [3, 6] }
+  expect zoo.hierarchy.parents(6).sorted() == [0, 2] and zoo.hierarchy.children(0) == [2, 3, 6]
+  expect zoo.hierarchy.nearest_common_ancestors(3, 6) == [0]
   zoo.expect_agreement()
 }
 

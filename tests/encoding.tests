@@ -86,5 +86,10 @@ test "unrelated categories share one field, which is just wide enough" {
   expect_agreement(hierarchy, Model { parents })
 }
 
+test "the first unknown parent is named, ahead of a cycle" {
+  expect Hierarchy.of([[1], [0], [7], [-1]]) fails :unknown(7)
+  expect Hierarchy.of([[1], [0], [-1, 7]]) fails :unknown(-1)
+}
+
 expect Hierarchy.of([[], [2]]) fails :unknown(2)
 expect Hierarchy.of([[0]]) fails :cycle([0])

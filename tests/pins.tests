@@ -99,6 +99,33 @@ test "removal ends a pin" {
   zoo.expect_agreement()
 }
 
+test "a pin outlasts all the other categories, and leaves nothing behind" {
+  var zoo = Checked.of(zoo_parents)
+  kept = keep(edit zoo, 4)
+  for other in [0, 1, 2, 3, 5, 6] { _ = zoo.remove(other) }
+  expect zoo.repack() == Changes {} and zoo.hierarchy.word_count() == 1
+  expect passing(zoo, kept) == [4]
+
+  expect zoo.remove(4) == Changes {} and zoo.repack() == Changes {}
+  expect zoo.hierarchy.word_count() == 0
+  expect zoo.hierarchy.remaining_count() == 0 and zoo.hierarchy.size() == 7
+  expect zoo.add([]) == 7 and not zoo.hierarchy.is_pinned(7)
+}
+
+test "pinned categories keep their tests when the root is replaced" {
+  var zoo = Checked.of(zoo_parents)
+  kept = [1, 2].map(category => keep(edit zoo, category))
+  expect zoo.remove(0) == Changes { codes: [1, 2, 3, 4, 5, 6] }
+  expect zoo.hierarchy.nearest_common_ancestors(3, 4).is_empty()
+
+  before = copy zoo.hierarchy
+  expect zoo.add([], [1, 2, 1]) == 7
+  expect differences(before, zoo.hierarchy) == Changes { codes: [1, 2, 3, 4, 5, 6] }
+  expect zoo.hierarchy.children(7) == [1, 2] and zoo.hierarchy.nearest_common_ancestors(3, 4) == [7]
+  expect [1, 2].map(category => zoo.hierarchy.test_for(category)) == kept
+  expect passing(zoo, kept[0]) == [1, 3, 5, 6] and passing(zoo, kept[1]) == [2, 4, 5, 6]
+}
+
 // Adds a chain of 200 below the dog, and returns it.
 fn add_chain(edit zoo: Checked) -> List<Int> {
   var chain = List<Int>()
