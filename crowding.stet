@@ -160,14 +160,3 @@ fn Encoding.can_move_all(edit self, members: [Category], limit: Size) -> Bool {
 
   true
 }
-
-// Sets `Scratch.taken` to the bits of the family that was just found.
-fn Encoding.find_taken(edit self) {
-  proved require every heir in @scratch.search.result() { heir < @codes.count }
-  claim never panics
-  claim @scratch.taken.size == @codes.stride
-
-  @scratch.taken.clear()
-  @scratch.taken.grow_to(@codes.stride, 0)
-  @codes.add_to_union(@scratch.search.result(), edit @scratch.taken)
-}

@@ -6,6 +6,7 @@ part crowding
 part edits
 part nearest
 part pins
+part placing
 part separation
 part proofs/additions
 part proofs/edits

@@ -149,20 +149,3 @@ fn Encoding.move_to_bit(edit self, category: Category) -> Changes {
   proof @state().lists_after_placing(before.state(), start, category, codes, [])
   @report(codes, start)
 }
-
-// Takes a field of one bit for a category, adding one if none is vacant.
-fn Encoding.find_bit(edit self, category: Category, start: ProofOnly<State>) -> Test {
-  proved require @is_midway(start) and @is_numbered(category) and not @state().is_placed(category)
-  claim never panics except [outgrown]
-  claim @is_midway(start) and @layout.owner(result) == category
-  claim result.is_flag() and start.tests.get(category) != result
-  claim agreement.is_free_under(@rows(), @tests, category, result)
-
-  field = @layout.vacant_bit() else @layout.add_field(1)
-  @codes.widen(@word_count())
-  wanted = @layout.assign(field, category)
-  prove are_seated(@tests, @layout) and are_seated(start.tests, @layout)
-  proof @state().agrees_after_nothing_new((old self).state(), @layout)
-  proof @flag_is_alone(wanted)
-  wanted
-}

@@ -202,31 +202,3 @@ inline fn Encoding.displace_smaller(edit self, a: Category, b: Category, start: 
   category = @scratch.search.find_smaller(@links, a, b)
   @displace(category, start)
 }
-
-// Takes a category out of every code. The last search has to have found its family.
-inline fn Encoding.displace(edit self, category: Category, start: ProofOnly<State>) {
-  spec rows = (old self).rows()
-  proved require @is_linking(start) and @state().is_placed(category) and not @pins.has(category)
-  proved require search.is_family(@scratch.search.result(), rows, category)
-  claim never panics
-  claim @is_linking(start) and @rows() == rows
-  claim @tests == (old @tests).with_item_at(category, unplaced)
-
-  former = replace(edit @tests[category], unplaced)
-  @codes.clear_all(@scratch.search.result(), former)
-  proof @state()
-    .agrees_after_displacing((old self).state(), @layout, category, @scratch.search.result())
-
-  first = @scratch.heirs.size
-  @scratch.heirs.extend(@scratch.search.result())
-  @scratch.displaced.push(Displaced {
-    category: Id(category),
-    former,
-    start: first,
-    end: @scratch.heirs.size,
-  })
-
-  proof paths.more_links_keep_ancestors(rows, start.rows)
-  prove are_displaced(@scratch.displaced, @tests, start.tests)
-  prove are_recorded(@scratch.displaced, @scratch.heirs, rows, start.rows)
-}
