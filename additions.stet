@@ -191,8 +191,8 @@ fn Encoding.finish_leaf(edit self, leaf: Category, start: ProofOnly<State>) -> C
   proof @state().lists_nothing(start)
   proof @knows_who_is_unplaced(start)
   spec linked = self
-  @place_with_leaf(leaf, leaf, 0, 0, start)
-  proof @state().lists_after_placing(linked.state(), start, leaf, [], [])
+  var codes = List<Category>()
+  @place(leaf, :with_leaf(leaf, 0, 0), :shareable, edit codes, start)
   if @scratch.displaced.is_empty() {
     proof @lists_exactly(start, [])
     return Changes {}
@@ -200,18 +200,14 @@ fn Encoding.finish_leaf(edit self, leaf: Category, start: ProofOnly<State>) -> C
 
   // Each of them has gained only the leaf since its descendants were found, so there's no need to
   // search again.
-  var codes = List<Category>()
   codes.reserve(@scratch.heirs.size)
   for at in 0..@scratch.displaced.size {
     invariant @is_placing(start, at) and @rows() == (old self).rows() and @state().is_placed(leaf)
     invariant @state().lists_changes(start, codes) and every changed in codes { changed < leaf }
 
     moved = @scratch.displaced[at]
-    spec (before, earlier) = (@state(), codes)
     proof linked.knows_family(start, at)
-    @place_with_leaf(moved.category, leaf, moved.start, moved.end, start)
-    list_existing(@scratch.heirs[moved.start..moved.end], leaf, edit codes)
-    proof @state().lists_after_placing(before, start, moved.category, codes, earlier)
+    @place(moved.category, :with_leaf(leaf, moved.start, moved.end), :shareable, edit codes, start)
   }
 
   @report(codes, start)
@@ -251,7 +247,8 @@ fn Encoding.finish_above(
   @make_room(start)
   proof @state().lists_after_displacing(linked, start, codes)
   proof @knows_who_is_unplaced(start)
-  @place(category, edit codes, start)
+  @scratch.search.find_descendants(@links, category)
+  @place(category, :searched, :shareable, edit codes, start)
   @place_displaced(edit codes, start)
 
   proof @state().lists_existing(start, codes, category)
@@ -374,16 +371,6 @@ fn Encoding.parent_toward(self, category: Category, ancestor: Category) -> Categ
   }
 
   panic("a category inherits each ancestor from a parent")
-}
-
-// Lists those heirs that are among the first `count` categories.
-inline fn list_existing(heirs: [Id], count: Int, edit changed: List<Category>) {
-  claim never panics
-  claim adds_heirs(changed, old changed, heirs, count)
-
-  for heir in heirs {
-    if heir < count { changed.push(heir) }
-  }
 }
 
 // Ends an addition, given the categories whose codes it changed, in any order and with repeats.

@@ -44,7 +44,7 @@ fn Encoding.make_room_for(edit self, category: Category, start: ProofOnly<State>
   @scratch.search.find_descendants(@links, category)
   if @scratch.search.result().size < 3 * pair { return }
 
-  @find_taken()
+  @find_taken(:searched)
   if @layout.has_room(@scratch.taken) { return }
 
   family = copy @scratch.search.result()
@@ -154,7 +154,7 @@ fn Encoding.can_move_all(edit self, members: [Category], limit: Size) -> Bool {
     if @is_pinned(member) or not @scratch.search.find_at_most(@links, member, left) { return false }
 
     left -= @scratch.search.result().size
-    @find_taken()
+    @find_taken(:searched)
     if not @layout.can_share(@scratch.taken) { return false }
   }
 

@@ -58,11 +58,11 @@ fn Encoding.give_bit(edit self, category: Category) -> Changes {
   can_stay = held.is_one_bit() and held.word <= spare
   end = if can_stay { held.word } else if vacant is none { spare + 1 } else { spare }
   former = @next_to_vacate(end) else {
-    return if can_stay { Changes {} } else { @move_to_bit(category) }
+    return if can_stay { Changes {} } else { @change_field(category, :own_bit) }
   }
 
-  vacated = @vacate(former)
-  moved = @move_to_bit(category)
+  vacated = @change_field(former, :shareable)
+  moved = @change_field(category, :own_bit)
 
   // The second change can't undo the first, since these codes no longer pass the former test.
   prove every heir in moved.codes { not @codes.has_same_code(old @codes, heir) } by {
@@ -97,7 +97,7 @@ fn Encoding.next_to_vacate(edit self, end: Int) -> Category? {
       if not @tests[former].is_one_bit() or @is_pinned(former) { continue }
 
       @scratch.search.find_descendants(@links, former)
-      @find_taken()
+      @find_taken(:searched)
       if @layout.can_share(@scratch.taken) { return former }
     }
   }
@@ -105,27 +105,12 @@ fn Encoding.next_to_vacate(edit self, end: Int) -> Category? {
   none
 }
 
-// Moves a category to the field that an addition would choose for it.
-fn Encoding.vacate(edit self, category: Category) -> Changes {
+// Moves a category to another field.
+fn Encoding.change_field(edit self, category: Category, kind: FieldKind) -> Changes {
   proved require @is_settled() and @has(category) and not @pins.has(category)
   claim never panics except [outgrown]
   claim @has_reseated(old self, category) and @reports(result, (old self).state())
-
-  start: ProofOnly<State> = proof_only(@state())
-  @scratch.search.find_descendants(@links, category)
-  @displace(category, start)
-
-  var codes = List<Category>()
-  @place(category, edit codes, start)
-  @report(codes, start)
-}
-
-// Moves a category to a field of one bit.
-fn Encoding.move_to_bit(edit self, category: Category) -> Changes {
-  proved require @is_settled() and @has(category) and not @pins.has(category)
-  claim never panics except [outgrown]
-  claim @has_reseated(old self, category) and @reports(result, (old self).state())
-  claim @tests[category].is_flag()
+  claim if kind is :own_bit { @tests[category].is_flag() }
   claim every heir in result.codes {
     descends(@rows(), heir, category) and not @state().passes(heir, (old @tests)[category])
   }
@@ -133,19 +118,13 @@ fn Encoding.move_to_bit(edit self, category: Category) -> Changes {
   start: ProofOnly<State> = proof_only(@state())
   @scratch.search.find_descendants(@links, category)
   @displace(category, start)
-  wanted = @find_bit(category, start)
 
-  spec before = self
-  @tests[category] = wanted
-  @codes.set_all(@scratch.search.result(), wanted)
-  proof @goes_on_after_placing(before, start, category, wanted, @scratch.search.result())
+  var codes = List<Category>()
+  @place(category, :searched, kind, edit codes, start)
   prove every heir in 0..@size() { not @state().passes(heir, start.tests[category]) } by {
     start.has_fields(@layout)
     @state().passes_ancestors_tests(@layout, heir, start.tests[category])
   }
 
-  var codes = List<Category>()
-  list_existing(@scratch.search.result(), @size(), edit codes)
-  proof @state().lists_after_placing(before.state(), start, category, codes, [])
   @report(codes, start)
 }

@@ -3,6 +3,13 @@
 
 part of encoding
 
+// Says where a category's family is listed. Usually the last search has found it. The shortcut for
+// a new leaf saves that search, since each family is then the leaf and a part of `Scratch.heirs`.
+type Family = searched | with_leaf(leaf: Category, from: Size, to: Size)
+
+// A category can go in any field that none of its family uses, unless it's being pinned.
+type FieldKind = shareable | own_bit
+
 // Takes a category out of every code. The last search has to have found its family.
 inline fn Encoding.displace(edit self, category: Category, start: ProofOnly<State>) {
   spec rows = (old self).rows()
@@ -44,102 +51,94 @@ fn Encoding.place_displaced(edit self, edit changed: List<Category>, start: Proo
     invariant @is_placing(start, at) and @state().lists_changes(start, changed)
     invariant every a in start.rows.size..@size() { @state().is_placed(a) }
 
-    @place(@scratch.displaced[at].category, edit changed, start)
+    category = @scratch.displaced[at].category
+    @scratch.search.find_descendants(@links, category)
+    @place(category, :searched, :shareable, edit changed, start)
   }
 }
 
-// Puts a category that's in no code into those of all its descendants, and lists them.
-fn Encoding.place(
+// Gives a field to a category that has none, writes its value into its family's codes, and lists
+// those. It's inline so that each caller pays only for its own kind of family and of field.
+inline fn Encoding.place(
   edit self,
   category: Category,
+  family: Family,
+  kind: FieldKind,
   edit changed: List<Category>,
   start: ProofOnly<State>,
 ) {
   proved require @is_midway(start) and is_category(category, @rows(), @removed)
-  proved require not @state().is_placed(category)
-  proved require @state().lists_changes(start, changed)
+  proved require not @state().is_placed(category) and @state().lists_changes(start, changed)
+  proved require @can_read(family) and search.is_family(@members(family), @rows(), category)
+  proved require if family is :with_leaf(leaf, _, _) { leaf == start.rows.size }
   claim never panics except [outgrown]
   claim @has_placed(old self, start, category) and @state().lists_changes(start, changed)
+  claim if kind is :own_bit { @tests[category].is_flag() }
+  claim every heir in changed {
+    (old changed).has(heir)
+      or (descends(@rows(), heir, category) and (family is :searched or heir < start.rows.size))
+  }
 
-  @scratch.search.find_descendants(@links, category)
-  @scratch.taken.clear()
-  @scratch.taken.extend(@codes.row(category))
-  @codes.add_to_union(@scratch.search.result(), edit @scratch.taken)
-  wanted = @find_seat(category, start)
+  if kind is :shareable { @find_taken(family) }
+  wanted = @take_value(category, kind, start)
 
   spec before = self
   @tests[category] = wanted
-  @codes.set_all(@scratch.search.result(), wanted)
-  proof @goes_on_after_placing(before, start, category, wanted, @scratch.search.result())
-  list_existing(@scratch.search.result(), @size(), edit changed)
+  @write_value(family, wanted, edit changed)
+  proof @goes_on_after_placing(before, start, category, wanted, @members(family))
   proof @state().lists_after_placing((old self).state(), start, category, changed, old changed)
 }
 
-// Places a category whose family is the new leaf and `Scratch.heirs[from..to]`.
-inline fn Encoding.place_with_leaf(
-  edit self,
-  category: Category,
-  leaf: Category,
-  from: Size,
-  to: Size,
-  start: ProofOnly<State>,
-) {
-  proved require @is_midway(start) and is_category(category, @rows(), @removed)
-  proved require not @state().is_placed(category)
-  proved require @is_numbered(leaf) and from <= to <= @scratch.heirs.size
-  proved require search.is_family(@scratch.heirs[from..to] + [Id(leaf)], @rows(), category)
-  claim never panics except [outgrown]
-  claim @has_placed(old self, start, category)
-
-  spec family = @scratch.heirs[from..to] + [Id(leaf)]
-  @scratch.taken.clear()
-  @scratch.taken.extend(@codes.row(leaf))
-  if from < to {
-    @codes.add_to_union(@scratch.heirs[from..to], edit @scratch.taken)
+// Sets `Scratch.taken` to the bits that any of a family's codes has.
+inline fn Encoding.find_taken(edit self, family: Family) {
+  proved require @can_read(family) and every heir in @members(family) { heir < @codes.count }
+  claim never panics
+  claim @scratch.taken.size == @codes.stride
+  claim every word in 0..@codes.stride {
+    @codes.is_union(@members(family), word, 0, @scratch.taken[word])
   }
 
-  wanted = @find_seat(category, start)
-
-  spec before = self
-  @tests[category] = wanted
-  @codes.set(leaf, wanted)
-  if from < to { @codes.set_all(@scratch.heirs[from..to], wanted) }
-
-  spec word = before.codes.stored(leaf, wanted.word)
-  prove ((word | wanted.value) | wanted.value) == (word | wanted.value) by bits
-  proof @goes_on_after_placing(before, start, category, wanted, family)
+  @scratch.taken.clear()
+  match family {
+    :searched => {
+      @scratch.taken.grow_to(@codes.stride, 0)
+      @codes.add_to_union(@scratch.search.result(), edit @scratch.taken)
+    }
+    :with_leaf(leaf, from, to) => {
+      @scratch.taken.extend(@codes.row(leaf))
+      if from < to {
+        @codes.add_to_union(@scratch.heirs[from..to], edit @scratch.taken)
+      }
+    }
+  }
 }
 
-// Takes a value for a category, in a field that's 0 in `Scratch.taken`. That has the bits of all
-// its descendants, so no other member of the field has a descendant in common with it.
-fn Encoding.find_seat(edit self, category: Category, start: ProofOnly<State>) -> Test {
-  proved require @is_midway(start) and @is_numbered(category)
-  proved require @scratch.taken.size == @codes.stride
-    and @state().is_covered(category, @scratch.taken)
+// Takes a value for a category, in a field where no other member has a descendant in common with
+// it. A shareable field is one that's 0 in `Scratch.taken`, which has to have its family's bits.
+fn Encoding.take_value(
+  edit self,
+  category: Category,
+  kind: FieldKind,
+  start: ProofOnly<State>,
+) -> Test {
+  proved require @is_midway(start) and @is_numbered(category) and not @state().is_placed(category)
+  proved require if kind is :shareable {
+    @scratch.taken.size == @codes.stride and @state().is_covered(category, @scratch.taken)
+  }
+
   claim never panics except [outgrown]
   claim @is_midway(start)
     and @layout.owner(result) == category
     and start.tests.get(category) != result
   claim agreement.is_free_under(@rows(), @tests, category, result)
+  claim if kind is :own_bit { result.is_flag() }
 
-  proof @state().covers_values(@layout, category, @scratch.taken)
-  field = @layout.find_room(@scratch.taken)
-  @codes.widen(@word_count())
-  wanted = @layout.assign(field, category)
-  prove are_seated(@tests, @layout) and are_seated(start.tests, @layout)
-  proof @state().agrees_after_nothing_new((old self).state(), @layout)
-  wanted
-}
+  proof if kind is :shareable { @state().covers_values(@layout, category, @scratch.taken) }
+  field = match kind {
+    :shareable => @layout.find_room(@scratch.taken)
+    :own_bit => @layout.vacant_bit() else @layout.add_field(1)
+  }
 
-// Takes a field of one bit for a category, adding one if none is vacant.
-fn Encoding.find_bit(edit self, category: Category, start: ProofOnly<State>) -> Test {
-  proved require @is_midway(start) and @is_numbered(category) and not @state().is_placed(category)
-  claim never panics except [outgrown]
-  claim @is_midway(start) and @layout.owner(result) == category
-  claim result.is_flag() and start.tests.get(category) != result
-  claim agreement.is_free_under(@rows(), @tests, category, result)
-
-  field = @layout.vacant_bit() else @layout.add_field(1)
   @codes.widen(@word_count())
   wanted = @layout.assign(field, category)
   prove are_seated(@tests, @layout) and are_seated(start.tests, @layout)
@@ -148,13 +147,35 @@ fn Encoding.find_bit(edit self, category: Category, start: ProofOnly<State>) -> 
   wanted
 }
 
-// Sets `Scratch.taken` to the bits of the family that was just found.
-fn Encoding.find_taken(edit self) {
-  proved require every heir in @scratch.search.result() { heir < @codes.count }
+// Makes a family's codes pass a test, and lists them, apart from a new leaf's.
+inline fn Encoding.write_value(
+  edit self,
+  family: Family,
+  wanted: Test,
+  edit changed: List<Category>,
+) {
+  spec count = if family is :with_leaf(leaf, _, _) { leaf } else { old @size() }
+  proved require @can_read(family) and every heir in @members(family) { heir < @codes.count }
+  proved require wanted.word < @codes.stride
   claim never panics
-  claim @scratch.taken.size == @codes.stride
+  claim @codes.has_set(old @codes, @members(family), wanted)
+  claim adds_heirs(changed, old changed, @members(family), count)
 
-  @scratch.taken.clear()
-  @scratch.taken.grow_to(@codes.stride, 0)
-  @codes.add_to_union(@scratch.search.result(), edit @scratch.taken)
+  match family {
+    :searched => {
+      @codes.set_all(@scratch.search.result(), wanted)
+      for heir in @scratch.search.result() { changed.push(heir) }
+    }
+    :with_leaf(leaf, from, to) => {
+      spec word = @codes.stored(leaf, wanted.word)
+      prove ((word | wanted.value) | wanted.value) == (word | wanted.value) by bits
+      @codes.set(leaf, wanted)
+      if from < to {
+        @codes.set_all(@scratch.heirs[from..to], wanted)
+        for heir in @scratch.heirs[from..to] {
+          if heir < leaf { changed.push(heir) }
+        }
+      }
+    }
+  }
 }

@@ -47,6 +47,24 @@ spec fn Encoding.is_placing(self, start: State, done: Int) -> Bool {
     }
 }
 
+// Whether a family's leaf exists, and its part of `Scratch.heirs` does.
+spec fn Encoding.can_read(self, family: Family) -> Bool {
+  if family is :with_leaf(leaf, from, to) {
+    @is_numbered(leaf) and leaf <= Id.max_value() and from <= to <= @scratch.heirs.size
+  } else {
+    true
+  }
+}
+
+spec fn Encoding.members(self, family: Family) -> List<Id> {
+  require @can_read(family)
+
+  match family {
+    :searched => @scratch.search.result()
+    :with_leaf(leaf, from, to) => @scratch.heirs[from..to] + [Id(leaf)]
+  }
+}
+
 spec fn Encoding.has_placed(self, before: Encoding, start: State, category: Category) -> Bool {
   @is_midway(start)
     and @rows() == before.rows()
