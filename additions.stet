@@ -97,8 +97,7 @@ pub fn Encoding.add(edit self, parents: [Category], children: [Category]) -> Add
   @push_leaf()
   @link_leaf(category, parents, start)
 
-  // The shortcut for a leaf doesn't make room for the categories that it has displaced.
-  changes = if children.is_empty() and (not @is_edited or @scratch.displaced.is_empty()) {
+  changes = if children.is_empty() {
     @finish_leaf(category, start)
   } else {
     @finish_above(category, children, start)
@@ -181,16 +180,21 @@ inline fn Encoding.link_leaf(
   }
 }
 
-// Places a new category that has no children, and those that it displaced.
+// Places a new category that has no children, and all that were displaced.
 fn Encoding.finish_leaf(edit self, leaf: Category, start: ProofOnly<State>) -> Changes {
   proved require @is_adding_leaf(start) and leaf == start.rows.size
   claim never panics except [outgrown]
   claim @is_settled() and @rows() == (old self).rows() and @reports(result, start)
   claim if old @scratch.displaced.size == 0 { result.is_none() }
 
+  // Those that its links displaced are all its ancestors, which the next ones needn't be.
+  spec linked = self
+  ancestor_count = @scratch.displaced.size
+  @relieve_crowding(none, start)
+
   proof @state().lists_nothing(start)
   proof @knows_who_is_unplaced(start)
-  spec linked = self
+  spec cleared = self
   var codes = List<Category>()
   @place(leaf, :with_leaf(leaf, 0, 0), :shareable, edit codes, start)
   if @scratch.displaced.is_empty() {
@@ -198,19 +202,19 @@ fn Encoding.finish_leaf(edit self, leaf: Category, start: ProofOnly<State>) -> C
     return Changes {}
   }
 
-  // Each of them has gained only the leaf since its descendants were found, so there's no need to
+  // Each ancestor has gained only the leaf since its descendants were found, so there's no need to
   // search again.
   codes.reserve(@scratch.heirs.size)
-  for at in 0..@scratch.displaced.size {
+  for at in 0..ancestor_count {
     invariant @is_placing(start, at) and @rows() == (old self).rows() and @state().is_placed(leaf)
-    invariant @state().lists_changes(start, codes) and every changed in codes { changed < leaf }
+    invariant @state().lists_changes(start, codes)
 
     moved = @scratch.displaced[at]
-    proof linked.knows_family(start, at)
+    proof cleared.knows_family(linked, start, at)
     @place(moved.category, :with_leaf(leaf, moved.start, moved.end), :shareable, edit codes, start)
   }
 
-  @report(codes, start)
+  @finish_addition(leaf, ancestor_count, codes, start)
 }
 
 // Links a new category to its children, and places it and all that were displaced.
@@ -243,16 +247,30 @@ fn Encoding.finish_above(
   }
 
   spec linked = @state()
-  if @is_edited { @make_room_for(category, start) }
-  @make_room(start)
+  @relieve_crowding(category, start)
   proof @state().lists_after_displacing(linked, start, codes)
   proof @knows_who_is_unplaced(start)
   @scratch.search.find_descendants(@links, category)
   @place(category, :searched, :shareable, edit codes, start)
-  @place_displaced(edit codes, start)
+  @finish_addition(category, 0, codes, start)
+}
 
-  proof @state().lists_existing(start, codes, category)
-  codes.retain(changed => changed != category)
+// Places the displaced categories from `first` on, and reports all the changes but the new one's.
+inline fn Encoding.finish_addition(
+  edit self,
+  added: Category,
+  first: Size,
+  take codes: List<Category>,
+  start: ProofOnly<State>,
+) -> Changes {
+  proved require @is_placing(start, first) and @state().lists_changes(start, codes)
+  proved require added == start.rows.size == @size() - 1 and @state().is_placed(added)
+  claim never panics except [outgrown]
+  claim @is_settled() and @rows() == (old self).rows() and @reports(result, start)
+
+  @place_displaced(first, edit codes, start)
+  proof @state().lists_existing(start, codes, added)
+  codes.retain(changed => changed != added)
   @report(codes, start)
 }
 
@@ -302,9 +320,9 @@ inline fn Encoding.finish_links(
   claim never panics except [outgrown]
   claim @is_settled() and @rows() == (old self).rows() and @reports(result, start)
 
-  @make_room(start)
+  @relieve_crowding(none, start)
   proof @knows_who_is_unplaced(start)
-  @place_displaced(edit codes, start)
+  @place_displaced(0, edit codes, start)
   @report(codes, start)
 }
 

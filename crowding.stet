@@ -6,55 +6,80 @@
 
 part of encoding
 
-// A field is cleared for a family if that changes at most one code for this many of its members.
-const small_share = 16
+// These numbers were chosen by measuring, from several settings that did about equally well, so
+// that README.md's widths after long runs hold. Changing one changes the codes. Afterward, make the
+// same change in NOTES.md and the slow encoder, run `stet test --thorough --scripts`, and compare
+// what bench/edits.stet and bench/pins.stet print with README.md.
 
-// An interface and one class are few enough too, for a family that has at least three times that.
-const pair = 2
+// No field is cleared for a family that's smaller than this.
+const smallest_family = 6
+
+// Clearing a field for a family may change one code for this many of its members.
+const members_per_changed_code = 16
+
+// However small the family, it may change this many, which is enough for an interface and a class.
+const fewest_changed_codes = 2
+
+// A wide field would be wasted on a family that's much of the hierarchy. So one is only cleared if
+// the hierarchy is at least this many times the family's size.
+const wide_field_ratio = 16
 
 // A field that can't be cleared may take a pass over the family, and a deep one has thousands. So
 // the search ends after this many. It starts from the last field, where the newest ones are.
 const most_misses = 32
 
-// Call this between making links and placing categories. Only the largest family that's waiting is
-// looked at, since it has the least choice, and a deep addition can displace thousands.
-inline fn Encoding.make_room(edit self, start: ProofOnly<State>) {
-  proved require @is_linking(start)
+// Clears fields for the categories that are waiting for one, by displacing others. It comes between
+// making a call's links and placing them. `added` is the call's new category, if it has children.
+inline fn Encoding.relieve_crowding(edit self, added: Category?, start: ProofOnly<State>) {
+  proved require @is_linking(start) and if added is some(category) { @is_numbered(category) }
   claim never panics
-  claim @has_made_room(old self, start)
+  claim @has_cleared_fields(old self, start)
 
-  if not @is_edited or @scratch.displaced.is_empty() { return }
+  // Only an edit can leave a category in a field that its family no longer needs.
+  if not @is_edited { return }
 
-  // The new links may have added to the families that were recorded.
+  if added is some(category) { @clear_for_family(category, start) }
+
+  // The largest family has the least choice, and a deep addition can displace thousands of others.
+  if not @scratch.displaced.is_empty() { @clear_for_family(@largest_displaced(start), start) }
+}
+
+// Returns the first of the displaced categories that have the most descendants. It counts them
+// again, since the new links may have added to the families that were recorded.
+fn Encoding.largest_displaced(edit self, start: ProofOnly<State>) -> Category {
+  proved require @is_linking(start) and @scratch.displaced.size > 0
+  claim never panics
+  claim @has_cleared_fields(old self, start) and @is_numbered(result)
+
   var largest = @scratch.displaced[0].category
   for at in 1..@scratch.displaced.size {
     other = @scratch.displaced[at].category
     if @scratch.search.find_smaller(@links, other, largest) != other { largest = other }
   }
 
-  @make_room_for(largest, start)
+  largest
 }
 
 // If a category fits in no field, this clears those that its descendants make little use of.
-fn Encoding.make_room_for(edit self, category: Category, start: ProofOnly<State>) {
-  proved require @is_linking(start) and @is_numbered(category)
+fn Encoding.clear_for_family(edit self, top: Category, start: ProofOnly<State>) {
+  proved require @is_linking(start) and @is_numbered(top)
   claim never panics
-  claim @has_made_room(old self, start)
+  claim @has_cleared_fields(old self, start)
 
-  @scratch.search.find_descendants(@links, category)
-  if @scratch.search.result().size < 3 * pair { return }
+  @scratch.search.find_descendants(@links, top)
+  if @scratch.search.result().size < smallest_family { return }
 
   @find_taken(:searched)
   if @layout.has_room(@scratch.taken) { return }
 
   family = copy @scratch.search.result()
   var taken = copy @scratch.taken
-  @clear_fields(category, family, edit taken, is_narrow: true, start: start)
+  @clear_fields(top, family, edit taken, is_narrow: true, start: start)
+  if @layout.has_room(taken) { return }
 
-  // A wide field would be wasted on a family that's much of the hierarchy.
-  if @layout.has_room(taken) or family.size > (@size() - @removed.size) / small_share { return }
-
-  @clear_fields(category, family, edit taken, is_narrow: false, start: start)
+  if family.size <= (@size() - @removed.size) / wide_field_ratio {
+    @clear_fields(top, family, edit taken, is_narrow: false, start: start)
+  }
 }
 
 // Tries to clear each narrow field, or each other one, that's in `taken`, the bits of a family.
@@ -69,11 +94,11 @@ fn Encoding.clear_fields(
   proved require @is_linking(start) and @is_numbered(top) and taken.size >= @word_count()
   proved require every heir in family { @is_numbered(heir) }
   claim never panics
-  claim @has_made_room(old self, start)
+  claim @has_cleared_fields(old self, start)
 
   var misses = 0
   for word in reverse 0..@word_count() {
-    invariant @has_made_room(old self, start) and misses < most_misses
+    invariant @has_cleared_fields(old self, start) and misses < most_misses
 
     // The whole family needs the fields of its top's ancestors.
     tops = @layout.tops[word]
@@ -97,14 +122,14 @@ fn Encoding.clear_field(edit self, place: Place, family: [Id], start: ProofOnly<
   proved require @is_linking(start) and place.word < @word_count()
   proved require every heir in family { @is_numbered(heir) }
   claim never panics
-  claim @has_made_room(old self, start)
+  claim @has_cleared_fields(old self, start)
 
-  limit = max(family.size / small_share, pair)
+  limit = max(family.size / members_per_changed_code, fewest_changed_codes)
   members = @members_named(place, family, limit) else return false
   if not @can_move_all(members, limit) { return false }
 
   for member in members {
-    invariant @has_made_room(old self, start)
+    invariant @has_cleared_fields(old self, start)
 
     @scratch.search.find_descendants(@links, member)
     @displace(member, start)

@@ -18,6 +18,7 @@ inline fn Encoding.displace(edit self, category: Category, start: ProofOnly<Stat
   claim never panics
   claim @is_linking(start) and @rows() == rows
   claim @tests == (old @tests).with_item_at(category, unplaced)
+  claim (old @scratch.displaced).is_prefix_of(@scratch.displaced)
 
   former = replace(edit @tests[category], unplaced)
   @codes.clear_all(@scratch.search.result(), former)
@@ -38,8 +39,14 @@ inline fn Encoding.displace(edit self, category: Category, start: ProofOnly<Stat
   prove are_recorded(@scratch.displaced, @scratch.heirs, rows, start.rows)
 }
 
-fn Encoding.place_displaced(edit self, edit changed: List<Category>, start: ProofOnly<State>) {
-  proved require @is_placing(start, 0) and @state().lists_changes(start, changed)
+// Places the displaced categories from `first` on, in the order that they lost their fields.
+fn Encoding.place_displaced(
+  edit self,
+  first: Size,
+  edit changed: List<Category>,
+  start: ProofOnly<State>,
+) {
+  proved require @is_placing(start, first) and @state().lists_changes(start, changed)
   proved require every a in start.rows.size..@size() { @state().is_placed(a) }
   claim never panics except [outgrown]
   claim @is_midway(start)
@@ -47,7 +54,7 @@ fn Encoding.place_displaced(edit self, edit changed: List<Category>, start: Proo
     and @state().lists_changes(start, changed)
   claim @rows() == (old self).rows()
 
-  for at in 0..@scratch.displaced.size {
+  for at in first..@scratch.displaced.size {
     invariant @is_placing(start, at) and @state().lists_changes(start, changed)
     invariant every a in start.rows.size..@size() { @state().is_placed(a) }
 
@@ -74,10 +81,7 @@ inline fn Encoding.place(
   claim never panics except [outgrown]
   claim @has_placed(old self, start, category) and @state().lists_changes(start, changed)
   claim if kind is :own_bit { @tests[category].is_flag() }
-  claim every heir in changed {
-    (old changed).has(heir)
-      or (descends(@rows(), heir, category) and (family is :searched or heir < start.rows.size))
-  }
+  claim every heir in changed { (old changed).has(heir) or descends(@rows(), heir, category) }
 
   if kind is :shareable { @find_taken(family) }
   wanted = @take_value(category, kind, start)
@@ -147,7 +151,7 @@ fn Encoding.take_value(
   wanted
 }
 
-// Makes a family's codes pass a test, and lists them, apart from a new leaf's.
+// Makes a family's codes pass a test, and lists them. It may leave out a new leaf's.
 inline fn Encoding.write_value(
   edit self,
   family: Family,
@@ -172,9 +176,7 @@ inline fn Encoding.write_value(
       @codes.set(leaf, wanted)
       if from < to {
         @codes.set_all(@scratch.heirs[from..to], wanted)
-        for heir in @scratch.heirs[from..to] {
-          if heir < leaf { changed.push(heir) }
-        }
+        for heir in @scratch.heirs[from..to] { changed.push(heir) }
       }
     }
   }

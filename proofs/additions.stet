@@ -87,10 +87,10 @@ spec fn adds_children(
   }
 }
 
+// Whether `listed` has what `earlier` has, and otherwise just heirs, with all those that are among
+// the first `count` categories.
 spec fn adds_heirs(listed: [Category], earlier: [Category], heirs: [Id], count: Int) -> Bool {
-  (every each in listed {
-    earlier.has(each) or (each < count and layout.is_among(heirs, each))
-  })
+  (every each in listed { earlier.has(each) or layout.is_among(heirs, each) })
     and (every each in earlier { listed.has(each) })
     and every heir in heirs { heir >= count or listed.has(heir) }
 }
@@ -112,8 +112,9 @@ proof fn Encoding.lists_exactly(self, start: State, changed: [Category]) {
 }
 
 // The shortcut for a new leaf: a displaced category's family is its recorded heirs and the leaf.
-proof fn Encoding.knows_family(self, start: State, at: Int) {
-  require @is_adding_leaf(start), 0 <= at < @scratch.displaced.size
+proof fn Encoding.knows_family(self, linked: Encoding, start: State, at: Int) {
+  require linked.is_adding_leaf(start), 0 <= at < linked.scratch.displaced.size
+  require @has_cleared_fields(linked, start)
 
   spec moved = @scratch.displaced[at]
   claim moved.start <= moved.end <= @scratch.heirs.size
@@ -123,7 +124,7 @@ proof fn Encoding.knows_family(self, start: State, at: Int) {
     moved.category,
   )
 
-  @knows_who_is_unplaced(start)
+  linked.knows_who_is_unplaced(start)
 }
 
 proof fn Encoding.goes_on_after_placing(

@@ -68,10 +68,11 @@ spec fn Encoding.only_displaces(self, before: Encoding, heirs: [Id], parent: Cat
 }
 
 // Whether all that has happened is that some categories have lost their fields.
-spec fn Encoding.has_made_room(self, before: Encoding, start: State) -> Bool {
+spec fn Encoding.has_cleared_fields(self, before: Encoding, start: State) -> Bool {
   @is_linking(start)
     and @rows() == before.rows()
     and @size() == before.size()
+    and before.scratch.displaced.is_prefix_of(@scratch.displaced)
     and every a in 0..@size() {
       @tests[a] == before.tests[a] or (@tests[a] == unplaced and start.is_placed(a))
     }
