@@ -1,15 +1,8 @@
-// Adding to a hierarchy that's already encoded. separation.stet makes the links, and placing.stet
-// gives fields to the categories that are left without one.
+// Adding a category or a link to a hierarchy that's already encoded.
 
 part of encoding
 
-// The categories that were there before a call and remain, and whose codes or tests are different,
-// in ascending order. A copy of any other remaining category's code or test is still right.
-pub data Changes { codes: List<Category> = [], tests: List<Category> = [] }
-
 pub data Added { category: Category, changes: Changes }
-
-internal spec fn Changes.is_none(self) -> Bool { @codes.size == 0 and @tests.size == 0 }
 
 // Whether all of these categories exist, and none of the children is already at or above a parent.
 pub spec fn can_add(
@@ -23,17 +16,6 @@ pub spec fn can_add(
     and every child in children {
       every parent in parents { not descends(rows, parent, child) }
     }
-}
-
-pub spec fn can_link(
-  rows: [List<Category>],
-  removed: [Category],
-  child: Category,
-  parent: Category,
-) -> Bool {
-  is_category(child, rows, removed)
-    and is_category(parent, rows, removed)
-    and not descends(rows, parent, child)
 }
 
 // A cycle runs up from one of the parents to one of the children, and then to the new category.
@@ -307,122 +289,4 @@ pub fn Encoding.add_parent(edit self, child: Category, parent: Category) -> Chan
   var codes = List<Category>()
   @link(child, parent, edit codes, start)
   @finish_links(codes, start)
-}
-
-// Places the categories that new links between existing ones have displaced.
-inline fn Encoding.finish_links(
-  edit self,
-  take codes: List<Category>,
-  start: ProofOnly<State>,
-) -> Changes {
-  proved require @is_linking(start) and @state().lists_changes(start, codes)
-  proved require @size() == start.rows.size
-  claim never panics except [outgrown]
-  claim @is_settled() and @rows() == (old self).rows() and @reports(result, start)
-
-  @relieve_crowding(none, start)
-  proof @knows_who_is_unplaced(start)
-  @place_displaced(0, edit codes, start)
-  @report(codes, start)
-}
-
-pub fn Encoding.repack(edit self) -> Changes {
-  proved require @is_settled()
-  claim never panics except [
-    outgrown,
-    links.named_cycle,
-    graph.Graph.add,
-    graph.Graph.end_node,
-    graph.Graph.checked,
-  ]
-  claim @is_settled() and @rows() == (old self).rows() and @reports(result, (old self).state())
-  claim @removed == old @removed and identical(@pins, old @pins)
-
-  order = @links.parents_first() catch _refusal {
-    proof if _refusal is :cycle(cycle) { paths.cycle_is_not_acyclic(@rows(), cycle) }
-    panic("no addition makes a cycle")
-  }
-
-  proof @pins_can_be_kept()
-  before = replace(edit self, encode(@links, order, @removed, @pins))
-
-  var changes = Changes {}
-  for category in 0..@size() {
-    invariant lists_differences(changes, @state(), before.state(), category)
-
-    if not @has(category) { continue }
-    if @code(category) != before.code(category) { changes.codes.push(category) }
-    if @tests[category] != before.tests[category] { changes.tests.push(category) }
-  }
-
-  changes
-}
-
-// Returns a path of parent links from a category to one of its ancestors, with both ends.
-fn Encoding.path_up(self, category: Category, ancestor: Category) -> List<Category> {
-  proved require @is_settled() and descends(@rows(), category, ancestor)
-  claim never panics
-  claim paths.leads(@rows(), result, category, ancestor)
-
-  var path: List<Category> = [category], at = category
-  while at != ancestor {
-    decreases @size() - paths.family_size(@rows(), at)
-    invariant paths.leads(@rows(), path, category, at) and descends(@rows(), at, ancestor)
-
-    spec child = at
-    at = @parent_toward(at, ancestor)
-    proof paths.parents_have_larger_families(@rows(), child, at)
-    path.push(at)
-  }
-
-  path
-}
-
-fn Encoding.parent_toward(self, category: Category, ancestor: Category) -> Category {
-  proved require @is_settled() and descends(@rows(), category, ancestor) and category != ancestor
-  claim never panics
-  claim is_link(@rows(), category, result) and descends(@rows(), result, ancestor)
-
-  proof paths.by_first_link(@rows(), category, ancestor)
-  for parent in @parents(category) {
-    if @is_a(parent, ancestor) { return parent }
-  }
-
-  panic("a category inherits each ancestor from a parent")
-}
-
-// Ends an addition, given the categories whose codes it changed, in any order and with repeats.
-fn Encoding.report(edit self, take codes: List<Category>, start: ProofOnly<State>) -> Changes {
-  proved require @is_midway(start)
-    and are_placed(@tests, @removed)
-    and @state().lists_changes(start, codes)
-  proved require every changed in codes { changed < start.rows.size }
-  claim never panics
-  claim @is_settled() and @reports(result, start)
-  claim every changed in result.codes { (old codes).has(changed) }
-
-  proof @lists_exactly(start, codes)
-
-  // The old values are released last. Otherwise a category could get its own back, and be reported
-  // though it hadn't changed.
-  for at, displaced in @scratch.displaced {
-    invariant are_seated(@tests, @layout) and @layout.tops == old @layout.tops
-    invariant every k in at..@scratch.displaced.size {
-      @layout.owner(@scratch.displaced[k].former) == @scratch.displaced[k].category
-    }
-
-    @layout.release(displaced.former)
-  }
-
-  var tests = @scratch.displaced.map(displaced => Int(displaced.category))
-  prove tests.all_distinct(category => category)
-  prove every a in 0..start.tests.size { tests.has(a) == (@tests[a] != start.tests[a]) }
-  @scratch.displaced.clear()
-
-  // Joining two deep hierarchies lists each heir many times, and that memory isn't worth keeping.
-  if @scratch.heirs.size > @size() { @scratch.heirs = [] } else { @scratch.heirs.clear() }
-
-  tests.sort()
-  links.sort_distinct(edit codes)
-  Changes { codes, tests }
 }

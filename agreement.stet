@@ -1,7 +1,7 @@
 // What ties the codes to the links, and what reading a code therefore tells. None of this is run.
 //
 // A code has just the bits of its ancestors' values, and no two of those ancestors are in one
-// field. That holds between the steps of an addition too, when some categories have no field.
+// field. That holds between the steps of a call too, when some categories have no field.
 
 part proofs/moves, proofs/removals
 

@@ -35,7 +35,7 @@ pub inline fn low_bit(tops: u64, top: Bit) -> Bit {
   (tops & ((u64(1) << top) - 1)).bit_width()
 }
 
-// Returns the top bit of each field of up to three bits. Any wider one that an addition makes is
+// Returns the top bit of each field of up to three bits. Any wider one that `find_room` adds is
 // the successor of one of these.
 pub inline fn narrow(tops: u64) -> u64 {
   tops & ((tops <<% 1) | (tops <<% 2) | (tops <<% 3) | 0b111)

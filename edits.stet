@@ -200,7 +200,7 @@ fn Encoding.copy_codes(self, categories: [Category]) -> List<List<u64>> {
   categories.map(category => copy @code(category))
 }
 
-// Makes several links as one addition, so that no category changes its field twice.
+// Makes all the links before it places any category, so that none changes its field twice.
 fn Encoding.add_parents(edit self, child: Category, parents: [Category]) -> Changes {
   spec rows = (old self).rows()
   proved require @is_settled() and is_category(child, rows, @removed)

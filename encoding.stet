@@ -1,7 +1,19 @@
-// The insides of a Hierarchy. An addition takes several steps, and the codes are only right again
-// after the last, so the steps are methods of this type and the promises are made on that one.
+// The insides of a Hierarchy. An addition, an edit or a pin takes several steps, and the codes are
+// only right again after the last. So the steps are methods of this type, and the promises are made
+// on that one.
+//
+// This file has the state, and encodes a whole hierarchy. The other calls are in additions.stet,
+// edits.stet, pins.stet and nearest.stet. One that changes fields takes some of these steps:
+// 1. checks.stet refuses it, before anything has changed.
+// 2. separation.stet makes its links, and displaces categories that can no longer share a field.
+// 3. crowding.stet may displace some more, to clear fields for those.
+// 4. placing.stet gives a field to each category that has none.
+// 5. changes.stet reports what's different.
+// A step's `start` is the state from before the first one, and only proofs read it.
 
 part additions
+part changes
+part checks
 part crowding
 part edits
 part nearest
@@ -9,9 +21,11 @@ part pins
 part placing
 part separation
 part proofs/additions
+part proofs/changes
 part proofs/edits
 part proofs/nearest
 part proofs/pins
+part proofs/placing
 part proofs/separation
 
 import graph
@@ -40,6 +54,24 @@ pub type Encoding {
   scratch: Scratch = Scratch {},
 } where tests.size <= 1 << 32
 
+// Memory that additions, edits and pins reuse, so that most need allocate none.
+type Scratch {
+  search: Search = Search.new(),
+  // The categories that have lost their fields during this call, and their families as they were
+  // then. Both are empty between calls.
+  displaced: List<Displaced> = [],
+  heirs: List<Id> = [],
+  // A new category's parents, once each.
+  parents: List<Category> = [],
+  // The bits that a family's codes have, and so the fields that its top can't go in.
+  taken: List<u64> = [],
+  // A code as it was before it was written again.
+  former_code: List<u64> = [],
+}
+
+// A category that has lost its field, and where its descendants are in `Scratch.heirs`.
+data Displaced { category: Id, former: Test, start: Size, end: Size }
+
 // Each category's parents.
 pub spec fn Encoding.rows(self) -> [List<Category>] { @links.rows() }
 
@@ -54,19 +86,10 @@ pub spec fn are_categories(numbers: [Int], rows: [List<Category>], removed: [Cat
   every number in numbers { is_category(number, rows, removed) }
 }
 
-pub spec fn names_unknown(
-  refusal: Refusal,
-  numbers: [Int],
-  rows: [List<Category>],
-  removed: [Category],
-) -> Bool {
-  refusal is :unknown(named) and numbers.has(named) and not is_category(named, rows, removed)
-}
-
 // Whether a number has been given out. Unlike `has`, this can be asked partway through a call.
 spec fn Encoding.is_numbered(self, category: Category) -> Bool { 0 <= category < @size() }
 
-// What holds between the steps of an addition.
+// What holds between the steps of a call.
 spec fn Encoding.is_consistent(self) -> Bool {
   @state().agrees(@layout)
     and is_acyclic(@rows())
@@ -135,6 +158,38 @@ pub fn Encoding.of(parents: [List<Category>]) -> Encoding fails Refusal {
   }
 
   encode(given, order, [], Map())
+}
+
+pub fn Encoding.repack(edit self) -> Changes {
+  proved require @is_settled()
+  claim never panics except [
+    outgrown,
+    links.named_cycle,
+    graph.Graph.add,
+    graph.Graph.end_node,
+    graph.Graph.checked,
+  ]
+  claim @is_settled() and @rows() == (old self).rows() and @reports(result, (old self).state())
+  claim @removed == old @removed and identical(@pins, old @pins)
+
+  order = @links.parents_first() catch _refusal {
+    proof if _refusal is :cycle(cycle) { paths.cycle_is_not_acyclic(@rows(), cycle) }
+    panic("no addition makes a cycle")
+  }
+
+  proof @pins_can_be_kept()
+  before = replace(edit self, encode(@links, order, @removed, @pins))
+
+  var changes = Changes {}
+  for category in 0..@size() {
+    invariant lists_differences(changes, @state(), before.state(), category)
+
+    if not @has(category) { continue }
+    if @code(category) != before.code(category) { changes.codes.push(category) }
+    if @tests[category] != before.tests[category] { changes.tests.push(category) }
+  }
+
+  changes
 }
 
 fn encode(
@@ -303,16 +358,6 @@ pub inline fn Encoding.has(self, category: Category) -> Bool {
   claim if @is_settled() { result == is_category(category, @rows(), @removed) }
 
   0 <= category < @size() and (@removed.is_empty() or @tests[category].mask != 0)
-}
-
-fn Encoding.check_known(self, categories: [Category]) fails Refusal {
-  proved require @is_settled()
-  claim succeeds == are_categories(categories, @rows(), @removed)
-  claim if fails refusal { names_unknown(refusal, categories, @rows(), @removed) }
-
-  for category in categories {
-    if not @has(category) { fail :unknown(category) }
-  }
 }
 
 pub fn Encoding.word_count(self) -> Size { @layout.word_count() }

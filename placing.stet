@@ -1,5 +1,5 @@
 // Taking categories out of their fields, and giving them new ones. Additions, moves and pins all
-// do both. Throughout, `start` is the state from before the call.
+// do both.
 
 part of encoding
 

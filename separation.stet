@@ -1,23 +1,9 @@
 // Making a link in a hierarchy that's already encoded.
 //
 // A new link can give a common descendant to two categories that share a field. One of them is
-// then taken out of every code, and placed again once all of the addition's links are made.
-// Throughout, `start` is the state from before the addition.
+// then taken out of every code, and placed again once all of the call's links are made.
 
 part of encoding
-
-// A category that has lost its field, and where its descendants are in `Scratch.heirs`.
-data Displaced { category: Id, former: Test, start: Size, end: Size }
-
-// Memory that additions and edits reuse. `displaced` and `heirs` are empty between them.
-type Scratch {
-  search: Search = Search.new(),
-  displaced: List<Displaced> = [],
-  heirs: List<Id> = [],
-  parents: List<Category> = [],
-  taken: List<u64> = [],
-  former_code: List<u64> = [],
-}
 
 // Makes a new link, and lists the codes that gain ancestors by it.
 fn Encoding.link(
@@ -201,4 +187,21 @@ inline fn Encoding.displace_smaller(edit self, a: Category, b: Category, start: 
 
   category = @scratch.search.find_smaller(@links, a, b)
   @displace(category, start)
+}
+
+// Places the categories that new links between existing ones have displaced.
+inline fn Encoding.finish_links(
+  edit self,
+  take codes: List<Category>,
+  start: ProofOnly<State>,
+) -> Changes {
+  proved require @is_linking(start) and @state().lists_changes(start, codes)
+  proved require @size() == start.rows.size
+  claim never panics except [outgrown]
+  claim @is_settled() and @rows() == (old self).rows() and @reports(result, start)
+
+  @relieve_crowding(none, start)
+  proof @knows_who_is_unplaced(start)
+  @place_displaced(0, edit codes, start)
+  @report(codes, start)
 }

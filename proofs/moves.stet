@@ -1,5 +1,5 @@
-// Each step of an addition leaves the codes in agreement with the links. In each of these lemmas,
-// self is the state after the step.
+// Displacing, linking and placing each leave the codes in agreement with the links. In each of
+// these lemmas, self is the state after the step.
 
 part of agreement
 

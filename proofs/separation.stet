@@ -1,8 +1,8 @@
-// What holds while an addition makes its links.
+// What holds while a call makes its links.
 
 part of encoding
 
-// What holds between any two steps of an addition. The layout still has every test from the start.
+// What holds between any two steps of a call. The layout still has every test from the start.
 spec fn Encoding.is_midway(self, start: State) -> Bool {
   @is_consistent()
     and start.agrees(@layout)
