@@ -139,7 +139,7 @@ inline fn Encoding.link_leaf(
 
   claim parents.size > 1 or @scratch.displaced.size == 0
 
-  links.copy_distinct(parents, edit @scratch.parents)
+  sorting.copy_distinct(parents, edit @scratch.parents)
   spec distinct = @scratch.parents
 
   for at in 0..@scratch.parents.size {
@@ -216,7 +216,7 @@ fn Encoding.finish_above(
     and adds_children(@rows(), rows, category, children)
 
   var codes = List<Category>(), distinct = List<Category>()
-  links.copy_distinct(children, edit distinct)
+  sorting.copy_distinct(children, edit distinct)
   proof paths.links_descend(rows)
   for at, child in distinct {
     invariant @is_linking(start) and @state().lists_changes(start, codes)

@@ -11,16 +11,18 @@ import ./bits
 import ./encoding { Encoding }
 import ./layout
 import ./limits { outgrown }
-import ./links { are_known, is_ascending }
+import ./links { are_known }
 import ./paths { descends, is_acyclic, is_link }
+import ./refusals
+import ./sorting { is_ascending }
 
 // Categories are numbered from 0. Asking about a number that isn't a category panics, as a bad
 // index does. A removed category's number is never a category again.
 pub type Category = layout.Category
 
 pub type Test = bits.Test
-pub type Refusal = links.Refusal
-pub type NoLink = links.NoLink
+pub type Refusal = refusals.Refusal
+pub type NoLink = refusals.NoLink
 pub type Changes = encoding.Changes
 pub type Added = encoding.Added
 

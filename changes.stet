@@ -41,6 +41,6 @@ fn Encoding.report(edit self, take codes: List<Category>, start: ProofOnly<State
   if @scratch.heirs.size > @size() { @scratch.heirs = [] } else { @scratch.heirs.clear() }
 
   tests.sort()
-  links.sort_distinct(edit codes)
+  sorting.sort_distinct(edit codes)
   Changes { codes, tests }
 }

@@ -145,7 +145,7 @@ fn Encoding.members_named(self, place: Place, family: [Id], limit: Size) -> List
   proved require every heir in family { @is_numbered(heir) }
   claim never panics
   claim if result is some(members) {
-    links.is_ascending(members) and every member in members { @state().is_placed(member) }
+    sorting.is_ascending(members) and every member in members { @state().is_placed(member) }
   }
 
   var members = List<Category>()
@@ -160,7 +160,7 @@ fn Encoding.members_named(self, place: Place, family: [Id], limit: Size) -> List
     members.push(@layout.member(place, word))
   }
 
-  links.sort_distinct(edit members)
+  sorting.sort_distinct(edit members)
   members
 }
 

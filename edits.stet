@@ -10,6 +10,7 @@ pub fn Encoding.remove_parent(edit self, child: Category, parent: Category) -> C
   claim succeeds == is_link(rows, child, parent)
   claim if fails { identical(self, old self) }
   claim if fails Refusal(refusal) { names_unknown(refusal, [child, parent], rows, @removed) }
+
   claim if fails NoLink(named) {
     named == NoLink { child, parent } and are_categories([child, parent], rows, @removed)
   }
@@ -127,8 +128,8 @@ fn Encoding.split_parents(
     if @is_a(category, parent) { inherited.push(parent) } else { gained.push(parent) }
   }
 
-  links.sort_distinct(edit inherited)
-  links.sort_distinct(edit gained)
+  sorting.sort_distinct(edit inherited)
+  sorting.sort_distinct(edit gained)
   (inherited, gained)
 }
 
@@ -234,7 +235,7 @@ fn Encoding.changed_by_move(
   proved require are_categories(linked, @rows(), @removed)
     and are_categories(family, @rows(), @removed)
   claim never panics
-  claim links.is_ascending(result) and are_known(result, @size())
+  claim sorting.is_ascending(result) and are_known(result, @size())
   claim every a in 0..@size() {
     result.has(a)
       == ((linked.has(a) and not descends(@rows(), a, top))
@@ -252,7 +253,7 @@ fn Encoding.changed_by_move(
     if @code(heir) != former_codes[done] { changed.push(heir) }
   }
 
-  links.sort_distinct(edit changed)
+  sorting.sort_distinct(edit changed)
   changed
 }
 
@@ -295,7 +296,7 @@ pub fn Encoding.remove(edit self, category: Category) -> Changes fails Refusal {
   @is_edited = true
   @scratch.search.forget()
 
-  links.sort_distinct(edit heirs)
+  sorting.sort_distinct(edit heirs)
   prove every a in 0..@size() {
     heirs.has(a) == (@state().is_placed(a) and not @codes.has_same_code(before.codes, a))
   }
@@ -345,7 +346,7 @@ fn Encoding.drop_lost_ancestors(
   codes.push(category)
   prove every a in 0..@size() { codes.has(a) != @codes.has_same_code(before.codes, a) }
   prove every a in codes { @state().is_placed(a) }
-  links.sort_distinct(edit codes)
+  sorting.sort_distinct(edit codes)
   proof @settles_after_moving_up(before, category)
   Changes { codes }
 }
@@ -370,7 +371,7 @@ fn Encoding.fewest_bits_first(self, categories: [Category]) -> List<Category> {
   proved require are_known(categories, @codes.count) and categories.all_distinct(each => each)
   claim never panics
   claim is_fewest_bits_first(result, @codes)
-  claim links.has_same_members(result, categories) and result.all_distinct(each => each)
+  claim sorting.has_same_members(result, categories) and result.all_distinct(each => each)
 
   var counted = categories.map(category => (category, @codes.bit_count(category)))
   prove counted.all_distinct(each => each.0)

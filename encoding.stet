@@ -34,10 +34,12 @@ import ./bits { Test }
 import ./codes { Codes }
 import ./layout { Category, Id, Layout, Place }
 import ./limits { outgrown }
-import ./links { Links, NoLink, Refusal, are_known, is_listed, is_parents_first }
+import ./links { Links, are_known, is_listed, is_parents_first }
 import ./packing
 import ./paths { are_unlinked, descends, is_acyclic, is_link }
 import ./search { Search }
+import ./refusals { NoLink, Refusal }
+import ./sorting
 
 // Each category has to have an `Id`. Saying so spares `is_a` its checks for overflow.
 // A removed category keeps its place in each list, with no links, no field and a code of zeros.
@@ -428,10 +430,10 @@ pub fn Encoding.parents(self, category: Category) -> [Category] {
 pub fn Encoding.children(self, category: Category) -> List<Category> {
   proved require 0 <= category < @rows().size
   claim never panics
-  claim links.is_ascending(result) and are_known(result, @rows().size)
+  claim sorting.is_ascending(result) and are_known(result, @rows().size)
   claim every other in 0..@rows().size { result.has(other) == is_link(@rows(), other, category) }
 
   var children = @links.children(category).map(child => Int(child))
-  links.sort_distinct(edit children)
+  sorting.sort_distinct(edit children)
   children
 }

@@ -3,32 +3,12 @@
 part proofs/links
 
 import graph
-import sorted/numbers
 import ./layout { Category, Id }
 import ./limits { outgrown, position }
 import ./lists { Lists }
 import ./paths { descends, is_acyclic, is_link }
-
-// Why a hierarchy, an addition or an edit was refused. In a cycle, each category would be a child
-// of the next, and the last a child of the first.
-pub type Refusal = unknown(Category) | cycle(List<Category>)
-
-pub Refusal is Shown {
-  fn text(self) -> Text {
-    match self {
-      :unknown(category) => "there is no category {category}"
-      :cycle(categories) => "the categories {categories} would form a cycle"
-    }
-  }
-}
-
-// Why a link can't be removed. It isn't a case of Refusal, so that a caller who matches on the
-// refusal of any other call needs no arm for it.
-pub data NoLink { child: Category, parent: Category }
-
-pub NoLink is Shown {
-  fn text(self) -> Text { "there is no link from {@child} to {@parent}" }
-}
+import ./refusals { Refusal }
+import ./sorting
 
 // Parents are stored as full numbers, since callers borrow them.
 pub type Links { upward: Lists<Category>, downward: Lists<Id> }
@@ -96,7 +76,7 @@ pub fn Links.of(parents: [List<Category>]) -> Links fails Refusal {
       }
     }
 
-    copy_distinct(row, edit distinct)
+    sorting.copy_distinct(row, edit distinct)
     for at, parent in distinct {
       invariant every a in 0..parents.size {
         every b in 0..parents.size {
@@ -194,7 +174,9 @@ pub fn Links.disconnect(edit self, child: Category, parent: Category) {
 // Replaces all of a category's parents.
 pub fn Links.set_parents(edit self, child: Category, parents: [Category]) {
   spec rows = (old self).rows()
-  proved require 0 <= child < rows.size and are_known(parents, rows.size) and is_ascending(parents)
+  proved require 0 <= child < rows.size
+    and are_known(parents, rows.size)
+    and sorting.is_ascending(parents)
   claim never panics except [outgrown]
   claim paths.sets_parents(@rows(), rows, child, parents)
 
@@ -338,34 +320,4 @@ fn Links.is_cycle(self, cycle: [Category]) -> Bool {
 // Whether a category is among the first `count` in `order`.
 pub spec fn is_listed(order: [Id], count: Int, category: Int) -> Bool {
   any at in 0..order.size { at < count and order[at] == category }
-}
-
-// Replaces `distinct` with these categories, in ascending order and once each.
-pub fn copy_distinct(categories: [Category], edit distinct: List<Category>) {
-  claim never panics
-  claim is_ascending(distinct) and has_same_members(distinct, categories)
-
-  distinct.clear()
-  distinct.extend(categories)
-  sort_distinct(edit distinct)
-}
-
-pub fn sort_distinct(edit categories: List<Category>) {
-  claim never panics
-  claim is_ascending(categories) and has_same_members(categories, old categories)
-
-  if categories.size < 2 { return }
-
-  numbers.sort_ints(edit categories)
-  categories.dedup()
-}
-
-pub spec fn is_ascending(categories: [Category]) -> Bool {
-  every later in 0..categories.size {
-    every earlier in 0..later { categories[earlier] < categories[later] }
-  }
-}
-
-pub spec fn has_same_members(a: [Category], b: [Category]) -> Bool {
-  (every category in a { b.has(category) }) and every category in b { a.has(category) }
 }

@@ -14,7 +14,3 @@ test "a cycle is named, without the categories that only hang from it" {
   expect Links.of([[0]]).parents_first() fails :cycle([0])
   expect Links.of([[1], [2], [3], [1]]).parents_first() fails :cycle([1, 2, 3])
 }
-
-expect "{Refusal.unknown(7)}" == "there is no category 7"
-expect "{Refusal.cycle([1, 2])}" == "the categories [1, 2] would form a cycle"
-expect "{NoLink { child: 6, parent: 1 }}" == "there is no link from 6 to 1"

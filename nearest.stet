@@ -21,7 +21,7 @@ pub spec fn are_nearest(
   a: Category,
   b: Category,
 ) -> Bool {
-  links.is_ascending(found)
+  sorting.is_ascending(found)
     and (every ancestor in found { paths.is_nearest(rows, a, b, ancestor) })
     and every ancestor in 0..rows.size {
       if paths.is_nearest(rows, a, b, ancestor) { found.has(ancestor) }
@@ -153,7 +153,7 @@ inline fn sort_picks(picks: [Id; max_picks], count: Size) -> List<Category> {
   proved require count <= max_picks and picks[..count].all_distinct(pick => pick)
   proved require every at in count..max_picks { picks[at] == ruled_out }
   claim never panics
-  claim links.is_ascending(result)
+  claim sorting.is_ascending(result)
   claim every pick in result { is_listed(picks, count, pick) }
   claim every at in 0..count { result.has(picks[at]) }
 

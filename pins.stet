@@ -70,7 +70,7 @@ fn Encoding.give_bit(edit self, category: Category) -> Changes {
   }
 
   var codes = vacated.codes + moved.codes
-  links.sort_distinct(edit codes)
+  sorting.sort_distinct(edit codes)
   Changes { codes, tests: [min(former, category), max(former, category)] }
 }
 

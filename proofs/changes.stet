@@ -8,8 +8,8 @@ spec fn Encoding.reports(self, changes: Changes, start: State) -> Bool {
 }
 
 spec fn lists_differences(changes: Changes, after: State, before: State, count: Int) -> Bool {
-  links.is_ascending(changes.codes)
-    and links.is_ascending(changes.tests)
+  sorting.is_ascending(changes.codes)
+    and sorting.is_ascending(changes.tests)
     and are_known(changes.codes, count)
     and are_known(changes.tests, count)
     and every a in 0..count {

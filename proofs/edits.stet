@@ -19,7 +19,7 @@ spec fn are_heirs(heirs: [Category], rows: [List<Category>], top: Category) -> B
 }
 
 spec fn are_inherited(parents: [Category], rows: [List<Category>], category: Category) -> Bool {
-  links.is_ascending(parents)
+  sorting.is_ascending(parents)
     and every parent in parents { parent != category and descends(rows, category, parent) }
 }
 
@@ -29,7 +29,7 @@ spec fn are_gained(
   removed: [Category],
   category: Category,
 ) -> Bool {
-  links.is_ascending(parents) and every parent in parents {
+  sorting.is_ascending(parents) and every parent in parents {
     can_link(rows, removed, category, parent) and not descends(rows, category, parent)
   }
 }
