@@ -34,8 +34,10 @@ type Field {
 
 // `open` has the top bit of each field that has room, and none has more than `most_room`.
 // `has_successor` has the top bit of each field that a wider one has been added for.
-// `unpinned` has the bits whose pins have ended, and that a new pin may be able to take.
-type Word { open: u64 = 0, most_room: u64 = 0, has_successor: u64 = 0, unpinned: u64 = 0 }
+// `marks` has the bits that have been unpinned, and that no search for a pin's bit has looked at
+// since. A mark is only a hint: it stays when its bit is pinned again, is left vacant or goes to
+// another category, so whoever takes one has to check who holds the bit now.
+type Word { open: u64 = 0, most_room: u64 = 0, has_successor: u64 = 0, marks: u64 = 0 }
 
 // A successor is this many bits wider, so it holds at least four times as many categories.
 const growth = 2
@@ -470,31 +472,32 @@ pub fn Layout.vacant_bit(self) -> Place? {
   none
 }
 
-pub fn Layout.note_unpinned(edit self, held: Test) {
+// Marks the bit of a pin that has ended.
+pub fn Layout.mark_unpinned(edit self, held: Test) {
   proved require held.word < @word_count()
   claim never panics
   claim @keeps_owners(old self) and @tops == old @tops
 
-  @words[held.word].unpinned |= held.mask
+  @words[held.word].marks |= held.mask
 }
 
-pub spec fn Layout.unpinned_in(self, word: Size) -> u64 {
-  if word < @words.size { @words[word].unpinned } else { 0 }
+pub spec fn Layout.marks_in(self, word: Size) -> u64 {
+  if word < @words.size { @words[word].marks } else { 0 }
 }
 
-// Returns the first of a word's bits that have been noted as unpinned, and forgets it.
-pub inline fn Layout.pop_unpinned(edit self, word: Size) -> Place? {
+// Removes a word's first mark, and returns its bit, which may have any holder by now, or none.
+pub inline fn Layout.pop_mark(edit self, word: Size) -> Place? {
   proved require word < @word_count()
   claim never panics
   claim @keeps_owners(old self) and @tops == old @tops
   claim if result is some(place) {
-    place.word == word and @unpinned_in(word) < (old self).unpinned_in(word)
+    place.word == word and @marks_in(word) < (old self).marks_in(word)
   }
 
-  left = @words[word].unpinned
+  left = @words[word].marks
   if left == 0 { return none }
 
-  @words[word].unpinned = left & (left - 1)
+  @words[word].marks = left & (left - 1)
   Place { word, top: left.trailing_zeros() }
 }
 
