@@ -169,7 +169,7 @@ fn Encoding.finish_leaf(edit self, leaf: Category, start: ProofOnly<State>) -> C
   claim @is_settled() and @rows() == (old self).rows() and @reports(result, start)
   claim if old @scratch.displaced.size == 0 { result.is_none() }
 
-  // Those that its links displaced are all its ancestors, which the next ones needn't be.
+  // Its links have displaced only its own ancestors. Clearing fields may then displace any others.
   spec linked = self
   ancestor_count = @scratch.displaced.size
   @relieve_crowding(none, start)

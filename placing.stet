@@ -5,6 +5,7 @@ part of encoding
 
 // Says where a category's family is listed. Usually the last search has found it. The shortcut for
 // a new leaf saves that search, since each family is then the leaf and a part of `Scratch.heirs`.
+// The list itself can't be passed, since it's part of the Encoding that's being changed.
 type Family = searched | with_leaf(leaf: Category, from: Size, to: Size)
 
 // A category can go in any field that none of its family uses, unless it's being pinned.
