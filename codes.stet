@@ -357,8 +357,8 @@ fn grow_block(edit words: List<u64>, edit reserved: Int, size: Size) {
   words.grow_to(size, 0)
 }
 
-// Makes each row at least this long.
-pub fn Codes.widen(edit self, word_count: Size) {
+// Makes each row at least this long. It's inline because they nearly always are already.
+pub inline fn Codes.widen(edit self, word_count: Size) {
   claim never panics except [outgrown]
   claim @count == old @count and @stride >= max(word_count, old @stride)
   claim every category in 0..@count { @has_same_code(old self, category) }
