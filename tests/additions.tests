@@ -1,5 +1,6 @@
 import ancestry { Changes, Hierarchy }
 import random
+import ./checked { Checked }
 import ./model { Model, differences, expect_agreement, expect_agreement_on }
 import ./shapes { Count, pick }
 
@@ -93,40 +94,32 @@ test "repacking gathers scattered categories into one field" {
 }
 
 test "additions keep to the rules, and say exactly what they changed" (count: Count, seed: Int) {
-  var rng = random.new(seed), model = Model { parents: shapes.tangle(count, seed) }
-  var hierarchy = Hierarchy.of(model.parents)
+  var rng = random.new(seed), checked = Checked.of(shapes.tangle(count, seed))
   for step in 1..=60 {
-    size = hierarchy.size()
+    size = checked.hierarchy.size()
     if size > 0 and rng.chance(0.4) {
-      add_parent_to_both(edit hierarchy, edit model, rng.below(size), rng.below(size))
+      _ = checked.add_parent(rng.below(size), rng.below(size)) catch :cycle(_) {}
     } else {
-      add_to_both(edit hierarchy, edit model, pick(edit rng, size, 4), pick(edit rng, size, 2))
+      _ = checked.add(pick(edit rng, size, 4), pick(edit rng, size, 2)) catch :cycle(_) {}
     }
 
-    if rng.chance(0.03) {
-      before = copy hierarchy
-      expect hierarchy.repack() == differences(before, hierarchy)
-    }
-
-    if step % 15 == 0 { expect_agreement(hierarchy, model) }
+    if rng.chance(0.03) { _ = checked.repack() }
+    if step % 15 == 0 { checked.expect_agreement() }
   }
 
-  for _ in 0..100 {
-    (a, b) = (rng.below(hierarchy.size()), rng.below(hierarchy.size()))
-    expect hierarchy.nearest_common_ancestors(a, b) == model.nearest_common_ancestors(a, b)
-  }
+  size = checked.hierarchy.size()
+  for _ in 0..100 { checked.expect_nearest(rng.below(size), rng.below(size)) }
 }
 
 test "a category above two others separates fields on both sides of the eighth word" {
   // The fields run from the leaves up, so a higher parent's ancestors start in a later word.
   depth = 290
   parent = each(0, 33, 34, 66, 289)
-  var model = Model { parents: shapes.two_chains(depth) }, hierarchy = Hierarchy.of(model.parents)
-  expect hierarchy.word_count() == 10
+  var checked = Checked.of(shapes.two_chains(depth))
+  expect checked.hierarchy.word_count() == 10
 
-  add_to_both(edit hierarchy, edit model, [parent], [2 * depth - 1, 2 * depth - 40])
-  expect hierarchy.size() == 2 * depth + 1
-  expect_agreement(hierarchy, model)
+  expect checked.add([parent], [2 * depth - 1, 2 * depth - 40]) == 2 * depth
+  checked.expect_agreement()
 }
 
 test "additions to wide codes keep to the rules, and say exactly what they changed" (seed: Int) {
@@ -135,66 +128,34 @@ test "additions to wide codes keep to the rules, and say exactly what they chang
   // These end just past a block of eight words, or in the middle of one.
   var rng = random.new(seed)
   depth = [257, 380, 513][rng.below(3)]
-  var model = Model { parents: shapes.two_chains(depth) }, hierarchy = Hierarchy.of(model.parents)
-  expect hierarchy.word_count() > 8
+  var checked = Checked.of(shapes.two_chains(depth))
+  expect checked.hierarchy.word_count() > 8
 
   for _ in 0..8 {
-    size = hierarchy.size()
-    match rng.below(3) {
-      0 => add_parent_to_both(edit hierarchy, edit model, rng.below(size), rng.below(size))
-      1 => add_to_both(edit hierarchy, edit model, pick(edit rng, size, 4), [])
-      else => add_to_both(edit hierarchy, edit model, pick(edit rng, size, 2), [rng.below(size)])
-    }
+    size = checked.hierarchy.size()
+    {
+      match rng.below(3) {
+        0 => _ = checked.add_parent(rng.below(size), rng.below(size))
+        1 => _ = checked.add(pick(edit rng, size, 4), [])
+        else => _ = checked.add(pick(edit rng, size, 2), [rng.below(size)])
+      }
+    } catch :cycle(_) {}
   }
 
+  size = checked.hierarchy.size()
   for _ in 0..20 {
-    (a, b) = (rng.below(hierarchy.size()), rng.below(hierarchy.size()))
-    expect_agreement_on(hierarchy, model, a)
-    expect hierarchy.nearest_common_ancestors(a, b) == model.nearest_common_ancestors(a, b)
+    (a, b) = (rng.below(size), rng.below(size))
+    expect_agreement_on(checked.hierarchy, checked.model, a)
+    checked.expect_nearest(a, b)
   }
 }
 
 test "any three links among four categories keep to the rules" {
   links = each(0..16 * 16 * 16)
-  var model = Model { parents: [[], [], [], []] }, hierarchy = Hierarchy.of(model.parents)
+  var checked = Checked.of([[], [], [], []])
   for link in [links % 16, links / 16 % 16, links / 256] {
-    add_parent_to_both(edit hierarchy, edit model, link % 4, link / 4)
+    _ = checked.add_parent(link % 4, link / 4) catch :cycle(_) {}
   }
 
-  expect_agreement(hierarchy, model)
-}
-
-fn add_to_both(edit hierarchy: Hierarchy, edit model: Model, parents: [Int], children: [Int]) {
-  before = copy hierarchy
-  var proposed = copy model
-  proposed.parents.push(parents)
-  for child in children { proposed.parents[child].push(before.size()) }
-
-  added = hierarchy.add(parents, children) catch refusal {
-    expect refusal is :cycle(cycle) and proposed.is_cycle(cycle)
-    expect differences(before, hierarchy) == Changes {}
-    return
-  }
-
-  model = proposed
-  expect not model.is_on_cycle(added.category)
-  expect added.category == before.size()
-  expect added.changes == differences(before, hierarchy)
-  if parents.size <= 1 and children.is_empty() { expect added.changes == Changes {} }
-}
-
-fn add_parent_to_both(edit hierarchy: Hierarchy, edit model: Model, child: Int, parent: Int) {
-  before = copy hierarchy
-  var proposed = copy model
-  proposed.parents[child].push(parent)
-
-  changes = hierarchy.add_parent(child, parent) catch refusal {
-    expect refusal is :cycle(cycle) and proposed.is_cycle(cycle)
-    expect differences(before, hierarchy) == Changes {}
-    return
-  }
-
-  model = proposed
-  expect not model.is_on_cycle(child)
-  expect changes == differences(before, hierarchy)
+  checked.expect_agreement()
 }

@@ -19,48 +19,71 @@ pub fn Checked.of(parents: [List<Int>]) -> Checked {
 
 pub fn Checked.add(edit self, parents: [Int], children: [Int] = []) -> Int {
   category = @model.parents.size
-  _ = @call(parents + children, (edit hierarchy) => {
-    added = hierarchy.add(parents, children)
-    expect added.category == category
-    added.changes
-  })
+  changes = @call(
+    parents + children,
+    (edit model) => model.add(parents, children),
+    (edit hierarchy) => {
+      added = hierarchy.add(parents, children)
+      expect added.category == category
+      added.changes
+    },
+  )
 
-  @model.parents.push(parents)
-  for child in children { @model.parents[child].push(category) }
+  expect not @model.is_on_cycle(category)
+  if parents.size <= 1 and children.is_empty() { expect changes == Changes {} }
   category
 }
 
 pub fn Checked.add_parent(edit self, child: Int, parent: Int) -> Changes {
-  changes = @call([child, parent], (edit hierarchy) => hierarchy.add_parent(child, parent))
-  @model.parents[child].push(parent)
+  changes = @call(
+    [child, parent],
+    (edit model) => model.parents[child].push(parent),
+    (edit hierarchy) => hierarchy.add_parent(child, parent),
+  )
+
+  expect not @model.is_on_cycle(child)
   changes
 }
 
-pub fn Checked.repack(edit self) -> Changes { @call([], (edit hierarchy) => hierarchy.repack()) }
+pub fn Checked.repack(edit self) -> Changes {
+  @call([], (edit _model) => {}, (edit hierarchy) => hierarchy.repack())
+}
 
 pub fn Checked.remove_parent(edit self, child: Int, parent: Int) -> Changes {
-  before = copy @hierarchy
-  changes = @call([child, parent], (edit hierarchy) => hierarchy.remove_parent(child, parent))
-  ancestors = @model.ancestors(child)
-  expect @model.parents[child].has(parent)
-  @model.remove_parent(child, parent)
-  if @model.ancestors(child) == ancestors { expect changes == Changes {} }
+  (before, former) = (copy @hierarchy, copy @model)
+  changes = @call(
+    [child, parent],
+    (edit model) => model.remove_parent(child, parent),
+    (edit hierarchy) => hierarchy.remove_parent(child, parent),
+  )
+
+  expect former.parents[child].has(parent)
+  if @model.ancestors(child) == former.ancestors(child) { expect changes == Changes {} }
   @expect_nothing_gained(before, changes)
   changes
 }
 
 pub fn Checked.move(edit self, category: Int, parents: [Int]) -> Changes {
-  changes = @call([category] + parents, (edit hierarchy) => hierarchy.move(category, parents))
-  ancestors = @model.ancestors(category)
-  @model.parents[category] = parents
-  if @model.ancestors(category) == ancestors { expect changes == Changes {} }
+  former = copy @model
+  changes = @call(
+    [category] + parents,
+    (edit model) => { model.parents[category] = parents },
+    (edit hierarchy) => hierarchy.move(category, parents),
+  )
+
+  expect not @model.is_on_cycle(category)
+  if @model.ancestors(category) == former.ancestors(category) { expect changes == Changes {} }
   changes
 }
 
 pub fn Checked.remove(edit self, category: Int) -> Changes {
   before = copy @hierarchy
-  changes = @call([category], (edit hierarchy) => hierarchy.remove(category))
-  @model.remove(category)
+  changes = @call(
+    [category],
+    (edit model) => model.remove(category),
+    (edit hierarchy) => hierarchy.remove(category),
+  )
+
   others = @model.categories()
   for heir in changes.codes {
     expect @kinds(heir) == others.filter(other => before.is_a(heir, other))
@@ -71,18 +94,26 @@ pub fn Checked.remove(edit self, category: Int) -> Changes {
 }
 
 pub fn Checked.pin(edit self, category: Int) -> Changes {
-  changes = @call([category], (edit hierarchy) => hierarchy.pin(category))
-  if not @model.pinned.add(category) { expect changes == Changes {} }
+  was_pinned = @model.pinned.has(category)
+  changes = @call(
+    [category],
+    (edit model) => { model.pinned.add(category) },
+    (edit hierarchy) => hierarchy.pin(category),
+  )
+
+  if was_pinned { expect changes == Changes {} }
   changes
 }
 
 pub fn Checked.unpin(edit self, category: Int) {
-  _ = @call([category], (edit hierarchy) => {
-    hierarchy.unpin(category)
-    Changes {}
-  })
-
-  @model.pinned.swap_remove(category)
+  _ = @call(
+    [category],
+    (edit model) => { model.pinned.swap_remove(category) },
+    (edit hierarchy) => {
+      hierarchy.unpin(category)
+      Changes {}
+    },
+  )
 }
 
 // Returns what a category is a kind of, going by the kept codes and tests.
@@ -98,34 +129,48 @@ pub fn Checked.expect_agreement(self) {
   }
 }
 
-// Makes a call that names these categories. Its report has to be exact and list no pinned test, and
-// a refusal has to change nothing.
+pub fn Checked.expect_nearest(self, a: Int, b: Int) {
+  expect @hierarchy.nearest_common_ancestors(a, b) == @model.nearest_common_ancestors(a, b)
+}
+
+// Makes a call that names these categories, in the model and in the hierarchy. Its report has to be
+// exact and list no pinned test. A refusal has to give a real reason, and change nothing.
 fn Checked.call(
   edit self,
   named: [Int],
+  follow: fn(edit Model),
   change: fn(edit Hierarchy) -> Changes fails Refusal | NoLink,
 ) -> Changes {
   before = copy @hierarchy
-  unknown = named.filter(category => not @model.has(category))
+  unknown = named.first_where(category => not @model.has(category))
+  var proposed = copy @model
+  if unknown is none { follow(edit proposed) }
+
   changes = change(edit @hierarchy) catch refusal {
-    if refusal is Refusal(:unknown(category)) {
-      expect unknown.first() == category
-    } else {
-      expect unknown.is_empty()
+    match refusal {
+      Refusal(:unknown(category)) => expect unknown == category
+      Refusal(:cycle(cycle)) => expect unknown is none and proposed.is_cycle(cycle)
+      NoLink { child, parent } => expect unknown is none
+        and named == [child, parent]
+        and not @model.parents[child].has(parent)
     }
 
-    expect differences(before, @hierarchy) == Changes {} and @hierarchy.size() == before.size()
-    for category in @model.categories() {
-      expect @hierarchy.parents(category) == before.parents(category)
-    }
-
+    @expect_unchanged(before)
     fail refusal
   }
 
-  expect unknown.is_empty() and changes == differences(before, @hierarchy)
+  expect unknown is none and changes == differences(before, @hierarchy)
   expect not changes.tests.any(category => @model.pinned.has(category))
+  @model = proposed
   @refresh(changes)
   changes
+}
+
+fn Checked.expect_unchanged(self, before: Hierarchy) {
+  expect differences(before, @hierarchy) == Changes {} and @hierarchy.size() == before.size()
+  for category in @model.categories() {
+    expect @hierarchy.parents(category) == before.parents(category)
+  }
 }
 
 fn Checked.refresh(edit self, changes: Changes) {

@@ -103,12 +103,7 @@ test "a code that loses an ancestor in a move, and gets it back, isn't reported"
 test "any move in any hierarchy of four categories keeps to the rules" {
   (links, category, parents) = (each(0..1 << 6), each(0..4), each(0..1 << 4))
   var checked = Checked.of([[], chosen(links & 1), chosen((links >> 1) & 3), chosen(links >> 3)])
-  var proposed = copy checked.model
-  proposed.parents[category] = chosen(parents)
-  _ = checked.move(category, chosen(parents)) catch :cycle(cycle) {
-    expect proposed.is_cycle(cycle)
-  }
-
+  _ = checked.move(category, chosen(parents)) catch :cycle(_) {}
   checked.expect_agreement()
 }
 
@@ -280,8 +275,6 @@ fn change_at_random(edit checked: Checked, edit rng: random.Rng) {
 fn expect_nearest(checked: Checked, edit rng: random.Rng) {
   categories = checked.model.categories()
   for _ in 0..50 {
-    (a, b) = (rng.choice(categories) else return, rng.choice(categories) else return)
-    expect checked.hierarchy.nearest_common_ancestors(a, b)
-      == checked.model.nearest_common_ancestors(a, b)
+    checked.expect_nearest(rng.choice(categories) else return, rng.choice(categories) else return)
   }
 }

@@ -11,6 +11,11 @@ pub fn Model.categories(self) -> List<Int> {
   List.filled_by(@parents.size, category => category).filter(category => @has(category))
 }
 
+pub fn Model.add(edit self, parents: [Int], children: [Int]) {
+  for child in children { @parents[child].push(@parents.size) }
+  @parents.push(parents)
+}
+
 pub fn Model.remove_parent(edit self, child: Int, parent: Int) {
   @parents[child].retain(other => other != parent)
 }
