@@ -1,5 +1,6 @@
 import ancestry { Changes, Hierarchy }
 import random
+import ./calls { draw_addition }
 import ./checked { Checked }
 import ./model { Model, differences, expect_agreement, expect_agreement_on }
 import ./shapes { Count, pick }
@@ -96,13 +97,7 @@ test "repacking gathers scattered categories into one field" {
 test "additions keep to the rules, and say exactly what they changed" (count: Count, seed: Int) {
   var rng = random.new(seed), checked = Checked.of(shapes.tangle(count, seed))
   for step in 1..=60 {
-    size = checked.hierarchy.size()
-    if size > 0 and rng.chance(0.4) {
-      _ = checked.add_parent(rng.below(size), rng.below(size)) catch :cycle(_) {}
-    } else {
-      _ = checked.add(pick(edit rng, size, 4), pick(edit rng, size, 2)) catch :cycle(_) {}
-    }
-
+    _ = checked.attempt(draw_addition(edit rng, checked.hierarchy.size()))
     if rng.chance(0.03) { _ = checked.repack() }
     if step % 15 == 0 { checked.expect_agreement() }
   }
@@ -133,13 +128,11 @@ test "additions to wide codes keep to the rules, and say exactly what they chang
 
   for _ in 0..8 {
     size = checked.hierarchy.size()
-    {
-      match rng.below(3) {
-        0 => _ = checked.add_parent(rng.below(size), rng.below(size))
-        1 => _ = checked.add(pick(edit rng, size, 4), [])
-        else => _ = checked.add(pick(edit rng, size, 2), [rng.below(size)])
-      }
-    } catch :cycle(_) {}
+    _ = checked.attempt(match rng.below(3) {
+      0 => :add_parent(rng.below(size), rng.below(size))
+      1 => :add(pick(edit rng, size, 4), [])
+      else => :add(pick(edit rng, size, 2), [rng.below(size)])
+    })
   }
 
   size = checked.hierarchy.size()

@@ -1,6 +1,7 @@
 // A hierarchy that checks each call against the plain version, and keeps copies of the codes and
 // tests as a caller would, refreshing them only where a report says.
 import ancestry { Changes, Hierarchy, NoLink, Refusal, Test }
+import ./calls { Call }
 import ./model { Model, differences, expect_agreement }
 
 pub data Checked { hierarchy: Hierarchy, model: Model, codes: List<List<u64>>, tests: List<Test> }
@@ -114,6 +115,26 @@ pub fn Checked.unpin(edit self, category: Int) {
       Changes {}
     },
   )
+}
+
+// Makes any call, and returns whether it was accepted. A refusal is checked like any other answer.
+pub fn Checked.attempt(edit self, call: Call) -> Bool {
+  {
+    match call {
+      :add(parents, children) => _ = @add(parents, children)
+      :add_parent(child, parent) => _ = @add_parent(child, parent)
+      :remove_parent(child, parent) => _ = @remove_parent(child, parent)
+      :move(category, parents) => _ = @move(category, parents)
+      :remove(category) => _ = @remove(category)
+      :pin(category) => _ = @pin(category)
+      :unpin(category) => @unpin(category)
+      :repack => _ = @repack()
+    }
+  } catch _ {
+    return false
+  }
+
+  true
 }
 
 // Returns what a category is a kind of, going by the kept codes and tests.

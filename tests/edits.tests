@@ -1,7 +1,8 @@
 import ancestry { Changes, Hierarchy, NoLink, Refusal }
 import random
+import ./calls { draw_change }
 import ./checked { Checked }
-import ./shapes { Count, pick, zoo_parents }
+import ./shapes { Count, zoo_parents }
 
 test "removing a link takes its ancestors from the child's descendants too" {
   var zoo = Checked.of(zoo_parents)
@@ -195,7 +196,7 @@ test "edits keep to the rules, and say exactly what they changed" (count: Count,
 
   var rng = random.new(seed), checked = Checked.of(shapes.tangle(count, seed))
   for step in 1..=60 {
-    change_at_random(edit checked, edit rng)
+    _ = checked.attempt(draw_change(edit rng, checked.model))
     if step % 20 == 0 { checked.expect_agreement() }
   }
 
@@ -207,7 +208,7 @@ test "edits to wide codes keep to the rules, and say exactly what they changed" 
 
   var rng = random.new(each(0..4)), checked = Checked.of(shapes.two_chains(each(257, 380)))
   expect checked.hierarchy.word_count() > 8
-  for _ in 0..20 { change_at_random(edit checked, edit rng) }
+  for _ in 0..20 { _ = checked.attempt(draw_change(edit rng, checked.model)) }
   checked.expect_agreement()
   expect_nearest(checked, edit rng)
 }
@@ -218,7 +219,7 @@ test "pinned tests last through any calls, and every report is exact" (count: Co
   var rng = random.new(seed), checked = Checked.of(shapes.tangle(count, seed))
   for step in 1..=40 {
     if rng.choice(checked.model.categories()) is some(category) { _ = checked.pin(category) }
-    change_at_random(edit checked, edit rng)
+    _ = checked.attempt(draw_change(edit rng, checked.model))
     if rng.chance(0.4) and rng.choice(checked.model.pinned.keys()) is some(category) {
       checked.unpin(category)
     }
@@ -227,49 +228,6 @@ test "pinned tests last through any calls, and every report is exact" (count: Co
   }
 
   expect_nearest(checked, edit rng)
-}
-
-fn change_at_random(edit checked: Checked, edit rng: random.Rng) {
-  size = checked.hierarchy.size()
-  (category, other) = (rng.below(size + 1), rng.below(size + 1))
-  (parents, children) = (pick(edit rng, size, 3), pick(edit rng, size, 2))
-
-  // These are the links that a refused cycle may use.
-  var proposed = copy checked.model
-  proposed.parents.push([])
-  {
-    match rng.below(13) {
-      0 => _ = checked.repack()
-      1 | 2 => {
-        proposed.parents[size] = parents
-        for child in children { proposed.parents[child].push(size) }
-        _ = checked.add(parents, children)
-      }
-      3 | 4 => {
-        proposed.parents[category].push(other)
-        _ = checked.add_parent(category, other)
-      }
-      5..=7 => {
-        // It may keep some of its ancestors.
-        above = proposed.ancestors(category).keys()
-        kept = above.filter(ancestor => ancestor != category and rng.chance(0.3))
-        proposed.parents[category] = parents + kept
-        _ = checked.move(category, parents + kept)
-      }
-      8 | 9 => _ = checked.remove(category)
-      else => {
-        parent = rng.choice(proposed.parents[category] + [other]) else other
-        _ = checked.remove_parent(category, parent)
-      }
-    }
-  } catch refusal {
-    match refusal {
-      Refusal(:unknown(named)) => expect not checked.model.has(named)
-      Refusal(:cycle(cycle)) => expect proposed.is_cycle(cycle)
-      NoLink { child, parent } =>
-        expect child == category and not proposed.parents[child].has(parent)
-    }
-  }
 }
 
 fn expect_nearest(checked: Checked, edit rng: random.Rng) {

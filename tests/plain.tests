@@ -2,6 +2,7 @@
 // It finds everything by following the links, and shares no code with the package.
 import ancestry { Hierarchy, Test }
 import graph
+import ./calls { Call }
 import ./model { Model }
 
 // Values are given out from 1 upward, except that the last to be released is used first.
@@ -38,8 +39,22 @@ pub fn Encoder.of(parents: [List<Int>]) -> Encoder {
   plain
 }
 
+// Makes a call, which has to be one that the package accepts.
+pub fn Encoder.make(edit self, call: Call) {
+  match call {
+    :add(parents, children) => @add(parents, children)
+    :add_parent(child, parent) => @add_parent(child, parent)
+    :remove_parent(child, parent) => @remove_parent(child, parent)
+    :move(category, parents) => @move(category, parents)
+    :remove(category) => @remove(category)
+    :pin(category) => @pin(category)
+    :unpin(category) => @unpin(category)
+    :repack => @repack()
+  }
+}
+
 // From the leaves up, each category joins the first group that it has no descendant in common with.
-pub fn Encoder.repack(edit self) {
+fn Encoder.repack(edit self) {
   parents_first = graph.Graph.of_lists(@model.parents).reverse_toposort().map(node => Int(node))
   var heights = List.filled(@seats.size, 0)
   for category in reverse parents_first {
@@ -78,8 +93,7 @@ fn Encoder.keep_only_pinned_fields(edit self) {
   }
 }
 
-// The addition mustn't close a cycle.
-pub fn Encoder.add(edit self, parents: [Int], children: [Int]) {
+fn Encoder.add(edit self, parents: [Int], children: [Int]) {
   category = @seats.size
   @push()
 
@@ -92,15 +106,14 @@ pub fn Encoder.add(edit self, parents: [Int], children: [Int]) {
   @place_moved(moved)
 }
 
-// The link mustn't close a cycle.
-pub fn Encoder.add_parent(edit self, child: Int, parent: Int) {
+fn Encoder.add_parent(edit self, child: Int, parent: Int) {
   var moved = List<Moved>()
   if not @model.parents[child].has(parent) { @link(child, parent, edit moved) }
   @make_room_for_largest(edit moved)
   @place_moved(moved)
 }
 
-pub fn Encoder.remove_parent(edit self, child: Int, parent: Int) {
+fn Encoder.remove_parent(edit self, child: Int, parent: Int) {
   ancestors = @model.ancestors(child)
   @disconnect(child, parent)
   if @model.ancestors(child) != ancestors { @is_edited = true }
@@ -111,8 +124,8 @@ fn Encoder.disconnect(edit self, child: Int, parent: Int) {
   @children[parent].retain(other => other != child)
 }
 
-// The move mustn't close a cycle. Parents that were already ancestors are linked first.
-pub fn Encoder.move(edit self, category: Int, parents: [Int]) {
+// Parents that were already ancestors are linked first.
+fn Encoder.move(edit self, category: Int, parents: [Int]) {
   ancestors = @model.ancestors(category)
   for parent in copy @model.parents[category] { @disconnect(category, parent) }
 
@@ -130,7 +143,7 @@ pub fn Encoder.move(edit self, category: Int, parents: [Int]) {
 }
 
 // The last child is handed over first. The order of children decides later ties.
-pub fn Encoder.remove(edit self, category: Int) {
+fn Encoder.remove(edit self, category: Int) {
   @is_edited = true
   for child in reverse copy @children[category] {
     @disconnect(child, category)
@@ -147,7 +160,7 @@ pub fn Encoder.remove(edit self, category: Int) {
 
 // A pin takes a bit in the earliest word that it can. Within a word it keeps its own, or takes a
 // vacant one, or that of an ended pin, or a new one.
-pub fn Encoder.pin(edit self, category: Int) {
+fn Encoder.pin(edit self, category: Int) {
   if not @model.pinned.add(category) { return }
 
   var choices: List<(Int, Int)> = [(@next_field(1).word, 3)]
@@ -175,7 +188,7 @@ pub fn Encoder.pin(edit self, category: Int) {
   @fields[former.field].released.push(former.value)
 }
 
-pub fn Encoder.unpin(edit self, category: Int) {
+fn Encoder.unpin(edit self, category: Int) {
   if @model.pinned.has(category) { @fields[@seat_of(category).field].is_unpinned = true }
   @model.pinned.swap_remove(category)
 }
