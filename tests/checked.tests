@@ -1,5 +1,5 @@
-// A hierarchy that checks each call against the plain version, and keeps copies of the codes and
-// tests as a caller would, refreshing them only where a report says.
+// A hierarchy that checks each call against the model, and keeps copies of the codes and tests
+// as a caller would, refreshing them only where a report says.
 import ancestry { Changes, Hierarchy, NoLink, Refusal, Test }
 import ./calls { Call }
 import ./model { Model, differences, expect_agreement }

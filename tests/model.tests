@@ -1,4 +1,4 @@
-// The plain version, which follows parent links by hand. It shares no code with the package.
+// The model, which follows parent links by hand. It shares no code with the package.
 import ancestry { Changes, Hierarchy }
 
 pub data Model { parents: List<List<Int>>, removed: Set<Int> = Set(), pinned: Set<Int> = Set() }

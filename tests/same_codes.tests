@@ -4,8 +4,8 @@ import random
 import ../bench/samples
 import ./calls { Call, draw_addition, draw_change }
 import ./checked { Checked }
-import ./plain { Encoder }
 import ./shapes { Count }
+import ./slow_encoder { Encoder }
 
 type Both { checked: Checked, encoder: Encoder }
 
@@ -20,7 +20,7 @@ fn Both.attempt(edit self, call: Call) {
 
 fn Both.expect_same(self) { @encoder.expect_same_as(@checked.hierarchy) }
 
-test "random additions give the plain encoder's codes" (count: Count, seed: Int) {
+test "random additions give the slow encoder's codes" (count: Count, seed: Int) {
   var rng = random.new(seed), both = Both.of(shapes.tangle(count, seed))
   both.expect_same()
 
@@ -33,7 +33,7 @@ test "random additions give the plain encoder's codes" (count: Count, seed: Int)
   both.expect_same()
 }
 
-test "random edits give the plain encoder's codes" (count: Count, seed: Int) {
+test "random edits give the slow encoder's codes" (count: Count, seed: Int) {
   set_time_limit(120s)
 
   var rng = random.new(seed), both = Both.of(shapes.tangle(count, seed))
@@ -43,7 +43,7 @@ test "random edits give the plain encoder's codes" (count: Count, seed: Int) {
   }
 }
 
-test "random pins give the plain encoder's codes" (count: Count, seed: Int) {
+test "random pins give the slow encoder's codes" (count: Count, seed: Int) {
   set_time_limit(120s)
 
   var rng = random.new(seed), both = Both.of(shapes.tangle(count, seed)), ever_pinned = List<Int>()
@@ -58,7 +58,7 @@ test "random pins give the plain encoder's codes" (count: Count, seed: Int) {
   }
 }
 
-test "pins in wide codes give the plain encoder's codes" (seed: Int) {
+test "pins in wide codes give the slow encoder's codes" (seed: Int) {
   set_time_limit(120s)
 
   parents = shapes.chain(70) + List.filled(20, [0])
@@ -76,7 +76,7 @@ test "pins in wide codes give the plain encoder's codes" (seed: Int) {
   both.expect_same()
 }
 
-test "a class library and an ontology get the plain encoder's codes" {
+test "a class library and an ontology get the slow encoder's codes" {
   parents = each(samples.class_library(400), samples.ontology(400))
   var hierarchy = Hierarchy.of(parents[..200]), encoder = Encoder.of(parents[..200])
   for row in parents[200..] {

@@ -29,14 +29,14 @@ pub type Encoder {
 }
 
 pub fn Encoder.of(parents: [List<Int>]) -> Encoder {
-  var plain = Encoder { model: Model { parents: [] }, children: [], seats: [] }
-  for _ in parents { plain.push() }
+  var encoder = Encoder { model: Model { parents: [] }, children: [], seats: [] }
+  for _ in parents { encoder.push() }
   for child, row in parents {
-    for parent in Set.of(row).keys().sorted() { plain.connect(child, parent) }
+    for parent in Set.of(row).keys().sorted() { encoder.connect(child, parent) }
   }
 
-  plain.repack()
-  plain
+  encoder.repack()
+  encoder
 }
 
 // Makes a call, which has to be one that the package accepts.
