@@ -11,7 +11,7 @@ test "a descendant is found once, however many paths lead to it" {
 }
 
 test "a search stops at its limit, even among one category's children" {
-  links = Links.of([List<Int>()] + List.filled(100, [0]))
+  links = Links.of(shapes.star(100))
   var walk = Walk {}
   walk.start(links, 0)
   expect walk.run(links, 2, proof_only(0)) == 101 and walk.count == 1

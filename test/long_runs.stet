@@ -1,6 +1,7 @@
 // Checks how wide the codes are after thousands of edits and pins that leave a hierarchy shallow.
 import ancestry { Hierarchy, Test }
 import ../bench/samples
+import ../tests/shapes { zoo_parents }
 
 data Mistake { what: Text }
 
@@ -18,7 +19,7 @@ fn main() {
 
 fn push_down_in_star(by_moves: Bool, pin_count: Size) {
   count = 2500
-  var star = Hierarchy.of([List<Int>()] + List.filled(count, [0])), kept = Map<Int, Test>()
+  var star = Hierarchy.of(shapes.star(count)), kept = Map<Int, Test>()
   for leaf in 1..=count {
     interface = star.add([], [0]).category
     if by_moves {
@@ -56,7 +57,7 @@ fn push_down_in_library() {
 }
 
 fn replace_late_pin(chain_length: Size, next: Int) {
-  var zoo = Hierarchy.of([[], [0], [0], [1], [2], [1, 2], [5]])
+  var zoo = Hierarchy.of(zoo_parents)
   pin_beside_chain(edit zoo, 3, chain_length, [4])
   _ = zoo.repack()
   zoo.unpin(4)

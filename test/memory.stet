@@ -1,6 +1,7 @@
 // Replaces the root of a star 10,000 times, and checks the peak memory of this process.
 import ancestry { Hierarchy }
 import unix { Process }
+import ../tests/shapes
 
 const leaf_count = 5000
 const rounds = 10_000
@@ -10,7 +11,7 @@ data Mistake { what: Text }
 
 fn main() {
   for is_repacked in [false, true] {
-    var star = Hierarchy.of([List<Int>()] + List.filled(leaf_count, [0])), root = 0
+    var star = Hierarchy.of(shapes.star(leaf_count)), root = 0
     for round in 1..=rounds {
       leaves = star.children(root)
       _ = star.remove(root)

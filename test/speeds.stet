@@ -3,6 +3,7 @@
 import ancestry { Hierarchy }
 import unix { Process }
 import ../bench/samples
+import ../tests/shapes { zoo_parents }
 
 data Mistake { what: Text }
 
@@ -31,7 +32,7 @@ fn grow(base: Base, growth: Growth, is_edited: Bool) {
     :one_category => [[]]
     :tree | :pinned_tree => samples.taxonomy(1000, 0.0)
     :class_library => samples.class_library(1000)
-    :leaf_with_many_parents => [List<Int>()] + List.filled(1000, [0])
+    :leaf_with_many_parents => shapes.star(1000)
   })
 
   if base is :pinned_tree {
@@ -69,10 +70,8 @@ fn grow_chain(is_moved: Bool) {
   }
 }
 
-fn new_zoo() -> Hierarchy { Hierarchy.of([[], [0], [0], [1], [2], [1, 2], [5]]) }
-
 fn load_and_unload(is_unpinned: Bool) {
-  var zoo = new_zoo()
+  var zoo = Hierarchy.of(zoo_parents)
   for _ in 0..1_000_000 {
     category = zoo.add([3]).category
     _ = zoo.pin(category)
@@ -89,7 +88,7 @@ fn load_and_unload(is_unpinned: Bool) {
 // Adds and pins a batch of categories, makes three calls on each in some order, and removes them.
 // A long run has four times as many rounds.
 fn churn(order: [Int], batch: Size, is_long: Bool) {
-  var zoo = new_zoo()
+  var zoo = Hierarchy.of(zoo_parents)
   for _ in 0..(if is_long { 160_000 } else { 40_000 }) / max(batch, 1) {
     categories = List.filled_by(batch, _ => zoo.add([3]).category)
     for call in [0] + order {

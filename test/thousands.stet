@@ -3,6 +3,8 @@ import ancestry { Hierarchy, Test }
 import random
 import ../bench/reworks { Rework, Shape }
 import ../bench/samples
+import ../tests/model { Model }
+import ../tests/shapes
 
 const count = 5000
 
@@ -19,8 +21,7 @@ fn main() {
   check_pinned(:tree, 5, 7)
 
   // The last of a chain has every category as an ancestor, so no code could be shorter than this.
-  chain =
-    List.filled_by(count, category => if category == 0 { List<Int>() } else { [category - 1] })
+  chain = shapes.chain(count)
   check("chain", Hierarchy.of(chain), chain, count.ceil_div(64))
   check("grown chain", samples.grown(chain), chain, count.ceil_div(64))
 }
@@ -98,10 +99,15 @@ fn check_roles(
     fail Mistake { what: "{name}: {hierarchy.word_count()} words, and not {most_words}" }
   }
 
+  model = Model { parents }
   for role, category in roles {
+    // A flag for each role is much faster than 25 million lookups in sets.
+    var flags = List.filled(roles.size, false)
+    for ancestor in model.ancestors(role) { flags[ancestor] = true }
+
     code = hierarchy.code(category)
     var used = List.filled(hierarchy.word_count(), u64(0))
-    for other_role, is_ancestor in follow_links(parents, role) {
+    for other_role, is_ancestor in flags {
       other = roles[other_role]
       field = hierarchy.test_for(other)
       if hierarchy.is_a(category, other) != is_ancestor or field.passes(code) != is_ancestor {
@@ -116,15 +122,4 @@ fn check_roles(
       used[field.word] |= field.mask
     }
   }
-}
-
-// Returns a flag for each category, which says whether it's an ancestor of this one.
-fn follow_links(parents: [List<Int>], category: Int) -> List<Bool> {
-  var is_ancestor = List.filled(parents.size, false), waiting: List<Int> = [category]
-  while waiting.pop() is some(next) {
-    if not is_ancestor[next] { waiting.extend(parents[next]) }
-    is_ancestor[next] = true
-  }
-
-  is_ancestor
 }

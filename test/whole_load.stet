@@ -2,6 +2,7 @@
 // the parent links, and every report, code and test against a digest, so none changes unnoticed.
 import ancestry { Hierarchy }
 import ../bench/plans { Plan }
+import ../tests/model { Model }
 
 data Mistake { what: Text }
 
@@ -11,15 +12,15 @@ fn main() {
 }
 
 fn check(name: Str, plan: Plan, expected_digest: u64) {
-  var hierarchy = Hierarchy.of(plan.first), parents = copy plan.first, digest = u64(0)
+  var hierarchy = Hierarchy.of(plan.first), model = Model { parents: plan.first }, digest = u64(0)
   for step in plan.steps {
     changes = match step.addition {
       :category(row) => {
-        parents.push(row)
+        model.add(row, [])
         hierarchy.add(row).changes
       }
       :link(child, parent) => {
-        parents[child].push(parent)
+        model.parents[child].push(parent)
         hierarchy.add_parent(child, parent)
       }
     }
@@ -29,7 +30,7 @@ fn check(name: Str, plan: Plan, expected_digest: u64) {
     }
 
     for (a, b) in step.joined {
-      if not agrees(hierarchy, parents, a, b) {
+      if not agrees(hierarchy, model, a, b) {
         fail Mistake { what: "{name}: wrong about the ancestors of {a} and {b}" }
       }
     }
@@ -50,19 +51,8 @@ fn mix_in(edit digest: u64, hierarchy: Hierarchy, category: Int) {
 }
 
 // Whether the hierarchy knows which ancestors of `a` are also those of `b`, and which are nearest.
-fn agrees(hierarchy: Hierarchy, parents: [List<Int>], a: Int, b: Int) -> Bool {
-  (above_a, above_b) = (ancestors(parents, a), ancestors(parents, b))
-  common = above_a.intersection(above_b)
-  farther = Set.of(common.keys().flat_map(ancestor => parents[ancestor]))
-  above_a.all(other => hierarchy.is_a(b, other) == above_b.has(other))
-    and hierarchy.nearest_common_ancestors(a, b) == common.difference(farther).keys().sorted()
-}
-
-fn ancestors(parents: [List<Int>], category: Int) -> Set<Int> {
-  var found = Set<Int>(), waiting: List<Int> = [category]
-  while waiting.pop() is some(next) {
-    if found.add(next) { waiting.extend(parents[next]) }
-  }
-
-  found
+fn agrees(hierarchy: Hierarchy, model: Model, a: Int, b: Int) -> Bool {
+  above_b = model.ancestors(b)
+  model.ancestors(a).all(other => hierarchy.is_a(b, other) == above_b.has(other))
+    and hierarchy.nearest_common_ancestors(a, b) == model.nearest_common_ancestors(a, b)
 }

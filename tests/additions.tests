@@ -2,7 +2,8 @@ import ancestry { Changes, Hierarchy }
 import random
 import ./calls { draw_addition }
 import ./checked { Checked }
-import ./model { Model, differences, expect_agreement, expect_agreement_on }
+import ./comparisons { differences, expect_agreement, expect_agreement_on }
+import ./model { Model }
 import ./shapes { Count, pick }
 
 test "joining two categories that share a field moves the one with fewer descendants" {

@@ -2,7 +2,8 @@
 // as a caller would, refreshing them only where a report says.
 import ancestry { Changes, Hierarchy, NoLink, Refusal, Test }
 import ./calls { Call }
-import ./model { Model, differences, expect_agreement }
+import ./comparisons { differences, expect_agreement }
+import ./model { Model }
 
 pub data Checked { hierarchy: Hierarchy, model: Model, codes: List<List<u64>>, tests: List<Test> }
 

@@ -172,7 +172,7 @@ test "kept codes and tests stay right when a removed category's value is given o
 }
 
 test "a leaf that gives up a narrow field is reported" {
-  var checked = Checked.of([List<Int>()] + List.filled(16, [0]))
+  var checked = Checked.of(shapes.star(16))
   former_top = checked.add([], [0])
   _ = checked.remove_parent(0, former_top)
   expect checked.add_parent(former_top, 0).tests.is_empty()
@@ -183,7 +183,7 @@ test "a leaf that gives up a narrow field is reported" {
 }
 
 test "an edit that changes nobody's ancestors leaves later additions as they would have been" {
-  var checked = Checked.of([List<Int>()] + List.filled(16, [0]))
+  var checked = Checked.of(shapes.star(16))
   _ = checked.add([], [1])
   _ = checked.add([], [2])
   var plain = copy checked.hierarchy

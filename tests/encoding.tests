@@ -2,7 +2,8 @@ import ancestry { Hierarchy }
 import random
 import sim
 import tasks
-import ./model { Model, expect_agreement }
+import ./comparisons { expect_agreement }
+import ./model { Model }
 import ./shapes { Count }
 
 test "a bat is a mammal and a flier, and a dog is only a mammal" {

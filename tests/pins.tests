@@ -1,6 +1,6 @@
 import ancestry { Changes, Hierarchy, Test }
 import ./checked { Checked }
-import ./model { differences }
+import ./comparisons { differences }
 import ./shapes { zoo_parents }
 
 // Pins a category, and returns its test.
@@ -182,7 +182,7 @@ test "a pin that has ended leaves no trace after a repack" {
 }
 
 test "a pinned leaf doesn't give up its narrow field to a large family" {
-  var checked = Checked.of([List<Int>()] + List.filled(17, [0]))
+  var checked = Checked.of(shapes.star(17))
   kept = keep(edit checked, 1)
   _ = checked.remove(17)
   _ = checked.add([], [0])

@@ -2,8 +2,8 @@
 import ancestry { Changes, Hierarchy }
 import random
 import ../bench/samples
-import ./model { differences }
-import ./shapes
+import ./comparisons { differences }
+import ./shapes { zoo_parents }
 
 test "a line of descent takes about a bit for each category, however many others came first" {
   var hierarchy = Hierarchy.new()
@@ -28,7 +28,7 @@ test "a hierarchy that changes shape as it grows stays near its packed size" (se
 test "the room of removed categories is used again" {
   set_time_limit(120s)
 
-  zoo = Hierarchy.of([[], [0], [0], [1], [2], [1, 2], [5]])
+  zoo = Hierarchy.of(zoo_parents)
   var hierarchy = copy zoo, word_counts = List<Int>()
   for round in 1..=1000 {
     var chain = List<Int>()
@@ -55,7 +55,7 @@ test "the room of removed categories is used again" {
 
 test "categories that have each been at the top for a while don't keep a bit each" {
   (way, leaf_count) = each((0, 1000), (1, 1000), (2, 1000), (1, 0), (2, 0), (1, 3))
-  var hierarchy = Hierarchy.of([List<Int>()] + List.filled(leaf_count, [0]))
+  var hierarchy = Hierarchy.of(shapes.star(leaf_count))
   for leaf in 1..=1000 {
     if way == 0 {
       _ = hierarchy.move(leaf, [])
@@ -89,7 +89,7 @@ test "interfaces that were once higher up take little more room than if they nev
 
   var rng = random.new(seed)
   var direct = samples.grown(match start {
-    :star => [List<Int>()] + List.filled(400, [0])
+    :star => shapes.star(400)
     :tree => samples.taxonomy(400, 0.0)
     :class_library => samples.class_library(400)
   })

@@ -1,10 +1,13 @@
-// Hierarchies for the tests, as lists of each category's parents.
+// Hierarchies for the tests and the scripts, as lists of each category's parents.
 import random
 
 pub type Count = Int where 0 <= it <= 120
 
 // Animal 0, mammal 1, flier 2, dog 3, crow 4, bat 5 and fruit bat 6.
 pub const zoo_parents: List<List<Int>> = [[], [0], [0], [1], [2], [1, 2], [5]]
+
+// A root, 0, with this many leaves below it.
+pub fn star(leaf_count: Size) -> List<List<Int>> { [List<Int>()] + List.filled(leaf_count, [0]) }
 
 // Each category descends from the one before it.
 pub fn chain(count: Size) -> List<List<Int>> {

@@ -1,5 +1,4 @@
 // The model, which follows parent links by hand. It shares no code with the package.
-import ancestry { Changes, Hierarchy }
 
 pub data Model { parents: List<List<Int>>, removed: Set<Int> = Set(), pinned: Set<Int> = Set() }
 
@@ -35,9 +34,7 @@ pub fn Model.remove(edit self, category: Int) {
 pub fn Model.ancestors(self, category: Int) -> Set<Int> {
   var found = Set<Int>(), waiting: List<Int> = [category]
   while waiting.pop() is some(next) {
-    if found.has(next) { continue }
-    found.add(next)
-    waiting.extend(@parents[next])
+    if found.add(next) { waiting.extend(@parents[next]) }
   }
 
   found
@@ -70,43 +67,4 @@ pub fn Model.is_cycle(self, cycle: [Int]) -> Bool {
   }
 
   not cycle.is_empty()
-}
-
-// Checks every test on every code, and that no two ancestors of a category have a bit in common.
-pub fn expect_agreement(hierarchy: Hierarchy, model: Model) {
-  expect hierarchy.size() == model.parents.size
-  expect hierarchy.remaining_count() == model.categories().size
-  for number in -1..=model.parents.size { expect hierarchy.has(number) == model.has(number) }
-  for category in model.categories() { expect_agreement_on(hierarchy, model, category) }
-}
-
-// Checks the same for one category's code.
-pub fn expect_agreement_on(hierarchy: Hierarchy, model: Model, category: Int) {
-  expect hierarchy.parents(category).sorted() == Set.of(model.parents[category]).keys().sorted()
-  expect hierarchy.children(category) == model.children(category)
-  expect hierarchy.is_pinned(category) == model.pinned.has(category)
-
-  ancestors = model.ancestors(category)
-  code = hierarchy.code(category)
-  for other in model.categories() {
-    expect hierarchy.is_a(category, other) == ancestors.has(other)
-    expect hierarchy.test_for(other).passes(code) == ancestors.has(other)
-  }
-
-  var used = List.filled(hierarchy.word_count(), u64(0))
-  for ancestor in ancestors {
-    field = hierarchy.test_for(ancestor)
-    expect (used[field.word] & field.mask) == 0
-    used[field.word] |= field.mask
-  }
-}
-
-// Finds what changed by comparing every remaining category's code and test.
-pub fn differences(before: Hierarchy, after: Hierarchy) -> Changes {
-  existing =
-    List.filled_by(before.size(), category => category).filter(category => after.has(category))
-  Changes {
-    codes: existing.filter(category => before.code(category) != after.code(category)),
-    tests: existing.filter(category => before.test_for(category) != after.test_for(category)),
-  }
 }
