@@ -2,8 +2,7 @@
 import ancestry { Hierarchy, Test }
 import ../bench/samples
 import ../tests/shapes { zoo_parents }
-
-data Mistake { what: Text }
+import ./mistakes { Mistake, check_kinds, check_width, remaining }
 
 fn main() {
   push_down_in_star(by_moves: false, pin_count: 0)
@@ -90,21 +89,6 @@ fn pin_beside_chain(edit hierarchy: Hierarchy, top: Int, length: Size, pinned: [
   for _ in 0..length { chain.push(hierarchy.add([chain.last() else top]).category) }
   for category in pinned { _ = hierarchy.pin(category) }
   for category in reverse chain { _ = hierarchy.remove(category) }
-}
-
-fn remaining(hierarchy: Hierarchy) -> List<Int> {
-  List.filled_by(hierarchy.size(), number => number).filter(number => hierarchy.has(number))
-}
-
-fn check_width(name: Str, hierarchy: Hierarchy, most_words: Int) {
-  if hierarchy.word_count() > most_words {
-    fail Mistake { what: "{name}: {hierarchy.word_count()} words, and not {most_words}" }
-  }
-}
-
-fn check_kinds(hierarchy: Hierarchy, category: Int, expected: [Int]) {
-  kinds = remaining(hierarchy).filter(other => hierarchy.is_a(category, other))
-  if kinds != expected { fail Mistake { what: "{category} is a kind of {kinds}" } }
 }
 
 fn check_pin(hierarchy: Hierarchy, category: Int, kept: Test, expected: [Int]) {

@@ -2,12 +2,11 @@
 import ancestry { Hierarchy }
 import unix { Process }
 import ../tests/shapes
+import ./mistakes { Mistake, check_kinds }
 
 const leaf_count = 5000
 const rounds = 10_000
 const most_bytes = 40_000_000
-
-data Mistake { what: Text }
 
 fn main() {
   for is_repacked in [false, true] {
@@ -30,9 +29,5 @@ fn check_star(star: Hierarchy, root: Int) {
     fail Mistake { what: "the root is {root}, and {star.remaining_count()} remain" }
   }
 
-  remaining = List.filled_by(star.size(), number => number).filter(number => star.has(number))
-  for leaf in 1..=leaf_count {
-    kinds = remaining.filter(other => star.is_a(leaf, other))
-    if kinds != [leaf, root] { fail Mistake { what: "{leaf} is a kind of {kinds}" } }
-  }
+  for leaf in 1..=leaf_count { check_kinds(star, leaf, [leaf, root]) }
 }

@@ -4,13 +4,12 @@ import ancestry { Hierarchy }
 import unix { Process }
 import ../bench/samples
 import ../tests/shapes { zoo_parents }
-
-data Mistake { what: Text }
+import ./mistakes { Mistake, check_kinds }
 
 fn main() {
   compare("a chain after an idle move", 2, is_moved => grow_chain(is_moved))
   compare("unpinning before removing", 3, is_unpinned => load_and_unload(is_unpinned))
-  for order in [[0, 1, 2], [0, 2, 1], [1, 0, 2], [1, 2, 0], [2, 0, 1], [2, 1, 0]] {
+  for order in every_order {
     for batch in [1, 50] {
       compare("calls {order} on {batch}", 8, is_long => churn(order, batch, is_long))
     }
@@ -59,12 +58,8 @@ fn grow_chain(is_moved: Bool) {
   if is_moved { _ = chain.move(top, []) }
   for _ in 1..5000 { top = chain.add([], [top]).category }
 
-  for other in 0..5000 {
-    if not chain.is_a(0, other) or chain.is_a(4999, other) != (other == 4999) {
-      fail Mistake { what: "wrong about {other} in the chain" }
-    }
-  }
-
+  check_kinds(chain, 0, List.filled_by(5000, category => category))
+  check_kinds(chain, 4999, [4999])
   if chain.word_count() != 79 {
     fail Mistake { what: "the chain has {chain.word_count()} words" }
   }
@@ -85,18 +80,29 @@ fn load_and_unload(is_unpinned: Bool) {
   }
 }
 
+type Call = pin | unpin | move
+
+const every_order: List<List<Call>> = [
+  [:pin, :unpin, :move],
+  [:pin, :move, :unpin],
+  [:unpin, :pin, :move],
+  [:unpin, :move, :pin],
+  [:move, :pin, :unpin],
+  [:move, :unpin, :pin],
+]
+
 // Adds and pins a batch of categories, makes three calls on each in some order, and removes them.
 // A long run has four times as many rounds.
-fn churn(order: [Int], batch: Size, is_long: Bool) {
+fn churn(order: [Call], batch: Size, is_long: Bool) {
   var zoo = Hierarchy.of(zoo_parents)
   for _ in 0..(if is_long { 160_000 } else { 40_000 }) / max(batch, 1) {
     categories = List.filled_by(batch, _ => zoo.add([3]).category)
-    for call in [0] + order {
+    for call in [Call.pin] + order {
       for category in categories {
         match call {
-          0 => _ = zoo.pin(category)
-          1 => zoo.unpin(category)
-          else => _ = zoo.move(category, [4])
+          :pin => _ = zoo.pin(category)
+          :unpin => zoo.unpin(category)
+          :move => _ = zoo.move(category, [4])
         }
       }
     }

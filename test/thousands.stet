@@ -5,10 +5,9 @@ import ../bench/reworks { Rework, Shape }
 import ../bench/samples
 import ../tests/model { Model }
 import ../tests/shapes
+import ./mistakes { Mistake, check_width }
 
 const count = 5000
-
-data Mistake { what: Text }
 
 fn main() {
   check_each_build("class library", samples.class_library(count), 3, 4)
@@ -95,9 +94,7 @@ fn check_roles(
   roles: [Int],
   most_words: Int,
 ) {
-  if hierarchy.word_count() > most_words {
-    fail Mistake { what: "{name}: {hierarchy.word_count()} words, and not {most_words}" }
-  }
+  check_width(name, hierarchy, most_words)
 
   model = Model { parents }
   for role, category in roles {

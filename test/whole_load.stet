@@ -3,8 +3,7 @@
 import ancestry { Hierarchy }
 import ../bench/plans { Plan }
 import ../tests/model { Model }
-
-data Mistake { what: Text }
+import ./mistakes { Mistake }
 
 fn main() {
   check("type checker", plans.type_checker(), 0x03b2_ce72_6096_b538)

@@ -53,17 +53,27 @@ test "the room of removed categories is used again" {
   expect hierarchy.repack() == Changes {} and hierarchy.word_count() == 1
 }
 
+// An old leaf may be moved to the top, or a new category added or linked there.
+type Promotion = moved | added | linked
+
 test "categories that have each been at the top for a while don't keep a bit each" {
-  (way, leaf_count) = each((0, 1000), (1, 1000), (2, 1000), (1, 0), (2, 0), (1, 3))
+  (promotion, leaf_count) = each(
+    (Promotion.moved, 1000),
+    (:added, 1000),
+    (:linked, 1000),
+    (:added, 0),
+    (:linked, 0),
+    (:added, 3),
+  )
   var hierarchy = Hierarchy.of(shapes.star(leaf_count))
   for leaf in 1..=1000 {
-    if way == 0 {
+    if promotion is :moved {
       _ = hierarchy.move(leaf, [])
       _ = hierarchy.move(0, [leaf])
       _ = hierarchy.move(0, [])
       _ = hierarchy.move(leaf, [0])
     } else {
-      top = hierarchy.add([], children: if way == 1 { [0] } else { [] }).category
+      top = hierarchy.add([], children: if promotion is :added { [0] } else { [] }).category
       _ = hierarchy.add_parent(0, top)
       _ = hierarchy.remove_parent(0, top)
       _ = hierarchy.add_parent(top, 0)
