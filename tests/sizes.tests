@@ -120,6 +120,26 @@ test "interfaces that were once higher up take little more room than if they nev
   expect pushed.word_count() <= direct.word_count() + 2
 }
 
+test "interfaces that are pushed down together can need a repack" {
+  (batch, most_words) = each((40, 11), (1, 2))
+  var parents: List<List<Int>> = [[]]
+  for _ in 0..50 { parents += [[0]] + List.filled(40, [parents.size]) }
+
+  var hierarchy = Hierarchy.of(parents)
+  for base in hierarchy.children(0) {
+    for leaves in hierarchy.children(base).chunks(batch) {
+      interfaces = leaves.map(_ => raise_interface(edit hierarchy, base, :added_above))
+      for at, leaf in leaves {
+        lower_interface(edit hierarchy, interfaces[at], base, leaf, :unlink_first)
+      }
+    }
+  }
+
+  expect hierarchy.word_count() <= most_words
+  _ = hierarchy.repack()
+  expect hierarchy.word_count() == 1
+}
+
 // Follows first parents upward, usually all the way.
 fn draw_ancestor(hierarchy: Hierarchy, category: Int, edit rng: random.Rng) -> Int {
   var at = hierarchy.parents(category)[0]
