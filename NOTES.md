@@ -10,7 +10,8 @@ A category counts as its own ancestor and descendant, and its *family* is all it
 2. Two categories with a common descendant never share a field. This outranks short codes.
 3. An addition or a move is refused if it would create a cycle, and a refusal changes nothing.
 4. A code or a test that a caller has kept for a remaining category stays right until a report
-   lists it. A pinned category's test never changes until it's unpinned or removed.
+   lists it. A pinned category's test never changes until it's unpinned or removed, and is passed
+   by the current codes of just its family.
 5. The nearest common ancestors are all the common ones that have no other common one below them.
 6. Removing, pinning or unpinning a category never changes whether one of those that remain is a
    kind of another.
